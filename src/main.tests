@@ -1,0 +1,54 @@
+// These tests run the real server on a simulated network, disk and clock. Each starts on
+// 2027-03-01, just after 09:00 UTC.
+import server/scenarios { TestClient, anonymous, as_user, kill, start }
+
+with scenarios
+
+fn with_server(scene: fn()) {
+  scenarios.run(main, settings: ["ADMIN_NAME=chief", "ADMIN_PASSWORD=chief password"], scene)
+}
+
+fn log_in(name: Str) -> TestClient {
+  as_user(name)
+    .with_login(anonymous().post("/login", "name={name}&password={name}+password", :form))
+}
+
+const rulebook_json = `
+  {"bulletin_types": [
+    {"id": "advisory", "desk": "public", "every_minutes": 360, "faster": [
+      {"when": {"min_wind_kt": 64}, "every_minutes": 240},
+      {"when": {"min_warning": "warning"}, "every_minutes": 60}]},
+    {"id": "coastal", "desk": "marine", "starts_when": {"max_land_km": 300},
+      "every_minutes": 180, "offset_minutes": 30}]}
+  `
+
+// ## The rulebook
+
+test "the rulebook is kept through a crash, and hidden from strangers" {
+  with_server(() => {
+    chief = log_in("chief")
+    expect chief.get("/rulebook").status() == 404
+    expect chief.put("/rulebook", rulebook_json).status() == 200
+    kill()
+    start([])
+    expect chief.get("/rulebook").text_at("bulletin_types.1.desk") == "marine"
+    expect anonymous().get("/rulebook").status() == 401
+  })
+}
+
+test "a rulebook that makes no sense is refused" {
+  with_server(() => {
+    chief = log_in("chief")
+    for bad in [
+      `{"bulletin_types": []}`,
+      rulebook_json.replace("coastal", "advisory"),
+      rulebook_json.replace("coastal", "Coastal/1"),
+      rulebook_json.replace("360", "0"),
+      rulebook_json.replace("min_wind_kt", "max_wind_kt"),
+      // A weak storm would owe nothing at all.
+      rulebook_json.replace(`"public",`, `"public", "starts_when": {"min_wind_kt": 34},`),
+    ] {
+      expect chief.put("/rulebook", bad).status() == 400
+    }
+  })
+}

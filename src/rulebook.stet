@@ -1,0 +1,81 @@
+// The supervisor's rules: which bulletins a storm needs, from which desk, and how often.
+import json { Json }
+import ./names { Slug }
+
+pub type Knots = Int where 0 <= it <= 300
+pub type Kilometers = Int where 0 <= it <= 20_000
+pub type Interval = Int where 1 <= it <= 10_080  // in minutes, up to a week
+pub type MinutesOfDay = Int where 0 <= it < 1_440
+
+pub table WarningLevel | rank: Int {
+  watch                | 1
+  warning              | 2
+}
+
+// All that the rules ask about a storm. `warning` is the highest level in force anywhere.
+pub data Threat { wind_kt: Knots, land_km: Kilometers, warning: WarningLevel? }
+
+// A threat has to meet every bound that's given. There are no bounds in the other direction, such
+// as a maximum wind, so a storm can't escape a rule by getting worse.
+pub data Condition {
+  min_wind_kt: Knots? = none,
+  max_land_km: Kilometers? = none,
+  min_warning: WarningLevel? = none,
+}
+
+pub data FasterCycle { when: Condition, every_minutes: Interval }
+
+pub data BulletinType {
+  id: Slug,
+  desk: Slug,
+  starts_when: Condition = Condition {},
+  every_minutes: Interval,
+  faster: List<FasterCycle> = [],
+  offset_minutes: MinutesOfDay = 0,  // how long after 00:00 UTC its cycles start
+  early_minutes: MinutesOfDay = 30,  // how long before a deadline a bulletin can meet it
+}
+
+pub type BulletinTypes = List<BulletinType>
+  where it.size <= 50 and has_unique_ids(it) and it.any(each => each.starts_when == Condition {}),
+    "must be at most 50 types with different ids, of which at least one has no starts_when"
+
+pub data Rulebook is Json { bulletin_types: BulletinTypes }
+
+fn has_unique_ids(types: [BulletinType]) -> Bool {
+  types.all(one => types.count(other => other.id == one.id) == 1)
+}
+
+pub fn Condition.is_met_by(self, threat: Threat) -> Bool {
+  is_strong = @min_wind_kt is none or (@min_wind_kt is some(wind) and threat.wind_kt >= wind)
+  is_near = @max_land_km is none or (@max_land_km is some(land) and threat.land_km <= land)
+  is_strong and is_near and rank_of(threat.warning) >= rank_of(@min_warning)
+}
+
+fn rank_of(level: WarningLevel?) -> Int { level?.rank else 0 }
+
+// Returns the shortest interval that applies, so the order of `faster` doesn't matter.
+pub fn BulletinType.interval_for(self, threat: Threat) -> Interval {
+  claim result <= @every_minutes
+  claim every rule in @faster {
+    if rule.when.is_met_by(threat) { result <= rule.every_minutes }
+  }
+
+  claim result == @every_minutes
+    or any rule in @faster { rule.when.is_met_by(threat) and result == rule.every_minutes }
+
+  var shortest: Interval = @every_minutes
+  for rule in @faster {
+    if rule.when.is_met_by(threat) { shortest = min(shortest, rule.every_minutes) }
+  }
+
+  shortest
+}
+
+// A storm that's stronger, nearer to land or under a higher warning never gets fewer bulletins.
+pub proof fn worse_storm_gets_no_fewer(bulletin_type: BulletinType, mild: Threat, worse: Threat) {
+  require worse.wind_kt >= mild.wind_kt and worse.land_km <= mild.land_km
+  require mild.warning is none or worse.warning == mild.warning or worse.warning == some(:warning)
+
+  claim bulletin_type.interval_for(worse) <= bulletin_type.interval_for(mild)
+  claim if bulletin_type.starts_when.is_met_by(mild) { bulletin_type.starts_when.is_met_by(worse) }
+}
