@@ -1,11 +1,10 @@
 // The supervisor's rules: which bulletins a storm needs, from which desk, and how often.
 import json { Json }
+import ./cycle { Interval, MinutesOfDay }
 import ./names { Slug }
 
 pub type Knots = Int where 0 <= it <= 300
 pub type Kilometers = Int where 0 <= it <= 20_000
-pub type Interval = Int where 1 <= it <= 10_080  // in minutes, up to a week
-pub type MinutesOfDay = Int where 0 <= it < 1_440
 
 pub table WarningLevel | rank: Int {
   watch                | 1

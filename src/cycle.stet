@@ -1,0 +1,47 @@
+// Times that repeat by the clock, such as 03:00, 09:00, 15:00 and 21:00.
+import ./minutes { Minute }
+
+pub type Interval = Int where 1 <= it <= 10_080  // in minutes, up to a week
+pub type MinutesOfDay = Int where 0 <= it < 1_440
+
+pub data Cycle { every_minutes: Interval, offset_minutes: MinutesOfDay }
+
+pub spec fn Cycle.has(self, minute: Int) -> Bool {
+  (minute - @offset_minutes).floor_mod(@every_minutes) == 0
+}
+
+pub fn Cycle.first_from(self, start: Minute) -> Minute {
+  claim start <= result < start + @every_minutes and @has(result)
+  claim every minute: Int {
+    if minute >= start and @has(minute) { minute >= result }
+  }
+
+  start + (@offset_minutes - start).floor_mod(@every_minutes)
+}
+
+pub fn Cycle.last_before(self, end: Minute) -> Minute {
+  claim end - @every_minutes <= result < end and @has(result)
+  claim every minute: Int {
+    if minute < end and @has(minute) { minute <= result }
+  }
+
+  @first_from(end - @every_minutes)
+}
+
+// The times of a cycle from `from` up to but not including `until`. A month of missed deadlines is
+// one Span, so a storm that's been forgotten costs no more than any other.
+pub data Span { cycle: Cycle, from: Minute, until: Minute }
+
+pub spec fn Span.has(self, minute: Int) -> Bool { @from <= minute < @until and @cycle.has(minute) }
+
+pub spec fn any_has(spans: [Span], minute: Int) -> Bool {
+  any span in spans { span.has(minute) }
+}
+
+pub fn Span.first(self) -> Minute { @cycle.first_from(@from) }
+pub fn Span.last(self) -> Minute { @cycle.last_before(@until) }
+pub fn Span.is_empty(self) -> Bool { @first() >= @until }
+
+pub fn Span.count(self) -> Int {
+  if @is_empty() { 0 } else { (@last() - @first()) / @cycle.every_minutes + 1 }
+}

@@ -1,0 +1,156 @@
+// The routine deadlines that one storm still owes for one type of bulletin. Time passing doesn't
+// change a Timetable, so nothing has to run at a deadline, and an outage loses none.
+import server/store
+import ./cycle { any_has, Cycle, Span }
+import ./minutes { Minute }
+
+pub type Timetable {
+  pub readonly cycle: Cycle,
+  cycle_from: Minute,        // Each of the cycle's times from here on is owed.
+  earlier: List<Span> = [],  // what's still owed from the cycles that came before it
+  met_through: Minute,       // A new cycle adds no deadline at or before this.
+}
+
+pub Timetable is store.Row
+
+pub spec fn Timetable.owes(self, deadline: Int) -> Bool {
+  (deadline >= @cycle_from and @cycle.has(deadline)) or any_has(@earlier, deadline)
+}
+
+pub fn Timetable.new(cycle: Cycle, now: Minute) -> Timetable {
+  claim every deadline: Int {
+    result.owes(deadline) == (deadline > now and cycle.has(deadline))
+  }
+
+  Timetable { cycle, cycle_from: now + 1, met_through: now }
+}
+
+// The oldest deadline that's still owed, which may have passed.
+pub fn Timetable.due(self) -> Minute {
+  claim @owes(result)
+  claim every deadline: Int {
+    if @owes(deadline) { result <= deadline }
+  }
+
+  var oldest = @cycle.first_from(@cycle_from)
+  for span in @earlier {
+    if not span.is_empty() { oldest = min(oldest, span.first()) }
+  }
+
+  oldest
+}
+
+// The first deadline that hasn't passed.
+pub fn Timetable.upcoming(self, now: Minute) -> Minute {
+  claim @owes(result) and result >= now
+  claim every deadline: Int {
+    if @owes(deadline) and deadline >= now { result <= deadline }
+  }
+
+  var rest = copy self
+  rest.drop_before(now)
+  rest.due()
+}
+
+// The deadlines that are owed from before `end`.
+pub fn Timetable.owed_before(self, end: Minute) -> List<Span> {
+  claim every deadline: Int {
+    any_has(result, deadline) == (@owes(deadline) and deadline < end)
+  }
+
+  claim every span in result { not span.is_empty() }
+
+  (@earlier + [Span { cycle: @cycle, from: @cycle_from, until: end }])
+    .map(span => Span { ..span, until: min(span.until, end) })
+    .filter(span => not span.is_empty())
+}
+
+fn Timetable.drop_before(edit self, start: Minute) {
+  claim every deadline: Int {
+    @owes(deadline) == ((old self).owes(deadline) and deadline >= start)
+  }
+
+  @cycle_from = max(@cycle_from, start)
+  @earlier = @earlier
+    .map(span => Span { ..span, from: max(span.from, start) })
+    .filter(span => not span.is_empty())
+}
+
+// Moves to another cycle. The upcoming deadline stays, unless the new cycle has an earlier one.
+// Simply switching could postpone it, even for a faster cycle: at 04:30, six hours gives 06:00 and
+// four hours gives 08:00.
+pub fn Timetable.change_cycle(edit self, cycle: Cycle, now: Minute) {
+  claim @cycle == cycle
+  claim @due() <= (old self).due() and @upcoming(now) <= (old self).upcoming(now)
+
+  // The past isn't rewritten, so nobody is late for a deadline that they were never shown.
+  claim every deadline: Int {
+    if deadline < now { @owes(deadline) == (old self).owes(deadline) }
+  }
+
+  // Every time of the new cycle is owed from now on, unless a bulletin has already covered it.
+  claim every deadline: Int {
+    if cycle != old @cycle and cycle.has(deadline) and deadline > max(now, @met_through) {
+      @owes(deadline)
+    }
+  }
+
+  if cycle == @cycle { return }
+  switch = min(@upcoming(now) + 1, cycle.first_from(max(now, @met_through) + 1))
+  @earlier = @owed_before(switch)
+  @cycle = cycle
+  @cycle_from = switch
+}
+
+// What one bulletin settled: the deadline that it met, and the older ones that never got theirs.
+pub data Settled { met: Minute?, missed: List<Span> }
+
+// Records a routine bulletin. One that's too early for the upcoming deadline, when nothing is
+// overdue, is an extra and settles nothing.
+pub fn Timetable.issue(edit self, at: Minute, early_minutes: Int) -> Settled {
+  // A deadline leaves the timetable only by being met or being reported as missed.
+  claim every deadline: Int {
+    (old self).owes(deadline)
+      == (@owes(deadline) or result.met == some(deadline) or any_has(result.missed, deadline))
+  }
+
+  claim every deadline: Int {
+    if any_has(result.missed, deadline) { deadline < at }
+  }
+
+  claim if result.met is some(met) { not @owes(met) and met <= max(at, at + early_minutes) }
+
+  // Issuing a bulletin always clears what's overdue.
+  claim every deadline: Int {
+    if @owes(deadline) { deadline >= at }
+  }
+
+  met = @deadline_for(at, early_minutes) else return Settled { met: none, missed: [] }
+  missed = @owed_before(met)
+  @drop_before(met + 1)
+  @met_through = max(@met_through, met)
+  Settled { met, missed }
+}
+
+// A bulletin is early for the upcoming deadline if it's within the allowance, and no nearer to an
+// overdue one. The allowance is at most half a cycle, so that a quick cycle can't be worked ahead.
+fn Timetable.deadline_for(self, at: Minute, early_minutes: Int) -> Minute? {
+  claim if result is some(met) { @owes(met) and met <= max(at, at + early_minutes) }
+
+  // It's one of the two deadlines on either side of `at`.
+  claim every deadline: Int {
+    if @owes(deadline) and deadline < at { result is some(met) and deadline <= met }
+  }
+
+  claim every deadline: Int {
+    if @owes(deadline) and deadline >= at and result is some(met) { met <= deadline }
+  }
+
+  upcoming = @upcoming(at)
+  lead = upcoming - at
+  is_in_window = lead <= early_minutes and 2 * lead <= @cycle.every_minutes
+  match @owed_before(at).map(span => span.last()).max() {
+    some(overdue) => if is_in_window and lead <= at - overdue { upcoming } else { overdue }
+    none => if is_in_window { upcoming } else { none }
+  }
+}

@@ -1,0 +1,66 @@
+fn at(hour: Int, minute: Int = 0) -> Minute { hour * 60 + minute }
+
+fn hours(count: Int) -> Cycle { Cycle { every_minutes: count * 60, offset_minutes: 0 } }
+
+fn times(spans: [Span]) -> List<Minute> {
+  spans.flat_map(span => {
+    List.filled_by(span.count(), index => span.first() + index * span.cycle.every_minutes)
+  })
+}
+
+test "a cycle's times follow its offset" {
+  cycle = Cycle { every_minutes: 360, offset_minutes: 180 }
+  expect Timetable(cycle, at(0)).due() == at(3)
+  expect Timetable(cycle, at(3)).due() == at(9)
+  expect Timetable(cycle, at(-4)).due() == at(-3)
+}
+
+test "a faster cycle whose next time is later keeps the deadline" {
+  var timetable = Timetable(hours(6), at(1))
+  timetable.change_cycle(hours(4), at(4, 30))
+  expect times(timetable.owed_before(at(13))) == [at(6), at(8), at(12)]
+}
+
+test "a faster cycle brings the deadline forward, and a slower one doesn't put it back" {
+  var timetable = Timetable(hours(6), at(1))
+  timetable.change_cycle(hours(1), at(2, 10))
+  timetable.change_cycle(hours(6), at(2, 20))
+  expect times(timetable.owed_before(at(13))) == [at(3), at(6), at(12)]
+}
+
+test "an overdue bulletin stays due through a change of cycle" {
+  var timetable = Timetable(hours(6), at(1))
+  timetable.change_cycle(hours(1), at(8, 45))
+  expect times(timetable.owed_before(at(11))) == [at(6), at(9), at(10)]
+}
+
+test "a deadline that was met early isn't owed again on a new cycle" {
+  var timetable = Timetable(hours(6), at(1))
+  expect timetable.issue(at(5, 40), 30).met == at(6)
+  timetable.change_cycle(hours(1), at(5, 45))
+  expect timetable.due() == at(7)
+}
+
+test "bulletins can't be issued ahead to push the deadline back" {
+  var timetable = Timetable(hours(1), at(0))
+  expect timetable.issue(at(0, 29), 600).met is none
+  expect timetable.issue(at(0, 30), 600).met == at(1)
+  expect timetable.issue(at(1), 600).met is none
+  expect timetable.due() == at(2)
+}
+
+test "after a silence, a bulletin meets one deadline and the older ones are missed" {
+  var late = Timetable(hours(6), at(1)), early = Timetable(hours(6), at(1))
+  settled = late.issue(at(17, 29), 30)
+  expect settled.met == at(12) and times(settled.missed) == [at(6)] and late.due() == at(18)
+
+  skipped = early.issue(at(17, 30), 30)
+  expect skipped.met == at(18) and times(skipped.missed) == [at(6), at(12)]
+}
+
+test "between two close deadlines, a bulletin meets the nearer" {
+  var timetable = Timetable(hours(6), at(1))
+  timetable.change_cycle(Cycle { every_minutes: 120, offset_minutes: 20 }, at(5))
+  expect timetable.issue(at(6, 5), 30).met == at(6)
+  expect timetable.due() == at(6, 20)
+}
