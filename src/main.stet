@@ -11,11 +11,13 @@ import server/members
 import server/saved_state
 import ./accounts { Role }
 import ./routes/rules
+import ./routes/storms
 import ./state { database }
 
 fn add_routes(edit router: http.Router<Text>) {
   accounts.add_routes(edit router)
   rules.add_routes(edit router)
+  storms.add_routes(edit router)
   router.health("/healthz", () => true)
 }
 

@@ -98,3 +98,82 @@ test "a changed password replaces the old one" {
     expect anonymous().post("/login", "name=chief&password=eye+of+the+storm", :form).status() == 200
   })
 }
+
+// ## Storms
+
+// Sets the rulebook, and returns a forecaster.
+fn open_center(rules: Str = rulebook_json) -> TestClient {
+  chief = log_in("chief")
+  expect chief.put("/rulebook", rules).status() == 200
+  expect hire(chief, "ann", "forecaster").status() == 201
+  log_in("ann")
+}
+
+fn position(wind_kt: Int, land_km: Int, longitude: Int = 150) -> json.Writer {
+  json.object()
+    .put("latitude", -15)
+    .put("longitude", longitude)
+    .put("wind_kt", wind_kt)
+    .put("land_km", land_km)
+}
+
+fn post_storm(client: TestClient, name: Str, take place: json.Writer) -> Reply {
+  storm = json.object().put("name", name).put("season", "2026-27").object("position", place)
+  client.post("/storms", storm.finish())
+}
+
+// Returns the new storm's path.
+fn open_storm(client: TestClient, name: Str, wind_kt: Int = 40, land_km: Int = 900) -> Text {
+  "/storms/{post_storm(client, name, position(wind_kt, land_km)).text_at("id")}"
+}
+
+// Returns a reply's deadlines, as in "advisory 12:00".
+fn deadlines(reply: Reply, path: Str = "deadlines") -> List<Text> {
+  List.filled_by(reply.int_at("{path}.size"), index => {
+    due = reply.text_at("{path}.{index}.due")
+    "{reply.text_at("{path}.{index}.bulletin_type")} {due[11..16]}"
+  })
+}
+
+test "a new storm owes the bulletins that its position calls for" {
+  with_server(() => {
+    expect post_storm(log_in("chief"), "Alfred", position(40, 900)).text_at("error")
+      == "no_rulebook"
+
+    ann = open_center()
+    expect deadlines(ann.get(open_storm(ann, "Alfred"))) == ["advisory 12:00"]
+    expect deadlines(ann.get(open_storm(ann, "Bianca", land_km: 300)))
+      == ["coastal 09:30", "advisory 12:00"]
+
+    expect ann.get("/storms").text_at("storms.0.name") == "Bianca"
+    expect ann.get("/storms/none").status() == 404
+    expect post_storm(ann, "Carl", position(301, 0)).status() == 400
+    expect post_storm(ann, "Carl", position(40, 0).put("observed_at", "2027-03-01T09:30:00Z"))
+        .text_at("error")
+      == "in_the_future"
+  })
+}
+
+test "a season has only one storm of each name" {
+  with_server(() => {
+    ann = open_center()
+    _ = open_storm(ann, "Alfred")
+    depression = open_storm(ann, "05F")
+    expect post_storm(ann, "ALFRED", position(40, 900)).text_at("error") == "name_taken"
+    expect ann.put("{depression}/name", `{"name": "alfred"}`).text_at("error") == "name_taken"
+    expect ann.put("{depression}/name", `{"name": "Bianca"}`).text_at("name") == "Bianca"
+  })
+}
+
+test "a new rulebook applies to open storms, but postpones and drops nothing" {
+  with_server(() => {
+    ann = open_center()
+    storm = open_storm(ann, "Alfred", land_km: 100)
+    chief = log_in("chief")
+    for every in [60, 1_440] {
+      rules = `{"bulletin_types": [{"id": "advisory", "desk": "public", "every_minutes": N}]}`
+      expect chief.put("/rulebook", rules.replace("N", "{every}")).status() == 200
+      expect deadlines(ann.get(storm)) == ["coastal 09:30", "advisory 10:00"]
+    }
+  })
+}

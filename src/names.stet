@@ -6,3 +6,5 @@ pub type Slug = Text where is_slug(it), "must be 1 to 40 lower-case letters, dig
 fn is_slug(text: Str) -> Bool {
   1 <= text.size <= 40 and text.bytes.all(byte => byte is 'a'..='z' | '0'..='9' | '-')
 }
+
+pub type Name = Text where not it.is_blank() and it.char_count() <= 80, "must be 1 to 80 characters"

@@ -1,6 +1,6 @@
 // The supervisor's rules: which bulletins a storm needs, from which desk, and how often.
 import json { Json }
-import ./cycle { Interval, MinutesOfDay }
+import ./cycle { Cycle, Interval, MinutesOfDay }
 import ./names { Slug }
 
 pub type Knots = Int where 0 <= it <= 300
@@ -44,6 +44,10 @@ fn has_unique_ids(types: [BulletinType]) -> Bool {
   types.all(one => types.count(other => other.id == one.id) == 1)
 }
 
+pub fn Rulebook.find(self, type_id: Str) -> read BulletinType? {
+  @bulletin_types.first_where(each => each.id == type_id)
+}
+
 pub fn Condition.is_met_by(self, threat: Threat) -> Bool {
   is_strong = @min_wind_kt is none or (@min_wind_kt is some(wind) and threat.wind_kt >= wind)
   is_near = @max_land_km is none or (@max_land_km is some(land) and threat.land_km <= land)
@@ -68,6 +72,10 @@ pub fn BulletinType.interval_for(self, threat: Threat) -> Interval {
   }
 
   shortest
+}
+
+pub fn BulletinType.cycle_for(self, threat: Threat) -> Cycle {
+  Cycle { every_minutes: @interval_for(threat), offset_minutes: @offset_minutes }
 }
 
 // A storm that's stronger, nearer to land or under a higher warning never gets fewer bulletins.

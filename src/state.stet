@@ -1,12 +1,30 @@
 // The stored data, and the rules that every change to it has to pass.
+import error
+import unicode
 import server/saved_state { Tx }
 import server/store
 import ./accounts { Role }
+import ./minutes { Minute }
+import ./names { Name, Slug }
+import ./position { Position }
 import ./rulebook { Rulebook }
+import ./storm { Storm }
+
+// The key of `name` is a storm's season and name. One storm under two ids would have two sets of
+// bulletin numbers.
+data StormIndexes { name: store.Index<(Text, Text)>, season: store.Index<Text> }
+
+StormIndexes is store.Indexes<Text, Storm> {
+  fn add_keys(edit self, _id: Text, storm: Storm) {
+    @name.add_unique((storm.season, unicode.name_key(storm.name)))
+    @season.add(storm.season)
+  }
+}
 
 pub type State {
   // This has one row at most. It's a table because every change would copy a plain field.
   rulebooks: store.Table<Text, Rulebook> = store.Table(),
+  pub readonly storms: store.Table<Text, Storm, store.InMemory, StormIndexes> = store.Table(),
 }
 
 pub State is store.Tables
@@ -17,7 +35,35 @@ const current = "current"
 
 pub fn State.rulebook(self) -> Rulebook? { @rulebooks.get(current) }
 
-pub fn State.set_rulebook(edit self, rules: Rulebook) { @rulebooks.put(current, rules) }
+fn State.rules_in_force(self) -> Rulebook {
+  @rulebook() else fail error.conflict("A supervisor has to set the rulebook first.", "no_rulebook")
+}
+
+pub fn State.set_rulebook(edit self, rules: Rulebook, now: Minute) {
+  @rulebooks.put(current, rules)
+  for id in @storms.all().keys() { _ = @storms.update(id, storm => storm.follow(rules, now)) }
+}
+
+pub fn State.storm(self, id: Str) -> Storm { error.found(@storms.get(id)) }
+
+pub fn State.open_storm(edit self, id: Str, name: Name, season: Slug, position: Position) {
+  storm = Storm(name, season, position, @rules_in_force())
+  @check_name(id, storm)
+  @storms.insert(id, storm)
+}
+
+pub fn State.rename_storm(edit self, id: Str, name: Name) {
+  var storm = @storm(id)
+  storm.rename(name)
+  @check_name(id, storm)
+  @storms.put(id, storm)
+}
+
+fn State.check_name(self, id: Str, storm: Storm) {
+  if @storms.has_conflict(id, storm) {
+    fail error.conflict("That season already has a storm of that name.", "name_taken")
+  }
+}
 
 pub State is saved_state.Stored {
   keeps_members = true
@@ -25,7 +71,7 @@ pub State is saved_state.Stored {
   // If a change breaks one of these, nothing is saved.
   fn rules(before: State, after: State, edit tx: Tx) {
     // A new table won't compile until it's listed here.
-    State { rulebooks } = after
+    State { rulebooks, storms: _ } = after
 
     is_supervisor = tx.role >= Role.supervisor.rank
     by_supervisor = rulebooks.all_changes(before.rulebooks, (_, _, _) => is_supervisor)

@@ -15,7 +15,7 @@ fn broken_rule(before: State, role: Role, make_edit: fn(edit State)) -> Text? {
 }
 
 test "only a supervisor changes the rulebook" {
-  expect broken_rule(State {}, :supervisor, state => state.set_rulebook(six_hourly)) is none
-  expect broken_rule(State {}, :forecaster, state => state.set_rulebook(six_hourly))
+  expect broken_rule(State {}, :supervisor, state => state.set_rulebook(six_hourly, 0)) is none
+  expect broken_rule(State {}, :forecaster, state => state.set_rulebook(six_hourly, 0))
     == "only a supervisor changes the rulebook"
 }

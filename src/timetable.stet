@@ -17,6 +17,15 @@ pub spec fn Timetable.owes(self, deadline: Int) -> Bool {
   (deadline >= @cycle_from and @cycle.has(deadline)) or any_has(@earlier, deadline)
 }
 
+// Whichever deadline `was` owed, this owes one by then too.
+pub spec fn Timetable.is_no_later_than(self, was: Timetable) -> Bool {
+  every earlier: Int {
+    if was.owes(earlier) {
+      any deadline: Int { deadline <= earlier and @owes(deadline) }
+    }
+  }
+}
+
 pub fn Timetable.new(cycle: Cycle, now: Minute) -> Timetable {
   claim every deadline: Int {
     result.owes(deadline) == (deadline > now and cycle.has(deadline))
@@ -81,7 +90,14 @@ fn Timetable.drop_before(edit self, start: Minute) {
 // four hours gives 08:00.
 pub fn Timetable.change_cycle(edit self, cycle: Cycle, now: Minute) {
   claim @cycle == cycle
-  claim @due() <= (old self).due() and @upcoming(now) <= (old self).upcoming(now)
+  claim @is_no_later_than(old self)
+
+  // The same goes for the deadlines that are still to come, even if another is overdue.
+  claim every earlier: Int {
+    if earlier >= now and (old self).owes(earlier) {
+      any deadline: Int { now <= deadline <= earlier and @owes(deadline) }
+    }
+  }
 
   // The past isn't rewritten, so nobody is late for a deadline that they were never shown.
   claim every deadline: Int {
@@ -96,10 +112,13 @@ pub fn Timetable.change_cycle(edit self, cycle: Cycle, now: Minute) {
   }
 
   if cycle == @cycle { return }
-  switch = min(@upcoming(now) + 1, cycle.first_from(max(now, @met_through) + 1))
+  upcoming = @upcoming(now)
+  first_new = cycle.first_from(max(now, @met_through) + 1)
+  switch = min(upcoming + 1, first_new)
   @earlier = @owed_before(switch)
   @cycle = cycle
   @cycle_from = switch
+  prove @owes(min(upcoming, first_new))
 }
 
 // What one bulletin settled: the deadline that it met, and the older ones that never got theirs.

@@ -2,6 +2,7 @@
 import error
 import server/http { Request, Response, SignedIn, Staff }
 import server/verbs { Verbs }
+import /src/minutes { minute_of }
 import /src/rulebook { Rulebook }
 import /src/state { database }
 
@@ -17,8 +18,8 @@ fn show(_: SignedIn<Text>, request: Request) -> Rulebook {
 }
 
 fn replace_rules(caller: Staff<Text>, request: Request, rules: Rulebook) -> Response {
-  database.write(request, caller, (state, _) => {
-    state.set_rulebook(rules)
+  database.write(request, caller, (state, tx) => {
+    state.set_rulebook(rules, minute_of(tx.now))
     http.json_of(200, rules)
   })
 }

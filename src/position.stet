@@ -1,0 +1,19 @@
+// Where a storm was at one time, and how strong.
+import ./minutes { Minute }
+import ./rulebook { Kilometers, Knots }
+
+pub type Degrees = Decimal(4)
+pub type Latitude = Degrees where -90 <= it <= 90
+pub type Longitude = Degrees where -180 <= it <= 180
+
+// Who logged something, and when by the server's clock.
+pub data Stamp { by: Text, at: Minute }
+
+pub data Position {
+  observed_at: Minute,
+  latitude: Latitude,
+  longitude: Longitude,
+  wind_kt: Knots,
+  land_km: Kilometers,
+  logged: Stamp,
+}

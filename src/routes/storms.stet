@@ -1,0 +1,61 @@
+// Opening storms and following them.
+import json { Json }
+import server/http { Created, Reply, Request, Response, SignedIn }
+import server/saved_state { Tx }
+import server/verbs { Verbs }
+import /src/minutes { minute_of }
+import /src/names { Name, Slug }
+import /src/state { database, State }
+import ./inputs { NewPosition, Paging, stamp_of }
+import ./views { storm_view, StormView }
+
+pub fn add_routes(edit router: http.Router<Text>) {
+  router.write("POST /storms", open)
+  router.read("GET /storms", list)
+  router.read("GET /storms/:id", show)
+  router.write("PUT /storms/:id/name", rename)
+}
+
+// A change to a storm is answered with the storm, so that its new deadlines are seen at once.
+pub fn respond_with_storm(status: u16, state: State, tx: Tx, id: Str) -> Response {
+  http.json_of(status, storm_view(id, state.storm(id), minute_of(tx.now)))
+}
+
+data NewStorm is Json { name: Name, season: Slug, position: NewPosition }
+
+fn open(caller: SignedIn<Text>, request: Request, new: NewStorm) -> Response {
+  database.write(request, caller, (state, tx) => {
+    id = tx.new_id()
+    state.open_storm(id, new.name, new.season, new.position.logged(stamp_of(tx)))
+    respond_with_storm(201, state, tx, id)
+  })
+}
+
+data StormSummary is Json { id: Text, name: Text, season: Text }
+data StormPage is Json { storms: List<StormSummary>, next: Text? }
+
+// The newest come first.
+fn list(_: SignedIn<Text>, request: Request, paging: Paging) -> StormPage {
+  database.read(request, state => {
+    page = state.storms.all().reversed().page(paging.from, paging.limit, (id, storm) => {
+      StormSummary { id, name: storm.name, season: storm.season }
+    })
+
+    StormPage { storms: page.items, next: page.next }
+  })
+}
+
+fn show(_: SignedIn<Text>, request: Request, id: Str) -> StormView {
+  now = minute_of(Clock.now())
+  database.read(request, state => storm_view(id, state.storm(id), now))
+}
+
+data NewName is Json { name: Name }
+
+// A depression is often numbered first, and named later.
+fn rename(caller: SignedIn<Text>, request: Request, id: Str, new: NewName) -> Response {
+  database.write(request, caller, (state, tx) => {
+    state.rename_storm(id, new.name)
+    respond_with_storm(200, state, tx, id)
+  })
+}

@@ -1,0 +1,76 @@
+// How storms and their deadlines are shown.
+import json { Json }
+import /src/minutes { Minute, moment_of }
+import /src/position { Degrees, Position }
+import /src/storm { Storm }
+
+pub data PositionView is Json {
+  observed_at: Moment,
+  latitude: Degrees,
+  longitude: Degrees,
+  wind_kt: Int,
+  land_km: Int,
+  logged_at: Moment,
+  logged_by: Text,
+}
+
+pub fn position_view(position: Position) -> PositionView {
+  PositionView {
+    observed_at: moment_of(position.observed_at),
+    latitude: position.latitude,
+    longitude: position.longitude,
+    wind_kt: position.wind_kt,
+    land_km: position.land_km,
+    logged_at: moment_of(position.logged.at),
+    logged_by: position.logged.by,
+  }
+}
+
+pub data Deadline is Json {
+  due: Moment,
+  is_overdue: Bool,
+  storm_id: Text,
+  storm: Text,
+  desk: Text,
+  bulletin_type: Text,
+  every_minutes: Int? = none,
+  next_due: Moment? = none,  // If a routine bulletin is overdue, this is the upcoming deadline.
+}
+
+// Returns the storm's next deadlines, soonest first.
+pub fn deadlines_of(id: Str, storm: Storm, now: Minute) -> List<Deadline> {
+  var deadlines = List<Deadline>()
+  for type_id, series in storm.series {
+    due = series.timetable.due()
+    deadlines.push(Deadline {
+      due: moment_of(due),
+      is_overdue: due < now,
+      storm_id: id,
+      storm: storm.name,
+      desk: series.desk,
+      bulletin_type: type_id,
+      every_minutes: series.timetable.cycle.every_minutes,
+      next_due: if due < now { moment_of(series.timetable.upcoming(now)) } else { none },
+    })
+  }
+
+  deadlines.sorted_by(deadline => deadline.due)
+}
+
+pub data StormView is Json {
+  id: Text,
+  name: Text,
+  season: Text,
+  position: PositionView,
+  deadlines: List<Deadline>,
+}
+
+pub fn storm_view(id: Str, storm: Storm, now: Minute) -> StormView {
+  StormView {
+    id,
+    name: storm.name,
+    season: storm.season,
+    position: position_view(storm.position),
+    deadlines: deadlines_of(id, storm, now),
+  }
+}
