@@ -1,7 +1,7 @@
 // These tests run the real server on a simulated network, disk and clock. Each starts on
 // 2027-03-01, just after 09:00 UTC.
 import json
-import server/scenarios { Reply, TestClient, anonymous, as_user, kill, start }
+import server/scenarios { Reply, TestClient, anonymous, as_user, kill, start, wait }
 
 with scenarios
 
@@ -175,5 +175,37 @@ test "a new rulebook applies to open storms, but postpones and drops nothing" {
       expect chief.put("/rulebook", rules.replace("N", "{every}")).status() == 200
       expect deadlines(ann.get(storm)) == ["coastal 09:30", "advisory 10:00"]
     }
+  })
+}
+
+// ## Desks
+
+test "each desk sees its own deadlines, soonest first" {
+  with_server(() => {
+    ann = open_center()
+    expect deadlines(ann.get("/desks/marine")) == []
+    _ = open_storm(ann, "Alfred", land_km: 100)
+    wait(4h)
+    _ = open_storm(ann, "Bianca", wind_kt: 70)
+
+    desks = ann.get("/desks")
+    expect desks.text_at("desks.0.desk") == "marine"
+    expect deadlines(desks, "desks.0.deadlines") == ["coastal 09:30"]
+    expect deadlines(desks, "desks.1.deadlines") == ["advisory 12:00", "advisory 16:00"]
+    expect ann.get("/desks/pulbic").status() == 404
+  })
+}
+
+test "a deadline that passes stays on the desk, beside the next one" {
+  with_server(() => {
+    ann = open_center()
+    _ = open_storm(ann, "Alfred")
+    wait(3h)
+    expect ann.get("/desks/public").json_at("deadlines.0.is_overdue") == "false"
+    wait(1m)
+    desk = ann.get("/desks/public")
+    expect deadlines(desk) == ["advisory 12:00"]
+      and desk.json_at("deadlines.0.is_overdue") == "true"
+    expect desk.text_at("deadlines.0.next_due") == "2027-03-01T18:00:00.000Z"
   })
 }

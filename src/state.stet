@@ -46,6 +46,8 @@ pub fn State.set_rulebook(edit self, rules: Rulebook, now: Minute) {
 
 pub fn State.storm(self, id: Str) -> Storm { error.found(@storms.get(id)) }
 
+pub fn State.open_storms(self) -> List<(Text, Storm)> { @storms.all().to_list() }
+
 pub fn State.open_storm(edit self, id: Str, name: Name, season: Slug, position: Position) {
   storm = Storm(name, season, position, @rules_in_force())
   @check_name(id, storm)
