@@ -209,3 +209,59 @@ test "a deadline that passes stays on the desk, beside the next one" {
     expect desk.text_at("deadlines.0.next_due") == "2027-03-01T18:00:00.000Z"
   })
 }
+
+// ## Positions and warnings
+
+fn log_position(client: TestClient, storm: Str, take place: json.Writer) -> Reply {
+  client.post("{storm}/positions", place.finish())
+}
+
+test "a storm that strengthens keeps its deadline, and gains a bulletin as it nears land" {
+  with_server(() => {
+    ann = open_center()
+    wait(4h)
+    storm = open_storm(ann, "Alfred")
+    wait(3h + 30m)
+
+    // The next time on the faster cycle is 20:00.
+    stronger = log_position(ann, storm, position(64, 900))
+    expect deadlines(stronger) == ["advisory 18:00"]
+    expect stronger.int_at("deadlines.0.every_minutes") == 240
+    expect deadlines(log_position(ann, storm, position(64, 250)))
+      == ["advisory 18:00", "coastal 18:30"]
+
+    // Moving away again doesn't end what has started.
+    expect deadlines(log_position(ann, storm, position(30, 900)))
+      == ["advisory 18:00", "coastal 18:30"]
+  })
+}
+
+test "a position that's logged out of order only fills in the track" {
+  with_server(() => {
+    ann = open_center()
+    storm = open_storm(ann, "Alfred")
+    stale = position(100, 0).put("observed_at", "2027-03-01T16:00:00+10:00")
+    expect deadlines(log_position(ann, storm, stale)) == ["advisory 12:00"]
+    track = ann.get("{storm}/positions")
+    expect track.text_at("positions.0.observed_at") == "2027-03-01T06:00:00.000Z"
+    expect track.int_at("positions.1.wind_kt") == 40
+    expect track.text_at("positions.1.logged_by") == "ann"
+  })
+}
+
+test "the highest warning in force sets the cycle" {
+  with_server(() => {
+    ann = open_center()
+    storm = open_storm(ann, "Alfred")
+    (watch, warning) = (`{"level": "watch"}`, `{"level": "warning"}`)
+    expect deadlines(ann.put("{storm}/warnings/north", watch)) == ["advisory 12:00"]
+    expect deadlines(ann.put("{storm}/warnings/south", warning)) == ["advisory 10:00"]
+    expect ann.put("{storm}/warnings/west", watch).int_at("deadlines.0.every_minutes") == 60
+
+    lifted = ann.delete("{storm}/warnings/south")
+    expect lifted.int_at("deadlines.0.every_minutes") == 360
+    expect deadlines(lifted) == ["advisory 10:00"]
+    expect lifted.json_at("warnings") == `{"north":"watch","west":"watch"}`
+    expect ann.delete("{storm}/warnings/south").status() == 404
+  })
+}

@@ -7,7 +7,7 @@ import ./accounts { Role }
 import ./minutes { Minute }
 import ./names { Name, Slug }
 import ./position { Position }
-import ./rulebook { Rulebook }
+import ./rulebook { Rulebook, WarningLevel }
 import ./storm { Storm }
 
 // The key of `name` is a storm's season and name. One storm under two ids would have two sets of
@@ -25,6 +25,9 @@ pub type State {
   // This has one row at most. It's a table because every change would copy a plain field.
   rulebooks: store.Table<Text, Rulebook> = store.Table(),
   pub readonly storms: store.Table<Text, Storm, store.InMemory, StormIndexes> = store.Table(),
+
+  // by storm, the time of the observation, and the order of logging
+  pub readonly positions: store.Table<(Text, Minute, Int), Position> = store.Table(),
 }
 
 pub State is store.Tables
@@ -52,6 +55,7 @@ pub fn State.open_storm(edit self, id: Str, name: Name, season: Slug, position: 
   storm = Storm(name, season, position, @rules_in_force())
   @check_name(id, storm)
   @storms.insert(id, storm)
+  @add_to_track(id, position)
 }
 
 pub fn State.rename_storm(edit self, id: Str, name: Name) {
@@ -67,13 +71,36 @@ fn State.check_name(self, id: Str, storm: Storm) {
   }
 }
 
+pub fn State.log_position(edit self, id: Str, position: Position) {
+  var storm = @storm(id)
+  storm.move_to(position, @rules_in_force())
+  @storms.put(id, storm)
+  @add_to_track(id, position)
+}
+
+fn State.add_to_track(edit self, id: Str, position: Position) {
+  @positions.insert((id, position.observed_at, @positions.count_under(id)), position)
+}
+
+pub fn State.set_warning(edit self, id: Str, zone: Slug, level: WarningLevel, now: Minute) {
+  var storm = @storm(id)
+  storm.set_warning(zone, level, @rules_in_force(), now)
+  @storms.put(id, storm)
+}
+
+pub fn State.lift_warning(edit self, id: Str, zone: Slug, now: Minute) {
+  var storm = @storm(id)
+  storm.lift_warning(zone, @rules_in_force(), now)
+  @storms.put(id, storm)
+}
+
 pub State is saved_state.Stored {
   keeps_members = true
 
   // If a change breaks one of these, nothing is saved.
   fn rules(before: State, after: State, edit tx: Tx) {
     // A new table won't compile until it's listed here.
-    State { rulebooks, storms: _ } = after
+    State { rulebooks, storms: _, positions: _ } = after
 
     is_supervisor = tx.role >= Role.supervisor.rank
     by_supervisor = rulebooks.all_changes(before.rulebooks, (_, _, _) => is_supervisor)

@@ -1,16 +1,20 @@
 // One storm, and the bulletins that it owes. Only this module can change those.
+import error
 import server/store
 import ./minutes { Minute }
 import ./names { Name, Slug }
 import ./position { Position }
-import ./rulebook { Rulebook, Threat }
+import ./rulebook { Rulebook, Threat, WarningLevel }
 import ./series { Series }
+
+const max_warning_zones = 200
 
 pub type Storm {
   pub readonly name: Name,
   pub readonly season: Slug,
-  pub readonly position: Position,                 // the latest that was observed
-  pub readonly series: Map<Text, Series> = Map(),  // by the id of the bulletin type
+  pub readonly position: Position,                         // the latest that was observed
+  pub readonly warnings: Map<Text, WarningLevel> = Map(),  // by zone
+  pub readonly series: Map<Text, Series> = Map(),          // by the id of the bulletin type
 }
   claim every method { keeps_deadlines(old self, self) }
 
@@ -32,7 +36,8 @@ pub fn Storm.new(name: Name, season: Slug, position: Position, rules: Rulebook) 
 pub fn Storm.rename(edit self, name: Name) { @name = name }
 
 fn Storm.threat(self) -> Threat {
-  Threat { wind_kt: @position.wind_kt, land_km: @position.land_km, warning: none }
+  warning = @warnings.values().max_by(level => level.rank)
+  Threat { wind_kt: @position.wind_kt, land_km: @position.land_km, warning }
 }
 
 // Brings the timetables into line with the rules, and starts each series that they now call for.
@@ -47,4 +52,27 @@ pub fn Storm.follow(edit self, rules: Rulebook, now: Minute) {
       @series[bulletin_type.id] = Series(bulletin_type, threat, now)
     }
   }
+}
+
+// A position that's older than the current one only fills in the track. The timetables change from
+// when a position is logged, and not from when it was observed.
+pub fn Storm.move_to(edit self, position: Position, rules: Rulebook) {
+  if position.observed_at < @position.observed_at { return }
+  @position = position
+  @follow(rules, position.logged.at)
+}
+
+pub fn Storm.set_warning(edit self, zone: Slug, level: WarningLevel, rules: Rulebook, now: Minute) {
+  if @warnings.size >= max_warning_zones and not @warnings.has(zone) {
+    fail error.conflict("The storm has too many zones under warning.", "too_many_zones")
+  }
+
+  @warnings[zone] = level
+  @follow(rules, now)
+}
+
+pub fn Storm.lift_warning(edit self, zone: Slug, rules: Rulebook, now: Minute) {
+  if not @warnings.has(zone) { fail error.not_found() }
+  @warnings.retain((each, _) => each != zone)
+  @follow(rules, now)
 }

@@ -5,15 +5,20 @@ import server/saved_state { Tx }
 import server/verbs { Verbs }
 import /src/minutes { minute_of }
 import /src/names { Name, Slug }
+import /src/rulebook { WarningLevel }
 import /src/state { database, State }
 import ./inputs { NewPosition, Paging, stamp_of }
-import ./views { storm_view, StormView }
+import ./views { position_view, PositionView, storm_view, StormView }
 
 pub fn add_routes(edit router: http.Router<Text>) {
   router.write("POST /storms", open)
   router.read("GET /storms", list)
   router.read("GET /storms/:id", show)
   router.write("PUT /storms/:id/name", rename)
+  router.write("POST /storms/:id/positions", log_position)
+  router.read("GET /storms/:id/positions", list_positions)
+  router.write("PUT /storms/:id/warnings/:zone", set_warning)
+  router.write("DELETE /storms/:id/warnings/:zone", lift_warning)
 }
 
 // A change to a storm is answered with the storm, so that its new deadlines are seen at once.
@@ -56,6 +61,46 @@ data NewName is Json { name: Name }
 fn rename(caller: SignedIn<Text>, request: Request, id: Str, new: NewName) -> Response {
   database.write(request, caller, (state, tx) => {
     state.rename_storm(id, new.name)
+    respond_with_storm(200, state, tx, id)
+  })
+}
+
+fn log_position(caller: SignedIn<Text>, request: Request, id: Str, new: NewPosition) -> Response {
+  database.write(request, caller, (state, tx) => {
+    state.log_position(id, new.logged(stamp_of(tx)))
+    respond_with_storm(201, state, tx, id)
+  })
+}
+
+data Track is Json { positions: List<PositionView>, next: Text? }
+
+fn list_positions(_: SignedIn<Text>, request: Request, id: Str, paging: Paging) -> Track {
+  database.read(request, state => {
+    _ = state.storm(id)
+    rows = state.positions.all().under(id)
+    page = rows.page(paging.from, paging.limit, (_, position) => position_view(position))
+    Track { positions: page.items, next: page.next }
+  })
+}
+
+data NewWarning is Json { level: WarningLevel }
+
+fn set_warning(
+  caller: SignedIn<Text>,
+  request: Request,
+  id: Str,
+  zone: Slug,
+  new: NewWarning,
+) -> Response {
+  database.write(request, caller, (state, tx) => {
+    state.set_warning(id, zone, new.level, minute_of(tx.now))
+    respond_with_storm(200, state, tx, id)
+  })
+}
+
+fn lift_warning(caller: SignedIn<Text>, request: Request, id: Str, zone: Slug) -> Response {
+  database.write(request, caller, (state, tx) => {
+    state.lift_warning(id, zone, minute_of(tx.now))
     respond_with_storm(200, state, tx, id)
   })
 }

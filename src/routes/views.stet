@@ -2,6 +2,7 @@
 import json { Json }
 import /src/minutes { Minute, moment_of }
 import /src/position { Degrees, Position }
+import /src/rulebook { WarningLevel }
 import /src/storm { Storm }
 
 pub data PositionView is Json {
@@ -62,6 +63,7 @@ pub data StormView is Json {
   name: Text,
   season: Text,
   position: PositionView,
+  warnings: Map<Text, WarningLevel>,
   deadlines: List<Deadline>,
 }
 
@@ -71,6 +73,7 @@ pub fn storm_view(id: Str, storm: Storm, now: Minute) -> StormView {
     name: storm.name,
     season: storm.season,
     position: position_view(storm.position),
+    warnings: storm.warnings,
     deadlines: deadlines_of(id, storm, now),
   }
 }
