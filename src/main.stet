@@ -10,6 +10,7 @@ import server/http
 import server/members
 import server/saved_state
 import ./accounts { Role }
+import ./routes/bulletins
 import ./routes/desks
 import ./routes/rules
 import ./routes/storms
@@ -19,6 +20,7 @@ fn add_routes(edit router: http.Router<Text>) {
   accounts.add_routes(edit router)
   rules.add_routes(edit router)
   storms.add_routes(edit router)
+  bulletins.add_routes(edit router)
   desks.add_routes(edit router)
   router.health("/healthz", () => true)
 }

@@ -4,7 +4,7 @@ import ./cycle { MinutesOfDay }
 import ./minutes { Minute }
 import ./names { Slug }
 import ./rulebook { BulletinType, Threat }
-import ./timetable { Timetable }
+import ./timetable { Settled, Timetable }
 
 // A series keeps its own copy of what it needs from the rulebook, so it carries on even if its
 // type is removed from there.
@@ -31,6 +31,8 @@ pub fn Series.follow(edit self, rules: BulletinType, threat: Threat, now: Minute
   @early_minutes = rules.early_minutes
   @timetable.change_cycle(rules.cycle_for(threat), now)
 }
+
+pub fn Series.issue(edit self, at: Minute) -> Settled { @timetable.issue(at, @early_minutes) }
 
 pub spec fn Series.is_no_later_than(self, was: Series) -> Bool {
   @timetable.is_no_later_than(was.timetable)

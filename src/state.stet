@@ -4,6 +4,7 @@ import unicode
 import server/saved_state { Tx }
 import server/store
 import ./accounts { Role }
+import ./bulletin { Bulletin, Issue, Missed }
 import ./minutes { Minute }
 import ./names { Name, Slug }
 import ./position { Position }
@@ -28,6 +29,9 @@ pub type State {
 
   // by storm, the time of the observation, and the order of logging
   pub readonly positions: store.Table<(Text, Minute, Int), Position> = store.Table(),
+  // by storm and number
+  pub readonly bulletins: store.Table<(Text, Int), Bulletin> = store.Table(),
+  pub readonly missed: store.Table<(Text, Int), Missed> = store.Table(),  // by storm, in order
 }
 
 pub State is store.Tables
@@ -94,16 +98,49 @@ pub fn State.lift_warning(edit self, id: Str, zone: Slug, now: Minute) {
   @storms.put(id, storm)
 }
 
+// Returns the bulletin and its number.
+pub fn State.issue_bulletin(edit self, id: Str, issue: Issue) -> (Int, Bulletin) {
+  var storm = @storm(id)
+  (bulletin, missed) = storm.issue(issue)
+  @storms.put(id, storm)
+  @bulletins.insert((id, storm.last_number), bulletin)
+  @record_missed(id, missed)
+  (storm.last_number, bulletin)
+}
+
+fn State.record_missed(edit self, id: Str, missed: [Missed]) {
+  for each in missed { @missed.insert((id, @missed.count_under(id)), each) }
+}
+
 pub State is saved_state.Stored {
   keeps_members = true
 
   // If a change breaks one of these, nothing is saved.
   fn rules(before: State, after: State, edit tx: Tx) {
     // A new table won't compile until it's listed here.
-    State { rulebooks, storms: _, positions: _ } = after
+    State { rulebooks, storms, positions, bulletins, missed } = after
 
     is_supervisor = tx.role >= Role.supervisor.rank
     by_supervisor = rulebooks.all_changes(before.rulebooks, (_, _, _) => is_supervisor)
     tx.guard_rule("only a supervisor changes the rulebook", by_supervisor)
+
+    is_kept = positions.all_old_rows(before.positions, _ => false)
+      and bulletins.all_old_rows(before.bulletins, _ => false)
+      and missed.all_old_rows(before.missed, _ => false)
+    tx.guard_rule("what was logged is never edited or removed", is_kept)
+
+    is_numbered = bulletins.all_changes(before.bulletins, ((id, number), _, _) => {
+      number == before.last_number(id) + 1 and number == after.last_number(id)
+    })
+
+    is_counted = storms.all_changes(before.storms, (id, _, _) => {
+      last = after.last_number(id)
+      last == before.last_number(id)
+        or (last > before.last_number(id) and bulletins.has((id, last)))
+    })
+
+    tx.guard_rule("bulletin numbers have no gaps", is_numbered and is_counted)
   }
 }
+
+fn State.last_number(self, id: Str) -> Int { @storms.get(id)?.last_number else 0 }

@@ -1,5 +1,6 @@
 // These tests break each rule in `State.rules` on purpose. The routes never do, so nothing else
 // would notice if a rule were weakened or removed.
+import ./position { Stamp }
 import ./rulebook { BulletinType }
 
 const six_hourly = Rulebook {
@@ -7,7 +8,7 @@ const six_hourly = Rulebook {
 }
 
 // Returns the name of the rule that this edit breaks.
-fn broken_rule(before: State, role: Role, make_edit: fn(edit State)) -> Text? {
+fn broken_rule(before: State, role: Role, make_edit: fn(edit State) fails error.Error) -> Text? {
   var after = copy before, tx = saved_state.fake_tx("ann", Moment.epoch(), role.rank)
   make_edit(edit after)
   saved_state.run_rules(before, after, edit tx)
@@ -18,4 +19,43 @@ test "only a supervisor changes the rulebook" {
   expect broken_rule(State {}, :supervisor, state => state.set_rulebook(six_hourly, 0)) is none
   expect broken_rule(State {}, :forecaster, state => state.set_rulebook(six_hourly, 0))
     == "only a supervisor changes the rulebook"
+}
+
+const stamp = Stamp { by: "ann", at: 0 }
+const advisory = Issue { bulletin_type: "advisory", issued_at: 360, logged: stamp }
+
+// A center whose storm "a" has had one bulletin.
+fn center() -> State {
+  var state = State {}
+  state.set_rulebook(six_hourly, 0)
+  position = Position {
+    observed_at: 0,
+    latitude: 0,
+    longitude: 0,
+    wind_kt: 40,
+    land_km: 900,
+    logged: stamp,
+  }
+
+  state.open_storm("a", "Alfred", "2026", position)
+  _ = state.issue_bulletin("a", advisory)
+  state
+}
+
+fn broken_by(make_edit: fn(edit State) fails error.Error) -> Text? {
+  broken_rule(center(), :forecaster, make_edit)
+}
+
+test "a bulletin can't be removed" {
+  expect broken_by(state => state.bulletins.remove(("a", 1)))
+    == "what was logged is never edited or removed"
+}
+
+test "a number can't be skipped, or used up without a bulletin" {
+  expect broken_by(state => { _ = state.issue_bulletin("a", advisory) }) is none
+  first = center().bulletins.get(("a", 1)) else panic("it was issued")
+  expect broken_by(state => state.bulletins.put(("a", 3), first)) == "bulletin numbers have no gaps"
+  expect broken_by(state => {
+    _ = state.storms.update("a", storm => { _ = storm.issue(advisory) })
+  }) == "bulletin numbers have no gaps"
 }

@@ -1,6 +1,7 @@
 // One storm, and the bulletins that it owes. Only this module can change those.
 import error
 import server/store
+import ./bulletin { Bulletin, Issue, Missed }
 import ./minutes { Minute }
 import ./names { Name, Slug }
 import ./position { Position }
@@ -12,11 +13,13 @@ const max_warning_zones = 200
 pub type Storm {
   pub readonly name: Name,
   pub readonly season: Slug,
+  opened_at: Minute,
+  pub readonly last_number: Int = 0,
   pub readonly position: Position,                         // the latest that was observed
   pub readonly warnings: Map<Text, WarningLevel> = Map(),  // by zone
   pub readonly series: Map<Text, Series> = Map(),          // by the id of the bulletin type
 }
-  claim every method { keeps_deadlines(old self, self) }
+  claim every method except [issue] { keeps_deadlines(old self, self) }
 
 pub Storm is store.Row
 
@@ -28,7 +31,7 @@ spec fn keeps_deadlines(was: Storm, storm: Storm) -> Bool {
 }
 
 pub fn Storm.new(name: Name, season: Slug, position: Position, rules: Rulebook) -> Storm {
-  var storm = Storm { name, season, position }
+  var storm = Storm { name, season, opened_at: position.logged.at, position }
   storm.follow(rules, position.logged.at)
   storm
 }
@@ -75,4 +78,29 @@ pub fn Storm.lift_warning(edit self, zone: Slug, rules: Rulebook, now: Minute) {
   if not @warnings.has(zone) { fail error.not_found() }
   @warnings.retain((each, _) => each != zone)
   @follow(rules, now)
+}
+
+// Gives a bulletin the storm's next number, and settles what it can of its own series.
+pub fn Storm.issue(edit self, issue: Issue) -> (Bulletin, List<Missed>) {
+  claim if succeeds { @last_number == old @last_number + 1 }
+  claim every type_id, earlier in old @series {
+    if type_id != issue.bulletin_type { @series.get(type_id) == some(earlier) }
+  }
+
+  if issue.number is some(number) and number != @last_number + 1 {
+    fail error.conflict("That isn't the storm's next bulletin number.", "wrong_number")
+  }
+
+  if issue.issued_at < @opened_at {
+    fail error.conflict("The storm wasn't open at that time.", "before_opening")
+  }
+
+  Issue { bulletin_type, issued_at, logged, .. } = issue
+  edit series = @series.get(bulletin_type)
+    else fail error.conflict("The storm doesn't owe that type of bulletin.", "not_owed")
+  settled = series.issue(issued_at)
+  desk = series.desk
+  @last_number += 1
+  missed = settled.missed.map(deadlines => Missed { bulletin_type, desk, deadlines })
+  (Bulletin { bulletin_type, desk, issued_at, met: settled.met, logged }, missed)
 }
