@@ -1,7 +1,7 @@
 // Bulletins that were issued, and deadlines that never got one.
 import ./cycle { Span }
 import ./minutes { Minute }
-import ./names { Slug }
+import ./names { Remark, Slug }
 import ./position { Stamp }
 
 // What a forecaster reports.
@@ -19,5 +19,8 @@ pub data Bulletin {
   met: Minute?,  // the deadline that it met, on time or late
   logged: Stamp,
 }
+
+// A correction goes out under the number of the bulletin that it corrects.
+pub data Correction { reason: Remark, logged: Stamp }
 
 pub data Missed { bulletin_type: Slug, desk: Slug, deadlines: Span }

@@ -351,3 +351,20 @@ test "whatever fails, bulletins that are logged at once and retried are numbered
     }
   })
 }
+
+test "a correction keeps its bulletin's number, and doesn't satisfy the next deadline" {
+  with_server(() => {
+    ann = open_center()
+    storm = open_storm(ann, "Alfred")
+    wait(3h)
+    _ = issue(ann, storm)
+    wait(5h + 55m)
+    reason = `{"reason": "The pressure was 985 hPa."}`
+    _ = ann.post("{storm}/bulletins/1/corrections", reason)
+    corrected = ann.post("{storm}/bulletins/1/corrections", reason)
+    expect corrected.int_at("number") == 1 and corrected.int_at("corrections.1.correction") == 2
+    expect deadlines(ann.get(storm)) == ["advisory 18:00"]
+    expect ann.post("{storm}/bulletins/2/corrections", reason).status() == 404
+    expect issue(ann, storm).int_at("number") == 2
+  })
+}

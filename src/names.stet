@@ -8,3 +8,6 @@ fn is_slug(text: Str) -> Bool {
 }
 
 pub type Name = Text where not it.is_blank() and it.char_count() <= 80, "must be 1 to 80 characters"
+
+pub type Remark = Text
+  where not it.is_blank() and it.char_count() <= 2_000, "must be 1 to 2,000 characters"

@@ -4,7 +4,7 @@ import unicode
 import server/saved_state { Tx }
 import server/store
 import ./accounts { Role }
-import ./bulletin { Bulletin, Issue, Missed }
+import ./bulletin { Bulletin, Correction, Issue, Missed }
 import ./minutes { Minute }
 import ./names { Name, Slug }
 import ./position { Position }
@@ -32,6 +32,9 @@ pub type State {
   // by storm and number
   pub readonly bulletins: store.Table<(Text, Int), Bulletin> = store.Table(),
   pub readonly missed: store.Table<(Text, Int), Missed> = store.Table(),  // by storm, in order
+
+  // by storm, the bulletin's number, and the correction's own, which starts at 1
+  pub readonly corrections: store.Table<(Text, Int, Int), Correction> = store.Table(),
 }
 
 pub State is store.Tables
@@ -39,6 +42,7 @@ pub State is store.Tables
 pub const database = saved_state.Database<State>.new()
 
 const current = "current"
+const max_corrections = 100
 
 pub fn State.rulebook(self) -> Rulebook? { @rulebooks.get(current) }
 
@@ -98,14 +102,27 @@ pub fn State.lift_warning(edit self, id: Str, zone: Slug, now: Minute) {
   @storms.put(id, storm)
 }
 
-// Returns the bulletin and its number.
-pub fn State.issue_bulletin(edit self, id: Str, issue: Issue) -> (Int, Bulletin) {
+// Returns the bulletin's number.
+pub fn State.issue_bulletin(edit self, id: Str, issue: Issue) -> Int {
   var storm = @storm(id)
   (bulletin, missed) = storm.issue(issue)
   @storms.put(id, storm)
   @bulletins.insert((id, storm.last_number), bulletin)
   @record_missed(id, missed)
-  (storm.last_number, bulletin)
+  storm.last_number
+}
+
+// A correction satisfies no deadline and takes no number: all else stays as it was.
+pub fn State.correct_bulletin(edit self, id: Str, number: Int, correction: Correction) {
+  claim identical(self, State { ..old self, corrections: @corrections })
+
+  if not @bulletins.has((id, number)) { fail error.not_found() }
+  count = @corrections.count_under((id, number))
+  if count >= max_corrections {
+    fail error.conflict("That bulletin has too many corrections.", "too_many_corrections")
+  }
+
+  @corrections.insert((id, number, count + 1), correction)
 }
 
 fn State.record_missed(edit self, id: Str, missed: [Missed]) {
@@ -118,7 +135,7 @@ pub State is saved_state.Stored {
   // If a change breaks one of these, nothing is saved.
   fn rules(before: State, after: State, edit tx: Tx) {
     // A new table won't compile until it's listed here.
-    State { rulebooks, storms, positions, bulletins, missed } = after
+    State { rulebooks, storms, positions, bulletins, missed, corrections } = after
 
     is_supervisor = tx.role >= Role.supervisor.rank
     by_supervisor = rulebooks.all_changes(before.rulebooks, (_, _, _) => is_supervisor)
@@ -127,6 +144,7 @@ pub State is saved_state.Stored {
     is_kept = positions.all_old_rows(before.positions, _ => false)
       and bulletins.all_old_rows(before.bulletins, _ => false)
       and missed.all_old_rows(before.missed, _ => false)
+      and corrections.all_old_rows(before.corrections, _ => false)
     tx.guard_rule("what was logged is never edited or removed", is_kept)
 
     is_numbered = bulletins.all_changes(before.bulletins, ((id, number), _, _) => {
@@ -140,7 +158,25 @@ pub State is saved_state.Stored {
     })
 
     tx.guard_rule("bulletin numbers have no gaps", is_numbered and is_counted)
+
+    is_still_owed = storms.all_changes(before.storms, (id, was, storm) => {
+      was is none
+        or (was is some(earlier)
+          and storm is some(later)
+          and after.keeps_deadlines(id, earlier, later))
+    })
+
+    tx.guard_rule("only a new bulletin moves a deadline back or ends it", is_still_owed)
   }
 }
 
 fn State.last_number(self, id: Str) -> Int { @storms.get(id)?.last_number else 0 }
+
+fn State.keeps_deadlines(self, id: Str, was: Storm, storm: Storm) -> Bool {
+  new_bulletin = @bulletins.get((id, was.last_number + 1))
+  was.series.all((type_id, earlier) => {
+    new_bulletin?.bulletin_type == type_id
+      or (storm.series.get(type_id) is some(series)
+        and series.timetable.due() <= earlier.timetable.due())
+  })
+}

@@ -22,22 +22,23 @@ test "only a supervisor changes the rulebook" {
 }
 
 const stamp = Stamp { by: "ann", at: 0 }
+
+const far_out = Position {
+  observed_at: 0,
+  latitude: 0,
+  longitude: 0,
+  wind_kt: 40,
+  land_km: 900,
+  logged: stamp,
+}
+
 const advisory = Issue { bulletin_type: "advisory", issued_at: 360, logged: stamp }
 
 // A center whose storm "a" has had one bulletin.
 fn center() -> State {
   var state = State {}
   state.set_rulebook(six_hourly, 0)
-  position = Position {
-    observed_at: 0,
-    latitude: 0,
-    longitude: 0,
-    wind_kt: 40,
-    land_km: 900,
-    logged: stamp,
-  }
-
-  state.open_storm("a", "Alfred", "2026", position)
+  state.open_storm("a", "Alfred", "2026", far_out)
   _ = state.issue_bulletin("a", advisory)
   state
 }
@@ -58,4 +59,16 @@ test "a number can't be skipped, or used up without a bulletin" {
   expect broken_by(state => {
     _ = state.storms.update("a", storm => { _ = storm.issue(advisory) })
   }) == "bulletin numbers have no gaps"
+}
+
+test "a deadline can't be postponed or dropped without a bulletin" {
+  rule = "only a new bulletin moves a deadline back or ends it"
+  var before = State {}
+  before.storms.put("a", Storm("Alfred", "2026", far_out, six_hourly))
+  later = Position { ..far_out, logged: Stamp { by: "ann", at: 400 } }
+  expect broken_rule(before, :forecaster, state => {
+    state.storms.put("a", Storm("Alfred", "2026", later, six_hourly))
+  }) == rule
+
+  expect broken_rule(before, :forecaster, state => state.storms.remove("a")) == rule
 }

@@ -1,19 +1,23 @@
 // Logging the bulletins that were issued.
+import error
 import json { Json }
 import server/http { Request, Response, SignedIn }
 import server/verbs { Verbs }
-import /src/bulletin { Bulletin, Issue }
+import /src/bulletin { Correction, Issue }
 import /src/minutes { moment_of }
-import /src/names { Slug }
-import /src/state { database }
+import /src/names { Remark, Slug }
+import /src/state { database, State }
 import ./inputs { Paging, stamp_of, time_of_event }
 
 pub fn add_routes(edit router: http.Router<Text>) {
   router.write("POST /storms/:id/bulletins", issue)
   router.read("GET /storms/:id/bulletins", list)
+  router.write("POST /storms/:id/bulletins/:number/corrections", correct)
 }
 
 data MetView is Json { due: Moment, minutes_late: Int }
+
+data CorrectionView is Json { correction: Int, reason: Text, logged_at: Moment, logged_by: Text }
 
 data BulletinView is Json {
   number: Int,
@@ -23,9 +27,21 @@ data BulletinView is Json {
   met: MetView?,
   logged_at: Moment,
   logged_by: Text,
+  corrections: List<CorrectionView>,
 }
 
-fn bulletin_view(number: Int, bulletin: Bulletin) -> BulletinView {
+fn bulletin_view(state: State, id: Str, number: Int) -> BulletinView {
+  bulletin = error.found(state.bulletins.get((id, number)))
+  corrections = state.corrections.all().under((id, number)).map(row => {
+    Correction { reason, logged } = row.value()
+    CorrectionView {
+      correction: row.key().2,
+      reason,
+      logged_at: moment_of(logged.at),
+      logged_by: logged.by,
+    }
+  })
+
   BulletinView {
     number,
     bulletin_type: bulletin.bulletin_type,
@@ -36,6 +52,7 @@ fn bulletin_view(number: Int, bulletin: Bulletin) -> BulletinView {
     }),
     logged_at: moment_of(bulletin.logged.at),
     logged_by: bulletin.logged.by,
+    corrections,
   }
 }
 
@@ -51,8 +68,8 @@ fn issue(caller: SignedIn<Text>, request: Request, id: Str, new: NewBulletin) ->
       logged: stamp,
     }
 
-    (number, bulletin) = state.issue_bulletin(id, report)
-    http.json_of(201, bulletin_view(number, bulletin))
+    number = state.issue_bulletin(id, report)
+    http.json_of(201, bulletin_view(state, id, number))
   })
 }
 
@@ -62,10 +79,23 @@ fn list(_: SignedIn<Text>, request: Request, id: Str, paging: Paging) -> Bulleti
   database.read(request, state => {
     _ = state.storm(id)
     rows = state.bulletins.all().under(id)
-    page = rows.page(paging.from, paging.limit, ((_, number), bulletin) => {
-      bulletin_view(number, bulletin)
-    })
-
+    page =
+      rows.page(paging.from, paging.limit, ((_, number), _) => bulletin_view(state, id, number))
     BulletinPage { bulletins: page.items, next: page.next }
+  })
+}
+
+data NewCorrection is Json { reason: Remark }
+
+fn correct(
+  caller: SignedIn<Text>,
+  request: Request,
+  id: Str,
+  number: Int,
+  new: NewCorrection,
+) -> Response {
+  database.write(request, caller, (state, tx) => {
+    state.correct_bulletin(id, number, Correction { reason: new.reason, logged: stamp_of(tx) })
+    http.json_of(201, bulletin_view(state, id, number))
   })
 }
