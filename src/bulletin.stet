@@ -4,23 +4,31 @@ import ./minutes { Minute }
 import ./names { Remark, Slug }
 import ./position { Stamp }
 
+// A routine bulletin follows the cycle, and a special one follows a sudden change.
+pub type Kind = routine | special
+
 // What a forecaster reports.
 pub data Issue {
   bulletin_type: Slug,
+  kind: Kind = :routine,
   issued_at: Minute,
   number: Int? = none,  // the number that they gave it, if they want that checked
   logged: Stamp,
 }
 
+// A deadline that a bulletin met, on time or late.
+pub data Met { kind: Kind, due: Minute }
+
 pub data Bulletin {
   bulletin_type: Slug,
   desk: Slug,
+  kind: Kind,
   issued_at: Minute,
-  met: Minute?,  // the deadline that it met, on time or late
+  met: List<Met>,
   logged: Stamp,
 }
 
 // A correction goes out under the number of the bulletin that it corrects.
 pub data Correction { reason: Remark, logged: Stamp }
 
-pub data Missed { bulletin_type: Slug, desk: Slug, deadlines: Span }
+pub data Missed { bulletin_type: Slug, desk: Slug, kind: Kind, deadlines: Span }

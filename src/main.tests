@@ -128,11 +128,12 @@ fn open_storm(client: TestClient, name: Str, wind_kt: Int = 40, land_km: Int = 9
   "/storms/{post_storm(client, name, position(wind_kt, land_km)).text_at("id")}"
 }
 
-// Returns a reply's deadlines, as in "advisory 12:00".
+// Returns a reply's deadlines, as in "advisory 12:00" or "special advisory 09:45".
 fn deadlines(reply: Reply, path: Str = "deadlines") -> List<Text> {
   List.filled_by(reply.int_at("{path}.size"), index => {
     due = reply.text_at("{path}.{index}.due")
-    "{reply.text_at("{path}.{index}.bulletin_type")} {due[11..16]}"
+    prefix = if reply.text_at("{path}.{index}.kind") == "special" { "special " } else { "" }
+    "{prefix}{reply.text_at("{path}.{index}.bulletin_type")} {due[11..16]}"
   })
 }
 
@@ -280,14 +281,14 @@ test "a bulletin meets its own type's deadline, and an extra one meets none" {
     ann = open_center()
     storm = open_storm(ann, "Alfred", land_km: 100)
     extra = issue(ann, storm)
-    expect extra.int_at("number") == 1 and not extra.contains("minutes_late")
+    expect extra.int_at("number") == 1 and extra.int_at("met.size") == 0
     expect deadlines(ann.get(storm)) == ["coastal 09:30", "advisory 12:00"]
 
     wait(2h + 40m)
-    expect issue(ann, storm).int_at("met.minutes_late") == 0
+    expect issue(ann, storm).int_at("met.0.minutes_late") == 0
     expect deadlines(ann.get(storm)) == ["coastal 09:30", "advisory 18:00"]
     late = issue(ann, storm, bulletin("coastal"))
-    expect late.int_at("number") == 3 and late.int_at("met.minutes_late") == 130
+    expect late.int_at("number") == 3 and late.int_at("met.0.minutes_late") == 130
     expect deadlines(ann.get(storm)) == ["coastal 12:30", "advisory 18:00"]
   })
 }
@@ -299,7 +300,7 @@ test "a bulletin that's logged afterward is judged by when it was issued" {
     wait(3h + 5m)
     _ = ann.put("{storm}/warnings/north", `{"level": "warning"}`)
     logged = issue(ann, storm, bulletin("advisory").put("issued_at", "2027-03-01T12:00:59Z"))
-    expect logged.int_at("met.minutes_late") == 0
+    expect logged.int_at("met.0.minutes_late") == 0
     expect logged.text_at("logged_at") == "2027-03-01T12:05:00.000Z"
     expect deadlines(ann.get(storm)) == ["advisory 13:00"]
   })
@@ -366,5 +367,66 @@ test "a correction keeps its bulletin's number, and doesn't satisfy the next dea
     expect deadlines(ann.get(storm)) == ["advisory 18:00"]
     expect ann.post("{storm}/bulletins/2/corrections", reason).status() == 404
     expect issue(ann, storm).int_at("number") == 2
+  })
+}
+
+// ## Special bulletins
+
+const specials_json = `
+  {"bulletin_types": [
+    {"id": "advisory", "desk": "public", "every_minutes": 360, "special": {
+      "within_minutes": 45, "wind_rise_kt": 30, "on_landfall": true, "on_new_warning": true}},
+    {"id": "shipping", "desk": "marine", "every_minutes": 1440}]}
+  `
+
+fn special() -> json.Writer { bulletin("advisory").put("kind", "special") }
+
+test "a sudden change adds a special bulletin, and neither kind stands in for the other" {
+  with_server(() => {
+    ann = open_center(specials_json)
+    storm = open_storm(ann, "Alfred")
+    wait(2h + 30m)
+    expect deadlines(log_position(ann, storm, position(69, 900)))
+      == ["advisory 12:00", "shipping 00:00"]
+    expect deadlines(log_position(ann, storm, position(70, 900)))
+      == ["advisory 12:00", "special advisory 12:15", "shipping 00:00"]
+
+    _ = issue(ann, storm, special())
+    expect deadlines(log_position(ann, storm, position(75, 900)))
+      == ["advisory 12:00", "shipping 00:00"]
+
+    _ = log_position(ann, storm, position(75, 0))
+    _ = issue(ann, storm)
+    expect deadlines(ann.get(storm))
+      == ["special advisory 12:15", "advisory 18:00", "shipping 00:00"]
+  })
+}
+
+test "a second change doesn't postpone a special, and an earlier bulletin doesn't cover it" {
+  with_server(() => {
+    ann = open_center(specials_json)
+    storm = open_storm(ann, "Alfred")
+    _ = ann.put("{storm}/warnings/north", `{"level": "watch"}`)
+    wait(30m)
+    worse = log_position(ann, storm, position(40, 0))
+    expect deadlines(worse)[0] == "special advisory 09:45"
+    expect worse.json_at("deadlines.0.reasons") == `["new_warning","landfall"]`
+
+    expect issue(ann, storm, special().put("issued_at", "2027-03-01T09:29:00Z")).json_at("met")
+      == "[]"
+    wait(30m)
+    expect issue(ann, storm, special()).int_at("met.0.minutes_late") == 15
+  })
+}
+
+test "only a new or a higher warning is a sudden change" {
+  with_server(() => {
+    ann = open_center(specials_json)
+    storm = open_storm(ann, "Alfred")
+    for (level, count) in [("watch", 3), ("watch", 2), ("warning", 3), ("watch", 2)] {
+      reply = ann.put("{storm}/warnings/north", json.object().put("level", level).finish())
+      expect reply.int_at("deadlines.size") == count
+      _ = issue(ann, storm, special())
+    }
   })
 }

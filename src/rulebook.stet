@@ -2,6 +2,7 @@
 import json { Json }
 import ./cycle { Cycle, Interval, MinutesOfDay }
 import ./names { Slug }
+import ./sudden { SpecialRule }
 
 pub type Knots = Int where 0 <= it <= 300
 pub type Kilometers = Int where 0 <= it <= 20_000
@@ -32,6 +33,7 @@ pub data BulletinType {
   faster: List<FasterCycle> = [],
   offset_minutes: MinutesOfDay = 0,  // how long after 00:00 UTC its cycles start
   early_minutes: MinutesOfDay = 30,  // how long before a deadline a bulletin can meet it
+  special: SpecialRule? = none,
 }
 
 pub type BulletinTypes = List<BulletinType>

@@ -1,17 +1,25 @@
 // What one storm owes for one type of bulletin.
 import server/store
+import ./bulletin { Bulletin, Issue, Met, Missed }
 import ./cycle { MinutesOfDay }
 import ./minutes { Minute }
 import ./names { Slug }
+import ./position { Position }
 import ./rulebook { BulletinType, Threat }
-import ./timetable { Settled, Timetable }
+import ./sudden { Change, SpecialRule }
+import ./timetable { Timetable }
+
+// A special bulletin that's owed. `raised_at` is the time of the latest change that it's for.
+pub data Special { due: Minute, raised_at: Minute, reasons: List<Change> }
 
 // A series keeps its own copy of what it needs from the rulebook, so it carries on even if its
 // type is removed from there.
 pub type Series {
   pub readonly desk: Slug,
   pub readonly timetable: Timetable,
+  pub readonly special: Special? = none,
   early_minutes: MinutesOfDay,
+  reported_wind: Position? = none,  // the last position whose wind called for a special
 }
 
 pub Series is store.Row
@@ -32,8 +40,66 @@ pub fn Series.follow(edit self, rules: BulletinType, threat: Threat, now: Minute
   @timetable.change_cycle(rules.cycle_for(threat), now)
 }
 
-pub fn Series.issue(edit self, at: Minute) -> Settled { @timetable.issue(at, @early_minutes) }
+// Owes a special bulletin if the rule covers any of these changes. If one is owed already, it will
+// do for these too, and the earlier deadline stands.
+pub fn Series.notice(edit self, rule: SpecialRule, changes: [Change], now: Minute) {
+  claim @is_no_later_than(old self) and @timetable == old @timetable
+  claim if changes.any(change => rule.covers(change)) {
+    @special is some(special) and special.due <= now + rule.within_minutes
+  } else {
+    @special == old @special
+  }
+
+  reasons = changes.filter(change => rule.covers(change))
+  if reasons.is_empty() { return }
+
+  due = now + rule.within_minutes
+  var special = @special else Special { due, raised_at: now, reasons: [] }
+  special.due = min(special.due, due)
+  special.raised_at = max(special.raised_at, now)
+  for reason in reasons { special.reasons.push_unique(reason) }
+  @special = special
+}
+
+pub fn Series.notice_wind(edit self, rule: SpecialRule, track: [Position], position: Position) {
+  claim @is_no_later_than(old self) and @timetable == old @timetable
+
+  changes = rule.wind_changes(track, @reported_wind, position)
+  if not changes.is_empty() { @reported_wind = position }
+  @notice(rule, changes, position.logged.at)
+}
+
+// Returns the bulletin, and the deadlines before it that now never will get theirs.
+pub fn Series.issue(edit self, issue: Issue) -> (Bulletin, List<Missed>) {
+  // Neither kind of bulletin stands in for the other.
+  claim if issue.kind is :special { @timetable == old @timetable }
+  claim if issue.kind is :routine { @special == old @special }
+
+  Issue { bulletin_type, kind, issued_at, logged, .. } = issue
+  var met = List<Met>(), missed = List<Missed>()
+  if kind is :routine {
+    settled = @timetable.issue(issued_at, @early_minutes)
+    if settled.met is some(due) { met.push(Met { kind: :routine, due }) }
+    missed = settled.missed.map(deadlines => {
+      Missed { bulletin_type, desk: @desk, kind: :routine, deadlines }
+    })
+  }
+
+  // A bulletin that went out before a change can't have told of it.
+  if kind is :special and @special is some(special) and issued_at >= special.raised_at {
+    met.push(Met { kind: :special, due: special.due })
+    @special = none
+  }
+
+  (Bulletin { bulletin_type, desk: @desk, kind, issued_at, met, logged }, missed)
+}
 
 pub spec fn Series.is_no_later_than(self, was: Series) -> Bool {
-  @timetable.is_no_later_than(was.timetable)
+  keeps_special = if was.special is some(earlier) {
+    @special is some(special) and special.due <= earlier.due
+  } else {
+    true
+  }
+
+  @timetable.is_no_later_than(was.timetable) and keeps_special
 }

@@ -9,7 +9,9 @@ import ./minutes { Minute }
 import ./names { Name, Slug }
 import ./position { Position }
 import ./rulebook { Rulebook, WarningLevel }
+import ./series { Series }
 import ./storm { Storm }
+import ./sudden
 
 // The key of `name` is a storm's season and name. One storm under two ids would have two sets of
 // bulletin numbers.
@@ -81,7 +83,9 @@ fn State.check_name(self, id: Str, storm: Storm) {
 
 pub fn State.log_position(edit self, id: Str, position: Position) {
   var storm = @storm(id)
-  storm.move_to(position, @rules_in_force())
+  since = position.observed_at - sudden.max_window_hours * 60
+  track = @positions.all().under(id).from((id, since)).values()
+  storm.move_to(position, track, @rules_in_force())
   @storms.put(id, storm)
   @add_to_track(id, position)
 }
@@ -176,7 +180,12 @@ fn State.keeps_deadlines(self, id: Str, was: Storm, storm: Storm) -> Bool {
   new_bulletin = @bulletins.get((id, was.last_number + 1))
   was.series.all((type_id, earlier) => {
     new_bulletin?.bulletin_type == type_id
-      or (storm.series.get(type_id) is some(series)
-        and series.timetable.due() <= earlier.timetable.due())
+      or (storm.series.get(type_id) is some(series) and is_no_later(series, earlier))
   })
+}
+
+fn is_no_later(series: Series, was: Series) -> Bool {
+  if series.timetable.due() > was.timetable.due() { return false }
+  earlier = was.special else return true
+  series.special is some(special) and special.due <= earlier.due
 }

@@ -7,6 +7,7 @@ import ./names { Name, Slug }
 import ./position { Position }
 import ./rulebook { Rulebook, Threat, WarningLevel }
 import ./series { Series }
+import ./sudden { Change }
 
 const max_warning_zones = 200
 
@@ -58,11 +59,25 @@ pub fn Storm.follow(edit self, rules: Rulebook, now: Minute) {
 }
 
 // A position that's older than the current one only fills in the track. The timetables change from
-// when a position is logged, and not from when it was observed.
-pub fn Storm.move_to(edit self, position: Position, rules: Rulebook) {
+// when a position is logged, and not from when it was observed. `track` has the recent positions
+// before this one.
+pub fn Storm.move_to(edit self, position: Position, track: [Position], rules: Rulebook) {
   if position.observed_at < @position.observed_at { return }
+  var changes = List<Change>()
+  if position.land_km == 0 and @position.land_km > 0 { changes.push(:landfall) }
+
   @position = position
   @follow(rules, position.logged.at)
+  @notice(changes, rules, position.logged.at)
+  for type_id, edit series in @series {
+    if rules.find(type_id)?.special is some(rule) { series.notice_wind(rule, track, position) }
+  }
+}
+
+fn Storm.notice(edit self, changes: [Change], rules: Rulebook, now: Minute) {
+  for type_id, edit series in @series {
+    if rules.find(type_id)?.special is some(rule) { series.notice(rule, changes, now) }
+  }
 }
 
 pub fn Storm.set_warning(edit self, zone: Slug, level: WarningLevel, rules: Rulebook, now: Minute) {
@@ -70,8 +85,10 @@ pub fn Storm.set_warning(edit self, zone: Slug, level: WarningLevel, rules: Rule
     fail error.conflict("The storm has too many zones under warning.", "too_many_zones")
   }
 
+  is_raised = level.rank > (@warnings.get(zone)?.rank else 0)
   @warnings[zone] = level
   @follow(rules, now)
+  if is_raised { @notice([:new_warning], rules, now) }
 }
 
 pub fn Storm.lift_warning(edit self, zone: Slug, rules: Rulebook, now: Minute) {
@@ -95,12 +112,9 @@ pub fn Storm.issue(edit self, issue: Issue) -> (Bulletin, List<Missed>) {
     fail error.conflict("The storm wasn't open at that time.", "before_opening")
   }
 
-  Issue { bulletin_type, issued_at, logged, .. } = issue
-  edit series = @series.get(bulletin_type)
+  edit series = @series.get(issue.bulletin_type)
     else fail error.conflict("The storm doesn't owe that type of bulletin.", "not_owed")
-  settled = series.issue(issued_at)
-  desk = series.desk
+  issued = series.issue(issue)
   @last_number += 1
-  missed = settled.missed.map(deadlines => Missed { bulletin_type, desk, deadlines })
-  (Bulletin { bulletin_type, desk, issued_at, met: settled.met, logged }, missed)
+  issued
 }

@@ -3,7 +3,7 @@ import error
 import json { Json }
 import server/http { Request, Response, SignedIn }
 import server/verbs { Verbs }
-import /src/bulletin { Correction, Issue }
+import /src/bulletin { Correction, Issue, Kind }
 import /src/minutes { moment_of }
 import /src/names { Remark, Slug }
 import /src/state { database, State }
@@ -15,7 +15,7 @@ pub fn add_routes(edit router: http.Router<Text>) {
   router.write("POST /storms/:id/bulletins/:number/corrections", correct)
 }
 
-data MetView is Json { due: Moment, minutes_late: Int }
+data MetView is Json { kind: Kind, due: Moment, minutes_late: Int }
 
 data CorrectionView is Json { correction: Int, reason: Text, logged_at: Moment, logged_by: Text }
 
@@ -23,8 +23,9 @@ data BulletinView is Json {
   number: Int,
   bulletin_type: Text,
   desk: Text,
+  kind: Kind,
   issued_at: Moment,
-  met: MetView?,
+  met: List<MetView>,
   logged_at: Moment,
   logged_by: Text,
   corrections: List<CorrectionView>,
@@ -46,9 +47,14 @@ fn bulletin_view(state: State, id: Str, number: Int) -> BulletinView {
     number,
     bulletin_type: bulletin.bulletin_type,
     desk: bulletin.desk,
+    kind: bulletin.kind,
     issued_at: moment_of(bulletin.issued_at),
-    met: bulletin.met.map(due => {
-      MetView { due: moment_of(due), minutes_late: max(bulletin.issued_at - due, 0) }
+    met: bulletin.met.map(met => {
+      MetView {
+        kind: met.kind,
+        due: moment_of(met.due),
+        minutes_late: max(bulletin.issued_at - met.due, 0),
+      }
     }),
     logged_at: moment_of(bulletin.logged.at),
     logged_by: bulletin.logged.by,
@@ -56,13 +62,19 @@ fn bulletin_view(state: State, id: Str, number: Int) -> BulletinView {
   }
 }
 
-data NewBulletin is Json { bulletin_type: Slug, issued_at: Moment? = none, number: Int? = none }
+data NewBulletin is Json {
+  bulletin_type: Slug,
+  kind: Kind = :routine,
+  issued_at: Moment? = none,
+  number: Int? = none,
+}
 
 fn issue(caller: SignedIn<Text>, request: Request, id: Str, new: NewBulletin) -> Response {
   database.write(request, caller, (state, tx) => {
     stamp = stamp_of(tx)
     report = Issue {
       bulletin_type: new.bulletin_type,
+      kind: new.kind,
       issued_at: time_of_event(new.issued_at, stamp.at),
       number: new.number,
       logged: stamp,

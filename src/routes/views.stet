@@ -1,9 +1,11 @@
 // How storms and their deadlines are shown.
 import json { Json }
+import /src/bulletin { Kind }
 import /src/minutes { Minute, moment_of }
 import /src/position { Degrees, Position }
 import /src/rulebook { WarningLevel }
 import /src/storm { Storm }
+import /src/sudden { Change }
 
 pub data PositionView is Json {
   observed_at: Moment,
@@ -34,8 +36,10 @@ pub data Deadline is Json {
   storm: Text,
   desk: Text,
   bulletin_type: Text,
+  kind: Kind,
   every_minutes: Int? = none,
   next_due: Moment? = none,  // If a routine bulletin is overdue, this is the upcoming deadline.
+  reasons: List<Change>? = none,
 }
 
 // Returns the storm's next deadlines, soonest first.
@@ -43,16 +47,30 @@ pub fn deadlines_of(id: Str, storm: Storm, now: Minute) -> List<Deadline> {
   var deadlines = List<Deadline>()
   for type_id, series in storm.series {
     due = series.timetable.due()
-    deadlines.push(Deadline {
+    routine = Deadline {
       due: moment_of(due),
       is_overdue: due < now,
       storm_id: id,
       storm: storm.name,
       desk: series.desk,
       bulletin_type: type_id,
+      kind: :routine,
       every_minutes: series.timetable.cycle.every_minutes,
       next_due: if due < now { moment_of(series.timetable.upcoming(now)) } else { none },
-    })
+    }
+
+    deadlines.push(routine)
+    if series.special is some(special) {
+      deadlines.push(Deadline {
+        ..routine,
+        due: moment_of(special.due),
+        is_overdue: special.due < now,
+        kind: :special,
+        every_minutes: none,
+        next_due: none,
+        reasons: special.reasons,
+      })
+    }
   }
 
   deadlines.sorted_by(deadline => deadline.due)

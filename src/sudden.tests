@@ -1,0 +1,28 @@
+import ./position { Stamp }
+import ./rulebook { Knots }
+
+const rule = SpecialRule { within_minutes: 60, wind_rise_kt: 30, wind_fall_kt: 40 }
+
+fn fix(minute: Int, wind_kt: Knots) -> Position {
+  logged = Stamp { by: "ann", at: minute }
+  Position { observed_at: minute, latitude: 0, longitude: 0, wind_kt, land_km: 900, logged }
+}
+
+test "a change counts from the lowest or highest wind in the window" {
+  track = [fix(0, 50), fix(360, 45), fix(720, 70)]
+  expect rule.wind_changes(track, none, fix(1_080, 74)) == []
+  expect rule.wind_changes(track, none, fix(1_080, 75)) == [:rapid_strengthening]
+  expect rule.wind_changes(track, none, fix(1_080, 31)) == []
+  expect rule.wind_changes(track, none, fix(1_080, 30)) == [:rapid_weakening]
+}
+
+test "the window includes its first minute" {
+  expect rule.wind_changes([fix(0, 50)], none, fix(1_440, 80)) == [:rapid_strengthening]
+  expect rule.wind_changes([fix(0, 50)], none, fix(1_441, 80)) == []
+}
+
+test "one surge calls for one special, and a second surge for another" {
+  track = [fix(0, 50), fix(0, 80)]
+  expect rule.wind_changes(track, track[1], fix(360, 109)) == []
+  expect rule.wind_changes(track, track[1], fix(360, 110)) == [:rapid_strengthening]
+}
