@@ -7,10 +7,14 @@ import ./position { Stamp }
 // A routine bulletin follows the cycle, and a special one follows a sudden change.
 pub type Kind = routine | special
 
+// What a final bulletin ends: its own type for this storm, or all that the storm owes.
+pub type Scope = series | storm
+
 // What a forecaster reports.
 pub data Issue {
   bulletin_type: Slug,
   kind: Kind = :routine,
+  final_for: Scope? = none,
   issued_at: Minute,
   number: Int? = none,  // the number that they gave it, if they want that checked
   logged: Stamp,
@@ -23,6 +27,7 @@ pub data Bulletin {
   bulletin_type: Slug,
   desk: Slug,
   kind: Kind,
+  final_for: Scope?,
   issued_at: Minute,
   met: List<Met>,
   logged: Stamp,

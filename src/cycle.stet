@@ -32,6 +32,10 @@ pub fn Cycle.last_before(self, end: Minute) -> Minute {
 // one Span, so a storm that's been forgotten costs no more than any other.
 pub data Span { cycle: Cycle, from: Minute, until: Minute }
 
+pub fn Span.only(minute: Minute) -> Span {
+  Span { cycle: Cycle { every_minutes: 1, offset_minutes: 0 }, from: minute, until: minute + 1 }
+}
+
 pub spec fn Span.has(self, minute: Int) -> Bool { @from <= minute < @until and @cycle.has(minute) }
 
 pub spec fn any_has(spans: [Span], minute: Int) -> Bool {

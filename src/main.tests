@@ -430,3 +430,53 @@ test "only a new or a higher warning is a sudden change" {
     }
   })
 }
+
+// ## Final bulletins
+
+fn final(type_id: Str, scope: Str) -> json.Writer { bulletin(type_id).put("final_for", scope) }
+
+test "a storm's final bulletin ends all that it owes, and only corrections can follow" {
+  with_server(() => {
+    ann = open_center()
+    storm = open_storm(ann, "Alfred", land_km: 100)
+    expect deadlines(log_position(ann, storm, position(0, 100))).size == 2
+    expect issue(ann, storm, final("advisory", "storm")).status() == 201
+    expect log_in("chief").put("/rulebook", specials_json).status() == 200
+    expect ann.get(storm).text_at("status") == "finalized" and deadlines(ann.get(storm)) == []
+    expect deadlines(ann.get("/desks/marine")) == []
+
+    expect issue(ann, storm).text_at("error") == "storm_closed"
+    expect log_position(ann, storm, position(40, 100)).text_at("error") == "storm_closed"
+    expect ann.put("{storm}/warnings/north", `{"level": "watch"}`).status() == 409
+    expect ann.post("{storm}/bulletins/1/corrections", `{"reason": "A typo."}`).status() == 201
+  })
+}
+
+test "one series can end once the rulebook no longer calls for it, and can start again" {
+  with_server(() => {
+    ann = open_center()
+    storm = open_storm(ann, "Alfred", land_km: 100)
+    expect issue(ann, storm, final("coastal", "series")).text_at("error") == "still_required"
+    expect issue(ann, storm, final("advisory", "series")).text_at("error") == "still_required"
+
+    _ = log_position(ann, storm, position(40, 301))
+    expect issue(ann, storm, final("coastal", "series")).status() == 201
+    expect deadlines(ann.get(storm)) == ["advisory 12:00"]
+    wait(1h)
+    expect deadlines(log_position(ann, storm, position(40, 300)))
+      == ["advisory 12:00", "coastal 12:30"]
+  })
+}
+
+test "a final bulletin can't be dated before another, and meets both kinds of deadline" {
+  with_server(() => {
+    ann = open_center(specials_json)
+    storm = open_storm(ann, "Alfred")
+    wait(2h + 45m)
+    _ = log_position(ann, storm, position(40, 0))
+    _ = issue(ann, storm, bulletin("shipping"))
+    earlier = final("advisory", "storm").put("issued_at", "2027-03-01T11:44:00Z")
+    expect issue(ann, storm, earlier).text_at("error") == "not_last"
+    expect issue(ann, storm, final("advisory", "storm")).int_at("met.size") == 2
+  })
+}

@@ -1,7 +1,7 @@
 // What one storm owes for one type of bulletin.
 import server/store
 import ./bulletin { Bulletin, Issue, Met, Missed }
-import ./cycle { MinutesOfDay }
+import ./cycle { MinutesOfDay, Span }
 import ./minutes { Minute }
 import ./names { Slug }
 import ./position { Position }
@@ -18,6 +18,7 @@ pub type Series {
   pub readonly desk: Slug,
   pub readonly timetable: Timetable,
   pub readonly special: Special? = none,
+  pub readonly last_issued_at: Minute? = none,
   early_minutes: MinutesOfDay,
   reported_wind: Position? = none,  // the last position whose wind called for a special
 }
@@ -71,13 +72,14 @@ pub fn Series.notice_wind(edit self, rule: SpecialRule, track: [Position], posit
 
 // Returns the bulletin, and the deadlines before it that now never will get theirs.
 pub fn Series.issue(edit self, issue: Issue) -> (Bulletin, List<Missed>) {
-  // Neither kind of bulletin stands in for the other.
-  claim if issue.kind is :special { @timetable == old @timetable }
-  claim if issue.kind is :routine { @special == old @special }
+  // Neither kind of bulletin stands in for the other, unless it's the final one.
+  claim if issue.final_for is none and issue.kind is :special { @timetable == old @timetable }
+  claim if issue.final_for is none and issue.kind is :routine { @special == old @special }
 
-  Issue { bulletin_type, kind, issued_at, logged, .. } = issue
+  Issue { bulletin_type, kind, final_for, issued_at, logged, .. } = issue
+  is_final = final_for is not none
   var met = List<Met>(), missed = List<Missed>()
-  if kind is :routine {
+  if kind is :routine or is_final {
     settled = @timetable.issue(issued_at, @early_minutes)
     if settled.met is some(due) { met.push(Met { kind: :routine, due }) }
     missed = settled.missed.map(deadlines => {
@@ -86,12 +88,33 @@ pub fn Series.issue(edit self, issue: Issue) -> (Bulletin, List<Missed>) {
   }
 
   // A bulletin that went out before a change can't have told of it.
-  if kind is :special and @special is some(special) and issued_at >= special.raised_at {
+  if (kind is :special or is_final)
+      and @special is some(special)
+      and issued_at >= special.raised_at {
     met.push(Met { kind: :special, due: special.due })
     @special = none
   }
 
-  (Bulletin { bulletin_type, desk: @desk, kind, issued_at, met, logged }, missed)
+  @last_issued_at = max(@last_issued_at else issued_at, issued_at)
+  (Bulletin { bulletin_type, desk: @desk, kind, final_for, issued_at, met, logged }, missed)
+}
+
+// The deadlines that have passed without a bulletin.
+pub fn Series.overdue(self, bulletin_type: Str, now: Minute) -> List<Missed> {
+  var missed = @timetable.owed_before(now).map(deadlines => {
+    Missed { bulletin_type, desk: @desk, kind: :routine, deadlines }
+  })
+
+  if @special is some(special) and special.due < now {
+    missed.push(Missed {
+      bulletin_type,
+      desk: @desk,
+      kind: :special,
+      deadlines: Span.only(special.due),
+    })
+  }
+
+  missed
 }
 
 pub spec fn Series.is_no_later_than(self, was: Series) -> Bool {

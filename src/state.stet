@@ -10,17 +10,22 @@ import ./names { Name, Slug }
 import ./position { Position }
 import ./rulebook { Rulebook, WarningLevel }
 import ./series { Series }
-import ./storm { Storm }
+import ./storm { Status, Storm }
 import ./sudden
 
 // The key of `name` is a storm's season and name. One storm under two ids would have two sets of
 // bulletin numbers.
-data StormIndexes { name: store.Index<(Text, Text)>, season: store.Index<Text> }
+data StormIndexes {
+  name: store.Index<(Text, Text)>,
+  season: store.Index<Text>,
+  status: store.Index<Text>,
+}
 
 StormIndexes is store.Indexes<Text, Storm> {
   fn add_keys(edit self, _id: Text, storm: Storm) {
     @name.add_unique((storm.season, unicode.name_key(storm.name)))
     @season.add(storm.season)
+    @status.add(storm.status.name)
   }
 }
 
@@ -44,6 +49,7 @@ pub State is store.Tables
 pub const database = saved_state.Database<State>.new()
 
 const current = "current"
+const max_open_storms = 200
 const max_corrections = 100
 
 pub fn State.rulebook(self) -> Rulebook? { @rulebooks.get(current) }
@@ -54,12 +60,14 @@ fn State.rules_in_force(self) -> Rulebook {
 
 pub fn State.set_rulebook(edit self, rules: Rulebook, now: Minute) {
   @rulebooks.put(current, rules)
-  for id in @storms.all().keys() { _ = @storms.update(id, storm => storm.follow(rules, now)) }
+  for (id, _) in @open_storms() { _ = @storms.update(id, storm => storm.follow(rules, now)) }
 }
 
 pub fn State.storm(self, id: Str) -> Storm { error.found(@storms.get(id)) }
 
-pub fn State.open_storms(self) -> List<(Text, Storm)> { @storms.all().to_list() }
+pub fn State.open_storms(self) -> List<(Text, Storm)> {
+  @storms.all_with_key(it => it.status, Status.active.name).to_list()
+}
 
 pub fn State.open_storm(edit self, id: Str, name: Name, season: Slug, position: Position) {
   storm = Storm(name, season, position, @rules_in_force())
@@ -109,7 +117,7 @@ pub fn State.lift_warning(edit self, id: Str, zone: Slug, now: Minute) {
 // Returns the bulletin's number.
 pub fn State.issue_bulletin(edit self, id: Str, issue: Issue) -> Int {
   var storm = @storm(id)
-  (bulletin, missed) = storm.issue(issue)
+  (bulletin, missed) = storm.issue(issue, @rules_in_force())
   @storms.put(id, storm)
   @bulletins.insert((id, storm.last_number), bulletin)
   @record_missed(id, missed)
@@ -171,6 +179,19 @@ pub State is saved_state.Stored {
     })
 
     tx.guard_rule("only a new bulletin moves a deadline back or ends it", is_still_owed)
+
+    is_owing = storms.all_new_values(
+      before.storms,
+      storm => (storm.status is :active, storm.series.is_empty()),
+      ((is_active, is_empty)) => is_active != is_empty,
+    )
+    tx.guard_rule("a storm owes bulletins for just as long as it's open", is_owing)
+
+    tx.guard_rule(
+      "there's a limit on open storms",
+      storms.count_by(it => it.status, Status.active.name) <= max_open_storms,
+      message: "Too many storms are open.",
+    )
   }
 }
 
@@ -178,9 +199,13 @@ fn State.last_number(self, id: Str) -> Int { @storms.get(id)?.last_number else 0
 
 fn State.keeps_deadlines(self, id: Str, was: Storm, storm: Storm) -> Bool {
   new_bulletin = @bulletins.get((id, was.last_number + 1))
+  if new_bulletin is some(bulletin) and bulletin.final_for == some(:storm) { return true }
   was.series.all((type_id, earlier) => {
-    new_bulletin?.bulletin_type == type_id
-      or (storm.series.get(type_id) is some(series) and is_no_later(series, earlier))
+    own_bulletin = if new_bulletin?.bulletin_type == type_id { new_bulletin } else { none }
+    match storm.series.get(type_id) {
+      some(series) => own_bulletin is not none or is_no_later(series, earlier)
+      none => own_bulletin?.final_for is not none
+    }
   })
 }
 

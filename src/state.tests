@@ -57,7 +57,7 @@ test "a number can't be skipped, or used up without a bulletin" {
   first = center().bulletins.get(("a", 1)) else panic("it was issued")
   expect broken_by(state => state.bulletins.put(("a", 3), first)) == "bulletin numbers have no gaps"
   expect broken_by(state => {
-    _ = state.storms.update("a", storm => { _ = storm.issue(advisory) })
+    _ = state.storms.update("a", storm => { _ = storm.issue(advisory, six_hourly) })
   }) == "bulletin numbers have no gaps"
 }
 
@@ -71,4 +71,25 @@ test "a deadline can't be postponed or dropped without a bulletin" {
   }) == rule
 
   expect broken_rule(before, :forecaster, state => state.storms.remove("a")) == rule
+}
+
+test "a storm can't be closed without a final bulletin on record" {
+  final = Issue { ..advisory, final_for: :storm }
+  expect broken_by(state => { _ = state.issue_bulletin("a", final) }) is none
+  expect broken_by(state => {
+    number = state.issue_bulletin("a", final)
+    _ = state.bulletins.update(("a", number), bulletin => { bulletin.final_for = none })
+  }) == "only a new bulletin moves a deadline back or ends it"
+}
+
+test "at most 200 storms are open" {
+  for (extra, is_allowed) in [(199, true), (200, false)] {
+    broken = broken_by(
+      state => for index in 0..extra {
+        state.open_storm("{index}", "Storm {index}", "2026", far_out)
+      }
+    )
+
+    expect (broken is none) == is_allowed
+  }
 }

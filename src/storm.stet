@@ -11,16 +11,20 @@ import ./sudden { Change }
 
 const max_warning_zones = 200
 
+pub type Status = active | finalized
+
 pub type Storm {
   pub readonly name: Name,
   pub readonly season: Slug,
+  pub readonly status: Status = :active,
   opened_at: Minute,
+  last_issued_at: Minute,  // `opened_at`, until there's a bulletin
   pub readonly last_number: Int = 0,
   pub readonly position: Position,                         // the latest that was observed
   pub readonly warnings: Map<Text, WarningLevel> = Map(),  // by zone
   pub readonly series: Map<Text, Series> = Map(),          // by the id of the bulletin type
 }
-  claim every method except [issue] { keeps_deadlines(old self, self) }
+  claim every method except [issue, close] { keeps_deadlines(old self, self) }
 
 pub Storm is store.Row
 
@@ -32,8 +36,9 @@ spec fn keeps_deadlines(was: Storm, storm: Storm) -> Bool {
 }
 
 pub fn Storm.new(name: Name, season: Slug, position: Position, rules: Rulebook) -> Storm {
-  var storm = Storm { name, season, opened_at: position.logged.at, position }
-  storm.follow(rules, position.logged.at)
+  now = position.logged.at
+  var storm = Storm { name, season, opened_at: now, last_issued_at: now, position }
+  storm.follow(rules, now)
   storm
 }
 
@@ -46,6 +51,7 @@ fn Storm.threat(self) -> Threat {
 
 // Brings the timetables into line with the rules, and starts each series that they now call for.
 pub fn Storm.follow(edit self, rules: Rulebook, now: Minute) {
+  if @status is not :active { return }
   threat = @threat()
   for type_id, edit series in @series {
     if rules.find(type_id) is some(bulletin_type) { series.follow(bulletin_type, threat, now) }
@@ -62,6 +68,7 @@ pub fn Storm.follow(edit self, rules: Rulebook, now: Minute) {
 // when a position is logged, and not from when it was observed. `track` has the recent positions
 // before this one.
 pub fn Storm.move_to(edit self, position: Position, track: [Position], rules: Rulebook) {
+  @check_active()
   if position.observed_at < @position.observed_at { return }
   var changes = List<Change>()
   if position.land_km == 0 and @position.land_km > 0 { changes.push(:landfall) }
@@ -81,6 +88,7 @@ fn Storm.notice(edit self, changes: [Change], rules: Rulebook, now: Minute) {
 }
 
 pub fn Storm.set_warning(edit self, zone: Slug, level: WarningLevel, rules: Rulebook, now: Minute) {
+  @check_active()
   if @warnings.size >= max_warning_zones and not @warnings.has(zone) {
     fail error.conflict("The storm has too many zones under warning.", "too_many_zones")
   }
@@ -92,18 +100,43 @@ pub fn Storm.set_warning(edit self, zone: Slug, level: WarningLevel, rules: Rule
 }
 
 pub fn Storm.lift_warning(edit self, zone: Slug, rules: Rulebook, now: Minute) {
+  @check_active()
   if not @warnings.has(zone) { fail error.not_found() }
   @warnings.retain((each, _) => each != zone)
   @follow(rules, now)
 }
 
 // Gives a bulletin the storm's next number, and settles what it can of its own series.
-pub fn Storm.issue(edit self, issue: Issue) -> (Bulletin, List<Missed>) {
+pub fn Storm.issue(edit self, issue: Issue, rules: Rulebook) -> (Bulletin, List<Missed>) {
   claim if succeeds { @last_number == old @last_number + 1 }
-  claim every type_id, earlier in old @series {
-    if type_id != issue.bulletin_type { @series.get(type_id) == some(earlier) }
+  claim if issue.final_for is none and (old @series).has(issue.bulletin_type) {
+    @series.has(issue.bulletin_type)
   }
 
+  claim if issue.final_for != some(:storm) {
+    @status == old @status and every type_id, earlier in old @series {
+      if type_id != issue.bulletin_type { @series.get(type_id) == some(earlier) }
+    }
+  }
+
+  @check_issue(issue, rules)
+  edit series = @series.get(issue.bulletin_type) else panic("check_issue found it")
+  (bulletin, skipped) = series.issue(issue)
+  @last_number += 1
+  @last_issued_at = max(@last_issued_at, issue.issued_at)
+  match issue.final_for {
+    none => (bulletin, skipped)
+    some(:series) => {
+      // The bulletin has just settled whatever its own series had overdue.
+      @series.retain((type_id, _) => type_id != issue.bulletin_type)
+      (bulletin, skipped)
+    }
+    some(:storm) => (bulletin, skipped + @close(:finalized, issue.issued_at))
+  }
+}
+
+fn Storm.check_issue(self, issue: Issue, rules: Rulebook) {
+  @check_active()
   if issue.number is some(number) and number != @last_number + 1 {
     fail error.conflict("That isn't the storm's next bulletin number.", "wrong_number")
   }
@@ -112,9 +145,36 @@ pub fn Storm.issue(edit self, issue: Issue) -> (Bulletin, List<Missed>) {
     fail error.conflict("The storm wasn't open at that time.", "before_opening")
   }
 
-  edit series = @series.get(issue.bulletin_type)
+  series = @series.get(issue.bulletin_type)
     else fail error.conflict("The storm doesn't owe that type of bulletin.", "not_owed")
-  issued = series.issue(issue)
-  @last_number += 1
-  issued
+  scope = issue.final_for else return
+  previous = if scope is :storm { some(@last_issued_at) } else { series.last_issued_at }
+  if previous is some(latest) and issue.issued_at < latest {
+    fail error.conflict("Another bulletin was issued after that time.", "not_last")
+  }
+
+  is_called_for = rules.find(issue.bulletin_type) is some(bulletin_type)
+    and bulletin_type.starts_when.is_met_by(@threat())
+  if scope is :series and is_called_for {
+    fail error.conflict("The rulebook still calls for that type of bulletin.", "still_required")
+  }
+}
+
+fn Storm.check_active(self) {
+  if @status is not :active { fail error.conflict("The storm is closed.", "storm_closed") }
+}
+
+// Ends all that the storm owes, and returns what was already overdue.
+fn Storm.close(edit self, status: Status, at: Minute) -> List<Missed> {
+  missed = @overdue(at)
+  @status = status
+  @series = Map()
+  @warnings = Map()
+  missed
+}
+
+pub fn Storm.overdue(self, now: Minute) -> List<Missed> {
+  var missed = List<Missed>()
+  for type_id, series in @series { missed += series.overdue(type_id, now) }
+  missed
 }

@@ -3,7 +3,7 @@ import error
 import json { Json }
 import server/http { Request, Response, SignedIn }
 import server/verbs { Verbs }
-import /src/bulletin { Correction, Issue, Kind }
+import /src/bulletin { Correction, Issue, Kind, Scope }
 import /src/minutes { moment_of }
 import /src/names { Remark, Slug }
 import /src/state { database, State }
@@ -24,6 +24,7 @@ data BulletinView is Json {
   bulletin_type: Text,
   desk: Text,
   kind: Kind,
+  final_for: Scope?,
   issued_at: Moment,
   met: List<MetView>,
   logged_at: Moment,
@@ -48,6 +49,7 @@ fn bulletin_view(state: State, id: Str, number: Int) -> BulletinView {
     bulletin_type: bulletin.bulletin_type,
     desk: bulletin.desk,
     kind: bulletin.kind,
+    final_for: bulletin.final_for,
     issued_at: moment_of(bulletin.issued_at),
     met: bulletin.met.map(met => {
       MetView {
@@ -65,6 +67,7 @@ fn bulletin_view(state: State, id: Str, number: Int) -> BulletinView {
 data NewBulletin is Json {
   bulletin_type: Slug,
   kind: Kind = :routine,
+  final_for: Scope? = none,
   issued_at: Moment? = none,
   number: Int? = none,
 }
@@ -75,6 +78,7 @@ fn issue(caller: SignedIn<Text>, request: Request, id: Str, new: NewBulletin) ->
     report = Issue {
       bulletin_type: new.bulletin_type,
       kind: new.kind,
+      final_for: new.final_for,
       issued_at: time_of_event(new.issued_at, stamp.at),
       number: new.number,
       logged: stamp,

@@ -7,6 +7,7 @@ import /src/minutes { minute_of }
 import /src/names { Name, Slug }
 import /src/rulebook { WarningLevel }
 import /src/state { database, State }
+import /src/storm { Status }
 import ./inputs { NewPosition, Paging, stamp_of }
 import ./views { position_view, PositionView, storm_view, StormView }
 
@@ -36,14 +37,14 @@ fn open(caller: SignedIn<Text>, request: Request, new: NewStorm) -> Response {
   })
 }
 
-data StormSummary is Json { id: Text, name: Text, season: Text }
+data StormSummary is Json { id: Text, name: Text, season: Text, status: Status }
 data StormPage is Json { storms: List<StormSummary>, next: Text? }
 
 // The newest come first.
 fn list(_: SignedIn<Text>, request: Request, paging: Paging) -> StormPage {
   database.read(request, state => {
     page = state.storms.all().reversed().page(paging.from, paging.limit, (id, storm) => {
-      StormSummary { id, name: storm.name, season: storm.season }
+      StormSummary { id, name: storm.name, season: storm.season, status: storm.status }
     })
 
     StormPage { storms: page.items, next: page.next }

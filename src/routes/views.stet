@@ -4,7 +4,7 @@ import /src/bulletin { Kind }
 import /src/minutes { Minute, moment_of }
 import /src/position { Degrees, Position }
 import /src/rulebook { WarningLevel }
-import /src/storm { Storm }
+import /src/storm { Status, Storm }
 import /src/sudden { Change }
 
 pub data PositionView is Json {
@@ -80,6 +80,8 @@ pub data StormView is Json {
   id: Text,
   name: Text,
   season: Text,
+  status: Status,
+  last_number: Int,
   position: PositionView,
   warnings: Map<Text, WarningLevel>,
   deadlines: List<Deadline>,
@@ -90,6 +92,8 @@ pub fn storm_view(id: Str, storm: Storm, now: Minute) -> StormView {
     id,
     name: storm.name,
     season: storm.season,
+    status: storm.status,
+    last_number: storm.last_number,
     position: position_view(storm.position),
     warnings: storm.warnings,
     deadlines: deadlines_of(id, storm, now),
