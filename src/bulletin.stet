@@ -33,6 +33,8 @@ pub data Bulletin {
   logged: Stamp,
 }
 
+pub fn Bulletin.minutes_late(self, met: Met) -> Int { max(@issued_at - met.due, 0) }
+
 // A correction goes out under the number of the bulletin that it corrects.
 pub data Correction { reason: Remark, logged: Stamp }
 

@@ -13,6 +13,7 @@ import ./accounts { Role }
 import ./routes/bulletins
 import ./routes/desks
 import ./routes/rules
+import ./routes/seasons
 import ./routes/storms
 import ./state { database }
 
@@ -22,6 +23,7 @@ fn add_routes(edit router: http.Router<Text>) {
   storms.add_routes(edit router)
   bulletins.add_routes(edit router)
   desks.add_routes(edit router)
+  seasons.add_routes(edit router)
   router.health("/healthz", () => true)
 }
 

@@ -2,7 +2,7 @@
 // 2027-03-01, just after 09:00 UTC.
 import json
 import tasks
-import server/scenarios { Reply, TestClient, anonymous, as_user, kill, start, wait }
+import server/scenarios { Reply, TestClient, anonymous, as_user, kill, move_clock, start, wait }
 
 with scenarios
 
@@ -478,5 +478,65 @@ test "a final bulletin can't be dated before another, and meets both kinds of de
     earlier = final("advisory", "storm").put("issued_at", "2027-03-01T11:44:00Z")
     expect issue(ann, storm, earlier).text_at("error") == "not_last"
     expect issue(ann, storm, final("advisory", "storm")).int_at("met.size") == 2
+  })
+}
+
+// ## The season's record
+
+const record_path = "/seasons/2026-27/record"
+
+test "the record has what was late, what was skipped and what's still overdue" {
+  with_server(() => {
+    ann = open_center()
+    storm = open_storm(ann, "Alfred")
+    wait(3h)
+    _ = issue(ann, storm)
+    wait(18h + 7m)
+    _ = issue(ann, storm)
+    wait(6h)
+
+    record = ann.get(record_path)
+    expect record.json_at("totals") == `{"on_time":1,"late":1,"missing":3}`
+    expect record.json_at("by_desk.public") == record.json_at("totals")
+    expect deadlines(record, "lapses") == ["advisory 18:00", "advisory 06:00", "advisory 12:00"]
+    expect record.text_at("lapses.0.status") == "missing" and record.int_at("lapses.0.count") == 2
+    expect record.json_at("lapses.0.is_still_owed") == "false"
+    expect record.int_at("lapses.1.minutes_late") == 7 and record.int_at("lapses.1.number") == 2
+    expect record.json_at("lapses.2.is_still_owed") == "true"
+
+    page = ann.get("{record_path}?from=1&limit=1")
+    expect deadlines(page, "lapses") == ["advisory 06:00"] and page.int_at("next") == 2
+    expect ann.get("{record_path}?from=9").int_at("lapses.size") == 0
+    expect ann.get("/seasons/2026/record").status() == 404
+  })
+}
+
+test "a final bulletin doesn't wipe out what another desk had missed" {
+  with_server(() => {
+    ann = open_center(specials_json)
+    storm = open_storm(ann, "Alfred")
+    _ = log_position(ann, storm, position(40, 0))
+    wait(16h)
+    _ = issue(ann, storm, final("shipping", "storm"))
+    wait(48h)
+
+    record = ann.get(record_path)
+    expect record.json_at("by_desk.public") == `{"on_time":0,"late":0,"missing":4}`
+    expect record.json_at("by_desk.marine") == `{"on_time":0,"late":1,"missing":0}`
+    expect deadlines(record, "lapses")[0] == "special advisory 09:45"
+  })
+}
+
+test "deadlines that pass while the server is down for a year are all counted" {
+  with_server(() => {
+    rules = `{"bulletin_types": [{"id": "advisory", "desk": "public", "every_minutes": 1}]}`
+    storm = open_storm(open_center(rules), "Alfred")
+    kill()
+    move_clock(365 * 24h)
+    start([])
+
+    ann = log_in("ann")
+    expect issue(ann, storm).int_at("met.0.minutes_late") == 0
+    expect ann.get(record_path).int_at("totals.missing") == 365 * 1_440 - 1
   })
 }

@@ -69,6 +69,10 @@ pub fn State.open_storms(self) -> List<(Text, Storm)> {
   @storms.all_with_key(it => it.status, Status.active.name).to_list()
 }
 
+pub fn State.storms_of_season(self, season: Str) -> List<(Text, Storm)> {
+  @storms.all_with_key(it => it.season, season).to_list()
+}
+
 pub fn State.open_storm(edit self, id: Str, name: Name, season: Slug, position: Position) {
   storm = Storm(name, season, position, @rules_in_force())
   @check_name(id, storm)

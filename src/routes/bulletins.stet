@@ -52,11 +52,7 @@ fn bulletin_view(state: State, id: Str, number: Int) -> BulletinView {
     final_for: bulletin.final_for,
     issued_at: moment_of(bulletin.issued_at),
     met: bulletin.met.map(met => {
-      MetView {
-        kind: met.kind,
-        due: moment_of(met.due),
-        minutes_late: max(bulletin.issued_at - met.due, 0),
-      }
+      MetView { kind: met.kind, due: moment_of(met.due), minutes_late: bulletin.minutes_late(met) }
     }),
     logged_at: moment_of(bulletin.logged.at),
     logged_by: bulletin.logged.by,
