@@ -540,3 +540,29 @@ test "deadlines that pass while the server is down for a year are all counted" {
     expect ann.get(record_path).int_at("totals.missing") == 365 * 1_440 - 1
   })
 }
+
+// ## Neighboring centers
+
+const neighbors_json = `
+  {"bulletin_types": [{"id": "advisory", "desk": "public", "every_minutes": 360,
+    "special": {"within_minutes": 60, "on_area_change": true}}],
+  "neighbors": [
+    {"id": "nadi", "area": [{"south": -25, "north": 0, "west": 160, "east": -120}]},
+    {"id": "reunion", "area": [{"south": -40, "north": 0, "west": 30, "east": 90}]}]}
+  `
+
+test "crossing into a neighbor's area calls for a special, and ends nothing" {
+  with_server(() => {
+    ann = open_center(neighbors_json)
+    storm = open_storm(ann, "Alfred")
+    expect not ann.get(storm).contains("in_area_of")
+    crossed = log_position(ann, storm, position(40, 900, longitude: 160))
+    expect crossed.text_at("in_area_of") == "nadi"
+    expect deadlines(crossed) == ["special advisory 10:00", "advisory 12:00"]
+
+    _ = issue(ann, storm, special())
+    expect deadlines(log_position(ann, storm, position(40, 900, longitude: -179)))
+      == ["advisory 12:00"]
+    expect log_in("chief").put("/rulebook", neighbors_json.replace("-25", "25")).status() == 400
+  })
+}

@@ -1,7 +1,9 @@
 // The supervisor's rules: which bulletins a storm needs, from which desk, and how often.
 import json { Json }
+import ./area { Neighbor }
 import ./cycle { Cycle, Interval, MinutesOfDay }
 import ./names { Slug }
+import ./position { Position }
 import ./sudden { SpecialRule }
 
 pub type Knots = Int where 0 <= it <= 300
@@ -37,17 +39,28 @@ pub data BulletinType {
 }
 
 pub type BulletinTypes = List<BulletinType>
-  where it.size <= 50 and has_unique_ids(it) and it.any(each => each.starts_when == Condition {}),
+  where it.size <= 50
+      and are_distinct(it.map(each => each.id))
+      and it.any(each => each.starts_when == Condition {}),
     "must be at most 50 types with different ids, of which at least one has no starts_when"
 
-pub data Rulebook is Json { bulletin_types: BulletinTypes }
+pub type Neighbors = List<Neighbor>
+  where it.size <= 50 and are_distinct(it.map(each => each.id)),
+    "must be at most 50 centers with different ids"
 
-fn has_unique_ids(types: [BulletinType]) -> Bool {
-  types.all(one => types.count(other => other.id == one.id) == 1)
-}
+pub data Rulebook is Json { bulletin_types: BulletinTypes, neighbors: Neighbors = [] }
+
+fn are_distinct(ids: [Slug]) -> Bool { ids.all(one => ids.count(other => other == one) == 1) }
 
 pub fn Rulebook.find(self, type_id: Str) -> read BulletinType? {
   @bulletin_types.first_where(each => each.id == type_id)
+}
+
+// Returns the neighbor whose area a position is in, or none if it's ours.
+pub fn Rulebook.neighbor_at(self, position: Position) -> Text? {
+  @neighbors.first_where(
+    neighbor => neighbor.area.any(box => box.has(position.latitude, position.longitude))
+  )?.id
 }
 
 pub fn Condition.is_met_by(self, threat: Threat) -> Bool {

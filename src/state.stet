@@ -54,7 +54,7 @@ const max_corrections = 100
 
 pub fn State.rulebook(self) -> Rulebook? { @rulebooks.get(current) }
 
-fn State.rules_in_force(self) -> Rulebook {
+pub fn State.rules_in_force(self) -> Rulebook {
   @rulebook() else fail error.conflict("A supervisor has to set the rulebook first.", "no_rulebook")
 }
 

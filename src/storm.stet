@@ -72,6 +72,7 @@ pub fn Storm.move_to(edit self, position: Position, track: [Position], rules: Ru
   if position.observed_at < @position.observed_at { return }
   var changes = List<Change>()
   if position.land_km == 0 and @position.land_km > 0 { changes.push(:landfall) }
+  if rules.neighbor_at(position) != rules.neighbor_at(@position) { changes.push(:area_change) }
 
   @position = position
   @follow(rules, position.logged.at)

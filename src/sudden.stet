@@ -7,7 +7,7 @@ pub const max_window_hours = 72
 pub type WindChange = Int where 1 <= it <= 300
 pub type WindowHours = Int where 1 <= it <= max_window_hours
 
-pub type Change = rapid_strengthening | rapid_weakening | landfall | new_warning
+pub type Change = rapid_strengthening | rapid_weakening | landfall | new_warning | area_change
 
 pub data SpecialRule {
   within_minutes: Interval,
@@ -16,6 +16,7 @@ pub data SpecialRule {
   over_hours: WindowHours = 24,
   on_landfall: Bool = false,
   on_new_warning: Bool = false,
+  on_area_change: Bool = false,
 }
 
 pub fn SpecialRule.covers(self, change: Change) -> Bool {
@@ -24,6 +25,7 @@ pub fn SpecialRule.covers(self, change: Change) -> Bool {
     :rapid_weakening => @wind_fall_kt is not none
     :landfall => @on_landfall
     :new_warning => @on_new_warning
+    :area_change => @on_area_change
   }
 }
 

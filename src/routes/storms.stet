@@ -24,7 +24,7 @@ pub fn add_routes(edit router: http.Router<Text>) {
 
 // A change to a storm is answered with the storm, so that its new deadlines are seen at once.
 pub fn respond_with_storm(status: u16, state: State, tx: Tx, id: Str) -> Response {
-  http.json_of(status, storm_view(id, state.storm(id), minute_of(tx.now)))
+  http.json_of(status, storm_view(state, id, minute_of(tx.now)))
 }
 
 data NewStorm is Json { name: Name, season: Slug, position: NewPosition }
@@ -53,7 +53,7 @@ fn list(_: SignedIn<Text>, request: Request, paging: Paging) -> StormPage {
 
 fn show(_: SignedIn<Text>, request: Request, id: Str) -> StormView {
   now = minute_of(Clock.now())
-  database.read(request, state => storm_view(id, state.storm(id), now))
+  database.read(request, state => storm_view(state, id, now))
 }
 
 data NewName is Json { name: Name }

@@ -4,6 +4,7 @@ import /src/bulletin { Kind }
 import /src/minutes { Minute, moment_of }
 import /src/position { Degrees, Position }
 import /src/rulebook { WarningLevel }
+import /src/state { State }
 import /src/storm { Status, Storm }
 import /src/sudden { Change }
 
@@ -83,11 +84,13 @@ pub data StormView is Json {
   status: Status,
   last_number: Int,
   position: PositionView,
+  in_area_of: Text?,  // a neighboring center
   warnings: Map<Text, WarningLevel>,
   deadlines: List<Deadline>,
 }
 
-pub fn storm_view(id: Str, storm: Storm, now: Minute) -> StormView {
+pub fn storm_view(state: State, id: Str, now: Minute) -> StormView {
+  storm = state.storm(id)
   StormView {
     id,
     name: storm.name,
@@ -95,6 +98,7 @@ pub fn storm_view(id: Str, storm: Storm, now: Minute) -> StormView {
     status: storm.status,
     last_number: storm.last_number,
     position: position_view(storm.position),
+    in_area_of: state.rules_in_force().neighbor_at(storm.position),
     warnings: storm.warnings,
     deadlines: deadlines_of(id, storm, now),
   }
