@@ -566,3 +566,68 @@ test "crossing into a neighbor's area calls for a special, and ends nothing" {
     expect log_in("chief").put("/rulebook", neighbors_json.replace("-25", "25")).status() == 400
   })
 }
+
+fn offer(client: TestClient, storm: Str, center: Str) -> Reply {
+  client.post("{storm}/handovers", json.object().put("center", center).finish())
+}
+
+fn acknowledge(client: TestClient, storm: Str, number: Int) -> Reply {
+  client.post("{storm}/handovers/{number}/acknowledge", `{"contact": "Mere"}`)
+}
+
+test "bulletins are owed until a handover is acknowledged, and what was missed stays on record" {
+  with_server(() => {
+    ann = open_center(neighbors_json)
+    storm = open_storm(ann, "Alfred")
+    _ = log_position(ann, storm, position(40, 900, longitude: 165))
+    _ = issue(ann, storm, special())
+    expect ann.get("/handovers").text_at("needed.0.center") == "nadi"
+    expect acknowledge(ann, storm, 1).status() == 404
+
+    expect deadlines(offer(ann, storm, "nadi")) == ["advisory 12:00"]
+    waiting = ann.get("/handovers")
+    expect waiting.int_at("needed.size") == 0 and waiting.int_at("waiting.0.handover.number") == 1
+
+    wait(4h)
+    done = acknowledge(ann, storm, 1)
+    expect done.text_at("status") == "handed_over" and deadlines(done) == []
+    expect done.text_at("handovers.0.contact") == "Mere"
+    wait(24h)
+    expect ann.get(record_path).int_at("totals.missing") == 1
+    expect ann.get("/handovers").body == `{"needed":[],"waiting":[]}`
+  })
+}
+
+test "a canceled handover can't be acknowledged, even after another is offered" {
+  with_server(() => {
+    ann = open_center(neighbors_json)
+    storm = open_storm(ann, "Alfred")
+    expect offer(ann, storm, "miami").text_at("error") == "unknown_center"
+    expect offer(ann, storm, "nadi").status() == 201
+    expect offer(ann, storm, "reunion").text_at("error") == "handover_pending"
+    expect deadlines(ann.post("{storm}/handovers/1/cancel", "")) == ["advisory 12:00"]
+    expect offer(ann, storm, "reunion").status() == 201
+    expect acknowledge(ann, storm, 1).text_at("error") == "not_pending"
+    expect deadlines(ann.get(storm)) == ["advisory 12:00"]
+  })
+}
+
+test "when a final bulletin races an acknowledgement, just one of them closes the storm" {
+  with_server(() => {
+    ann = open_center(neighbors_json)
+    storm = open_storm(ann, "Alfred")
+    _ = offer(ann, storm, "nadi")
+    statuses = simulate(only: [], () => tasks.map_index(2, index => {
+      if index == 0 {
+        acknowledge(ann, storm, 1).status()
+      } else {
+        issue(ann, storm, final("advisory", "storm")).status()
+      }
+    }))
+
+    closed = ann.get(storm)
+    outcome = (statuses, closed.text_at("status"), closed.text_at("handovers.0.status"))
+    expect outcome == ([200, 409], "handed_over", "acknowledged")
+      or outcome == ([409, 201], "finalized", "canceled")
+  })
+}

@@ -1,4 +1,5 @@
 // The supervisor's rules: which bulletins a storm needs, from which desk, and how often.
+import error
 import json { Json }
 import ./area { Neighbor }
 import ./cycle { Cycle, Interval, MinutesOfDay }
@@ -54,6 +55,12 @@ fn are_distinct(ids: [Slug]) -> Bool { ids.all(one => ids.count(other => other =
 
 pub fn Rulebook.find(self, type_id: Str) -> read BulletinType? {
   @bulletin_types.first_where(each => each.id == type_id)
+}
+
+pub fn Rulebook.check_neighbor(self, center: Str) {
+  if not @neighbors.any(neighbor => neighbor.id == center) {
+    fail error.conflict("The rulebook has no such neighbor.", "unknown_center")
+  }
 }
 
 // Returns the neighbor whose area a position is in, or none if it's ours.

@@ -7,7 +7,7 @@ import ./accounts { Role }
 import ./bulletin { Bulletin, Correction, Issue, Missed }
 import ./minutes { Minute }
 import ./names { Name, Slug }
-import ./position { Position }
+import ./position { Position, Stamp }
 import ./rulebook { Rulebook, WarningLevel }
 import ./series { Series }
 import ./storm { Status, Storm }
@@ -141,6 +141,25 @@ pub fn State.correct_bulletin(edit self, id: Str, number: Int, correction: Corre
   @corrections.insert((id, number, count + 1), correction)
 }
 
+pub fn State.offer_handover(edit self, id: Str, center: Slug, stamp: Stamp) {
+  var storm = @storm(id)
+  storm.offer_handover(center, @rules_in_force(), stamp)
+  @storms.put(id, storm)
+}
+
+pub fn State.cancel_handover(edit self, id: Str, number: Int, stamp: Stamp) {
+  var storm = @storm(id)
+  storm.cancel_handover(number, stamp)
+  @storms.put(id, storm)
+}
+
+pub fn State.acknowledge_handover(edit self, id: Str, number: Int, contact: Name, stamp: Stamp) {
+  var storm = @storm(id)
+  missed = storm.acknowledge_handover(number, contact, stamp)
+  @storms.put(id, storm)
+  @record_missed(id, missed)
+}
+
 fn State.record_missed(edit self, id: Str, missed: [Missed]) {
   for each in missed { @missed.insert((id, @missed.count_under(id)), each) }
 }
@@ -182,7 +201,7 @@ pub State is saved_state.Stored {
           and after.keeps_deadlines(id, earlier, later))
     })
 
-    tx.guard_rule("only a new bulletin moves a deadline back or ends it", is_still_owed)
+    tx.guard_rule("only a bulletin or a handover moves a deadline back or ends it", is_still_owed)
 
     is_owing = storms.all_new_values(
       before.storms,
@@ -202,6 +221,10 @@ pub State is saved_state.Stored {
 fn State.last_number(self, id: Str) -> Int { @storms.get(id)?.last_number else 0 }
 
 fn State.keeps_deadlines(self, id: Str, was: Storm, storm: Storm) -> Bool {
+  is_handed_over = was.pending_handover() is not none
+    and storm.handovers.last()?.progress is some(:acknowledged(_, _))
+  if is_handed_over { return true }
+
   new_bulletin = @bulletins.get((id, was.last_number + 1))
   if new_bulletin is some(bulletin) and bulletin.final_for == some(:storm) { return true }
   was.series.all((type_id, earlier) => {

@@ -62,7 +62,7 @@ test "a number can't be skipped, or used up without a bulletin" {
 }
 
 test "a deadline can't be postponed or dropped without a bulletin" {
-  rule = "only a new bulletin moves a deadline back or ends it"
+  rule = "only a bulletin or a handover moves a deadline back or ends it"
   var before = State {}
   before.storms.put("a", Storm("Alfred", "2026", far_out, six_hourly))
   later = Position { ..far_out, logged: Stamp { by: "ann", at: 400 } }
@@ -79,7 +79,7 @@ test "a storm can't be closed without a final bulletin on record" {
   expect broken_by(state => {
     number = state.issue_bulletin("a", final)
     _ = state.bulletins.update(("a", number), bulletin => { bulletin.final_for = none })
-  }) == "only a new bulletin moves a deadline back or ends it"
+  }) == "only a bulletin or a handover moves a deadline back or ends it"
 }
 
 test "at most 200 storms are open" {

@@ -2,16 +2,18 @@
 import error
 import server/store
 import ./bulletin { Bulletin, Issue, Missed }
+import ./handover { Handover }
 import ./minutes { Minute }
 import ./names { Name, Slug }
-import ./position { Position }
+import ./position { Position, Stamp }
 import ./rulebook { Rulebook, Threat, WarningLevel }
 import ./series { Series }
 import ./sudden { Change }
 
 const max_warning_zones = 200
+const max_handovers = 200
 
-pub type Status = active | finalized
+pub type Status = active | finalized | handed_over
 
 pub type Storm {
   pub readonly name: Name,
@@ -22,9 +24,10 @@ pub type Storm {
   pub readonly last_number: Int = 0,
   pub readonly position: Position,                         // the latest that was observed
   pub readonly warnings: Map<Text, WarningLevel> = Map(),  // by zone
+  pub readonly handovers: List<Handover> = [],             // numbered from 1
   pub readonly series: Map<Text, Series> = Map(),          // by the id of the bulletin type
 }
-  claim every method except [issue, close] { keeps_deadlines(old self, self) }
+  claim every method except [issue, acknowledge_handover, close] { keeps_deadlines(old self, self) }
 
 pub Storm is store.Row
 
@@ -132,7 +135,10 @@ pub fn Storm.issue(edit self, issue: Issue, rules: Rulebook) -> (Bulletin, List<
       @series.retain((type_id, _) => type_id != issue.bulletin_type)
       (bulletin, skipped)
     }
-    some(:storm) => (bulletin, skipped + @close(:finalized, issue.issued_at))
+    some(:storm) => {
+      @cancel_pending_handover(issue.logged)
+      (bulletin, skipped + @close(:finalized, issue.issued_at))
+    }
   }
 }
 
@@ -178,4 +184,62 @@ pub fn Storm.overdue(self, now: Minute) -> List<Missed> {
   var missed = List<Missed>()
   for type_id, series in @series { missed += series.overdue(type_id, now) }
   missed
+}
+
+// ## Handovers
+
+// Only the latest handover can be waiting for an answer.
+pub fn Storm.pending_handover(self) -> Handover? {
+  latest = try @handovers.last()
+  if latest.progress is :offered { latest } else { none }
+}
+
+// An offer changes no deadline. It may be made before the storm has crossed.
+pub fn Storm.offer_handover(edit self, center: Slug, rules: Rulebook, stamp: Stamp) {
+  @check_active()
+  rules.check_neighbor(center)
+  if @pending_handover() is not none {
+    fail error.conflict("Another handover is waiting for an answer.", "handover_pending")
+  }
+
+  if @handovers.size >= max_handovers {
+    fail error.conflict("The storm has had too many handovers.", "too_many_handovers")
+  }
+
+  @handovers.push(Handover { center, offered: stamp })
+}
+
+pub fn Storm.cancel_handover(edit self, number: Int, stamp: Stamp) {
+  @check_pending(number)
+  @cancel_pending_handover(stamp)
+}
+
+// Ends all that the storm owes, and returns what was already overdue.
+pub fn Storm.acknowledge_handover(
+  edit self,
+  number: Int,
+  contact: Name,
+  stamp: Stamp,
+) -> List<Missed> {
+  claim if succeeds {
+    (old self).pending_handover() is not none and number == @handovers.size
+  }
+
+  claim if fails { identical(self, old self) }
+
+  @check_pending(number)
+  @handovers[number - 1].progress = :acknowledged(contact, stamp)
+  @close(:handed_over, stamp.at)
+}
+
+// An answer names its handover, so that a late one can't be taken for the answer to a newer offer.
+fn Storm.check_pending(self, number: Int) {
+  if not (1 <= number <= @handovers.size) { fail error.not_found() }
+  if number != @handovers.size or @pending_handover() is none {
+    fail error.conflict("That handover isn't waiting for an answer.", "not_pending")
+  }
+}
+
+fn Storm.cancel_pending_handover(edit self, stamp: Stamp) {
+  if @pending_handover() is not none { @handovers[@handovers.size - 1].progress = :canceled(stamp) }
 }

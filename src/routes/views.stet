@@ -1,8 +1,9 @@
 // How storms and their deadlines are shown.
 import json { Json }
 import /src/bulletin { Kind }
+import /src/handover { Handover }
 import /src/minutes { Minute, moment_of }
-import /src/position { Degrees, Position }
+import /src/position { Degrees, Position, Stamp }
 import /src/rulebook { WarningLevel }
 import /src/state { State }
 import /src/storm { Status, Storm }
@@ -77,6 +78,36 @@ pub fn deadlines_of(id: Str, storm: Storm, now: Minute) -> List<Deadline> {
   deadlines.sorted_by(deadline => deadline.due)
 }
 
+pub data HandoverView is Json {
+  number: Int,
+  center: Text,
+  status: Text,
+  offered_at: Moment,
+  offered_by: Text,
+  answered_at: Moment?,
+  answer_logged_by: Text?,
+  contact: Text?,
+}
+
+pub fn handover_view(number: Int, handover: Handover) -> HandoverView {
+  (status, answer, contact): (Text, Stamp?, Text?) = match handover.progress {
+    :offered => ("offered", none, none)
+    :canceled(stamp) => ("canceled", stamp, none)
+    :acknowledged(name, stamp) => ("acknowledged", stamp, name)
+  }
+
+  HandoverView {
+    number,
+    center: handover.center,
+    status,
+    offered_at: moment_of(handover.offered.at),
+    offered_by: handover.offered.by,
+    answered_at: answer.map(stamp => moment_of(stamp.at)),
+    answer_logged_by: answer?.by,
+    contact,
+  }
+}
+
 pub data StormView is Json {
   id: Text,
   name: Text,
@@ -86,6 +117,7 @@ pub data StormView is Json {
   position: PositionView,
   in_area_of: Text?,  // a neighboring center
   warnings: Map<Text, WarningLevel>,
+  handovers: List<HandoverView>,
   deadlines: List<Deadline>,
 }
 
@@ -100,6 +132,10 @@ pub fn storm_view(state: State, id: Str, now: Minute) -> StormView {
     position: position_view(storm.position),
     in_area_of: state.rules_in_force().neighbor_at(storm.position),
     warnings: storm.warnings,
+    handovers: List.filled_by(
+      storm.handovers.size,
+      index => handover_view(index + 1, storm.handovers[index]),
+    ),
     deadlines: deadlines_of(id, storm, now),
   }
 }
