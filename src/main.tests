@@ -631,3 +631,34 @@ test "when a final bulletin races an acknowledgement, just one of them closes th
       or outcome == ([409, 201], "finalized", "canceled")
   })
 }
+
+test "a storm that comes back goes on from its last number, and owed nothing meanwhile" {
+  with_server(() => {
+    ann = open_center(neighbors_json)
+    storm = open_storm(ann, "Alfred")
+    _ = issue(ann, storm)
+    _ = offer(ann, storm, "nadi")
+    back = json.object().object("position", position(50, 900)).put("from_center", "nadi").finish()
+    expect ann.post("{storm}/reopen", back).text_at("error") == "storm_open"
+    _ = acknowledge(ann, storm, 1)
+
+    wait(30h)
+    expect ann.post("{storm}/reopen", back.replace("nadi", "miami")).status() == 409
+    reopened = ann.post("{storm}/reopen", back)
+    expect deadlines(reopened) == ["advisory 18:00"]
+    expect reopened.text_at("handovers.1.status") == "received"
+    expect acknowledge(ann, storm, each(1, 2)).text_at("error") == "not_pending"
+    expect issue(ann, storm).int_at("number") == 2
+    expect ann.get(record_path).int_at("totals.missing") == 0
+  })
+}
+
+test "a storm can be opened as a handover from a neighbor" {
+  with_server(() => {
+    ann = open_center(neighbors_json)
+    storm = json.object().put("name", "Freddy").put("season", "2026-27").put("from_center", "nadi")
+    opened = ann.post("/storms", storm.object("position", position(40, 900)).finish())
+    expect opened.text_at("handovers.0.center") == "nadi"
+      and deadlines(opened) == ["advisory 12:00"]
+  })
+}

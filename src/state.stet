@@ -80,6 +80,13 @@ pub fn State.open_storm(edit self, id: Str, name: Name, season: Slug, position: 
   @add_to_track(id, position)
 }
 
+pub fn State.reopen_storm(edit self, id: Str, position: Position) {
+  var storm = @storm(id)
+  storm.reopen(position, @rules_in_force())
+  @storms.put(id, storm)
+  @add_to_track(id, position)
+}
+
 pub fn State.rename_storm(edit self, id: Str, name: Name) {
   var storm = @storm(id)
   storm.rename(name)
@@ -139,6 +146,12 @@ pub fn State.correct_bulletin(edit self, id: Str, number: Int, correction: Corre
   }
 
   @corrections.insert((id, number, count + 1), correction)
+}
+
+pub fn State.receive_handover(edit self, id: Str, center: Slug, stamp: Stamp) {
+  var storm = @storm(id)
+  storm.receive_handover(center, @rules_in_force(), stamp)
+  @storms.put(id, storm)
 }
 
 pub fn State.offer_handover(edit self, id: Str, center: Slug, stamp: Stamp) {

@@ -2,7 +2,7 @@
 import error
 import server/store
 import ./bulletin { Bulletin, Issue, Missed }
-import ./handover { Handover }
+import ./handover { Handover, Progress }
 import ./minutes { Minute }
 import ./names { Name, Slug }
 import ./position { Position, Stamp }
@@ -43,6 +43,23 @@ pub fn Storm.new(name: Name, season: Slug, position: Position, rules: Rulebook) 
   var storm = Storm { name, season, opened_at: now, last_issued_at: now, position }
   storm.follow(rules, now)
   storm
+}
+
+// A storm that forms again, or comes back from a neighbor, goes on from its last bulletin number.
+pub fn Storm.reopen(edit self, position: Position, rules: Rulebook) {
+  if @status is :active {
+    fail error.conflict("The storm is already open.", "storm_open")
+  }
+
+  if position.observed_at < @position.observed_at {
+    fail error.conflict("The storm has a later position than that.", "stale_position")
+  }
+
+  now = position.logged.at
+  @status = :active
+  @opened_at = now
+  @position = position
+  @follow(rules, now)
 }
 
 pub fn Storm.rename(edit self, name: Name) { @name = name }
@@ -197,16 +214,24 @@ pub fn Storm.pending_handover(self) -> Handover? {
 // An offer changes no deadline. It may be made before the storm has crossed.
 pub fn Storm.offer_handover(edit self, center: Slug, rules: Rulebook, stamp: Stamp) {
   @check_active()
-  rules.check_neighbor(center)
   if @pending_handover() is not none {
     fail error.conflict("Another handover is waiting for an answer.", "handover_pending")
   }
 
+  @add_handover(center, :offered, rules, stamp)
+}
+
+pub fn Storm.receive_handover(edit self, center: Slug, rules: Rulebook, stamp: Stamp) {
+  @add_handover(center, :received, rules, stamp)
+}
+
+fn Storm.add_handover(edit self, center: Slug, progress: Progress, rules: Rulebook, stamp: Stamp) {
+  rules.check_neighbor(center)
   if @handovers.size >= max_handovers {
     fail error.conflict("The storm has had too many handovers.", "too_many_handovers")
   }
 
-  @handovers.push(Handover { center, offered: stamp })
+  @handovers.push(Handover { center, logged: stamp, progress })
 }
 
 pub fn Storm.cancel_handover(edit self, number: Int, stamp: Stamp) {

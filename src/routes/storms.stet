@@ -15,6 +15,7 @@ pub fn add_routes(edit router: http.Router<Text>) {
   router.write("POST /storms", open)
   router.read("GET /storms", list)
   router.read("GET /storms/:id", show)
+  router.write("POST /storms/:id/reopen", reopen)
   router.write("PUT /storms/:id/name", rename)
   router.write("POST /storms/:id/positions", log_position)
   router.read("GET /storms/:id/positions", list_positions)
@@ -27,13 +28,26 @@ pub fn respond_with_storm(status: u16, state: State, tx: Tx, id: Str) -> Respons
   http.json_of(status, storm_view(state, id, minute_of(tx.now)))
 }
 
-data NewStorm is Json { name: Name, season: Slug, position: NewPosition }
+data NewStorm is Json { name: Name, season: Slug, position: NewPosition, from_center: Slug? = none }
 
 fn open(caller: SignedIn<Text>, request: Request, new: NewStorm) -> Response {
   database.write(request, caller, (state, tx) => {
     id = tx.new_id()
-    state.open_storm(id, new.name, new.season, new.position.logged(stamp_of(tx)))
+    stamp = stamp_of(tx)
+    state.open_storm(id, new.name, new.season, new.position.logged(stamp))
+    if new.from_center is some(center) { state.receive_handover(id, center, stamp) }
     respond_with_storm(201, state, tx, id)
+  })
+}
+
+data Reopening is Json { position: NewPosition, from_center: Slug? = none }
+
+fn reopen(caller: SignedIn<Text>, request: Request, id: Str, sent: Reopening) -> Response {
+  database.write(request, caller, (state, tx) => {
+    stamp = stamp_of(tx)
+    state.reopen_storm(id, sent.position.logged(stamp))
+    if sent.from_center is some(center) { state.receive_handover(id, center, stamp) }
+    respond_with_storm(200, state, tx, id)
   })
 }
 

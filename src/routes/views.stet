@@ -82,8 +82,8 @@ pub data HandoverView is Json {
   number: Int,
   center: Text,
   status: Text,
-  offered_at: Moment,
-  offered_by: Text,
+  logged_at: Moment,
+  logged_by: Text,
   answered_at: Moment?,
   answer_logged_by: Text?,
   contact: Text?,
@@ -91,6 +91,7 @@ pub data HandoverView is Json {
 
 pub fn handover_view(number: Int, handover: Handover) -> HandoverView {
   (status, answer, contact): (Text, Stamp?, Text?) = match handover.progress {
+    :received => ("received", none, none)
     :offered => ("offered", none, none)
     :canceled(stamp) => ("canceled", stamp, none)
     :acknowledged(name, stamp) => ("acknowledged", stamp, name)
@@ -100,8 +101,8 @@ pub fn handover_view(number: Int, handover: Handover) -> HandoverView {
     number,
     center: handover.center,
     status,
-    offered_at: moment_of(handover.offered.at),
-    offered_by: handover.offered.by,
+    logged_at: moment_of(handover.logged.at),
+    logged_by: handover.logged.by,
     answered_at: answer.map(stamp => moment_of(stamp.at)),
     answer_logged_by: answer?.by,
     contact,
