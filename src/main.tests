@@ -662,3 +662,30 @@ test "a storm can be opened as a handover from a neighbor" {
       and deadlines(opened) == ["advisory 12:00"]
   })
 }
+
+test "a final bulletin can't be dated before the storm's last position, to hide what was missed" {
+  with_server(() => {
+    ann = open_center()
+    storm = open_storm(ann, "Alfred")
+    wait(10h)
+    _ = log_position(ann, storm, position(20, 900))
+    backdated = final("advisory", "storm").put("issued_at", "2027-03-01T11:00:00Z")
+    expect issue(ann, storm, backdated).text_at("error") == "not_last"
+  })
+}
+
+test "ending a series keeps an overdue special on record, if the final bulletin didn't cover it" {
+  with_server(() => {
+    ann = open_center(specials_json)
+    storm = open_storm(ann, "Alfred")
+    _ = ann.put("{storm}/warnings/north", `{"level": "watch"}`)
+    wait(2h)
+    _ = ann.put("{storm}/warnings/north", `{"level": "warning"}`)
+    expect log_in("chief").put("/rulebook", specials_json.replace("advisory", "other")).status()
+      == 200
+
+    backdated = final("advisory", "series").put("issued_at", "2027-03-01T10:30:00Z")
+    expect issue(ann, storm, backdated).json_at("met") == "[]"
+    expect deadlines(ann.get(record_path), "lapses") == ["special advisory 09:45"]
+  })
+}

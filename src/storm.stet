@@ -143,14 +143,14 @@ pub fn Storm.issue(edit self, issue: Issue, rules: Rulebook) -> (Bulletin, List<
   @check_issue(issue, rules)
   edit series = @series.get(issue.bulletin_type) else panic("check_issue found it")
   (bulletin, skipped) = series.issue(issue)
+  overdue = series.overdue(issue.bulletin_type, issue.issued_at)
   @last_number += 1
   @last_issued_at = max(@last_issued_at, issue.issued_at)
   match issue.final_for {
     none => (bulletin, skipped)
     some(:series) => {
-      // The bulletin has just settled whatever its own series had overdue.
       @series.retain((type_id, _) => type_id != issue.bulletin_type)
-      (bulletin, skipped)
+      (bulletin, skipped + overdue)
     }
     some(:storm) => {
       @cancel_pending_handover(issue.logged)
@@ -171,10 +171,12 @@ fn Storm.check_issue(self, issue: Issue, rules: Rulebook) {
 
   series = @series.get(issue.bulletin_type)
     else fail error.conflict("The storm doesn't owe that type of bulletin.", "not_owed")
+
+  // The deadlines after a final bulletin are released, so dating one too early would hide them.
   scope = issue.final_for else return
   previous = if scope is :storm { some(@last_issued_at) } else { series.last_issued_at }
-  if previous is some(latest) and issue.issued_at < latest {
-    fail error.conflict("Another bulletin was issued after that time.", "not_last")
+  if issue.issued_at < max(previous else @opened_at, @position.observed_at) {
+    fail error.conflict("The storm has a bulletin or a position from after that time.", "not_last")
   }
 
   is_called_for = rules.find(issue.bulletin_type) is some(bulletin_type)
