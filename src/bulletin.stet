@@ -39,3 +39,13 @@ pub fn Bulletin.minutes_late(self, met: Met) -> Int { max(@issued_at - met.due, 
 pub data Correction { reason: Remark, logged: Stamp }
 
 pub data Missed { bulletin_type: Slug, desk: Slug, kind: Kind, deadlines: Span }
+
+pub spec fn is_listed(missed: [Missed], type_id: Str, kind: Kind, deadline: Int) -> Bool {
+  any each in missed {
+    each.bulletin_type == type_id and each.kind == kind and each.deadlines.has(deadline)
+  }
+}
+
+pub spec fn Bulletin.meets(self, type_id: Str, kind: Kind, deadline: Int) -> Bool {
+  @bulletin_type == type_id and any met in @met { met.kind == kind and met.due == deadline }
+}

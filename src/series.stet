@@ -1,6 +1,6 @@
 // What one storm owes for one type of bulletin.
 import server/store
-import ./bulletin { Bulletin, Issue, Met, Missed }
+import ./bulletin { Bulletin, is_listed, Issue, Kind, Met, Missed }
 import ./cycle { MinutesOfDay, Span }
 import ./minutes { Minute }
 import ./names { Slug }
@@ -24,6 +24,13 @@ pub type Series {
 }
 
 pub Series is store.Row
+
+pub spec fn Series.owes(self, kind: Kind, deadline: Int) -> Bool {
+  match kind {
+    :routine => @timetable.owes(deadline)
+    :special => @special is some(special) and special.due == deadline
+  }
+}
 
 pub fn Series.new(rules: BulletinType, threat: Threat, now: Minute) -> Series {
   Series {
@@ -72,6 +79,14 @@ pub fn Series.notice_wind(edit self, rule: SpecialRule, track: [Position], posit
 
 // Returns the bulletin, and the deadlines before it that now never will get theirs.
 pub fn Series.issue(edit self, issue: Issue) -> (Bulletin, List<Missed>) {
+  claim every kind: Kind, deadline: Int {
+    if (old self).owes(kind, deadline) {
+      @owes(kind, deadline)
+        or result.0.meets(issue.bulletin_type, kind, deadline)
+        or is_listed(result.1, issue.bulletin_type, kind, deadline)
+    }
+  }
+
   // Neither kind of bulletin stands in for the other, unless it's the final one.
   claim if issue.final_for is none and issue.kind is :special { @timetable == old @timetable }
   claim if issue.final_for is none and issue.kind is :routine { @special == old @special }
@@ -101,6 +116,10 @@ pub fn Series.issue(edit self, issue: Issue) -> (Bulletin, List<Missed>) {
 
 // The deadlines that have passed without a bulletin.
 pub fn Series.overdue(self, bulletin_type: Str, now: Minute) -> List<Missed> {
+  claim every kind: Kind, deadline: Int {
+    is_listed(result, bulletin_type, kind, deadline) == (@owes(kind, deadline) and deadline < now)
+  }
+
   var missed = @timetable.owed_before(now).map(deadlines => {
     Missed { bulletin_type, desk: @desk, kind: :routine, deadlines }
   })

@@ -187,13 +187,15 @@ pub State is saved_state.Stored {
 
     is_supervisor = tx.role >= Role.supervisor.rank
     by_supervisor = rulebooks.all_changes(before.rulebooks, (_, _, _) => is_supervisor)
-    tx.guard_rule("only a supervisor changes the rulebook", by_supervisor)
+    kept_rulebook = tx.keeps_rule("only a supervisor changes the rulebook", by_supervisor)
+    proved require kept_rulebook
 
-    is_kept = positions.all_old_rows(before.positions, _ => false)
+    is_only_added = positions.all_old_rows(before.positions, _ => false)
       and bulletins.all_old_rows(before.bulletins, _ => false)
       and missed.all_old_rows(before.missed, _ => false)
       and corrections.all_old_rows(before.corrections, _ => false)
-    tx.guard_rule("what was logged is never edited or removed", is_kept)
+    kept_log = tx.keeps_rule("what was logged is never edited or removed", is_only_added)
+    proved require kept_log
 
     is_numbered = bulletins.all_changes(before.bulletins, ((id, number), _, _) => {
       number == before.last_number(id) + 1 and number == after.last_number(id)
@@ -205,7 +207,8 @@ pub State is saved_state.Stored {
         or (last > before.last_number(id) and bulletins.has((id, last)))
     })
 
-    tx.guard_rule("bulletin numbers have no gaps", is_numbered and is_counted)
+    kept_numbers = tx.keeps_rule("bulletin numbers have no gaps", is_numbered and is_counted)
+    proved require kept_numbers
 
     is_still_owed = storms.all_changes(before.storms, (id, was, storm) => {
       was is none

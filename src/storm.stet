@@ -1,7 +1,7 @@
 // One storm, and the bulletins that it owes. Only this module can change those.
 import error
 import server/store
-import ./bulletin { Bulletin, Issue, Missed }
+import ./bulletin { Bulletin, is_listed, Issue, Kind, Missed }
 import ./handover { Handover, Progress }
 import ./minutes { Minute }
 import ./names { Name, Slug }
@@ -38,6 +38,19 @@ spec fn keeps_deadlines(was: Storm, storm: Storm) -> Bool {
   }
 }
 
+spec fn Storm.owes(self, type_id: Str, kind: Kind, deadline: Int) -> Bool {
+  @series.get(type_id) is some(series) and series.owes(kind, deadline)
+}
+
+// Each deadline that `storm` owed before `end` is among these.
+spec fn lists_overdue(missed: [Missed], storm: Storm, end: Int) -> Bool {
+  every type_id: Text, kind: Kind, deadline: Int {
+    if storm.owes(type_id, kind, deadline) and deadline < end {
+      is_listed(missed, type_id, kind, deadline)
+    }
+  }
+}
+
 pub fn Storm.new(name: Name, season: Slug, position: Position, rules: Rulebook) -> Storm {
   now = position.logged.at
   var storm = Storm { name, season, opened_at: now, last_issued_at: now, position }
@@ -71,6 +84,12 @@ fn Storm.threat(self) -> Threat {
 
 // Brings the timetables into line with the rules, and starts each series that they now call for.
 pub fn Storm.follow(edit self, rules: Rulebook, now: Minute) {
+  claim if @status is :active {
+    not @series.is_empty() and every bulletin_type in rules.bulletin_types {
+      if bulletin_type.starts_when.is_met_by(@threat()) { @series.has(bulletin_type.id) }
+    }
+  }
+
   if @status is not :active { return }
   threat = @threat()
   for type_id, edit series in @series {
@@ -140,6 +159,19 @@ pub fn Storm.issue(edit self, issue: Issue, rules: Rulebook) -> (Bulletin, List<
     }
   }
 
+  // A deadline stays owed, is met or is reported as missed. Only a final bulletin releases one, and
+  // only if it hadn't passed.
+  claim if succeeds {
+    every type_id: Text, kind: Kind, deadline: Int {
+      if (old self).owes(type_id, kind, deadline)
+          and (issue.final_for is none or deadline < issue.issued_at) {
+        @owes(type_id, kind, deadline)
+          or result.0.meets(type_id, kind, deadline)
+          or is_listed(result.1, type_id, kind, deadline)
+      }
+    }
+  }
+
   @check_issue(issue, rules)
   edit series = @series.get(issue.bulletin_type) else panic("check_issue found it")
   (bulletin, skipped) = series.issue(issue)
@@ -192,6 +224,8 @@ fn Storm.check_active(self) {
 
 // Ends all that the storm owes, and returns what was already overdue.
 fn Storm.close(edit self, status: Status, at: Minute) -> List<Missed> {
+  claim lists_overdue(result, old self, at)
+
   missed = @overdue(at)
   @status = status
   @series = Map()
@@ -200,6 +234,8 @@ fn Storm.close(edit self, status: Status, at: Minute) -> List<Missed> {
 }
 
 pub fn Storm.overdue(self, now: Minute) -> List<Missed> {
+  claim lists_overdue(result, self, now)
+
   var missed = List<Missed>()
   for type_id, series in @series { missed += series.overdue(type_id, now) }
   missed
@@ -252,6 +288,7 @@ pub fn Storm.acknowledge_handover(
     (old self).pending_handover() is not none and number == @handovers.size
   }
 
+  claim if succeeds { lists_overdue(result, old self, stamp.at) }
   claim if fails { identical(self, old self) }
 
   @check_pending(number)
