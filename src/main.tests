@@ -2,7 +2,9 @@
 // 2027-03-01, just after 09:00 UTC.
 import json
 import tasks
+import time
 import server/scenarios { Reply, TestClient, anonymous, as_user, kill, move_clock, start, wait }
+import ./model { Model, model_rulebook }
 
 with scenarios
 
@@ -687,5 +689,148 @@ test "ending a series keeps an overdue special on record, if the final bulletin 
     backdated = final("advisory", "series").put("issued_at", "2027-03-01T10:30:00Z")
     expect issue(ann, storm, backdated).json_at("met") == "[]"
     expect deadlines(ann.get(record_path), "lapses") == ["special advisory 09:45"]
+  })
+}
+
+// ## Generated histories
+
+type Step =
+  | pass(Pause)
+  | move(is_strong: Bool, place: Place)
+  | toggle_warning
+  | routine(is_coastal: Bool, ago: Delay)
+  | special(ago: Delay)
+  | correct
+  | end_coastal
+  | close_or_reopen(by_handover: Bool)
+  | crash
+
+table Pause | minutes: Int {
+  brief     | 10
+  short     | 25
+  medium    | 140
+  long      | 420
+}
+
+table Place | land_km: Int {
+  far       | 900
+  near      | 300
+  ashore    | 0
+}
+
+table Delay | minutes: Int {
+  prompt    | 0
+  slow      | 15
+}
+
+type Steps = List<Step> where it.size <= 40
+
+fn dated(take body: json.Writer, minute: Int) -> json.Writer {
+  midnight = time.parse("2027-03-01T00:00:00Z") else panic("that's a time")
+  body.put("issued_at", "{midnight + minute * 1m}")
+}
+
+// Takes one step on both the server and the model.
+fn take_step(ann: TestClient, storm: Str, edit model: Model, step: Step) {
+  match step {
+    :pass(pause) => {
+      wait(pause.minutes * 1m)
+      for _ in 0..pause.minutes { model.tick() }
+    }
+    :move(is_strong, place) => {
+      wind_kt = if is_strong { 64 } else { 40 }
+      reply = log_position(ann, storm, position(wind_kt, place.land_km))
+      expect (reply.status() == 201) == model.is_open
+      if not model.is_open { return }
+      is_landfall = place is :ashore and model.land_km > 0
+      model.wind_kt = wind_kt
+      model.land_km = place.land_km
+      model.retime(is_landfall)
+    }
+    :toggle_warning => {
+      zone = "{storm}/warnings/north"
+      reply = if model.is_warned { ann.delete(zone) } else { ann.put(zone, `{"level":"warning"}`) }
+      expect (reply.status() == 200) == model.is_open
+      if not model.is_open { return }
+      model.is_warned = not model.is_warned
+      model.retime(model.is_warned)
+    }
+    :routine(is_coastal, ago) => {
+      type_id = if is_coastal { "coastal" } else { "advisory" }
+      at = model.now - ago.minutes
+      is_allowed = model.lines.has(type_id) and at >= model.opened_at
+      expect_number(issue(ann, storm, dated(bulletin(type_id), at)), edit model, is_allowed)
+      if is_allowed { model.issue_routine(type_id, at) }
+    }
+    :special(ago) => {
+      at = model.now - ago.minutes
+      is_allowed = model.is_open and at >= model.opened_at
+      expect_number(issue(ann, storm, dated(special(), at)), edit model, is_allowed)
+      if is_allowed { model.issue_special(at) }
+    }
+    :correct => {
+      reply = ann.post("{storm}/bulletins/{model.number}/corrections", `{"reason": "A typo."}`)
+      expect (reply.status() == 201) == (model.number > 0)
+    }
+    :end_coastal => {
+      is_allowed = model.lines.has("coastal") and model.land_km > 300
+      expect_number(issue(ann, storm, final("coastal", "series")), edit model, is_allowed)
+      if not is_allowed { return }
+      model.issue_routine("coastal", model.now)
+      model.lines.retain((type_id, _) => type_id != "coastal")
+    }
+    :close_or_reopen(by_handover) => close_or_reopen(ann, storm, edit model, by_handover)
+    :crash => {
+      kill()
+      start([])
+    }
+  }
+}
+
+fn close_or_reopen(ann: TestClient, storm: Str, edit model: Model, by_handover: Bool) {
+  if not model.is_open {
+    body = json.object().object("position", position(model.wind_kt, model.land_km))
+    expect ann.post("{storm}/reopen", body.finish()).status() == 200
+    model.is_open = true
+    model.opened_at = model.now
+    return model.retime(false)
+  }
+
+  if by_handover {
+    number = offer(ann, storm, "nadi").int_at("handovers.size")
+    expect acknowledge(ann, storm, number).status() == 200
+  } else {
+    expect_number(issue(ann, storm, final("advisory", "storm")), edit model, true)
+    model.issue_routine("advisory", model.now)
+    model.issue_special(model.now)
+  }
+
+  model.close()
+}
+
+fn expect_number(reply: Reply, edit model: Model, is_allowed: Bool) {
+  if is_allowed {
+    model.number += 1
+    expect reply.int_at("number") == model.number
+  } else {
+    expect reply.status() == 409
+  }
+}
+
+test "the server's deadlines, numbers and record agree with a plain model" (steps: Steps) {
+  set_time_limit(5m)
+  with_server(() => {
+    ann = open_center(model_rulebook)
+    storm = open_storm(ann, "Alfred")
+    var model = Model { now: 540, opened_at: 540 }
+    model.retime(false)
+    for step in steps {
+      take_step(ann, storm, edit model, step)
+      expect deadlines(ann.get(storm)).sorted() == model.deadlines()
+      record = ann.get(record_path)
+      expect record.int_at("totals.on_time") == model.on_time
+      expect record.int_at("totals.late") == model.late
+      expect record.int_at("totals.missing") == model.missing()
+    }
   })
 }
