@@ -3,6 +3,8 @@
 import json
 import tasks
 import time
+import server/access_test { Customer }
+import server/request_search
 import server/scenarios { Reply, TestClient, anonymous, as_user, kill, move_clock, start, wait }
 import ./model { Model, model_rulebook }
 
@@ -833,4 +835,60 @@ test "the server's deadlines, numbers and record agree with a plain model" (step
       expect record.int_at("totals.missing") == model.missing()
     }
   })
+}
+
+// ## Every route
+
+// Everyone at the center shares its data, so these "customers" are just sets of staff.
+fn set_up_staff(name: Str) -> Customer {
+  chief = log_in("chief")
+  _ = chief.put("/rulebook", model_rulebook)
+  _ = hire(chief, name, "forecaster")
+  leaver_id = hire(chief, "{name}2", "forecaster").text_at("id")
+  _ = chief.put("/staff/{leaver_id}/access", `{"is_disabled": false}`)
+  leaver = log_in("{name}2")
+  _ = chief.put("/staff/{leaver_id}/access", `{"is_disabled": true}`)
+
+  password =
+    json.object().put("old_password", "{name} password").put("new_password", "{name} password")
+  forecaster = as_user(name).with_login(log_in(name).put("/me/password", password.finish()))
+  new_storm = json.object().put("name", name).put("season", "2026-27").put("from_center", "nadi")
+  opened = forecaster.post("/storms", new_storm.object("position", position(40, 100)).finish())
+  storm = "/storms/{opened.text_at("id")}"
+  _ = forecaster.put("{storm}/warnings/north", `{"level": "warning"}`)
+  _ = log_position(forecaster, storm, position(70, 0))
+  _ = issue(forecaster, storm, special())
+  _ = forecaster.post("{storm}/bulletins/1/corrections", `{"reason": "A typo."}`)
+  _ = forecaster.delete("{storm}/warnings/north")
+  _ = offer(forecaster, storm, "nadi")
+  _ = forecaster.post("{storm}/handovers/2/cancel", "")
+  _ = offer(forecaster, storm, "nadi")
+  _ = acknowledge(forecaster, storm, 3)
+  _ = forecaster.post(
+    "{storm}/reopen",
+    json.object().object("position", position(40, 900)).finish(),
+  )
+  _ = forecaster.put("{storm}/warnings/north", `{"level": "watch"}`)
+  _ = issue(forecaster, open_storm(forecaster, "{name} II"), final("advisory", "storm"))
+  _ = offer(forecaster, storm, "nadi")
+  _ = forecaster.get("/desks/public")
+  _ = forecaster.get(record_path)
+  Customer {
+    people: [chief, forecaster],
+    refused: [
+      (forecaster, "PUT /rulebook"),
+      (forecaster, "/staff/*"),
+      (leaver, "/* except /login /healthz"),
+    ],
+  }
+}
+
+test "strangers and disabled staff are refused everywhere, and forecasters manage nothing" {
+  set_time_limit(5m)
+  access_test.run(with_server, set_up_staff, [:shared("/*")])
+}
+
+test "no sequence of requests breaks a rule, panics or gets a 500" (seed: request_search.Seed) {
+  set_time_limit(5m)
+  request_search.run(with_server, seed, set_up_staff, requests: 150)
 }
