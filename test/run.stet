@@ -1,12 +1,18 @@
 // A check of the built server, on real sockets and files. It starts in an empty folder, with the
 // program's path in PROGRAM, a free port in PORT, and its address in URL.
+//
+// It runs the busiest center that the limits allow: 200 open storms, each with 50 types of
+// bulletin.
 import exec
 import json { Json }
 import settings
+import tasks
 import web
 
 data Session is Json { token: Text }
 
+const storm_count = 200
+const type_count = 50
 const password = "a long password"
 
 // Starts the server, and waits until it says that it's ready.
@@ -36,16 +42,74 @@ fn log_in() -> web.Client {
   api
 }
 
+fn put_rulebook(api: web.Client, every_minutes: Int) {
+  bulletin_type = `
+    {"id": "type-INDEX", "desk": "desk-INDEX", "every_minutes": EVERY, "faster": [FASTER],
+      "special": {"within_minutes": 30, "wind_rise_kt": 30, "over_hours": 72}}
+    `
+  faster = List.filled(20, `{"when":{"min_wind_kt":200},"every_minutes":5}`).join(",")
+  types = List.filled_by(type_count, index => {
+    bulletin_type
+      .replace("INDEX", "{index}")
+      .replace("EVERY", "{every_minutes}")
+      .replace("FASTER", faster)
+  })
+
+  rules = json.decode<json.RawJson>("\{\"bulletin_types\": [{types.join(",")}]}")
+  _ = api.request("/rulebook", web.Request { method: "PUT", body: :json(json.encode(rules)) })
+}
+
+fn position(wind_kt: Int) -> json.Writer {
+  json.object()
+    .put("latitude", -15)
+    .put("longitude", 150)
+    .put("wind_kt", wind_kt)
+    .put("land_km", 900)
+}
+
+data Opened is Json { id: Text }
+data Issued is Json { number: Int }
+data Deadline is Json { kind: Text }
+data Desk is Json { deadlines: List<Deadline> }
+data Desks is Json { desks: List<Desk> }
+data Totals is Json { on_time: Int }
+data Record is Json { totals: Totals }
+
+// Returns the storm's id. Its wind rises quickly, so each of its types owes a special too.
+fn open_storm(api: web.Client, index: Int) -> Text {
+  storm = json.object().put("name", "Storm {index}").put("season", "2027")
+  id = api.post_json<Opened>("/storms", storm.object("position", position(40)).finish()).id
+  _ = api.post_json<Opened>("/storms/{id}/positions", position(90).finish())
+  id
+}
+
+fn issue_special(api: web.Client, id: Str, index: Int) -> Int {
+  body = json.object().put("bulletin_type", "type-{index}").put("kind", "special").finish()
+  api.post_json<Issued>("/storms/{id}/bulletins", body).number
+}
+
 fn main() {
   var server = start()
   api = log_in()
-  rules = `{"bulletin_types":[{"id":"advisory","desk":"public","every_minutes":360}]}`
-  _ = api.request("/rulebook", web.Request { method: "PUT", body: :json(rules) })
+  put_rulebook(api, 360)
+  var ids = List<Text>()
+  for index in 0..storm_count { ids.push(open_storm(api, index)) }
+  put_rulebook(api, 60)
 
-  // The rulebook is really on the disk.
+  // Every desk logs a bulletin for one storm at once.
+  numbers = tasks.map_index(type_count, index => issue_special(api, ids[0], index))
+  if numbers.sorted() != List.filled_by(type_count, index => index + 1) {
+    panic("the numbers have a gap")
+  }
+
+  // All of it is really on the disk.
   _ = exec.stop(server, :kill, 0s)
   server = start()
-  _ = api.get("/rulebook")
+  owed = api.get_json<Desks>("/desks").desks.sum(desk => desk.deadlines.size)
+  if owed != 2 * storm_count * type_count - type_count { panic("{owed} deadlines are owed") }
+  if api.get_json<Record>("/seasons/2027/record").totals.on_time != type_count {
+    panic("a bulletin is lost")
+  }
 
   if exec.stop(server, :term, 10s) is not :exited(0) { panic("the server didn't stop cleanly") }
 }
