@@ -15,3 +15,19 @@
 5. No deadline slips by unrecorded: once it has passed, it was met on time, or it's in the season's record as late or missing.
 6. A worse storm never gets less frequent bulletins than a milder one.
 7. Only a supervisor changes the rulebook.
+
+## Other rules that a user would notice
+- Times are rounded down to the minute, so 06:00:59 is on time for 06:00. None may be in the future, and a bulletin can't be dated before its storm was opened or reopened.
+- A storm's first deadline, and the first of a new cycle, is the cycle's next time after the current minute. A cycle that doesn't divide a day counts from the start of 1970.
+- A position changes the timetable from when it's logged, and not from when it was observed. One that's older than the storm's current position only fills in the track.
+- Landfall is `land_km` reaching 0. A new warning is one for a new zone, or a watch raised to a warning. One surge in the wind calls for one special, and the next is measured from there.
+- A storm owes at most one special of each type, and only of the types that it already owes. A further change adds its reason, and the earlier deadline stands. Opening a storm calls for none.
+- A final bulletin meets both the routine and the special deadline of its type. It can't be dated before the storm's latest position, or before a bulletin of a type that it ends.
+- Closing a storm releases the deadlines that haven't passed, clears its warnings and cancels any handover that's waiting. Only corrections and a new name are then accepted, until it's reopened.
+- A bulletin of a type that the storm doesn't owe is refused.
+- A type that's removed from the rulebook stays owed, on its last cycle, until its final bulletin. If a type moves to another desk, what's overdue moves with it.
+- A handover can be offered to any neighbor, wherever the storm is, but only one can be waiting. Its acknowledgement takes effect when it's logged. A storm that's taken over from a neighbor starts at our number 1.
+- A box includes its south and west edges, and crosses the date line if `west` is greater than `east`. Where areas overlap, the first neighbor in the rulebook has the storm.
+- A season is a label that's given when a storm is opened, and it has one storm of each name, whatever the case. An unknown season or desk gets 404.
+- Everyone on the staff can see and log everything, for any desk. A supervisor can add staff up to their own role, and disable only those below it. Accounts are never removed.
+- The limits are 200 open storms, 50 bulletin types, 50 neighbors, 200 warning zones and 200 handovers for a storm, 100 corrections for a bulletin, and 64 KiB for a request. Winds go up to 300 knots, cycles up to a week, and coordinates have up to four decimal places.
