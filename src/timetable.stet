@@ -118,7 +118,6 @@ pub fn Timetable.change_cycle(edit self, cycle: Cycle, now: Minute) {
   @earlier = @owed_before(switch)
   @cycle = cycle
   @cycle_from = switch
-  prove @owes(min(upcoming, first_new))
 }
 
 // What one bulletin settled: the deadline that it met, and the older ones that never got theirs.
