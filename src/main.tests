@@ -216,6 +216,25 @@ test "a deadline that passes stays on the desk, beside the next one" {
   })
 }
 
+test "a type that moves to another desk takes what's overdue along, but not what's on record" {
+  with_server(() => {
+    ann = open_center()
+    storm = open_storm(ann, "Alfred")
+    wait(9h + 10m)
+    _ = issue(ann, storm)
+    wait(7h)
+    expect log_in("chief").put("/rulebook", rulebook_json.replace("public", "night")).status()
+      == 200
+
+    expect deadlines(ann.get("/desks/night")) == ["advisory 00:00"]
+    expect ann.get("/desks/public").status() == 404
+    record = ann.get(record_path)
+    expect record.json_at("by_desk.public") == `{"on_time":0,"late":1,"missing":1}`
+    expect record.json_at("by_desk.night") == `{"on_time":0,"late":0,"missing":1}`
+    expect issue(ann, storm).text_at("desk") == "night"
+  })
+}
+
 // ## Positions and warnings
 
 fn log_position(client: TestClient, storm: Str, take place: json.Writer) -> Reply {
@@ -294,6 +313,27 @@ test "a bulletin meets its own type's deadline, and an extra one meets none" {
     late = issue(ann, storm, bulletin("coastal"))
     expect late.int_at("number") == 3 and late.int_at("met.0.minutes_late") == 130
     expect deadlines(ann.get(storm)) == ["coastal 12:30", "advisory 18:00"]
+  })
+}
+
+fn allowing_early(minutes: Int) -> Text {
+  rulebook_json.replace(`"public",`, "\"public\", \"early_minutes\": {minutes},")
+}
+
+test "the rulebook says how early a bulletin may be, even for a storm that's already open" {
+  with_server(() => {
+    allowance = each(0, 10, 90)
+    is_set_later = each(false, true)
+    ann = open_center(if is_set_later { rulebook_json } else { allowing_early(allowance) })
+    storm = open_storm(ann, "Alfred")
+    if is_set_later {
+      expect log_in("chief").put("/rulebook", allowing_early(allowance)).status() == 200
+    }
+
+    wait(3h - (allowance + 1) * 1m)
+    expect issue(ann, storm).json_at("met") == "[]"
+    wait(1m)
+    expect issue(ann, storm).text_at("met.0.due") == "2027-03-01T12:00:00.000Z"
   })
 }
 
@@ -420,6 +460,19 @@ test "a second change doesn't postpone a special, and an earlier bulletin doesn'
       == "[]"
     wait(30m)
     expect issue(ann, storm, special()).int_at("met.0.minutes_late") == 15
+  })
+}
+
+test "a new wind is compared with all of the last `over_hours`, and with nothing older" {
+  with_server(() => {
+    hours = each(1, 24, 72)
+    rule = "\"over_hours\": {hours}, \"on_landfall\""
+    ann = open_center(specials_json.replace(`"on_landfall"`, rule))
+    (inside, outside) = (open_storm(ann, "Alfred"), open_storm(ann, "Bianca"))
+    wait(hours * 1h)
+    expect log_position(ann, inside, position(70, 900)).contains("rapid_strengthening")
+    wait(1m)
+    expect log_position(ann, outside, position(70, 900)).int_at("deadlines.size") == 2
   })
 }
 
@@ -568,6 +621,25 @@ test "crossing into a neighbor's area calls for a special, and ends nothing" {
     expect deadlines(log_position(ann, storm, position(40, 900, longitude: -179)))
       == ["advisory 12:00"]
     expect log_in("chief").put("/rulebook", neighbors_json.replace("-25", "25")).status() == 400
+  })
+}
+
+test "each box of a neighbor's area counts, and the first neighbor has an overlap" {
+  with_server(() => {
+    second_box = `-120}, {"south": -20, "north": -10, "west": 80, "east": 100}`
+    ann = open_center(neighbors_json.replace(`-120}`, second_box))
+    storm = open_storm(ann, "Alfred")
+    for (longitude, center, is_crossing) in [
+      (95, "nadi", true),
+      (85, "nadi", false),
+      (170, "nadi", false),
+      (79, "reunion", true),
+    ] {
+      moved = log_position(ann, storm, position(40, 900, longitude))
+      expect moved.text_at("in_area_of") == center and moved.contains("area_change") == is_crossing
+      expect ann.get("/handovers").text_at("needed.0.center") == center
+      _ = issue(ann, storm, special())
+    }
   })
 }
 
