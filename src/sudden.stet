@@ -29,8 +29,9 @@ pub fn SpecialRule.covers(self, change: Change) -> Bool {
   }
 }
 
-// Compares a new position's wind with the track's. Whatever came before `reported`, the position
-// that last called for a special, is left out, so that one surge calls for only one.
+// Compares a new position's wind with the track's, which is in order. Whatever came before
+// `reported`, the position that last called for a special, is left out, so that one surge calls for
+// only one.
 pub fn SpecialRule.wind_changes(
   self,
   track: [Position],
@@ -38,11 +39,10 @@ pub fn SpecialRule.wind_changes(
   position: Position,
 ) -> List<Change> {
   since = position.observed_at - @over_hours * 60
+  start = track.find_last_where(each => reported == some(each)) else 0
   var rise = 0, fall = 0
-  for earlier in track {
-    is_news = reported is none
-      or (reported is some(last) and (earlier.observed_at > last.observed_at or earlier == last))
-    if is_news and earlier.observed_at >= since {
+  for earlier in track[start..] {
+    if earlier.observed_at >= since {
       rise = max(rise, position.wind_kt - earlier.wind_kt)
       fall = max(fall, earlier.wind_kt - position.wind_kt)
     }

@@ -26,3 +26,13 @@ test "one surge calls for one special, and a second surge for another" {
   expect rule.wind_changes(track, track[1], fix(360, 109)) == []
   expect rule.wind_changes(track, track[1], fix(360, 110)) == [:rapid_strengthening]
 }
+
+test "a wind that's logged again for the same time counts toward the next surge" {
+  mistyped = fix(360, 150)
+  track = [fix(0, 50), mistyped, fix(360, 50)]
+  expect rule.wind_changes(track, mistyped, fix(720, 80)).has(:rapid_strengthening)
+}
+
+test "the whole track counts once the last surge is older than it" {
+  expect rule.wind_changes([fix(9_000, 50)], fix(0, 80), fix(9_360, 80)) == [:rapid_strengthening]
+}
