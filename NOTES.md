@@ -5,6 +5,7 @@
 - **May a forecaster date a bulletin earlier than the moment they log it?** Here they may, or a bulletin that went out on time and was logged five minutes later would be recorded as late. That trusts them, so each bulletin also shows when it was logged, and by whom.
 - **Who acknowledges a handover?** Neighboring centers have no accounts. One of our forecasters logs the acknowledgement, with the name of the person who gave it.
 - **Does a routine bulletin stand in for a special one, or the reverse?** Here neither does. That may ask for two bulletins close together, but never for too few.
+- **Does an early bulletin excuse the first deadlines of a faster cycle?** Here it does for at most half of the new cycle. If the 12:00 bulletin goes out at 09:00 and the storm then goes hourly, 10:00, 11:00 and 12:00 are all owed, so 12:00 is in the record twice. The alternative leaves a worsening storm with no bulletin until 13:00.
 - **Where does the distance from land come from?** The forecaster logs it with each position. The service has no coastline.
 
 ## Rules that must always hold

@@ -60,6 +60,7 @@ pub fn Model.retime(edit self, is_sudden: Bool) {
 
 fn Model.set_interval(edit self, type_id: Str, interval: Int, offset: Int) {
   edit line = @lines.get_or_insert(type_id, Line { interval, offset, next: Int.max_value() })
+  if interval != line.interval { line.last_met = min(line.last_met, @now + interval / 2) }
   line.interval = interval
   line.next = min(line.next, line.slot_after(max(@now, line.last_met)))
 }

@@ -112,6 +112,9 @@ pub fn Timetable.change_cycle(edit self, cycle: Cycle, now: Minute) {
   }
 
   if cycle == @cycle { return }
+
+  // A daily bulletin that went out hours early mustn't excuse hours of an hourly cycle.
+  @met_through = min(@met_through, now + cycle.every_minutes / 2)
   upcoming = @upcoming(now)
   first_new = cycle.first_from(max(now, @met_through) + 1)
   switch = min(upcoming + 1, first_new)

@@ -34,7 +34,7 @@ test "an overdue bulletin stays due through a change of cycle" {
   expect times(timetable.owed_before(at(11))) == [at(6), at(9), at(10)]
 }
 
-test "a deadline that was met early isn't owed again on a new cycle" {
+test "a deadline that was met a little early isn't owed again on a new cycle" {
   var timetable = Timetable(hours(6), at(1))
   expect timetable.issue(at(5, 40), 30).met == at(6)
   timetable.change_cycle(hours(1), at(5, 45))
@@ -63,4 +63,16 @@ test "between two close deadlines, a bulletin meets the nearer" {
   timetable.change_cycle(Cycle { every_minutes: 120, offset_minutes: 20 }, at(5))
   expect timetable.issue(at(6, 5), 30).met == at(6)
   expect timetable.due() == at(6, 20)
+}
+
+test "an early bulletin on a slow cycle holds off a faster one for at most half of it" {
+  var timetable = Timetable(hours(6), at(1))
+  expect timetable.issue(at(3), 180).met == at(6)
+  var sooner = copy timetable, later = copy timetable
+  timetable.change_cycle(hours(1), at(3, 5))
+  expect times(timetable.owed_before(at(8))) == [at(4), at(5), at(6), at(7)]
+
+  sooner.change_cycle(hours(1), at(5, 29))
+  later.change_cycle(hours(1), at(5, 30))
+  expect sooner.due() == at(6) and later.due() == at(7)
 }
