@@ -6,7 +6,7 @@ import time
 import server/access_test { Customer }
 import server/request_search
 import server/scenarios { Reply, TestClient, anonymous, as_user, kill, move_clock, start, wait }
-import ./model { Model, model_rulebook }
+import ./model { Cyclone, Fix, Level, model_rulebooks, Purpose, Rules, tally_of }
 
 with scenarios
 
@@ -770,20 +770,38 @@ test "ending a series keeps an overdue special on record, if the final bulletin 
 
 type Step =
   | pass(Pause)
-  | move(is_strong: Bool, place: Place)
-  | toggle_warning
-  | routine(is_coastal: Bool, ago: Delay)
-  | special(ago: Delay)
-  | correct
-  | end_coastal
-  | close_or_reopen(by_handover: Bool)
+  | replace_rules(Edition)
   | crash
+  | move(Which, Strength, Place, Sector, ago: Delay)
+  | warn(Which, Zone, Level?)
+  | issue(Which, TypeId, Purpose, ago: Delay)
+  | correct(Which)
+  | offer(Which)
+  | hand_over(Which)
+  | reopen(Which)
+
+type Edition = Int where 0 <= it < 3
+type Zone = north | south
+type TypeId = advisory | coastal
+
+table Which | season: Str {
+  alfred    | "2026-27"
+  bianca    | "2026-27"
+  carl      | "2027-28"
+}
 
 table Pause | minutes: Int {
   brief     | 10
   short     | 25
   medium    | 140
   long      | 420
+  overnight | 1_500
+}
+
+table Strength | wind_kt: Int {
+  weak         | 40
+  strong       | 64
+  severe       | 90
 }
 
 table Place | land_km: Int {
@@ -792,121 +810,186 @@ table Place | land_km: Int {
   ashore    | 0
 }
 
+table Sector | longitude: Int {
+  home       | 150
+  east       | 170
+  west       | 90
+}
+
 table Delay | minutes: Int {
   prompt    | 0
   slow      | 15
+  forgotten | 200
 }
 
 type Steps = List<Step> where it.size <= 40
 
-fn dated(take body: json.Writer, minute: Int) -> json.Writer {
-  midnight = time.parse("2027-03-01T00:00:00Z") else panic("that's a time")
-  body.put("issued_at", "{midnight + minute * 1m}")
+// The server and the model, side by side. `paths` and `storms` are in the order of `Which`.
+data History {
+  ann: TestClient,
+  chief: TestClient,
+  paths: List<Text> = [],
+  now: Int = 540,
+  rules: Rules,
+  storms: List<Cyclone> = [],
+}
+
+fn History.new(edition: Edition) -> History {
+  var history = History {
+    ann: open_center(model_rulebooks[edition]),
+    chief: log_in("chief"),
+    rules: json.decode<Rules>(model_rulebooks[edition]),
+  }
+
+  fix = Fix { observed_at: 540, logged_at: 540, wind_kt: 40, land_km: 900, longitude: 150 }
+  for which in Which.all {
+    body = json.object().put("name", which.name).put("season", which.season)
+    opened = history.ann.post("/storms", body.object("position", position_of(fix)).finish())
+    history.paths.push("/storms/{opened.text_at("id")}")
+
+    var storm = Cyclone { name: which.name, season: which.season, fix }
+    storm.open(fix, history.rules)
+    history.storms.push(storm)
+  }
+
+  history
+}
+
+fn first_midnight() -> Moment {
+  time.parse("2027-03-01T00:00:00Z") else panic("that's a time")
+}
+
+fn time_at(minute: Int) -> Text { "{first_midnight() + minute * 1m}" }
+
+fn position_of(fix: Fix) -> json.Writer {
+  position(fix.wind_kt, fix.land_km, fix.longitude).put("observed_at", time_at(fix.observed_at))
 }
 
 // Takes one step on both the server and the model.
-fn take_step(ann: TestClient, storm: Str, edit model: Model, step: Step) {
+fn History.take_step(edit self, step: Step) {
   match step {
     :pass(pause) => {
       wait(pause.minutes * 1m)
-      for _ in 0..pause.minutes { model.tick() }
+      for minute in @now..@now + pause.minutes {
+        for edit storm in @storms { storm.tick(minute) }
+      }
+
+      @now += pause.minutes
     }
-    :move(is_strong, place) => {
-      wind_kt = if is_strong { 64 } else { 40 }
-      reply = log_position(ann, storm, position(wind_kt, place.land_km))
-      expect (reply.status() == 201) == model.is_open
-      if not model.is_open { return }
-      is_landfall = place is :ashore and model.land_km > 0
-      model.wind_kt = wind_kt
-      model.land_km = place.land_km
-      model.retime(is_landfall)
+    :replace_rules(edition) => {
+      expect @chief.put("/rulebook", model_rulebooks[edition]).status() == 200
+      @rules = json.decode<Rules>(model_rulebooks[edition])
+      for edit storm in @storms { storm.retime(@rules, @now) }
     }
-    :toggle_warning => {
-      zone = "{storm}/warnings/north"
-      reply = if model.is_warned { ann.delete(zone) } else { ann.put(zone, `{"level":"warning"}`) }
-      expect (reply.status() == 200) == model.is_open
-      if not model.is_open { return }
-      model.is_warned = not model.is_warned
-      model.retime(model.is_warned)
-    }
-    :routine(is_coastal, ago) => {
-      type_id = if is_coastal { "coastal" } else { "advisory" }
-      at = model.now - ago.minutes
-      is_allowed = model.lines.has(type_id) and at >= model.opened_at
-      expect_number(issue(ann, storm, dated(bulletin(type_id), at)), edit model, is_allowed)
-      if is_allowed { model.issue_routine(type_id, at) }
-    }
-    :special(ago) => {
-      at = model.now - ago.minutes
-      is_allowed = model.is_open and at >= model.opened_at
-      expect_number(issue(ann, storm, dated(special(), at)), edit model, is_allowed)
-      if is_allowed { model.issue_special(at) }
-    }
-    :correct => {
-      reply = ann.post("{storm}/bulletins/{model.number}/corrections", `{"reason": "A typo."}`)
-      expect (reply.status() == 201) == (model.number > 0)
-    }
-    :end_coastal => {
-      is_allowed = model.lines.has("coastal") and model.land_km > 300
-      expect_number(issue(ann, storm, final("coastal", "series")), edit model, is_allowed)
-      if not is_allowed { return }
-      model.issue_routine("coastal", model.now)
-      model.lines.retain((type_id, _) => type_id != "coastal")
-    }
-    :close_or_reopen(by_handover) => close_or_reopen(ann, storm, edit model, by_handover)
     :crash => {
       kill()
       start([])
     }
+    :move(which, strength, place, sector, ago) => @move(Int(which), Fix {
+      observed_at: @now - ago.minutes,
+      logged_at: @now,
+      wind_kt: strength.wind_kt,
+      land_km: place.land_km,
+      longitude: sector.longitude,
+    })
+    :warn(which, zone, level) => @warn(Int(which), zone.name, level)
+    :issue(which, type_id, purpose, ago) => {
+      @issue(Int(which), type_id.name, purpose, @now - ago.minutes)
+    }
+    :correct(which) => {
+      number = @storms[Int(which)].number
+      path = "{@paths[Int(which)]}/bulletins/{number}/corrections"
+      expect @ann.post(path, `{"reason": "A typo."}`).status() == if number > 0 { 201 } else { 404 }
+    }
+    :offer(which) => @offer_and_answer(Int(which), is_accepted: false)
+    :hand_over(which) => @offer_and_answer(Int(which), is_accepted: true)
+    :reopen(which) => @reopen(Int(which))
   }
 }
 
-fn close_or_reopen(ann: TestClient, storm: Str, edit model: Model, by_handover: Bool) {
-  if not model.is_open {
-    body = json.object().object("position", position(model.wind_kt, model.land_km))
-    expect ann.post("{storm}/reopen", body.finish()).status() == 200
-    model.is_open = true
-    model.opened_at = model.now
-    return model.retime(false)
-  }
-
-  if by_handover {
-    number = offer(ann, storm, "nadi").int_at("handovers.size")
-    expect acknowledge(ann, storm, number).status() == 200
-  } else {
-    expect_number(issue(ann, storm, final("advisory", "storm")), edit model, true)
-    model.issue_routine("advisory", model.now)
-    model.issue_special(model.now)
-  }
-
-  model.close()
+fn History.move(edit self, index: Int, fix: Fix) {
+  edit storm = @storms[index]
+  reply = log_position(@ann, @paths[index], position_of(fix))
+  expect reply.status() == if storm.is_open { 201 } else { 409 }
+  if storm.is_open { storm.move_to(fix, @rules) }
 }
 
-fn expect_number(reply: Reply, edit model: Model, is_allowed: Bool) {
-  if is_allowed {
-    model.number += 1
-    expect reply.int_at("number") == model.number
+fn History.warn(edit self, index: Int, zone: Str, level: Level?) {
+  edit storm = @storms[index]
+  path = "{@paths[index]}/warnings/{zone}"
+  reply = match level {
+    some(new) => @ann.put(path, json.object().put("level", new.name).finish())
+    none => @ann.delete(path)
+  }
+
+  is_unknown = level is none and not storm.warnings.has(zone)
+  expect reply.status() == if not storm.is_open { 409 } else if is_unknown { 404 } else { 200 }
+  if storm.is_open { storm.warn(zone, level, @rules, @now) }
+}
+
+fn History.issue(edit self, index: Int, type_id: Str, purpose: Purpose, at: Int) {
+  body = match purpose {
+    :routine => bulletin(type_id)
+    :special => bulletin(type_id).put("kind", "special")
+    :final_for_series => final(type_id, "series")
+    :final_for_storm => final(type_id, "storm")
+  }
+
+  reply = issue(@ann, @paths[index], body.put("issued_at", time_at(at)))
+  if @storms[index].issue(type_id, purpose, at, @rules) {
+    expect reply.int_at("number") == @storms[index].number
   } else {
     expect reply.status() == 409
   }
 }
 
-test "the server's deadlines, numbers and record agree with a plain model" (steps: Steps) {
-  set_time_limit(5m)
+fn History.offer_and_answer(edit self, index: Int, is_accepted: Bool) {
+  path = @paths[index]
+  offered = offer(@ann, path, "nadi")
+  expect offered.status() == if @storms[index].is_open { 201 } else { 409 }
+  if not @storms[index].is_open { return }
+
+  number = offered.int_at("handovers.size")
+  if is_accepted {
+    expect acknowledge(@ann, path, number).status() == 200
+    @storms[index].close(@now)
+  } else {
+    expect @ann.post("{path}/handovers/{number}/cancel", "").status() == 200
+  }
+}
+
+fn History.reopen(edit self, index: Int) {
+  edit storm = @storms[index]
+  fix = Fix { ..storm.fix, observed_at: @now, logged_at: @now }
+  body = json.object().object("position", position_of(fix)).finish()
+  expect @ann.post("{@paths[index]}/reopen", body).status() == if storm.is_open { 409 } else { 200 }
+  if not storm.is_open { storm.open(fix, @rules) }
+}
+
+fn History.compare(self) {
+  for index, storm in @storms {
+    expect deadlines(@ann.get(@paths[index])).sorted() == storm.deadlines()
+  }
+
+  for season in ["2026-27", "2027-28"] {
+    expect @ann.get("/seasons/{season}/record").json_at("totals")
+      == json.encode(tally_of(@storms.filter(storm => storm.season == season), @now))
+  }
+}
+
+fn compare_with_model(edition: Edition, steps: [Step]) {
   with_server(() => {
-    ann = open_center(model_rulebook)
-    storm = open_storm(ann, "Alfred")
-    var model = Model { now: 540, opened_at: 540 }
-    model.retime(false)
+    var history = History(edition)
     for step in steps {
-      take_step(ann, storm, edit model, step)
-      expect deadlines(ann.get(storm)).sorted() == model.deadlines()
-      record = ann.get(record_path)
-      expect record.int_at("totals.on_time") == model.on_time
-      expect record.int_at("totals.late") == model.late
-      expect record.int_at("totals.missing") == model.missing()
+      history.take_step(step)
+      history.compare()
     }
   })
+}
+
+test "the server agrees with a plain model" (edition: Edition, steps: Steps) {
+  set_time_limit(5m)
+  compare_with_model(edition, steps)
 }
 
 // ## Every route
@@ -914,7 +997,8 @@ test "the server's deadlines, numbers and record agree with a plain model" (step
 // Everyone at the center shares its data, so these "customers" are just sets of staff.
 fn set_up_staff(name: Str) -> Customer {
   chief = log_in("chief")
-  _ = chief.put("/rulebook", model_rulebook)
+  _ = chief.put("/rulebook", model_rulebooks[2])
+  _ = chief.put("/rulebook", model_rulebooks[0])
   _ = hire(chief, name, "forecaster")
   leaver_id = hire(chief, "{name}2", "forecaster").text_at("id")
   _ = chief.put("/staff/{leaver_id}/access", `{"is_disabled": false}`)

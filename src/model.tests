@@ -1,119 +1,346 @@
-// A slow, plain version of one storm under one rulebook, written from README.md. It steps through
-// every minute, lists every deadline, and calls nothing of the server's. Minutes count from 00:00
-// on the first day.
+// A slow, plain version of the center, written from README.md and NOTES.md. It steps through every
+// minute, lists every deadline, and calls nothing of the server's. Minutes count from 00:00 on the
+// first day.
+import json { Json }
 
-pub const model_rulebook = `
-  {"bulletin_types": [
-    {"id": "advisory", "desk": "public", "every_minutes": 360,
-      "faster": [
-        {"when": {"min_wind_kt": 64}, "every_minutes": 240},
-        {"when": {"min_warning": "warning"}, "every_minutes": 40}],
-      "special": {"within_minutes": 45, "on_landfall": true, "on_new_warning": true}},
-    {"id": "coastal", "desk": "marine", "starts_when": {"max_land_km": 300}, "every_minutes": 180,
-      "offset_minutes": 10, "faster": [{"when": {"min_wind_kt": 64}, "every_minutes": 60}]}],
-  "neighbors": [{"id": "nadi", "area": []}]}
+// Between these, each type moves, is removed or changes its numbers, and the borders move too.
+pub const model_rulebooks: List<Text> = [
   `
+    {"bulletin_types": [
+      {"id": "advisory", "desk": "public", "every_minutes": 360,
+        "faster": [
+          {"when": {"min_wind_kt": 64}, "every_minutes": 240},
+          {"when": {"min_warning": "warning"}, "every_minutes": 40}],
+        "special": {"within_minutes": 45, "on_landfall": true, "on_new_warning": true}},
+      {"id": "coastal", "desk": "marine", "starts_when": {"max_land_km": 300}, "every_minutes": 180,
+        "offset_minutes": 10, "faster": [{"when": {"min_wind_kt": 64}, "every_minutes": 60}],
+        "early_minutes": 15, "special": {"within_minutes": 20, "wind_rise_kt": 24}}],
+    "neighbors": [{"id": "nadi", "area": [
+      {"south": -25, "north": 0, "west": 160, "east": -120},
+      {"south": -25, "north": 0, "west": 80, "east": 100}]}]}
+    `,
+  `
+    {"bulletin_types": [
+      {"id": "advisory", "desk": "marine", "every_minutes": 720, "offset_minutes": 180,
+        "early_minutes": 300,
+        "faster": [
+          {"when": {"min_wind_kt": 64, "max_land_km": 300}, "every_minutes": 60},
+          {"when": {"min_warning": "watch"}, "every_minutes": 180}],
+        "special": {"within_minutes": 90, "wind_rise_kt": 50, "wind_fall_kt": 26, "over_hours": 72,
+          "on_area_change": true}}],
+    "neighbors": [
+      {"id": "reunion", "area": [{"south": -40, "north": 0, "west": 30, "east": 160}]},
+      {"id": "nadi", "area": [{"south": -25, "north": 0, "west": 150, "east": 180}]}]}
+    `,
+  `
+    {"bulletin_types": [
+      {"id": "advisory", "desk": "public",
+        "starts_when": {"min_warning": "watch", "min_wind_kt": 41},
+        "every_minutes": 360, "offset_minutes": 20, "early_minutes": 0,
+        "special": {"within_minutes": 10, "on_new_warning": true, "on_area_change": true}},
+      {"id": "coastal", "desk": "night", "every_minutes": 288, "early_minutes": 120,
+        "special": {"within_minutes": 200, "wind_fall_kt": 24, "over_hours": 2,
+          "on_landfall": true}}],
+    "neighbors": [{"id": "nadi", "area": [{"south": -15, "north": 0, "west": 170, "east": 100}]}]}
+    `,
+]
 
-data Line { interval: Int, offset: Int, next: Int, passed: List<Int> = [], last_met: Int = 0 }
+// ## The rulebook
+
+pub type Level = watch | warning
+
+data When { min_wind_kt: Int = 0, max_land_km: Int = 20_000, min_warning: Level? = none }
+data Faster { when: When, every_minutes: Int }
+
+data Triggers {
+  within_minutes: Int,
+  wind_rise_kt: Int = 1_000,
+  wind_fall_kt: Int = 1_000,
+  over_hours: Int = 24,
+  on_landfall: Bool = false,
+  on_new_warning: Bool = false,
+  on_area_change: Bool = false,
+}
+
+data Product {
+  id: Text,
+  desk: Text,
+  starts_when: When = When {},
+  every_minutes: Int,
+  faster: List<Faster> = [],
+  offset_minutes: Int = 0,
+  early_minutes: Int = 30,
+  special: Triggers = Triggers { within_minutes: 0 },
+}
+
+// Every position here is at 15 degrees south, which each of the boxes has.
+data Meridians { west: Int, east: Int }
+data Center { id: Text, area: List<Meridians> }
+pub data Rules is Json { bulletin_types: List<Product>, neighbors: List<Center> }
+
+fn Rules.center_at(self, longitude: Int) -> Text? {
+  for center in @neighbors {
+    for box in center.area {
+      eastward = (longitude - box.west).floor_mod(360)
+      if eastward < (box.east - box.west).floor_mod(360) { return center.id }
+    }
+  }
+
+  none
+}
+
+// ## One type of bulletin for one storm
+
+pub data Fix { observed_at: Int, logged_at: Int, wind_kt: Int, land_km: Int, longitude: Int }
+data Call { due: Int, called_at: Int, reasons: List<Text> }
+
+data Line {
+  rules: Product,  // as they last stood in the rulebook
+  interval: Int,
+  next: Int = Int.max_value(),
+  passed: List<Int> = [],
+  last_met: Int = 0,
+  last_issued_at: Int = 0,
+  special: Call? = none,
+  last_surge: Fix? = none,
+}
 
 fn Line.slot_after(self, start: Int) -> Int {
   var minute = start + 1
-  while (minute - @offset) % @interval != 0 { minute += 1 }
+  while (minute - @rules.offset_minutes) % @interval != 0 { minute += 1 }
   minute
 }
 
-pub data Model {
-  now: Int,
-  opened_at: Int,
-  is_open: Bool = true,
-  wind_kt: Int = 40,
-  land_km: Int = 900,
-  is_warned: Bool = false,
-  lines: Map<Text, Line> = Map(),
-  special: (Int, Int)? = none,  // when it's due, and when it was last called for
-  number: Int = 0,
-  on_time: Int = 0,
-  late: Int = 0,
-  missed: Int = 0,
+fn Line.retime(edit self, rules: Product, interval: Int, now: Int) {
+  if interval != @interval or rules.offset_minutes != @rules.offset_minutes {
+    @last_met = min(@last_met, now + interval / 2)
+  }
+
+  @rules = rules
+  @interval = interval
+  @next = min(@next, @slot_after(max(now, @last_met)))
 }
 
-pub fn Model.tick(edit self) {
+fn Line.call_special(edit self, reason: Str, now: Int) {
+  var call = @special else Call { due: Int.max_value(), called_at: now, reasons: [] }
+  call.due = min(call.due, now + @rules.special.within_minutes)
+  call.called_at = now
+  call.reasons.push_unique(reason)
+  @special = call
+}
+
+fn Line.compare_wind(edit self, track: [Fix], fix: Fix) {
+  triggers = @rules.special
+  var winds = List<Int>()
+  for earlier in track.sorted_by(each => each.observed_at) {
+    if some(earlier) == @last_surge { winds.clear() }
+    if fix.observed_at - earlier.observed_at <= triggers.over_hours * 60 {
+      winds.push(earlier.wind_kt)
+    }
+  }
+
+  has_risen = winds.any(wind => fix.wind_kt - wind >= triggers.wind_rise_kt)
+  has_fallen = winds.any(wind => wind - fix.wind_kt >= triggers.wind_fall_kt)
+  if has_risen { @call_special("rapid_strengthening", fix.logged_at) }
+  if has_fallen { @call_special("rapid_weakening", fix.logged_at) }
+  if has_risen or has_fallen { @last_surge = fix }
+}
+
+// A deadline that's no longer owed, and the number and time of the bulletin that met it.
+data Outcome { type_id: Text, desk: Text, kind: Text, due: Int, met_by: (Int, Int)? = none }
+
+fn Line.outcome(self, kind: Str, due: Int, met_by: (Int, Int)? = none) -> Outcome {
+  Outcome { type_id: @rules.id, desk: @rules.desk, kind, due, met_by }
+}
+
+fn Line.issue_routine(edit self, number: Int, at: Int) -> List<Outcome> {
+  owed = @passed + [@next]
+  upcoming = owed.first_where(due => due >= at) else panic("`next` is never in the past")
+  overdue = owed.last_where(due => due < at)
+  is_early = upcoming - at <= min(@rules.early_minutes, @interval / 2)
+    and upcoming - at <= at - (overdue else -10_000)
+  met = if is_early { upcoming } else { overdue else return [] }
+
+  @passed.retain(due => due > met)
+  if met == @next { @next = @slot_after(met) }
+  @last_met = met
+  owed.filter(due => due < met).map(due => @outcome("routine", due))
+    + [@outcome("routine", met, (number, at))]
+}
+
+fn Line.issue_special(edit self, number: Int, at: Int) -> List<Outcome> {
+  Call { due, called_at, .. } = @special else return []
+  if at < called_at { return [] }
+  @special = none
+  [@outcome("special", due, (number, at))]
+}
+
+fn Line.overdue(self, end: Int) -> List<Outcome> {
+  var overdue = @passed.filter(due => due < end).map(due => @outcome("routine", due))
+  if @special is some(call) and call.due < end { overdue.push(@outcome("special", call.due)) }
+  overdue
+}
+
+// ## One storm
+
+pub data Cyclone {
+  name: Text,
+  season: Text,
+  fix: Fix,
+  track: List<Fix> = [],
+  is_open: Bool = false,
+  opened_at: Int = 0,
+  warnings: Map<Text, Level> = Map(),
+  lines: Map<Text, Line> = Map(),
+  number: Int = 0,
+  last_issued_at: Int = 0,
+  outcomes: List<Outcome> = [],
+}
+
+pub fn Cyclone.open(edit self, fix: Fix, rules: Rules) {
+  @is_open = true
+  @opened_at = fix.logged_at
+  @fix = fix
+  @track.push(fix)
+  @retime(rules, fix.logged_at)
+}
+
+// Lets the minute `now` end.
+pub fn Cyclone.tick(edit self, now: Int) {
   for _, edit line in @lines {
-    if line.next == @now {
+    if line.next == now {
       line.passed.push(line.next)
       line.next = line.slot_after(line.next)
     }
   }
-
-  @now += 1
 }
 
-pub fn Model.retime(edit self, is_sudden: Bool) {
-  is_strong = @wind_kt >= 64
-  @set_interval("advisory", if @is_warned { 40 } else if is_strong { 240 } else { 360 }, 0)
-  if @land_km <= 300 or @lines.has("coastal") {
-    @set_interval("coastal", if is_strong { 60 } else { 180 }, 10)
+fn Cyclone.meets(self, when: When) -> Bool {
+  is_warned = match when.min_warning {
+    none => true
+    some(:watch) => not @warnings.is_empty()
+    some(:warning) => @warnings.values().has(:warning)
   }
 
-  if is_sudden { @special = (@special?.0 else (@now + 45), @now) }
+  is_warned and @fix.wind_kt >= when.min_wind_kt and @fix.land_km <= when.max_land_km
 }
 
-fn Model.set_interval(edit self, type_id: Str, interval: Int, offset: Int) {
-  edit line = @lines.get_or_insert(type_id, Line { interval, offset, next: Int.max_value() })
-  if interval != line.interval { line.last_met = min(line.last_met, @now + interval / 2) }
-  line.interval = interval
-  line.next = min(line.next, line.slot_after(max(@now, line.last_met)))
+pub fn Cyclone.retime(edit self, rules: Rules, now: Int) {
+  if not @is_open { return }
+  for product in rules.bulletin_types {
+    if not @meets(product.starts_when) and not @lines.has(product.id) { continue }
+    var interval = product.every_minutes
+    for faster in product.faster {
+      if @meets(faster.when) { interval = min(interval, faster.every_minutes) }
+    }
+
+    @lines.get_or_insert(product.id, Line { rules: product, interval })
+      .retime(product, interval, now)
+  }
 }
 
-fn Model.score(edit self, due: Int, at: Int) {
-  if at <= due { @on_time += 1 } else { @late += 1 }
+pub fn Cyclone.move_to(edit self, fix: Fix, rules: Rules) {
+  if fix.observed_at < @fix.observed_at { return @track.push(fix) }
+  is_landfall = fix.land_km == 0 and @fix.land_km > 0
+  has_crossed = rules.center_at(fix.longitude) != rules.center_at(@fix.longitude)
+  @fix = fix
+  @retime(rules, fix.logged_at)
+  for product in rules.bulletin_types {
+    edit line = @lines.get(product.id) else continue
+    if is_landfall and product.special.on_landfall { line.call_special("landfall", fix.logged_at) }
+    if has_crossed and product.special.on_area_change {
+      line.call_special("area_change", fix.logged_at)
+    }
+
+    line.compare_wind(@track, fix)
+  }
+
+  @track.push(fix)
 }
 
-pub fn Model.issue_routine(edit self, type_id: Str, at: Int) {
-  var line = copy (@lines.get(type_id) else panic("it's owed"))
-  owed = line.passed + [line.next]
-  upcoming = owed.first_where(due => due >= at) else panic("`next` is never in the past")
-  overdue = owed.last_where(due => due < at)
-  is_early =
-    upcoming - at <= min(30, line.interval / 2) and upcoming - at <= at - (overdue else -1_000)
-  met = if is_early { upcoming } else { overdue else return }
+// A level of none lifts the zone's warning.
+pub fn Cyclone.warn(edit self, zone: Str, level: Level?, rules: Rules, now: Int) {
+  was = @warnings.swap_remove(zone)
+  if level is some(new) { @warnings[zone] = new }
+  @retime(rules, now)
+  if (was, level) is not ((none, some(_)) | (some(:watch), some(:warning))) { return }
+  for product in rules.bulletin_types {
+    edit line = @lines.get(product.id) else continue
+    if product.special.on_new_warning { line.call_special("new_warning", now) }
+  }
+}
 
-  @score(met, at)
-  @missed += owed.count(due => due < met)
-  line.passed.retain(due => due > met)
-  if met == line.next { line.next = line.slot_after(met) }
-  line.last_met = met
+pub type Purpose = routine | special | final_for_series | final_for_storm
+
+// Returns false if the bulletin is refused.
+pub fn Cyclone.issue(edit self, type_id: Str, purpose: Purpose, at: Int, rules: Rules) -> Bool {
+  var line = copy (@lines.get(type_id) else return false)
+  is_called_for = rules.bulletin_types.any(each => each.id == type_id and @meets(each.starts_when))
+  is_allowed = match purpose {
+    :routine | :special => true
+    :final_for_series => not is_called_for and at >= max(line.last_issued_at, @fix.observed_at)
+    :final_for_storm => at >= max(@last_issued_at, @fix.observed_at)
+  }
+
+  if not is_allowed or at < @opened_at { return false }
+  @number += 1
+  @last_issued_at = max(@last_issued_at, at)
+  line.last_issued_at = max(line.last_issued_at, at)
+  if purpose is not :special { @outcomes += line.issue_routine(@number, at) }
+  if purpose is not :routine { @outcomes += line.issue_special(@number, at) }
   @lines[type_id] = line
+
+  if purpose is :final_for_storm { @close(at) }
+  if purpose is :final_for_series {
+    @outcomes += line.overdue(at)
+    _ = @lines.swap_remove(type_id)
+  }
+
+  true
 }
 
-pub fn Model.issue_special(edit self, at: Int) {
-  (due, called_at) = @special else return
-  if at < called_at { return }
-  @score(due, at)
-  @special = none
-}
-
-pub fn Model.close(edit self) {
-  @missed = @missing()
-  @lines = Map()
-  @special = none
+pub fn Cyclone.close(edit self, at: Int) {
+  @outcomes += @overdue(at)
   @is_open = false
-  @is_warned = false
+  @lines = Map()
+  @warnings = Map()
 }
 
-pub fn Model.missing(self) -> Int {
-  is_special_overdue = @special is some((due, _)) and due < @now
-  @missed + @lines.values().sum(line => line.passed.size) + if is_special_overdue { 1 } else { 0 }
+fn Cyclone.overdue(self, end: Int) -> List<Outcome> {
+  @lines.values().flat_map(line => line.overdue(end))
 }
+
+// ## What the center shows
 
 // Returns each deadline as in "special advisory 09:45", in alphabetical order.
-pub fn Model.deadlines(self) -> List<Text> {
-  var listed =
-    @lines.map((type_id, line) => "{type_id} {clock(line.passed.first() else line.next)}")
-  if @special is some((due, _)) { listed.push("special advisory {clock(due)}") }
+pub fn Cyclone.deadlines(self) -> List<Text> {
+  var listed = List<Text>()
+  for type_id, line in @lines {
+    listed.push("{type_id} {clock(line.passed.first() else line.next)}")
+    if line.special is some(call) { listed.push("special {type_id} {clock(call.due)}") }
+  }
+
   listed.sorted()
 }
 
 fn clock(minute: Int) -> Text {
   "{(minute / 60 % 24).zero_pad(2)}:{(minute % 60).zero_pad(2)}"
+}
+
+pub data Tally is Json { on_time: Int = 0, late: Int = 0, missing: Int = 0 }
+
+fn Tally.add(edit self, outcome: Outcome) {
+  match outcome.met_by {
+    none => @missing += 1
+    some((_, at)) => if at <= outcome.due { @on_time += 1 } else { @late += 1 }
+  }
+}
+
+pub fn tally_of(storms: [Cyclone], now: Int) -> Tally {
+  var tally = Tally {}
+  for outcome in storms.flat_map(storm => storm.outcomes + storm.overdue(now)) {
+    tally.add(outcome)
+  }
+
+  tally
 }
