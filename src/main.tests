@@ -1,12 +1,14 @@
 // These tests run the real server on a simulated network, disk and clock. Each starts on
 // 2027-03-01, just after 09:00 UTC.
-import json
+import json { Json }
+import random
 import tasks
-import time
 import server/access_test { Customer }
 import server/request_search
 import server/scenarios { Reply, TestClient, anonymous, as_user, kill, move_clock, start, wait }
-import ./model { Cyclone, Fix, Level, model_rulebooks, Purpose, Rules, tally_of }
+import ./model {
+  Cyclone, Entry, Fix, Level, model_rulebooks, moment_at, Owed, Purpose, Rules, Season,
+}
 
 with scenarios
 
@@ -855,14 +857,9 @@ fn History.new(edition: Edition) -> History {
   history
 }
 
-fn first_midnight() -> Moment {
-  time.parse("2027-03-01T00:00:00Z") else panic("that's a time")
-}
-
-fn time_at(minute: Int) -> Text { "{first_midnight() + minute * 1m}" }
-
 fn position_of(fix: Fix) -> json.Writer {
-  position(fix.wind_kt, fix.land_km, fix.longitude).put("observed_at", time_at(fix.observed_at))
+  position(fix.wind_kt, fix.land_km, fix.longitude)
+    .put("observed_at", "{moment_at(fix.observed_at)}")
 }
 
 // Takes one step on both the server and the model.
@@ -935,7 +932,7 @@ fn History.issue(edit self, index: Int, type_id: Str, purpose: Purpose, at: Int)
     :final_for_storm => final(type_id, "storm")
   }
 
-  reply = issue(@ann, @paths[index], body.put("issued_at", time_at(at)))
+  reply = issue(@ann, @paths[index], body.put("issued_at", "{moment_at(at)}"))
   if @storms[index].issue(type_id, purpose, at, @rules) {
     expect reply.int_at("number") == @storms[index].number
   } else {
@@ -966,15 +963,48 @@ fn History.reopen(edit self, index: Int) {
   if not storm.is_open { storm.open(fix, @rules) }
 }
 
-fn History.compare(self) {
+data ShownDesk is Json { desk: Text, deadlines: List<Owed> }
+data ShownDesks is Json { desks: List<ShownDesk> }
+data ShownStorm is Json { last_number: Int, in_area_of: Text?, deadlines: List<Owed> }
+
+// Turns a list into lines of text that can be compared, whatever its order.
+fn sorted_lines<T: Json>(items: [T]) -> List<Text> { items.map(item => json.encode(item)).sorted() }
+
+fn History.compare_deadlines(self) {
   for index, storm in @storms {
-    expect deadlines(@ann.get(@paths[index])).sorted() == storm.deadlines()
+    shown = json.decode<ShownStorm>(@ann.get(@paths[index]).body)
+    expect shown.last_number == storm.number and shown.in_area_of == storm.area(@rules)
+    expect sorted_lines(shown.deadlines) == sorted_lines(storm.owed(@now))
   }
 
-  for season in ["2026-27", "2027-28"] {
-    expect @ann.get("/seasons/{season}/record").json_at("totals")
-      == json.encode(tally_of(@storms.filter(storm => storm.season == season), @now))
+  desks = json.decode<ShownDesks>(@ann.get("/desks").body).desks
+  expect sorted_lines(desks.flat_map(desk => desk.deadlines))
+    == sorted_lines(@storms.flat_map(storm => storm.owed(@now)))
+  for desk in desks {
+    expect desk.deadlines.all(owed => owed.desk == desk.desk)
+    expect desk.deadlines.map(owed => owed.due).is_sorted()
   }
+}
+
+// Splits a run of missing bulletins into one entry for each.
+fn one_by_one(run: Entry) -> List<Entry> {
+  expect run.count >= 1
+  length = (run.last_due else run.due) - run.due
+  List.filled_by(run.count, index => {
+    Entry { ..run, due: run.due + length * index / max(run.count - 1, 1), count: 1, last_due: none }
+  })
+}
+
+fn History.compare_record(self, season: Str) {
+  var modeled = Season {}
+  for storm in @storms {
+    if storm.season == season { modeled.add_storm(storm, @now) }
+  }
+
+  shown = json.decode<Season>(@ann.get("/seasons/{season}/record?limit=1000").body)
+  expect shown.totals == modeled.totals and shown.by_desk == modeled.by_desk
+  expect sorted_lines(shown.lapses.flat_map(one_by_one)) == sorted_lines(modeled.lapses)
+  expect shown.lapses.map(lapse => lapse.due).is_sorted()
 }
 
 fn compare_with_model(edition: Edition, steps: [Step]) {
@@ -982,7 +1012,8 @@ fn compare_with_model(edition: Edition, steps: [Step]) {
     var history = History(edition)
     for step in steps {
       history.take_step(step)
-      history.compare()
+      history.compare_deadlines()
+      for season in ["2026-27", "2027-28"] { history.compare_record(season) }
     }
   })
 }
@@ -990,6 +1021,40 @@ fn compare_with_model(edition: Edition, steps: [Step]) {
 test "the server agrees with a plain model" (edition: Edition, steps: Steps) {
   set_time_limit(5m)
   compare_with_model(edition, steps)
+}
+
+// Most steps go to one storm, and few of them close it, so that its history gets deep.
+fn draw_step(edit rng: random.Rng) -> Step {
+  which = draw(edit rng, [Which.alfred, :alfred, :alfred, :alfred, :bianca, :carl])
+  type_id = draw(edit rng, TypeId.all)
+  ago = draw(edit rng, [Delay.prompt, :prompt, :prompt, :slow, :forgotten])
+  match rng.below(50) {
+    0..=9 => :pass(draw(edit rng, [Pause.brief, :short, :medium]))
+    10..=11 => :pass(draw(edit rng, [Pause.long, :overnight]))
+    12..=14 => :replace_rules(rng.below(3))
+    15..=22 => {
+      strength = draw(edit rng, Strength.all)
+      :move(which, strength, draw(edit rng, Place.all), draw(edit rng, Sector.all), ago)
+    }
+    23..=27 => :warn(which, draw(edit rng, Zone.all), rng.choice(Level.all[..rng.below(3)]))
+    28..=36 => :issue(which, type_id, :routine, ago)
+    37..=40 => :issue(which, type_id, :special, ago)
+    41..=42 => :issue(which, type_id, :final_for_series, ago)
+    43 => :issue(which, type_id, :final_for_storm, ago)
+    44 => :hand_over(which)
+    45 => draw(edit rng, [Step.crash, :correct(which), :offer(which)])
+    else => :reopen(which)
+  }
+}
+
+fn draw<T: Copy>(edit rng: random.Rng, items: [T]) -> T {
+  rng.choice(items) else panic("there's something to draw")
+}
+
+test "it agrees through a long and busy history too" (edition: Edition, seed: u64) {
+  set_time_limit(5m)
+  var rng = random.new(seed)
+  compare_with_model(edition, List.filled_by(120, _ => draw_step(edit rng)))
 }
 
 // ## Every route

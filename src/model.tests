@@ -2,6 +2,7 @@
 // minute, lists every deadline, and calls nothing of the server's. Minutes count from 00:00 on the
 // first day.
 import json { Json }
+import time
 
 // Between these, each type moves, is removed or changes its numbers, and the borders move too.
 pub const model_rulebooks: List<Text> = [
@@ -312,35 +313,100 @@ fn Cyclone.overdue(self, end: Int) -> List<Outcome> {
 
 // ## What the center shows
 
-// Returns each deadline as in "special advisory 09:45", in alphabetical order.
-pub fn Cyclone.deadlines(self) -> List<Text> {
-  var listed = List<Text>()
-  for type_id, line in @lines {
-    listed.push("{type_id} {clock(line.passed.first() else line.next)}")
-    if line.special is some(call) { listed.push("special {type_id} {clock(call.due)}") }
-  }
-
-  listed.sorted()
+// A storm's next deadline of one type and kind.
+pub data Owed is Json {
+  storm: Text,
+  desk: Text,
+  bulletin_type: Text,
+  kind: Text,
+  due: Moment,
+  is_overdue: Bool,
+  every_minutes: Int? = none,
+  next_due: Moment? = none,
+  reasons: List<Text> = [],
 }
 
-fn clock(minute: Int) -> Text {
-  "{(minute / 60 % 24).zero_pad(2)}:{(minute % 60).zero_pad(2)}"
+pub fn Cyclone.owed(self, now: Int) -> List<Owed> {
+  var owed = List<Owed>()
+  for bulletin_type, line in @lines {
+    special = Owed {
+      storm: @name,
+      desk: line.rules.desk,
+      bulletin_type,
+      kind: "special",
+      due: moment_at(line.special?.due else 0),
+      is_overdue: (line.special?.due else 0) < now,
+    }
+
+    if line.special is some(call) { owed.push(Owed { ..special, reasons: call.reasons }) }
+    owed.push(Owed {
+      ..special,
+      kind: "routine",
+      due: moment_at(line.passed.first() else line.next),
+      is_overdue: not line.passed.is_empty(),
+      every_minutes: line.interval,
+      next_due: if line.passed.is_empty() { none } else { moment_at(line.next) },
+    })
+  }
+
+  owed
+}
+
+pub fn Cyclone.area(self, rules: Rules) -> Text? { rules.center_at(@fix.longitude) }
+
+pub fn moment_at(minute: Int) -> Moment {
+  (time.parse("2027-03-01T00:00:00Z") else panic("that's a time")) + minute * 1m
 }
 
 pub data Tally is Json { on_time: Int = 0, late: Int = 0, missing: Int = 0 }
+
+// One late bulletin, or `count` missing ones. The model lists those one at a time.
+pub data Entry is Json {
+  storm: Text,
+  desk: Text,
+  bulletin_type: Text,
+  kind: Text,
+  due: Moment,
+  status: Text = "missing",
+  number: Int? = none,
+  issued_at: Moment? = none,
+  minutes_late: Int? = none,
+  count: Int = 1,
+  last_due: Moment? = none,
+  is_still_owed: Bool = false,
+}
+
+pub data Season is Json {
+  totals: Tally = Tally {},
+  by_desk: Map<Text, Tally> = Map(),
+  lapses: List<Entry> = [],
+}
+
+pub fn Season.add_storm(edit self, storm: Cyclone, now: Int) {
+  for outcome in storm.outcomes { @add(storm.name, outcome, is_still_owed: false) }
+  for outcome in storm.overdue(now) { @add(storm.name, outcome, is_still_owed: true) }
+}
+
+fn Season.add(edit self, storm: Str, outcome: Outcome, is_still_owed: Bool) {
+  Outcome { type_id, desk, kind, due, met_by } = outcome
+  @totals.add(outcome)
+  @by_desk.get_or_insert(desk, Tally {}).add(outcome)
+
+  entry = Entry { storm, desk, bulletin_type: type_id, kind, due: moment_at(due), is_still_owed }
+  (number, at) = met_by else return @lapses.push(entry)
+  if at <= due { return }
+  @lapses.push(Entry {
+    ..entry,
+    status: "late",
+    number,
+    issued_at: moment_at(at),
+    minutes_late: at - due,
+  })
+}
 
 fn Tally.add(edit self, outcome: Outcome) {
   match outcome.met_by {
     none => @missing += 1
     some((_, at)) => if at <= outcome.due { @on_time += 1 } else { @late += 1 }
   }
-}
-
-pub fn tally_of(storms: [Cyclone], now: Int) -> Tally {
-  var tally = Tally {}
-  for outcome in storms.flat_map(storm => storm.outcomes + storm.overdue(now)) {
-    tally.add(outcome)
-  }
-
-  tally
 }
