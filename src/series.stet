@@ -41,7 +41,7 @@ pub fn Series.new(rules: BulletinType, threat: Threat, now: Minute) -> Series {
 }
 
 pub fn Series.follow(edit self, rules: BulletinType, threat: Threat, now: Minute) {
-  claim @is_no_later_than(old self)
+  claim @is_no_later_than(old self, now)
 
   @desk = rules.desk
   @early_minutes = rules.early_minutes
@@ -51,7 +51,7 @@ pub fn Series.follow(edit self, rules: BulletinType, threat: Threat, now: Minute
 // Owes a special bulletin if the rule covers any of these changes. If one is owed already, it will
 // do for these too, and the earlier deadline stands.
 pub fn Series.notice(edit self, rule: SpecialRule, changes: [Change], now: Minute) {
-  claim @is_no_later_than(old self) and @timetable == old @timetable
+  claim @keeps_special(old self, now) and @timetable == old @timetable
   claim if changes.any(change => rule.covers(change)) {
     @special is some(special) and special.due <= now + rule.within_minutes
   } else {
@@ -70,7 +70,7 @@ pub fn Series.notice(edit self, rule: SpecialRule, changes: [Change], now: Minut
 }
 
 pub fn Series.notice_wind(edit self, rule: SpecialRule, track: [Position], position: Position) {
-  claim @is_no_later_than(old self) and @timetable == old @timetable
+  claim @keeps_special(old self, position.logged.at) and @timetable == old @timetable
 
   changes = rule.wind_changes(track, @reported_wind, position)
   if not changes.is_empty() { @reported_wind = position }
@@ -136,12 +136,12 @@ pub fn Series.overdue(self, bulletin_type: Str, now: Minute) -> List<Missed> {
   missed
 }
 
-pub spec fn Series.is_no_later_than(self, was: Series) -> Bool {
-  keeps_special = if was.special is some(earlier) {
-    @special is some(special) and special.due <= earlier.due
-  } else {
-    true
-  }
+pub spec fn Series.is_no_later_than(self, was: Series, now: Int) -> Bool {
+  @timetable.is_no_later_than(was.timetable, now) and @keeps_special(was, now)
+}
 
-  @timetable.is_no_later_than(was.timetable) and keeps_special
+// A special that's overdue stays just as it is, and any other can only come forward.
+spec fn Series.keeps_special(self, was: Series, now: Int) -> Bool {
+  earlier = was.special else return true
+  @special is some(special) and min(now, earlier.due) <= special.due <= earlier.due
 }

@@ -1,11 +1,13 @@
 // The stored data, and the rules that every change to it has to pass.
+part promises
+
 import error
 import unicode
 import server/saved_state { Tx }
 import server/store
 import ./accounts { Role }
 import ./bulletin { Bulletin, Correction, Issue, Missed }
-import ./minutes { Minute }
+import ./minutes { Minute, minute_of }
 import ./names { Name, Slug }
 import ./position { Position, Stamp }
 import ./rulebook { Rulebook, WarningLevel }
@@ -60,7 +62,21 @@ pub fn State.rules_in_force(self) -> Rulebook {
 
 pub fn State.set_rulebook(edit self, rules: Rulebook, now: Minute) {
   @rulebooks.put(current, rules)
-  for (id, _) in @open_storms() { _ = @storms.update(id, storm => storm.follow(rules, now)) }
+  ids = @storms.all_with_key(it => it.status, Status.active.name).keys()
+  prove every i in 0..ids.size, j in 0..i { ids[i] != ids[j] }
+  for done, id in ids {
+    invariant every i in done..ids.size {
+      identical(@storms.row(ids[i]), (old @storms).row(ids[i]))
+    }
+
+    invariant every key: Text {
+      if (old @storms).row(key) is some(was) {
+        @storms.row(key) is some(storm) and storm.keeps_deadlines(was, now)
+      }
+    }
+
+    _ = @storms.update(id, storm => storm.follow(rules, now))
+  }
 }
 
 pub fn State.storm(self, id: Str) -> Storm { error.found(@storms.get(id)) }
@@ -210,11 +226,12 @@ pub State is saved_state.Stored {
     kept_numbers = tx.keeps_rule("bulletin numbers have no gaps", is_numbered and is_counted)
     proved require kept_numbers
 
+    now = minute_of(tx.now)
     is_still_owed = storms.all_changes(before.storms, (id, was, storm) => {
       was is none
         or (was is some(earlier)
           and storm is some(later)
-          and after.keeps_deadlines(id, earlier, later))
+          and after.keeps_deadlines(id, earlier, later, now))
     })
 
     tx.guard_rule("only a bulletin or a handover moves a deadline back or ends it", is_still_owed)
@@ -231,12 +248,16 @@ pub State is saved_state.Stored {
       storms.count_by(it => it.status, Status.active.name) <= max_open_storms,
       message: "Too many storms are open.",
     )
+
+    if not tx.skips_proof {
+      proved require postpones_nothing(before, after, now)
+    }
   }
 }
 
 fn State.last_number(self, id: Str) -> Int { @storms.get(id)?.last_number else 0 }
 
-fn State.keeps_deadlines(self, id: Str, was: Storm, storm: Storm) -> Bool {
+fn State.keeps_deadlines(self, id: Str, was: Storm, storm: Storm, now: Minute) -> Bool {
   is_handed_over = was.pending_handover() is not none
     and storm.handovers.last()?.progress is some(:acknowledged(_, _))
   if is_handed_over { return true }
@@ -246,14 +267,16 @@ fn State.keeps_deadlines(self, id: Str, was: Storm, storm: Storm) -> Bool {
   was.series.all((type_id, earlier) => {
     own_bulletin = if new_bulletin?.bulletin_type == type_id { new_bulletin } else { none }
     match storm.series.get(type_id) {
-      some(series) => own_bulletin is not none or is_no_later(series, earlier)
+      some(series) => own_bulletin is not none or is_no_later(series, earlier, now)
       none => own_bulletin?.final_for is not none
     }
   })
 }
 
-fn is_no_later(series: Series, was: Series) -> Bool {
-  if series.timetable.due() > was.timetable.due() { return false }
+fn is_no_later(series: Series, was: Series, now: Minute) -> Bool {
+  claim if result { series.is_no_later_than(was, now) }
+
+  if not series.timetable.keeps_deadlines(was.timetable, now) { return false }
   earlier = was.special else return true
-  series.special is some(special) and special.due <= earlier.due
+  series.special is some(special) and min(now, earlier.due) <= special.due <= earlier.due
 }

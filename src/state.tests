@@ -1,23 +1,30 @@
 // These tests break each rule in `State.rules` on purpose. The routes never do, so nothing else
 // would notice if a rule were weakened or removed.
+import ./minutes { moment_of }
 import ./position { Stamp }
 import ./rulebook { BulletinType }
+import ./sudden { SpecialRule }
 
 const six_hourly = Rulebook {
   bulletin_types: [BulletinType { id: "advisory", desk: "public", every_minutes: 360 }],
 }
 
 // Returns the name of the rule that this edit breaks.
-fn broken_rule(before: State, role: Role, make_edit: fn(edit State) fails error.Error) -> Text? {
-  var after = copy before, tx = saved_state.fake_tx("ann", Moment.epoch(), role.rank)
+fn broken_rule(
+  before: State,
+  role: Role,
+  now: Minute,
+  make_edit: fn(edit State) fails error.Error,
+) -> Text? {
+  var after = copy before, tx = saved_state.fake_tx("ann", moment_of(now), role.rank)
   make_edit(edit after)
   saved_state.run_rules(before, after, edit tx)
   tx.broken_rule.map(failure => "{failure.text()}")
 }
 
 test "only a supervisor changes the rulebook" {
-  expect broken_rule(State {}, :supervisor, state => state.set_rulebook(six_hourly, 0)) is none
-  expect broken_rule(State {}, :forecaster, state => state.set_rulebook(six_hourly, 0))
+  expect broken_rule(State {}, :supervisor, 0, state => state.set_rulebook(six_hourly, 0)) is none
+  expect broken_rule(State {}, :forecaster, 0, state => state.set_rulebook(six_hourly, 0))
     == "only a supervisor changes the rulebook"
 }
 
@@ -44,7 +51,7 @@ fn center() -> State {
 }
 
 fn broken_by(make_edit: fn(edit State) fails error.Error) -> Text? {
-  broken_rule(center(), :forecaster, make_edit)
+  broken_rule(center(), :forecaster, 0, make_edit)
 }
 
 test "a bulletin can't be removed" {
@@ -66,11 +73,56 @@ test "a deadline can't be postponed or dropped without a bulletin" {
   var before = State {}
   before.storms.put("a", Storm("Alfred", "2026", far_out, six_hourly))
   later = Position { ..far_out, logged: Stamp { by: "ann", at: 400 } }
-  expect broken_rule(before, :forecaster, state => {
+  expect broken_rule(before, :forecaster, 0, state => {
     state.storms.put("a", Storm("Alfred", "2026", later, six_hourly))
   }) == rule
 
-  expect broken_rule(before, :forecaster, state => state.storms.remove("a")) == rule
+  expect broken_rule(before, :forecaster, 0, state => state.storms.remove("a")) == rule
+}
+
+fn rules_for(every_minutes: Int, special_within: Int = 45) -> Rulebook {
+  special = SpecialRule { within_minutes: special_within, on_new_warning: true }
+  Rulebook {
+    bulletin_types: [BulletinType { ..six_hourly.bulletin_types[0], every_minutes, special }],
+  }
+}
+
+test "while one bulletin is overdue, the deadlines after it can't be postponed or dropped" {
+  var before = State {}
+  before.storms.put("a", Storm("Alfred", "2026", far_out, six_hourly))
+
+  // At 800, it owes 360, 720 and 1,080. A change of cycle that's backdated can lose some of them.
+  rule = "only a bulletin or a handover moves a deadline back or ends it"
+  for (every_minutes, dated, broken) in [
+    (1_440, 800, none),
+    (1_440, 700, some(rule)),  // 1,080 becomes 1,440.
+    (1_080, 300, some(rule)),  // 720 is dropped.
+    (60, 700, some(rule)),     // 780 is added, and is already overdue.
+  ] {
+    expect broken_rule(before, :forecaster, 800, state => {
+      _ = state.storms.update("a", storm => storm.follow(rules_for(every_minutes), dated))
+    }) == broken
+  }
+}
+
+fn with_special(due: Minute) -> Storm {
+  var storm = Storm("Alfred", "2026", far_out, six_hourly)
+  storm.set_warning("north", :watch, rules_for(360, special_within: due), 0)
+  storm
+}
+
+test "a special can come forward, but can't be postponed, dropped or moved into the past" {
+  var before = State {}
+  before.storms.put("a", with_special(45))
+  for (storm, is_allowed) in [
+    (with_special(30), true),
+    (with_special(29), false),
+    (with_special(46), false),
+    (Storm("Alfred", "2026", far_out, six_hourly), false),
+  ] {
+    broken = broken_rule(before, :forecaster, 30, state => state.storms.put("a", storm))
+    expect (broken is none) == is_allowed
+  }
 }
 
 test "a storm can't be closed without a final bulletin on record" {

@@ -27,14 +27,13 @@ pub type Storm {
   pub readonly handovers: List<Handover> = [],             // numbered from 1
   pub readonly series: Map<Text, Series> = Map(),          // by the id of the bulletin type
 }
-  claim every method except [issue, acknowledge_handover, close] { keeps_deadlines(old self, self) }
 
 pub Storm is store.Row
 
 // Everything that was owed still is, and no later than it was.
-spec fn keeps_deadlines(was: Storm, storm: Storm) -> Bool {
+pub spec fn Storm.keeps_deadlines(self, was: Storm, now: Int) -> Bool {
   every type_id, earlier in was.series {
-    storm.series.get(type_id) is some(series) and series.is_no_later_than(earlier)
+    @series.get(type_id) is some(series) and series.is_no_later_than(earlier, now)
   }
 }
 
@@ -60,6 +59,8 @@ pub fn Storm.new(name: Name, season: Slug, position: Position, rules: Rulebook) 
 
 // A storm that forms again, or comes back from a neighbor, goes on from its last bulletin number.
 pub fn Storm.reopen(edit self, position: Position, rules: Rulebook) {
+  claim @keeps_deadlines(old self, position.logged.at)
+
   if @status is :active {
     fail error.conflict("The storm is already open.", "storm_open")
   }
@@ -84,6 +85,7 @@ fn Storm.threat(self) -> Threat {
 
 // Brings the timetables into line with the rules, and starts each series that they now call for.
 pub fn Storm.follow(edit self, rules: Rulebook, now: Minute) {
+  claim @keeps_deadlines(old self, now)
   claim if @status is :active {
     not @series.is_empty() and every bulletin_type in rules.bulletin_types {
       if bulletin_type.starts_when.is_met_by(@threat()) { @series.has(bulletin_type.id) }
@@ -107,6 +109,8 @@ pub fn Storm.follow(edit self, rules: Rulebook, now: Minute) {
 // when a position is logged, and not from when it was observed. `track` has the recent positions
 // before this one.
 pub fn Storm.move_to(edit self, position: Position, track: [Position], rules: Rulebook) {
+  claim @keeps_deadlines(old self, position.logged.at)
+
   @check_active()
   if position.observed_at < @position.observed_at { return }
   var changes = List<Change>()
@@ -122,12 +126,16 @@ pub fn Storm.move_to(edit self, position: Position, track: [Position], rules: Ru
 }
 
 fn Storm.notice(edit self, changes: [Change], rules: Rulebook, now: Minute) {
+  claim @keeps_deadlines(old self, now)
+
   for type_id, edit series in @series {
     if rules.find(type_id)?.special is some(rule) { series.notice(rule, changes, now) }
   }
 }
 
 pub fn Storm.set_warning(edit self, zone: Slug, level: WarningLevel, rules: Rulebook, now: Minute) {
+  claim @keeps_deadlines(old self, now)
+
   @check_active()
   if @warnings.size >= max_warning_zones and not @warnings.has(zone) {
     fail error.conflict("The storm has too many zones under warning.", "too_many_zones")
@@ -140,6 +148,8 @@ pub fn Storm.set_warning(edit self, zone: Slug, level: WarningLevel, rules: Rule
 }
 
 pub fn Storm.lift_warning(edit self, zone: Slug, rules: Rulebook, now: Minute) {
+  claim @keeps_deadlines(old self, now)
+
   @check_active()
   if not @warnings.has(zone) { fail error.not_found() }
   @warnings.retain((each, _) => each != zone)

@@ -17,13 +17,27 @@ pub spec fn Timetable.owes(self, deadline: Int) -> Bool {
   (deadline >= @cycle_from and @cycle.has(deadline)) or any_has(@earlier, deadline)
 }
 
-// Whichever deadline `was` owed, this owes one by then too.
-pub spec fn Timetable.is_no_later_than(self, was: Timetable) -> Bool {
-  every earlier: Int {
-    if was.owes(earlier) {
-      any deadline: Int { deadline <= earlier and @owes(deadline) }
+// What's overdue at `now` is just what it was, so none of it is dropped, and nobody is late for a
+// deadline that they were never shown. Nor is the upcoming deadline any later.
+pub spec fn Timetable.is_no_later_than(self, was: Timetable, now: Int) -> Bool {
+  keeps_overdue = every deadline: Int {
+    if deadline < now { @owes(deadline) == was.owes(deadline) }
+  }
+
+  keeps_upcoming = every earlier: Int {
+    if earlier >= now and was.owes(earlier) {
+      any deadline: Int { now <= deadline <= earlier and @owes(deadline) }
     }
   }
+
+  keeps_overdue and keeps_upcoming
+}
+
+// Tests that before a change is saved.
+pub fn Timetable.keeps_deadlines(self, was: Timetable, now: Minute) -> Bool {
+  claim if result { @is_no_later_than(was, now) }
+
+  self == was or (@owed_before(now) == was.owed_before(now) and @upcoming(now) <= was.upcoming(now))
 }
 
 pub fn Timetable.new(cycle: Cycle, now: Minute) -> Timetable {
@@ -90,19 +104,7 @@ fn Timetable.drop_before(edit self, start: Minute) {
 // four hours gives 08:00.
 pub fn Timetable.change_cycle(edit self, cycle: Cycle, now: Minute) {
   claim @cycle == cycle
-  claim @is_no_later_than(old self)
-
-  // The same goes for the deadlines that are still to come, even if another is overdue.
-  claim every earlier: Int {
-    if earlier >= now and (old self).owes(earlier) {
-      any deadline: Int { now <= deadline <= earlier and @owes(deadline) }
-    }
-  }
-
-  // The past isn't rewritten, so nobody is late for a deadline that they were never shown.
-  claim every deadline: Int {
-    if deadline < now { @owes(deadline) == (old self).owes(deadline) }
-  }
+  claim @is_no_later_than(old self, now)
 
   // Every time of the new cycle is owed from now on, unless a bulletin has already covered it.
   claim every deadline: Int {
