@@ -33,3 +33,30 @@ spec fn postpones_nothing(before: State, after: State, now: Int) -> Bool {
     }
   }
 }
+
+// Rule 6. Each open storm is on the cycles that the rulebook in force gives it.
+spec fn State.follows_rulebook(self) -> Bool {
+  every id: Text {
+    if @storms.row(id) is some(storm) {
+      @rulebooks.row(current) is some(rules) and storm.follows(rules)
+    }
+  }
+}
+
+// Rule 6 again. Being on a cycle means owing its times.
+spec fn State.keeps_pace(self, now: Int) -> Bool {
+  every id: Text {
+    if @storms.row(id) is some(storm) { storm.keeps_pace(now) }
+  }
+}
+
+// Each change keeps those two true, so they always are.
+pub proof fn new_center_is_on_schedule(now: Int) {
+  claim State {}.follows_rulebook() and State {}.keeps_pace(now)
+}
+
+pub proof fn waiting_keeps_pace(state: State, now: Int, later: Int) {
+  require state.keeps_pace(now) and now <= later
+
+  claim state.keeps_pace(later)
+}

@@ -54,6 +54,11 @@ pub data Rulebook is Json { bulletin_types: BulletinTypes, neighbors: Neighbors 
 fn are_distinct(ids: [Slug]) -> Bool { ids.all(one => ids.count(other => other == one) == 1) }
 
 pub fn Rulebook.find(self, type_id: Str) -> read BulletinType? {
+  claim if result is some(found) { found.id == type_id and @bulletin_types.has(found) }
+  claim every each in @bulletin_types {
+    if each.id == type_id { result == some(each) }
+  }
+
   @bulletin_types.first_where(each => each.id == type_id)
 }
 
@@ -71,6 +76,13 @@ pub fn Rulebook.neighbor_at(self, position: Position) -> Text? {
 }
 
 pub fn Condition.is_met_by(self, threat: Threat) -> Bool {
+  claim result
+    == (threat.wind_kt >= (@min_wind_kt else 0)
+      and threat.land_km <= (@max_land_km else 20_000)
+      and (@min_warning is none
+        or threat.warning == @min_warning
+        or threat.warning == some(:warning)))
+
   is_strong = @min_wind_kt is none or (@min_wind_kt is some(wind) and threat.wind_kt >= wind)
   is_near = @max_land_km is none or (@max_land_km is some(land) and threat.land_km <= land)
   is_strong and is_near and rank_of(threat.warning) >= rank_of(@min_warning)

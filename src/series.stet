@@ -32,7 +32,16 @@ pub spec fn Series.owes(self, kind: Kind, deadline: Int) -> Bool {
   }
 }
 
+pub spec fn Series.follows(self, rules: BulletinType, threat: Threat) -> Bool {
+  @desk == rules.desk
+    and @early_minutes == rules.early_minutes
+    and @timetable.cycle.every_minutes == rules.interval_for(threat)
+    and @timetable.cycle.offset_minutes == rules.offset_minutes
+}
+
 pub fn Series.new(rules: BulletinType, threat: Threat, now: Minute) -> Series {
+  claim result.follows(rules, threat) and result.timetable.keeps_pace(now)
+
   Series {
     desk: rules.desk,
     timetable: Timetable(rules.cycle_for(threat), now),
@@ -41,7 +50,8 @@ pub fn Series.new(rules: BulletinType, threat: Threat, now: Minute) -> Series {
 }
 
 pub fn Series.follow(edit self, rules: BulletinType, threat: Threat, now: Minute) {
-  claim @is_no_later_than(old self, now)
+  claim @is_no_later_than(old self, now) and @follows(rules, threat)
+  claim if (old @timetable).keeps_pace(now) { @timetable.keeps_pace(now) }
 
   @desk = rules.desk
   @early_minutes = rules.early_minutes
@@ -85,6 +95,10 @@ pub fn Series.issue(edit self, issue: Issue) -> (Bulletin, List<Missed>) {
         or result.0.meets(issue.bulletin_type, kind, deadline)
         or is_listed(result.1, issue.bulletin_type, kind, deadline)
     }
+  }
+
+  claim every met in result.0.met {
+    if met.kind is :routine { met.due <= issue.issued_at + @early_minutes }
   }
 
   // Neither kind of bulletin stands in for the other, unless it's the final one.

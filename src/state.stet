@@ -61,6 +61,8 @@ pub fn State.rules_in_force(self) -> Rulebook {
 }
 
 pub fn State.set_rulebook(edit self, rules: Rulebook, now: Minute) {
+  claim @rulebooks.row(current) == some(rules) and @follows_rulebook()
+
   @rulebooks.put(current, rules)
   ids = @storms.all_with_key(it => it.status, Status.active.name).keys()
   prove every i in 0..ids.size, j in 0..i { ids[i] != ids[j] }
@@ -73,6 +75,10 @@ pub fn State.set_rulebook(edit self, rules: Rulebook, now: Minute) {
       if (old @storms).row(key) is some(was) {
         @storms.row(key) is some(storm) and storm.keeps_deadlines(was, now)
       }
+    }
+
+    invariant every key: Text {
+      if @storms.row(key) is some(storm) { storm.follows(rules) or ids[done..].has(key) }
     }
 
     _ = @storms.update(id, storm => storm.follow(rules, now))
@@ -251,6 +257,8 @@ pub State is saved_state.Stored {
 
     if not tx.skips_proof {
       proved require postpones_nothing(before, after, now)
+      proved require if before.follows_rulebook() { after.follows_rulebook() }
+      proved require if before.keeps_pace(now) { after.keeps_pace(now) }
     }
   }
 }

@@ -37,6 +37,21 @@ pub spec fn Storm.keeps_deadlines(self, was: Storm, now: Int) -> Bool {
   }
 }
 
+// An open storm owes each type that the rules call for, and is on their cycle and desk for each of
+// their types that it owes.
+pub spec fn Storm.follows(self, rules: Rulebook) -> Bool {
+  @status is not :active or every bulletin_type in rules.bulletin_types {
+    match @series.get(bulletin_type.id) {
+      some(series) => series.follows(bulletin_type, @threat())
+      none => not bulletin_type.starts_when.is_met_by(@threat())
+    }
+  }
+}
+
+pub spec fn Storm.keeps_pace(self, now: Int) -> Bool {
+  every _, series in @series { series.timetable.keeps_pace(now) }
+}
+
 spec fn Storm.owes(self, type_id: Str, kind: Kind, deadline: Int) -> Bool {
   @series.get(type_id) is some(series) and series.owes(kind, deadline)
 }
@@ -79,30 +94,51 @@ pub fn Storm.reopen(edit self, position: Position, rules: Rulebook) {
 pub fn Storm.rename(edit self, name: Name) { @name = name }
 
 fn Storm.threat(self) -> Threat {
+  claim result.wind_kt == @position.wind_kt and result.land_km == @position.land_km
+  claim (result.warning is none) == @warnings.is_empty()
+  claim (result.warning == some(:warning)) == @warnings.values().has(:warning)
+
   warning = @warnings.values().max_by(level => level.rank)
   Threat { wind_kt: @position.wind_kt, land_km: @position.land_km, warning }
 }
 
 // Brings the timetables into line with the rules, and starts each series that they now call for.
 pub fn Storm.follow(edit self, rules: Rulebook, now: Minute) {
-  claim @keeps_deadlines(old self, now)
+  claim @keeps_deadlines(old self, now) and @follows(rules)
+  claim if (old self).keeps_pace(now) { @keeps_pace(now) }
   claim if @status is :active {
     not @series.is_empty() and every bulletin_type in rules.bulletin_types {
       if bulletin_type.starts_when.is_met_by(@threat()) { @series.has(bulletin_type.id) }
     }
   }
 
+  prove every each in rules.bulletin_types { rules.find(each.id) == some(each) }
   if @status is not :active { return }
   threat = @threat()
   for type_id, edit series in @series {
     if rules.find(type_id) is some(bulletin_type) { series.follow(bulletin_type, threat, now) }
   }
 
-  for bulletin_type in rules.bulletin_types {
+  prove every type_id, series in @series {
+    if rules.find(type_id) is some(bulletin_type) { series.follows(bulletin_type, threat) }
+  }
+
+  for done, bulletin_type in rules.bulletin_types {
+    invariant every each in rules.bulletin_types {
+      if @series.get(each.id) is some(series) { series.follows(each, threat) }
+    }
+
+    invariant every each in rules.bulletin_types[..done] {
+      if each.starts_when.is_met_by(threat) { @series.has(each.id) }
+    }
+
+    prove rules.find(bulletin_type.id) == some(bulletin_type)
     if bulletin_type.starts_when.is_met_by(threat) and not @series.has(bulletin_type.id) {
       @series[bulletin_type.id] = Series(bulletin_type, threat, now)
     }
   }
+
+  prove @threat() == threat
 }
 
 // A position that's older than the current one only fills in the track. The timetables change from
@@ -110,6 +146,11 @@ pub fn Storm.follow(edit self, rules: Rulebook, now: Minute) {
 // before this one.
 pub fn Storm.move_to(edit self, position: Position, track: [Position], rules: Rulebook) {
   claim @keeps_deadlines(old self, position.logged.at)
+  claim if (old self).follows(rules) { @follows(rules) }
+  claim if (old self).keeps_pace(position.logged.at) { @keeps_pace(position.logged.at) }
+  claim if succeeds and position.observed_at >= (old @position).observed_at {
+    @position == position
+  }
 
   @check_active()
   if position.observed_at < @position.observed_at { return }
@@ -120,9 +161,13 @@ pub fn Storm.move_to(edit self, position: Position, track: [Position], rules: Ru
   @position = position
   @follow(rules, position.logged.at)
   @notice(changes, rules, position.logged.at)
+  spec retimed = self
   for type_id, edit series in @series {
     if rules.find(type_id)?.special is some(rule) { series.notice_wind(rule, track, position) }
   }
+
+  prove @threat() == retimed.threat()
+  prove every type_id, _ in retimed.series { @series.has(type_id) }
 }
 
 fn Storm.notice(edit self, changes: [Change], rules: Rulebook, now: Minute) {
@@ -135,6 +180,7 @@ fn Storm.notice(edit self, changes: [Change], rules: Rulebook, now: Minute) {
 
 pub fn Storm.set_warning(edit self, zone: Slug, level: WarningLevel, rules: Rulebook, now: Minute) {
   claim @keeps_deadlines(old self, now)
+  claim if succeeds { @warnings.get(zone) == level }
 
   @check_active()
   if @warnings.size >= max_warning_zones and not @warnings.has(zone) {

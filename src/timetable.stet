@@ -40,7 +40,16 @@ pub fn Timetable.keeps_deadlines(self, was: Timetable, now: Minute) -> Bool {
   self == was or (@owed_before(now) == was.owed_before(now) and @upcoming(now) <= was.upcoming(now))
 }
 
+// Every time of the cycle is owed from half a cycle after `now`. An early bulletin may have met one
+// before that.
+pub spec fn Timetable.keeps_pace(self, now: Int) -> Bool {
+  every deadline: Int {
+    if @cycle.has(deadline) and deadline > now + @cycle.every_minutes / 2 { @owes(deadline) }
+  }
+}
+
 pub fn Timetable.new(cycle: Cycle, now: Minute) -> Timetable {
+  claim result.cycle == cycle
   claim every deadline: Int {
     result.owes(deadline) == (deadline > now and cycle.has(deadline))
   }
@@ -105,6 +114,7 @@ fn Timetable.drop_before(edit self, start: Minute) {
 pub fn Timetable.change_cycle(edit self, cycle: Cycle, now: Minute) {
   claim @cycle == cycle
   claim @is_no_later_than(old self, now)
+  claim if (old self).keeps_pace(now) { @keeps_pace(now) }
 
   // Every time of the new cycle is owed from now on, unless a bulletin has already covered it.
   claim every deadline: Int {
@@ -148,6 +158,11 @@ pub fn Timetable.issue(edit self, at: Minute, early_minutes: Int) -> Settled {
     if @owes(deadline) { deadline >= at }
   }
 
+  claim @cycle == old @cycle
+  claim every now: Int {
+    if now >= at and (old self).keeps_pace(now) { @keeps_pace(now) }
+  }
+
   met = @deadline_for(at, early_minutes) else return Settled { met: none, missed: [] }
   missed = @owed_before(met)
   @drop_before(met + 1)
@@ -159,6 +174,7 @@ pub fn Timetable.issue(edit self, at: Minute, early_minutes: Int) -> Settled {
 // overdue one. The allowance is at most half a cycle, so that a quick cycle can't be worked ahead.
 fn Timetable.deadline_for(self, at: Minute, early_minutes: Int) -> Minute? {
   claim if result is some(met) { @owes(met) and met <= max(at, at + early_minutes) }
+  claim if result is some(met) { met <= at + @cycle.every_minutes / 2 }
 
   // It's one of the two deadlines on either side of `at`.
   claim every deadline: Int {
