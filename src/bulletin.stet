@@ -40,12 +40,20 @@ pub data Correction { reason: Remark, logged: Stamp }
 
 pub data Missed { bulletin_type: Slug, desk: Slug, kind: Kind, deadlines: Span }
 
+pub spec fn Missed.lists(self, type_id: Str, kind: Kind, deadline: Int) -> Bool {
+  @bulletin_type == type_id and @kind == kind and @deadlines.has(deadline)
+}
+
 pub spec fn is_listed(missed: [Missed], type_id: Str, kind: Kind, deadline: Int) -> Bool {
-  any each in missed {
-    each.bulletin_type == type_id and each.kind == kind and each.deadlines.has(deadline)
-  }
+  any each in missed { each.lists(type_id, kind, deadline) }
 }
 
 pub spec fn Bulletin.meets(self, type_id: Str, kind: Kind, deadline: Int) -> Bool {
   @bulletin_type == type_id and any met in @met { met.kind == kind and met.due == deadline }
+}
+
+// A final bulletin releases the deadlines from the time that it's dated, even if it's logged later.
+pub spec fn Bulletin.releases(self, type_id: Str, deadline: Int) -> Bool {
+  deadline >= @issued_at
+    and (@final_for == some(:storm) or (@final_for == some(:series) and @bulletin_type == type_id))
 }

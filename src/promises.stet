@@ -34,6 +34,37 @@ spec fn postpones_nothing(before: State, after: State, now: Int) -> Bool {
   }
 }
 
+spec fn State.owes(self, id: Str, type_id: Str, kind: Kind, deadline: Int) -> Bool {
+  @storms.row(id) is some(storm) and storm.owes(type_id, kind, deadline)
+}
+
+spec fn is_newly_missed(
+  before: State,
+  after: State,
+  id: Str,
+  type_id: Str,
+  kind: Kind,
+  deadline: Int,
+) -> Bool {
+  any index: Int {
+    before.missed.row((id, index)) is none
+      and after.missed.row((id, index)) is some(missed)
+      and missed.lists(type_id, kind, deadline)
+  }
+}
+
+// Rule 5. A deadline that has passed stays owed, or this change saves what became of it.
+spec fn loses_nothing(before: State, after: State, now: Int) -> Bool {
+  every id: Text, type_id: Text, kind: Kind, deadline: Int {
+    if before.owes(id, type_id, kind, deadline) and deadline < now {
+      after.owes(id, type_id, kind, deadline)
+        or is_newly_missed(before, after, id, type_id, kind, deadline)
+        or (new_bulletin(before, after, id) is some(bulletin)
+          and (bulletin.meets(type_id, kind, deadline) or bulletin.releases(type_id, deadline)))
+    }
+  }
+}
+
 // Rule 6. Each open storm is on the cycles that the rulebook in force gives it.
 spec fn State.follows_rulebook(self) -> Bool {
   every id: Text {

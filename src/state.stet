@@ -6,7 +6,7 @@ import unicode
 import server/saved_state { Tx }
 import server/store
 import ./accounts { Role }
-import ./bulletin { Bulletin, Correction, Issue, Missed }
+import ./bulletin { Bulletin, Correction, is_listed, Issue, Kind, Missed }
 import ./minutes { Minute, minute_of }
 import ./names { Name, Slug }
 import ./position { Position, Stamp }
@@ -196,7 +196,25 @@ pub fn State.acknowledge_handover(edit self, id: Str, number: Int, contact: Name
 }
 
 fn State.record_missed(edit self, id: Str, missed: [Missed]) {
-  for each in missed { @missed.insert((id, @missed.count_under(id)), each) }
+  claim every type_id: Text, kind: Kind, deadline: Int {
+    if is_listed(missed, type_id, kind, deadline) {
+      is_newly_missed(old self, self, id, type_id, kind, deadline)
+    }
+  }
+
+  for done, each in missed {
+    invariant every key: (Text, Int) {
+      if (old @missed).row(key) is some(row) { @missed.row(key) == some(row) }
+    }
+
+    invariant every saved in missed[..done] {
+      any index: Int {
+        (old @missed).row((id, index)) is none and @missed.row((id, index)) == some(saved)
+      }
+    }
+
+    @missed.insert((id, @missed.count_under(id)), each)
+  }
 }
 
 pub State is saved_state.Stored {
@@ -257,6 +275,7 @@ pub State is saved_state.Stored {
 
     if not tx.skips_proof {
       proved require postpones_nothing(before, after, now)
+      proved require loses_nothing(before, after, now)
       proved require if before.follows_rulebook() { after.follows_rulebook() }
       proved require if before.keeps_pace(now) { after.keeps_pace(now) }
     }

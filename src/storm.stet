@@ -52,7 +52,7 @@ pub spec fn Storm.keeps_pace(self, now: Int) -> Bool {
   every _, series in @series { series.timetable.keeps_pace(now) }
 }
 
-spec fn Storm.owes(self, type_id: Str, kind: Kind, deadline: Int) -> Bool {
+pub spec fn Storm.owes(self, type_id: Str, kind: Kind, deadline: Int) -> Bool {
   @series.get(type_id) is some(series) and series.owes(kind, deadline)
 }
 
