@@ -65,6 +65,18 @@ spec fn loses_nothing(before: State, after: State, now: Int) -> Bool {
   }
 }
 
+// The harm in the other direction. What a change saves as missed was owed and has passed, and it's
+// no longer owed, so the record doesn't show it as overdue too.
+spec fn blames_fairly(before: State, after: State, now: Int) -> Bool {
+  every id: Text, type_id: Text, kind: Kind, deadline: Int {
+    if is_newly_missed(before, after, id, type_id, kind, deadline) {
+      deadline < now
+        and before.owes(id, type_id, kind, deadline)
+        and not after.owes(id, type_id, kind, deadline)
+    }
+  }
+}
+
 // Rule 6. Each open storm is on the cycles that the rulebook in force gives it.
 spec fn State.follows_rulebook(self) -> Bool {
   every id: Text {

@@ -97,6 +97,19 @@ pub fn Series.issue(edit self, issue: Issue) -> (Bulletin, List<Missed>) {
     }
   }
 
+  claim every type_id: Text, kind: Kind, deadline: Int {
+    if is_listed(result.1, type_id, kind, deadline) {
+      type_id == issue.bulletin_type
+        and deadline < issue.issued_at
+        and (old self).owes(kind, deadline)
+        and not @owes(kind, deadline)
+    }
+  }
+
+  claim every kind: Kind, deadline: Int {
+    if @owes(kind, deadline) { (old self).owes(kind, deadline) }
+  }
+
   claim every met in result.0.met {
     if met.kind is :routine { met.due <= issue.issued_at + @early_minutes }
   }
@@ -133,6 +146,8 @@ pub fn Series.overdue(self, bulletin_type: Str, now: Minute) -> List<Missed> {
   claim every kind: Kind, deadline: Int {
     is_listed(result, bulletin_type, kind, deadline) == (@owes(kind, deadline) and deadline < now)
   }
+
+  claim every each in result { each.bulletin_type == bulletin_type and each.desk == @desk }
 
   var missed = @timetable.owed_before(now).map(deadlines => {
     Missed { bulletin_type, desk: @desk, kind: :routine, deadlines }

@@ -202,6 +202,12 @@ fn State.record_missed(edit self, id: Str, missed: [Missed]) {
     }
   }
 
+  claim every key: (Text, Int) {
+    if (old @missed).row(key) is none and @missed.row(key) is some(row) {
+      key.0 == id and missed.has(row)
+    }
+  }
+
   for done, each in missed {
     invariant every key: (Text, Int) {
       if (old @missed).row(key) is some(row) { @missed.row(key) == some(row) }
@@ -276,6 +282,7 @@ pub State is saved_state.Stored {
     if not tx.skips_proof {
       proved require postpones_nothing(before, after, now)
       proved require loses_nothing(before, after, now)
+      proved require blames_fairly(before, after, now)
       proved require if before.follows_rulebook() { after.follows_rulebook() }
       proved require if before.keeps_pace(now) { after.keeps_pace(now) }
     }

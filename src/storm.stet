@@ -56,12 +56,11 @@ pub spec fn Storm.owes(self, type_id: Str, kind: Kind, deadline: Int) -> Bool {
   @series.get(type_id) is some(series) and series.owes(kind, deadline)
 }
 
-// Each deadline that `storm` owed before `end` is among these.
+// These are just the deadlines that `storm` owed before `end`.
 spec fn lists_overdue(missed: [Missed], storm: Storm, end: Int) -> Bool {
   every type_id: Text, kind: Kind, deadline: Int {
-    if storm.owes(type_id, kind, deadline) and deadline < end {
-      is_listed(missed, type_id, kind, deadline)
-    }
+    is_listed(missed, type_id, kind, deadline)
+      == (storm.owes(type_id, kind, deadline) and deadline < end)
   }
 }
 
@@ -228,6 +227,16 @@ pub fn Storm.issue(edit self, issue: Issue, rules: Rulebook) -> (Bulletin, List<
     }
   }
 
+  claim if succeeds {
+    every type_id: Text, kind: Kind, deadline: Int {
+      if is_listed(result.1, type_id, kind, deadline) {
+        deadline < issue.issued_at
+          and (old self).owes(type_id, kind, deadline)
+          and not @owes(type_id, kind, deadline)
+      }
+    }
+  }
+
   @check_issue(issue, rules)
   edit series = @series.get(issue.bulletin_type) else panic("check_issue found it")
   (bulletin, skipped) = series.issue(issue)
@@ -293,7 +302,15 @@ pub fn Storm.overdue(self, now: Minute) -> List<Missed> {
   claim lists_overdue(result, self, now)
 
   var missed = List<Missed>()
-  for type_id, series in @series { missed += series.overdue(type_id, now) }
+  for own_type, series in @series {
+    invariant every type_id: Text, kind: Kind, deadline: Int {
+      is_listed(missed, type_id, kind, deadline)
+        == (not _rest.has(type_id) and @owes(type_id, kind, deadline) and deadline < now)
+    }
+
+    missed += series.overdue(own_type, now)
+  }
+
   missed
 }
 
