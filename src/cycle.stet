@@ -42,10 +42,37 @@ pub spec fn any_has(spans: [Span], minute: Int) -> Bool {
   any span in spans { span.has(minute) }
 }
 
+pub spec fn Span.size(self) -> Int { times_between(@cycle, @from, @until) }
+
+// Counts a cycle's times the slow way, a minute at a time.
+spec fn times_between(cycle: Cycle, from: Int, until: Int) -> Int {
+  decreases until - from
+
+  if until <= from { return 0 }
+  times_between(cycle, from, until - 1) + if cycle.has(until - 1) { 1 } else { 0 }
+}
+
+proof fn count_by_division(cycle: Cycle, from: Int, until: Int) {
+  require from <= until
+  decreases until - from
+
+  claim times_between(cycle, from, until)
+    == (until - 1 - cycle.offset_minutes).floor_div(cycle.every_minutes)
+      - (from - 1 - cycle.offset_minutes).floor_div(cycle.every_minutes)
+
+  if from < until { count_by_division(cycle, from, until - 1) }
+}
+
 pub fn Span.first(self) -> Minute { @cycle.first_from(@from) }
 pub fn Span.last(self) -> Minute { @cycle.last_before(@until) }
 pub fn Span.is_empty(self) -> Bool { @first() >= @until }
 
 pub fn Span.count(self) -> Int {
+  claim result == @size()
+
+  if @from <= @until {
+    proof count_by_division(@cycle, @from, @until)
+  }
+
   if @is_empty() { 0 } else { (@last() - @first()) / @cycle.every_minutes + 1 }
 }

@@ -1,6 +1,6 @@
 // A season's record of late and missing bulletins.
 import json { Json }
-import ./bulletin { Bulletin, Kind, Met, Missed }
+import ./bulletin { Bulletin, is_listed, Kind, Missed }
 import ./cycle { Span }
 import ./minutes { Minute }
 import ./state { State }
@@ -28,29 +28,116 @@ pub type Record {
   pub readonly by_desk: Map<Text, Totals> = Map(),
   pub readonly lapses: List<Lapse> = [],
 }
+  claim @totals.late == @lapses.sum(lapse => lapse.late_count())
+  claim @totals.missing == @lapses.sum(lapse => lapse.missing_count())
+  claim every desk: Text {
+    (@by_desk.get(desk)?.late else 0)
+      == @lapses.sum(lapse => if lapse.desk == desk { lapse.late_count() } else { 0 })
+  }
+  claim every desk: Text {
+    (@by_desk.get(desk)?.missing else 0)
+      == @lapses.sum(lapse => if lapse.desk == desk { lapse.missing_count() } else { 0 })
+  }
 
 // Returns none if the season has no storm. The lapses are in the order that they were due.
 pub fn record_of(state: State, season: Str, now: Minute) -> Record? {
+  claim every id: Text, charge: Charge {
+    (result is some(record) and record.shows(id, charge))
+      == (state.storms.row(id) is some(storm)
+        and storm.season == season
+        and charge.is_true(state, id, storm, now))
+  }
+
   storms = state.storms_of_season(season)
   if storms.is_empty() { return none }
 
   var record = Record {}
-  for (id, storm) in storms { record.add_storm(state, id, storm, now) }
+  for done, (id, storm) in storms {
+    invariant every other: Text, charge: Charge {
+      record.shows(other, charge) == any entry in storms[..done] {
+        entry.0 == other and charge.is_true(state, other, entry.1, now)
+      }
+    }
+
+    record.add_storm(state, id, storm, now)
+  }
+
+  spec unsorted = record
+  prove every id: Text, charge: Charge {
+    record.shows(id, charge)
+      == (state.storms.row(id) is some(storm)
+        and storm.season == season
+        and charge.is_true(state, id, storm, now))
+  }
+
   record.lapses.sort_by(lapse => lapse.due)
+  prove every id: Text, charge: Charge { record.shows(id, charge) == unsorted.shows(id, charge) }
   record
 }
 
 fn Record.add_storm(edit self, state: State, id: Str, storm: Storm, now: Minute) {
-  for row in state.bulletins.all().under(id) { @add_bulletin(id, storm, row.key().1, row.value()) }
+  claim @adds(old self, id, charge => charge.is_true(state, id, storm, now))
+
+  @add_saved_bulletins(state, id, storm)
+  @add_saved_missed(state, id, storm)
+  @add_overdue(id, storm, now)
+}
+
+fn Record.add_saved_bulletins(edit self, state: State, id: Str, storm: Storm) {
+  claim @adds(old self, id, charge => charge.was_late(state, id))
+
+  for row in state.bulletins.all().under(id) {
+    invariant @adds(old self, id, charge => any number: Int {
+      not _rest.rows_left().has((id, number))
+        and state.bulletins.row((id, number)) is some(bulletin)
+        and charge.is_late_in(bulletin)
+    })
+
+    @add_bulletin(id, storm, row.key().1, row.value())
+  }
+}
+
+fn Record.add_saved_missed(edit self, state: State, id: Str, storm: Storm) {
+  claim @adds(old self, id, charge => charge.was_missed(state, id))
+
   for row in state.missed.all().under(id) {
+    invariant @adds(old self, id, charge => any index: Int {
+      not _rest.rows_left().has((id, index))
+        and state.missed.row((id, index)) is some(missed)
+        and charge.is_missed_in(missed)
+    })
+
     @add_missed(id, storm, row.value(), is_still_owed: false)
   }
+}
 
-  for missed in storm.overdue(now) { @add_missed(id, storm, missed, is_still_owed: true) }
+fn Record.add_overdue(edit self, id: Str, storm: Storm, now: Minute) {
+  claim @adds(old self, id, charge => charge.is_overdue(storm, now))
+
+  overdue = storm.overdue(now)
+  for done, missed in overdue {
+    invariant @adds(old self, id, charge => any each in overdue[..done] {
+      charge.is_missed_in(each)
+    })
+
+    @add_missed(id, storm, missed, is_still_owed: true)
+  }
+
+  prove every charge: Charge {
+    charge.is_overdue(storm, now)
+      == (not charge.is_late
+        and is_listed(overdue, charge.bulletin_type, charge.kind, charge.deadline))
+  }
 }
 
 fn Record.add_bulletin(edit self, id: Str, storm: Storm, number: Int, bulletin: Bulletin) {
-  for met in bulletin.met {
+  claim @adds(old self, id, charge => charge.is_late_in(bulletin))
+
+  for done, met in bulletin.met {
+    invariant @adds(old self, id, charge => {
+      charge.is_late_in(Bulletin { ..bulletin, met: bulletin.met[..done] })
+    })
+
     edit of_desk = @by_desk.get_or_insert(bulletin.desk, Totals {})
     if bulletin.minutes_late(met) == 0 {
       of_desk.on_time += 1
@@ -73,6 +160,8 @@ fn Record.add_bulletin(edit self, id: Str, storm: Storm, number: Int, bulletin: 
 }
 
 fn Record.add_missed(edit self, id: Str, storm: Storm, missed: Missed, is_still_owed: Bool) {
+  claim @adds(old self, id, charge => charge.is_missed_in(missed))
+
   count = missed.deadlines.count()
   @by_desk.get_or_insert(missed.desk, Totals {}).missing += count
   @totals.missing += count
@@ -85,4 +174,65 @@ fn Record.add_missed(edit self, id: Str, storm: Storm, missed: Missed, is_still_
     kind: missed.kind,
     outcome: :missing(missed.deadlines, is_still_owed),
   })
+}
+
+// ## Terms for the claims
+
+spec fn Lapse.late_count(self) -> Int {
+  if @outcome is :late(_, _) { 1 } else { 0 }
+}
+
+spec fn Lapse.missing_count(self) -> Int {
+  if @outcome is :missing(deadlines, _) { deadlines.size() } else { 0 }
+}
+
+// What may be said of one deadline of a storm: that its bulletin was late, or else is missing.
+data Charge { bulletin_type: Text, kind: Kind, deadline: Int, is_late: Bool }
+
+spec fn Lapse.shows(self, id: Str, charge: Charge) -> Bool {
+  is_same = match @outcome {
+    :late(_, _) => charge.is_late and @due == charge.deadline
+    :missing(deadlines, _) => not charge.is_late and deadlines.has(charge.deadline)
+  }
+
+  is_same and @storm_id == id and @bulletin_type == charge.bulletin_type and @kind == charge.kind
+}
+
+spec fn Record.shows(self, id: Str, charge: Charge) -> Bool {
+  any lapse in @lapses { lapse.shows(id, charge) }
+}
+
+spec fn Charge.is_late_in(self, bulletin: Bulletin) -> Bool {
+  @is_late and bulletin.meets(@bulletin_type, @kind, @deadline) and @deadline < bulletin.issued_at
+}
+
+spec fn Charge.is_missed_in(self, missed: Missed) -> Bool {
+  not @is_late and missed.lists(@bulletin_type, @kind, @deadline)
+}
+
+spec fn Charge.was_late(self, state: State, id: Str) -> Bool {
+  any number: Int {
+    state.bulletins.row((id, number)) is some(bulletin) and @is_late_in(bulletin)
+  }
+}
+
+spec fn Charge.was_missed(self, state: State, id: Str) -> Bool {
+  any index: Int {
+    state.missed.row((id, index)) is some(missed) and @is_missed_in(missed)
+  }
+}
+
+spec fn Charge.is_overdue(self, storm: Storm, now: Int) -> Bool {
+  not @is_late and storm.owes(@bulletin_type, @kind, @deadline) and @deadline < now
+}
+
+spec fn Charge.is_true(self, state: State, id: Str, storm: Storm, now: Int) -> Bool {
+  @was_late(state, id) or @was_missed(state, id) or @is_overdue(storm, now)
+}
+
+// This shows what `was` did, and these charges against one storm, and nothing else.
+spec fn Record.adds(self, was: Record, id: Str, is_added: fn(Charge) -> Bool) -> Bool {
+  every other: Text, charge: Charge {
+    @shows(other, charge) == (was.shows(other, charge) or (other == id and is_added(charge)))
+  }
 }
