@@ -256,6 +256,11 @@ pub State is saved_state.Stored {
     kept_numbers = tx.keeps_rule("bulletin numbers have no gaps", is_numbered and is_counted)
     proved require kept_numbers
 
+    corrects_alone = corrections.all_changes(before.corrections, (_, _, _) => false)
+      or storms.all_changes(before.storms, (_, _, _) => false)
+    kept_storms = tx.keeps_rule("a correction changes no storm", corrects_alone)
+    proved require kept_storms
+
     now = minute_of(tx.now)
     is_still_owed = storms.all_changes(before.storms, (id, was, storm) => {
       was is none

@@ -54,9 +54,38 @@ fn broken_by(make_edit: fn(edit State) fails error.Error) -> Text? {
   broken_rule(center(), :forecaster, 0, make_edit)
 }
 
-test "a bulletin can't be removed" {
-  expect broken_by(state => state.bulletins.remove(("a", 1)))
-    == "what was logged is never edited or removed"
+const typo = Correction { reason: "A typo.", logged: stamp }
+
+test "nothing that was logged can be edited or removed" {
+  var before = center()
+  before.correct_bulletin("a", 1, typo)
+  _ = before.issue_bulletin("a", Issue { ..advisory, issued_at: 1_080 })
+  expect broken_rule(before, :admin, 1_080, state => match each(0..8) {
+    0 => state.bulletins.remove(("a", 1))
+    1 => state.missed.remove(("a", 0))
+    2 => state.positions.remove(("a", 0, 0))
+    3 => state.corrections.remove(("a", 1, 1))
+    4 => {
+      _ = state.bulletins.update(("a", 1), row => { row.issued_at = 350 })
+    }
+    5 => {
+      _ = state.missed.update(("a", 0), row => { row.desk = "marine" })
+    }
+    6 => {
+      _ = state.positions.update(("a", 0, 0), row => { row.wind_kt = 45 })
+    }
+    else => {
+      _ = state.corrections.update(("a", 1, 1), row => { row.reason = "None." })
+    }
+  }) == "what was logged is never edited or removed"
+}
+
+test "a correction can't bring a bulletin with it, to meet the next deadline" {
+  expect broken_by(state => state.correct_bulletin("a", 1, typo)) is none
+  expect broken_by(state => {
+    state.correct_bulletin("a", 1, typo)
+    _ = state.issue_bulletin("a", Issue { ..advisory, issued_at: 720 })
+  }) == "a correction changes no storm"
 }
 
 test "a number can't be skipped, or used up without a bulletin" {
