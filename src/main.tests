@@ -586,6 +586,38 @@ test "a final bulletin doesn't wipe out what another desk had missed" {
   })
 }
 
+test "whatever fails, a bulletin that's retried saves each missed deadline once" {
+  with_server(() => {
+    ann = open_center()
+    storm = open_storm(ann, "Alfred")
+    wait(16h)
+    client = ann.with_header("idempotency-key", "final")
+    _ = simulate(() => issue(client, storm, final("advisory", "storm")))
+
+    expect issue(client, storm, final("advisory", "storm")).int_at("number") == 1
+    expect ann.get(record_path).json_at("totals") == `{"on_time":0,"late":1,"missing":2}`
+  })
+}
+
+test "a rulebook, a position and a late bulletin that arrive together all take effect" {
+  with_server(() => {
+    ann = open_center()
+    chief = log_in("chief")
+    storm = open_storm(ann, "Alfred")
+    wait(9h + 10m)
+    statuses = simulate(only: [], () => tasks.map_index(3, index => match index {
+      0 => chief.put("/rulebook", rulebook_json.replace("240", "120")).status()
+      1 => log_position(ann, storm, position(64, 900)).status()
+      else => issue(ann, storm).status()
+    }))
+
+    expect statuses == [200, 201, 201]
+    expect deadlines(ann.get(storm)) == ["advisory 20:00"]
+    expect ann.get(storm).int_at("deadlines.0.every_minutes") == 120
+    expect ann.get(record_path).json_at("totals") == `{"on_time":0,"late":1,"missing":1}`
+  })
+}
+
 test "deadlines that pass while the server is down for a year are all counted" {
   with_server(() => {
     rules = `{"bulletin_types": [{"id": "advisory", "desk": "public", "every_minutes": 1}]}`
