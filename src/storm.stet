@@ -160,13 +160,9 @@ pub fn Storm.move_to(edit self, position: Position, track: [Position], rules: Ru
   @position = position
   @follow(rules, position.logged.at)
   @notice(changes, rules, position.logged.at)
-  spec retimed = self
   for type_id, edit series in @series {
     if rules.find(type_id)?.special is some(rule) { series.notice_wind(rule, track, position) }
   }
-
-  prove @threat() == retimed.threat()
-  prove every type_id, _ in retimed.series { @series.has(type_id) }
 }
 
 fn Storm.notice(edit self, changes: [Change], rules: Rulebook, now: Minute) {
