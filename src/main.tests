@@ -708,6 +708,18 @@ test "bulletins are owed until a handover is acknowledged, and what was missed s
   })
 }
 
+test "a handover is still needed if the offer went to another neighbor" {
+  with_server(() => {
+    ann = open_center(neighbors_json)
+    storm = open_storm(ann, "Alfred")
+    _ = log_position(ann, storm, position(40, 900, longitude: 165))
+    _ = offer(ann, storm, "reunion")
+    outstanding = ann.get("/handovers")
+    expect outstanding.text_at("needed.0.center") == "nadi"
+    expect outstanding.text_at("waiting.0.handover.center") == "reunion"
+  })
+}
+
 test "a canceled handover can't be acknowledged, even after another is offered" {
   with_server(() => {
     ann = open_center(neighbors_json)
@@ -781,6 +793,34 @@ test "a final bulletin can't be dated before the storm's last position, to hide 
     _ = log_position(ann, storm, position(20, 900))
     backdated = final("advisory", "storm").put("issued_at", "2027-03-01T11:00:00Z")
     expect issue(ann, storm, backdated).text_at("error") == "not_last"
+  })
+}
+
+test "a series' final bulletin can't be dated before its own last one, but can before another's" {
+  with_server(() => {
+    ann = open_center()
+    storm = open_storm(ann, "Alfred", land_km: 100)
+    _ = log_position(ann, storm, position(40, 900))
+    wait(1h)
+    _ = issue(ann, storm, bulletin("coastal"))
+    wait(1h)
+    _ = issue(ann, storm)
+    too_early = final("coastal", "series").put("issued_at", "2027-03-01T09:59:00Z")
+    expect issue(ann, storm, too_early).text_at("error") == "not_last"
+    in_order = final("coastal", "series").put("issued_at", "2027-03-01T10:00:00Z")
+    expect issue(ann, storm, in_order).status() == 201
+  })
+}
+
+test "a storm can't be reopened at a position that's older than its last" {
+  with_server(() => {
+    ann = open_center()
+    storm = open_storm(ann, "Alfred")
+    _ = issue(ann, storm, final("advisory", "storm"))
+    stale = position(40, 900).put("observed_at", "2027-03-01T08:59:00Z")
+    expect ann.post("{storm}/reopen", json.object().object("position", stale).finish())
+        .text_at("error")
+      == "stale_position"
   })
 }
 

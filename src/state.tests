@@ -174,3 +174,16 @@ test "at most 200 storms are open" {
     expect (broken is none) == is_allowed
   }
 }
+
+test "a storm with 200 zones under warning can have no more, but one of them can be raised" {
+  var state = center()
+  for index in 0..200 { state.set_warning("a", "zone-{index}", :watch, 0) }
+  expect state.set_warning("a", "another", :watch, 0) fails error.Error { status: 409, .. }
+  expect state.set_warning("a", "zone-0", :warning, 0) succeeds
+}
+
+test "a bulletin has at most 100 corrections" {
+  var state = center()
+  for _ in 0..100 { state.correct_bulletin("a", 1, typo) }
+  expect state.correct_bulletin("a", 1, typo) fails error.Error { status: 409, .. }
+}

@@ -223,6 +223,10 @@ pub fn Storm.issue(edit self, issue: Issue, rules: Rulebook) -> (Bulletin, List<
     }
   }
 
+  // A final bulletin can't release a deadline from before the storm's latest position.
+  claim if succeeds and issue.final_for is not none { issue.issued_at >= @position.observed_at }
+
+  // Only a deadline that was owed and had passed is reported as missed.
   claim if succeeds {
     every type_id: Text, kind: Kind, deadline: Int {
       if is_listed(result.1, type_id, kind, deadline) {
