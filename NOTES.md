@@ -2,7 +2,7 @@
 
 ## Open questions for the owner
 - **Are bulletins numbered per storm, or per storm and type?** The spec says "each storm's bulletin numbers", so a storm has one sequence, which all of its types share.
-- **May a forecaster date a bulletin earlier than the moment they log it?** Here they may, or a bulletin that went out on time and was logged five minutes later would be recorded as late. That trusts them, so each bulletin also shows when it was logged, and by whom.
+- **May a forecaster date a bulletin earlier than the moment they log it?** Here they may, or a bulletin that went out on time and was logged five minutes later would be recorded as late. That trusts them, so each bulletin also shows when it was logged, and by whom. It matters most for a final bulletin: the deadlines between its date and its logging are released, so they leave the season's record even though they had shown as overdue.
 - **Who acknowledges a handover?** Neighboring centers have no accounts. One of our forecasters logs the acknowledgement, with the name of the person who gave it.
 - **Does a routine bulletin stand in for a special one, or the reverse?** Here neither does. That may ask for two bulletins close together, but never for too few.
 - **Does an early bulletin excuse the first deadlines of a faster cycle?** Here it does for at most half of the new cycle. If the 12:00 bulletin goes out at 09:00 and the storm then goes hourly, 10:00, 11:00 and 12:00 are all owed, so 12:00 is in the record twice. The alternative leaves a worsening storm with no bulletin until 13:00.
@@ -22,7 +22,7 @@
 - A storm's first deadline, and the first of a new cycle, is the cycle's next time after the current minute. A cycle that doesn't divide a day counts from the start of 1970.
 - A position changes the timetable from when it's logged, and not from when it was observed. One that's older than the storm's current position only fills in the track.
 - Landfall is `land_km` reaching 0. A new warning is one for a new zone, or a watch raised to a warning. One surge in the wind calls for one special, and the next is measured from there on, including any position that's logged again for the same time.
-- A storm owes at most one special of each type, and only of the types that it already owes. A further change adds its reason, and the earlier deadline stands. Opening a storm calls for none.
+- A storm owes at most one special of each type, and only of the types that it owes, including one that the same change starts. A further change adds its reason, and the earlier deadline stands. Opening a storm calls for none.
 - A final bulletin meets both the routine and the special deadline of its type. It can't be dated before the storm's latest position, or before a bulletin of a type that it ends.
 - Closing a storm releases the deadlines that haven't passed, clears its warnings and cancels any handover that's waiting. Only corrections and a new name are then accepted, until it's reopened.
 - A bulletin of a type that the storm doesn't owe is refused.
