@@ -465,6 +465,24 @@ test "a second change doesn't postpone a special, and an earlier bulletin doesn'
   })
 }
 
+test "a special that went out on time is on time, even if it's logged after another change" {
+  with_server(() => {
+    ann = open_center(specials_json)
+    storm = open_storm(ann, "Alfred")
+    _ = ann.put("{storm}/warnings/north", `{"level": "watch"}`)
+    wait(50m)
+    _ = log_position(ann, storm, position(40, 0))
+    _ = issue(ann, storm, special().put("issued_at", "2027-03-01T09:40:00Z"))
+    owed = ann.get(storm)
+    wait(20m)
+    _ = issue(ann, storm, special())
+
+    expect ann.get(record_path).json_at("totals") == `{"on_time":2,"late":0,"missing":0}`
+    expect deadlines(owed)[0] == "special advisory 10:35"
+    expect owed.json_at("deadlines.0.reasons") == `["landfall"]`
+  })
+}
+
 test "a new wind is compared with all of the last `over_hours`, and with nothing older" {
   with_server(() => {
     hours = each(1, 24, 72)
