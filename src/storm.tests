@@ -1,0 +1,123 @@
+// Laws that compare two ways to the same end. The model in model.tests can't stand in for these,
+// since it was written from the same reading of the rules as the code.
+import random
+import ./rulebook { BulletinType, Condition, FasterCycle, Kilometers, Knots }
+import ./sudden { SpecialRule }
+
+fn draw<T: Copy>(edit rng: random.Rng, items: [T]) -> T {
+  rng.choice(items) else panic("there's something to draw")
+}
+
+fn draw_rules(edit rng: random.Rng) -> Rulebook {
+  cycles = [10, 25, 40, 60, 90, 180]
+  advisory = BulletinType {
+    id: "advisory",
+    desk: "public",
+    every_minutes: draw(edit rng, cycles[2..]),
+    faster: [
+      FasterCycle { when: Condition { min_wind_kt: 64 }, every_minutes: draw(edit rng, cycles) },
+      FasterCycle {
+        when: Condition { min_warning: :watch },
+        every_minutes: draw(edit rng, cycles),
+      },
+    ],
+    offset_minutes: draw(edit rng, [0, 0, 20]),
+    early_minutes: draw(edit rng, [0, 10, 30, 90]),
+    special: SpecialRule {
+      within_minutes: draw(edit rng, [5, 45, 90]),
+      wind_rise_kt: 24,
+      wind_fall_kt: 50,
+      on_landfall: true,
+      on_new_warning: true,
+    },
+  }
+
+  Rulebook { bulletin_types: [advisory] }
+}
+
+fn fix(now: Minute, wind_kt: Knots, land_km: Kilometers) -> Position {
+  logged = Stamp { by: "ann", at: now }
+  Position { observed_at: now, latitude: 0, longitude: 0, wind_kt, land_km, logged }
+}
+
+// One storm, with what the rest of the center keeps for it.
+data Scene { rules: Rulebook, storm: Storm, track: List<Position>, now: Minute = 0 }
+
+type Event = move(Knots, Kilometers) | warn(WarningLevel) | lift | replace_rules(Rulebook)
+
+fn draw_event(edit rng: random.Rng) -> Event {
+  match rng.below(6) {
+    0..=2 => :move(draw(edit rng, [40, 64, 90]), draw(edit rng, [900, 900, 0]))
+    3 => :warn(draw(edit rng, WarningLevel.all))
+    4 => :lift
+    else => :replace_rules(draw_rules(edit rng))
+  }
+}
+
+fn Scene.take_event(edit self, event: Event, minutes_later: Int) {
+  @now += minutes_later
+  match event {
+    :move(wind_kt, land_km) => {
+      position = fix(@now, wind_kt, land_km)
+      @storm.move_to(position, @track, @rules)
+      @track.push(position)
+    }
+    :warn(level) => @storm.set_warning("north", level, @rules, @now)
+    :lift => if @storm.warnings.has("north") { @storm.lift_warning("north", @rules, @now) }
+    :replace_rules(rules) => {
+      @rules = rules
+      @storm.follow(rules, @now)
+    }
+  }
+}
+
+fn Scene.issue(edit self, kind: Kind, issued_at: Minute) -> Bulletin {
+  logged = Stamp { by: "ann", at: @now }
+  @storm.issue(Issue { bulletin_type: "advisory", kind, issued_at, logged }, @rules).0
+}
+
+fn Scene.advisory(self) -> Series {
+  @storm.series.get("advisory") else panic("it's always called for")
+}
+
+// Draws a storm that has some history behind it.
+fn draw_scene(edit rng: random.Rng) -> Scene {
+  rules = draw_rules(edit rng)
+  first = fix(0, 40, 900)
+  var scene = Scene { rules, storm: Storm("Alfred", "2026", first, rules), track: [first] }
+  for _ in 0..rng.below(8) {
+    scene.take_event(draw_event(edit rng), rng.below(40))
+    if rng.below(3) == 0 { _ = scene.issue(draw(edit rng, Kind.all), scene.now) }
+  }
+
+  scene.now += rng.below(40)
+  scene
+}
+
+// Two copies of one scene. `bulletin` was logged in `prompt` as it went out, and then the same
+// events came to both. It has yet to be logged in `delayed`.
+data Twins { prompt: Scene, delayed: Scene, bulletin: Bulletin }
+
+fn draw_twins(edit rng: random.Rng, kind: Kind) -> Twins {
+  var prompt = draw_scene(edit rng)
+  var delayed = copy prompt
+  bulletin = prompt.issue(kind, prompt.now)
+  for _ in 0..=rng.below(4) {
+    (event, minutes_later) = (draw_event(edit rng), 1 + rng.below(30))
+    prompt.take_event(event, minutes_later)
+    delayed.take_event(event, minutes_later)
+  }
+
+  Twins { prompt, delayed, bulletin }
+}
+
+fn Twins.log_delayed(edit self) -> Bulletin { @delayed.issue(@bulletin.kind, @bulletin.issued_at) }
+
+test "a special bulletin does the same, whatever happens before it's logged" (seed: u64) {
+  var rng = random.new(seed)
+  for _ in 0..20 {
+    var twins = draw_twins(edit rng, :special)
+    expect twins.log_delayed().met == twins.bulletin.met
+    expect twins.delayed.advisory().special == twins.prompt.advisory().special
+  }
+}
