@@ -458,9 +458,10 @@ test "a second change doesn't postpone a special, and an earlier bulletin doesn'
     expect deadlines(worse)[0] == "special advisory 09:45"
     expect worse.json_at("deadlines.0.reasons") == `["new_warning","landfall"]`
 
-    expect issue(ann, storm, special().put("issued_at", "2027-03-01T09:29:00Z")).json_at("met")
-      == "[]"
-    wait(30m)
+    earlier = issue(ann, storm, special().put("issued_at", "2027-03-01T09:29:00Z"))
+    expect earlier.text_at("met.0.due") == "2027-03-01T09:45:00.000Z"
+    expect deadlines(ann.get(storm))[0] == "special advisory 10:15"
+    wait(1h)
     expect issue(ann, storm, special()).int_at("met.0.minutes_late") == 15
   })
 }
@@ -842,7 +843,7 @@ test "a storm can't be reopened at a position that's older than its last" {
   })
 }
 
-test "ending a series keeps an overdue special on record, if the final bulletin didn't cover it" {
+test "ending a series keeps an overdue special on record, even if a later change is released" {
   with_server(() => {
     ann = open_center(specials_json)
     storm = open_storm(ann, "Alfred")
@@ -853,7 +854,7 @@ test "ending a series keeps an overdue special on record, if the final bulletin 
       == 200
 
     backdated = final("advisory", "series").put("issued_at", "2027-03-01T10:30:00Z")
-    expect issue(ann, storm, backdated).json_at("met") == "[]"
+    expect issue(ann, storm, backdated).int_at("met.0.minutes_late") == 45
     expect deadlines(ann.get(record_path), "lapses") == ["special advisory 09:45"]
   })
 }

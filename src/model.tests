@@ -93,7 +93,7 @@ fn Rules.center_at(self, longitude: Int) -> Text? {
 // ## One type of bulletin for one storm
 
 pub data Fix { observed_at: Int, logged_at: Int, wind_kt: Int, land_km: Int, longitude: Int }
-data Call { due: Int, called_at: Int, reasons: List<Text> }
+data Call { due: Int, called_at: Int, reason: Text }
 
 data Line {
   rules: Product,  // as they last stood in the rulebook
@@ -102,7 +102,7 @@ data Line {
   passed: List<Int> = [],
   last_met: Int = 0,
   last_issued_at: Int = 0,
-  special: Call? = none,
+  calls: List<Call> = [],  // for a special
   last_surge: Fix? = none,
 }
 
@@ -123,12 +123,10 @@ fn Line.retime(edit self, rules: Product, interval: Int, now: Int) {
 }
 
 fn Line.call_special(edit self, reason: Str, now: Int) {
-  var call = @special else Call { due: Int.max_value(), called_at: now, reasons: [] }
-  call.due = min(call.due, now + @rules.special.within_minutes)
-  call.called_at = now
-  call.reasons.push_unique(reason)
-  @special = call
+  @calls.push(Call { due: now + @rules.special.within_minutes, called_at: now, reason })
 }
+
+fn Line.special_due(self) -> Int? { @calls.map(call => call.due).min() }
 
 fn Line.compare_wind(edit self, track: [Fix], fix: Fix) {
   triggers = @rules.special
@@ -170,15 +168,14 @@ fn Line.issue_routine(edit self, number: Int, at: Int) -> List<Outcome> {
 }
 
 fn Line.issue_special(edit self, number: Int, at: Int) -> List<Outcome> {
-  Call { due, called_at, .. } = @special else return []
-  if at < called_at { return [] }
-  @special = none
+  due = @calls.filter(call => call.called_at <= at).map(call => call.due).min() else return []
+  @calls.retain(call => call.called_at > at)
   [@outcome("special", due, (number, at))]
 }
 
 fn Line.overdue(self, end: Int) -> List<Outcome> {
   var overdue = @passed.filter(due => due < end).map(due => @outcome("routine", due))
-  if @special is some(call) and call.due < end { overdue.push(@outcome("special", call.due)) }
+  if @special_due() is some(due) and due < end { overdue.push(@outcome("special", due)) }
   overdue
 }
 
@@ -334,11 +331,13 @@ pub fn Cyclone.owed(self, now: Int) -> List<Owed> {
       desk: line.rules.desk,
       bulletin_type,
       kind: "special",
-      due: moment_at(line.special?.due else 0),
-      is_overdue: (line.special?.due else 0) < now,
+      due: moment_at(line.special_due() else 0),
+      is_overdue: (line.special_due() else 0) < now,
     }
 
-    if line.special is some(call) { owed.push(Owed { ..special, reasons: call.reasons }) }
+    var reasons = List<Text>()
+    for call in line.calls { reasons.push_unique(call.reason) }
+    if not reasons.is_empty() { owed.push(Owed { ..special, reasons }) }
     owed.push(Owed {
       ..special,
       kind: "routine",

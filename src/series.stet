@@ -6,11 +6,9 @@ import ./minutes { Minute }
 import ./names { Slug }
 import ./position { Position }
 import ./rulebook { BulletinType, Threat }
+import ./special { Call, Special }
 import ./sudden { Change, SpecialRule }
 import ./timetable { Timetable }
-
-// A special bulletin that's owed. `raised_at` is the time of the latest change that it's for.
-pub data Special { due: Minute, raised_at: Minute, reasons: List<Change> }
 
 // A series keeps its own copy of what it needs from the rulebook, so it carries on even if its
 // type is removed from there.
@@ -28,7 +26,7 @@ pub Series is store.Row
 pub spec fn Series.owes(self, kind: Kind, deadline: Int) -> Bool {
   match kind {
     :routine => @timetable.owes(deadline)
-    :special => @special is some(special) and special.due == deadline
+    :special => @special is some(special) and special.due() == deadline
   }
 }
 
@@ -63,7 +61,7 @@ pub fn Series.follow(edit self, rules: BulletinType, threat: Threat, now: Minute
 pub fn Series.notice(edit self, rule: SpecialRule, changes: [Change], now: Minute) {
   claim @keeps_special(old self, now) and @timetable == old @timetable
   claim if changes.any(change => rule.covers(change)) {
-    @special is some(special) and special.due <= now + rule.within_minutes
+    @special is some(special) and special.due() <= now + rule.within_minutes
   } else {
     @special == old @special
   }
@@ -71,11 +69,9 @@ pub fn Series.notice(edit self, rule: SpecialRule, changes: [Change], now: Minut
   reasons = changes.filter(change => rule.covers(change))
   if reasons.is_empty() { return }
 
-  due = now + rule.within_minutes
-  var special = @special else Special { due, raised_at: now, reasons: [] }
-  special.due = min(special.due, due)
-  special.raised_at = max(special.raised_at, now)
-  for reason in reasons { special.reasons.push_unique(reason) }
+  call = Call { due: now + rule.within_minutes, raised_at: now, reasons }
+  var special = @special else Special { calls: [call] }
+  special.calls.push_unique(call)
   @special = special
 }
 
@@ -106,8 +102,16 @@ pub fn Series.issue(edit self, issue: Issue) -> (Bulletin, List<Missed>) {
     }
   }
 
+  // The only deadline that can appear is that of a change from after the bulletin.
   claim every kind: Kind, deadline: Int {
-    if @owes(kind, deadline) { (old self).owes(kind, deadline) }
+    if @owes(kind, deadline) {
+      (old self).owes(kind, deadline) or (kind is :special and deadline > issue.issued_at)
+    }
+  }
+
+  // A final bulletin leaves nothing overdue.
+  claim every kind: Kind, deadline: Int {
+    if issue.final_for is not none and @owes(kind, deadline) { deadline >= issue.issued_at }
   }
 
   claim every met in result.0.met {
@@ -130,11 +134,10 @@ pub fn Series.issue(edit self, issue: Issue) -> (Bulletin, List<Missed>) {
   }
 
   // A bulletin that went out before a change can't have told of it.
-  if (kind is :special or is_final)
-      and @special is some(special)
-      and issued_at >= special.raised_at {
-    met.push(Met { kind: :special, due: special.due })
-    @special = none
+  if (kind is :special or is_final) and @special is some(special) {
+    (told, untold) = special.split(issued_at)
+    if told is some(part) { met.push(Met { kind: :special, due: part.due() }) }
+    @special = untold
   }
 
   @last_issued_at = max(@last_issued_at else issued_at, issued_at)
@@ -153,12 +156,12 @@ pub fn Series.overdue(self, bulletin_type: Str, now: Minute) -> List<Missed> {
     Missed { bulletin_type, desk: @desk, kind: :routine, deadlines }
   })
 
-  if @special is some(special) and special.due < now {
+  if @special is some(special) and special.due() < now {
     missed.push(Missed {
       bulletin_type,
       desk: @desk,
       kind: :special,
-      deadlines: Span.only(special.due),
+      deadlines: Span.only(special.due()),
     })
   }
 
@@ -172,5 +175,5 @@ pub spec fn Series.is_no_later_than(self, was: Series, now: Int) -> Bool {
 // A special that's overdue stays just as it is, and any other can only come forward.
 spec fn Series.keeps_special(self, was: Series, now: Int) -> Bool {
   earlier = was.special else return true
-  @special is some(special) and min(now, earlier.due) <= special.due <= earlier.due
+  @special is some(special) and min(now, earlier.due()) <= special.due() <= earlier.due()
 }

@@ -317,5 +317,5 @@ fn is_no_later(series: Series, was: Series, now: Minute) -> Bool {
 
   if not series.timetable.keeps_deadlines(was.timetable, now) { return false }
   earlier = was.special else return true
-  series.special is some(special) and min(now, earlier.due) <= special.due <= earlier.due
+  series.special is some(special) and min(now, earlier.due()) <= special.due() <= earlier.due()
 }

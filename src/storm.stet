@@ -240,14 +240,13 @@ pub fn Storm.issue(edit self, issue: Issue, rules: Rulebook) -> (Bulletin, List<
   @check_issue(issue, rules)
   edit series = @series.get(issue.bulletin_type) else panic("check_issue found it")
   (bulletin, skipped) = series.issue(issue)
-  overdue = series.overdue(issue.bulletin_type, issue.issued_at)
   @last_number += 1
   @last_issued_at = max(@last_issued_at, issue.issued_at)
   match issue.final_for {
     none => (bulletin, skipped)
     some(:series) => {
       @series.retain((type_id, _) => type_id != issue.bulletin_type)
-      (bulletin, skipped + overdue)
+      (bulletin, skipped)
     }
     some(:storm) => {
       @cancel_pending_handover(issue.logged)

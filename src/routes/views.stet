@@ -65,12 +65,12 @@ pub fn deadlines_of(id: Str, storm: Storm, now: Minute) -> List<Deadline> {
     if series.special is some(special) {
       deadlines.push(Deadline {
         ..routine,
-        due: moment_of(special.due),
-        is_overdue: special.due < now,
+        due: moment_of(special.due()),
+        is_overdue: special.due() < now,
         kind: :special,
         every_minutes: none,
         next_due: none,
-        reasons: special.reasons,
+        reasons: special.reasons(),
       })
     }
   }
