@@ -352,6 +352,22 @@ test "a bulletin that's logged afterward is judged by when it was issued" {
   })
 }
 
+test "a bulletin that went out on time is on time, even if the allowance shrinks before it's logged" {
+  with_server(() => {
+    ann = open_center(allowing_early(60))
+    storm = open_storm(ann, "Alfred")
+    wait(3h + 2m)
+    changed = match each(0, 1) {
+      0 => ann.put("{storm}/warnings/north", `{"level": "warning"}`)
+      else => log_in("chief").put("/rulebook", allowing_early(10))
+    }
+
+    expect changed.status() == 200
+    _ = issue(ann, storm, bulletin("advisory").put("issued_at", "2027-03-01T11:15:00Z"))
+    expect ann.get(record_path).json_at("totals") == `{"on_time":1,"late":0,"missing":0}`
+  })
+}
+
 test "a refused bulletin uses no number" {
   with_server(() => {
     ann = open_center()
