@@ -121,3 +121,16 @@ test "a special bulletin does the same, whatever happens before it's logged" (se
     expect twins.delayed.advisory().special == twins.prompt.advisory().special
   }
 }
+
+// A faster cycle may put another deadline first, or ask again for one that was met well ahead.
+test "a routine bulletin stays on time, whatever happens before it's logged" (seed: u64) {
+  var rng = random.new(seed)
+  for _ in 0..50 {
+    var twins = draw_twins(edit rng, :routine)
+    met = twins.bulletin.met.first() else continue
+    is_still_first =
+      twins.delayed.advisory().timetable.upcoming(twins.bulletin.issued_at) == met.due
+    is_owed_again = twins.prompt.advisory().timetable.upcoming(met.due) == met.due
+    if is_still_first and not is_owed_again { expect twins.log_delayed().met == [met] }
+  }
+}
