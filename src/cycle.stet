@@ -28,6 +28,9 @@ pub fn Cycle.last_before(self, end: Minute) -> Minute {
   @first_from(end - @every_minutes)
 }
 
+// How early a bulletin may be. It's at most half a cycle, so a quick one can't be worked ahead.
+pub fn Cycle.allowance(self, early_minutes: Int) -> Int { min(early_minutes, @every_minutes / 2) }
+
 // The times of a cycle from `from` up to but not including `until`. A month of missed deadlines is
 // one Span, so a storm that's been forgotten costs no more than any other.
 pub data Span { cycle: Cycle, from: Minute, until: Minute }

@@ -95,12 +95,16 @@ fn Rules.center_at(self, longitude: Int) -> Text? {
 pub data Fix { observed_at: Int, logged_at: Int, wind_kt: Int, land_km: Int, longitude: Int }
 data Call { due: Int, called_at: Int, reason: Text }
 
+// A minute in which a bulletin was early enough for a deadline, until the rules changed.
+data Chance { at: Int, due: Int }
+
 data Line {
   rules: Product,  // as they last stood in the rulebook
   interval: Int,
   next: Int = Int.max_value(),
   passed: List<Int> = [],
   last_met: Int = 0,
+  chances: List<Chance> = [],
   last_issued_at: Int = 0,
   calls: List<Call> = [],  // for a special
   last_surge: Fix? = none,
@@ -113,6 +117,13 @@ fn Line.slot_after(self, start: Int) -> Int {
 }
 
 fn Line.retime(edit self, rules: Product, interval: Int, now: Int) {
+  allowance = min(@rules.early_minutes, @interval / 2)
+  if min(rules.early_minutes, interval / 2) < allowance {
+    for due in @passed + [@next] {
+      for at in due - allowance..min(due, now) { @chances.push(Chance { at, due }) }
+    }
+  }
+
   if interval != @interval or rules.offset_minutes != @rules.offset_minutes {
     @last_met = min(@last_met, now + interval / 2)
   }
@@ -120,6 +131,8 @@ fn Line.retime(edit self, rules: Product, interval: Int, now: Int) {
   @rules = rules
   @interval = interval
   @next = min(@next, @slot_after(max(now, @last_met)))
+  last_due = min(@next, @slot_after(now + interval / 2) - 1)
+  @chances.retain(chance => chance.due <= last_due)
 }
 
 fn Line.call_special(edit self, reason: Str, now: Int) {
@@ -156,13 +169,15 @@ fn Line.issue_routine(edit self, number: Int, at: Int) -> List<Outcome> {
   owed = @passed + [@next]
   upcoming = owed.first_where(due => due >= at) else panic("`next` is never in the past")
   overdue = owed.last_where(due => due < at)
-  is_early = upcoming - at <= min(@rules.early_minutes, @interval / 2)
-    and upcoming - at <= at - (overdue else -10_000)
+  is_allowed = upcoming - at <= min(@rules.early_minutes, @interval / 2)
+    or @chances.has(Chance { at, due: upcoming })
+  is_early = is_allowed and upcoming - at <= at - (overdue else -10_000)
   met = if is_early { upcoming } else { overdue else return [] }
 
   @passed.retain(due => due > met)
   if met == @next { @next = @slot_after(met) }
   @last_met = met
+  @chances.retain(chance => chance.due > met)
   owed.filter(due => due < met).map(due => @outcome("routine", due))
     + [@outcome("routine", met, (number, at))]
 }

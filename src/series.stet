@@ -51,9 +51,21 @@ pub fn Series.follow(edit self, rules: BulletinType, threat: Threat, now: Minute
   claim @is_no_later_than(old self, now) and @follows(rules, threat)
   claim if (old @timetable).keeps_pace(now) { @timetable.keeps_pace(now) }
 
+  // What's kept of an allowance is no more than it was, and is only for bulletins from before now.
+  claim every at: Int, lead: Int {
+    if @timetable.once_allowed(at, lead) {
+      (old @timetable).once_allowed(at, lead) or (at < now and lead <= old @early_minutes)
+    }
+  }
+
+  cycle = rules.cycle_for(threat)
+  if cycle.allowance(rules.early_minutes) < @timetable.cycle.allowance(@early_minutes) {
+    @timetable.keep_allowance(@early_minutes, now)
+  }
+
   @desk = rules.desk
   @early_minutes = rules.early_minutes
-  @timetable.change_cycle(rules.cycle_for(threat), now)
+  @timetable.change_cycle(cycle, now)
 }
 
 // Owes a special bulletin if the rule covers any of these changes. If one is owed already, it will
@@ -115,7 +127,10 @@ pub fn Series.issue(edit self, issue: Issue) -> (Bulletin, List<Missed>) {
   }
 
   claim every met in result.0.met {
-    if met.kind is :routine { met.due <= issue.issued_at + @early_minutes }
+    lead = met.due - issue.issued_at
+    if met.kind is :routine {
+      lead <= @early_minutes or (old @timetable).once_allowed(issue.issued_at, lead)
+    }
   }
 
   // Neither kind of bulletin stands in for the other, unless it's the final one.

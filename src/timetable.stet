@@ -4,11 +4,17 @@ import server/store
 import ./cycle { any_has, Cycle, Span }
 import ./minutes { Minute }
 
+// A bulletin from before `until` may be this many minutes early, for a deadline up to `through`.
+data Allowance { minutes: Int, until: Minute, through: Minute }
+
 pub type Timetable {
   pub readonly cycle: Cycle,
   cycle_from: Minute,        // Each of the cycle's times from here on is owed.
   earlier: List<Span> = [],  // what's still owed from the cycles that came before it
   met_through: Minute,       // A new cycle adds no deadline at or before this.
+
+  // These have since shrunk, but still apply to a bulletin that's logged afterward.
+  former_allowances: List<Allowance> = [],
 }
 
 pub Timetable is store.Row
@@ -41,11 +47,17 @@ pub fn Timetable.keeps_deadlines(self, was: Timetable, now: Minute) -> Bool {
 }
 
 // Every time of the cycle is owed from half a cycle after `now`. An early bulletin may have met one
-// before that.
+// before that, but no former allowance reaches any further.
 pub spec fn Timetable.keeps_pace(self, now: Int) -> Bool {
   every deadline: Int {
-    if @cycle.has(deadline) and deadline > now + @cycle.every_minutes / 2 { @owes(deadline) }
+    if @cycle.has(deadline) and deadline > now + @cycle.every_minutes / 2 {
+      @owes(deadline) and every former in @former_allowances { former.through < deadline }
+    }
   }
+}
+
+pub spec fn Timetable.once_allowed(self, at: Int, lead: Int) -> Bool {
+  any former in @former_allowances { at < former.until and lead <= former.minutes }
 }
 
 pub fn Timetable.new(cycle: Cycle, now: Minute) -> Timetable {
@@ -108,6 +120,16 @@ fn Timetable.drop_before(edit self, start: Minute) {
     .filter(span => not span.is_empty())
 }
 
+// Keeps the allowance for the bulletins that have already gone out, since it's about to shrink.
+pub fn Timetable.keep_allowance(edit self, early_minutes: Int, now: Minute) {
+  minutes = @cycle.allowance(early_minutes)
+  @former_allowances.push(Allowance {
+    minutes,
+    until: now,
+    through: min(@upcoming(now), now + minutes),
+  })
+}
+
 // Moves to another cycle. The upcoming deadline stays, unless the new cycle has an earlier one.
 // Simply switching could postpone it, even for a faster cycle: at 04:30, six hours gives 06:00 and
 // four hours gives 08:00.
@@ -126,13 +148,18 @@ pub fn Timetable.change_cycle(edit self, cycle: Cycle, now: Minute) {
   if cycle == @cycle { return }
 
   // A daily bulletin that went out hours early mustn't excuse hours of an hourly cycle.
-  @met_through = min(@met_through, now + cycle.every_minutes / 2)
+  halfway = now + cycle.every_minutes / 2
+  @met_through = min(@met_through, halfway)
   upcoming = @upcoming(now)
   first_new = cycle.first_from(max(now, @met_through) + 1)
   switch = min(upcoming + 1, first_new)
   @earlier = @owed_before(switch)
   @cycle = cycle
   @cycle_from = switch
+
+  // Nor may one that has yet to be logged, and it can't be early for a deadline that's new.
+  out_of_reach = if first_new < upcoming { first_new } else { cycle.first_from(halfway + 1) }
+  for edit former in @former_allowances { former.through = min(former.through, out_of_reach - 1) }
 }
 
 // What one bulletin settled: the deadline that it met, and the older ones that never got theirs.
@@ -151,7 +178,9 @@ pub fn Timetable.issue(edit self, at: Minute, early_minutes: Int) -> Settled {
     if any_has(result.missed, deadline) { deadline < at }
   }
 
-  claim if result.met is some(met) { not @owes(met) and met <= max(at, at + early_minutes) }
+  claim if result.met is some(met) {
+    not @owes(met) and (met <= max(at, at + early_minutes) or (old self).once_allowed(at, met - at))
+  }
 
   // Issuing a bulletin always clears what's overdue.
   claim every deadline: Int {
@@ -167,14 +196,21 @@ pub fn Timetable.issue(edit self, at: Minute, early_minutes: Int) -> Settled {
   missed = @owed_before(met)
   @drop_before(met + 1)
   @met_through = max(@met_through, met)
+  @former_allowances.retain(former => former.through > met)
   Settled { met, missed }
 }
 
 // A bulletin is early for the upcoming deadline if it's within the allowance, and no nearer to an
-// overdue one. The allowance is at most half a cycle, so that a quick cycle can't be worked ahead.
+// overdue one.
 fn Timetable.deadline_for(self, at: Minute, early_minutes: Int) -> Minute? {
-  claim if result is some(met) { @owes(met) and met <= max(at, at + early_minutes) }
-  claim if result is some(met) { met <= at + @cycle.every_minutes / 2 }
+  claim if result is some(met) {
+    @owes(met) and (met <= max(at, at + early_minutes) or @once_allowed(at, met - at))
+  }
+
+  claim if result is some(met) {
+    met <= at + @cycle.every_minutes / 2
+      or any former in @former_allowances { met <= former.through }
+  }
 
   // It's one of the two deadlines on either side of `at`.
   claim every deadline: Int {
@@ -187,7 +223,10 @@ fn Timetable.deadline_for(self, at: Minute, early_minutes: Int) -> Minute? {
 
   upcoming = @upcoming(at)
   lead = upcoming - at
-  is_in_window = lead <= early_minutes and 2 * lead <= @cycle.every_minutes
+  is_in_window = lead <= @cycle.allowance(early_minutes) or @former_allowances.any(former => {
+    at < former.until and lead <= former.minutes and upcoming <= former.through
+  })
+
   match @owed_before(at).map(span => span.last()).max() {
     some(overdue) => if is_in_window and lead <= at - overdue { upcoming } else { overdue }
     none => if is_in_window { upcoming } else { none }

@@ -65,6 +65,27 @@ test "between two close deadlines, a bulletin meets the nearer" {
   expect timetable.due() == at(6, 20)
 }
 
+test "a former allowance reaches no new deadline, and at most half of the new cycle" {
+  var timetable = Timetable(hours(6), at(1))
+  (changed_at, issued_at, met) = each<(Minute, Minute, Minute?)>(
+    (at(5, 30), at(3), some(at(6))),
+    (at(5, 30), at(2, 59), none),  // It was too early even then.
+    (at(5, 29), at(3), none),      // 06:00 is over half of the new cycle away.
+    (at(4, 40), at(3), none),      // 05:00 is new.
+  )
+
+  timetable.keep_allowance(180, changed_at)
+  timetable.change_cycle(hours(1), changed_at)
+  expect timetable.issue(issued_at, 180).met == met
+}
+
+test "a former allowance is only for a bulletin from before the change" {
+  var timetable = Timetable(hours(6), at(1))
+  timetable.keep_allowance(60, at(5, 30))
+  expect timetable.issue(at(5, 30), 10).met is none
+  expect timetable.issue(at(5, 29), 10).met == at(6)
+}
+
 test "an early bulletin on a slow cycle holds off a faster one for at most half of it" {
   var timetable = Timetable(hours(6), at(1))
   expect timetable.issue(at(3), 180).met == at(6)
