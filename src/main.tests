@@ -810,6 +810,22 @@ test "a storm that comes back goes on from its last number, and owed nothing mea
   })
 }
 
+test "a surge that has had its special calls for no other when the storm is reopened" {
+  with_server(() => {
+    ann = open_center(specials_json)
+    storm = open_storm(ann, "Alfred")
+    _ = log_position(ann, storm, position(70, 900))
+    _ = issue(ann, storm, special())
+    _ = issue(ann, storm, final("advisory", "storm"))
+    wait(6h)
+    _ = ann.post("{storm}/reopen", json.object().object("position", position(70, 900)).finish())
+
+    expect deadlines(log_position(ann, storm, position(99, 900)))
+      == ["advisory 18:00", "shipping 00:00"]
+    expect deadlines(log_position(ann, storm, position(100, 900)))[0] == "special advisory 15:45"
+  })
+}
+
 test "a storm can be opened as a handover from a neighbor" {
   with_server(() => {
     ann = open_center(neighbors_json)
