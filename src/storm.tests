@@ -1,6 +1,7 @@
 // Laws that compare two ways to the same end. The model in model.tests can't stand in for these,
 // since it was written from the same reading of the rules as the code.
 import random
+import ./area { Neighbor }
 import ./rulebook { BulletinType, Condition, FasterCycle, Kilometers, Knots }
 import ./sudden { SpecialRule }
 
@@ -132,5 +133,52 @@ test "a routine bulletin stays on time, whatever happens before it's logged" (se
       twins.delayed.advisory().timetable.upcoming(twins.bulletin.issued_at) == met.due
     is_owed_again = twins.prompt.advisory().timetable.upcoming(met.due) == met.due
     if is_still_first and not is_owed_again { expect twins.log_delayed().met == [met] }
+  }
+}
+
+type Ending = final_for_storm | final_for_series | handover
+
+// Ends the advisories and starts them again, with the storm just where it was.
+fn Scene.interrupt(edit self, ending: Ending) {
+  logged = Stamp { by: "ann", at: @now }
+  final = Issue { bulletin_type: "advisory", issued_at: @now, logged }
+  match ending {
+    :final_for_storm => _ = @storm.issue(Issue { ..final, final_for: :storm }, @rules)
+    :final_for_series => {
+      without = Rulebook {
+        bulletin_types: [BulletinType { ..@rules.bulletin_types[0], id: "other" }],
+      }
+
+      @storm.follow(without, @now)
+      _ = @storm.issue(Issue { ..final, final_for: :series }, without)
+      return @storm.follow(@rules, @now)
+    }
+    :handover => {
+      with_nadi = Rulebook { ..@rules, neighbors: [Neighbor { id: "nadi", area: [] }] }
+      @storm.offer_handover("nadi", with_nadi, logged)
+      _ = @storm.acknowledge_handover(@storm.handovers.size, "Mere", logged)
+    }
+  }
+
+  position = fix(@now, @storm.position.wind_kt, @storm.position.land_km)
+  @storm.reopen(position, @rules)
+  @track.push(position)
+}
+
+test "the wind calls for the same specials, whether or not a type ends and starts again" (
+  seed: u64,
+) {
+  var rng = random.new(seed)
+  var steady = draw_scene(edit rng)
+  var interrupted = copy steady
+  for _ in 0..10 {
+    _ = steady.issue(:special, steady.now)
+    _ = interrupted.issue(:special, interrupted.now)
+    for _ in 0..rng.below(3) { interrupted.interrupt(draw(edit rng, Ending.all)) }
+
+    event = Event.move(draw(edit rng, [40, 64, 90]), 900)
+    steady.take_event(event, 30)
+    interrupted.take_event(event, 30)
+    expect interrupted.advisory().special == steady.advisory().special
   }
 }
