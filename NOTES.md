@@ -21,8 +21,8 @@
 - Times are rounded down to the minute, so 06:00:59 is on time for 06:00. None may be in the future, and a bulletin can't be dated before its storm was opened or reopened.
 - A storm's first deadline, and the first of a new cycle, is the cycle's next time after the current minute. A cycle that doesn't divide a day counts from the start of 1970.
 - A position changes the timetable from when it's logged, and not from when it was observed. One that's older than the storm's current position only fills in the track.
-- Landfall is `land_km` reaching 0. A new warning is one for a new zone, or a watch raised to a warning. One surge in the wind calls for one special, and the next is measured from there on, including any position that's logged again for the same time.
-- A storm owes at most one special of each type, and only of the types that it owes, including one that the same change starts. A further change adds its reason, and the earlier deadline stands. Opening a storm calls for none.
+- Landfall is `land_km` reaching 0. A new warning is one for a new zone, or a watch raised to a warning. One surge in the wind calls for one special, and the next is measured from there on, including any position that's logged again for the same time. That holds even if the type ends and starts again.
+- A storm owes at most one special of each type, and only of the types that it owes, including one that the same change starts. A further change adds its reason, and the earlier deadline stands until a bulletin meets it. Opening a storm calls for none.
 - A final bulletin meets both the routine and the special deadline of its type. It can't be dated before the storm's latest position, or before a bulletin of a type that it ends.
 - Closing a storm releases the deadlines that haven't passed, clears its warnings and cancels any handover that's waiting. Only corrections and a new name are then accepted, until it's reopened.
 - A bulletin of a type that the storm doesn't owe is refused.

@@ -107,7 +107,6 @@ data Line {
   chances: List<Chance> = [],
   last_issued_at: Int = 0,
   calls: List<Call> = [],  // for a special
-  last_surge: Fix? = none,
 }
 
 fn Line.slot_after(self, start: Int) -> Int {
@@ -141,11 +140,12 @@ fn Line.call_special(edit self, reason: Str, now: Int) {
 
 fn Line.special_due(self) -> Int? { @calls.map(call => call.due).min() }
 
-fn Line.compare_wind(edit self, track: [Fix], fix: Fix) {
+// Returns true if there was a surge.
+fn Line.compare_wind(edit self, track: [Fix], last_surge: Fix?, fix: Fix) -> Bool {
   triggers = @rules.special
   var winds = List<Int>()
   for earlier in track.sorted_by(each => each.observed_at) {
-    if some(earlier) == @last_surge { winds.clear() }
+    if some(earlier) == last_surge { winds.clear() }
     if fix.observed_at - earlier.observed_at <= triggers.over_hours * 60 {
       winds.push(earlier.wind_kt)
     }
@@ -155,7 +155,7 @@ fn Line.compare_wind(edit self, track: [Fix], fix: Fix) {
   has_fallen = winds.any(wind => wind - fix.wind_kt >= triggers.wind_fall_kt)
   if has_risen { @call_special("rapid_strengthening", fix.logged_at) }
   if has_fallen { @call_special("rapid_weakening", fix.logged_at) }
-  if has_risen or has_fallen { @last_surge = fix }
+  has_risen or has_fallen
 }
 
 // A deadline that's no longer owed, and the number and time of the bulletin that met it.
@@ -205,6 +205,7 @@ pub data Cyclone {
   opened_at: Int = 0,
   warnings: Map<Text, Level> = Map(),
   lines: Map<Text, Line> = Map(),
+  last_surges: Map<Text, Fix> = Map(),
   number: Int = 0,
   last_issued_at: Int = 0,
   outcomes: List<Outcome> = [],
@@ -265,7 +266,9 @@ pub fn Cyclone.move_to(edit self, fix: Fix, rules: Rules) {
       line.call_special("area_change", fix.logged_at)
     }
 
-    line.compare_wind(@track, fix)
+    if line.compare_wind(@track, @last_surges.get(product.id), fix) {
+      @last_surges[product.id] = fix
+    }
   }
 
   @track.push(fix)

@@ -18,7 +18,8 @@ pub type Series {
   pub readonly special: Special? = none,
   pub readonly last_issued_at: Minute? = none,
   early_minutes: MinutesOfDay,
-  reported_wind: Position? = none,  // the last position whose wind called for a special
+  // the last position whose wind called for a special
+  pub readonly reported_wind: Position? = none,
 }
 
 pub Series is store.Row
@@ -37,13 +38,19 @@ pub spec fn Series.follows(self, rules: BulletinType, threat: Threat) -> Bool {
     and @timetable.cycle.offset_minutes == rules.offset_minutes
 }
 
-pub fn Series.new(rules: BulletinType, threat: Threat, now: Minute) -> Series {
+pub fn Series.new(
+  rules: BulletinType,
+  threat: Threat,
+  now: Minute,
+  reported_wind: Position?,
+) -> Series {
   claim result.follows(rules, threat) and result.timetable.keeps_pace(now)
 
   Series {
     desk: rules.desk,
     timetable: Timetable(rules.cycle_for(threat), now),
     early_minutes: rules.early_minutes,
+    reported_wind,
   }
 }
 

@@ -26,6 +26,9 @@ pub type Storm {
   pub readonly warnings: Map<Text, WarningLevel> = Map(),  // by zone
   pub readonly handovers: List<Handover> = [],             // numbered from 1
   pub readonly series: Map<Text, Series> = Map(),          // by the id of the bulletin type
+
+  // This outlasts each series' `reported_wind`, so one that starts again repeats no special.
+  past_surges: Map<Text, Position> = Map(),
 }
 
 pub Storm is store.Row
@@ -133,7 +136,8 @@ pub fn Storm.follow(edit self, rules: Rulebook, now: Minute) {
 
     prove rules.find(bulletin_type.id) == some(bulletin_type)
     if bulletin_type.starts_when.is_met_by(threat) and not @series.has(bulletin_type.id) {
-      @series[bulletin_type.id] = Series(bulletin_type, threat, now)
+      surge = @past_surges.get(bulletin_type.id)
+      @series[bulletin_type.id] = Series(bulletin_type, threat, now, surge)
     }
   }
 
@@ -175,7 +179,7 @@ fn Storm.notice(edit self, changes: [Change], rules: Rulebook, now: Minute) {
 
 pub fn Storm.set_warning(edit self, zone: Slug, level: WarningLevel, rules: Rulebook, now: Minute) {
   claim @keeps_deadlines(old self, now)
-  claim if succeeds { @warnings.get(zone) == level }
+  claim if succeeds { @warnings.get(zone) == level and @follows(rules) }
 
   @check_active()
   if @warnings.size >= max_warning_zones and not @warnings.has(zone) {
@@ -245,6 +249,7 @@ pub fn Storm.issue(edit self, issue: Issue, rules: Rulebook) -> (Bulletin, List<
   match issue.final_for {
     none => (bulletin, skipped)
     some(:series) => {
+      @remember_surges()
       @series.retain((type_id, _) => type_id != issue.bulletin_type)
       (bulletin, skipped)
     }
@@ -291,10 +296,17 @@ fn Storm.close(edit self, status: Status, at: Minute) -> List<Missed> {
   claim lists_overdue(result, old self, at)
 
   missed = @overdue(at)
+  @remember_surges()
   @status = status
   @series = Map()
   @warnings = Map()
   missed
+}
+
+fn Storm.remember_surges(edit self) {
+  for type_id, series in @series {
+    if series.reported_wind is some(position) { @past_surges[type_id] = position }
+  }
 }
 
 pub fn Storm.overdue(self, now: Minute) -> List<Missed> {
