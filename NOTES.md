@@ -2,15 +2,8 @@
 
 ## Open questions for the owner
 - **Should a backdated final bulletin clear deadlines that had shown as overdue?** Here it does, with no trace in the record. Say a warning stands from 10:00 to 18:05, and nine of its bulletins are missing. A final that's logged at 18:05 and dated 09:00 removes all nine, even with `"final_for": "series"`. That's right if it really went out then, which the service can't tell. The record could list them as released, or a supervisor could have to approve it.
-- **May a bulletin that's logged late clear a deadline that's already saved as missing?** Here it can't. If the 12:00 bulletin went out on time, but is logged after the 18:00 one, it takes the next number, meets nothing, and 12:00 stays missing. If the storm has closed meanwhile, it's refused. The alternative lets forecasters rewrite the record.
 - **Does a sudden change date from when it was observed, or logged?** Here from when it's logged. If landfall is at 09:05, its special goes out at 09:10, and both are logged at 09:15, another special is owed. The alternative could credit a bulletin that didn't tell of the change.
-- **Can a mistyped position be withdrawn?** Here it can't. Logging 8 knots for 80 and then putting it right counts as a surge, and that special has to be issued or be recorded as missing.
-- **Are bulletins numbered per storm, or per storm and type?** The spec says "each storm's bulletin numbers", so a storm has one sequence, which all of its types share.
-- **May a forecaster date a bulletin earlier than the moment they log it?** Here they may, or a bulletin that went out on time and was logged five minutes later would be recorded as late. That trusts them, so each bulletin also shows when it was logged, and by whom.
-- **Who acknowledges a handover?** Neighboring centers have no accounts. One of our forecasters logs the acknowledgement, with the name of the person who gave it.
 - **Does a routine bulletin stand in for a special one, or the reverse?** Here neither does. That may ask for two bulletins close together, but never for too few.
-- **Does an early bulletin excuse the first deadlines of a faster cycle?** Here it does for at most half of the new cycle. If the 12:00 bulletin goes out at 09:00 and the storm then goes hourly, 10:00, 11:00 and 12:00 are all owed, so 12:00 is in the record twice. It's owed again even if the storm goes straight back to the slow cycle. The alternative leaves a worsening storm with no bulletin until 13:00.
-- **Where does the distance from land come from?** The forecaster logs it with each position. The service has no coastline.
 
 ## Rules that must always hold
 1. A worsening storm never postpones a bulletin that's already due. Nor does a weakening one, a lifted warning or a new rulebook.
@@ -23,8 +16,14 @@
 
 ## Other rules that a user would notice
 - Times are rounded down to the minute, so 06:00:59 is on time for 06:00. None may be in the future, and a bulletin can't be dated before its storm was opened or reopened.
+- A storm has one sequence of numbers, which all of its types share.
+- A forecaster may date a bulletin earlier than the moment they log it, so each bulletin also shows when it was logged, and by whom.
+- A bulletin that's logged late never clears a deadline that's already saved as missing. If the 12:00 bulletin is logged after the 18:00 one, it takes the next number and meets nothing. If the storm has closed meanwhile, it's refused.
 - A storm's first deadline, and the first of a new cycle, is the cycle's next time after the current minute. A cycle that doesn't divide a day counts from the start of 1970.
+- An early bulletin covers at most half of a new cycle, even if a time is then in the record twice. If the 12:00 bulletin goes out at 09:00 and the storm then goes hourly, 10:00, 11:00 and 12:00 are all owed, even if it goes straight back to the slow cycle.
 - A position changes the timetable from when it's logged, and not from when it was observed. One that's older than the storm's current position only fills in the track.
+- A position can't be withdrawn. Logging 8 knots for 80 and then putting it right counts as a surge.
+- The forecaster logs `land_km` with each position. The service has no coastline.
 - Landfall is `land_km` reaching 0. A new warning is one for a new zone, or a watch raised to a warning. One surge in the wind calls for one special, and the next is measured from there on, including any position that's logged again for the same time. That holds even if the type ends and starts again.
 - A storm owes at most one special of each type, and only of the types that it owes, including one that the same change starts. A further change adds its reason, and the earlier deadline stands until a bulletin meets it. So a special that's never issued is missing once, however many changes it was for. Opening a storm calls for none.
 - A final bulletin meets both the routine and the special deadline of its type. It can't be dated before the storm's latest position, or before a bulletin of a type that it ends.
@@ -32,6 +31,7 @@
 - A bulletin of a type that the storm doesn't owe is refused.
 - A type that's removed from the rulebook stays owed, on its last cycle, until its final bulletin. If a type moves to another desk, what's overdue moves with it.
 - A handover can be offered to any neighbor, wherever the storm is, but only one can be waiting. Its acknowledgement takes effect when it's logged. A storm that's taken over from a neighbor starts at our number 1.
+- Neighboring centers have no accounts. One of our forecasters logs the acknowledgement, with the name of the person who gave it.
 - A box includes its south and west edges, and crosses the date line if `west` is greater than `east`. Where areas overlap, the first neighbor in the rulebook has the storm.
 - A season is a label that's given when a storm is opened, and it has one storm of each name, whatever the case. An unknown season or desk gets 404.
 - Everyone on the staff can see and log everything, for any desk. A supervisor can add staff up to their own role, and disable only those below it. Accounts are never removed.
