@@ -891,6 +891,66 @@ test "ending a series keeps an overdue special on record, even if a later change
   })
 }
 
+// ## Logging after the fact
+
+const coast_json = `
+  {"bulletin_types": [
+    {"id": "advisory", "desk": "public", "every_minutes": 360, "special": {
+      "within_minutes": 45, "wind_rise_kt": 30, "on_landfall": true, "on_new_warning": true}},
+    {"id": "coastal", "desk": "marine", "starts_when": {"min_warning": "warning"},
+      "every_minutes": 60}]}
+  `
+
+// Turns a time such as "09:30" into that moment of the first day.
+fn today(time: Str) -> Text { "2027-03-01T{time}:00.000Z" }
+
+// Opens a storm at 09:00, sets a warning at 10:00, issues its special at 10:10 and waits for 18:05.
+fn neglected_storm(ann: TestClient) -> Text {
+  storm = open_storm(ann, "Alfred", 45, 600)
+  wait(1h)
+  _ = ann.put("{storm}/warnings/north", `{"level": "warning"}`)
+  wait(10m)
+  _ = issue(ann, storm, special())
+  wait(7h + 55m)
+  expect ann.get(record_path).int_at("totals.missing") == 10
+  storm
+}
+
+test "a backdated final bulletin leaves the overdue deadlines that it releases in the record" {
+  with_server(() => {
+    ann = open_center(coast_json)
+    storm = neglected_storm(ann)
+    last = issue(ann, storm, final("advisory", "storm").put("issued_at", today("12:00")))
+    expect last.int_at("number") == 2 and last.text_at("met.0.due") == today("12:00")
+
+    record = ann.get(record_path)
+    expect deadlines(record, "lapses") == ["coastal 11:00", "coastal 12:00", "advisory 18:00"]
+    expect record.json_at("totals") == `{"on_time":2,"late":0,"missing":1,"released":8}`
+    expect record.json_at("by_desk.marine") == `{"on_time":0,"late":0,"missing":1,"released":7}`
+    expect record.json_at("by_desk.public") == `{"on_time":2,"late":0,"missing":0,"released":1}`
+    expect record.text_at("lapses.0.status") == "missing"
+    for (entry, desk, count) in [("lapses.1", "marine", 7), ("lapses.2", "public", 1)] {
+      expect record.text_at("{entry}.status") == "released"
+      expect record.text_at("{entry}.desk") == desk and record.int_at("{entry}.count") == count
+      expect record.text_at("{entry}.last_due") == today("18:00")
+      expect record.int_at("{entry}.number") == 2
+      expect record.text_at("{entry}.issued_at") == today("12:00")
+      expect record.text_at("{entry}.logged_at") == today("18:05")
+      expect record.text_at("{entry}.logged_by") == "ann"
+    }
+
+    page = ann.get("{record_path}?from=1&limit=1")
+    expect deadlines(page, "lapses") == ["coastal 12:00"] and page.int_at("next") == 2
+
+    kill()
+    start([])
+    expect ann.get(record_path).body == record.body
+    back = json.object().object("position", position(45, 600)).finish()
+    expect ann.post("{storm}/reopen", back).status() == 200
+    expect ann.get(record_path).body == record.body
+  })
+}
+
 // ## Generated histories
 
 type Step =
