@@ -31,6 +31,9 @@ pub data Bulletin {
   issued_at: Minute,
   met: List<Met>,
   logged: Stamp,
+
+  // The deadlines that a final bulletin ended, and that had passed by the time it was logged.
+  released: List<Missed> = [],
 }
 
 pub fn Bulletin.minutes_late(self, met: Met) -> Int { max(@issued_at - met.due, 0) }
@@ -52,8 +55,6 @@ pub spec fn Bulletin.meets(self, type_id: Str, kind: Kind, deadline: Int) -> Boo
   @bulletin_type == type_id and any met in @met { met.kind == kind and met.due == deadline }
 }
 
-// A final bulletin releases the deadlines from the time that it's dated, even if it's logged later.
-pub spec fn Bulletin.releases(self, type_id: Str, deadline: Int) -> Bool {
-  deadline >= @issued_at
-    and (@final_for == some(:storm) or (@final_for == some(:series) and @bulletin_type == type_id))
+pub spec fn Bulletin.releases(self, type_id: Str, kind: Kind, deadline: Int) -> Bool {
+  is_listed(@released, type_id, kind, deadline)
 }

@@ -60,7 +60,8 @@ spec fn loses_nothing(before: State, after: State, now: Int) -> Bool {
       after.owes(id, type_id, kind, deadline)
         or is_newly_missed(before, after, id, type_id, kind, deadline)
         or (new_bulletin(before, after, id) is some(bulletin)
-          and (bulletin.meets(type_id, kind, deadline) or bulletin.releases(type_id, deadline)))
+          and (bulletin.meets(type_id, kind, deadline)
+            or bulletin.releases(type_id, kind, deadline)))
     }
   }
 }
