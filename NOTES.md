@@ -1,7 +1,6 @@
 # Notes
 
 ## Open questions for the owner
-- **Should a backdated final bulletin clear deadlines that had shown as overdue?** Here it does, with no trace in the record. Say a warning stands from 10:00 to 18:05, and nine of its bulletins are missing. A final that's logged at 18:05 and dated 09:00 removes all nine, even with `"final_for": "series"`. That's right if it really went out then, which the service can't tell. The record could list them as released, or a supervisor could have to approve it.
 - **Does a sudden change date from when it was observed, or logged?** Here from when it's logged. If landfall is at 09:05, its special goes out at 09:10, and both are logged at 09:15, another special is owed. The alternative could credit a bulletin that didn't tell of the change.
 - **Does a routine bulletin stand in for a special one, or the reverse?** Here neither does. That may ask for two bulletins close together, but never for too few.
 
@@ -10,7 +9,7 @@
 2. We go on owing a storm's bulletins until a final bulletin is issued or a handover is acknowledged.
 3. Each storm's bulletins are numbered 1, 2, 3 and so on, with no gap and no repeat.
 4. A correction never satisfies a deadline.
-5. No deadline slips by unrecorded: once it has passed, it was met on time, or it's in the season's record as late or missing.
+5. No deadline slips by unrecorded: once it has passed, it was met on time, or it's in the season's record as late, missing or released. There's no exception.
 6. A worse storm never gets less frequent bulletins than a milder one.
 7. Only a supervisor changes the rulebook.
 
@@ -25,9 +24,10 @@
 - A position can't be withdrawn. Logging 8 knots for 80 and then putting it right counts as a surge.
 - The forecaster logs `land_km` with each position. The service has no coastline.
 - Landfall is `land_km` reaching 0. A new warning is one for a new zone, or a watch raised to a warning. One surge in the wind calls for one special, and the next is measured from there on, including any position that's logged again for the same time. That holds even if the type ends and starts again.
-- A storm owes at most one special of each type, and only of the types that it owes, including one that the same change starts. A further change adds its reason, and the earlier deadline stands until a bulletin meets it. So a special that's never issued is missing once, however many changes it was for. Opening a storm calls for none.
+- A storm owes at most one special of each type, and only of the types that it owes, including one that the same change starts. A further change adds its reason, and the earlier deadline stands until a bulletin meets it. So a special that's never issued is missing or released once, however many changes it was for. Opening a storm calls for none.
 - A final bulletin meets both the routine and the special deadline of its type. It can't be dated before the storm's latest position, or before a bulletin of a type that it ends.
-- Closing a storm releases the deadlines that haven't passed, clears its warnings and cancels any handover that's waiting. Only corrections and a new name are then accepted, until it's reopened.
+- A final bulletin that was saved before the record had `released` has no such entries.
+- Closing a storm drops the deadlines that haven't passed, clears its warnings and cancels any handover that's waiting. Only corrections and a new name are then accepted, until it's reopened.
 - A bulletin of a type that the storm doesn't owe is refused.
 - A type that's removed from the rulebook stays owed, on its last cycle, until its final bulletin. If a type moves to another desk, what's overdue moves with it.
 - A handover can be offered to any neighbor, wherever the storm is, but only one can be waiting. Its acknowledgement takes effect when it's logged. A storm that's taken over from a neighbor starts at our number 1.

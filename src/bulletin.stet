@@ -43,6 +43,18 @@ pub data Correction { reason: Remark, logged: Stamp }
 
 pub data Missed { bulletin_type: Slug, desk: Slug, kind: Kind, deadlines: Span }
 
+// Leaves out the deadlines before `start`.
+pub fn due_from(missed: [Missed], start: Minute) -> List<Missed> {
+  claim every type_id: Text, kind: Kind, deadline: Int {
+    is_listed(result, type_id, kind, deadline)
+      == (is_listed(missed, type_id, kind, deadline) and deadline >= start)
+  }
+
+  missed
+    .map(each => Missed { ..each, deadlines: each.deadlines.starting_at(start) })
+    .filter(each => not each.deadlines.is_empty())
+}
+
 pub spec fn Missed.lists(self, type_id: Str, kind: Kind, deadline: Int) -> Bool {
   @bulletin_type == type_id and @kind == kind and @deadlines.has(deadline)
 }

@@ -70,6 +70,8 @@ pub fn Span.first(self) -> Minute { @cycle.first_from(@from) }
 pub fn Span.last(self) -> Minute { @cycle.last_before(@until) }
 pub fn Span.is_empty(self) -> Bool { @first() >= @until }
 
+pub fn Span.starting_at(self, start: Minute) -> Span { Span { ..self, from: max(@from, start) } }
+
 pub fn Span.count(self) -> Int {
   claim result == @size()
 

@@ -231,8 +231,8 @@ test "a type that moves to another desk takes what's overdue along, but not what
     expect deadlines(ann.get("/desks/night")) == ["advisory 00:00"]
     expect ann.get("/desks/public").status() == 404
     record = ann.get(record_path)
-    expect record.json_at("by_desk.public") == `{"on_time":0,"late":1,"missing":1}`
-    expect record.json_at("by_desk.night") == `{"on_time":0,"late":0,"missing":1}`
+    expect record.json_at("by_desk.public") == `{"on_time":0,"late":1,"missing":1,"released":0}`
+    expect record.json_at("by_desk.night") == `{"on_time":0,"late":0,"missing":1,"released":0}`
     expect issue(ann, storm).text_at("desk") == "night"
   })
 }
@@ -364,7 +364,8 @@ test "a bulletin that went out on time is on time, even if the allowance shrinks
 
     expect changed.status() == 200
     _ = issue(ann, storm, bulletin("advisory").put("issued_at", "2027-03-01T11:15:00Z"))
-    expect ann.get(record_path).json_at("totals") == `{"on_time":1,"late":0,"missing":0}`
+    expect ann.get(record_path).json_at("totals")
+      == `{"on_time":1,"late":0,"missing":0,"released":0}`
   })
 }
 
@@ -494,7 +495,8 @@ test "a special that went out on time is on time, even if it's logged after anot
     wait(20m)
     _ = issue(ann, storm, special())
 
-    expect ann.get(record_path).json_at("totals") == `{"on_time":2,"late":0,"missing":0}`
+    expect ann.get(record_path).json_at("totals")
+      == `{"on_time":2,"late":0,"missing":0,"released":0}`
     expect deadlines(owed)[0] == "special advisory 10:35"
     expect owed.json_at("deadlines.0.reasons") == `["landfall"]`
   })
@@ -590,7 +592,7 @@ test "the record has what was late, what was skipped and what's still overdue" {
     wait(6h)
 
     record = ann.get(record_path)
-    expect record.json_at("totals") == `{"on_time":1,"late":1,"missing":3}`
+    expect record.json_at("totals") == `{"on_time":1,"late":1,"missing":3,"released":0}`
     expect record.json_at("by_desk.public") == record.json_at("totals")
     expect deadlines(record, "lapses") == ["advisory 18:00", "advisory 06:00", "advisory 12:00"]
     expect record.text_at("lapses.0.status") == "missing" and record.int_at("lapses.0.count") == 2
@@ -615,8 +617,8 @@ test "a final bulletin doesn't wipe out what another desk had missed" {
     wait(48h)
 
     record = ann.get(record_path)
-    expect record.json_at("by_desk.public") == `{"on_time":0,"late":0,"missing":4}`
-    expect record.json_at("by_desk.marine") == `{"on_time":0,"late":1,"missing":0}`
+    expect record.json_at("by_desk.public") == `{"on_time":0,"late":0,"missing":4,"released":0}`
+    expect record.json_at("by_desk.marine") == `{"on_time":0,"late":1,"missing":0,"released":0}`
     expect deadlines(record, "lapses")[0] == "special advisory 09:45"
   })
 }
@@ -630,7 +632,8 @@ test "whatever fails, a bulletin that's retried saves each missed deadline once"
     _ = simulate(() => issue(client, storm, final("advisory", "storm")))
 
     expect issue(client, storm, final("advisory", "storm")).int_at("number") == 1
-    expect ann.get(record_path).json_at("totals") == `{"on_time":0,"late":1,"missing":2}`
+    expect ann.get(record_path).json_at("totals")
+      == `{"on_time":0,"late":1,"missing":2,"released":0}`
   })
 }
 
@@ -649,7 +652,8 @@ test "a rulebook, a position and a late bulletin that arrive together all take e
     expect statuses == [200, 201, 201]
     expect deadlines(ann.get(storm)) == ["advisory 20:00"]
     expect ann.get(storm).int_at("deadlines.0.every_minutes") == 120
-    expect ann.get(record_path).json_at("totals") == `{"on_time":0,"late":1,"missing":1}`
+    expect ann.get(record_path).json_at("totals")
+      == `{"on_time":0,"late":1,"missing":1,"released":0}`
   })
 }
 
@@ -951,6 +955,72 @@ test "a backdated final bulletin leaves the overdue deadlines that it releases i
   })
 }
 
+test "a series' final bulletin releases its own deadlines, and no other type's" {
+  with_server(() => {
+    ann = open_center(coast_json)
+    storm = neglected_storm(ann)
+    _ = ann.delete("{storm}/warnings/north")
+    _ = issue(ann, storm, final("coastal", "series").put("issued_at", today("09:00")))
+
+    record = ann.get(record_path)
+    expect record.json_at("totals") == `{"on_time":1,"late":0,"missing":2,"released":8}`
+    expect deadlines(record, "lapses") == ["coastal 11:00", "advisory 12:00"]
+    expect record.text_at("lapses.0.status") == "released" and record.int_at("lapses.0.count") == 8
+    expect record.text_at("lapses.0.last_due") == today("18:00")
+    expect record.text_at("lapses.1.status") == "missing" and record.int_at("lapses.1.count") == 2
+    expect record.json_at("lapses.1.is_still_owed") == "true"
+  })
+}
+
+test "a deadline is listed as released only if it had passed when the final was logged" {
+  with_server(() => {
+    ann = open_center(coast_json)
+    storm = open_storm(ann, "Alfred", 45, 600)
+    (delay, released) = each((9h, 0), (9h + 1m, 1))
+    wait(delay)
+    _ = issue(ann, storm, final("advisory", "storm").put("issued_at", today("12:00")))
+    for _ in 0..2 {
+      record = ann.get(record_path)
+      expect record.json_at("totals")
+        == `{"on_time":1,"late":0,"missing":0,"released":N}`.replace("N", "{released}")
+      expect deadlines(record, "lapses") == List.filled(released, "advisory 18:00")
+      wait(24h)
+    }
+  })
+}
+
+test "a final bulletin from before a change releases its special" {
+  with_server(() => {
+    ann = open_center(coast_json)
+    storm = open_storm(ann, "Alfred", 45, 600)
+    wait(30m)
+    _ = ann.put("{storm}/warnings/north", `{"level": "watch"}`)
+    wait(1h)
+    last = issue(ann, storm, final("advisory", "storm").put("issued_at", today("09:20")))
+    expect last.json_at("met") == "[]"
+
+    record = ann.get(record_path)
+    expect record.json_at("totals") == `{"on_time":0,"late":0,"missing":0,"released":1}`
+    expect deadlines(record, "lapses") == ["special advisory 10:15"]
+  })
+}
+
+test "a final bulletin that meets one special releases the one that was waiting behind it" {
+  with_server(() => {
+    ann = open_center(coast_json)
+    storm = open_storm(ann, "Alfred", 45, 600)
+    _ = ann.put("{storm}/warnings/north", `{"level": "watch"}`)
+    wait(30m)
+    _ = ann.put("{storm}/warnings/south", `{"level": "watch"}`)
+    wait(1h)
+    _ = issue(ann, storm, final("advisory", "storm").put("issued_at", today("09:20")))
+
+    record = ann.get(record_path)
+    expect record.json_at("totals") == `{"on_time":1,"late":0,"missing":0,"released":1}`
+    expect deadlines(record, "lapses") == ["special advisory 10:15"]
+  })
+}
+
 // ## Generated histories
 
 type Step =
@@ -1116,7 +1186,7 @@ fn History.issue(edit self, index: Int, type_id: Str, purpose: Purpose, at: Int)
   }
 
   reply = issue(@ann, @paths[index], body.put("issued_at", "{moment_at(at)}"))
-  if @storms[index].issue(type_id, purpose, at, @rules) {
+  if @storms[index].issue(type_id, purpose, at, @now, @rules) {
     expect reply.int_at("number") == @storms[index].number
   } else {
     expect reply.status() == 409
@@ -1169,7 +1239,7 @@ fn History.compare_deadlines(self) {
   }
 }
 
-// Splits a run of missing bulletins into one entry for each.
+// Splits a run of deadlines into one entry for each.
 fn one_by_one(run: Entry) -> List<Entry> {
   expect run.count >= 1
   length = (run.last_due else run.due) - run.due

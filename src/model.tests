@@ -158,8 +158,18 @@ fn Line.compare_wind(edit self, track: [Fix], last_surge: Fix?, fix: Fix) -> Boo
   has_risen or has_fallen
 }
 
-// A deadline that's no longer owed, and the number and time of the bulletin that met it.
-data Outcome { type_id: Text, desk: Text, kind: Text, due: Int, met_by: (Int, Int)? = none }
+pub data Final { number: Int, issued_at: Int, logged_at: Int }
+
+// A deadline that's no longer owed, and the number and time of the bulletin that met it, or else
+// the final that released it.
+data Outcome {
+  type_id: Text,
+  desk: Text,
+  kind: Text,
+  due: Int,
+  met_by: (Int, Int)? = none,
+  released_by: Final? = none,
+}
 
 fn Line.outcome(self, kind: Str, due: Int, met_by: (Int, Int)? = none) -> Outcome {
   Outcome { type_id: @rules.id, desk: @rules.desk, kind, due, met_by }
@@ -289,7 +299,14 @@ pub fn Cyclone.warn(edit self, zone: Str, level: Level?, rules: Rules, now: Int)
 pub type Purpose = routine | special | final_for_series | final_for_storm
 
 // Returns false if the bulletin is refused.
-pub fn Cyclone.issue(edit self, type_id: Str, purpose: Purpose, at: Int, rules: Rules) -> Bool {
+pub fn Cyclone.issue(
+  edit self,
+  type_id: Str,
+  purpose: Purpose,
+  at: Int,
+  now: Int,
+  rules: Rules,
+) -> Bool {
   var line = copy (@lines.get(type_id) else return false)
   is_called_for = rules.bulletin_types.any(each => each.id == type_id and @meets(each.starts_when))
   is_allowed = match purpose {
@@ -306,17 +323,27 @@ pub fn Cyclone.issue(edit self, type_id: Str, purpose: Purpose, at: Int, rules: 
   if purpose is not :routine { @outcomes += line.issue_special(@number, at) }
   @lines[type_id] = line
 
-  if purpose is :final_for_storm { @close(at) }
+  final = Final { number: @number, issued_at: at, logged_at: now }
+  if purpose is :final_for_storm { @close(now, final) }
   if purpose is :final_for_series {
-    @outcomes += line.overdue(at)
+    @outcomes += line.overdue(now).map(outcome => outcome.ended_by(final))
     _ = @lines.swap_remove(type_id)
   }
 
   true
 }
 
-pub fn Cyclone.close(edit self, at: Int) {
-  @outcomes += @overdue(at)
+// What had passed before a final went out is missing, and the rest is released.
+fn Outcome.ended_by(self, final: Final?) -> Outcome {
+  if final is some(last) and last.issued_at <= @due {
+    Outcome { ..self, released_by: last }
+  } else {
+    self
+  }
+}
+
+pub fn Cyclone.close(edit self, now: Int, final: Final? = none) {
+  @outcomes += @overdue(now).map(outcome => outcome.ended_by(final))
   @is_open = false
   @lines = Map()
   @warnings = Map()
@@ -375,9 +402,9 @@ pub fn moment_at(minute: Int) -> Moment {
   (time.parse("2027-03-01T00:00:00Z") else panic("that's a time")) + minute * 1m
 }
 
-pub data Tally is Json { on_time: Int = 0, late: Int = 0, missing: Int = 0 }
+pub data Tally is Json { on_time: Int = 0, late: Int = 0, missing: Int = 0, released: Int = 0 }
 
-// One late bulletin, or `count` missing ones. The model lists those one at a time.
+// One late bulletin, or `count` missing or released ones. The model lists those one at a time.
 pub data Entry is Json {
   storm: Text,
   desk: Text,
@@ -387,6 +414,8 @@ pub data Entry is Json {
   status: Text = "missing",
   number: Int? = none,
   issued_at: Moment? = none,
+  logged_at: Moment? = none,
+  logged_by: Text? = none,
   minutes_late: Int? = none,
   count: Int = 1,
   last_due: Moment? = none,
@@ -405,11 +434,22 @@ pub fn Season.add_storm(edit self, storm: Cyclone, now: Int) {
 }
 
 fn Season.add(edit self, storm: Str, outcome: Outcome, is_still_owed: Bool) {
-  Outcome { type_id, desk, kind, due, met_by } = outcome
+  Outcome { type_id, desk, kind, due, met_by, released_by } = outcome
   @totals.add(outcome)
   @by_desk.get_or_insert(desk, Tally {}).add(outcome)
 
   entry = Entry { storm, desk, bulletin_type: type_id, kind, due: moment_at(due), is_still_owed }
+  if released_by is some(final) {
+    return @lapses.push(Entry {
+      ..entry,
+      status: "released",
+      number: final.number,
+      issued_at: moment_at(final.issued_at),
+      logged_at: moment_at(final.logged_at),
+      logged_by: "ann",
+    })
+  }
+
   (number, at) = met_by else return @lapses.push(entry)
   if at <= due { return }
   @lapses.push(Entry {
@@ -423,7 +463,7 @@ fn Season.add(edit self, storm: Str, outcome: Outcome, is_still_owed: Bool) {
 
 fn Tally.add(edit self, outcome: Outcome) {
   match outcome.met_by {
-    none => @missing += 1
+    none => if outcome.released_by is none { @missing += 1 } else { @released += 1 }
     some((_, at)) => if at <= outcome.due { @on_time += 1 } else { @late += 1 }
   }
 }

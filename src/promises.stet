@@ -78,6 +78,20 @@ spec fn blames_fairly(before: State, after: State, now: Int) -> Bool {
   }
 }
 
+// Nor is a deadline saved as released unless a final bulletin ended it, and it had passed by the
+// time that was logged but not by the time it went out.
+spec fn releases_fairly(before: State, after: State, now: Int) -> Bool {
+  every id: Text, type_id: Text, kind: Kind, deadline: Int {
+    if new_bulletin(before, after, id) is some(bulletin)
+        and bulletin.releases(type_id, kind, deadline) {
+      bulletin.final_for is not none
+        and bulletin.issued_at <= deadline < now
+        and not after.owes(id, type_id, kind, deadline)
+        and not is_newly_missed(before, after, id, type_id, kind, deadline)
+    }
+  }
+}
+
 // Rule 6. Each open storm is on the cycles that the rulebook in force gives it.
 spec fn State.follows_rulebook(self) -> Bool {
   every id: Text {

@@ -1,8 +1,9 @@
-// A season's record of late and missing bulletins.
+// A season's record of late and missing bulletins, and of deadlines that were released.
 import json { Json }
 import ./bulletin { Bulletin, is_listed, Kind, Missed }
 import ./cycle { Span }
 import ./minutes { Minute }
+import ./position { Stamp }
 import ./state { State }
 import ./storm { Storm }
 
@@ -10,6 +11,10 @@ import ./storm { Storm }
 pub type Outcome =
   | late(number: Int, issued_at: Minute)
   | missing(deadlines: Span, is_still_owed: Bool)
+  | released(deadlines: Span, by: Final)
+
+// A final bulletin that was logged after some of the deadlines that it ended had passed.
+pub data Final { number: Int, issued_at: Minute, logged: Stamp }
 
 pub data Lapse {
   due: Minute,
@@ -21,7 +26,7 @@ pub data Lapse {
   outcome: Outcome,
 }
 
-pub data Totals is Json { on_time: Int = 0, late: Int = 0, missing: Int = 0 }
+pub data Totals is Json { on_time: Int = 0, late: Int = 0, missing: Int = 0, released: Int = 0 }
 
 pub type Record {
   pub readonly totals: Totals = Totals {},
@@ -30,6 +35,7 @@ pub type Record {
 }
   claim @totals.late == @lapses.sum(lapse => lapse.late_count())
   claim @totals.missing == @lapses.sum(lapse => lapse.missing_count())
+  claim @totals.released == @lapses.sum(lapse => lapse.released_count())
   claim every desk: Text {
     (@by_desk.get(desk)?.late else 0)
       == @lapses.sum(lapse => if lapse.desk == desk { lapse.late_count() } else { 0 })
@@ -37,6 +43,10 @@ pub type Record {
   claim every desk: Text {
     (@by_desk.get(desk)?.missing else 0)
       == @lapses.sum(lapse => if lapse.desk == desk { lapse.missing_count() } else { 0 })
+  }
+  claim every desk: Text {
+    (@by_desk.get(desk)?.released else 0)
+      == @lapses.sum(lapse => if lapse.desk == desk { lapse.released_count() } else { 0 })
   }
 
 // Returns none if the season has no storm. The lapses are in the order that they were due.
@@ -84,16 +94,18 @@ fn Record.add_storm(edit self, state: State, id: Str, storm: Storm, now: Minute)
 }
 
 fn Record.add_saved_bulletins(edit self, state: State, id: Str, storm: Storm) {
-  claim @adds(old self, id, charge => charge.was_late(state, id))
+  claim @adds(old self, id, charge => charge.is_in_a_bulletin(state, id))
 
   for row in state.bulletins.all().under(id) {
     invariant @adds(old self, id, charge => any number: Int {
       not _rest.rows_left().has((id, number))
         and state.bulletins.row((id, number)) is some(bulletin)
-        and charge.is_late_in(bulletin)
+        and (charge.is_late_in(bulletin) or charge.is_released_in(bulletin))
     })
 
-    @add_bulletin(id, storm, row.key().1, row.value())
+    (number, bulletin) = (row.key().1, row.value())
+    @add_met(id, storm, number, bulletin)
+    @add_released(id, storm, number, bulletin)
   }
 }
 
@@ -125,12 +137,12 @@ fn Record.add_overdue(edit self, id: Str, storm: Storm, now: Minute) {
 
   prove every charge: Charge {
     charge.is_overdue(storm, now)
-      == (not charge.is_late
+      == (charge.status is :missing
         and is_listed(overdue, charge.bulletin_type, charge.kind, charge.deadline))
   }
 }
 
-fn Record.add_bulletin(edit self, id: Str, storm: Storm, number: Int, bulletin: Bulletin) {
+fn Record.add_met(edit self, id: Str, storm: Storm, number: Int, bulletin: Bulletin) {
   claim @adds(old self, id, charge => charge.is_late_in(bulletin))
 
   for done, met in bulletin.met {
@@ -159,21 +171,41 @@ fn Record.add_bulletin(edit self, id: Str, storm: Storm, number: Int, bulletin: 
   }
 }
 
+fn Record.add_released(edit self, id: Str, storm: Storm, number: Int, bulletin: Bulletin) {
+  claim @adds(old self, id, charge => charge.is_released_in(bulletin))
+
+  for done, run in bulletin.released {
+    invariant @adds(old self, id, charge => {
+      charge.is_released_in(Bulletin { ..bulletin, released: bulletin.released[..done] })
+    })
+
+    count = run.deadlines.count()
+    @by_desk.get_or_insert(run.desk, Totals {}).released += count
+    @totals.released += count
+    final = Final { number, issued_at: bulletin.issued_at, logged: bulletin.logged }
+    @lapses.push(lapse_of(id, storm, run, :released(run.deadlines, final)))
+  }
+}
+
 fn Record.add_missed(edit self, id: Str, storm: Storm, missed: Missed, is_still_owed: Bool) {
   claim @adds(old self, id, charge => charge.is_missed_in(missed))
 
   count = missed.deadlines.count()
   @by_desk.get_or_insert(missed.desk, Totals {}).missing += count
   @totals.missing += count
-  @lapses.push(Lapse {
-    due: missed.deadlines.first(),
+  @lapses.push(lapse_of(id, storm, missed, :missing(missed.deadlines, is_still_owed)))
+}
+
+fn lapse_of(id: Str, storm: Storm, run: Missed, outcome: Outcome) -> Lapse {
+  Lapse {
+    due: run.deadlines.first(),
     storm_id: id,
     storm: storm.name,
-    desk: missed.desk,
-    bulletin_type: missed.bulletin_type,
-    kind: missed.kind,
-    outcome: :missing(missed.deadlines, is_still_owed),
-  })
+    desk: run.desk,
+    bulletin_type: run.bulletin_type,
+    kind: run.kind,
+    outcome,
+  }
 }
 
 // ## Terms for the claims
@@ -186,13 +218,20 @@ spec fn Lapse.missing_count(self) -> Int {
   if @outcome is :missing(deadlines, _) { deadlines.size() } else { 0 }
 }
 
-// What may be said of one deadline of a storm: that its bulletin was late, or else is missing.
-data Charge { bulletin_type: Text, kind: Kind, deadline: Int, is_late: Bool }
+spec fn Lapse.released_count(self) -> Int {
+  if @outcome is :released(deadlines, _) { deadlines.size() } else { 0 }
+}
+
+type Status = late | missing | released
+
+// What may be said of one deadline of a storm.
+data Charge { bulletin_type: Text, kind: Kind, deadline: Int, status: Status }
 
 spec fn Lapse.shows(self, id: Str, charge: Charge) -> Bool {
   is_same = match @outcome {
-    :late(_, _) => charge.is_late and @due == charge.deadline
-    :missing(deadlines, _) => not charge.is_late and deadlines.has(charge.deadline)
+    :late(_, _) => charge.status is :late and @due == charge.deadline
+    :missing(deadlines, _) => charge.status is :missing and deadlines.has(charge.deadline)
+    :released(deadlines, _) => charge.status is :released and deadlines.has(charge.deadline)
   }
 
   is_same and @storm_id == id and @bulletin_type == charge.bulletin_type and @kind == charge.kind
@@ -203,16 +242,23 @@ spec fn Record.shows(self, id: Str, charge: Charge) -> Bool {
 }
 
 spec fn Charge.is_late_in(self, bulletin: Bulletin) -> Bool {
-  @is_late and bulletin.meets(@bulletin_type, @kind, @deadline) and @deadline < bulletin.issued_at
+  @status is :late
+    and bulletin.meets(@bulletin_type, @kind, @deadline)
+    and @deadline < bulletin.issued_at
+}
+
+spec fn Charge.is_released_in(self, bulletin: Bulletin) -> Bool {
+  @status is :released and bulletin.releases(@bulletin_type, @kind, @deadline)
 }
 
 spec fn Charge.is_missed_in(self, missed: Missed) -> Bool {
-  not @is_late and missed.lists(@bulletin_type, @kind, @deadline)
+  @status is :missing and missed.lists(@bulletin_type, @kind, @deadline)
 }
 
-spec fn Charge.was_late(self, state: State, id: Str) -> Bool {
+spec fn Charge.is_in_a_bulletin(self, state: State, id: Str) -> Bool {
   any number: Int {
-    state.bulletins.row((id, number)) is some(bulletin) and @is_late_in(bulletin)
+    state.bulletins.row((id, number)) is some(bulletin)
+      and (@is_late_in(bulletin) or @is_released_in(bulletin))
   }
 }
 
@@ -223,11 +269,11 @@ spec fn Charge.was_missed(self, state: State, id: Str) -> Bool {
 }
 
 spec fn Charge.is_overdue(self, storm: Storm, now: Int) -> Bool {
-  not @is_late and storm.owes(@bulletin_type, @kind, @deadline) and @deadline < now
+  @status is :missing and storm.owes(@bulletin_type, @kind, @deadline) and @deadline < now
 }
 
 spec fn Charge.is_true(self, state: State, id: Str, storm: Storm, now: Int) -> Bool {
-  @was_late(state, id) or @was_missed(state, id) or @is_overdue(storm, now)
+  @is_in_a_bulletin(state, id) or @was_missed(state, id) or @is_overdue(storm, now)
 }
 
 // This shows what `was` did, and these charges against one storm, and nothing else.

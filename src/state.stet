@@ -288,6 +288,7 @@ pub State is saved_state.Stored {
       proved require postpones_nothing(before, after, now)
       proved require loses_nothing(before, after, now)
       proved require blames_fairly(before, after, now)
+      proved require releases_fairly(before, after, now)
       proved require if before.follows_rulebook() { after.follows_rulebook() }
       proved require if before.keeps_pace(now) { after.keeps_pace(now) }
     }

@@ -1,7 +1,7 @@
 // One storm, and the bulletins that it owes. Only this module can change those.
 import error
 import server/store
-import ./bulletin { Bulletin, is_listed, Issue, Kind, Missed }
+import ./bulletin { Bulletin, due_from, is_listed, Issue, Kind, Missed }
 import ./handover { Handover, Progress }
 import ./minutes { Minute }
 import ./names { Name, Slug }
@@ -214,15 +214,16 @@ pub fn Storm.issue(edit self, issue: Issue, rules: Rulebook) -> (Bulletin, List<
     }
   }
 
-  // A deadline stays owed, is met or is reported as missed. Only a final bulletin releases one, and
-  // only if it hadn't passed.
+  // A deadline stays owed, is met or is reported as missed or released. Only a final bulletin ends
+  // one without a trace, and only if it hadn't passed.
   claim if succeeds {
     every type_id: Text, kind: Kind, deadline: Int {
       if (old self).owes(type_id, kind, deadline)
-          and (issue.final_for is none or deadline < issue.issued_at) {
+          and (issue.final_for is none or deadline < issue.logged.at) {
         @owes(type_id, kind, deadline)
           or result.0.meets(type_id, kind, deadline)
           or is_listed(result.1, type_id, kind, deadline)
+          or result.0.releases(type_id, kind, deadline)
       }
     }
   }
@@ -241,6 +242,20 @@ pub fn Storm.issue(edit self, issue: Issue, rules: Rulebook) -> (Bulletin, List<
     }
   }
 
+  // What's reported as released fell due between a final bulletin and its logging. It was owed,
+  // unless it's a special that was waiting behind the one that the bulletin met.
+  claim if succeeds {
+    every type_id: Text, kind: Kind, deadline: Int {
+      if result.0.releases(type_id, kind, deadline) {
+        issue.final_for is not none
+          and issue.issued_at <= deadline < issue.logged.at
+          and ((old self).owes(type_id, kind, deadline)
+            or (kind is :special and type_id == issue.bulletin_type))
+          and not @owes(type_id, kind, deadline)
+      }
+    }
+  }
+
   @check_issue(issue, rules)
   edit series = @series.get(issue.bulletin_type) else panic("check_issue found it")
   (bulletin, skipped) = series.issue(issue)
@@ -249,13 +264,15 @@ pub fn Storm.issue(edit self, issue: Issue, rules: Rulebook) -> (Bulletin, List<
   match issue.final_for {
     none => (bulletin, skipped)
     some(:series) => {
+      released = series.overdue(issue.bulletin_type, issue.logged.at)
       @remember_surges()
       @series.retain((type_id, _) => type_id != issue.bulletin_type)
-      (bulletin, skipped)
+      (Bulletin { ..bulletin, released }, skipped)
     }
     some(:storm) => {
+      released = due_from(@overdue(issue.logged.at), issue.issued_at)
       @cancel_pending_handover(issue.logged)
-      (bulletin, skipped + @close(:finalized, issue.issued_at))
+      (Bulletin { ..bulletin, released }, skipped + @close(:finalized, issue.issued_at))
     }
   }
 }
@@ -273,7 +290,7 @@ fn Storm.check_issue(self, issue: Issue, rules: Rulebook) {
   series = @series.get(issue.bulletin_type)
     else fail error.conflict("The storm doesn't owe that type of bulletin.", "not_owed")
 
-  // The deadlines after a final bulletin are released, so dating one too early would hide them.
+  // The deadlines after a final bulletin are released, so dating one too early would excuse them.
   scope = issue.final_for else return
   previous = if scope is :storm { some(@last_issued_at) } else { series.last_issued_at }
   if issue.issued_at < max(previous else @opened_at, @position.observed_at) {

@@ -115,9 +115,7 @@ fn Timetable.drop_before(edit self, start: Minute) {
   }
 
   @cycle_from = max(@cycle_from, start)
-  @earlier = @earlier
-    .map(span => Span { ..span, from: max(span.from, start) })
-    .filter(span => not span.is_empty())
+  @earlier = @earlier.map(span => span.starting_at(start)).filter(span => not span.is_empty())
 }
 
 // Keeps the allowance for the bulletins that have already gone out, since it's about to shrink.

@@ -17,7 +17,17 @@ data Late { number: Int, issued_at: Moment, minutes_late: Int }
 // A run of `count` deadlines. While they're still owed, a late bulletin can meet the last of them.
 data Missing { count: Int, last_due: Moment, is_still_owed: Bool }
 
-type OutcomeView = late(Late) | missing(Missing)
+// A run of `count` deadlines, and the final bulletin that released them after they had passed.
+data Released {
+  count: Int,
+  last_due: Moment,
+  number: Int,
+  issued_at: Moment,
+  logged_at: Moment,
+  logged_by: Text,
+}
+
+type OutcomeView = late(Late) | missing(Missing) | released(Released)
 OutcomeView is Json { tag = :member("status") }
 
 data LapseView is Json {
@@ -39,6 +49,14 @@ fn lapse_view(lapse: Lapse) -> LapseView {
     :missing(run, is_still_owed) => {
       :missing(Missing { count: run.count(), last_due: moment_of(run.last()), is_still_owed })
     }
+    :released(run, final) => :released(Released {
+      count: run.count(),
+      last_due: moment_of(run.last()),
+      number: final.number,
+      issued_at: moment_of(final.issued_at),
+      logged_at: moment_of(final.logged.at),
+      logged_by: final.logged.by,
+    })
   }
 
   outcome = format.Flat { value }
