@@ -1021,6 +1021,23 @@ test "a final bulletin that meets one special releases the one that was waiting 
   })
 }
 
+fn landfall(observed: Str) -> json.Writer { position(45, 0).put("observed_at", today(observed)) }
+
+test "a special that went out before its landfall was logged is on time" {
+  with_server(() => {
+    ann = open_center(coast_json)
+    storm = open_storm(ann, "Alfred", 45, 600)
+    wait(15m)
+    _ = log_position(ann, storm, landfall("09:05"))
+    told = issue(ann, storm, special().put("issued_at", today(each("09:10", "09:05"))))
+    expect deadlines(ann.get(storm)) == ["advisory 12:00"]
+    expect told.text_at("met.0.due") == today("10:00")
+    wait(1h)
+    expect ann.get(record_path).json_at("totals")
+      == `{"on_time":1,"late":0,"missing":0,"released":0}`
+  })
+}
+
 // ## Generated histories
 
 type Step =
