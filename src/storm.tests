@@ -3,6 +3,7 @@
 import random
 import ./area { Neighbor }
 import ./rulebook { BulletinType, Condition, FasterCycle, Kilometers, Knots }
+import ./special { Call }
 import ./sudden { SpecialRule }
 
 fn draw<T: Copy>(edit rng: random.Rng, items: [T]) -> T {
@@ -55,11 +56,12 @@ fn draw_event(edit rng: random.Rng) -> Event {
   }
 }
 
-fn Scene.take_event(edit self, event: Event, minutes_later: Int) {
+// A position was observed `ago` minutes before it's logged.
+fn Scene.take_event(edit self, event: Event, minutes_later: Int, ago: Int = 0) {
   @now += minutes_later
   match event {
     :move(wind_kt, land_km) => {
-      position = fix(@now, wind_kt, land_km)
+      position = Position { ..fix(@now, wind_kt, land_km), observed_at: @now - ago }
       @storm.move_to(position, @track, @rules)
       @track.push(position)
     }
@@ -120,6 +122,37 @@ test "a special bulletin does the same, whatever happens before it's logged" (se
     var twins = draw_twins(edit rng, :special)
     expect twins.log_delayed().met == twins.bulletin.met
     expect twins.delayed.advisory().special == twins.prompt.advisory().special
+  }
+}
+
+fn Scene.calls(self) -> List<Call> { @advisory().special?.calls else [] }
+
+test "a special counts for the changes that happened before it went out, and for no later one" (
+  seed: u64,
+) {
+  var rng = random.new(seed)
+  for _ in 0..50 {
+    var scene = draw_scene(edit rng)
+    start = scene.now
+    _ = scene.issue(:special, start)
+
+    var happened = Map<Minute, Minute>()  // by the time that it was logged
+    for _ in 0..=rng.below(4) {
+      (event, ago) = (draw_event(edit rng), rng.below(30))
+      scene.take_event(event, 1 + rng.below(30), ago)
+      happened[scene.now] = if event is :move(_, _) { scene.now - ago } else { scene.now }
+    }
+
+    issued_at = start + rng.below(scene.now - start + 1)
+    owed = scene.calls()
+    past = owed.filter(call => happened[call.raised_at] <= issued_at)
+    met = scene.issue(:special, issued_at).met
+    covered = owed.filter(call => not scene.calls().has(call))
+
+    expect covered.all(call => past.has(call))
+    expect covered.is_empty() == past.is_empty()
+    expect met.first()?.due == covered.map(call => call.due).min()
+    if owed.all(call => call.raised_at > issued_at) { expect covered == past }
   }
 }
 
