@@ -1,7 +1,6 @@
 # Notes
 
 ## Open questions for the owner
-- **Does a sudden change date from when it was observed, or logged?** Here from when it's logged. If landfall is at 09:05, its special goes out at 09:10, and both are logged at 09:15, another special is owed. The alternative could credit a bulletin that didn't tell of the change.
 - **Does a routine bulletin stand in for a special one, or the reverse?** Here neither does. That may ask for two bulletins close together, but never for too few.
 
 ## Rules that must always hold
@@ -12,6 +11,7 @@
 5. No deadline slips by unrecorded: once it has passed, it was met on time, or it's in the season's record as late, missing or released. There's no exception.
 6. A worse storm never gets less frequent bulletins than a milder one.
 7. Only a supervisor changes the rulebook.
+8. No bulletin is credited with a sudden change that happened after it went out.
 
 ## Other rules that a user would notice
 - Times are rounded down to the minute, so 06:00:59 is on time for 06:00. None may be in the future, and a bulletin can't be dated before its storm was opened or reopened.
@@ -25,6 +25,7 @@
 - The forecaster logs `land_km` with each position. The service has no coastline.
 - Landfall is `land_km` reaching 0. A new warning is one for a new zone, or a watch raised to a warning. One surge in the wind calls for one special, and the next is measured from there on, including any position that's logged again for the same time. That holds even if the type ends and starts again.
 - A storm owes at most one special of each type, and only of the types that it owes, including one that the same change starts. A further change adds its reason, and the earlier deadline stands until a bulletin meets it. So a special that's never issued is missing or released once, however many changes it was for. Opening a storm calls for none.
+- A change that came from a position, and was saved before the service kept that position's time with it, counts as observed when the storm's current position was.
 - A final bulletin meets both the routine and the special deadline of its type. It can't be dated before the storm's latest position, or before a bulletin of a type that it ends.
 - A final bulletin that was saved before the record had `released` has no such entries.
 - Closing a storm drops the deadlines that haven't passed, clears its warnings and cancels any handover that's waiting. Only corrections and a new name are then accepted, until it's reopened.

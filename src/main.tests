@@ -1038,6 +1038,65 @@ test "a special that went out before its landfall was logged is on time" {
   })
 }
 
+test "a special doesn't count for a landfall if it went out before it, or is logged before it" {
+  with_server(() => {
+    ann = open_center(coast_json)
+    storm = open_storm(ann, "Alfred", 45, 600)
+    wait(15m)
+    (issued, is_logged_first) = each(("09:04", false), ("09:10", true))
+    if not is_logged_first { _ = log_position(ann, storm, landfall("09:05")) }
+    expect issue(ann, storm, special().put("issued_at", today(issued))).json_at("met") == "[]"
+    if is_logged_first { _ = log_position(ann, storm, landfall("09:05")) }
+    expect deadlines(ann.get(storm)) == ["special advisory 10:00", "advisory 12:00"]
+  })
+}
+
+test "a special that meets a deadline that it was shown covers no change that's logged later" {
+  with_server(() => {
+    ann = open_center(coast_json)
+    storm = open_storm(ann, "Alfred", 45, 600)
+    _ = ann.put("{storm}/warnings/north", `{"level": "watch"}`)
+    wait(42m)
+    _ = log_position(ann, storm, landfall("09:35"))
+    wait(1m)
+    told = issue(ann, storm, special().put("issued_at", today("09:40")))
+    expect told.int_at("met.size") == 1 and told.text_at("met.0.due") == today("09:45")
+    owed = ann.get(storm)
+    expect deadlines(owed)[0] == "special advisory 10:27"
+    expect owed.json_at("deadlines.0.reasons") == `["landfall"]`
+  })
+}
+
+test "a special covers the positions that were observed by its time, and other changes stay owed" {
+  with_server(() => {
+    ann = open_center(coast_json)
+    storm = open_storm(ann, "Alfred", 45, 600)
+    wait(12m)
+    _ = ann.put("{storm}/warnings/north", `{"level": "watch"}`)
+    wait(3m)
+    _ = log_position(ann, storm, landfall("09:05"))
+    _ = log_position(ann, storm, position(80, 0).put("observed_at", today("09:11")))
+    told = issue(ann, storm, special().put("issued_at", today("09:10")))
+    expect told.text_at("met.0.due") == today("10:00")
+    owed = ann.get(storm)
+    expect deadlines(owed)[0] == "special advisory 09:57"
+    expect owed.json_at("deadlines.0.reasons") == `["new_warning","rapid_strengthening"]`
+  })
+}
+
+test "a final bulletin that went out before its landfall was logged meets the special too" {
+  with_server(() => {
+    ann = open_center(coast_json)
+    storm = open_storm(ann, "Alfred", 45, 600)
+    wait(15m)
+    _ = log_position(ann, storm, landfall("09:05"))
+    wait(1h)
+    _ = issue(ann, storm, final("advisory", "storm").put("issued_at", today("09:10")))
+    expect ann.get(record_path).json_at("totals")
+      == `{"on_time":1,"late":0,"missing":0,"released":0}`
+  })
+}
+
 // ## Generated histories
 
 type Step =

@@ -93,7 +93,7 @@ fn Rules.center_at(self, longitude: Int) -> Text? {
 // ## One type of bulletin for one storm
 
 pub data Fix { observed_at: Int, logged_at: Int, wind_kt: Int, land_km: Int, longitude: Int }
-data Call { due: Int, called_at: Int, reason: Text }
+data Call { due: Int, called_at: Int, reason: Text, fix: Fix? }
 
 // A minute in which a bulletin was early enough for a deadline, until the rules changed.
 data Chance { at: Int, due: Int }
@@ -134,8 +134,8 @@ fn Line.retime(edit self, rules: Product, interval: Int, now: Int) {
   @chances.retain(chance => chance.due <= last_due)
 }
 
-fn Line.call_special(edit self, reason: Str, now: Int) {
-  @calls.push(Call { due: now + @rules.special.within_minutes, called_at: now, reason })
+fn Line.call_special(edit self, reason: Str, now: Int, fix: Fix? = none) {
+  @calls.push(Call { due: now + @rules.special.within_minutes, called_at: now, reason, fix })
 }
 
 fn Line.special_due(self) -> Int? { @calls.map(call => call.due).min() }
@@ -153,8 +153,8 @@ fn Line.compare_wind(edit self, track: [Fix], last_surge: Fix?, fix: Fix) -> Boo
 
   has_risen = winds.any(wind => fix.wind_kt - wind >= triggers.wind_rise_kt)
   has_fallen = winds.any(wind => wind - fix.wind_kt >= triggers.wind_fall_kt)
-  if has_risen { @call_special("rapid_strengthening", fix.logged_at) }
-  if has_fallen { @call_special("rapid_weakening", fix.logged_at) }
+  if has_risen { @call_special("rapid_strengthening", fix.logged_at, fix) }
+  if has_fallen { @call_special("rapid_weakening", fix.logged_at, fix) }
   has_risen or has_fallen
 }
 
@@ -193,8 +193,13 @@ fn Line.issue_routine(edit self, number: Int, at: Int) -> List<Outcome> {
 }
 
 fn Line.issue_special(edit self, number: Int, at: Int) -> List<Outcome> {
-  due = @calls.filter(call => call.called_at <= at).map(call => call.due).min() else return []
-  @calls.retain(call => call.called_at > at)
+  var covered = @calls.filter(call => call.called_at <= at)
+  if covered.is_empty() {
+    covered = @calls.filter(call => call.fix is some(fix) and fix.observed_at <= at)
+  }
+
+  due = covered.map(call => call.due).min() else return []
+  @calls.retain(call => not covered.has(call))
   [@outcome("special", due, (number, at))]
 }
 
@@ -271,9 +276,12 @@ pub fn Cyclone.move_to(edit self, fix: Fix, rules: Rules) {
   @retime(rules, fix.logged_at)
   for product in rules.bulletin_types {
     edit line = @lines.get(product.id) else continue
-    if is_landfall and product.special.on_landfall { line.call_special("landfall", fix.logged_at) }
+    if is_landfall and product.special.on_landfall {
+      line.call_special("landfall", fix.logged_at, fix)
+    }
+
     if has_crossed and product.special.on_area_change {
-      line.call_special("area_change", fix.logged_at)
+      line.call_special("area_change", fix.logged_at, fix)
     }
 
     if line.compare_wind(@track, @last_surges.get(product.id), fix) {

@@ -77,7 +77,13 @@ pub fn Series.follow(edit self, rules: BulletinType, threat: Threat, now: Minute
 
 // Owes a special bulletin if the rule covers any of these changes. If one is owed already, it will
 // do for these too, and the earlier deadline stands.
-pub fn Series.notice(edit self, rule: SpecialRule, changes: [Change], now: Minute) {
+pub fn Series.notice(
+  edit self,
+  rule: SpecialRule,
+  changes: [Change],
+  now: Minute,
+  observed_at: Minute?,
+) {
   claim @keeps_special(old self, now) and @timetable == old @timetable
   claim if changes.any(change => rule.covers(change)) {
     @special is some(special) and special.due() <= now + rule.within_minutes
@@ -88,7 +94,7 @@ pub fn Series.notice(edit self, rule: SpecialRule, changes: [Change], now: Minut
   reasons = changes.filter(change => rule.covers(change))
   if reasons.is_empty() { return }
 
-  call = Call { due: now + rule.within_minutes, raised_at: now, reasons }
+  call = Call { due: now + rule.within_minutes, raised_at: now, reasons, observed_at }
   var special = @special else Special { calls: [call] }
   special.calls.push_unique(call)
   @special = special
@@ -99,11 +105,12 @@ pub fn Series.notice_wind(edit self, rule: SpecialRule, track: [Position], posit
 
   changes = rule.wind_changes(track, @reported_wind, position)
   if not changes.is_empty() { @reported_wind = position }
-  @notice(rule, changes, position.logged.at)
+  @notice(rule, changes, position.logged.at, position.observed_at)
 }
 
 // Returns the bulletin, and the deadlines before it that now never will get theirs.
-pub fn Series.issue(edit self, issue: Issue) -> (Bulletin, List<Missed>) {
+// `last_observed_at` is the time of the storm's current position.
+pub fn Series.issue(edit self, issue: Issue, last_observed_at: Minute) -> (Bulletin, List<Missed>) {
   claim every kind: Kind, deadline: Int {
     if (old self).owes(kind, deadline) {
       @owes(kind, deadline)
@@ -121,7 +128,7 @@ pub fn Series.issue(edit self, issue: Issue) -> (Bulletin, List<Missed>) {
     }
   }
 
-  // The only deadline that can appear is that of a change from after the bulletin.
+  // The only deadline that can appear is that of a change that was logged after the bulletin.
   claim every kind: Kind, deadline: Int {
     if @owes(kind, deadline) {
       (old self).owes(kind, deadline) or (kind is :special and deadline > issue.issued_at)
@@ -157,7 +164,7 @@ pub fn Series.issue(edit self, issue: Issue) -> (Bulletin, List<Missed>) {
 
   // A bulletin that went out before a change can't have told of it.
   if (kind is :special or is_final) and @special is some(special) {
-    (told, untold) = special.split(issued_at)
+    (told, untold) = special.split(issued_at, last_observed_at)
     if told is some(part) { met.push(Met { kind: :special, due: part.due() }) }
     @special = untold
   }

@@ -4,7 +4,18 @@ import ./minutes { Minute }
 import ./sudden { Change }
 
 // What was noticed at one time, and the deadline that it set.
-pub data Call { due: Minute, raised_at: Minute, reasons: List<Change> } where raised_at <= due
+pub data Call {
+  due: Minute,
+  raised_at: Minute,
+  reasons: List<Change>,
+  observed_at: Minute? = none,  // of the position that it came from, if there was one
+} where raised_at <= due
+
+// A call that was saved before `observed_at` was kept has none. Its position can't be any later
+// than the storm's current one, which was observed at `last_observed_at`.
+fn Call.was_observed_by(self, at: Minute, last_observed_at: Minute) -> Bool {
+  not @reasons.has(:new_warning) and (@observed_at else last_observed_at) <= at
+}
 
 type Calls = List<Call> where not it.is_empty()
 
@@ -35,9 +46,18 @@ pub fn Special.reasons(self) -> List<Change> {
   Set.of(@calls.flat_map(call => call.reasons)).keys()
 }
 
-// Returns the part that had been called for by `at`, and the part that came later.
-pub fn Special.split(self, at: Minute) -> (Special?, Special?) {
-  (@part(call => call.raised_at <= at), @part(call => call.raised_at > at))
+// Returns the part that a bulletin from `at` covers, and the part that stays owed. It covers what
+// had been logged by then, or if nothing had, what had been observed.
+pub fn Special.split(self, at: Minute, last_observed_at: Minute) -> (Special?, Special?) {
+  if @calls.any(call => call.raised_at <= at) {
+    @split_by(call => call.raised_at <= at)
+  } else {
+    @split_by(call => call.was_observed_by(at, last_observed_at))
+  }
+}
+
+fn Special.split_by(self, is_told: fn(Call) -> Bool) -> (Special?, Special?) {
+  (@part(is_told), @part(call => not is_told(call)))
 }
 
 fn Special.part(self, includes: fn(Call) -> Bool) -> Special? {

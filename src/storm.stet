@@ -163,17 +163,17 @@ pub fn Storm.move_to(edit self, position: Position, track: [Position], rules: Ru
 
   @position = position
   @follow(rules, position.logged.at)
-  @notice(changes, rules, position.logged.at)
+  @notice(changes, rules, position.logged.at, position.observed_at)
   for type_id, edit series in @series {
     if rules.find(type_id)?.special is some(rule) { series.notice_wind(rule, track, position) }
   }
 }
 
-fn Storm.notice(edit self, changes: [Change], rules: Rulebook, now: Minute) {
+fn Storm.notice(edit self, changes: [Change], rules: Rulebook, now: Minute, observed_at: Minute?) {
   claim @keeps_deadlines(old self, now)
 
   for type_id, edit series in @series {
-    if rules.find(type_id)?.special is some(rule) { series.notice(rule, changes, now) }
+    if rules.find(type_id)?.special is some(rule) { series.notice(rule, changes, now, observed_at) }
   }
 }
 
@@ -189,7 +189,7 @@ pub fn Storm.set_warning(edit self, zone: Slug, level: WarningLevel, rules: Rule
   is_raised = level.rank > (@warnings.get(zone)?.rank else 0)
   @warnings[zone] = level
   @follow(rules, now)
-  if is_raised { @notice([:new_warning], rules, now) }
+  if is_raised { @notice([:new_warning], rules, now, observed_at: none) }
 }
 
 pub fn Storm.lift_warning(edit self, zone: Slug, rules: Rulebook, now: Minute) {
@@ -258,7 +258,7 @@ pub fn Storm.issue(edit self, issue: Issue, rules: Rulebook) -> (Bulletin, List<
 
   @check_issue(issue, rules)
   edit series = @series.get(issue.bulletin_type) else panic("check_issue found it")
-  (bulletin, skipped) = series.issue(issue)
+  (bulletin, skipped) = series.issue(issue, @position.observed_at)
   @last_number += 1
   @last_issued_at = max(@last_issued_at, issue.issued_at)
   match issue.final_for {
