@@ -1,7 +1,7 @@
 # Notes
 
 ## Open questions for the owner
-- **Does a routine bulletin stand in for a special one, or the reverse?** Here neither does. That may ask for two bulletins close together, but never for too few.
+None.
 
 ## Rules that must always hold
 1. A worsening storm never postpones a bulletin that's already due. Nor does a weakening one, a lifted warning or a new rulebook.
@@ -26,6 +26,7 @@
 - Landfall is `land_km` reaching 0. A new warning is one for a new zone, or a watch raised to a warning. One surge in the wind calls for one special, and the next is measured from there on, including any position that's logged again for the same time. That holds even if the type ends and starts again.
 - A storm owes at most one special of each type, and only of the types that it owes, including one that the same change starts. A further change adds its reason, and the earlier deadline stands until a bulletin meets it. So a special that's never issued is missing or released once, however many changes it was for. Opening a storm calls for none.
 - A change that came from a position, and was saved before the service kept that position's time with it, counts as observed when the storm's current position was.
+- A bulletin shows `also_special` as it was sent, even on a special or a final, where it does nothing. One that was saved before there was such a field shows false.
 - A final bulletin meets both the routine and the special deadline of its type. It can't be dated before the storm's latest position, or before a bulletin of a type that it ends.
 - A final bulletin that was saved before the record had `released` has no such entries.
 - Closing a storm drops the deadlines that haven't passed, clears its warnings and cancels any handover that's waiting. Only corrections and a new name are then accepted, until it's reopened.

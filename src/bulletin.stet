@@ -14,6 +14,7 @@ pub type Scope = series | storm
 pub data Issue {
   bulletin_type: Slug,
   kind: Kind = :routine,
+  also_special: Bool = false,  // A routine bulletin that has this is a special one too.
   final_for: Scope? = none,
   issued_at: Minute,
   number: Int? = none,  // the number that they gave it, if they want that checked
@@ -27,6 +28,7 @@ pub data Bulletin {
   bulletin_type: Slug,
   desk: Slug,
   kind: Kind,
+  also_special: Bool = false,
   final_for: Scope?,
   issued_at: Minute,
   met: List<Met>,

@@ -1097,6 +1097,74 @@ test "a final bulletin that went out before its landfall was logged meets the sp
   })
 }
 
+// ## One bulletin of both kinds
+
+fn routine_and_special() -> json.Writer { bulletin("advisory").put("also_special", true) }
+
+// Opens a storm at 09:00, and logs a surge to 80 knots after `delay`.
+fn surging_storm(ann: TestClient, delay: Duration) -> Text {
+  storm = open_storm(ann, "Alfred", 45, 600)
+  wait(delay)
+  _ = log_position(ann, storm, position(80, 600))
+  storm
+}
+
+test "a routine bulletin that's also a special takes one number and meets both deadlines" {
+  with_server(() => {
+    ann = open_center(coast_json)
+    storm = surging_storm(ann, 2h + 40m)
+    wait(15m)
+    both = issue(ann, storm, routine_and_special())
+    expect both.int_at("number") == 1 and both.int_at("met.size") == 2
+    expect both.text_at("met.0.kind") == "routine" and both.text_at("met.0.due") == today("12:00")
+    expect both.text_at("met.1.kind") == "special" and both.text_at("met.1.due") == today("12:25")
+    expect ann.get(record_path).json_at("totals")
+      == `{"on_time":2,"late":0,"missing":0,"released":0}`
+    expect deadlines(ann.get("/desks/public")) == ["advisory 18:00"]
+
+    // It's accepted when no special is owed, too.
+    expect issue(ann, storm, routine_and_special()).int_at("number") == 2
+    expect ann.get("{storm}/bulletins").json_at("bulletins.0.also_special") == "true"
+  })
+}
+
+test "without also_special, a routine bulletin leaves the special owed" {
+  with_server(() => {
+    ann = open_center(coast_json)
+    storm = surging_storm(ann, 2h + 40m)
+    wait(15m)
+    body = bulletin("advisory")
+    routine =
+      issue(ann, storm, if each(false, true) { body.put("also_special", false) } else { body })
+    expect routine.json_at("also_special") == "false"
+    expect deadlines(ann.get("/desks/public")) == ["special advisory 12:25", "advisory 18:00"]
+  })
+}
+
+test "a bulletin of both kinds can be late for the special and too early for the routine one" {
+  with_server(() => {
+    ann = open_center(coast_json)
+    storm = surging_storm(ann, 30m)
+    wait(50m)
+    both = issue(ann, storm, routine_and_special())
+    expect both.int_at("met.size") == 1 and both.text_at("met.0.due") == today("10:15")
+    expect both.int_at("met.0.minutes_late") == 5
+    expect deadlines(ann.get(record_path), "lapses") == ["special advisory 10:15"]
+    expect deadlines(ann.get(storm)) == ["advisory 12:00"]
+  })
+}
+
+test "also_special changes nothing on a special or a final" {
+  with_server(() => {
+    ann = open_center(coast_json)
+    storm = surging_storm(ann, 2h + 40m)
+    (body, count) = if each(false, true) { (special(), 1) } else { (final("advisory", "storm"), 2) }
+    issued = issue(ann, storm, body.put("also_special", true))
+    expect issued.int_at("met.size") == count and issued.json_at("also_special") == "true"
+    expect issued.text_at("met.{count - 1}.due") == today("12:25")
+  })
+}
+
 // ## Generated histories
 
 type Step =
@@ -1257,6 +1325,7 @@ fn History.issue(edit self, index: Int, type_id: Str, purpose: Purpose, at: Int)
   body = match purpose {
     :routine => bulletin(type_id)
     :special => bulletin(type_id).put("kind", "special")
+    :both => bulletin(type_id).put("also_special", true)
     :final_for_series => final(type_id, "series")
     :final_for_storm => final(type_id, "storm")
   }
@@ -1357,7 +1426,7 @@ fn draw_step(edit rng: random.Rng) -> Step {
   which = draw(edit rng, [Which.alfred, :alfred, :alfred, :alfred, :bianca, :carl])
   type_id = draw(edit rng, TypeId.all)
   ago = draw(edit rng, [Delay.prompt, :prompt, :prompt, :slow, :forgotten])
-  match rng.below(50) {
+  match rng.below(53) {
     0..=9 => :pass(draw(edit rng, [Pause.brief, :short, :medium]))
     10..=11 => :pass(draw(edit rng, [Pause.long, :overnight]))
     12..=14 => :replace_rules(rng.below(3))
@@ -1372,6 +1441,7 @@ fn draw_step(edit rng: random.Rng) -> Step {
     43 => :issue(which, type_id, :final_for_storm, ago)
     44 => :hand_over(which)
     45 => draw(edit rng, [Step.crash, :correct(which), :offer(which)])
+    46..=48 => :issue(which, type_id, :both, ago)
     else => :reopen(which)
   }
 }

@@ -304,7 +304,7 @@ pub fn Cyclone.warn(edit self, zone: Str, level: Level?, rules: Rules, now: Int)
   }
 }
 
-pub type Purpose = routine | special | final_for_series | final_for_storm
+pub type Purpose = routine | special | both | final_for_series | final_for_storm
 
 // Returns false if the bulletin is refused.
 pub fn Cyclone.issue(
@@ -318,7 +318,7 @@ pub fn Cyclone.issue(
   var line = copy (@lines.get(type_id) else return false)
   is_called_for = rules.bulletin_types.any(each => each.id == type_id and @meets(each.starts_when))
   is_allowed = match purpose {
-    :routine | :special => true
+    :routine | :special | :both => true
     :final_for_series => not is_called_for and at >= max(line.last_issued_at, @fix.observed_at)
     :final_for_storm => at >= max(@last_issued_at, @fix.observed_at)
   }

@@ -147,11 +147,14 @@ pub fn Series.issue(edit self, issue: Issue, last_observed_at: Minute) -> (Bulle
     }
   }
 
-  // Neither kind of bulletin stands in for the other, unless it's the final one.
+  // Neither kind of bulletin stands in for the other, unless it's the final one or is logged as
+  // both.
   claim if issue.final_for is none and issue.kind is :special { @timetable == old @timetable }
-  claim if issue.final_for is none and issue.kind is :routine { @special == old @special }
+  claim if issue.final_for is none and issue.kind is :routine and not issue.also_special {
+    @special == old @special
+  }
 
-  Issue { bulletin_type, kind, final_for, issued_at, logged, .. } = issue
+  Issue { bulletin_type, kind, also_special, final_for, issued_at, logged, .. } = issue
   is_final = final_for is not none
   var met = List<Met>(), missed = List<Missed>()
   if kind is :routine or is_final {
@@ -163,14 +166,25 @@ pub fn Series.issue(edit self, issue: Issue, last_observed_at: Minute) -> (Bulle
   }
 
   // A bulletin that went out before a change can't have told of it.
-  if (kind is :special or is_final) and @special is some(special) {
+  if (kind is :special or also_special or is_final) and @special is some(special) {
     (told, untold) = special.split(issued_at, last_observed_at)
     if told is some(part) { met.push(Met { kind: :special, due: part.due() }) }
     @special = untold
   }
 
   @last_issued_at = max(@last_issued_at else issued_at, issued_at)
-  (Bulletin { bulletin_type, desk: @desk, kind, final_for, issued_at, met, logged }, missed)
+  bulletin = Bulletin {
+    bulletin_type,
+    desk: @desk,
+    kind,
+    also_special,
+    final_for,
+    issued_at,
+    met,
+    logged,
+  }
+
+  (bulletin, missed)
 }
 
 // The deadlines that have passed without a bulletin.

@@ -74,9 +74,10 @@ fn Scene.take_event(edit self, event: Event, minutes_later: Int, ago: Int = 0) {
   }
 }
 
-fn Scene.issue(edit self, kind: Kind, issued_at: Minute) -> Bulletin {
+fn Scene.issue(edit self, kind: Kind, issued_at: Minute, also_special: Bool = false) -> Bulletin {
   logged = Stamp { by: "ann", at: @now }
-  @storm.issue(Issue { bulletin_type: "advisory", kind, issued_at, logged }, @rules).0
+  issue = Issue { bulletin_type: "advisory", kind, also_special, issued_at, logged }
+  @storm.issue(issue, @rules).0
 }
 
 fn Scene.advisory(self) -> Series {
@@ -166,6 +167,22 @@ test "a routine bulletin stays on time, whatever happens before it's logged" (se
       twins.delayed.advisory().timetable.upcoming(twins.bulletin.issued_at) == met.due
     is_owed_again = twins.prompt.advisory().timetable.upcoming(met.due) == met.due
     if is_still_first and not is_owed_again { expect twins.log_delayed().met == [met] }
+  }
+}
+
+test "a routine bulletin that's also a special does what one of each would, with one number" (
+  seed: u64,
+) {
+  var rng = random.new(seed)
+  for _ in 0..50 {
+    var once = draw_scene(edit rng)
+    once.take_event(draw_event(edit rng), 0, ago: rng.below(30))
+    var twice = copy once
+    issued_at = max(once.now - rng.below(30), 0)
+    expect once.issue(:routine, issued_at, also_special: true).met
+      == twice.issue(:routine, issued_at).met + twice.issue(:special, issued_at).met
+    expect once.advisory() == twice.advisory()
+    expect once.storm.last_number == twice.storm.last_number - 1
   }
 }
 

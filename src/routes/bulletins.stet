@@ -24,6 +24,7 @@ data BulletinView is Json {
   bulletin_type: Text,
   desk: Text,
   kind: Kind,
+  also_special: Bool,
   final_for: Scope?,
   issued_at: Moment,
   met: List<MetView>,
@@ -49,6 +50,7 @@ fn bulletin_view(state: State, id: Str, number: Int) -> BulletinView {
     bulletin_type: bulletin.bulletin_type,
     desk: bulletin.desk,
     kind: bulletin.kind,
+    also_special: bulletin.also_special,
     final_for: bulletin.final_for,
     issued_at: moment_of(bulletin.issued_at),
     met: bulletin.met.map(met => {
@@ -63,6 +65,7 @@ fn bulletin_view(state: State, id: Str, number: Int) -> BulletinView {
 data NewBulletin is Json {
   bulletin_type: Slug,
   kind: Kind = :routine,
+  also_special: Bool = false,
   final_for: Scope? = none,
   issued_at: Moment? = none,
   number: Int? = none,
@@ -74,6 +77,7 @@ fn issue(caller: SignedIn<Text>, request: Request, id: Str, new: NewBulletin) ->
     report = Issue {
       bulletin_type: new.bulletin_type,
       kind: new.kind,
+      also_special: new.also_special,
       final_for: new.final_for,
       issued_at: time_of_event(new.issued_at, stamp.at),
       number: new.number,
