@@ -31,6 +31,10 @@ pub spec fn Series.owes(self, kind: Kind, deadline: Int) -> Bool {
   }
 }
 
+spec fn Series.awaits(self, call: Call) -> Bool {
+  @special is some(special) and special.calls.has(call)
+}
+
 pub spec fn Series.follows(self, rules: BulletinType, threat: Threat) -> Bool {
   @desk == rules.desk
     and @early_minutes == rules.early_minutes
@@ -144,6 +148,19 @@ pub fn Series.issue(edit self, issue: Issue, last_observed_at: Minute) -> (Bulle
     lead = met.due - issue.issued_at
     if met.kind is :routine {
       lead <= @early_minutes or (old @timetable).once_allowed(issue.issued_at, lead)
+    }
+  }
+
+  // A change that happened after the bulletin went out stays owed, and isn't what the bulletin met.
+  claim every call: Call {
+    if (old self).awaits(call) and call.happened_after(issue.issued_at) { @awaits(call) }
+  }
+
+  claim every met in result.0.met {
+    if met.kind is :special {
+      old @special is some(special) and any call in special.calls {
+        call.due == met.due and not call.happened_after(issue.issued_at)
+      }
     }
   }
 

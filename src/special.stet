@@ -11,6 +11,12 @@ pub data Call {
   observed_at: Minute? = none,  // of the position that it came from, if there was one
 } where raised_at <= due
 
+// A warning dates from its logging, and any other change from its position's observation.
+pub spec fn Call.happened_after(self, at: Int) -> Bool {
+  @raised_at > at
+    and (@reasons.has(:new_warning) or (@observed_at is some(observed) and observed > at))
+}
+
 // A call that was saved before `observed_at` was kept has none. Its position can't be any later
 // than the storm's current one, which was observed at `last_observed_at`.
 fn Call.was_observed_by(self, at: Minute, last_observed_at: Minute) -> Bool {
