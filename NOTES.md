@@ -1,20 +1,22 @@
 # Notes
 
 ## Open questions for the owner
-None.
+- One excuse can cover past lapses and also call off an upcoming special. Once it's too late to owe that special again, should the lapses still be revocable? For now the whole revocation gets `too_late`, so they stay excused for good.
 
 ## Rules that must always hold
-1. A worsening storm never postpones a bulletin that's already due. Nor does a weakening one, a lifted warning or a new rulebook.
+1. A worsening storm never postpones a bulletin that's already due. Nor does a weakening one, a lifted warning or a new rulebook. An excuse may take a deadline off the desk, but only as rule 9 allows.
 2. We go on owing a storm's bulletins until a final bulletin is issued or a handover is acknowledged.
 3. Each storm's bulletins are numbered 1, 2, 3 and so on, with no gap and no repeat.
 4. A correction never satisfies a deadline.
-5. No deadline slips by unrecorded: once it has passed, it was met on time, or it's in the season's record as late, missing or released. There's no exception.
+5. No deadline slips by unrecorded: once it has passed, it was met on time, or it's in the season's record as just one of late, missing, released and excused. There's no exception.
 6. A worse storm never gets less frequent bulletins than a milder one.
 7. Only a supervisor changes the rulebook.
 8. No bulletin is credited with a sudden change that happened after it went out.
+9. An excuse never moves or removes a routine deadline that hasn't passed, never ends a type that a storm owes, and never calls off a change outside its range.
+10. Only a supervisor or an admin excuses or revokes, and who did it, when and why is never lost.
 
 ## Other rules that a user would notice
-- Times are rounded down to the minute, so 06:00:59 is on time for 06:00. None may be in the future, and a bulletin can't be dated before its storm was opened or reopened.
+- Times are rounded down to the minute, so 06:00:59 is on time for 06:00. None may be in the future, except in an excuse's range, and a bulletin can't be dated before its storm was opened or reopened.
 - A storm has one sequence of numbers, which all of its types share.
 - A forecaster may date a bulletin earlier than the moment they log it, so each bulletin also shows when it was logged, and by whom.
 - A bulletin that's logged late never clears a deadline that's already saved as missing. If the 12:00 bulletin is logged after the 18:00 one, it takes the next number and meets nothing. If the storm has closed meanwhile, it's refused.
@@ -24,17 +26,22 @@ None.
 - A position can't be withdrawn. Logging 8 knots for 80 and then putting it right counts as a surge.
 - The forecaster logs `land_km` with each position. The service has no coastline.
 - Landfall is `land_km` reaching 0. A new warning is one for a new zone, or a watch raised to a warning. One surge in the wind calls for one special, and the next is measured from there on, including any position that's logged again for the same time. That holds even if the type ends and starts again.
-- A storm owes at most one special of each type, and only of the types that it owes, including one that the same change starts. A further change adds its reason, and the earlier deadline stands until a bulletin meets it. So a special that's never issued is missing or released once, however many changes it was for. Opening a storm calls for none.
+- A storm owes at most one special of each type, and only of the types that it owes, including one that the same change starts. A further change adds its reason, and the earlier deadline stands until a bulletin meets it or an excuse calls it off. So a special that's never issued is missing or released once, however many changes it was for. Opening a storm calls for none.
 - A change that came from a position, and was saved before the service kept that position's time with it, counts as observed when the storm's current position was.
 - A bulletin shows `also_special` as it was sent, even on a special or a final, where it does nothing. One that was saved before there was such a field shows false.
 - A final bulletin meets both the routine and the special deadline of its type. It can't be dated before the storm's latest position, or before a bulletin of a type that it ends.
 - A final bulletin that was saved before the record had `released` has no such entries.
-- Closing a storm drops the deadlines that haven't passed, clears its warnings and cancels any handover that's waiting. Only corrections and a new name are then accepted, until it's reopened.
+- Closing a storm drops the deadlines that haven't passed, clears its warnings and cancels any handover that's waiting. Only corrections, excuses, revocations and a new name are then accepted, until it's reopened.
 - A bulletin of a type that the storm doesn't owe is refused.
 - A type that's removed from the rulebook stays owed, on its last cycle, until its final bulletin. If a type moves to another desk, what's overdue moves with it.
 - A handover can be offered to any neighbor, wherever the storm is, but only one can be waiting. Its acknowledgement takes effect when it's logged. A storm that's taken over from a neighbor starts at our number 1.
 - Neighboring centers have no accounts. One of our forecasters logs the acknowledgement, with the name of the person who gave it.
 - A box includes its south and west edges, and crosses the date line if `west` is greater than `east`. Where areas overlap, the first neighbor in the rulebook has the storm.
 - A season is a label that's given when a storm is opened, and it has one storm of each name, whatever the case. An unknown season or desk gets 404.
-- Everyone on the staff can see and log everything, for any desk. A supervisor can add staff up to their own role, and disable only those below it. Accounts are never removed.
+- An excuse covers what was there when it was logged. If a deadline with the same time arises later, it needs an excuse of its own. So does one that an excuse passed over as already excused, once the earlier excuse is revoked.
+- A bulletin is judged as if an excused deadline had never been owed. If 11:00 is overdue and 12:00 is excused, one at 12:10 is late for 11:00.
+- Calling off part of a special can leave a change whose own deadline has passed. That one is then overdue.
+- A special bulletin that was logged while a change was called off doesn't count for it if the excuse is revoked.
+- An excused deadline stays under the desk that it had when it was excused, even if it's missing again. A special that's owed again goes to its type's current desk.
+- Everyone on the staff can see everything, and log everything but excuses and revocations, for any desk. A supervisor can add staff up to their own role, and disable only those below it. Accounts are never removed.
 - The limits are 200 open storms, 50 bulletin types, 50 neighbors, 200 warning zones and 200 handovers for a storm, 100 corrections for a bulletin, and 64 KiB for a request. Winds go up to 300 knots, cycles up to a week, and coordinates have up to four decimal places.
