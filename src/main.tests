@@ -3,6 +3,7 @@
 import json { Json }
 import random
 import tasks
+import time
 import server/access_test { Customer }
 import server/request_search
 import server/scenarios { Reply, TestClient, anonymous, as_user, kill, move_clock, start, wait }
@@ -1162,6 +1163,59 @@ test "also_special changes nothing on a special or a final" {
     issued = issue(ann, storm, body.put("also_special", true))
     expect issued.int_at("met.size") == count and issued.json_at("also_special") == "true"
     expect issued.text_at("met.{count - 1}.due") == today("12:25")
+  })
+}
+
+// ## Excuses
+
+const advisory_json = `
+  {"bulletin_types": [
+    {"id": "advisory", "desk": "public", "every_minutes": 360,
+      "faster": [{"when": {"min_wind_kt": 64, "max_land_km": 200}, "every_minutes": 60}],
+      "special": {"within_minutes": 45, "on_landfall": true, "wind_rise_kt": 30, "wind_fall_kt": 30}}]}
+  `
+
+// Waits for a time such as "09:30" on the first day.
+fn wait_until(clock: Str) {
+  moment = time.parse(today(clock)) else panic("that's a time")
+  wait(moment + 1s - Clock.now())
+}
+
+// Opens a storm at 09:00. A wind of 145 knots is typed for 45 at 09:30, and put right at 09:31.
+fn mistyped_storm(ann: TestClient) -> Text {
+  storm = open_storm(ann, "Alfred", 45, 600)
+  wait_until("09:30")
+  _ = log_position(ann, storm, position(145, 150))
+  wait_until("09:31")
+  _ = log_position(ann, storm, position(45, 150))
+  storm
+}
+
+// Returns the changes of the specials that a storm or a desk owes, as in "landfall 10:00".
+fn changes(reply: Reply) -> List<Text> {
+  json.decode<ShownDeadlines>(reply.body).deadlines.flat_map(owed => {
+    owed.changes.map(change => "{change.reason} {clock_of(change.due)}")
+  })
+}
+
+data ShownDeadlines is Json { deadlines: List<Owed> }
+
+fn clock_of(moment: Moment) -> Text { "{moment}"[11..16] }
+
+test "a special shows each distinct change with its own deadline, soonest first" {
+  with_server(() => {
+    ann = open_center(advisory_json)
+    storm = mistyped_storm(ann)
+    mistakes: List<Text> = ["rapid_strengthening 10:15", "rapid_weakening 10:16"]
+    expect changes(ann.get(storm)) == mistakes
+    expect changes(ann.get("/desks/public")) == mistakes
+
+    expect log_in("chief").put("/rulebook", advisory_json.replace("45", "10")).status() == 200
+    for place in [position(45, 0), position(45, 10), position(46, 0)] {
+      _ = log_position(ann, storm, place)
+    }
+
+    expect changes(ann.get(storm)) == ["landfall 09:41"] + mistakes
   })
 }
 

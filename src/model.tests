@@ -363,6 +363,8 @@ fn Cyclone.overdue(self, end: Int) -> List<Outcome> {
 
 // ## What the center shows
 
+pub data Cause { reason: Text, due: Moment }
+
 // A storm's next deadline of one type and kind.
 pub data Owed is Json {
   storm: Text,
@@ -374,6 +376,7 @@ pub data Owed is Json {
   every_minutes: Int? = none,
   next_due: Moment? = none,
   reasons: List<Text> = [],
+  changes: List<Cause> = [],
 }
 
 pub fn Cyclone.owed(self, now: Int) -> List<Owed> {
@@ -388,9 +391,13 @@ pub fn Cyclone.owed(self, now: Int) -> List<Owed> {
       is_overdue: (line.special_due() else 0) < now,
     }
 
-    var reasons = List<Text>()
+    var reasons = List<Text>(), changes = List<Cause>()
     for call in line.calls { reasons.push_unique(call.reason) }
-    if not reasons.is_empty() { owed.push(Owed { ..special, reasons }) }
+    for call in line.calls.sorted_by(each => each.due) {
+      changes.push_unique(Cause { reason: call.reason, due: moment_at(call.due) })
+    }
+
+    if not reasons.is_empty() { owed.push(Owed { ..special, reasons, changes }) }
     owed.push(Owed {
       ..special,
       kind: "routine",

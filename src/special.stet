@@ -52,6 +52,12 @@ pub fn Special.reasons(self) -> List<Change> {
   Set.of(@calls.flat_map(call => call.reasons)).keys()
 }
 
+// Each distinct reason and its own deadline, soonest first.
+pub fn Special.changes(self) -> List<(Change, Minute)> {
+  changes = @calls.flat_map(call => call.reasons.map(reason => (reason, call.due)))
+  Set.of(changes).keys().sorted_by(((_, due)) => due)
+}
+
 // Returns the part that a bulletin from `at` covers, and the part that stays owed. It covers what
 // had been logged by then, or if nothing had, what had been observed.
 pub fn Special.split(self, at: Minute, last_observed_at: Minute) -> (Special?, Special?) {

@@ -31,6 +31,8 @@ pub fn position_view(position: Position) -> PositionView {
   }
 }
 
+pub data ChangeView is Json { reason: Change, due: Moment }
+
 pub data Deadline is Json {
   due: Moment,
   is_overdue: Bool,
@@ -42,6 +44,7 @@ pub data Deadline is Json {
   every_minutes: Int? = none,
   next_due: Moment? = none,  // If a routine bulletin is overdue, this is the upcoming deadline.
   reasons: List<Change>? = none,
+  changes: List<ChangeView>? = none,
 }
 
 // Returns the storm's next deadlines, soonest first.
@@ -71,6 +74,7 @@ pub fn deadlines_of(id: Str, storm: Storm, now: Minute) -> List<Deadline> {
         every_minutes: none,
         next_due: none,
         reasons: special.reasons(),
+        changes: special.changes().map(((reason, at)) => ChangeView { reason, due: moment_of(at) }),
       })
     }
   }
