@@ -72,6 +72,28 @@ pub fn Span.is_empty(self) -> Bool { @first() >= @until }
 
 pub fn Span.starting_at(self, start: Minute) -> Span { Span { ..self, from: max(@from, start) } }
 
+pub fn Span.between(self, start: Minute, end: Minute) -> Span {
+  Span { ..self, from: max(@from, start), until: min(@until, end) }
+}
+
+pub fn Span.surrounds(self, minute: Minute) -> Bool { @from <= minute < @until }
+
+// Returns the runs that are left once the minutes that each gap surrounds are taken out.
+pub fn Span.without(self, gaps: [Span]) -> List<Span> {
+  claim every minute: Int {
+    any_has(result, minute) == (@has(minute) and not any gap in gaps { gap.surrounds(minute) })
+  }
+
+  var runs = List<Span>(), start = @from
+  for gap in gaps.sorted_by(each => each.from) {
+    runs.push(@between(start, gap.from))
+    start = max(start, gap.until)
+  }
+
+  runs.push(@starting_at(start))
+  runs.filter(run => not run.is_empty())
+}
+
 pub fn Span.count(self) -> Int {
   claim result == @size()
 

@@ -12,6 +12,7 @@ import server/saved_state
 import ./accounts { Role }
 import ./routes/bulletins
 import ./routes/desks
+import ./routes/excuses
 import ./routes/handovers
 import ./routes/rules
 import ./routes/seasons
@@ -23,6 +24,7 @@ fn add_routes(edit router: http.Router<Text>) {
   rules.add_routes(edit router)
   storms.add_routes(edit router)
   bulletins.add_routes(edit router)
+  excuses.add_routes(edit router)
   handovers.add_routes(edit router)
   desks.add_routes(edit router)
   seasons.add_routes(edit router)

@@ -8,7 +8,7 @@ import server/access_test { Customer }
 import server/request_search
 import server/scenarios { Reply, TestClient, anonymous, as_user, kill, move_clock, start, wait }
 import ./model {
-  Cyclone, Entry, Fix, Level, model_rulebooks, moment_at, Owed, Purpose, Rules, Season,
+  Cyclone, Entry, Fix, Level, model_rulebooks, moment_at, Owed, Purpose, Rules, Season, Tally,
 }
 
 with scenarios
@@ -232,8 +232,10 @@ test "a type that moves to another desk takes what's overdue along, but not what
     expect deadlines(ann.get("/desks/night")) == ["advisory 00:00"]
     expect ann.get("/desks/public").status() == 404
     record = ann.get(record_path)
-    expect record.json_at("by_desk.public") == `{"on_time":0,"late":1,"missing":1,"released":0}`
-    expect record.json_at("by_desk.night") == `{"on_time":0,"late":0,"missing":1,"released":0}`
+    expect record.json_at("by_desk.public")
+      == `{"on_time":0,"late":1,"missing":1,"released":0,"excused":0}`
+    expect record.json_at("by_desk.night")
+      == `{"on_time":0,"late":0,"missing":1,"released":0,"excused":0}`
     expect issue(ann, storm).text_at("desk") == "night"
   })
 }
@@ -366,7 +368,7 @@ test "a bulletin that went out on time is on time, even if the allowance shrinks
     expect changed.status() == 200
     _ = issue(ann, storm, bulletin("advisory").put("issued_at", "2027-03-01T11:15:00Z"))
     expect ann.get(record_path).json_at("totals")
-      == `{"on_time":1,"late":0,"missing":0,"released":0}`
+      == `{"on_time":1,"late":0,"missing":0,"released":0,"excused":0}`
   })
 }
 
@@ -497,7 +499,7 @@ test "a special that went out on time is on time, even if it's logged after anot
     _ = issue(ann, storm, special())
 
     expect ann.get(record_path).json_at("totals")
-      == `{"on_time":2,"late":0,"missing":0,"released":0}`
+      == `{"on_time":2,"late":0,"missing":0,"released":0,"excused":0}`
     expect deadlines(owed)[0] == "special advisory 10:35"
     expect owed.json_at("deadlines.0.reasons") == `["landfall"]`
   })
@@ -593,7 +595,7 @@ test "the record has what was late, what was skipped and what's still overdue" {
     wait(6h)
 
     record = ann.get(record_path)
-    expect record.json_at("totals") == `{"on_time":1,"late":1,"missing":3,"released":0}`
+    expect record.json_at("totals") == `{"on_time":1,"late":1,"missing":3,"released":0,"excused":0}`
     expect record.json_at("by_desk.public") == record.json_at("totals")
     expect deadlines(record, "lapses") == ["advisory 18:00", "advisory 06:00", "advisory 12:00"]
     expect record.text_at("lapses.0.status") == "missing" and record.int_at("lapses.0.count") == 2
@@ -618,8 +620,10 @@ test "a final bulletin doesn't wipe out what another desk had missed" {
     wait(48h)
 
     record = ann.get(record_path)
-    expect record.json_at("by_desk.public") == `{"on_time":0,"late":0,"missing":4,"released":0}`
-    expect record.json_at("by_desk.marine") == `{"on_time":0,"late":1,"missing":0,"released":0}`
+    expect record.json_at("by_desk.public")
+      == `{"on_time":0,"late":0,"missing":4,"released":0,"excused":0}`
+    expect record.json_at("by_desk.marine")
+      == `{"on_time":0,"late":1,"missing":0,"released":0,"excused":0}`
     expect deadlines(record, "lapses")[0] == "special advisory 09:45"
   })
 }
@@ -634,7 +638,7 @@ test "whatever fails, a bulletin that's retried saves each missed deadline once"
 
     expect issue(client, storm, final("advisory", "storm")).int_at("number") == 1
     expect ann.get(record_path).json_at("totals")
-      == `{"on_time":0,"late":1,"missing":2,"released":0}`
+      == `{"on_time":0,"late":1,"missing":2,"released":0,"excused":0}`
   })
 }
 
@@ -654,7 +658,7 @@ test "a rulebook, a position and a late bulletin that arrive together all take e
     expect deadlines(ann.get(storm)) == ["advisory 20:00"]
     expect ann.get(storm).int_at("deadlines.0.every_minutes") == 120
     expect ann.get(record_path).json_at("totals")
-      == `{"on_time":0,"late":1,"missing":1,"released":0}`
+      == `{"on_time":0,"late":1,"missing":1,"released":0,"excused":0}`
   })
 }
 
@@ -930,9 +934,11 @@ test "a backdated final bulletin leaves the overdue deadlines that it releases i
 
     record = ann.get(record_path)
     expect deadlines(record, "lapses") == ["coastal 11:00", "coastal 12:00", "advisory 18:00"]
-    expect record.json_at("totals") == `{"on_time":2,"late":0,"missing":1,"released":8}`
-    expect record.json_at("by_desk.marine") == `{"on_time":0,"late":0,"missing":1,"released":7}`
-    expect record.json_at("by_desk.public") == `{"on_time":2,"late":0,"missing":0,"released":1}`
+    expect record.json_at("totals") == `{"on_time":2,"late":0,"missing":1,"released":8,"excused":0}`
+    expect record.json_at("by_desk.marine")
+      == `{"on_time":0,"late":0,"missing":1,"released":7,"excused":0}`
+    expect record.json_at("by_desk.public")
+      == `{"on_time":2,"late":0,"missing":0,"released":1,"excused":0}`
     expect record.text_at("lapses.0.status") == "missing"
     for (entry, desk, count) in [("lapses.1", "marine", 7), ("lapses.2", "public", 1)] {
       expect record.text_at("{entry}.status") == "released"
@@ -964,7 +970,7 @@ test "a series' final bulletin releases its own deadlines, and no other type's" 
     _ = issue(ann, storm, final("coastal", "series").put("issued_at", today("09:00")))
 
     record = ann.get(record_path)
-    expect record.json_at("totals") == `{"on_time":1,"late":0,"missing":2,"released":8}`
+    expect record.json_at("totals") == `{"on_time":1,"late":0,"missing":2,"released":8,"excused":0}`
     expect deadlines(record, "lapses") == ["coastal 11:00", "advisory 12:00"]
     expect record.text_at("lapses.0.status") == "released" and record.int_at("lapses.0.count") == 8
     expect record.text_at("lapses.0.last_due") == today("18:00")
@@ -983,7 +989,7 @@ test "a deadline is listed as released only if it had passed when the final was 
     for _ in 0..2 {
       record = ann.get(record_path)
       expect record.json_at("totals")
-        == `{"on_time":1,"late":0,"missing":0,"released":N}`.replace("N", "{released}")
+        == `{"on_time":1,"late":0,"missing":0,"released":N,"excused":0}`.replace("N", "{released}")
       expect deadlines(record, "lapses") == List.filled(released, "advisory 18:00")
       wait(24h)
     }
@@ -1001,7 +1007,7 @@ test "a final bulletin from before a change releases its special" {
     expect last.json_at("met") == "[]"
 
     record = ann.get(record_path)
-    expect record.json_at("totals") == `{"on_time":0,"late":0,"missing":0,"released":1}`
+    expect record.json_at("totals") == `{"on_time":0,"late":0,"missing":0,"released":1,"excused":0}`
     expect deadlines(record, "lapses") == ["special advisory 10:15"]
   })
 }
@@ -1017,7 +1023,7 @@ test "a final bulletin that meets one special releases the one that was waiting 
     _ = issue(ann, storm, final("advisory", "storm").put("issued_at", today("09:20")))
 
     record = ann.get(record_path)
-    expect record.json_at("totals") == `{"on_time":1,"late":0,"missing":0,"released":1}`
+    expect record.json_at("totals") == `{"on_time":1,"late":0,"missing":0,"released":1,"excused":0}`
     expect deadlines(record, "lapses") == ["special advisory 10:15"]
   })
 }
@@ -1035,7 +1041,7 @@ test "a special that went out before its landfall was logged is on time" {
     expect told.text_at("met.0.due") == today("10:00")
     wait(1h)
     expect ann.get(record_path).json_at("totals")
-      == `{"on_time":1,"late":0,"missing":0,"released":0}`
+      == `{"on_time":1,"late":0,"missing":0,"released":0,"excused":0}`
   })
 }
 
@@ -1094,7 +1100,7 @@ test "a final bulletin that went out before its landfall was logged meets the sp
     wait(1h)
     _ = issue(ann, storm, final("advisory", "storm").put("issued_at", today("09:10")))
     expect ann.get(record_path).json_at("totals")
-      == `{"on_time":1,"late":0,"missing":0,"released":0}`
+      == `{"on_time":1,"late":0,"missing":0,"released":0,"excused":0}`
   })
 }
 
@@ -1120,7 +1126,7 @@ test "a routine bulletin that's also a special takes one number and meets both d
     expect both.text_at("met.0.kind") == "routine" and both.text_at("met.0.due") == today("12:00")
     expect both.text_at("met.1.kind") == "special" and both.text_at("met.1.due") == today("12:25")
     expect ann.get(record_path).json_at("totals")
-      == `{"on_time":2,"late":0,"missing":0,"released":0}`
+      == `{"on_time":2,"late":0,"missing":0,"released":0,"excused":0}`
     expect deadlines(ann.get("/desks/public")) == ["advisory 18:00"]
 
     // It's accepted when no special is owed, too.
@@ -1216,6 +1222,124 @@ test "a special shows each distinct change with its own deadline, soonest first"
     }
 
     expect changes(ann.get(storm)) == ["landfall 09:41"] + mistakes
+  })
+}
+
+// Returns a forecaster and a supervisor.
+fn open_supervised_center(rules: Str = advisory_json) -> (TestClient, TestClient) {
+  ann = open_center(rules)
+  expect hire(log_in("chief"), "sue", "supervisor").status() == 201
+  (ann, log_in("sue"))
+}
+
+fn range(due: Str, last_due: Str? = none, type_id: Str = "advisory") -> json.Writer {
+  body = bulletin(type_id).put("due", today(due)).put("reason", "An outage.")
+  body.put("last_due", today(last_due else return body))
+}
+
+fn excuse(client: TestClient, storm: Str, take body: json.Writer) -> Reply {
+  client.post("{storm}/excuses", body.finish())
+}
+
+// Returns the record's entries, as in "late 12:00" or "excused 11:00 to 13:00 by 1, was missing".
+fn entries(client: TestClient) -> List<Text> {
+  json.decode<Season>(client.get(record_path).body).lapses.map(entry => {
+    var line = "{entry.status} {clock_of(entry.due)}"
+    if entry.last_due is some(last) and last != entry.due { line.add(" to {clock_of(last)}") }
+    if entry.excuse is some(number) { line.add(" by {number}, was {entry.was else ""}") }
+    if entry.is_still_owed { line.add(", owed") }
+    line
+  })
+}
+
+fn totals(client: TestClient) -> Tally { json.decode<Season>(client.get(record_path).body).totals }
+
+// Its bulletin at 12:20 is late, and its final follows at 13:00.
+fn closed_late_storm(ann: TestClient) -> Text {
+  storm = open_storm(ann, "Alfred", 45, 600)
+  wait_until("12:20")
+  _ = issue(ann, storm)
+  wait_until("13:00")
+  _ = issue(ann, storm, final("advisory", "storm"))
+  storm
+}
+
+test "a late bulletin can be excused after its storm has closed, and is itself unchanged" {
+  with_server(() => {
+    (ann, sue) = open_supervised_center()
+    storm = closed_late_storm(ann)
+    bulletins = ann.get("{storm}/bulletins").body
+    expect excuse(ann, storm, range("12:00")).status() == 403
+
+    (noon, now) = (today("12:00"), today("13:00"))
+    excused = excuse(sue, storm, range("12:00"))
+    expect excused.status() == 201
+    expect excused.body
+      == json.object()
+        .put("number", 1)
+        .put("bulletin_type", "advisory")
+        .put("kind", "routine")
+        .put("due", noon)
+        .put("last_due", noon)
+        .put("reason", "An outage.")
+        .put("count", 1)
+        .put("logged_at", now)
+        .put("logged_by", "sue")
+        .finish()
+
+    record = ann.get(record_path)
+    expect record.json_at("totals") == `{"on_time":0,"late":0,"missing":0,"released":0,"excused":1}`
+    expect record.json_at("by_desk.public") == record.json_at("totals")
+    expect record.json_at("lapses.0")
+      == json.object()
+        .put("status", "excused")
+        .put("was", "late")
+        .put("due", noon)
+        .put("storm_id", storm.trim_prefix("/storms/"))
+        .put("storm", "Alfred")
+        .put("desk", "public")
+        .put("bulletin_type", "advisory")
+        .put("kind", "routine")
+        .put("count", 1)
+        .put("last_due", noon)
+        .put("excuse", 1)
+        .put("reason", "An outage.")
+        .put("logged_at", now)
+        .put("logged_by", "sue")
+        .put("number", 1)
+        .put("issued_at", today("12:20"))
+        .put("minutes_late", 20)
+        .finish()
+
+    expect ann.get("{storm}/bulletins").body == bulletins
+    expect excuse(sue, storm, range("12:00")).text_at("error") == "nothing_to_excuse"
+  })
+}
+
+test "a saved run that's partly excused is split, and excuses are listed in pages" {
+  with_server(() => {
+    (ann, sue) = open_supervised_center()
+    storm = open_storm(ann, "Alfred", 70, 150)
+    wait_until("16:00")
+    _ = issue(ann, storm)
+    expect excuse(sue, storm, range("13:30", "14:30")).int_at("count") == 1
+    expect excuse(sue, storm, range("11:00")).int_at("number") == 2
+    expect entries(ann) == [
+      "missing 10:00",
+      "excused 11:00 by 2, was missing",
+      "missing 12:00 to 13:00",
+      "excused 14:00 by 1, was missing",
+      "missing 15:00",
+    ]
+
+    expect excuse(log_in("chief"), storm, range("09:00", "16:00")).int_at("count") == 4
+    expect totals(ann) == Tally { on_time: 1, excused: 6 }
+    page = ann.get("{storm}/excuses?limit=2")
+    expect page.int_at("excuses.size") == 2 and page.text_at("excuses.1.due") == today("11:00")
+    rest = ann.get("{storm}/excuses?from={page.text_at("next")}")
+    expect rest.int_at("excuses.0.number") == 3 and rest.text_at("excuses.0.logged_by") == "chief"
+    expect ann.get("/storms/none/excuses").status() == 404
+    expect excuse(sue, "/storms/none", range("12:00")).status() == 404
   })
 }
 
@@ -1547,10 +1671,15 @@ fn set_up_staff(name: Str) -> Customer {
   _ = offer(forecaster, storm, "nadi")
   _ = forecaster.get("/desks/public")
   _ = forecaster.get(record_path)
+  wait(7h)
+  _ = issue(forecaster, storm)
+  _ = excuse(chief, storm, range("00:00").put("last_due", "2028-01-01T00:00:00Z"))
+  _ = forecaster.get("{storm}/excuses")
   Customer {
     people: [chief, forecaster],
     refused: [
       (forecaster, "PUT /rulebook"),
+      (forecaster, "POST /storms/:id/excuses"),
       (forecaster, "/staff/*"),
       (leaver, "/* except /login /healthz"),
     ],

@@ -417,7 +417,13 @@ pub fn moment_at(minute: Int) -> Moment {
   (time.parse("2027-03-01T00:00:00Z") else panic("that's a time")) + minute * 1m
 }
 
-pub data Tally is Json { on_time: Int = 0, late: Int = 0, missing: Int = 0, released: Int = 0 }
+pub data Tally is Json {
+  on_time: Int = 0,
+  late: Int = 0,
+  missing: Int = 0,
+  released: Int = 0,
+  excused: Int = 0,
+}
 
 // One late bulletin, or `count` missing or released ones. The model lists those one at a time.
 pub data Entry is Json {
@@ -435,6 +441,8 @@ pub data Entry is Json {
   count: Int = 1,
   last_due: Moment? = none,
   is_still_owed: Bool = false,
+  excuse: Int? = none,
+  was: Text? = none,
 }
 
 pub data Season is Json {

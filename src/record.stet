@@ -1,7 +1,8 @@
-// A season's record of late and missing bulletins, and of deadlines that were released.
+// A season's record of late and missing bulletins, and of deadlines that were released or excused.
 import json { Json }
 import ./bulletin { Bulletin, is_listed, Kind, Missed }
 import ./cycle { Span }
+import ./excuse { Coverage, Source }
 import ./minutes { Minute }
 import ./position { Stamp }
 import ./state { State }
@@ -12,6 +13,10 @@ pub type Outcome =
   | late(number: Int, issued_at: Minute)
   | missing(deadlines: Span, is_still_owed: Bool)
   | released(deadlines: Span, by: Final)
+  | excused(deadlines: Span, excuse: Int, was: Was)
+
+// What an excused deadline would otherwise be.
+pub type Was = late(number: Int, issued_at: Minute) | missing
 
 // A final bulletin that was logged after some of the deadlines that it ended had passed.
 pub data Final { number: Int, issued_at: Minute, logged: Stamp }
@@ -26,7 +31,13 @@ pub data Lapse {
   outcome: Outcome,
 }
 
-pub data Totals is Json { on_time: Int = 0, late: Int = 0, missing: Int = 0, released: Int = 0 }
+pub data Totals is Json {
+  on_time: Int = 0,
+  late: Int = 0,
+  missing: Int = 0,
+  released: Int = 0,
+  excused: Int = 0,
+}
 
 pub type Record {
   pub readonly totals: Totals = Totals {},
@@ -88,12 +99,13 @@ pub fn record_of(state: State, season: Str, now: Minute) -> Record? {
 fn Record.add_storm(edit self, state: State, id: Str, storm: Storm, now: Minute) {
   claim @adds(old self, id, charge => charge.is_true(state, id, storm, now))
 
-  @add_saved_bulletins(state, id, storm)
-  @add_saved_missed(state, id, storm)
+  coverage = state.coverage(id)
+  @add_saved_bulletins(state, id, storm, coverage)
+  @add_saved_missed(state, id, storm, coverage)
   @add_overdue(id, storm, now)
 }
 
-fn Record.add_saved_bulletins(edit self, state: State, id: Str, storm: Storm) {
+fn Record.add_saved_bulletins(edit self, state: State, id: Str, storm: Storm, coverage: Coverage) {
   claim @adds(old self, id, charge => charge.is_in_a_bulletin(state, id))
 
   for row in state.bulletins.all().under(id) {
@@ -104,12 +116,12 @@ fn Record.add_saved_bulletins(edit self, state: State, id: Str, storm: Storm) {
     })
 
     (number, bulletin) = (row.key().1, row.value())
-    @add_met(id, storm, number, bulletin)
+    @add_met(id, storm, number, bulletin, coverage)
     @add_released(id, storm, number, bulletin)
   }
 }
 
-fn Record.add_saved_missed(edit self, state: State, id: Str, storm: Storm) {
+fn Record.add_saved_missed(edit self, state: State, id: Str, storm: Storm, coverage: Coverage) {
   claim @adds(old self, id, charge => charge.was_missed(state, id))
 
   for row in state.missed.all().under(id) {
@@ -119,7 +131,36 @@ fn Record.add_saved_missed(edit self, state: State, id: Str, storm: Storm) {
         and charge.is_missed_in(missed)
     })
 
-    @add_missed(id, storm, row.value(), is_still_owed: false)
+    (source, missed) = (Source.missed(row.key().1), row.value())
+    @add_unexcused_parts(id, storm, source, missed, coverage)
+    @add_excused_parts(id, storm, source, missed, coverage)
+  }
+}
+
+fn Record.add_unexcused_parts(
+  edit self,
+  id: Str,
+  storm: Storm,
+  source: Source,
+  missed: Missed,
+  coverage: Coverage,
+) {
+  for deadlines in coverage.unexcused(source, missed.deadlines) {
+    @add_missed(id, storm, Missed { ..missed, deadlines }, is_still_owed: false)
+  }
+}
+
+fn Record.add_excused_parts(
+  edit self,
+  id: Str,
+  storm: Storm,
+  source: Source,
+  missed: Missed,
+  coverage: Coverage,
+) {
+  for cover in coverage.of(source) {
+    deadlines = missed.deadlines.between(cover.deadlines.from, cover.deadlines.until)
+    @add_excused(id, storm, Missed { ..missed, deadlines }, cover.excuse, was: :missing)
   }
 }
 
@@ -142,7 +183,14 @@ fn Record.add_overdue(edit self, id: Str, storm: Storm, now: Minute) {
   }
 }
 
-fn Record.add_met(edit self, id: Str, storm: Storm, number: Int, bulletin: Bulletin) {
+fn Record.add_met(
+  edit self,
+  id: Str,
+  storm: Storm,
+  number: Int,
+  bulletin: Bulletin,
+  coverage: Coverage,
+) {
   claim @adds(old self, id, charge => charge.is_late_in(bulletin))
 
   for done, met in bulletin.met {
@@ -150,14 +198,20 @@ fn Record.add_met(edit self, id: Str, storm: Storm, number: Int, bulletin: Bulle
       charge.is_late_in(Bulletin { ..bulletin, met: bulletin.met[..done] })
     })
 
-    edit of_desk = @by_desk.get_or_insert(bulletin.desk, Totals {})
     if bulletin.minutes_late(met) == 0 {
-      of_desk.on_time += 1
+      @by_desk.get_or_insert(bulletin.desk, Totals {}).on_time += 1
       @totals.on_time += 1
       continue
     }
 
-    of_desk.late += 1
+    if coverage.find(:met(number, met.kind), met.due) is some(excuse) {
+      Bulletin { bulletin_type, desk, issued_at, .. } = bulletin
+      run = Missed { bulletin_type, desk, kind: met.kind, deadlines: Span.only(met.due) }
+      @add_excused(id, storm, run, excuse, was: :late(number, issued_at))
+      continue
+    }
+
+    @by_desk.get_or_insert(bulletin.desk, Totals {}).late += 1
     @totals.late += 1
     @lapses.push(Lapse {
       due: met.due,
@@ -196,6 +250,13 @@ fn Record.add_missed(edit self, id: Str, storm: Storm, missed: Missed, is_still_
   @lapses.push(lapse_of(id, storm, missed, :missing(missed.deadlines, is_still_owed)))
 }
 
+fn Record.add_excused(edit self, id: Str, storm: Storm, run: Missed, excuse: Int, was: Was) {
+  count = run.deadlines.count()
+  @by_desk.get_or_insert(run.desk, Totals {}).excused += count
+  @totals.excused += count
+  @lapses.push(lapse_of(id, storm, run, :excused(run.deadlines, excuse, was)))
+}
+
 fn lapse_of(id: Str, storm: Storm, run: Missed, outcome: Outcome) -> Lapse {
   Lapse {
     due: run.deadlines.first(),
@@ -222,7 +283,7 @@ spec fn Lapse.released_count(self) -> Int {
   if @outcome is :released(deadlines, _) { deadlines.size() } else { 0 }
 }
 
-type Status = late | missing | released
+type Status = late | missing | released | excused
 
 // What may be said of one deadline of a storm.
 data Charge { bulletin_type: Text, kind: Kind, deadline: Int, status: Status }
@@ -232,6 +293,7 @@ spec fn Lapse.shows(self, id: Str, charge: Charge) -> Bool {
     :late(_, _) => charge.status is :late and @due == charge.deadline
     :missing(deadlines, _) => charge.status is :missing and deadlines.has(charge.deadline)
     :released(deadlines, _) => charge.status is :released and deadlines.has(charge.deadline)
+    :excused(deadlines, _, _) => charge.status is :excused and deadlines.has(charge.deadline)
   }
 
   is_same and @storm_id == id and @bulletin_type == charge.bulletin_type and @kind == charge.kind

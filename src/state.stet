@@ -1,5 +1,5 @@
 // The stored data, and the rules that every change to it has to pass.
-part promises
+part excusing, promises
 
 import error
 import unicode
@@ -7,8 +7,10 @@ import server/saved_state { Tx }
 import server/store
 import ./accounts { Role }
 import ./bulletin { Bulletin, Correction, is_listed, Issue, Kind, Missed }
+import ./cycle { Span }
+import ./excuse { Coverage, Covered, Excuse, Range, Source }
 import ./minutes { Minute, minute_of }
-import ./names { Name, Slug }
+import ./names { Name, Remark, Slug }
 import ./position { Position, Stamp }
 import ./rulebook { Rulebook, WarningLevel }
 import ./series { Series }
@@ -44,6 +46,8 @@ pub type State {
 
   // by storm, the bulletin's number, and the correction's own, which starts at 1
   pub readonly corrections: store.Table<(Text, Int, Int), Correction> = store.Table(),
+
+  pub readonly excuses: store.Table<(Text, Int), Excuse> = store.Table(),  // by storm and number
 }
 
 pub State is store.Tables
@@ -229,17 +233,22 @@ pub State is saved_state.Stored {
   // If a change breaks one of these, nothing is saved.
   fn rules(before: State, after: State, edit tx: Tx) {
     // A new table won't compile until it's listed here.
-    State { rulebooks, storms, positions, bulletins, missed, corrections } = after
+    State { rulebooks, storms, positions, bulletins, missed, corrections, excuses } = after
 
     is_supervisor = tx.role >= Role.supervisor.rank
     by_supervisor = rulebooks.all_changes(before.rulebooks, (_, _, _) => is_supervisor)
     kept_rulebook = tx.keeps_rule("only a supervisor changes the rulebook", by_supervisor)
     proved require kept_rulebook
 
+    is_ruled_by_supervisor = excuses.all_changes(before.excuses, (_, _, _) => is_supervisor)
+    kept_excuses = tx.keeps_rule("only a supervisor excuses or revokes", is_ruled_by_supervisor)
+    proved require kept_excuses
+
     is_only_added = positions.all_old_rows(before.positions, _ => false)
       and bulletins.all_old_rows(before.bulletins, _ => false)
       and missed.all_old_rows(before.missed, _ => false)
       and corrections.all_old_rows(before.corrections, _ => false)
+      and excuses.all_old_rows(before.excuses, _ => false)
     kept_log = tx.keeps_rule("what was logged is never edited or removed", is_only_added)
     proved require kept_log
 

@@ -5,9 +5,10 @@ import json { Json }
 import server/http { Request, SignedIn }
 import server/verbs { Verbs }
 import /src/bulletin { Kind }
-import /src/minutes { minute_of, moment_of }
-import /src/record { Lapse, record_of, Totals }
-import /src/state { database }
+import /src/cycle { Span }
+import /src/minutes { Minute, minute_of, moment_of }
+import /src/record { Lapse, record_of, Totals, Was }
+import /src/state { database, State }
 import ./inputs { PageSize }
 
 pub fn add_routes(edit router: http.Router<Text>) { router.read("GET /seasons/:id/record", show) }
@@ -27,7 +28,21 @@ data Released {
   logged_by: Text,
 }
 
-type OutcomeView = late(Late) | missing(Missing) | released(Released)
+type WasView = late(Late) | missing
+WasView is Json { tag = :member("was") }
+
+// A run of `count` deadlines, and the excuse that covers them.
+data Excused {
+  count: Int,
+  last_due: Moment,
+  excuse: Int,
+  reason: Text,
+  logged_at: Moment,
+  logged_by: Text,
+  was: format.Flat<WasView>,
+}
+
+type OutcomeView = late(Late) | missing(Missing) | released(Released) | excused(Excused)
 OutcomeView is Json { tag = :member("status") }
 
 data LapseView is Json {
@@ -40,12 +55,33 @@ data LapseView is Json {
   outcome: format.Flat<OutcomeView>,
 }
 
-fn lapse_view(lapse: Lapse) -> LapseView {
+fn late_view(due: Minute, number: Int, issued_at: Minute) -> Late {
+  Late { number, issued_at: moment_of(issued_at), minutes_late: issued_at - due }
+}
+
+fn excused_view(state: State, id: Str, run: Span, excuse: Int, was: Was) -> Excused {
+  (reason, logged) = state.excuses.read((id, excuse), row => (copy row.reason, copy row.logged))
+    else panic("an excuse is never removed")
+  value: WasView = match was {
+    :late(number, issued_at) => :late(late_view(run.first(), number, issued_at))
+    :missing => :missing
+  }
+
+  Excused {
+    count: run.count(),
+    last_due: moment_of(run.last()),
+    excuse,
+    reason,
+    logged_at: moment_of(logged.at),
+    logged_by: logged.by,
+    was: format.Flat { value },
+  }
+}
+
+fn lapse_view(state: State, lapse: Lapse) -> LapseView {
   Lapse { due, storm_id, storm, desk, bulletin_type, kind, .. } = lapse
   value: OutcomeView = match lapse.outcome {
-    :late(number, issued_at) => {
-      :late(Late { number, issued_at: moment_of(issued_at), minutes_late: issued_at - due })
-    }
+    :late(number, issued_at) => :late(late_view(due, number, issued_at))
     :missing(run, is_still_owed) => {
       :missing(Missing { count: run.count(), last_due: moment_of(run.last()), is_still_owed })
     }
@@ -57,6 +93,7 @@ fn lapse_view(lapse: Lapse) -> LapseView {
       logged_at: moment_of(final.logged.at),
       logged_by: final.logged.by,
     })
+    :excused(run, excuse, was) => :excused(excused_view(state, storm_id, run, excuse, was))
   }
 
   outcome = format.Flat { value }
@@ -86,7 +123,7 @@ fn show(_: SignedIn<Text>, request: Request, id: Str, window: Window) -> RecordV
       as_of: moment_of(now),
       totals: record.totals,
       by_desk: record.by_desk,
-      lapses: record.lapses[min(window.from, end)..end].map(lapse_view),
+      lapses: record.lapses[min(window.from, end)..end].map(lapse => lapse_view(state, lapse)),
       next: if end < total { end } else { none },
     }
   })

@@ -1,0 +1,64 @@
+// A supervisor's ruling that some deadlines count against nobody.
+import ./bulletin { Kind }
+import ./cycle { any_has, Span }
+import ./minutes { Minute }
+import ./names { Remark, Slug }
+import ./position { Stamp }
+
+// The deadlines that a supervisor asked to excuse. It includes both ends.
+pub data Range { bulletin_type: Slug, kind: Kind, due: Minute, last_due: Minute }
+
+pub fn Range.is_for(self, type_id: Str, kind: Kind) -> Bool {
+  @bulletin_type == type_id and @kind == kind
+}
+
+pub fn Range.has(self, deadline: Minute) -> Bool { @due <= deadline <= @last_due }
+
+// Where a storm's lapse is saved: in the bulletin that met it late, or in a row of missed
+// deadlines. Its time wouldn't identify it, since another deadline may arise for the same minute.
+pub type Source = met(number: Int, kind: Kind) | missed(index: Int)
+
+pub data Covered { source: Source, deadlines: Span }
+
+pub data Excuse { range: Range, reason: Remark, logged: Stamp, covered: List<Covered> }
+
+pub fn Excuse.count(self) -> Int { @covered.sum(each => each.deadlines.count()) }
+
+pub spec fn is_covered(covered: [Covered], source: Source, deadline: Int) -> Bool {
+  any each in covered { each.source == source and each.deadlines.surrounds(deadline) }
+}
+
+// The part of one lapse that the excuse with this number covers.
+pub data Cover { excuse: Int, deadlines: Span }
+
+// What all of a storm's excuses cover.
+pub type Coverage { by_source: Map<Source, List<Cover>> = Map() }
+
+pub fn Coverage.new() -> Coverage { Coverage {} }
+
+pub spec fn Coverage.has(self, source: Source, deadline: Int) -> Bool {
+  any cover in @of(source) { cover.deadlines.surrounds(deadline) }
+}
+
+pub fn Coverage.of(self, source: Source) -> [Cover] { @by_source.get(source) else return [] }
+
+pub fn Coverage.add(edit self, number: Int, excuse: Excuse) {
+  for each in excuse.covered {
+    @by_source.get_or_insert(each.source, [])
+      .push(Cover { excuse: number, deadlines: each.deadlines })
+  }
+}
+
+// Returns the number of the excuse that covers a deadline.
+pub fn Coverage.find(self, source: Source, deadline: Minute) -> Int? {
+  @of(source).first_where(cover => cover.deadlines.surrounds(deadline))?.excuse
+}
+
+// Returns the parts of a lapse that no excuse covers.
+pub fn Coverage.unexcused(self, source: Source, deadlines: Span) -> List<Span> {
+  claim every deadline: Int {
+    any_has(result, deadline) == (deadlines.has(deadline) and not @has(source, deadline))
+  }
+
+  deadlines.without(@of(source).map(cover => cover.deadlines))
+}

@@ -1,0 +1,54 @@
+// Saving excuses, and finding what they cover.
+part of state
+
+// Returns the excuse's number.
+pub fn State.excuse(edit self, id: Str, range: Range, reason: Remark, logged: Stamp) -> Int {
+  _ = @storm(id)
+  coverage = @coverage(id)
+  covered = @late_in(id, range, coverage) + @missing_in(id, range, coverage)
+  if covered.is_empty() {
+    fail error.conflict("There's nothing to excuse in that range.", "nothing_to_excuse")
+  }
+
+  number = @excuses.count_under(id) + 1
+  @excuses.insert((id, number), Excuse { range, reason, logged, covered })
+  number
+}
+
+pub fn State.coverage(self, id: Str) -> Coverage {
+  var coverage = Coverage()
+  for row in @excuses.all().under(id) { coverage.add(row.key().1, row.value()) }
+  coverage
+}
+
+fn State.late_in(self, id: Str, range: Range, coverage: Coverage) -> List<Covered> {
+  var covered = List<Covered>()
+  for row in @bulletins.all().under(id) {
+    bulletin = row.value()
+    for met in bulletin.met {
+      source = Source.met(row.key().1, met.kind)
+      if range.is_for(bulletin.bulletin_type, met.kind)
+          and range.has(met.due)
+          and bulletin.minutes_late(met) > 0
+          and coverage.find(source, met.due) is none {
+        covered.push(Covered { source, deadlines: Span.only(met.due) })
+      }
+    }
+  }
+
+  covered
+}
+
+fn State.missing_in(self, id: Str, range: Range, coverage: Coverage) -> List<Covered> {
+  var covered = List<Covered>()
+  for row in @missed.all().under(id) {
+    (source, missed) = (Source.missed(row.key().1), row.value())
+    if range.is_for(missed.bulletin_type, missed.kind) {
+      in_range = missed.deadlines.between(range.due, range.last_due + 1)
+      covered += coverage.unexcused(source, in_range)
+        .map(deadlines => Covered { source, deadlines })
+    }
+  }
+
+  covered
+}
