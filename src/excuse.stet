@@ -14,6 +14,9 @@ pub fn Range.is_for(self, type_id: Str, kind: Kind) -> Bool {
 
 pub fn Range.has(self, deadline: Minute) -> Bool { @due <= deadline <= @last_due }
 
+// The minute after the last one in the range that has passed.
+pub fn Range.end_of_past(self, now: Minute) -> Minute { min(@last_due + 1, now) }
+
 // Where a storm's lapse is saved: in the bulletin that met it late, or in a row of missed
 // deadlines. Its time wouldn't identify it, since another deadline may arise for the same minute.
 pub type Source = met(number: Int, kind: Kind) | missed(index: Int)

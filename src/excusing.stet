@@ -3,7 +3,12 @@ part of state
 
 // Returns the excuse's number.
 pub fn State.excuse(edit self, id: Str, range: Range, reason: Remark, logged: Stamp) -> Int {
-  _ = @storm(id)
+  // What's overdue is saved as missed, and then covered like any other lapse.
+  var storm = @storm(id)
+  overdue = storm.excuse(range, logged.at)
+  @storms.put(id, storm)
+  @record_missed(id, overdue)
+
   coverage = @coverage(id)
   covered = @late_in(id, range, coverage) + @missing_in(id, range, coverage)
   if covered.is_empty() {

@@ -1343,6 +1343,93 @@ test "a saved run that's partly excused is split, and excuses are listed in page
   })
 }
 
+test "overdue deadlines that are excused leave the desk, and the others stay owed" {
+  with_server(() => {
+    (ann, sue) = open_supervised_center()
+    storm = open_storm(ann, "Alfred", 70, 150)
+    wait_until("15:10")
+    expect excuse(sue, storm, range("11:00", "13:00")).int_at("count") == 3
+    expect entries(ann) == [
+      "missing 10:00, owed",
+      "excused 11:00 to 13:00 by 1, was missing",
+      "missing 14:00 to 15:00, owed",
+    ]
+
+    desk = ann.get("/desks/public")
+    expect deadlines(desk) == ["advisory 10:00"]
+    expect desk.text_at("deadlines.0.next_due") == today("16:00")
+
+    expect excuse(sue, storm, range("09:00", "23:00")).int_at("count") == 3
+    expect deadlines(ann.get("/desks/public")) == ["advisory 16:00"]
+    wait_until("16:01")
+    expect totals(ann) == Tally { missing: 1, excused: 6 }
+  })
+}
+
+test "no final releases an excused deadline, and an excuse passes over what's on time or released" {
+  with_server(() => {
+    (ann, sue) = open_supervised_center()
+    storm = open_storm(ann, "Alfred", 70, 150)
+    for clock in ["10:00", "11:10"] {
+      wait_until(clock)
+      _ = issue(ann, storm)
+    }
+
+    wait_until("15:10")
+    expect excuse(sue, storm, range("15:00")).int_at("count") == 1
+    wait_until("15:15")
+    last = issue(ann, storm, final("advisory", "storm").put("issued_at", today("13:00")))
+    expect last.text_at("met.0.due") == today("13:00")
+    expect entries(ann)
+      == ["late 11:00", "missing 12:00", "released 14:00", "excused 15:00 by 1, was missing"]
+
+    expect excuse(sue, storm, range("10:00", "15:00")).int_at("count") == 2
+    expect totals(ann) == Tally { on_time: 2, released: 1, excused: 3 }
+  })
+}
+
+test "an excuse that's refused takes no number, and leaves the deadline owed" {
+  with_server(() => {
+    (ann, sue) = open_supervised_center()
+    storm = open_storm(ann, "Alfred", 45, 600)
+    wait_until("12:30")
+    noon = bulletin("advisory").put("due", today("12:00"))
+    for reason in [" ", "x".repeat(2_001)] {
+      expect excuse(sue, storm, noon.put("reason", reason)).status() == 400
+    }
+
+    expect excuse(sue, storm, range("12:00", "11:59")).status() == 400
+    for body in [range("12:00", type_id: "coastal"), range("12:00").put("kind", "special")] {
+      refusal = excuse(sue, storm, body)
+      expect refusal.status() == 409 and refusal.text_at("error") == "nothing_to_excuse"
+    }
+
+    expect deadlines(ann.get("/desks/public")) == ["advisory 12:00"]
+    expect excuse(sue, storm, range("12:00")).int_at("number") == 1
+  })
+}
+
+test "an excuse can span all the times that can be sent, and its entry stays under its desk" {
+  with_server(() => {
+    (ann, sue) = open_supervised_center()
+    storm = open_storm(ann, "Alfred", 45, 600)
+    wait_until("12:30")
+    (first, last) = each(
+      ("0000-01-01T00:00:00Z", "9999-12-31T23:59:59Z"),
+      ("0000-01-01T00:00:00+23:59", "9999-12-31T23:59:59-23:59"),
+    )
+    always = bulletin("advisory").put("due", first).put("last_due", last).put("reason", "A drill.")
+    expect excuse(sue, storm, always).int_at("count") == 1
+    expect ann.get("{storm}/excuses").int_at("excuses.size") == 1
+
+    expect sue.put("/rulebook", advisory_json.replace("public", "night")).status() == 200
+    wait_until("18:01")
+    record = ann.get(record_path)
+    expect record.int_at("by_desk.public.excused") == 1
+      and record.int_at("by_desk.night.missing") == 1
+  })
+}
+
 // ## Generated histories
 
 type Step =

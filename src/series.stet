@@ -2,6 +2,7 @@
 import server/store
 import ./bulletin { Bulletin, is_listed, Issue, Kind, Met, Missed }
 import ./cycle { MinutesOfDay, Span }
+import ./excuse { Range }
 import ./minutes { Minute }
 import ./names { Slug }
 import ./position { Position }
@@ -202,6 +203,14 @@ pub fn Series.issue(edit self, issue: Issue, last_observed_at: Minute) -> (Bulle
   }
 
   (bulletin, missed)
+}
+
+// Stops owing the overdue deadlines in an excuse's range, and returns them.
+pub fn Series.excuse(edit self, range: Range, now: Minute) -> List<Missed> {
+  if range.kind is :special { return [] }
+  @timetable.withdraw(range.due, range.end_of_past(now)).map(deadlines => {
+    Missed { bulletin_type: range.bulletin_type, desk: @desk, kind: :routine, deadlines }
+  })
 }
 
 // The deadlines that have passed without a bulletin.

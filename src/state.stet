@@ -272,13 +272,17 @@ pub State is saved_state.Stored {
 
     now = minute_of(tx.now)
     is_still_owed = storms.all_changes(before.storms, (id, was, storm) => {
+      new_excuse = excuses.get((id, before.excuses.count_under(id) + 1))
       was is none
         or (was is some(earlier)
           and storm is some(later)
-          and after.keeps_deadlines(id, earlier, later, now))
+          and after.keeps_deadlines(id, earlier, later, new_excuse?.range, now))
     })
 
-    tx.guard_rule("only a bulletin or a handover moves a deadline back or ends it", is_still_owed)
+    tx.guard_rule(
+      "only a bulletin, a handover or an excuse moves a deadline back or ends it",
+      is_still_owed,
+    )
 
     is_owing = storms.all_new_values(
       before.storms,
@@ -306,7 +310,14 @@ pub State is saved_state.Stored {
 
 fn State.last_number(self, id: Str) -> Int { @storms.get(id)?.last_number else 0 }
 
-fn State.keeps_deadlines(self, id: Str, was: Storm, storm: Storm, now: Minute) -> Bool {
+fn State.keeps_deadlines(
+  self,
+  id: Str,
+  was: Storm,
+  storm: Storm,
+  excused: Range?,
+  now: Minute,
+) -> Bool {
   is_handed_over = was.pending_handover() is not none
     and storm.handovers.last()?.progress is some(:acknowledged(_, _))
   if is_handed_over { return true }
@@ -316,10 +327,21 @@ fn State.keeps_deadlines(self, id: Str, was: Storm, storm: Storm, now: Minute) -
   was.series.all((type_id, earlier) => {
     own_bulletin = if new_bulletin?.bulletin_type == type_id { new_bulletin } else { none }
     match storm.series.get(type_id) {
+      some(series) if excused is some(range) and range.bulletin_type == type_id => {
+        is_same_outside(series, earlier, range, now)
+      }
       some(series) => own_bulletin is not none or is_no_later(series, earlier, now)
       none => own_bulletin?.final_for is not none
     }
   })
+}
+
+fn is_same_outside(series: Series, was: Series, range: Range, now: Minute) -> Bool {
+  match range.kind {
+    :routine => series.special == was.special
+      and series.timetable.is_same_outside(was.timetable, range.due, range.end_of_past(now))
+    :special => series == was
+  }
 }
 
 fn is_no_later(series: Series, was: Series, now: Minute) -> Bool {

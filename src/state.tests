@@ -97,16 +97,17 @@ test "a number can't be skipped, or used up without a bulletin" {
   }) == "bulletin numbers have no gaps"
 }
 
+const deadline_rule = "only a bulletin, a handover or an excuse moves a deadline back or ends it"
+
 test "a deadline can't be postponed or dropped without a bulletin" {
-  rule = "only a bulletin or a handover moves a deadline back or ends it"
   var before = State {}
   before.storms.put("a", Storm("Alfred", "2026", far_out, six_hourly))
   later = Position { ..far_out, logged: Stamp { by: "ann", at: 400 } }
   expect broken_rule(before, :forecaster, 0, state => {
     state.storms.put("a", Storm("Alfred", "2026", later, six_hourly))
-  }) == rule
+  }) == deadline_rule
 
-  expect broken_rule(before, :forecaster, 0, state => state.storms.remove("a")) == rule
+  expect broken_rule(before, :forecaster, 0, state => state.storms.remove("a")) == deadline_rule
 }
 
 fn rules_for(every_minutes: Int, special_within: Int = 45) -> Rulebook {
@@ -121,12 +122,11 @@ test "while one bulletin is overdue, the deadlines after it can't be postponed o
   before.storms.put("a", Storm("Alfred", "2026", far_out, six_hourly))
 
   // At 800, it owes 360, 720 and 1,080. A change of cycle that's backdated can lose some of them.
-  rule = "only a bulletin or a handover moves a deadline back or ends it"
   for (every_minutes, dated, broken) in [
     (1_440, 800, none),
-    (1_440, 700, some(rule)),  // 1,080 becomes 1,440.
-    (1_080, 300, some(rule)),  // 720 is dropped.
-    (60, 700, some(rule)),     // 780 is added, and is already overdue.
+    (1_440, 700, some(deadline_rule)),  // 1,080 becomes 1,440.
+    (1_080, 300, some(deadline_rule)),  // 720 is dropped.
+    (60, 700, some(deadline_rule)),     // 780 is added, and is already overdue.
   ] {
     expect broken_rule(before, :forecaster, 800, state => {
       _ = state.storms.update("a", storm => storm.follow(rules_for(every_minutes), dated))
@@ -160,7 +160,7 @@ test "a storm can't be closed without a final bulletin on record" {
   expect broken_by(state => {
     number = state.issue_bulletin("a", final)
     _ = state.bulletins.update(("a", number), bulletin => { bulletin.final_for = none })
-  }) == "only a bulletin or a handover moves a deadline back or ends it"
+  }) == deadline_rule
 }
 
 test "at most 200 storms are open" {
@@ -186,4 +186,47 @@ test "a bulletin has at most 100 corrections" {
   var state = center()
   for _ in 0..100 { state.correct_bulletin("a", 1, typo) }
   expect state.correct_bulletin("a", 1, typo) fails error.Error { status: 409, .. }
+}
+
+// ## Excuses
+
+fn routine(due: Minute, last_due: Minute) -> Range {
+  Range { bulletin_type: "advisory", kind: :routine, due, last_due }
+}
+
+fn State.excuse_at(edit self, now: Minute, range: Range) {
+  _ = @excuse("a", range, "An outage.", Stamp { by: "sue", at: now })
+}
+
+test "only a supervisor excuses, and an excuse is never edited or removed" {
+  noon = routine(720, 720)
+  expect broken_rule(center(), :supervisor, 800, state => state.excuse_at(800, noon)) is none
+  expect broken_rule(center(), :forecaster, 800, state => state.excuse_at(800, noon))
+    == "only a supervisor excuses or revokes"
+
+  var before = center()
+  before.excuse_at(800, noon)
+  expect broken_rule(before, :admin, 800, state => match each(0..2) {
+    0 => state.excuses.remove(("a", 1))
+    else => {
+      _ = state.excuses.update(("a", 1), row => { row.logged.by = "ann" })
+    }
+  }) == "what was logged is never edited or removed"
+}
+
+test "an excuse can't remove a routine deadline that's outside its range, or that hasn't passed" {
+  // At 1,500, the deadlines of 720, 1,080 and 1,440 are overdue, and 1,800 is upcoming.
+  for (stated, applied, dated, is_allowed) in [
+    (routine(1_080, 1_800), routine(1_080, 1_800), 1_500, true),
+    (routine(1_080, 1_800), routine(1_080, 1_800), 1_801, false),
+    (routine(1_080, 1_080), routine(720, 1_080), 1_500, false),
+    (routine(1_080, 1_080), routine(1_080, 1_440), 1_500, false),
+    (Range { ..routine(720, 720), kind: :special }, routine(720, 720), 1_500, false),
+    (Range { ..routine(720, 720), bulletin_type: "coastal" }, routine(720, 720), 1_500, false),
+  ] {
+    expect broken_rule(center(), :supervisor, 1_500, state => {
+      state.excuse_at(dated, applied)
+      _ = state.excuses.update(("a", 1), row => { row.range = stated })
+    }) == if is_allowed { none } else { some(deadline_rule) }
+  }
 }

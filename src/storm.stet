@@ -2,6 +2,7 @@
 import error
 import server/store
 import ./bulletin { Bulletin, due_from, is_listed, Issue, Kind, Missed }
+import ./excuse { Range }
 import ./handover { Handover, Progress }
 import ./minutes { Minute }
 import ./names { Name, Slug }
@@ -340,6 +341,14 @@ pub fn Storm.overdue(self, now: Minute) -> List<Missed> {
   }
 
   missed
+}
+
+// ## Excuses
+
+// Takes what an excuse covers off the desk, and returns what was overdue.
+pub fn Storm.excuse(edit self, range: Range, now: Minute) -> List<Missed> {
+  edit series = @series.get(range.bulletin_type) else return []
+  series.excuse(range, now)
 }
 
 // ## Handovers

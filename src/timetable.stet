@@ -118,6 +118,33 @@ fn Timetable.drop_before(edit self, start: Minute) {
   @earlier = @earlier.map(span => span.starting_at(start)).filter(span => not span.is_empty())
 }
 
+// Stops owing the deadlines from `start` up to but not including `end`, and returns them.
+pub fn Timetable.withdraw(edit self, start: Minute, end: Minute) -> List<Span> {
+  claim every deadline: Int {
+    any_has(result, deadline) == ((old self).owes(deadline) and start <= deadline < end)
+  }
+
+  claim every deadline: Int {
+    @owes(deadline) == ((old self).owes(deadline) and not (start <= deadline < end))
+  }
+
+  withdrawn =
+    @owed_before(end).map(span => span.starting_at(start)).filter(span => not span.is_empty())
+  if withdrawn.is_empty() { return [] }
+  kept = @owed_before(start)
+  @drop_before(end)
+  @earlier = kept + @earlier
+  withdrawn
+}
+
+// Tests that no other deadline was touched, before such a change is saved.
+pub fn Timetable.is_same_outside(self, was: Timetable, start: Minute, end: Minute) -> Bool {
+  var rest = copy self, rest_was = copy was
+  rest.drop_before(end)
+  rest_was.drop_before(end)
+  @owed_before(start) == was.owed_before(start) and rest == rest_was
+}
+
 // Keeps the allowance for the bulletins that have already gone out, since it's about to shrink.
 pub fn Timetable.keep_allowance(edit self, early_minutes: Int, now: Minute) {
   minutes = @cycle.allowance(early_minutes)
