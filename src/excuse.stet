@@ -4,6 +4,7 @@ import ./cycle { any_has, Span }
 import ./minutes { Minute }
 import ./names { Remark, Slug }
 import ./position { Stamp }
+import ./special { Special }
 
 // The deadlines that a supervisor asked to excuse. It includes both ends.
 pub data Range { bulletin_type: Slug, kind: Kind, due: Minute, last_due: Minute }
@@ -23,9 +24,20 @@ pub type Source = met(number: Int, kind: Kind) | missed(index: Int)
 
 pub data Covered { source: Source, deadlines: Span }
 
-pub data Excuse { range: Range, reason: Remark, logged: Stamp, covered: List<Covered> }
+// A special that was called off before its deadline had passed.
+pub data Upcoming { desk: Slug, special: Special }
 
-pub fn Excuse.count(self) -> Int { @covered.sum(each => each.deadlines.count()) }
+pub data Excuse {
+  range: Range,
+  reason: Remark,
+  logged: Stamp,
+  covered: List<Covered>,
+  upcoming: Upcoming?,
+}
+
+pub fn Excuse.count(self) -> Int {
+  @covered.sum(each => each.deadlines.count()) + if @upcoming is none { 0 } else { 1 }
+}
 
 pub spec fn is_covered(covered: [Covered], source: Source, deadline: Int) -> Bool {
   any each in covered { each.source == source and each.deadlines.surrounds(deadline) }

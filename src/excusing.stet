@@ -5,18 +5,18 @@ part of state
 pub fn State.excuse(edit self, id: Str, range: Range, reason: Remark, logged: Stamp) -> Int {
   // What's overdue is saved as missed, and then covered like any other lapse.
   var storm = @storm(id)
-  overdue = storm.excuse(range, logged.at)
+  (overdue, upcoming) = storm.excuse(range, logged.at)
   @storms.put(id, storm)
   @record_missed(id, overdue)
 
   coverage = @coverage(id)
   covered = @late_in(id, range, coverage) + @missing_in(id, range, coverage)
-  if covered.is_empty() {
+  if covered.is_empty() and upcoming is none {
     fail error.conflict("There's nothing to excuse in that range.", "nothing_to_excuse")
   }
 
   number = @excuses.count_under(id) + 1
-  @excuses.insert((id, number), Excuse { range, reason, logged, covered })
+  @excuses.insert((id, number), Excuse { range, reason, logged, covered, upcoming })
   number
 }
 

@@ -1430,6 +1430,85 @@ test "an excuse can span all the times that can be sent, and its entry stays und
   })
 }
 
+fn specials(due: Str, last_due: Str? = none) -> json.Writer {
+  range(due, last_due).put("kind", "special")
+}
+
+test "a mistyped wind's special is called off, and its routine deadline excused once it has passed" {
+  with_server(() => {
+    (ann, sue) = open_supervised_center()
+    storm = mistyped_storm(ann)
+    wait_until("09:40")
+    expect excuse(ann, storm, specials("10:15", "10:16")).status() == 403
+    called_off = excuse(sue, storm, specials("10:15", "10:16"))
+    expect called_off.int_at("number") == 1 and called_off.int_at("count") == 1
+    expect deadlines(ann.get(storm)) == ["advisory 10:00"]
+    expect entries(ann) == ["excused 10:15 by 1, was upcoming"]
+
+    wait_until("10:00")
+    expect excuse(sue, storm, range("10:00")).status() == 409
+    wait_until("10:01")
+    expect excuse(sue, storm, range("10:00")).int_at("number") == 2
+    expect deadlines(ann.get("/desks/public")) == ["advisory 12:00"]
+    wait_until("11:55")
+    expect issue(ann, storm).int_at("number") == 1
+    expect totals(ann) == Tally { on_time: 1, excused: 2 }
+    expect entries(ann) == ["excused 10:00 by 2, was missing", "excused 10:15 by 1, was upcoming"]
+
+    paths: List<Text> = [storm, "{storm}/excuses", record_path]
+    before = paths.map(path => ann.get(path).body)
+    kill()
+    start([])
+    expect paths.map(path => ann.get(path).body) == before
+  })
+}
+
+test "a change outside the range stays owed, at its own deadline" {
+  with_server(() => {
+    (ann, sue) = open_supervised_center()
+    storm = mistyped_storm(ann)
+    wait_until("09:50")
+    _ = log_position(ann, storm, position(45, 0))
+    wait_until("10:20")
+    expect excuse(sue, storm, specials("10:16", "10:35")).status() == 409
+    expect excuse(sue, storm, specials("10:15", "10:16")).int_at("count") == 1
+    expect entries(ann) == ["missing 10:00, owed", "excused 10:15 by 1, was missing"]
+    expect deadlines(ann.get(storm)) == ["advisory 10:00", "special advisory 10:35"]
+    expect changes(ann.get(storm)) == ["landfall 10:35"]
+
+    wait_until("10:30")
+    met = issue(ann, storm, special())
+    expect met.text_at("met.0.due") == today("10:35") and met.int_at("met.0.minutes_late") == 0
+  })
+}
+
+test "an excuse doesn't cover a later special, even one that's due in the same minute" {
+  with_server(() => {
+    (ann, sue) = open_supervised_center()
+    storm = open_storm(ann, "Alfred", 45, 600)
+    wait_until("09:15")
+    _ = log_position(ann, storm, position(45, 0))
+    expect excuse(sue, storm, specials("09:00", "23:00")).int_at("count") == 1
+    _ = log_position(ann, storm, position(10, 0))
+    expect changes(ann.get(storm)) == ["rapid_weakening 10:00"]
+
+    wait_until("10:05")
+    _ = issue(ann, storm, special())
+    expect entries(ann) == ["late 10:00", "excused 10:00 by 1, was upcoming"]
+  })
+}
+
+test "a surge whose special was called off calls for no other" {
+  with_server(() => {
+    (ann, sue) = open_supervised_center()
+    storm = open_storm(ann, "Alfred", 45, 600)
+    _ = log_position(ann, storm, position(80, 600))
+    expect excuse(sue, storm, specials("09:45")).status() == 201
+    expect changes(log_position(ann, storm, position(85, 600))) == []
+    expect changes(log_position(ann, storm, position(110, 600))) == ["rapid_strengthening 09:45"]
+  })
+}
+
 // ## Generated histories
 
 type Step =

@@ -16,7 +16,7 @@ pub type Outcome =
   | excused(deadlines: Span, excuse: Int, was: Was)
 
 // What an excused deadline would otherwise be.
-pub type Was = late(number: Int, issued_at: Minute) | missing
+pub type Was = late(number: Int, issued_at: Minute) | missing | upcoming
 
 // A final bulletin that was logged after some of the deadlines that it ended had passed.
 pub data Final { number: Int, issued_at: Minute, logged: Stamp }
@@ -103,6 +103,7 @@ fn Record.add_storm(edit self, state: State, id: Str, storm: Storm, now: Minute)
   @add_saved_bulletins(state, id, storm, coverage)
   @add_saved_missed(state, id, storm, coverage)
   @add_overdue(id, storm, now)
+  @add_called_off(state, id, storm)
 }
 
 fn Record.add_saved_bulletins(edit self, state: State, id: Str, storm: Storm, coverage: Coverage) {
@@ -180,6 +181,22 @@ fn Record.add_overdue(edit self, id: Str, storm: Storm, now: Minute) {
     charge.is_overdue(storm, now)
       == (charge.status is :missing
         and is_listed(overdue, charge.bulletin_type, charge.kind, charge.deadline))
+  }
+}
+
+fn Record.add_called_off(edit self, state: State, id: Str, storm: Storm) {
+  for row in state.excuses.all().under(id) {
+    (number, excuse) = (row.key().1, row.value())
+    if excuse.upcoming is some(upcoming) {
+      run = Missed {
+        bulletin_type: excuse.range.bulletin_type,
+        desk: upcoming.desk,
+        kind: :special,
+        deadlines: Span.only(upcoming.special.due()),
+      }
+
+      @add_excused(id, storm, run, number, was: :upcoming)
+    }
   }
 }
 

@@ -2,7 +2,7 @@
 import server/store
 import ./bulletin { Bulletin, is_listed, Issue, Kind, Met, Missed }
 import ./cycle { MinutesOfDay, Span }
-import ./excuse { Range }
+import ./excuse { Range, Upcoming }
 import ./minutes { Minute }
 import ./names { Slug }
 import ./position { Position }
@@ -205,12 +205,31 @@ pub fn Series.issue(edit self, issue: Issue, last_observed_at: Minute) -> (Bulle
   (bulletin, missed)
 }
 
-// Stops owing the overdue deadlines in an excuse's range, and returns them.
-pub fn Series.excuse(edit self, range: Range, now: Minute) -> List<Missed> {
-  if range.kind is :special { return [] }
-  @timetable.withdraw(range.due, range.end_of_past(now)).map(deadlines => {
-    Missed { bulletin_type: range.bulletin_type, desk: @desk, kind: :routine, deadlines }
-  })
+// Stops owing what an excuse covers. Returns the deadlines that had passed, and any special that
+// hadn't.
+pub fn Series.excuse(edit self, range: Range, now: Minute) -> (List<Missed>, Upcoming?) {
+  Range { bulletin_type, kind, .. } = range
+  if kind is :routine {
+    overdue = @timetable.withdraw(range.due, range.end_of_past(now))
+    return (overdue.map(deadlines => Missed { bulletin_type, desk: @desk, kind, deadlines }), none)
+  }
+
+  special = @call_off(range) else return ([], none)
+  if special.due() >= now { return ([], Upcoming { desk: @desk, special }) }
+  ([Missed { bulletin_type, desk: @desk, kind, deadlines: Span.only(special.due()) }], none)
+}
+
+// Removes and returns the changes that are due in a range, if the special's own deadline is in it.
+fn Series.call_off(edit self, range: Range) -> Special? {
+  special = try @special
+  if not range.has(special.due()) { return none }
+  (called_off, rest) = special.split_by(call => range.has(call.due))
+  @special = rest
+  called_off
+}
+
+pub fn Series.calls_outside(self, range: Range) -> List<Call> {
+  (@special else return []).calls.filter(call => not range.has(call.due))
 }
 
 // The deadlines that have passed without a bulletin.

@@ -68,8 +68,8 @@ pub fn Special.split(self, at: Minute, last_observed_at: Minute) -> (Special?, S
   }
 }
 
-fn Special.split_by(self, is_told: fn(Call) -> Bool) -> (Special?, Special?) {
-  (@part(is_told), @part(call => not is_told(call)))
+pub fn Special.split_by(self, is_first: fn(Call) -> Bool) -> (Special?, Special?) {
+  (@part(is_first), @part(call => not is_first(call)))
 }
 
 fn Special.part(self, includes: fn(Call) -> Bool) -> Special? {

@@ -340,7 +340,8 @@ fn is_same_outside(series: Series, was: Series, range: Range, now: Minute) -> Bo
   match range.kind {
     :routine => series.special == was.special
       and series.timetable.is_same_outside(was.timetable, range.due, range.end_of_past(now))
-    :special => series == was
+    :special =>
+      series.timetable == was.timetable and series.calls_outside(range) == was.calls_outside(range)
   }
 }
 

@@ -230,3 +230,30 @@ test "an excuse can't remove a routine deadline that's outside its range, or tha
     }) == if is_allowed { none } else { some(deadline_rule) }
   }
 }
+
+fn specials(due: Minute, last_due: Minute) -> Range {
+  Range { ..routine(due, last_due), kind: :special }
+}
+
+// Its special is for two changes, which are due at 45 and 50.
+fn warned_center() -> State {
+  var state = center()
+  state.set_rulebook(rules_for(360), 0)
+  state.set_warning("a", "north", :watch, 0)
+  state.set_warning("a", "south", :watch, 5)
+  state
+}
+
+test "an excuse can't call off a change that's outside its range" {
+  for (stated, is_allowed) in [
+    (specials(45, 50), true),
+    (specials(45, 49), false),
+    (specials(46, 50), false),
+    (routine(45, 50), false),
+  ] {
+    expect broken_rule(warned_center(), :supervisor, 10, state => {
+      state.excuse_at(10, specials(45, 50))
+      _ = state.excuses.update(("a", 1), row => { row.range = stated })
+    }) == if is_allowed { none } else { some(deadline_rule) }
+  }
+}

@@ -2,7 +2,7 @@
 import error
 import server/store
 import ./bulletin { Bulletin, due_from, is_listed, Issue, Kind, Missed }
-import ./excuse { Range }
+import ./excuse { Range, Upcoming }
 import ./handover { Handover, Progress }
 import ./minutes { Minute }
 import ./names { Name, Slug }
@@ -345,9 +345,10 @@ pub fn Storm.overdue(self, now: Minute) -> List<Missed> {
 
 // ## Excuses
 
-// Takes what an excuse covers off the desk, and returns what was overdue.
-pub fn Storm.excuse(edit self, range: Range, now: Minute) -> List<Missed> {
-  edit series = @series.get(range.bulletin_type) else return []
+// Takes what an excuse covers off the desk, and returns what was overdue and any special that
+// wasn't.
+pub fn Storm.excuse(edit self, range: Range, now: Minute) -> (List<Missed>, Upcoming?) {
+  edit series = @series.get(range.bulletin_type) else return ([], none)
   series.excuse(range, now)
 }
 

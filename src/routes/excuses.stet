@@ -1,4 +1,4 @@
-// Excusing lapses.
+// Excusing lapses, and calling off specials.
 import error
 import json { Json }
 import server/http { Request, Response, SignedIn, Staff }

@@ -28,7 +28,7 @@ data Released {
   logged_by: Text,
 }
 
-type WasView = late(Late) | missing
+type WasView = late(Late) | missing | upcoming
 WasView is Json { tag = :member("was") }
 
 // A run of `count` deadlines, and the excuse that covers them.
@@ -65,6 +65,7 @@ fn excused_view(state: State, id: Str, run: Span, excuse: Int, was: Was) -> Excu
   value: WasView = match was {
     :late(number, issued_at) => :late(late_view(run.first(), number, issued_at))
     :missing => :missing
+    :upcoming => :upcoming
   }
 
   Excused {
