@@ -35,6 +35,8 @@ pub data Excuse {
   upcoming: Upcoming?,
 }
 
+pub data Revocation { reason: Remark, logged: Stamp }
+
 pub fn Excuse.count(self) -> Int {
   @covered.sum(each => each.deadlines.count()) + if @upcoming is none { 0 } else { 1 }
 }
@@ -46,7 +48,7 @@ pub spec fn is_covered(covered: [Covered], source: Source, deadline: Int) -> Boo
 // The part of one lapse that the excuse with this number covers.
 pub data Cover { excuse: Int, deadlines: Span }
 
-// What all of a storm's excuses cover.
+// What a storm's excuses cover, apart from those that were revoked.
 pub type Coverage { by_source: Map<Source, List<Cover>> = Map() }
 
 pub fn Coverage.new() -> Coverage { Coverage {} }

@@ -1,11 +1,13 @@
-// Saving excuses, and finding what they cover.
+// Saving and revoking excuses, and finding what they cover.
 part of state
 
 // Returns the excuse's number.
 pub fn State.excuse(edit self, id: Str, range: Range, reason: Remark, logged: Stamp) -> Int {
+  number = @excuses.count_under(id) + 1
+
   // What's overdue is saved as missed, and then covered like any other lapse.
   var storm = @storm(id)
-  (overdue, upcoming) = storm.excuse(range, logged.at)
+  (overdue, upcoming) = storm.excuse(number, range, logged.at)
   @storms.put(id, storm)
   @record_missed(id, overdue)
 
@@ -15,14 +17,35 @@ pub fn State.excuse(edit self, id: Str, range: Range, reason: Remark, logged: St
     fail error.conflict("There's nothing to excuse in that range.", "nothing_to_excuse")
   }
 
-  number = @excuses.count_under(id) + 1
   @excuses.insert((id, number), Excuse { range, reason, logged, covered, upcoming })
   number
 }
 
+// The lapses that it covered are still saved, so they count again with no more to do.
+pub fn State.revoke_excuse(edit self, id: Str, number: Int, revocation: Revocation) {
+  excuse = error.found(@excuses.get((id, number)))
+  if @is_revoked(id, number) {
+    fail error.conflict("That excuse is already revoked.", "already_revoked")
+  }
+
+  if excuse.upcoming is some(upcoming) {
+    var storm = @storm(id)
+    storm.reinstate(number, excuse.range.bulletin_type, upcoming.special, revocation.logged.at)
+    @storms.put(id, storm)
+  }
+
+  @revocations.insert((id, number), revocation)
+}
+
+pub fn State.is_revoked(self, id: Str, number: Int) -> Bool { @revocations.has((id, number)) }
+
 pub fn State.coverage(self, id: Str) -> Coverage {
   var coverage = Coverage()
-  for row in @excuses.all().under(id) { coverage.add(row.key().1, row.value()) }
+  for row in @excuses.all().under(id) {
+    number = row.key().1
+    if not @is_revoked(id, number) { coverage.add(number, row.value()) }
+  }
+
   coverage
 }
 

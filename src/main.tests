@@ -1509,6 +1509,118 @@ test "a surge whose special was called off calls for no other" {
   })
 }
 
+// ## Revoking excuses
+
+fn revoke(client: TestClient, storm: Str, number: Int) -> Reply {
+  client.post("{storm}/excuses/{number}/revoke", `{"reason": "A mistake."}`)
+}
+
+test "what was late is late again once its excuse is revoked, and can be excused anew" {
+  with_server(() => {
+    (ann, sue) = open_supervised_center()
+    storm = closed_late_storm(ann)
+    _ = excuse(log_in("chief"), storm, range("12:00"))
+    wait_until("13:05")
+    expect revoke(ann, storm, 1).status() == 403
+    expect revoke(sue, storm, 2).status() == 404 and revoke(sue, "/storms/none", 1).status() == 404
+    expect sue.post("{storm}/excuses/1/revoke", `{"reason": " "}`).status() == 400
+
+    revoked = revoke(sue, storm, 1)
+    expect revoked.status() == 200 and revoked.text_at("revoked_at") == today("13:05")
+    expect revoked.text_at("revoked_by") == "sue" and revoked.text_at("logged_by") == "chief"
+    expect revoked.text_at("revoke_reason") == "A mistake."
+    expect revoked.text_at("reason") == "An outage." and revoked.int_at("count") == 1
+    expect totals(ann) == Tally { late: 1 }
+    again = revoke(sue, storm, 1)
+    expect again.status() == 409 and again.text_at("error") == "already_revoked"
+
+    anew = excuse(sue, storm, range("12:00"))
+    expect anew.int_at("number") == 2 and entries(ann) == ["excused 12:00 by 2, was late"]
+    expect ann.get("{storm}/excuses").json_at("excuses") == "[{revoked.body},{anew.body}]"
+  })
+}
+
+test "no bulletin meets an excused deadline, and once revoked it's missing but isn't owed" {
+  with_server(() => {
+    (ann, sue) = open_supervised_center()
+    storm = open_storm(ann, "Alfred", 45, 600)
+    wait_until("12:30")
+    _ = excuse(sue, storm, range("12:00"))
+    wait_until("12:35")
+    backdated = issue(ann, storm, bulletin("advisory").put("issued_at", today("11:55")))
+    expect backdated.int_at("met.size") == 0
+
+    wait_until("12:40")
+    expect revoke(sue, storm, 1).status() == 200
+    expect entries(ann) == ["missing 12:00"]
+    expect deadlines(ann.get("/desks/public")) == ["advisory 18:00"]
+    expect excuse(sue, storm, range("12:00")).int_at("count") == 1
+  })
+}
+
+// Its landfall is logged at 09:15, and the special of 10:00 is called off at 09:20.
+fn called_off_storm(ann: TestClient, sue: TestClient) -> Text {
+  storm = open_storm(ann, "Alfred", 45, 600)
+  wait_until("09:15")
+  _ = log_position(ann, storm, position(45, 0))
+  wait_until("09:20")
+  expect excuse(sue, storm, specials("10:00")).status() == 201
+  storm
+}
+
+test "a special that was called off is owed again, if that's revoked by its deadline" {
+  with_server(() => {
+    (ann, sue) = open_supervised_center()
+    storm = called_off_storm(ann, sue)
+    wait_until("10:00")
+    expect revoke(sue, storm, 1).status() == 200
+    expect changes(ann.get(storm)) == ["landfall 10:00"] and entries(ann) == []
+  })
+}
+
+test "it's owed alongside newer changes, and a special that went out meanwhile doesn't meet it" {
+  with_server(() => {
+    (ann, sue) = open_supervised_center()
+    storm = called_off_storm(ann, sue)
+    expect issue(ann, storm, special()).int_at("met.size") == 0
+    _ = log_position(ann, storm, position(10, 0))
+    expect revoke(sue, storm, 1).status() == 200
+    expect changes(ann.get(storm)) == ["landfall 10:00", "rapid_weakening 10:05"]
+  })
+}
+
+test "it's too late to revoke once the special's deadline has passed, or its type has ended" {
+  with_server(() => {
+    (ann, sue) = open_supervised_center()
+    storm = called_off_storm(ann, sue)
+
+    // A final, and then a reopening. They may come in the same minute as the excuse.
+    (ended, reopened, revoked): (Str?, Str?, Str) = each(
+      (none, none, "10:01"),
+      ("09:30", none, "09:40"),
+      ("09:30", "09:35", "09:40"),
+      ("09:20", "09:20", "09:20"),
+    )
+
+    if ended is some(clock) {
+      wait_until(clock)
+      expect issue(ann, storm, final("advisory", "storm")).status() == 201
+    }
+
+    if reopened is some(clock) {
+      wait_until(clock)
+      back = json.object().object("position", position(45, 0)).finish()
+      expect ann.post("{storm}/reopen", back).status() == 200
+    }
+
+    wait_until(revoked)
+    refusal = revoke(sue, storm, 1)
+    expect refusal.status() == 409 and refusal.text_at("error") == "too_late"
+    expect entries(ann) == ["excused 10:00 by 1, was upcoming"] and changes(ann.get(storm)) == []
+    expect not ann.get("{storm}/excuses").contains("revoked_at")
+  })
+}
+
 // ## Generated histories
 
 type Step =
@@ -1840,12 +1952,15 @@ fn set_up_staff(name: Str) -> Customer {
   wait(7h)
   _ = issue(forecaster, storm)
   _ = excuse(chief, storm, range("00:00").put("last_due", "2028-01-01T00:00:00Z"))
+  _ = revoke(chief, storm, 1)
+  _ = excuse(chief, storm, specials("00:00").put("last_due", "2028-01-01T00:00:00Z"))
   _ = forecaster.get("{storm}/excuses")
   Customer {
     people: [chief, forecaster],
     refused: [
       (forecaster, "PUT /rulebook"),
       (forecaster, "POST /storms/:id/excuses"),
+      (forecaster, "POST /storms/:id/excuses/:number/revoke"),
       (forecaster, "/staff/*"),
       (leaver, "/* except /login /healthz"),
     ],

@@ -187,7 +187,7 @@ fn Record.add_overdue(edit self, id: Str, storm: Storm, now: Minute) {
 fn Record.add_called_off(edit self, state: State, id: Str, storm: Storm) {
   for row in state.excuses.all().under(id) {
     (number, excuse) = (row.key().1, row.value())
-    if excuse.upcoming is some(upcoming) {
+    if excuse.upcoming is some(upcoming) and not state.is_revoked(id, number) {
       run = Missed {
         bulletin_type: excuse.range.bulletin_type,
         desk: upcoming.desk,

@@ -21,6 +21,10 @@ pub type Series {
   early_minutes: MinutesOfDay,
   // the last position whose wind called for a special
   pub readonly reported_wind: Position? = none,
+
+  // The excuses that called off one of its upcoming specials. A type that ends and starts again has
+  // a new series, without them.
+  called_off_by: List<Int> = [],
 }
 
 pub Series is store.Row
@@ -207,7 +211,12 @@ pub fn Series.issue(edit self, issue: Issue, last_observed_at: Minute) -> (Bulle
 
 // Stops owing what an excuse covers. Returns the deadlines that had passed, and any special that
 // hadn't.
-pub fn Series.excuse(edit self, range: Range, now: Minute) -> (List<Missed>, Upcoming?) {
+pub fn Series.excuse(
+  edit self,
+  number: Int,
+  range: Range,
+  now: Minute,
+) -> (List<Missed>, Upcoming?) {
   Range { bulletin_type, kind, .. } = range
   if kind is :routine {
     overdue = @timetable.withdraw(range.due, range.end_of_past(now))
@@ -215,7 +224,11 @@ pub fn Series.excuse(edit self, range: Range, now: Minute) -> (List<Missed>, Upc
   }
 
   special = @call_off(range) else return ([], none)
-  if special.due() >= now { return ([], Upcoming { desk: @desk, special }) }
+  if special.due() >= now {
+    @called_off_by.push(number)
+    return ([], Upcoming { desk: @desk, special })
+  }
+
   ([Missed { bulletin_type, desk: @desk, kind, deadlines: Span.only(special.due()) }], none)
 }
 
@@ -226,6 +239,14 @@ fn Series.call_off(edit self, range: Range) -> Special? {
   (called_off, rest) = special.split_by(call => range.has(call.due))
   @special = rest
   called_off
+}
+
+// Owes again the special that an excuse called off. Returns false if it's too late for that.
+pub fn Series.reinstate(edit self, number: Int, special: Special, now: Minute) -> Bool {
+  if special.due() < now or not @called_off_by.has(number) { return false }
+  calls = special.calls + (@special?.calls else [])
+  @special = Special { calls: calls.sorted_by(call => call.raised_at) }
+  true
 }
 
 pub fn Series.calls_outside(self, range: Range) -> List<Call> {

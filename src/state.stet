@@ -8,7 +8,7 @@ import server/store
 import ./accounts { Role }
 import ./bulletin { Bulletin, Correction, is_listed, Issue, Kind, Missed }
 import ./cycle { Span }
-import ./excuse { Coverage, Covered, Excuse, Range, Source }
+import ./excuse { Coverage, Covered, Excuse, Range, Revocation, Source }
 import ./minutes { Minute, minute_of }
 import ./names { Name, Remark, Slug }
 import ./position { Position, Stamp }
@@ -47,7 +47,9 @@ pub type State {
   // by storm, the bulletin's number, and the correction's own, which starts at 1
   pub readonly corrections: store.Table<(Text, Int, Int), Correction> = store.Table(),
 
-  pub readonly excuses: store.Table<(Text, Int), Excuse> = store.Table(),  // by storm and number
+  // both by storm and the excuse's number
+  pub readonly excuses: store.Table<(Text, Int), Excuse> = store.Table(),
+  pub readonly revocations: store.Table<(Text, Int), Revocation> = store.Table(),
 }
 
 pub State is store.Tables
@@ -233,7 +235,8 @@ pub State is saved_state.Stored {
   // If a change breaks one of these, nothing is saved.
   fn rules(before: State, after: State, edit tx: Tx) {
     // A new table won't compile until it's listed here.
-    State { rulebooks, storms, positions, bulletins, missed, corrections, excuses } = after
+    State { rulebooks, storms, positions, bulletins, missed, corrections, excuses, revocations } =
+      after
 
     is_supervisor = tx.role >= Role.supervisor.rank
     by_supervisor = rulebooks.all_changes(before.rulebooks, (_, _, _) => is_supervisor)
@@ -241,6 +244,7 @@ pub State is saved_state.Stored {
     proved require kept_rulebook
 
     is_ruled_by_supervisor = excuses.all_changes(before.excuses, (_, _, _) => is_supervisor)
+      and revocations.all_changes(before.revocations, (_, _, _) => is_supervisor)
     kept_excuses = tx.keeps_rule("only a supervisor excuses or revokes", is_ruled_by_supervisor)
     proved require kept_excuses
 
@@ -249,6 +253,7 @@ pub State is saved_state.Stored {
       and missed.all_old_rows(before.missed, _ => false)
       and corrections.all_old_rows(before.corrections, _ => false)
       and excuses.all_old_rows(before.excuses, _ => false)
+      and revocations.all_old_rows(before.revocations, _ => false)
     kept_log = tx.keeps_rule("what was logged is never edited or removed", is_only_added)
     proved require kept_log
 

@@ -257,3 +257,21 @@ test "an excuse can't call off a change that's outside its range" {
     }) == if is_allowed { none } else { some(deadline_rule) }
   }
 }
+
+test "only a supervisor revokes, and a revocation is never edited or removed" {
+  revocation = Revocation { reason: "A mistake.", logged: Stamp { by: "sue", at: 800 } }
+  var before = center()
+  before.excuse_at(800, routine(720, 720))
+  expect broken_rule(before, :supervisor, 800, state => state.revoke_excuse("a", 1, revocation))
+    is none
+  expect broken_rule(before, :forecaster, 800, state => state.revoke_excuse("a", 1, revocation))
+    == "only a supervisor excuses or revokes"
+
+  before.revoke_excuse("a", 1, revocation)
+  expect broken_rule(before, :admin, 800, state => match each(0..2) {
+    0 => state.revocations.remove(("a", 1))
+    else => {
+      _ = state.revocations.update(("a", 1), row => { row.reason = "None." })
+    }
+  }) == "what was logged is never edited or removed"
+}

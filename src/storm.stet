@@ -9,6 +9,7 @@ import ./names { Name, Slug }
 import ./position { Position, Stamp }
 import ./rulebook { Rulebook, Threat, WarningLevel }
 import ./series { Series }
+import ./special { Special }
 import ./sudden { Change }
 
 const max_warning_zones = 200
@@ -347,9 +348,20 @@ pub fn Storm.overdue(self, now: Minute) -> List<Missed> {
 
 // Takes what an excuse covers off the desk, and returns what was overdue and any special that
 // wasn't.
-pub fn Storm.excuse(edit self, range: Range, now: Minute) -> (List<Missed>, Upcoming?) {
+pub fn Storm.excuse(
+  edit self,
+  number: Int,
+  range: Range,
+  now: Minute,
+) -> (List<Missed>, Upcoming?) {
   edit series = @series.get(range.bulletin_type) else return ([], none)
-  series.excuse(range, now)
+  series.excuse(number, range, now)
+}
+
+// Owes again the special that an excuse called off.
+pub fn Storm.reinstate(edit self, number: Int, type_id: Str, special: Special, now: Minute) {
+  if edit @series.get(type_id) is some(series) and series.reinstate(number, special, now) { return }
+  fail error.conflict("The special's deadline has passed, or its type has ended.", "too_late")
 }
 
 // ## Handovers

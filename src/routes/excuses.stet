@@ -4,7 +4,7 @@ import json { Json }
 import server/http { Request, Response, SignedIn, Staff }
 import server/verbs { Verbs }
 import /src/bulletin { Kind }
-import /src/excuse { Range }
+import /src/excuse { Range, Revocation }
 import /src/minutes { minute_of, moment_of }
 import /src/names { Remark, Slug }
 import /src/state { database, State }
@@ -13,6 +13,7 @@ import ./inputs { Paging, stamp_of }
 pub fn add_routes(edit router: http.Router<Text>) {
   router.write("POST /storms/:id/excuses", add)
   router.read("GET /storms/:id/excuses", list)
+  router.write("POST /storms/:id/excuses/:number/revoke", revoke)
 }
 
 data ExcuseView is Json {
@@ -25,10 +26,14 @@ data ExcuseView is Json {
   count: Int,
   logged_at: Moment,
   logged_by: Text,
+  revoked_at: Moment?,
+  revoked_by: Text?,
+  revoke_reason: Text?,
 }
 
 fn excuse_view(state: State, id: Str, number: Int) -> ExcuseView {
   excuse = error.found(state.excuses.get((id, number)))
+  revocation = state.revocations.get((id, number))
   ExcuseView {
     number,
     bulletin_type: excuse.range.bulletin_type,
@@ -39,6 +44,9 @@ fn excuse_view(state: State, id: Str, number: Int) -> ExcuseView {
     count: excuse.count(),
     logged_at: moment_of(excuse.logged.at),
     logged_by: excuse.logged.by,
+    revoked_at: revocation.map(each => moment_of(each.logged.at)),
+    revoked_by: revocation?.logged.by,
+    revoke_reason: revocation?.reason,
   }
 }
 
@@ -74,5 +82,20 @@ fn list(_: SignedIn<Text>, request: Request, id: Str, paging: Paging) -> ExcuseP
     rows = state.excuses.all().under(id)
     page = rows.page(paging.from, paging.limit, ((_, number), _) => excuse_view(state, id, number))
     ExcusePage { excuses: page.items, next: page.next }
+  })
+}
+
+data NewRevocation is Json { reason: Remark }
+
+fn revoke(
+  caller: Staff<Text>,
+  request: Request,
+  id: Str,
+  number: Int,
+  new: NewRevocation,
+) -> Response {
+  database.write(request, caller, (state, tx) => {
+    state.revoke_excuse(id, number, Revocation { reason: new.reason, logged: stamp_of(tx) })
+    http.json_of(200, excuse_view(state, id, number))
   })
 }
