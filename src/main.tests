@@ -7,6 +7,7 @@ import time
 import server/access_test { Customer }
 import server/request_search
 import server/scenarios { Reply, TestClient, anonymous, as_user, kill, move_clock, start, wait }
+import ./bulletin { Kind }
 import ./model {
   Cyclone, Entry, Fix, Level, model_rulebooks, moment_at, Owed, Purpose, Rules, Season, Tally,
 }
@@ -1621,6 +1622,42 @@ test "it's too late to revoke once the special's deadline has passed, or its typ
   })
 }
 
+test "when two excuses race a late bulletin, the deadline is excused just once" {
+  with_server(() => {
+    (ann, sue) = open_supervised_center()
+    chief = log_in("chief")
+    storm = open_storm(ann, "Alfred", 45, 600)
+    wait_until("12:30")
+    replies = simulate(only: [], () => tasks.map_index(3, index => match index {
+      0 => issue(ann, storm)
+      1 => excuse(sue, storm, range("12:00"))
+      else => excuse(chief, storm, range("12:00"))
+    }))
+
+    expect replies.map(reply => reply.status()).sorted() == [201, 201, 409]
+    was = if replies[0].int_at("met.size") == 1 { "late" } else { "missing" }
+    expect entries(ann) == ["excused 12:00 by 1, was {was}"]
+  })
+}
+
+test "whatever fails, an excuse and a revocation that are sent at once and retried each happen once" {
+  with_server(() => {
+    (ann, sue) = open_supervised_center()
+    storm = open_storm(ann, "Alfred", 70, 150)
+    wait_until("11:10")
+    _ = excuse(sue, storm, range("10:00"))
+    excuser = sue.with_header("idempotency-key", "excuse")
+    revoker = sue.with_header("idempotency-key", "revoke")
+    _ = simulate(() => tasks.map_index(2, index => {
+      if index == 0 { excuse(excuser, storm, range("11:00")) } else { revoke(revoker, storm, 1) }
+    }))
+
+    expect excuse(excuser, storm, range("11:00")).int_at("number") == 2
+    expect revoke(revoker, storm, 1).status() == 200
+    expect entries(ann) == ["missing 10:00", "excused 11:00 by 2, was missing"]
+  })
+}
+
 // ## Generated histories
 
 type Step =
@@ -1634,6 +1671,8 @@ type Step =
   | offer(Which)
   | hand_over(Which)
   | reopen(Which)
+  | excuse(Which, TypeId, Kind, Reach)
+  | revoke(Which, Age)
 
 type Edition = Int where 0 <= it < 3
 type Zone = north | south
@@ -1676,6 +1715,17 @@ table Delay | minutes: Int {
   slow      | 15
   forgotten | 200
 }
+
+// An excuse's range, in minutes from now.
+table Reach  | first: Int | last: Int {
+  everything | -100_000   | 100_000
+  earlier    | -500       | -120
+  lately     | -130       | -1
+  around     | -30        | 20
+  ahead      | 0          | 45
+}
+
+type Age = Int where 0 <= it < 4  // how many excuses came after the one that's revoked
 
 type Steps = List<Step> where it.size <= 40
 
@@ -1754,6 +1804,8 @@ fn History.take_step(edit self, step: Step) {
     :offer(which) => @offer_and_answer(Int(which), is_accepted: false)
     :hand_over(which) => @offer_and_answer(Int(which), is_accepted: true)
     :reopen(which) => @reopen(Int(which))
+    :excuse(which, type_id, kind, reach) => @excuse(Int(which), type_id.name, kind.name, reach)
+    :revoke(which, age) => @revoke(Int(which), @storms[Int(which)].excuse_count - age)
   }
 }
 
@@ -1815,6 +1867,31 @@ fn History.reopen(edit self, index: Int) {
   body = json.object().object("position", position_of(fix)).finish()
   expect @ann.post("{@paths[index]}/reopen", body).status() == if storm.is_open { 409 } else { 200 }
   if not storm.is_open { storm.open(fix, @rules) }
+}
+
+fn History.excuse(edit self, index: Int, type_id: Str, kind: Str, reach: Reach) {
+  (first, last) = (@now + reach.first, @now + reach.last)
+  body = bulletin(type_id)
+    .put("kind", kind)
+    .put("reason", "An outage.")
+    .put("due", "{moment_at(first)}")
+    .put("last_due", "{moment_at(last)}")
+  reply = excuse(@chief, @paths[index], body)
+  count = @storms[index].excuse(type_id, kind, first, last, @now)
+  if count == 0 {
+    expect reply.text_at("error") == "nothing_to_excuse"
+  } else {
+    expect reply.int_at("count") == count and reply.int_at("number") == @storms[index].excuse_count
+  }
+}
+
+fn History.revoke(edit self, index: Int, number: Int) {
+  reply = revoke(@chief, @paths[index], number)
+  if @storms[index].revoke(number, @now) is some(code) {
+    expect reply.text_at("error") == code
+  } else {
+    expect reply.status() == 200
+  }
 }
 
 data ShownDesk is Json { desk: Text, deadlines: List<Owed> }
@@ -1882,7 +1959,7 @@ fn draw_step(edit rng: random.Rng) -> Step {
   which = draw(edit rng, [Which.alfred, :alfred, :alfred, :alfred, :bianca, :carl])
   type_id = draw(edit rng, TypeId.all)
   ago = draw(edit rng, [Delay.prompt, :prompt, :prompt, :slow, :forgotten])
-  match rng.below(53) {
+  match rng.below(69) {
     0..=9 => :pass(draw(edit rng, [Pause.brief, :short, :medium]))
     10..=11 => :pass(draw(edit rng, [Pause.long, :overnight]))
     12..=14 => :replace_rules(rng.below(3))
@@ -1898,6 +1975,8 @@ fn draw_step(edit rng: random.Rng) -> Step {
     44 => :hand_over(which)
     45 => draw(edit rng, [Step.crash, :correct(which), :offer(which)])
     46..=48 => :issue(which, type_id, :both, ago)
+    49..=59 => :excuse(which, type_id, draw(edit rng, Kind.all), draw(edit rng, Reach.all))
+    60..=64 => :revoke(which, draw(edit rng, [0, 0, 0, 1, 2, 3]))
     else => :reopen(which)
   }
 }
@@ -1909,7 +1988,7 @@ fn draw<T: Copy>(edit rng: random.Rng, items: [T]) -> T {
 test "it agrees through a long and busy history too" (edition: Edition, seed: u64) {
   set_time_limit(5m)
   var rng = random.new(seed)
-  compare_with_model(edition, List.filled_by(120, _ => draw_step(edit rng)))
+  compare_with_model(edition, List.filled_by(160, _ => draw_step(edit rng)))
 }
 
 // ## Every route

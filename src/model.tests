@@ -158,10 +158,12 @@ fn Line.compare_wind(edit self, track: [Fix], last_surge: Fix?, fix: Fix) -> Boo
   has_risen or has_fallen
 }
 
+data Ruling { number: Int, logged_at: Int }
+
 pub data Final { number: Int, issued_at: Int, logged_at: Int }
 
 // A deadline that's no longer owed, and the number and time of the bulletin that met it, or else
-// the final that released it.
+// the final that released it. `called_off` has the changes of a special that hadn't passed.
 data Outcome {
   type_id: Text,
   desk: Text,
@@ -169,6 +171,9 @@ data Outcome {
   due: Int,
   met_by: (Int, Int)? = none,
   released_by: Final? = none,
+  excused_by: Ruling? = none,
+  called_off: List<Call> = [],
+  has_type_ended: Bool = false,
 }
 
 fn Line.outcome(self, kind: Str, due: Int, met_by: (Int, Int)? = none) -> Outcome {
@@ -224,6 +229,8 @@ pub data Cyclone {
   number: Int = 0,
   last_issued_at: Int = 0,
   outcomes: List<Outcome> = [],
+  excuse_count: Int = 0,
+  revoked: List<Int> = [],
 }
 
 pub fn Cyclone.open(edit self, fix: Fix, rules: Rules) {
@@ -335,7 +342,7 @@ pub fn Cyclone.issue(
   if purpose is :final_for_storm { @close(now, final) }
   if purpose is :final_for_series {
     @outcomes += line.overdue(now).map(outcome => outcome.ended_by(final))
-    _ = @lines.swap_remove(type_id)
+    @end_line(type_id)
   }
 
   true
@@ -353,12 +360,78 @@ fn Outcome.ended_by(self, final: Final?) -> Outcome {
 pub fn Cyclone.close(edit self, now: Int, final: Final? = none) {
   @outcomes += @overdue(now).map(outcome => outcome.ended_by(final))
   @is_open = false
-  @lines = Map()
+  for type_id in @lines.keys() { @end_line(type_id) }
   @warnings = Map()
+}
+
+fn Cyclone.end_line(edit self, type_id: Str) {
+  _ = @lines.swap_remove(type_id)
+  for edit outcome in @outcomes {
+    if outcome.type_id == type_id { outcome.has_type_ended = true }
+  }
 }
 
 fn Cyclone.overdue(self, end: Int) -> List<Outcome> {
   @lines.values().flat_map(line => line.overdue(end))
+}
+
+// ## Excuses
+
+// Returns the deadlines that leave the desk.
+fn Line.excuse(edit self, kind: Str, first: Int, last: Int, now: Int) -> List<Outcome> {
+  if kind == "routine" {
+    excused = @passed.filter(due => first <= due <= last)
+    @passed.retain(due => not excused.has(due))
+    return excused.map(due => @outcome(kind, due))
+  }
+
+  due = @special_due() else return []
+  if due < first or due > last { return [] }
+  calls = @calls.filter(call => first <= call.due <= last)
+  @calls.retain(call => not calls.has(call))
+  [Outcome { ..@outcome(kind, due), called_off: if due < now { [] } else { calls } }]
+}
+
+// Returns how many deadlines it covers, which is 0 if it's refused.
+pub fn Cyclone.excuse(edit self, type_id: Str, kind: Str, first: Int, last: Int, now: Int) -> Int {
+  if edit @lines.get(type_id) is some(line) { @outcomes += line.excuse(kind, first, last, now) }
+
+  var count = 0
+  for edit outcome in @outcomes {
+    is_asked = outcome.type_id == type_id and outcome.kind == kind and first <= outcome.due <= last
+    is_on_time = outcome.met_by is some((_, at)) and at <= outcome.due
+    if is_asked and not is_on_time and outcome.released_by is none and outcome.excused_by is none {
+      outcome.excused_by = Ruling { number: @excuse_count + 1, logged_at: now }
+      count += 1
+    }
+  }
+
+  if count > 0 { @excuse_count += 1 }
+  count
+}
+
+// Returns the code of the refusal, if there is one.
+pub fn Cyclone.revoke(edit self, number: Int, now: Int) -> Text? {
+  if number < 1 or number > @excuse_count { return "not_found" }
+  if @revoked.has(number) { return "already_revoked" }
+
+  upcoming = @outcomes.find_where(each => {
+    each.excused_by?.number == number and not each.called_off.is_empty()
+  })
+
+  if upcoming is some(index) {
+    if @outcomes[index].due < now or @outcomes[index].has_type_ended { return "too_late" }
+    special = @outcomes.remove(index)
+    edit line = @lines.get(special.type_id) else panic("its type hasn't ended")
+    line.calls = (special.called_off + line.calls).sorted_by(call => call.called_at)
+  }
+
+  for edit outcome in @outcomes {
+    if outcome.excused_by?.number == number { outcome.excused_by = none }
+  }
+
+  @revoked.push(number)
+  none
 }
 
 // ## What the center shows
@@ -425,7 +498,7 @@ pub data Tally is Json {
   excused: Int = 0,
 }
 
-// One late bulletin, or `count` missing or released ones. The model lists those one at a time.
+// One late bulletin, or `count` other deadlines. The model lists those one at a time.
 pub data Entry is Json {
   storm: Text,
   desk: Text,
@@ -457,11 +530,31 @@ pub fn Season.add_storm(edit self, storm: Cyclone, now: Int) {
 }
 
 fn Season.add(edit self, storm: Str, outcome: Outcome, is_still_owed: Bool) {
-  Outcome { type_id, desk, kind, due, met_by, released_by } = outcome
+  Outcome { type_id, desk, kind, due, met_by, released_by, .. } = outcome
   @totals.add(outcome)
   @by_desk.get_or_insert(desk, Tally {}).add(outcome)
 
   entry = Entry { storm, desk, bulletin_type: type_id, kind, due: moment_at(due), is_still_owed }
+  if outcome.excused_by is some(ruling) {
+    return @lapses.push(Entry {
+      ..entry,
+      status: "excused",
+      excuse: ruling.number,
+      logged_at: moment_at(ruling.logged_at),
+      logged_by: "chief",
+      was: if met_by is not none {
+        "late"
+      } else if outcome.called_off.is_empty() {
+        "missing"
+      } else {
+        "upcoming"
+      },
+      number: met_by.map(((number, _)) => number),
+      issued_at: met_by.map(((_, at)) => moment_at(at)),
+      minutes_late: met_by.map(((_, at)) => at - due),
+    })
+  }
+
   if released_by is some(final) {
     return @lapses.push(Entry {
       ..entry,
@@ -486,6 +579,7 @@ fn Season.add(edit self, storm: Str, outcome: Outcome, is_still_owed: Bool) {
 
 fn Tally.add(edit self, outcome: Outcome) {
   match outcome.met_by {
+    _ if outcome.excused_by is not none => @excused += 1
     none => if outcome.released_by is none { @missing += 1 } else { @released += 1 }
     some((_, at)) => if at <= outcome.due { @on_time += 1 } else { @late += 1 }
   }
