@@ -84,10 +84,20 @@ pub fn Span.without(self, gaps: [Span]) -> List<Span> {
     any_has(result, minute) == (@has(minute) and not any gap in gaps { gap.surrounds(minute) })
   }
 
+  claim every run in result { run.cycle == @cycle }
+
+  in_order = gaps.sorted_by(each => each.from)
   var runs = List<Span>(), start = @from
-  for gap in gaps.sorted_by(each => each.from) {
+  for done, gap in in_order {
+    invariant every run in runs { run.cycle == @cycle }
+    invariant every each in in_order[..done] { each.until <= start }
+    invariant every minute: Int {
+      any_has(runs, minute)
+        == (@has(minute) and minute < start and not any each in in_order { each.surrounds(minute) })
+    }
+
     runs.push(@between(start, gap.from))
-    start = max(start, gap.until)
+    start = max(start, max(gap.from, gap.until))
   }
 
   runs.push(@starting_at(start))

@@ -15,6 +15,10 @@ pub fn Range.is_for(self, type_id: Str, kind: Kind) -> Bool {
 
 pub fn Range.has(self, deadline: Minute) -> Bool { @due <= deadline <= @last_due }
 
+pub spec fn Range.includes(self, type_id: Str, kind: Kind, deadline: Int) -> Bool {
+  @bulletin_type == type_id and @kind == kind and @due <= deadline <= @last_due
+}
+
 // The minute after the last one in the range that has passed.
 pub fn Range.end_of_past(self, now: Minute) -> Minute { min(@last_due + 1, now) }
 
@@ -60,7 +64,18 @@ pub spec fn Coverage.has(self, source: Source, deadline: Int) -> Bool {
 pub fn Coverage.of(self, source: Source) -> [Cover] { @by_source.get(source) else return [] }
 
 pub fn Coverage.add(edit self, number: Int, excuse: Excuse) {
-  for each in excuse.covered {
+  claim every source: Source, deadline: Int {
+    @has(source, deadline)
+      == ((old self).has(source, deadline) or is_covered(excuse.covered, source, deadline))
+  }
+
+  for done, each in excuse.covered {
+    invariant every source: Source, deadline: Int {
+      @has(source, deadline)
+        == ((old self).has(source, deadline)
+          or is_covered(excuse.covered[..done], source, deadline))
+    }
+
     @by_source.get_or_insert(each.source, [])
       .push(Cover { excuse: number, deadlines: each.deadlines })
   }
@@ -68,6 +83,8 @@ pub fn Coverage.add(edit self, number: Int, excuse: Excuse) {
 
 // Returns the number of the excuse that covers a deadline.
 pub fn Coverage.find(self, source: Source, deadline: Minute) -> Int? {
+  claim (result is not none) == @has(source, deadline)
+
   @of(source).first_where(cover => cover.deadlines.surrounds(deadline))?.excuse
 }
 
@@ -76,6 +93,8 @@ pub fn Coverage.unexcused(self, source: Source, deadlines: Span) -> List<Span> {
   claim every deadline: Int {
     any_has(result, deadline) == (deadlines.has(deadline) and not @has(source, deadline))
   }
+
+  claim every run in result { run.cycle == deadlines.cycle }
 
   deadlines.without(@of(source).map(cover => cover.deadlines))
 }

@@ -3,6 +3,18 @@ part of state
 
 // Returns the excuse's number.
 pub fn State.excuse(edit self, id: Str, range: Range, reason: Remark, logged: Stamp) -> Int {
+  // Of the lapses that are then saved, it covers just those in its range that no other excuse does.
+  claim if succeeds {
+    @excuses.row((id, result)) is some(excuse)
+      and every source: Source, type_id: Text, kind: Kind, deadline: Int {
+        if @has_lapse(id, source, type_id, kind, deadline) {
+          is_covered(excuse.covered, source, deadline)
+            == (range.includes(type_id, kind, deadline)
+              and not (old self).is_excused(id, source, deadline))
+        }
+      }
+  }
+
   number = @excuses.count_under(id) + 1
 
   // What's overdue is saved as missed, and then covered like any other lapse.
@@ -40,8 +52,18 @@ pub fn State.revoke_excuse(edit self, id: Str, number: Int, revocation: Revocati
 pub fn State.is_revoked(self, id: Str, number: Int) -> Bool { @revocations.has((id, number)) }
 
 pub fn State.coverage(self, id: Str) -> Coverage {
+  claim @has_coverage(id, result)
+
   var coverage = Coverage()
   for row in @excuses.all().under(id) {
+    invariant every source: Source, deadline: Int {
+      coverage.has(source, deadline) == any done: Int {
+        not _rest.rows_left().has((id, done))
+          and @standing_excuse(id, done) is some(excuse)
+          and is_covered(excuse.covered, source, deadline)
+      }
+    }
+
     number = row.key().1
     if not @is_revoked(id, number) { coverage.add(number, row.value()) }
   }
@@ -50,26 +72,77 @@ pub fn State.coverage(self, id: Str) -> Coverage {
 }
 
 fn State.late_in(self, id: Str, range: Range, coverage: Coverage) -> List<Covered> {
+  claim every source: Source, deadline: Int {
+    is_covered(result, source, deadline)
+      == (source is :met(_, _) and @is_excusable(id, range, coverage, source, deadline))
+  }
+
   var covered = List<Covered>()
   for row in @bulletins.all().under(id) {
-    bulletin = row.value()
-    for met in bulletin.met {
-      source = Source.met(row.key().1, met.kind)
-      if range.is_for(bulletin.bulletin_type, met.kind)
-          and range.has(met.due)
-          and bulletin.minutes_late(met) > 0
-          and coverage.find(source, met.due) is none {
-        covered.push(Covered { source, deadlines: Span.only(met.due) })
-      }
+    invariant every source: Source, deadline: Int {
+      is_covered(covered, source, deadline)
+        == (source is :met(number, _)
+          and not _rest.rows_left().has((id, number))
+          and @is_excusable(id, range, coverage, source, deadline))
     }
+
+    covered += late_in_bulletin(row.key().1, row.value(), range, coverage)
   }
 
   covered
 }
 
+fn late_in_bulletin(
+  number: Int,
+  bulletin: Bulletin,
+  range: Range,
+  coverage: Coverage,
+) -> List<Covered> {
+  claim every source: Source, deadline: Int {
+    is_covered(result, source, deadline)
+      == (source == :met(number, range.kind)
+        and bulletin.meets(range.bulletin_type, range.kind, deadline)
+        and deadline < bulletin.issued_at
+        and range.has(deadline)
+        and not coverage.has(source, deadline))
+  }
+
+  source = Source.met(number, range.kind)
+  bulletin.met
+    .filter(met => {
+      range.is_for(bulletin.bulletin_type, met.kind)
+        and range.has(met.due)
+        and bulletin.minutes_late(met) > 0
+        and coverage.find(source, met.due) is none
+    })
+    .map(met => Covered { source, deadlines: Span.only(met.due) })
+}
+
 fn State.missing_in(self, id: Str, range: Range, coverage: Coverage) -> List<Covered> {
+  claim every each in result {
+    each.source is :missed(index)
+      and @missed.row((id, index))?.deadlines.cycle == each.deadlines.cycle
+  }
+
+  claim every source: Source, deadline: Int {
+    (any each in result { each.source == source and each.deadlines.has(deadline) })
+      == (source is :missed(_) and @is_excusable(id, range, coverage, source, deadline))
+  }
+
   var covered = List<Covered>()
   for row in @missed.all().under(id) {
+    invariant every each in covered {
+      each.source is :missed(index)
+        and @missed.row((id, index))?.deadlines.cycle == each.deadlines.cycle
+    }
+
+    invariant every source: Source, deadline: Int {
+      (any each in covered { each.source == source and each.deadlines.has(deadline) })
+        == (source is :missed(index)
+          and not _rest.rows_left().has((id, index))
+          and @is_excusable(id, range, coverage, source, deadline))
+    }
+
     (source, missed) = (Source.missed(row.key().1), row.value())
     if range.is_for(missed.bulletin_type, missed.kind) {
       in_range = missed.deadlines.between(range.due, range.last_due + 1)
@@ -79,4 +152,54 @@ fn State.missing_in(self, id: Str, range: Range, coverage: Coverage) -> List<Cov
   }
 
   covered
+}
+
+// ## Terms for the claims
+
+pub spec fn State.standing_excuse(self, id: Str, number: Int) -> Excuse? {
+  if @revocations.row((id, number)) is none { @excuses.row((id, number)) } else { none }
+}
+
+pub spec fn State.is_excused(self, id: Str, source: Source, deadline: Int) -> Bool {
+  any number: Int {
+    @standing_excuse(id, number) is some(excuse) and is_covered(excuse.covered, source, deadline)
+  }
+}
+
+pub spec fn State.has_coverage(self, id: Str, coverage: Coverage) -> Bool {
+  every source: Source, deadline: Int {
+    coverage.has(source, deadline) == @is_excused(id, source, deadline)
+  }
+}
+
+// A deadline is saved there as late or as missed.
+spec fn State.has_lapse(
+  self,
+  id: Str,
+  source: Source,
+  type_id: Str,
+  kind: Kind,
+  deadline: Int,
+) -> Bool {
+  match source {
+    :met(number, met_kind) => @bulletins.row((id, number)) is some(bulletin)
+      and met_kind == kind
+      and bulletin.meets(type_id, kind, deadline)
+      and deadline < bulletin.issued_at
+    :missed(index) =>
+      @missed.row((id, index)) is some(missed) and missed.lists(type_id, kind, deadline)
+  }
+}
+
+spec fn State.is_excusable(
+  self,
+  id: Str,
+  range: Range,
+  coverage: Coverage,
+  source: Source,
+  deadline: Int,
+) -> Bool {
+  @has_lapse(id, source, range.bulletin_type, range.kind, deadline)
+    and range.due <= deadline <= range.last_due
+    and not coverage.has(source, deadline)
 }

@@ -17,19 +17,54 @@ spec fn is_acknowledged(before: State, after: State, id: Str) -> Bool {
     and after.storms.row(id)?.handovers.last()?.progress is some(:acknowledged(_, _))
 }
 
-// Rules 1 and 2. Only a bulletin of a type puts its deadlines back, and only a final bulletin or an
-// acknowledged handover ends them.
+spec fn new_excuse(before: State, after: State, key: (Text, Int)) -> Excuse? {
+  if before.excuses.row(key) is none { after.excuses.row(key) } else { none }
+}
+
+// Rules 1 and 2. Only a bulletin of a type or an excuse for it puts its deadlines back, and only a
+// final bulletin or an acknowledged handover ends them.
 spec fn postpones_nothing(before: State, after: State, now: Int) -> Bool {
   every id: Text, type_id: Text {
     if before.series(id, type_id) is some(was) {
       bulletin = new_bulletin(before, after, id)
       is_own = bulletin?.bulletin_type == type_id
+      is_excused = any number: Int {
+        new_excuse(before, after, (id, number))?.range.bulletin_type == type_id
+      }
+
       match after.series(id, type_id) {
-        some(series) => is_own or series.is_no_later_than(was, now)
+        some(series) => is_own or is_excused or series.is_no_later_than(was, now)
         none => is_acknowledged(before, after, id)
           or bulletin?.final_for == some(:storm)
           or (is_own and bulletin?.final_for == some(:series))
       }
+    }
+  }
+}
+
+// Rule 9. A change that saves an excuse ends none of its storm's types, and takes just what the
+// excuse covers off the desk. If that's a special that hasn't passed, the excuse records it.
+spec fn excuses_fairly(before: State, after: State, now: Int) -> Bool {
+  every id: Text, number: Int, type_id: Text {
+    if new_excuse(before, after, (id, number)) is some(excuse)
+        and before.series(id, type_id) is some(was) {
+      after.series(id, type_id) is some(series)
+        and series.is_left_by(excuse.range, type_id, was, now)
+        and (excuse.range.bulletin_type != type_id
+          or series.accounts_for(excuse.upcoming, was, now))
+    }
+  }
+}
+
+// Rule 5 again. A special that was called off only leaves the record to be owed again, in time.
+spec fn revokes_fairly(before: State, after: State, now: Int) -> Bool {
+  every id: Text, number: Int {
+    if not before.is_revoked(id, number)
+        and after.is_revoked(id, number)
+        and after.excuses.row((id, number)) is some(excuse)
+        and excuse.upcoming is some(upcoming) {
+      after.series(id, excuse.range.bulletin_type) is some(series)
+        and every call in upcoming.special.calls { call.due >= now and series.awaits(call) }
     }
   }
 }
@@ -53,7 +88,8 @@ spec fn is_newly_missed(
   }
 }
 
-// Rule 5. A deadline that has passed stays owed, or this change saves what became of it.
+// Rule 5. A deadline that has passed stays owed, or this change saves what became of it. One that's
+// excused is saved as missed, and the record shows it as excused for as long as the excuse stands.
 spec fn loses_nothing(before: State, after: State, now: Int) -> Bool {
   every id: Text, type_id: Text, kind: Kind, deadline: Int {
     if before.owes(id, type_id, kind, deadline) and deadline < now {

@@ -47,6 +47,7 @@ pub type Record {
   claim @totals.late == @lapses.sum(lapse => lapse.late_count())
   claim @totals.missing == @lapses.sum(lapse => lapse.missing_count())
   claim @totals.released == @lapses.sum(lapse => lapse.released_count())
+  claim @totals.excused == @lapses.sum(lapse => lapse.excused_count())
   claim every desk: Text {
     (@by_desk.get(desk)?.late else 0)
       == @lapses.sum(lapse => if lapse.desk == desk { lapse.late_count() } else { 0 })
@@ -58,6 +59,10 @@ pub type Record {
   claim every desk: Text {
     (@by_desk.get(desk)?.released else 0)
       == @lapses.sum(lapse => if lapse.desk == desk { lapse.released_count() } else { 0 })
+  }
+  claim every desk: Text {
+    (@by_desk.get(desk)?.excused else 0)
+      == @lapses.sum(lapse => if lapse.desk == desk { lapse.excused_count() } else { 0 })
   }
 
 // Returns none if the season has no storm. The lapses are in the order that they were due.
@@ -107,13 +112,13 @@ fn Record.add_storm(edit self, state: State, id: Str, storm: Storm, now: Minute)
 }
 
 fn Record.add_saved_bulletins(edit self, state: State, id: Str, storm: Storm, coverage: Coverage) {
+  proved require state.has_coverage(id, coverage)
+
   claim @adds(old self, id, charge => charge.is_in_a_bulletin(state, id))
 
   for row in state.bulletins.all().under(id) {
     invariant @adds(old self, id, charge => any number: Int {
-      not _rest.rows_left().has((id, number))
-        and state.bulletins.row((id, number)) is some(bulletin)
-        and (charge.is_late_in(bulletin) or charge.is_released_in(bulletin))
+      not _rest.rows_left().has((id, number)) and charge.is_in_bulletin(state, id, number)
     })
 
     (number, bulletin) = (row.key().1, row.value())
@@ -123,13 +128,13 @@ fn Record.add_saved_bulletins(edit self, state: State, id: Str, storm: Storm, co
 }
 
 fn Record.add_saved_missed(edit self, state: State, id: Str, storm: Storm, coverage: Coverage) {
+  proved require state.has_coverage(id, coverage)
+
   claim @adds(old self, id, charge => charge.was_missed(state, id))
 
   for row in state.missed.all().under(id) {
     invariant @adds(old self, id, charge => any index: Int {
-      not _rest.rows_left().has((id, index))
-        and state.missed.row((id, index)) is some(missed)
-        and charge.is_missed_in(missed)
+      not _rest.rows_left().has((id, index)) and charge.is_in_missed_row(state, id, index)
     })
 
     (source, missed) = (Source.missed(row.key().1), row.value())
@@ -146,7 +151,16 @@ fn Record.add_unexcused_parts(
   missed: Missed,
   coverage: Coverage,
 ) {
-  for deadlines in coverage.unexcused(source, missed.deadlines) {
+  claim @adds(old self, id, charge => {
+    charge.is_missed_in(missed) and not coverage.has(source, charge.deadline)
+  })
+
+  runs = coverage.unexcused(source, missed.deadlines)
+  for done, deadlines in runs {
+    invariant @adds(old self, id, charge => any run in runs[..done] {
+      charge.is_missed_in(Missed { ..missed, deadlines: run })
+    })
+
     @add_missed(id, storm, Missed { ..missed, deadlines }, is_still_owed: false)
   }
 }
@@ -159,7 +173,17 @@ fn Record.add_excused_parts(
   missed: Missed,
   coverage: Coverage,
 ) {
-  for cover in coverage.of(source) {
+  claim @adds(old self, id, charge => {
+    charge.is_excused_in(missed) and coverage.has(source, charge.deadline)
+  })
+
+  covers = coverage.of(source)
+  for done, cover in covers {
+    invariant @adds(old self, id, charge => {
+      charge.is_excused_in(missed)
+        and any each in covers[..done] { each.deadlines.surrounds(charge.deadline) }
+    })
+
     deadlines = missed.deadlines.between(cover.deadlines.from, cover.deadlines.until)
     @add_excused(id, storm, Missed { ..missed, deadlines }, cover.excuse, was: :missing)
   }
@@ -185,7 +209,13 @@ fn Record.add_overdue(edit self, id: Str, storm: Storm, now: Minute) {
 }
 
 fn Record.add_called_off(edit self, state: State, id: Str, storm: Storm) {
+  claim @adds(old self, id, charge => charge.was_called_off(state, id))
+
   for row in state.excuses.all().under(id) {
+    invariant @adds(old self, id, charge => any number: Int {
+      not _rest.rows_left().has((id, number)) and charge.is_called_off_by(state, id, number)
+    })
+
     (number, excuse) = (row.key().1, row.value())
     if excuse.upcoming is some(upcoming) and not state.is_revoked(id, number) {
       run = Missed {
@@ -208,11 +238,14 @@ fn Record.add_met(
   bulletin: Bulletin,
   coverage: Coverage,
 ) {
-  claim @adds(old self, id, charge => charge.is_late_in(bulletin))
+  claim @adds(old self, id, charge => {
+    charge.is_late_in(bulletin, coverage.has(:met(number, charge.kind), charge.deadline))
+  })
 
   for done, met in bulletin.met {
     invariant @adds(old self, id, charge => {
-      charge.is_late_in(Bulletin { ..bulletin, met: bulletin.met[..done] })
+      is_excused = coverage.has(:met(number, charge.kind), charge.deadline)
+      charge.is_late_in(Bulletin { ..bulletin, met: bulletin.met[..done] }, is_excused)
     })
 
     if bulletin.minutes_late(met) == 0 {
@@ -268,6 +301,8 @@ fn Record.add_missed(edit self, id: Str, storm: Storm, missed: Missed, is_still_
 }
 
 fn Record.add_excused(edit self, id: Str, storm: Storm, run: Missed, excuse: Int, was: Was) {
+  claim @adds(old self, id, charge => charge.is_excused_in(run))
+
   count = run.deadlines.count()
   @by_desk.get_or_insert(run.desk, Totals {}).excused += count
   @totals.excused += count
@@ -300,6 +335,10 @@ spec fn Lapse.released_count(self) -> Int {
   if @outcome is :released(deadlines, _) { deadlines.size() } else { 0 }
 }
 
+spec fn Lapse.excused_count(self) -> Int {
+  if @outcome is :excused(deadlines, _, _) { deadlines.size() } else { 0 }
+}
+
 type Status = late | missing | released | excused
 
 // What may be said of one deadline of a storm.
@@ -320,8 +359,8 @@ spec fn Record.shows(self, id: Str, charge: Charge) -> Bool {
   any lapse in @lapses { lapse.shows(id, charge) }
 }
 
-spec fn Charge.is_late_in(self, bulletin: Bulletin) -> Bool {
-  @status is :late
+spec fn Charge.is_late_in(self, bulletin: Bulletin, is_excused: Bool) -> Bool {
+  (if is_excused { @status is :excused } else { @status is :late })
     and bulletin.meets(@bulletin_type, @kind, @deadline)
     and @deadline < bulletin.issued_at
 }
@@ -334,17 +373,41 @@ spec fn Charge.is_missed_in(self, missed: Missed) -> Bool {
   @status is :missing and missed.lists(@bulletin_type, @kind, @deadline)
 }
 
+spec fn Charge.is_excused_in(self, run: Missed) -> Bool {
+  @status is :excused and run.lists(@bulletin_type, @kind, @deadline)
+}
+
+spec fn Charge.is_in_bulletin(self, state: State, id: Str, number: Int) -> Bool {
+  is_excused = state.is_excused(id, :met(number, @kind), @deadline)
+  state.bulletins.row((id, number)) is some(bulletin)
+    and (@is_late_in(bulletin, is_excused) or @is_released_in(bulletin))
+}
+
+spec fn Charge.is_in_missed_row(self, state: State, id: Str, index: Int) -> Bool {
+  is_excused = state.is_excused(id, :missed(index), @deadline)
+  state.missed.row((id, index)) is some(missed)
+    and if is_excused { @is_excused_in(missed) } else { @is_missed_in(missed) }
+}
+
+spec fn Charge.is_called_off_by(self, state: State, id: Str, number: Int) -> Bool {
+  @status is :excused
+    and @kind is :special
+    and state.standing_excuse(id, number) is some(excuse)
+    and excuse.range.bulletin_type == @bulletin_type
+    and excuse.upcoming is some(upcoming)
+    and upcoming.special.due() == @deadline
+}
+
 spec fn Charge.is_in_a_bulletin(self, state: State, id: Str) -> Bool {
-  any number: Int {
-    state.bulletins.row((id, number)) is some(bulletin)
-      and (@is_late_in(bulletin) or @is_released_in(bulletin))
-  }
+  any number: Int { @is_in_bulletin(state, id, number) }
 }
 
 spec fn Charge.was_missed(self, state: State, id: Str) -> Bool {
-  any index: Int {
-    state.missed.row((id, index)) is some(missed) and @is_missed_in(missed)
-  }
+  any index: Int { @is_in_missed_row(state, id, index) }
+}
+
+spec fn Charge.was_called_off(self, state: State, id: Str) -> Bool {
+  any number: Int { @is_called_off_by(state, id, number) }
 }
 
 spec fn Charge.is_overdue(self, storm: Storm, now: Int) -> Bool {
@@ -352,7 +415,10 @@ spec fn Charge.is_overdue(self, storm: Storm, now: Int) -> Bool {
 }
 
 spec fn Charge.is_true(self, state: State, id: Str, storm: Storm, now: Int) -> Bool {
-  @is_in_a_bulletin(state, id) or @was_missed(state, id) or @is_overdue(storm, now)
+  @is_in_a_bulletin(state, id)
+    or @was_missed(state, id)
+    or @is_overdue(storm, now)
+    or @was_called_off(state, id)
 }
 
 // This shows what `was` did, and these charges against one storm, and nothing else.

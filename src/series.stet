@@ -36,7 +36,7 @@ pub spec fn Series.owes(self, kind: Kind, deadline: Int) -> Bool {
   }
 }
 
-spec fn Series.awaits(self, call: Call) -> Bool {
+pub spec fn Series.awaits(self, call: Call) -> Bool {
   @special is some(special) and special.calls.has(call)
 }
 
@@ -217,6 +217,15 @@ pub fn Series.excuse(
   range: Range,
   now: Minute,
 ) -> (List<Missed>, Upcoming?) {
+  claim @is_left_by(range, range.bulletin_type, old self, now)
+  claim @accounts_for(result.1, old self, now)
+  claim every type_id: Text, kind: Kind, deadline: Int {
+    is_listed(result.0, type_id, kind, deadline)
+      == (range.includes(type_id, kind, deadline)
+        and (old self).owes(kind, deadline)
+        and deadline < now)
+  }
+
   Range { bulletin_type, kind, .. } = range
   if kind is :routine {
     overdue = @timetable.withdraw(range.due, range.end_of_past(now))
@@ -243,6 +252,12 @@ fn Series.call_off(edit self, range: Range) -> Special? {
 
 // Owes again the special that an excuse called off. Returns false if it's too late for that.
 pub fn Series.reinstate(edit self, number: Int, special: Special, now: Minute) -> Bool {
+  claim @is_no_later_than(old self, now)
+  claim result == (special.due() >= now and (old @called_off_by).has(number))
+  claim every call: Call {
+    @awaits(call) == ((old self).awaits(call) or (result and special.calls.has(call)))
+  }
+
   if special.due() < now or not @called_off_by.has(number) { return false }
   calls = special.calls + (@special?.calls else [])
   @special = Special { calls: calls.sorted_by(call => call.raised_at) }
@@ -285,4 +300,29 @@ pub spec fn Series.is_no_later_than(self, was: Series, now: Int) -> Bool {
 spec fn Series.keeps_special(self, was: Series, now: Int) -> Bool {
   earlier = was.special else return true
   @special is some(special) and min(now, earlier.due()) <= special.due() <= earlier.due()
+}
+
+// This owes what `was` did, less the overdue routine deadlines in the range, or the changes that
+// are due in it if their special was.
+pub spec fn Series.is_left_by(self, range: Range, type_id: Str, was: Series, now: Int) -> Bool {
+  keeps_routine = every deadline: Int {
+    is_excused = range.includes(type_id, :routine, deadline) and deadline < now
+    @timetable.owes(deadline) == (was.timetable.owes(deadline) and not is_excused)
+  }
+
+  is_called_off = was.special is some(special) and range.includes(type_id, :special, special.due())
+  keeps_changes = every call: Call {
+    @awaits(call) == (was.awaits(call) and not (is_called_off and range.has(call.due)))
+  }
+
+  keeps_routine and keeps_changes
+}
+
+// `upcoming` has just the changes that `was` no longer awaits, if its special hadn't passed.
+pub spec fn Series.accounts_for(self, upcoming: Upcoming?, was: Series, now: Int) -> Bool {
+  is_ahead = was.special is some(special) and special.due() >= now
+  every call: Call {
+    (upcoming is some(called_off) and called_off.special.calls.has(call))
+      == (is_ahead and was.awaits(call) and not @awaits(call))
+  }
 }

@@ -8,7 +8,7 @@ import server/store
 import ./accounts { Role }
 import ./bulletin { Bulletin, Correction, is_listed, Issue, Kind, Missed }
 import ./cycle { Span }
-import ./excuse { Coverage, Covered, Excuse, Range, Revocation, Source }
+import ./excuse { Coverage, Covered, Excuse, is_covered, Range, Revocation, Source }
 import ./minutes { Minute, minute_of }
 import ./names { Name, Remark, Slug }
 import ./position { Position, Stamp }
@@ -307,6 +307,8 @@ pub State is saved_state.Stored {
       proved require loses_nothing(before, after, now)
       proved require blames_fairly(before, after, now)
       proved require releases_fairly(before, after, now)
+      proved require excuses_fairly(before, after, now)
+      proved require revokes_fairly(before, after, now)
       proved require if before.follows_rulebook() { after.follows_rulebook() }
       proved require if before.keeps_pace(now) { after.keeps_pace(now) }
     }
