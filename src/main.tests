@@ -1991,6 +1991,34 @@ test "it agrees through a long and busy history too" (edition: Edition, seed: u6
   compare_with_model(edition, List.filled_by(160, _ => draw_step(edit rng)))
 }
 
+// Little time passes, so that specials are called off and owed again before their deadlines.
+fn draw_step_for_specials(edit rng: random.Rng) -> Step {
+  type_id = draw(edit rng, TypeId.all)
+  match rng.below(20) {
+    0..=1 => :pass(:brief)
+    2..=6 => {
+      strength = draw(edit rng, Strength.all)
+      :move(:alfred, strength, draw(edit rng, Place.all), draw(edit rng, Sector.all), :prompt)
+    }
+    7..=11 =>
+      :excuse(:alfred, type_id, :special, draw(edit rng, [Reach.everything, :around, :ahead]))
+    12..=14 => :revoke(:alfred, rng.below(3))
+    15 => :issue(:alfred, type_id, :special, draw(edit rng, [Delay.prompt, :slow]))
+    16 => draw(edit rng, [
+      Step.hand_over(:alfred),
+      :issue(:alfred, type_id, :final_for_series, :prompt),
+    ])
+    17 => :replace_rules(rng.below(3))
+    else => :reopen(:alfred)
+  }
+}
+
+test "it agrees while specials are called off and owed again" (edition: Edition, seed: u64) {
+  set_time_limit(5m)
+  var rng = random.new(seed)
+  compare_with_model(edition, List.filled_by(120, _ => draw_step_for_specials(edit rng)))
+}
+
 // ## Every route
 
 // Everyone at the center shares its data, so these "customers" are just sets of staff.
