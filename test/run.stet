@@ -72,7 +72,7 @@ data Issued is Json { number: Int }
 data Deadline is Json { kind: Text }
 data Desk is Json { deadlines: List<Deadline> }
 data Desks is Json { desks: List<Desk> }
-data Totals is Json { on_time: Int }
+data Totals is Json { on_time: Int, excused: Int }
 data Record is Json { totals: Totals }
 
 // Returns the storm's id. Its wind rises quickly, so each of its types owes a special too.
@@ -86,6 +86,17 @@ fn open_storm(api: web.Client, index: Int) -> Text {
 fn issue_special(api: web.Client, id: Str, index: Int) -> Int {
   body = json.object().put("bulletin_type", "type-{index}").put("kind", "special").finish()
   api.post_json<Issued>("/storms/{id}/bulletins", body).number
+}
+
+// Returns the excuse's number. Its reason is as long as one can be.
+fn call_off(api: web.Client, id: Str, index: Int) -> Int {
+  body = json.object()
+    .put("bulletin_type", "type-{index}")
+    .put("kind", "special")
+    .put("due", "1970-01-01T00:00:00Z")
+    .put("last_due", "9999-12-31T23:59:00Z")
+    .put("reason", "🌀".repeat(2_000))
+  api.post_json<Issued>("/storms/{id}/excuses", body.finish()).number
 }
 
 fn main() {
@@ -102,14 +113,23 @@ fn main() {
     panic("the numbers have a gap")
   }
 
+  // All of another storm's specials are called off at once, and one is then owed again.
+  excuses = tasks.map_index(type_count, index => call_off(api, ids[1], index))
+  if excuses.sorted() != numbers.sorted() { panic("the excuses' numbers have a gap") }
+  _ = api.post_json<Issued>("/storms/{ids[1]}/excuses/1/revoke", `{"reason": "A mistake."}`)
+  excused = type_count - 1
+
   // All of it is really on the disk.
   _ = exec.stop(server, :kill, 0s)
   server = start()
   owed = api.get_json<Desks>("/desks").desks.sum(desk => desk.deadlines.size)
-  if owed != 2 * storm_count * type_count - type_count { panic("{owed} deadlines are owed") }
-  if api.get_json<Record>("/seasons/2027/record").totals.on_time != type_count {
-    panic("a bulletin is lost")
+  if owed != 2 * storm_count * type_count - type_count - excused {
+    panic("{owed} deadlines are owed")
   }
+
+  totals = api.get_json<Record>("/seasons/2027/record").totals
+  if totals.on_time != type_count { panic("a bulletin is lost") }
+  if totals.excused != excused { panic("{totals.excused} deadlines are excused") }
 
   if exec.stop(server, :term, 10s) is not :exited(0) { panic("the server didn't stop cleanly") }
 }
