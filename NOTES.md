@@ -1,11 +1,11 @@
 # Notes
 
 ## Open questions for the owner
-- One excuse can cover past lapses and also call off an upcoming special. Once it's too late to owe that special again, should the lapses still be revocable? For now the whole revocation gets `too_late`, so they stay excused for good.
+- A deadline can fall due after the neighbor accepted, and be excused before the acknowledgement is logged. If that excuse is revoked, should the deadline be released? For now it's missing, as it is with a backdated final bulletin, since an acknowledgement only settles what's still on the desks.
 
 ## Rules that must always hold
 1. A worsening storm never postpones a bulletin that's already due. Nor does a weakening one, a lifted warning or a new rulebook. An excuse may take a deadline off the desk, but only as rule 9 allows.
-2. We go on owing a storm's bulletins until a final bulletin is issued or a handover is acknowledged.
+2. We go on owing a storm's bulletins until a final bulletin is issued or a handover is acknowledged. An acknowledgement counts from when the neighbor accepted.
 3. Each storm's bulletins are numbered 1, 2, 3 and so on, with no gap and no repeat.
 4. A correction never satisfies a deadline.
 5. No deadline slips by unrecorded: once it has passed, it was met on time, or it's in the season's record as just one of late, missing, released and excused. There's no exception.
@@ -14,6 +14,8 @@
 8. No bulletin is credited with a sudden change that happened after it went out.
 9. An excuse never moves or removes a routine deadline that hasn't passed, never ends a type that a storm owes, and never calls off a change outside its range.
 10. Only a supervisor or an admin excuses or revokes, and who did it, when and why is never lost.
+11. An acknowledgement never lets us off a deadline that was due before the neighbor accepted.
+12. A handover is never accepted before it was offered, and when its answer was really logged is never lost.
 
 ## Other rules that a user would notice
 - Times are rounded down to the minute, so 06:00:59 is on time for 06:00. None may be in the future, except in an excuse's range, and a bulletin can't be dated before its storm was opened or reopened.
@@ -34,8 +36,10 @@
 - Closing a storm drops the deadlines that haven't passed, clears its warnings and cancels any handover that's waiting. Only corrections, excuses, revocations and a new name are then accepted, until it's reopened.
 - A bulletin of a type that the storm doesn't owe is refused.
 - A type that's removed from the rulebook stays owed, on its last cycle, until its final bulletin. If a type moves to another desk, what's overdue moves with it.
-- A handover can be offered to any neighbor, wherever the storm is, but only one can be waiting. Its acknowledgement takes effect when it's logged. A storm that's taken over from a neighbor starts at our number 1.
+- A handover can be offered to any neighbor, wherever the storm is, but only one can be waiting. A storm that's taken over from a neighbor starts at our number 1.
 - Neighboring centers have no accounts. One of our forecasters logs the acknowledgement, with the name of the person who gave it.
+- A deadline that fell due after the neighbor accepted, or in that minute, and had passed when the acknowledgement was logged, is in the record as released, as rule 5 requires.
+- An acknowledgement with no `accepted_at` is checked like any other. So if the server's clock is set back to before the offer or a bulletin, it's refused until the clock catches up.
 - A box includes its south and west edges, and crosses the date line if `west` is greater than `east`. Where areas overlap, the first neighbor in the rulebook has the storm.
 - A season is a label that's given when a storm is opened, and it has one storm of each name, whatever the case. An unknown season or desk gets 404.
 - An excuse covers what was there when it was logged. If a deadline with the same time arises later, it needs an excuse of its own. So does one that an excuse passed over as already excused, once the earlier excuse is revoked.
