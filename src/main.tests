@@ -1622,6 +1622,32 @@ test "it's too late to revoke once the special's deadline has passed, or its typ
   })
 }
 
+const handover_json = `
+  {"bulletin_types": [{"id": "advisory", "desk": "public", "every_minutes": 360,
+    "special": {"within_minutes": 45, "on_landfall": true, "wind_rise_kt": 30}}],
+  "neighbors": [{"id": "nadi", "area": [{"south": -25, "north": 0, "west": 160, "east": -120}]}]}
+  `
+
+test "a revocation that's too late for a special leaves the excuse's past lapses excused too" {
+  with_server(() => {
+    (ann, sue) = open_supervised_center(handover_json)
+    storm = open_storm(ann, "Alfred", 45, 600)
+    wait_until("09:15")
+    _ = log_position(ann, storm, position(45, 0))
+    wait_until("10:10")
+    expect issue(ann, storm, special()).int_at("met.0.minutes_late") == 10
+    wait_until("10:15")
+    _ = log_position(ann, storm, position(80, 0))
+    wait_until("10:20")
+    expect excuse(sue, storm, specials("10:00", "11:00")).int_at("count") == 2
+
+    wait_until("11:01")
+    refusal = revoke(sue, storm, 1)
+    expect refusal.status() == 409 and refusal.text_at("error") == "too_late"
+    expect totals(ann) == Tally { excused: 2 }
+  })
+}
+
 test "when two excuses race a late bulletin, the deadline is excused just once" {
   with_server(() => {
     (ann, sue) = open_supervised_center()
