@@ -1684,6 +1684,30 @@ test "whatever fails, an excuse and a revocation that are sent at once and retri
   })
 }
 
+// ## When the neighbor accepted
+
+// Opens a storm at 09:00, and offers it at 10:00.
+fn offered_storm(ann: TestClient) -> Text {
+  storm = open_storm(ann, "Alfred", 45, 600)
+  wait_until("10:00")
+  expect offer(ann, storm, "nadi").status() == 201
+  storm
+}
+
+test "an acknowledgement that gives no time was accepted when it's logged" {
+  with_server(() => {
+    ann = open_center(handover_json)
+    storm = offered_storm(ann)
+    expect not ann.get(storm).contains("accepted_at")
+    expect not ann.get("/handovers").contains("accepted_at")
+
+    wait_until("11:20")
+    done = acknowledge(ann, storm, 1)
+    expect done.text_at("handovers.0.accepted_at") == today("11:20")
+    expect done.text_at("handovers.0.answered_at") == today("11:20")
+  })
+}
+
 // ## Generated histories
 
 type Step =

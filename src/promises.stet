@@ -14,7 +14,7 @@ spec fn new_bulletin(before: State, after: State, id: Str) -> Bulletin? {
 
 spec fn is_acknowledged(before: State, after: State, id: Str) -> Bool {
   before.storms.row(id)?.handovers.last()?.progress is some(:offered)
-    and after.storms.row(id)?.handovers.last()?.progress is some(:acknowledged(_, _))
+    and after.storms.row(id)?.handovers.last()?.progress is some(:acknowledged(_))
 }
 
 spec fn new_excuse(before: State, after: State, key: (Text, Int)) -> Excuse? {

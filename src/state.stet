@@ -326,7 +326,7 @@ fn State.keeps_deadlines(
   now: Minute,
 ) -> Bool {
   is_handed_over = was.pending_handover() is not none
-    and storm.handovers.last()?.progress is some(:acknowledged(_, _))
+    and storm.handovers.last()?.progress is some(:acknowledged(_))
   if is_handed_over { return true }
 
   new_bulletin = @bulletins.get((id, was.last_number + 1))

@@ -3,7 +3,7 @@ import error
 import server/store
 import ./bulletin { Bulletin, due_from, is_listed, Issue, Kind, Missed }
 import ./excuse { Range, Upcoming }
-import ./handover { Handover, Progress }
+import ./handover { Acceptance, Handover, Progress }
 import ./minutes { Minute }
 import ./names { Name, Slug }
 import ./position { Position, Stamp }
@@ -415,7 +415,8 @@ pub fn Storm.acknowledge_handover(
   claim if fails { identical(self, old self) }
 
   @check_pending(number)
-  @handovers[number - 1].progress = :acknowledged(contact, stamp)
+  @handovers[number - 1].progress =
+    :acknowledged(Acceptance { contact, at: stamp.at, logged: stamp })
   @close(:handed_over, stamp.at)
 }
 

@@ -88,17 +88,18 @@ pub data HandoverView is Json {
   status: Text,
   logged_at: Moment,
   logged_by: Text,
+  accepted_at: Moment?,
   answered_at: Moment?,
   answer_logged_by: Text?,
   contact: Text?,
 }
 
 pub fn handover_view(number: Int, handover: Handover) -> HandoverView {
-  (status, answer, contact): (Text, Stamp?, Text?) = match handover.progress {
-    :received => ("received", none, none)
-    :offered => ("offered", none, none)
-    :canceled(stamp) => ("canceled", stamp, none)
-    :acknowledged(name, stamp) => ("acknowledged", stamp, name)
+  (status, answer): (Text, Stamp?) = match handover.progress {
+    :received => ("received", none)
+    :offered => ("offered", none)
+    :canceled(stamp) => ("canceled", stamp)
+    :acknowledged(acceptance) => ("acknowledged", acceptance.logged)
   }
 
   HandoverView {
@@ -107,9 +108,10 @@ pub fn handover_view(number: Int, handover: Handover) -> HandoverView {
     status,
     logged_at: moment_of(handover.logged.at),
     logged_by: handover.logged.by,
+    accepted_at: handover.acceptance().map(acceptance => moment_of(acceptance.at)),
     answered_at: answer.map(stamp => moment_of(stamp.at)),
     answer_logged_by: answer?.by,
-    contact,
+    contact: handover.acceptance()?.contact,
   }
 }
 
