@@ -1708,6 +1708,138 @@ test "an acknowledgement that gives no time was accepted when it's logged" {
   })
 }
 
+// `clock` is a time of the first day, such as "09:30" or "09:30:40".
+fn accepted_at(clock: Str) -> json.Writer {
+  seconds = if clock.size > 5 { "" } else { ":00" }
+  json.object().put("contact", "Mere").put("accepted_at", "2027-03-01T{clock}{seconds}Z")
+}
+
+fn accept(client: TestClient, storm: Str, number: Int, clock: Str) -> Reply {
+  client.post("{storm}/handovers/{number}/acknowledge", accepted_at(clock).finish())
+}
+
+fn refusal_of(reply: Reply) -> Text { "{reply.status()} {reply.text_at("error")}" }
+
+test "a handover shows when it was accepted, and also when that was logged and by whom" {
+  with_server(() => {
+    ann = open_center(handover_json)
+    storm = offered_storm(log_in("chief"))
+    wait_until("11:20")
+    done = accept(ann, storm, 1, "11:05:40")
+    expect done.text_at("status") == "handed_over" and deadlines(done) == []
+    expect done.text_at("handovers.0.accepted_at") == today("11:05")
+    expect done.text_at("handovers.0.answered_at") == today("11:20")
+    expect done.text_at("handovers.0.answer_logged_by") == "ann"
+
+    wait_until("12:30")
+    expect entries(ann) == []
+    kill()
+    start([])
+    expect entries(ann) == [] and ann.get(storm).body == done.body
+  })
+}
+
+test "a handover can't be accepted in the future or before its offer, but can in the same minute" {
+  with_server(() => {
+    ann = open_center(handover_json)
+    storm = offered_storm(ann)
+    wait_until("11:20")
+    waiting = ann.get(storm)
+    expect refusal_of(accept(ann, storm, 1, "11:21")) == "400 in_the_future"
+    expect refusal_of(accept(ann, storm, 1, "09:59")) == "409 before_offer"
+    expect ann.get(storm).body == waiting.body
+    expect waiting.text_at("handovers.0.status") == "offered"
+    expect deadlines(waiting) == ["advisory 12:00"]
+    expect accept(ann, storm, 1, each("10:00", "11:20:59")).status() == 200
+  })
+}
+
+test "a deadline from before the neighbor accepted is missing" {
+  with_server(() => {
+    ann = open_center(handover_json)
+    storm = offered_storm(ann)
+    wait_until("12:40")
+    expect accept(ann, storm, 1, each("12:30", "12:01")).status() == 200
+    expect deadlines(ann.get("/desks/public")) == []
+    expect entries(ann) == ["missing 12:00"]
+    expect ann.get(record_path).json_at("lapses.0.is_still_owed") == "false"
+  })
+}
+
+test "a handover can't be accepted before a bulletin, but can before a position or a warning" {
+  with_server(() => {
+    ann = open_center(handover_json)
+    storm = offered_storm(ann)
+    wait_until("11:40")
+    _ = issue(ann, storm)
+    wait_until("11:50")
+    expect log_position(ann, storm, position(45, 650)).status() == 201
+    expect ann.put("{storm}/warnings/north", `{"level": "watch"}`).status() == 200
+    wait_until("11:55")
+    expect refusal_of(accept(ann, storm, 1, "11:39")) == "409 not_last"
+    expect refusal_of(accept(ann, storm, 1, "09:59")) == "409 before_offer"
+    expect accept(ann, storm, 1, "11:40").status() == 200
+    expect totals(ann) == Tally { on_time: 1 }
+  })
+}
+
+test "the time is checked against the offer that's answered, and only if that's waiting" {
+  with_server(() => {
+    ann = open_center(handover_json)
+    storm = offered_storm(ann)
+    wait_until("10:30")
+    expect ann.post("{storm}/handovers/1/cancel", "").status() == 200
+    wait_until("11:00")
+    expect offer(ann, storm, "nadi").status() == 201
+    wait_until("11:20")
+    expect refusal_of(accept(ann, storm, 1, "10:15")) == "409 not_pending"
+    expect refusal_of(accept(ann, storm, 2, "10:15")) == "409 before_offer"
+    expect refusal_of(accept(ann, storm, 1, "11:21")) == "409 not_pending"
+    expect accept(ann, storm, 3, "11:21").status() == 404
+    expect accept(ann, "/storms/none", 1, "11:21").status() == 404
+
+    done = accept(ann, storm, 2, "11:10")
+    expect done.text_at("handovers.1.accepted_at") == today("11:10")
+    expect not done.json_at("handovers.0").contains("accepted_at")
+  })
+}
+
+test "a deadline that passed between the acceptance and its logging is in the record as released" {
+  with_server(() => {
+    ann = open_center(handover_json)
+    storm = offered_storm(log_in("chief"))
+    wait_until("12:40")
+    clock = each("11:30", "12:00")
+    expect accept(ann, storm, 1, clock).status() == 200
+
+    record = ann.get(record_path)
+    expect totals(ann) == Tally { released: 1 }
+    expect record.json_at("by_desk.public") == record.json_at("totals")
+    expect record.json_at("lapses.0")
+      == json.object()
+        .put("status", "released")
+        .put("due", today("12:00"))
+        .put("storm_id", storm.trim_prefix("/storms/"))
+        .put("storm", "Alfred")
+        .put("desk", "public")
+        .put("bulletin_type", "advisory")
+        .put("kind", "routine")
+        .put("count", 1)
+        .put("last_due", today("12:00"))
+        .put("handover", 1)
+        .put("accepted_at", today(clock))
+        .put("logged_at", today("12:40"))
+        .put("logged_by", "ann")
+        .finish()
+
+    kill()
+    start([])
+    back = json.object().object("position", position(45, 600)).put("from_center", "nadi").finish()
+    expect not ann.post("{storm}/reopen", back).json_at("handovers.1").contains("accepted_at")
+    expect ann.get(record_path).body == record.body
+  })
+}
+
 // ## Generated histories
 
 type Step =

@@ -3,6 +3,7 @@ import json { Json }
 import ./bulletin { Bulletin, is_listed, Kind, Missed }
 import ./cycle { Span }
 import ./excuse { Coverage, Source }
+import ./handover { Acceptance }
 import ./minutes { Minute }
 import ./position { Stamp }
 import ./state { State }
@@ -12,14 +13,17 @@ import ./storm { Storm }
 pub type Outcome =
   | late(number: Int, issued_at: Minute)
   | missing(deadlines: Span, is_still_owed: Bool)
-  | released(deadlines: Span, by: Final)
+  | released(deadlines: Span, by: Ending)
   | excused(deadlines: Span, excuse: Int, was: Was)
 
 // What an excused deadline would otherwise be.
 pub type Was = late(number: Int, issued_at: Minute) | missing | upcoming
 
-// A final bulletin that was logged after some of the deadlines that it ended had passed.
-pub data Final { number: Int, issued_at: Minute, logged: Stamp }
+pub type EndingKind = final_bulletin | handover
+
+// A final bulletin or a handover, which is dated `at` but was logged after some of the deadlines
+// that it ended had passed.
+pub data Ending { kind: EndingKind, number: Int, at: Minute, logged: Stamp }
 
 pub data Lapse {
   due: Minute,
@@ -109,6 +113,7 @@ fn Record.add_storm(edit self, state: State, id: Str, storm: Storm, now: Minute)
   @add_saved_missed(state, id, storm, coverage)
   @add_overdue(id, storm, now)
   @add_called_off(state, id, storm)
+  @add_saved_releases(state, id, storm)
 }
 
 fn Record.add_saved_bulletins(edit self, state: State, id: Str, storm: Storm, coverage: Coverage) {
@@ -123,7 +128,14 @@ fn Record.add_saved_bulletins(edit self, state: State, id: Str, storm: Storm, co
 
     (number, bulletin) = (row.key().1, row.value())
     @add_met(id, storm, number, bulletin, coverage)
-    @add_released(id, storm, number, bulletin)
+    final = Ending {
+      kind: :final_bulletin,
+      number,
+      at: bulletin.issued_at,
+      logged: bulletin.logged,
+    }
+
+    @add_released(id, storm, bulletin.released, final)
   }
 }
 
@@ -230,6 +242,15 @@ fn Record.add_called_off(edit self, state: State, id: Str, storm: Storm) {
   }
 }
 
+fn Record.add_saved_releases(edit self, state: State, id: Str, storm: Storm) {
+  for row in state.releases.all().under(id) {
+    number = row.key().1
+    Acceptance { at, logged, .. } = storm.handovers[number - 1].acceptance()
+      else panic("only an acknowledged handover releases deadlines")
+    @add_released(id, storm, row.value().runs, Ending { kind: :handover, number, at, logged })
+  }
+}
+
 fn Record.add_met(
   edit self,
   id: Str,
@@ -275,19 +296,16 @@ fn Record.add_met(
   }
 }
 
-fn Record.add_released(edit self, id: Str, storm: Storm, number: Int, bulletin: Bulletin) {
-  claim @adds(old self, id, charge => charge.is_released_in(bulletin))
+fn Record.add_released(edit self, id: Str, storm: Storm, runs: [Missed], ending: Ending) {
+  claim @adds(old self, id, charge => charge.is_released_in(runs))
 
-  for done, run in bulletin.released {
-    invariant @adds(old self, id, charge => {
-      charge.is_released_in(Bulletin { ..bulletin, released: bulletin.released[..done] })
-    })
+  for done, run in runs {
+    invariant @adds(old self, id, charge => charge.is_released_in(runs[..done]))
 
     count = run.deadlines.count()
     @by_desk.get_or_insert(run.desk, Totals {}).released += count
     @totals.released += count
-    final = Final { number, issued_at: bulletin.issued_at, logged: bulletin.logged }
-    @lapses.push(lapse_of(id, storm, run, :released(run.deadlines, final)))
+    @lapses.push(lapse_of(id, storm, run, :released(run.deadlines, ending)))
   }
 }
 
@@ -365,8 +383,8 @@ spec fn Charge.is_late_in(self, bulletin: Bulletin, is_excused: Bool) -> Bool {
     and @deadline < bulletin.issued_at
 }
 
-spec fn Charge.is_released_in(self, bulletin: Bulletin) -> Bool {
-  @status is :released and bulletin.releases(@bulletin_type, @kind, @deadline)
+spec fn Charge.is_released_in(self, runs: [Missed]) -> Bool {
+  @status is :released and is_listed(runs, @bulletin_type, @kind, @deadline)
 }
 
 spec fn Charge.is_missed_in(self, missed: Missed) -> Bool {
@@ -380,7 +398,7 @@ spec fn Charge.is_excused_in(self, run: Missed) -> Bool {
 spec fn Charge.is_in_bulletin(self, state: State, id: Str, number: Int) -> Bool {
   is_excused = state.is_excused(id, :met(number, @kind), @deadline)
   state.bulletins.row((id, number)) is some(bulletin)
-    and (@is_late_in(bulletin, is_excused) or @is_released_in(bulletin))
+    and (@is_late_in(bulletin, is_excused) or @is_released_in(bulletin.released))
 }
 
 spec fn Charge.is_in_missed_row(self, state: State, id: Str, index: Int) -> Bool {

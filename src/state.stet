@@ -9,6 +9,7 @@ import ./accounts { Role }
 import ./bulletin { Bulletin, Correction, is_listed, Issue, Kind, Missed }
 import ./cycle { Span }
 import ./excuse { Coverage, Covered, Excuse, is_covered, Range, Revocation, Source }
+import ./handover { Acceptance, Release }
 import ./minutes { Minute, minute_of }
 import ./names { Name, Remark, Slug }
 import ./position { Position, Stamp }
@@ -50,6 +51,9 @@ pub type State {
   // both by storm and the excuse's number
   pub readonly excuses: store.Table<(Text, Int), Excuse> = store.Table(),
   pub readonly revocations: store.Table<(Text, Int), Revocation> = store.Table(),
+
+  // By storm and the handover's number. They aren't in the storm, which most changes write whole.
+  pub readonly releases: store.Table<(Text, Int), Release> = store.Table(),
 }
 
 pub State is store.Tables
@@ -194,10 +198,11 @@ pub fn State.cancel_handover(edit self, id: Str, number: Int, stamp: Stamp) {
   @storms.put(id, storm)
 }
 
-pub fn State.acknowledge_handover(edit self, id: Str, number: Int, contact: Name, stamp: Stamp) {
+pub fn State.acknowledge_handover(edit self, id: Str, number: Int, acceptance: Acceptance) {
   var storm = @storm(id)
-  missed = storm.acknowledge_handover(number, contact, stamp)
+  (missed, released) = storm.acknowledge_handover(number, acceptance)
   @storms.put(id, storm)
+  if not released.is_empty() { @releases.insert((id, number), Release { runs: released }) }
   @record_missed(id, missed)
 }
 
@@ -235,8 +240,17 @@ pub State is saved_state.Stored {
   // If a change breaks one of these, nothing is saved.
   fn rules(before: State, after: State, edit tx: Tx) {
     // A new table won't compile until it's listed here.
-    State { rulebooks, storms, positions, bulletins, missed, corrections, excuses, revocations } =
-      after
+    State {
+      rulebooks,
+      storms,
+      positions,
+      bulletins,
+      missed,
+      corrections,
+      excuses,
+      revocations,
+      releases,
+    } = after
 
     is_supervisor = tx.role >= Role.supervisor.rank
     by_supervisor = rulebooks.all_changes(before.rulebooks, (_, _, _) => is_supervisor)
@@ -254,6 +268,7 @@ pub State is saved_state.Stored {
       and corrections.all_old_rows(before.corrections, _ => false)
       and excuses.all_old_rows(before.excuses, _ => false)
       and revocations.all_old_rows(before.revocations, _ => false)
+      and releases.all_old_rows(before.releases, _ => false)
     kept_log = tx.keeps_rule("what was logged is never edited or removed", is_only_added)
     proved require kept_log
 

@@ -4,7 +4,7 @@ import server/store
 import ./bulletin { Bulletin, due_from, is_listed, Issue, Kind, Missed }
 import ./excuse { Range, Upcoming }
 import ./handover { Acceptance, Handover, Progress }
-import ./minutes { Minute }
+import ./minutes { check_not_future, Minute }
 import ./names { Name, Slug }
 import ./position { Position, Stamp }
 import ./rulebook { Rulebook, Threat, WarningLevel }
@@ -400,24 +400,33 @@ pub fn Storm.cancel_handover(edit self, number: Int, stamp: Stamp) {
   @cancel_pending_handover(stamp)
 }
 
-// Ends all that the storm owes, and returns what was already overdue.
+// Ends all that the storm owes. Returns what was overdue when the neighbor accepted, and what has
+// passed since then.
 pub fn Storm.acknowledge_handover(
   edit self,
   number: Int,
-  contact: Name,
-  stamp: Stamp,
-) -> List<Missed> {
+  acceptance: Acceptance,
+) -> (List<Missed>, List<Missed>) {
   claim if succeeds {
     (old self).pending_handover() is not none and number == @handovers.size
   }
 
-  claim if succeeds { lists_overdue(result, old self, stamp.at) }
+  claim if succeeds { lists_overdue(result.0, old self, acceptance.at) }
   claim if fails { identical(self, old self) }
 
   @check_pending(number)
-  @handovers[number - 1].progress =
-    :acknowledged(Acceptance { contact, at: stamp.at, logged: stamp })
-  @close(:handed_over, stamp.at)
+  check_not_future(acceptance.at, acceptance.logged.at)
+  if acceptance.at < @handovers[number - 1].logged.at {
+    fail error.conflict("That handover hadn't been offered at that time.", "before_offer")
+  }
+
+  if @last_number > 0 and acceptance.at < @last_issued_at {
+    fail error.conflict("The storm has a bulletin from after that time.", "not_last")
+  }
+
+  released = due_from(@overdue(acceptance.logged.at), acceptance.at)
+  @handovers[number - 1].progress = :acknowledged(acceptance)
+  (@close(:handed_over, acceptance.at), released)
 }
 
 // An answer names its handover, so that a late one can't be taken for the answer to a newer offer.

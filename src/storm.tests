@@ -206,7 +206,11 @@ fn Scene.interrupt(edit self, ending: Ending) {
     :handover => {
       with_nadi = Rulebook { ..@rules, neighbors: [Neighbor { id: "nadi", area: [] }] }
       @storm.offer_handover("nadi", with_nadi, logged)
-      _ = @storm.acknowledge_handover(@storm.handovers.size, "Mere", logged)
+      _ = @storm.acknowledge_handover(@storm.handovers.size, Acceptance {
+        contact: "Mere",
+        at: @now,
+        logged,
+      })
     }
   }
 

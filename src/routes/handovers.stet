@@ -2,6 +2,8 @@
 import json { Json }
 import server/http { Request, Response, SignedIn }
 import server/verbs { Verbs }
+import /src/handover { Acceptance }
+import /src/minutes { minute_of }
 import /src/names { Name, Slug }
 import /src/state { database }
 import ./inputs { stamp_of }
@@ -51,7 +53,7 @@ fn offer(caller: SignedIn<Text>, request: Request, id: Str, sent: Offer) -> Resp
 }
 
 // `contact` is the person at the other center who accepted the storm.
-data Acknowledgement is Json { contact: Name }
+data Acknowledgement is Json { contact: Name, accepted_at: Moment? = none }
 
 fn acknowledge(
   caller: SignedIn<Text>,
@@ -61,7 +63,9 @@ fn acknowledge(
   sent: Acknowledgement,
 ) -> Response {
   database.write(request, caller, (state, tx) => {
-    state.acknowledge_handover(id, number, sent.contact, stamp_of(tx))
+    logged = stamp_of(tx)
+    at = sent.accepted_at.map(minute_of) else logged.at
+    state.acknowledge_handover(id, number, Acceptance { contact: sent.contact, at, logged })
     respond_with_storm(200, state, tx, id)
   })
 }

@@ -1,9 +1,8 @@
 // What several routes read from a request.
-import error
 import json { Json }
 import server/http
 import server/saved_state { Tx }
-import /src/minutes { Minute, minute_of }
+import /src/minutes { check_not_future, Minute, minute_of }
 import /src/position { Latitude, Longitude, Position, Stamp }
 import /src/rulebook { Kilometers, Knots }
 
@@ -18,10 +17,7 @@ pub fn stamp_of(tx: Tx) -> Stamp {
 // Reads the time at which something happened. It's `now` if none was sent.
 pub fn time_of_event(sent: Moment?, now: Minute) -> Minute {
   minute = sent.map(minute_of) else now
-  if minute > now {
-    fail error.bad_request("That time is in the future.", "in_the_future")
-  }
-
+  check_not_future(minute, now)
   minute
 }
 

@@ -7,7 +7,7 @@ import server/verbs { Verbs }
 import /src/bulletin { Kind }
 import /src/cycle { Span }
 import /src/minutes { Minute, minute_of, moment_of }
-import /src/record { Lapse, record_of, Totals, Was }
+import /src/record { Ending, Lapse, record_of, Totals, Was }
 import /src/state { database, State }
 import ./inputs { PageSize }
 
@@ -18,12 +18,15 @@ data Late { number: Int, issued_at: Moment, minutes_late: Int }
 // A run of `count` deadlines. While they're still owed, a late bulletin can meet the last of them.
 data Missing { count: Int, last_due: Moment, is_still_owed: Bool }
 
-// A run of `count` deadlines, and the final bulletin that released them after they had passed.
+// A run of `count` deadlines, and the final bulletin or the handover that released them after they
+// had passed.
 data Released {
   count: Int,
   last_due: Moment,
-  number: Int,
-  issued_at: Moment,
+  number: Int? = none,
+  issued_at: Moment? = none,
+  handover: Int? = none,
+  accepted_at: Moment? = none,
   logged_at: Moment,
   logged_by: Text,
 }
@@ -59,6 +62,21 @@ fn late_view(due: Minute, number: Int, issued_at: Minute) -> Late {
   Late { number, issued_at: moment_of(issued_at), minutes_late: issued_at - due }
 }
 
+fn released_view(run: Span, ending: Ending) -> Released {
+  Ending { kind, number, at, logged } = ending
+  released = Released {
+    count: run.count(),
+    last_due: moment_of(run.last()),
+    logged_at: moment_of(logged.at),
+    logged_by: logged.by,
+  }
+
+  match kind {
+    :final_bulletin => Released { ..released, number, issued_at: moment_of(at) }
+    :handover => Released { ..released, handover: number, accepted_at: moment_of(at) }
+  }
+}
+
 fn excused_view(state: State, id: Str, run: Span, excuse: Int, was: Was) -> Excused {
   (reason, logged) = state.excuses.read((id, excuse), row => (copy row.reason, copy row.logged))
     else panic("an excuse is never removed")
@@ -86,14 +104,7 @@ fn lapse_view(state: State, lapse: Lapse) -> LapseView {
     :missing(run, is_still_owed) => {
       :missing(Missing { count: run.count(), last_due: moment_of(run.last()), is_still_owed })
     }
-    :released(run, final) => :released(Released {
-      count: run.count(),
-      last_due: moment_of(run.last()),
-      number: final.number,
-      issued_at: moment_of(final.issued_at),
-      logged_at: moment_of(final.logged.at),
-      logged_by: final.logged.by,
-    })
+    :released(run, ending) => :released(released_view(run, ending))
     :excused(run, excuse, was) => :excused(excused_view(state, storm_id, run, excuse, was))
   }
 
