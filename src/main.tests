@@ -1840,6 +1840,106 @@ test "a deadline that passed between the acceptance and its logging is in the re
   })
 }
 
+test "an acknowledgement releases a deadline only if it had passed when that was logged" {
+  with_server(() => {
+    ann = open_center(handover_json)
+    storm = offered_storm(ann)
+    (logged, released) = each(("12:00", 0), ("12:01", 1))
+    wait_until(logged)
+    expect accept(ann, storm, 1, "11:30").status() == 200
+    wait_until("23:00")
+    expect totals(ann) == Tally { released }
+  })
+}
+
+test "a special is missing or released once, by its earliest change" {
+  with_server(() => {
+    ann = open_center(handover_json)
+    storm = offered_storm(ann)
+    _ = log_position(ann, storm, position(45, 0))
+    wait_until("10:30")
+    expect changes(log_position(ann, storm, position(80, 0)))
+      == ["landfall 10:45", "rapid_strengthening 11:15"]
+
+    wait_until("11:30")
+    (clock, status) = each(("10:00", "released"), ("10:45", "released"), ("10:46", "missing"))
+    expect accept(ann, storm, 1, clock).status() == 200
+    expect entries(ann) == ["{status} 10:45"]
+  })
+}
+
+test "an acknowledgement doesn't release a deadline that was excused" {
+  with_server(() => {
+    (ann, sue) = open_supervised_center(handover_json)
+    storm = offered_storm(ann)
+    wait_until("18:30")
+    _ = excuse(sue, storm, range("12:00"))
+    expect accept(ann, storm, 1, "11:30").status() == 200
+    expect entries(ann) == ["excused 12:00 by 1, was missing", "released 18:00"]
+    expect refusal_of(excuse(sue, storm, range("18:00"))) == "409 nothing_to_excuse"
+    expect revoke(sue, storm, 1).status() == 200
+    expect entries(ann) == ["missing 12:00", "released 18:00"]
+  })
+}
+
+test "an offer, a cancellation and a storm that we take over can't be dated" {
+  with_server(() => {
+    ann = open_center(handover_json)
+    storm = offered_storm(ann)
+    wait_until("10:30")
+    dated = json.object().put("accepted_at", today("10:15"))
+    canceled = ann.post("{storm}/handovers/1/cancel", dated.finish())
+    expect canceled.text_at("handovers.0.answered_at") == today("10:30")
+    expect ann.post("{storm}/handovers", dated.put("center", "nadi").finish()).status() == 400
+    taken = dated.put("name", "Freddy").put("season", "2026-27").put("from_center", "nadi")
+    expect ann.post("/storms", taken.object("position", position(40, 900)).finish()).status() == 400
+  })
+}
+
+test "a handover isn't accepted before its offer, even if the clock is set back" {
+  with_server(() => {
+    ann = open_center(handover_json)
+    storm = offered_storm(ann)
+    move_clock(-90m)
+    expect refusal_of(acknowledge(ann, storm, 1)) == "409 before_offer"
+
+    // It's now before the storm was opened, but there's no bulletin to be in the way.
+    _ = ann.post("{storm}/handovers/1/cancel", "")
+    _ = offer(ann, storm, "nadi")
+    expect acknowledge(ann, storm, 2).text_at("handovers.1.accepted_at") == today("08:30")
+  })
+}
+
+test "when a bulletin races an acknowledgement that's dated before it, just one is accepted" {
+  with_server(() => {
+    ann = open_center(handover_json)
+    storm = offered_storm(ann)
+    wait_until("12:30")
+    replies = simulate(only: [], () => tasks.map_index(2, index => {
+      if index == 0 { accept(ann, storm, 1, "11:30") } else { issue(ann, storm) }
+    }))
+
+    if replies[0].status() == 200 {
+      expect refusal_of(replies[1]) == "409 storm_closed" and entries(ann) == ["released 12:00"]
+    } else {
+      expect refusal_of(replies[0]) == "409 not_last" and entries(ann) == ["late 12:00"]
+    }
+  })
+}
+
+test "whatever fails, an acknowledgement that's retried saves each deadline once" {
+  with_server(() => {
+    ann = open_center(handover_json)
+    storm = offered_storm(ann)
+    wait_until("18:30")
+    client = ann.with_header("idempotency-key", "acknowledge")
+    _ = simulate(() => accept(client, storm, 1, "15:00"))
+
+    expect accept(client, storm, 1, "15:00").status() == 200
+    expect entries(ann) == ["missing 12:00", "released 18:00"]
+  })
+}
+
 // ## Generated histories
 
 type Step =
