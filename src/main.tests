@@ -1951,7 +1951,9 @@ type Step =
   | issue(Which, TypeId, Purpose, ago: Delay)
   | correct(Which)
   | offer(Which)
-  | hand_over(Which)
+  | cancel(Which)
+  | acknowledge(Which, ago: Delay)
+  | hand_over(Which)  // an offer, and an acknowledgement that gives no time
   | reopen(Which)
   | excuse(Which, TypeId, Kind, Reach)
   | revoke(Which, Age)
@@ -2083,8 +2085,13 @@ fn History.take_step(edit self, step: Step) {
       path = "{@paths[Int(which)]}/bulletins/{number}/corrections"
       expect @ann.post(path, `{"reason": "A typo."}`).status() == if number > 0 { 201 } else { 404 }
     }
-    :offer(which) => @offer_and_answer(Int(which), is_accepted: false)
-    :hand_over(which) => @offer_and_answer(Int(which), is_accepted: true)
+    :offer(which) => @offer(Int(which))
+    :cancel(which) => @cancel(Int(which))
+    :acknowledge(which, ago) => @acknowledge(Int(which), @now - ago.minutes)
+    :hand_over(which) => {
+      @offer(Int(which))
+      @acknowledge(Int(which), none)
+    }
     :reopen(which) => @reopen(Int(which))
     :excuse(which, type_id, kind, reach) => @excuse(Int(which), type_id.name, kind.name, reach)
     :revoke(which, age) => @revoke(Int(which), @storms[Int(which)].excuse_count - age)
@@ -2128,18 +2135,30 @@ fn History.issue(edit self, index: Int, type_id: Str, purpose: Purpose, at: Int)
   }
 }
 
-fn History.offer_and_answer(edit self, index: Int, is_accepted: Bool) {
-  path = @paths[index]
-  offered = offer(@ann, path, "nadi")
-  expect offered.status() == if @storms[index].is_open { 201 } else { 409 }
-  if not @storms[index].is_open { return }
+fn History.offer(edit self, index: Int) {
+  is_accepted = @storms[index].offer(@now)
+  expect offer(@ann, @paths[index], "nadi").status() == if is_accepted { 201 } else { 409 }
+}
 
-  number = offered.int_at("handovers.size")
-  if is_accepted {
-    expect acknowledge(@ann, path, number).status() == 200
-    @storms[index].close(@now)
+fn History.cancel(edit self, index: Int) {
+  edit storm = @storms[index]
+  reply = @ann.post("{@paths[index]}/handovers/{storm.handover_count}/cancel", "")
+  refusal = if storm.handover_count == 0 { 404 } else { 409 }
+  expect reply.status() == if storm.offered_at is none { refusal } else { 200 }
+  storm.offered_at = none
+}
+
+fn History.acknowledge(edit self, index: Int, at: Int?) {
+  var body = json.object().put("contact", "Mere")
+  if at is some(minute) { body = body.put("accepted_at", "{moment_at(minute)}") }
+  number = @storms[index].handover_count
+  reply = @ann.post("{@paths[index]}/handovers/{number}/acknowledge", body.finish())
+  if @storms[index].acknowledge(at else @now, @now) is some(code) {
+    expect reply.text_at("error") == code
   } else {
-    expect @ann.post("{path}/handovers/{number}/cancel", "").status() == 200
+    expect time.parse(reply.text_at("handovers.{number - 1}.accepted_at"))
+      == moment_at(at else @now)
+    expect time.parse(reply.text_at("handovers.{number - 1}.answered_at")) == moment_at(@now)
   }
 }
 
@@ -2255,7 +2274,7 @@ fn draw_step(edit rng: random.Rng) -> Step {
     41..=42 => :issue(which, type_id, :final_for_series, ago)
     43 => :issue(which, type_id, :final_for_storm, ago)
     44 => :hand_over(which)
-    45 => draw(edit rng, [Step.crash, :correct(which), :offer(which)])
+    45 => draw(edit rng, [Step.crash, :correct(which), :offer(which), :cancel(which)])
     46..=48 => :issue(which, type_id, :both, ago)
     49..=59 => :excuse(which, type_id, draw(edit rng, Kind.all), draw(edit rng, Reach.all))
     60..=64 => :revoke(which, draw(edit rng, [0, 0, 0, 1, 2, 3]))
@@ -2301,6 +2320,23 @@ test "it agrees while specials are called off and owed again" (edition: Edition,
   compare_with_model(edition, List.filled_by(120, _ => draw_step_for_specials(edit rng)))
 }
 
+// Offers are left waiting while other things happen, and are often acknowledged late.
+fn draw_step_for_handovers(edit rng: random.Rng) -> Step {
+  match rng.below(20) {
+    0..=2 => :offer(:alfred)
+    3..=5 => :acknowledge(:alfred, draw(edit rng, [Delay.slow, :forgotten]))
+    6..=8 => :reopen(:alfred)
+    9..=12 => :pass(draw(edit rng, [Pause.brief, :short, :medium]))
+    else => draw_step(edit rng)
+  }
+}
+
+test "it agrees while acknowledgements are logged late" (edition: Edition, seed: u64) {
+  set_time_limit(5m)
+  var rng = random.new(seed)
+  compare_with_model(edition, List.filled_by(120, _ => draw_step_for_handovers(edit rng)))
+}
+
 // ## Every route
 
 // Everyone at the center shares its data, so these "customers" are just sets of staff.
@@ -2328,7 +2364,10 @@ fn set_up_staff(name: Str) -> Customer {
   _ = offer(forecaster, storm, "nadi")
   _ = forecaster.post("{storm}/handovers/2/cancel", "")
   _ = offer(forecaster, storm, "nadi")
-  _ = acknowledge(forecaster, storm, 3)
+  _ = forecaster.post(
+    "{storm}/handovers/3/acknowledge",
+    json.object().put("contact", "Mere").put("accepted_at", "{Clock.now()}").finish(),
+  )
   _ = forecaster.post(
     "{storm}/reopen",
     json.object().object("position", position(40, 900)).finish(),

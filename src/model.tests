@@ -160,17 +160,18 @@ fn Line.compare_wind(edit self, track: [Fix], last_surge: Fix?, fix: Fix) -> Boo
 
 data Ruling { number: Int, logged_at: Int }
 
-pub data Final { number: Int, issued_at: Int, logged_at: Int }
+// A final bulletin or a handover, which took effect at `at`.
+data Ending { is_handover: Bool = false, number: Int, at: Int, logged_at: Int }
 
 // A deadline that's no longer owed, and the number and time of the bulletin that met it, or else
-// the final that released it. `called_off` has the changes of a special that hadn't passed.
+// what released it. `called_off` has the changes of a special that hadn't passed.
 data Outcome {
   type_id: Text,
   desk: Text,
   kind: Text,
   due: Int,
   met_by: (Int, Int)? = none,
-  released_by: Final? = none,
+  released_by: Ending? = none,
   excused_by: Ruling? = none,
   called_off: List<Call> = [],
   has_type_ended: Bool = false,
@@ -229,6 +230,8 @@ pub data Cyclone {
   number: Int = 0,
   last_issued_at: Int = 0,
   outcomes: List<Outcome> = [],
+  handover_count: Int = 0,
+  offered_at: Int? = none,  // of the handover that's waiting
   excuse_count: Int = 0,
   revoked: List<Int> = [],
 }
@@ -338,8 +341,8 @@ pub fn Cyclone.issue(
   if purpose is not :routine { @outcomes += line.issue_special(@number, at) }
   @lines[type_id] = line
 
-  final = Final { number: @number, issued_at: at, logged_at: now }
-  if purpose is :final_for_storm { @close(now, final) }
+  final = Ending { number: @number, at, logged_at: now }
+  if purpose is :final_for_storm { @close(final) }
   if purpose is :final_for_series {
     @outcomes += line.overdue(now).map(outcome => outcome.ended_by(final))
     @end_line(type_id)
@@ -348,17 +351,14 @@ pub fn Cyclone.issue(
   true
 }
 
-// What had passed before a final went out is missing, and the rest is released.
-fn Outcome.ended_by(self, final: Final?) -> Outcome {
-  if final is some(last) and last.issued_at <= @due {
-    Outcome { ..self, released_by: last }
-  } else {
-    self
-  }
+// What had passed before the ending took effect is missing, and the rest is released.
+fn Outcome.ended_by(self, ending: Ending) -> Outcome {
+  if ending.at <= @due { Outcome { ..self, released_by: ending } } else { self }
 }
 
-pub fn Cyclone.close(edit self, now: Int, final: Final? = none) {
-  @outcomes += @overdue(now).map(outcome => outcome.ended_by(final))
+fn Cyclone.close(edit self, ending: Ending) {
+  @outcomes += @overdue(ending.logged_at).map(outcome => outcome.ended_by(ending))
+  @offered_at = none
   @is_open = false
   for type_id in @lines.keys() { @end_line(type_id) }
   @warnings = Map()
@@ -373,6 +373,26 @@ fn Cyclone.end_line(edit self, type_id: Str) {
 
 fn Cyclone.overdue(self, end: Int) -> List<Outcome> {
   @lines.values().flat_map(line => line.overdue(end))
+}
+
+// ## Handovers
+
+// Returns false if the offer is refused.
+pub fn Cyclone.offer(edit self, now: Int) -> Bool {
+  if not @is_open or @offered_at is not none { return false }
+  @handover_count += 1
+  @offered_at = now
+  true
+}
+
+// Answers the latest handover. Returns the code of the refusal, if there is one.
+pub fn Cyclone.acknowledge(edit self, at: Int, now: Int) -> Text? {
+  if @handover_count == 0 { return "not_found" }
+  offered_at = @offered_at else return "not_pending"
+  if at < offered_at { return "before_offer" }
+  if at < @last_issued_at { return "not_last" }
+  @close(Ending { is_handover: true, number: @handover_count, at, logged_at: now })
+  none
 }
 
 // ## Excuses
@@ -508,6 +528,8 @@ pub data Entry is Json {
   status: Text = "missing",
   number: Int? = none,
   issued_at: Moment? = none,
+  handover: Int? = none,
+  accepted_at: Moment? = none,
   logged_at: Moment? = none,
   logged_by: Text? = none,
   minutes_late: Int? = none,
@@ -555,15 +577,16 @@ fn Season.add(edit self, storm: Str, outcome: Outcome, is_still_owed: Bool) {
     })
   }
 
-  if released_by is some(final) {
-    return @lapses.push(Entry {
-      ..entry,
-      status: "released",
-      number: final.number,
-      issued_at: moment_at(final.issued_at),
-      logged_at: moment_at(final.logged_at),
-      logged_by: "ann",
-    })
+  if released_by is some(ending) {
+    logged_at = moment_at(ending.logged_at)
+    released = Entry { ..entry, status: "released", logged_at, logged_by: "ann" }
+    return @lapses.push(
+      if ending.is_handover {
+        Entry { ..released, handover: ending.number, accepted_at: moment_at(ending.at) }
+      } else {
+        Entry { ..released, number: ending.number, issued_at: moment_at(ending.at) }
+      }
+    )
   }
 
   (number, at) = met_by else return @lapses.push(entry)
