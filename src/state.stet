@@ -9,7 +9,7 @@ import ./accounts { Role }
 import ./bulletin { Bulletin, Correction, is_listed, Issue, Kind, Missed }
 import ./cycle { Span }
 import ./excuse { Coverage, Covered, Excuse, is_covered, Range, Revocation, Source }
-import ./handover { Acceptance, Release }
+import ./handover { Acceptance, Handover, Release }
 import ./minutes { Minute, minute_of }
 import ./names { Name, Remark, Slug }
 import ./position { Position, Stamp }
@@ -304,6 +304,13 @@ pub State is saved_state.Stored {
       is_still_owed,
     )
 
+    are_answers_true = storms.all_changes(before.storms, (_, was, storm) => {
+      keeps_answers(was?.handovers else [], storm?.handovers else [], now)
+    })
+
+    kept_answers = tx.keeps_rule("a handover's times are in order, and are kept", are_answers_true)
+    proved require kept_answers
+
     is_owing = storms.all_new_values(
       before.storms,
       storm => (storm.status is :active, storm.series.is_empty()),
@@ -373,4 +380,23 @@ fn is_no_later(series: Series, was: Series, now: Minute) -> Bool {
   if not series.timetable.keeps_deadlines(was.timetable, now) { return false }
   earlier = was.special else return true
   series.special is some(special) and min(now, earlier.due()) <= special.due() <= earlier.due()
+}
+
+// No handover is removed, or added with its answer. Only one that's waiting changes, by getting an
+// answer that's stamped `now`, and it's accepted between its offer and then.
+fn keeps_answers(was: [Handover], handovers: [Handover], now: Minute) -> Bool {
+  handovers.size >= was.size
+    and every index in 0..was.size { keeps_answer(was[index], handovers[index], now) }
+    and handovers[was.size..].all(handover => handover.progress is :offered | :received)
+}
+
+fn keeps_answer(was: Handover, handover: Handover, now: Minute) -> Bool {
+  if handover == was { return true }
+  is_same_offer = Handover { ..handover, progress: :offered } == was
+  is_same_offer and match handover.progress {
+    :acknowledged(acceptance) =>
+      was.logged.at <= acceptance.at <= now and acceptance.logged.at == now
+    :canceled(logged) => logged.at == now
+    :offered | :received => false
+  }
 }

@@ -1,5 +1,6 @@
 // These tests break each rule in `State.rules` on purpose. The routes never do, so nothing else
 // would notice if a rule were weakened or removed.
+import ./area { Neighbor }
 import ./minutes { moment_of }
 import ./position { Stamp }
 import ./rulebook { BulletinType }
@@ -274,4 +275,50 @@ test "only a supervisor revokes, and a revocation is never edited or removed" {
       _ = state.revocations.update(("a", 1), row => { row.reason = "None." })
     }
   }) == "what was logged is never edited or removed"
+}
+
+// ## Handovers
+
+const answer_rule = "a handover's times are in order, and are kept"
+
+fn offered_center(offered_at: Minute) -> State {
+  var state = center()
+  state.set_rulebook(Rulebook { ..six_hourly, neighbors: [Neighbor { id: "nadi", area: [] }] }, 0)
+  state.offer_handover("a", "nadi", Stamp { by: "ann", at: offered_at })
+  state
+}
+
+fn acknowledged_center(offered_at: Minute, accepted_at: Minute, logged_at: Minute) -> State {
+  var state = offered_center(offered_at)
+  logged = Stamp { by: "ann", at: logged_at }
+  state.acknowledge_handover("a", 1, Acceptance { contact: "Mere", at: accepted_at, logged })
+  state
+}
+
+test "an answer can't hide when it was logged, or move its offer to be accepted before it" {
+  for (offered_at, accepted_at, logged_at, is_allowed) in [
+    (600, 600, 800, true),
+    (600, 700, 700, false),
+    (600, 801, 801, false),
+    (500, 550, 800, false),
+  ] {
+    expect broken_rule(offered_center(600), :forecaster, 800, state => {
+      state.storms.put("a", acknowledged_center(offered_at, accepted_at, logged_at).storm("a"))
+    }) == if is_allowed { none } else { some(answer_rule) }
+  }
+
+  expect broken_rule(offered_center(600), :forecaster, 800, state => {
+    state.cancel_handover("a", 1, Stamp { by: "ann", at: 700 })
+  }) == answer_rule
+}
+
+test "an answer and what it released are never edited or removed" {
+  before = acknowledged_center(600, 700, 800)
+  expect broken_rule(before, :admin, 900, state => {
+    other = each(acknowledged_center(600, 700, 900), offered_center(600), center())
+    state.storms.put("a", other.storm("a"))
+  }) == answer_rule
+
+  expect broken_rule(before, :admin, 900, state => state.releases.remove(("a", 1)))
+    == "what was logged is never edited or removed"
 }
