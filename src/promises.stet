@@ -88,6 +88,10 @@ spec fn is_newly_missed(
   }
 }
 
+spec fn new_release(before: State, after: State, key: (Text, Int)) -> Release? {
+  if before.releases.row(key) is none { after.releases.row(key) } else { none }
+}
+
 // Rule 5. A deadline that has passed stays owed, or this change saves what became of it. One that's
 // excused is saved as missed, and the record shows it as excused for as long as the excuse stands.
 spec fn loses_nothing(before: State, after: State, now: Int) -> Bool {
@@ -98,6 +102,9 @@ spec fn loses_nothing(before: State, after: State, now: Int) -> Bool {
         or (new_bulletin(before, after, id) is some(bulletin)
           and (bulletin.meets(type_id, kind, deadline)
             or bulletin.releases(type_id, kind, deadline)))
+        or (after.storms.row(id) is some(storm)
+          and new_release(before, after, (id, storm.handovers.size)) is some(release)
+          and is_listed(release.runs, type_id, kind, deadline))
     }
   }
 }
@@ -114,8 +121,8 @@ spec fn blames_fairly(before: State, after: State, now: Int) -> Bool {
   }
 }
 
-// Nor is a deadline saved as released unless a final bulletin ended it, and it had passed by the
-// time that was logged but not by the time it went out.
+// Nor does a bulletin release a deadline unless it's a final that ended it, and it had passed by
+// the time that was logged but not by the time it went out.
 spec fn releases_fairly(before: State, after: State, now: Int) -> Bool {
   every id: Text, type_id: Text, kind: Kind, deadline: Int {
     if new_bulletin(before, after, id) is some(bulletin)
@@ -124,6 +131,38 @@ spec fn releases_fairly(before: State, after: State, now: Int) -> Bool {
         and bulletin.issued_at <= deadline < now
         and not after.owes(id, type_id, kind, deadline)
         and not is_newly_missed(before, after, id, type_id, kind, deadline)
+    }
+  }
+}
+
+// The acknowledgement that a change logged for a storm.
+spec fn new_acceptance(before: State, after: State, id: Str) -> Acceptance? {
+  if not is_acknowledged(before, after, id) { return none }
+  (try after.storms.row(id)?.handovers.last()).acceptance()
+}
+
+// Rule 11. An acknowledgement saves as missed just what was due before the neighbor accepted, and
+// nothing is owed after it.
+spec fn hands_over_fairly(before: State, after: State) -> Bool {
+  every id: Text, type_id: Text, kind: Kind, deadline: Int {
+    if new_acceptance(before, after, id) is some(acceptance) {
+      not after.owes(id, type_id, kind, deadline)
+        and is_newly_missed(before, after, id, type_id, kind, deadline)
+          == (before.owes(id, type_id, kind, deadline) and deadline < acceptance.at)
+    }
+  }
+}
+
+// A handover releases deadlines only as it's acknowledged, and only those that were owed and had
+// passed by then, but not by the time that the neighbor accepted.
+spec fn handover_releases_fairly(before: State, after: State, now: Int) -> Bool {
+  every id: Text, number: Int, type_id: Text, kind: Kind, deadline: Int {
+    if new_release(before, after, (id, number)) is some(release)
+        and is_listed(release.runs, type_id, kind, deadline) {
+      after.storms.row(id)?.handovers.size == number
+        and new_acceptance(before, after, id) is some(acceptance)
+        and acceptance.at <= deadline < now
+        and before.owes(id, type_id, kind, deadline)
     }
   }
 }

@@ -243,7 +243,13 @@ fn Record.add_called_off(edit self, state: State, id: Str, storm: Storm) {
 }
 
 fn Record.add_saved_releases(edit self, state: State, id: Str, storm: Storm) {
+  claim @adds(old self, id, charge => charge.was_handed_over(state, id))
+
   for row in state.releases.all().under(id) {
+    invariant @adds(old self, id, charge => any number: Int {
+      not _rest.rows_left().has((id, number)) and charge.is_released_by_handover(state, id, number)
+    })
+
     number = row.key().1
     Acceptance { at, logged, .. } = storm.handovers[number - 1].acceptance()
       else panic("only an acknowledged handover releases deadlines")
@@ -416,6 +422,10 @@ spec fn Charge.is_called_off_by(self, state: State, id: Str, number: Int) -> Boo
     and upcoming.special.due() == @deadline
 }
 
+spec fn Charge.is_released_by_handover(self, state: State, id: Str, number: Int) -> Bool {
+  state.releases.row((id, number)) is some(release) and @is_released_in(release.runs)
+}
+
 spec fn Charge.is_in_a_bulletin(self, state: State, id: Str) -> Bool {
   any number: Int { @is_in_bulletin(state, id, number) }
 }
@@ -428,6 +438,10 @@ spec fn Charge.was_called_off(self, state: State, id: Str) -> Bool {
   any number: Int { @is_called_off_by(state, id, number) }
 }
 
+spec fn Charge.was_handed_over(self, state: State, id: Str) -> Bool {
+  any number: Int { @is_released_by_handover(state, id, number) }
+}
+
 spec fn Charge.is_overdue(self, storm: Storm, now: Int) -> Bool {
   @status is :missing and storm.owes(@bulletin_type, @kind, @deadline) and @deadline < now
 }
@@ -437,6 +451,7 @@ spec fn Charge.is_true(self, state: State, id: Str, storm: Storm, now: Int) -> B
     or @was_missed(state, id)
     or @is_overdue(storm, now)
     or @was_called_off(state, id)
+    or @was_handed_over(state, id)
 }
 
 // This shows what `was` did, and these charges against one storm, and nothing else.

@@ -194,11 +194,19 @@ pub fn State.offer_handover(edit self, id: Str, center: Slug, stamp: Stamp) {
 
 pub fn State.cancel_handover(edit self, id: Str, number: Int, stamp: Stamp) {
   var storm = @storm(id)
+  spec was = storm.handovers
   storm.cancel_handover(number, stamp)
+  prove keeps_answers(was, storm.handovers, stamp.at)
   @storms.put(id, storm)
 }
 
 pub fn State.acknowledge_handover(edit self, id: Str, number: Int, acceptance: Acceptance) {
+  claim if succeeds { new_acceptance(old self, self, id) == some(acceptance) }
+  claim if succeeds { hands_over_fairly(old self, self) }
+  claim if succeeds {
+    handover_releases_fairly(old self, self, acceptance.logged.at)
+  }
+
   var storm = @storm(id)
   (missed, released) = storm.acknowledge_handover(number, acceptance)
   @storms.put(id, storm)
@@ -329,6 +337,8 @@ pub State is saved_state.Stored {
       proved require loses_nothing(before, after, now)
       proved require blames_fairly(before, after, now)
       proved require releases_fairly(before, after, now)
+      proved require hands_over_fairly(before, after)
+      proved require handover_releases_fairly(before, after, now)
       proved require excuses_fairly(before, after, now)
       proved require revokes_fairly(before, after, now)
       proved require if before.follows_rulebook() { after.follows_rulebook() }

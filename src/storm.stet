@@ -411,7 +411,19 @@ pub fn Storm.acknowledge_handover(
     (old self).pending_handover() is not none and number == @handovers.size
   }
 
+  claim if succeeds {
+    @handovers.last()?.progress == some(:acknowledged(acceptance))
+  }
+
   claim if succeeds { lists_overdue(result.0, old self, acceptance.at) }
+  claim if succeeds {
+    every type_id: Text, kind: Kind, deadline: Int {
+      is_listed(result.1, type_id, kind, deadline)
+        == ((old self).owes(type_id, kind, deadline)
+          and acceptance.at <= deadline < acceptance.logged.at)
+    }
+  }
+
   claim if fails { identical(self, old self) }
 
   @check_pending(number)
