@@ -55,7 +55,8 @@ fn put_rulebook(api: web.Client, every_minutes: Int) {
       .replace("FASTER", faster)
   })
 
-  rules = json.decode<json.RawJson>("\{\"bulletin_types\": [{types.join(",")}]}")
+  neighbors = `"neighbors": [{"id": "nadi", "area": []}]`
+  rules = json.decode<json.RawJson>("\{\"bulletin_types\": [{types.join(",")}], {neighbors}}")
   _ = api.request("/rulebook", web.Request { method: "PUT", body: :json(json.encode(rules)) })
 }
 
@@ -69,6 +70,8 @@ fn position(wind_kt: Int) -> json.Writer {
 
 data Opened is Json { id: Text }
 data Issued is Json { number: Int }
+data Handover is Json { logged_at: Text, accepted_at: Text? }
+data Storm is Json { handovers: List<Handover> }
 data Deadline is Json { kind: Text }
 data Desk is Json { deadlines: List<Deadline> }
 data Desks is Json { desks: List<Desk> }
@@ -97,6 +100,14 @@ fn call_off(api: web.Client, id: Str, index: Int) -> Int {
     .put("last_due", "9999-12-31T23:59:00Z")
     .put("reason", "🌀".repeat(2_000))
   api.post_json<Issued>("/storms/{id}/excuses", body.finish()).number
+}
+
+// Offers a storm, and logs that the neighbor accepted in the same minute.
+fn hand_over(api: web.Client, id: Str) {
+  offer = api.post_json<Storm>("/storms/{id}/handovers", `{"center": "nadi"}`).handovers[0]
+  body = json.object().put("contact", "Mere").put("accepted_at", offer.logged_at).finish()
+  answer = api.post_json<Storm>("/storms/{id}/handovers/1/acknowledge", body).handovers[0]
+  if answer.accepted_at != offer.logged_at { panic("the time of the handover is lost") }
 }
 
 fn main() {
@@ -130,6 +141,11 @@ fn main() {
   totals = api.get_json<Record>("/seasons/2027/record").totals
   if totals.on_time != type_count { panic("a bulletin is lost") }
   if totals.excused != excused { panic("{totals.excused} deadlines are excused") }
+
+  for id in ids { hand_over(api, id) }
+  if api.get_json<Desks>("/desks").desks.any(desk => not desk.deadlines.is_empty()) {
+    panic("a storm that was handed over is still owed")
+  }
 
   if exec.stop(server, :term, 10s) is not :exited(0) { panic("the server didn't stop cleanly") }
 }
