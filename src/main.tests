@@ -1940,6 +1940,84 @@ test "whatever fails, an acknowledgement that's retried saves each deadline once
   })
 }
 
+// ## The allowance of a bulletin that's logged late
+
+// `extra` has more of the advisory's fields, each with a comma after it.
+fn two_types(extra: Str = "") -> Text {
+  `
+    {"bulletin_types": [
+      {"id": "advisory", "desk": "public", "every_minutes": 360, EXTRA
+        "special": {"within_minutes": 45, "wind_rise_kt": 30, "wind_fall_kt": 30}},
+      {"id": "coastal", "desk": "marine", "every_minutes": 360,
+        "starts_when": {"min_warning": "warning"},
+        "special": {"within_minutes": 45, "wind_rise_kt": 30, "wind_fall_kt": 30}}],
+    "neighbors": [{"id": "nadi", "area": []}]}
+    `.replace("EXTRA", extra)
+}
+
+// The advisory has this cycle from 64 knots.
+fn with_faster_cycle(every_minutes: Int = 60, early_minutes: Int = 30) -> Text {
+  faster = `"faster": [{"when": {"min_wind_kt": 64}, "every_minutes": N}]`
+  two_types("{faster.replace("N", "{every_minutes}")}, \"early_minutes\": {early_minutes},")
+}
+
+fn restart() {
+  kill()
+  start([])
+}
+
+fn log_wind_at(client: TestClient, storm: Str, clock: Str, wind_kt: Int) -> Reply {
+  wait_until(clock)
+  log_position(client, storm, position(wind_kt, 600))
+}
+
+fn dated(clock: Str, type_id: Str = "advisory") -> json.Writer {
+  bulletin(type_id).put("issued_at", today(clock))
+}
+
+test "a forgotten bulletin doesn't get the allowance of a slower cycle that came after it" {
+  with_server(() => {
+    ann = open_center(with_faster_cycle(early_minutes: 120))
+    storm = open_storm(ann, "Alfred", 70, 600)
+    wait_until("11:00")
+    _ = issue(ann, storm)
+    _ = log_wind_at(ann, storm, "11:05", 60)
+    restart()
+
+    wait_until("11:10")
+    forgotten = issue(ann, storm, dated("10:00"))
+    expect forgotten.int_at("number") == 2 and forgotten.json_at("met") == "[]"
+    expect deadlines(ann.get(storm)) == ["advisory 12:00"]
+    wait_until("11:15")
+    expect issue(ann, storm).text_at("met.0.due") == today("12:00")
+  })
+}
+
+test "a forgotten bulletin is held to half of the cycle that it went out on" {
+  with_server(() => {
+    ann = open_center(with_faster_cycle(15))
+    storm = open_storm(ann, "Alfred", 70, 600)
+    wait_until("09:30")
+    _ = issue(ann, storm)
+    _ = log_wind_at(ann, storm, "09:32", 60)
+    wait_until("09:35")
+    expect issue(ann, storm, dated("09:15")).json_at("met") == "[]"
+    expect deadlines(ann.get(storm)) == ["advisory 09:45"]
+  })
+}
+
+test "a rulebook's larger allowance is only for bulletins from that minute on" {
+  with_server(() => {
+    ann = open_center(with_faster_cycle())
+    storm = open_storm(ann, "Alfred", 45, 600)
+    wait_until("11:10")
+    expect log_in("chief").put("/rulebook", with_faster_cycle(early_minutes: 120)).status() == 200
+    wait_until("11:15")
+    expect issue(ann, storm, dated("11:09")).json_at("met") == "[]"
+    expect issue(ann, storm, dated("11:10")).text_at("met.0.due") == today("12:00")
+  })
+}
+
 // ## Generated histories
 
 type Step =
