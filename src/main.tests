@@ -2415,6 +2415,26 @@ test "it agrees while acknowledgements are logged late" (edition: Edition, seed:
   compare_with_model(edition, List.filled_by(120, _ => draw_step_for_handovers(edit rng)))
 }
 
+// Cycles and allowances change often, and most bulletins are logged late.
+fn draw_step_for_allowances(edit rng: random.Rng) -> Step {
+  type_id = draw(edit rng, TypeId.all)
+  match rng.below(20) {
+    0..=5 => :pass(draw(edit rng, [Pause.brief, :brief, :short, :short, :medium]))
+    6..=7 => :replace_rules(rng.below(3))
+    8..=10 =>
+      :move(:alfred, draw(edit rng, Strength.all), draw(edit rng, Place.all), :home, :prompt)
+    11..=13 => :warn(:alfred, :north, rng.choice(Level.all[..rng.below(3)]))
+    14 => :issue(:alfred, type_id, :final_for_series, :prompt)
+    else => :issue(:alfred, type_id, :routine, draw(edit rng, Delay.all))
+  }
+}
+
+test "it agrees while bulletins are logged late" (edition: Edition, seed: u64) {
+  set_time_limit(5m)
+  var rng = random.new(seed)
+  compare_with_model(edition, List.filled_by(120, _ => draw_step_for_allowances(edit rng)))
+}
+
 // ## Every route
 
 // Everyone at the center shares its data, so these "customers" are just sets of staff.

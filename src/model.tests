@@ -115,8 +115,10 @@ fn Line.slot_after(self, start: Int) -> Int {
   minute
 }
 
+fn Line.allowance(self) -> Int { min(@rules.early_minutes, @interval / 2) }
+
 fn Line.retime(edit self, rules: Product, interval: Int, now: Int) {
-  allowance = min(@rules.early_minutes, @interval / 2)
+  allowance = @allowance()
   if min(rules.early_minutes, interval / 2) < allowance {
     for due in @passed + [@next] {
       for at in due - allowance..min(due, now) { @chances.push(Chance { at, due }) }
@@ -181,13 +183,12 @@ fn Line.outcome(self, kind: Str, due: Int, met_by: (Int, Int)? = none) -> Outcom
   Outcome { type_id: @rules.id, desk: @rules.desk, kind, due, met_by }
 }
 
-fn Line.issue_routine(edit self, number: Int, at: Int) -> List<Outcome> {
+fn Line.issue_routine(edit self, number: Int, at: Int, max_lead: Int) -> List<Outcome> {
   owed = @passed + [@next]
   upcoming = owed.first_where(due => due >= at) else panic("`next` is never in the past")
   overdue = owed.last_where(due => due < at)
-  is_allowed = upcoming - at <= min(@rules.early_minutes, @interval / 2)
-    or @chances.has(Chance { at, due: upcoming })
-  is_early = is_allowed and upcoming - at <= at - (overdue else -10_000)
+  is_allowed = upcoming - at <= @allowance() or @chances.has(Chance { at, due: upcoming })
+  is_early = is_allowed and upcoming - at <= min(max_lead, at - (overdue else -10_000))
   met = if is_early { upcoming } else { overdue else return [] }
 
   @passed.retain(due => due > met)
@@ -217,6 +218,8 @@ fn Line.overdue(self, end: Int) -> List<Outcome> {
 
 // ## One storm
 
+data Start { type_id: Text, at: Int, allowance: Int }
+
 pub data Cyclone {
   name: Text,
   season: Text,
@@ -226,6 +229,8 @@ pub data Cyclone {
   opened_at: Int = 0,
   warnings: Map<Text, Level> = Map(),
   lines: Map<Text, Line> = Map(),
+  starts: List<Start> = [],
+  allowances: Map<(Text, Int), Int> = Map(),  // of each type, in each minute that has ended
   last_surges: Map<Text, Fix> = Map(),
   number: Int = 0,
   last_issued_at: Int = 0,
@@ -246,7 +251,8 @@ pub fn Cyclone.open(edit self, fix: Fix, rules: Rules) {
 
 // Lets the minute `now` end.
 pub fn Cyclone.tick(edit self, now: Int) {
-  for _, edit line in @lines {
+  for type_id, edit line in @lines {
+    @allowances[(type_id, now)] = line.allowance()
     if line.next == now {
       line.passed.push(line.next)
       line.next = line.slot_after(line.next)
@@ -273,8 +279,12 @@ pub fn Cyclone.retime(edit self, rules: Rules, now: Int) {
       if @meets(faster.when) { interval = min(interval, faster.every_minutes) }
     }
 
-    @lines.get_or_insert(product.id, Line { rules: product, interval })
-      .retime(product, interval, now)
+    fresh = Line { rules: product, interval }
+    if not @lines.has(product.id) {
+      @starts.push(Start { type_id: product.id, at: now, allowance: fresh.allowance() })
+    }
+
+    @lines.get_or_insert(product.id, fresh).retime(product, interval, now)
   }
 }
 
@@ -314,6 +324,16 @@ pub fn Cyclone.warn(edit self, zone: Str, level: Level?, rules: Rules, now: Int)
   }
 }
 
+// A bulletin has no more allowance than applied at its time, or than its type later started with.
+fn Cyclone.max_lead(self, type_id: Str, at: Int) -> Int {
+  var most = @allowances.get((type_id, at)) else Int.max_value()
+  for start in @starts {
+    if start.type_id == type_id and at < start.at { most = min(most, start.allowance) }
+  }
+
+  most
+}
+
 pub type Purpose = routine | special | both | final_for_series | final_for_storm
 
 // Returns false if the bulletin is refused.
@@ -337,7 +357,10 @@ pub fn Cyclone.issue(
   @number += 1
   @last_issued_at = max(@last_issued_at, at)
   line.last_issued_at = max(line.last_issued_at, at)
-  if purpose is not :special { @outcomes += line.issue_routine(@number, at) }
+  if purpose is not :special {
+    @outcomes += line.issue_routine(@number, at, @max_lead(type_id, at))
+  }
+
   if purpose is not :routine { @outcomes += line.issue_special(@number, at) }
   @lines[type_id] = line
 

@@ -236,3 +236,29 @@ test "the wind calls for the same specials, whether or not a type ends and start
     expect interrupted.advisory().special == steady.advisory().special
   }
 }
+
+// How early the rulebook lets an advisory be just now.
+fn Scene.allowance(self) -> Int {
+  advisory = @rules.bulletin_types[0]
+  min(advisory.early_minutes, advisory.interval_for(@storm.threat()) / 2)
+}
+
+test "no bulletin is earlier for its deadline than was allowed when it went out" (seed: u64) {
+  var rng = random.new(seed)
+  for _ in 0..10 {
+    var scene = draw_scene(edit rng)
+    start = scene.now
+    var allowed = List<Int>()  // in each minute from `start` that has ended
+    for _ in 0..12 {
+      minutes_later = draw(edit rng, [0, 1, 5, 10, 20, 40])
+      allowed.grow_by(minutes_later, scene.allowance())
+      scene.take_event(draw_event(edit rng), minutes_later)
+      if rng.below(4) == 0 { scene.interrupt(:final_for_series) }
+
+      issued_at = max(start, scene.now - rng.below(60))
+      for met in scene.issue(:routine, issued_at).met {
+        expect met.due - issued_at <= (allowed.get(issued_at - start) else scene.allowance())
+      }
+    }
+  }
+}
