@@ -16,12 +16,14 @@
 10. Only a supervisor or an admin excuses or revokes, and who did it, when and why is never lost.
 11. An acknowledgement never lets us off a deadline that was due before the neighbor accepted.
 12. A handover is never accepted before it was offered, and when its answer was really logged is never lost.
+13. Logging a bulletin late never gives it more allowance than it had when it went out.
 
 ## Other rules that a user would notice
 - Times are rounded down to the minute, so 06:00:59 is on time for 06:00. None may be in the future, except in an excuse's range, and a bulletin can't be dated before its storm was opened or reopened.
 - A storm has one sequence of numbers, which all of its types share.
 - A forecaster may date a bulletin earlier than the moment they log it, so each bulletin also shows when it was logged, and by whom.
 - A bulletin that's logged late never clears a deadline that's already saved as missing. If the 12:00 bulletin is logged after the 18:00 one, it takes the next number and meets nothing. If the storm has closed meanwhile, it's refused.
+- A bulletin that's dated before its type ended, and is logged once the type has started again, has the smaller of the allowance that it had and the one that the type started again with.
 - A storm's first deadline, and the first of a new cycle, is the cycle's next time after the current minute. A cycle that doesn't divide a day counts from the start of 1970.
 - An early bulletin covers at most half of a new cycle, even if a time is then in the record twice. If the 12:00 bulletin goes out at 09:00 and the storm then goes hourly, 10:00, 11:00 and 12:00 are all owed, even if it goes straight back to the slow cycle.
 - A position changes the timetable from when it's logged, and not from when it was observed. One that's older than the storm's current position only fills in the track.

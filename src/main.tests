@@ -2018,6 +2018,46 @@ test "a rulebook's larger allowance is only for bulletins from that minute on" {
   })
 }
 
+fn coastal_allowing(early_minutes: Int) -> Text {
+  two_types().replace(`"marine",`, "\"marine\", \"early_minutes\": {early_minutes},")
+}
+
+fn warn_at(client: TestClient, storm: Str, clock: Str) {
+  wait_until(clock)
+  expect client.put("{storm}/warnings/north", `{"level": "warning"}`).status() == 200
+}
+
+fn lift_at(client: TestClient, storm: Str, clock: Str) {
+  wait_until(clock)
+  expect client.delete("{storm}/warnings/north").status() == 200
+}
+
+test "a bulletin from before its type started has the allowance that the type started with" {
+  with_server(() => {
+    ann = open_center(coastal_allowing(60))
+    storm = open_storm(ann, "Alfred", 45, 600)
+    warn_at(ann, storm, "11:10")
+    expect log_in("chief").put("/rulebook", coastal_allowing(120)).status() == 200
+    expect issue(ann, storm, dated("10:59", "coastal")).json_at("met") == "[]"
+    expect issue(ann, storm, dated("11:00", "coastal")).text_at("met.0.due") == today("12:00")
+  })
+}
+
+test "a bulletin gains no allowance from its type ending and starting again" {
+  with_server(() => {
+    ann = open_center(coastal_allowing(30))
+    storm = open_storm(ann, "Alfred", 45, 600)
+    warn_at(ann, storm, "10:00")
+    lift_at(ann, storm, "11:10")
+    expect issue(ann, storm, final("coastal", "series")).status() == 201
+    expect log_in("chief").put("/rulebook", coastal_allowing(120)).status() == 200
+    restart()
+    warn_at(ann, storm, "11:20")
+    expect issue(ann, storm, dated("11:09", "coastal")).json_at("met") == "[]"
+    expect issue(ann, storm, dated("11:15", "coastal")).text_at("met.0.due") == today("12:00")
+  })
+}
+
 // ## Generated histories
 
 type Step =

@@ -9,7 +9,7 @@ import ./position { Position }
 import ./rulebook { BulletinType, Threat }
 import ./special { Call, Special }
 import ./sudden { Change, SpecialRule }
-import ./timetable { Timetable }
+import ./timetable { Allowance, Timetable }
 
 // A series keeps its own copy of what it needs from the rulebook, so it carries on even if its
 // type is removed from there.
@@ -52,15 +52,20 @@ pub fn Series.new(
   threat: Threat,
   now: Minute,
   reported_wind: Position?,
+  past_allowances: [Allowance],
 ) -> Series {
   claim result.follows(rules, threat) and result.timetable.keeps_pace(now)
 
-  Series {
-    desk: rules.desk,
-    timetable: Timetable(rules.cycle_for(threat), now),
-    early_minutes: rules.early_minutes,
-    reported_wind,
-  }
+  var timetable = Timetable(rules.cycle_for(threat), now)
+  timetable.inherit(past_allowances, rules.early_minutes, now)
+  Series { desk: rules.desk, timetable, early_minutes: rules.early_minutes, reported_wind }
+}
+
+// The allowances that it has had, if it ends `now`.
+pub fn Series.allowances_until(self, now: Minute) -> List<Allowance> {
+  var timetable = copy @timetable
+  timetable.keep_allowance(@early_minutes, now)
+  timetable.former_allowances
 }
 
 pub fn Series.follow(edit self, rules: BulletinType, threat: Threat, now: Minute) {
@@ -75,7 +80,7 @@ pub fn Series.follow(edit self, rules: BulletinType, threat: Threat, now: Minute
   }
 
   cycle = rules.cycle_for(threat)
-  if cycle.allowance(rules.early_minutes) < @timetable.cycle.allowance(@early_minutes) {
+  if cycle.allowance(rules.early_minutes) != @timetable.cycle.allowance(@early_minutes) {
     @timetable.keep_allowance(@early_minutes, now)
   }
 

@@ -11,6 +11,7 @@ import ./rulebook { Rulebook, Threat, WarningLevel }
 import ./series { Series }
 import ./special { Special }
 import ./sudden { Change }
+import ./timetable { Allowance }
 
 const max_warning_zones = 200
 const max_handovers = 200
@@ -31,6 +32,9 @@ pub type Storm {
 
   // This outlasts each series' `reported_wind`, so one that starts again repeats no special.
   past_surges: Map<Text, Position> = Map(),
+
+  // Of each series that has ended since the storm opened. A bulletin may yet be dated in its time.
+  past_allowances: Map<Text, List<Allowance>> = Map(),
 }
 
 pub Storm is store.Row
@@ -139,7 +143,8 @@ pub fn Storm.follow(edit self, rules: Rulebook, now: Minute) {
     prove rules.find(bulletin_type.id) == some(bulletin_type)
     if bulletin_type.starts_when.is_met_by(threat) and not @series.has(bulletin_type.id) {
       surge = @past_surges.get(bulletin_type.id)
-      @series[bulletin_type.id] = Series(bulletin_type, threat, now, surge)
+      allowances = @past_allowances.swap_remove(bulletin_type.id) else []
+      @series[bulletin_type.id] = Series(bulletin_type, threat, now, surge, allowances)
     }
   }
 
@@ -267,6 +272,7 @@ pub fn Storm.issue(edit self, issue: Issue, rules: Rulebook) -> (Bulletin, List<
     none => (bulletin, skipped)
     some(:series) => {
       released = series.overdue(issue.bulletin_type, issue.logged.at)
+      @past_allowances[issue.bulletin_type] = series.allowances_until(issue.logged.at)
       @remember_surges()
       @series.retain((type_id, _) => type_id != issue.bulletin_type)
       (Bulletin { ..bulletin, released }, skipped)
@@ -319,6 +325,7 @@ fn Storm.close(edit self, status: Status, at: Minute) -> List<Missed> {
   @status = status
   @series = Map()
   @warnings = Map()
+  @past_allowances = Map()
   missed
 }
 

@@ -4,8 +4,11 @@ import server/store
 import ./cycle { any_has, Cycle, Span }
 import ./minutes { Minute }
 
-// A bulletin from before `until` may be this many minutes early, for a deadline up to `through`.
-data Allowance { minutes: Int, until: Minute, through: Minute }
+const day = 1_440  // in minutes, and longer than any allowance
+
+// How many minutes early a bulletin could be, until that changed. One from before `until` still has
+// this for a deadline up to `through`.
+pub data Allowance { minutes: Int, until: Minute, through: Minute }
 
 pub type Timetable {
   pub readonly cycle: Cycle,
@@ -13,8 +16,8 @@ pub type Timetable {
   earlier: List<Span> = [],  // what's still owed from the cycles that came before it
   met_through: Minute,       // A new cycle adds no deadline at or before this.
 
-  // These have since shrunk, but still apply to a bulletin that's logged afterward.
-  former_allowances: List<Allowance> = [],
+  // These are for the bulletins that are logged late. The oldest is first.
+  pub readonly former_allowances: List<Allowance> = [],
 }
 
 pub Timetable is store.Row
@@ -145,13 +148,28 @@ pub fn Timetable.is_same_outside(self, was: Timetable, start: Minute, end: Minut
   @owed_before(start) == was.owed_before(start) and rest == rest_was
 }
 
-// Keeps the allowance for the bulletins that have already gone out, since it's about to shrink.
+// The allowance that applied in a minute, or the first one for a minute before the timetable began.
+pub fn Timetable.allowance_at(self, at: Minute, early_minutes: Int) -> Int {
+  @former_allowances.first_where(former => at < former.until)?.minutes
+    else @cycle.allowance(early_minutes)
+}
+
+// Keeps the allowance for the bulletins that have already gone out, since it's about to change.
 pub fn Timetable.keep_allowance(edit self, early_minutes: Int, now: Minute) {
   minutes = @cycle.allowance(early_minutes)
   @former_allowances.push(Allowance {
     minutes,
     until: now,
     through: min(@upcoming(now), now + minutes),
+  })
+}
+
+// Takes on the allowances from before a type ended, now that it starts again. They limit a bulletin
+// that's dated back then, but never give it more than the type starts with.
+pub fn Timetable.inherit(edit self, allowances: [Allowance], early_minutes: Int, now: Minute) {
+  first = @cycle.allowance(early_minutes)
+  @former_allowances = allowances.map(former => {
+    Allowance { ..former, minutes: min(former.minutes, first), through: now }
   })
 }
 
@@ -221,7 +239,7 @@ pub fn Timetable.issue(edit self, at: Minute, early_minutes: Int) -> Settled {
   missed = @owed_before(met)
   @drop_before(met + 1)
   @met_through = max(@met_through, met)
-  @former_allowances.retain(former => former.through > met)
+  @former_allowances.retain(former => former.until > at - day)
   Settled { met, missed }
 }
 
@@ -248,10 +266,11 @@ fn Timetable.deadline_for(self, at: Minute, early_minutes: Int) -> Minute? {
 
   upcoming = @upcoming(at)
   lead = upcoming - at
-  is_in_window = lead <= @cycle.allowance(early_minutes) or @former_allowances.any(former => {
+  is_in_reach = lead <= @cycle.allowance(early_minutes) or @former_allowances.any(former => {
     at < former.until and lead <= former.minutes and upcoming <= former.through
   })
 
+  is_in_window = is_in_reach and lead <= @allowance_at(at, early_minutes)
   match @owed_before(at).map(span => span.last()).max() {
     some(overdue) => if is_in_window and lead <= at - overdue { upcoming } else { overdue }
     none => if is_in_window { upcoming } else { none }

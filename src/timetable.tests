@@ -97,3 +97,10 @@ test "an early bulletin on a slow cycle holds off a faster one for at most half 
   later.change_cycle(hours(1), at(5, 30))
   expect sooner.due() == at(6) and later.due() == at(7)
 }
+
+test "an allowance is forgotten once no bulletin from its time could be early for a deadline" {
+  var timetable = Timetable(hours(6), at(1))
+  timetable.keep_allowance(30, at(6, 1))
+  expect timetable.issue(at(30), 120).met == at(30) and timetable.allowance_at(at(6), 120) == 30
+  expect timetable.issue(at(36), 120).met == at(36) and timetable.former_allowances == []
+}
