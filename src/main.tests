@@ -2058,6 +2058,43 @@ test "a bulletin gains no allowance from its type ending and starting again" {
   })
 }
 
+// ## Surges from before a type was owed
+
+// Opens a storm at 09:00, and hands it over at 09:20.
+fn departed_storm(ann: TestClient, wind_kt: Int) -> Text {
+  storm = open_storm(ann, "Alfred", wind_kt, 600)
+  wait_until("09:10")
+  _ = offer(ann, storm, "nadi")
+  wait_until("09:20")
+  expect acknowledge(ann, storm, 1).status() == 200
+  storm
+}
+
+fn reopen_at(client: TestClient, storm: Str, clock: Str, wind_kt: Int) -> Reply {
+  wait_until(clock)
+  client.post("{storm}/reopen", json.object().object("position", position(wind_kt, 600)).finish())
+}
+
+test "a surge that a reopening makes calls for no special, and the next is measured from there" {
+  with_server(() => {
+    ann = open_center(two_types())
+    storm = departed_storm(ann, each(100, 25))
+    expect changes(reopen_at(ann, storm, "13:00", 60)) == []
+    restart()
+    expect changes(log_wind_at(ann, storm, "14:00", 65)) == []
+    expect changes(log_wind_at(ann, storm, "15:00", 90)) == ["rapid_strengthening 15:45"]
+  })
+}
+
+test "a surge that's completed after a reopening counts from before the storm left" {
+  with_server(() => {
+    ann = open_center(two_types())
+    storm = departed_storm(ann, 45)
+    expect changes(reopen_at(ann, storm, "13:00", 60)) == []
+    expect changes(log_wind_at(ann, storm, "14:00", 75)) == ["rapid_strengthening 14:45"]
+  })
+}
+
 // ## Generated histories
 
 type Step =
