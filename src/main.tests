@@ -2109,7 +2109,7 @@ type Step =
   | cancel(Which)
   | acknowledge(Which, ago: Delay)
   | hand_over(Which)  // an offer, and an acknowledgement that gives no time
-  | reopen(Which)
+  | reopen(Which, Strength)
   | excuse(Which, TypeId, Kind, Reach)
   | revoke(Which, Age)
 
@@ -2247,7 +2247,7 @@ fn History.take_step(edit self, step: Step) {
       @offer(Int(which))
       @acknowledge(Int(which), none)
     }
-    :reopen(which) => @reopen(Int(which))
+    :reopen(which, strength) => @reopen(Int(which), strength.wind_kt)
     :excuse(which, type_id, kind, reach) => @excuse(Int(which), type_id.name, kind.name, reach)
     :revoke(which, age) => @revoke(Int(which), @storms[Int(which)].excuse_count - age)
   }
@@ -2317,9 +2317,9 @@ fn History.acknowledge(edit self, index: Int, at: Int?) {
   }
 }
 
-fn History.reopen(edit self, index: Int) {
+fn History.reopen(edit self, index: Int, wind_kt: Int) {
   edit storm = @storms[index]
-  fix = Fix { ..storm.fix, observed_at: @now, logged_at: @now }
+  fix = Fix { ..storm.fix, observed_at: @now, logged_at: @now, wind_kt }
   body = json.object().object("position", position_of(fix)).finish()
   expect @ann.post("{@paths[index]}/reopen", body).status() == if storm.is_open { 409 } else { 200 }
   if not storm.is_open { storm.open(fix, @rules) }
@@ -2433,7 +2433,7 @@ fn draw_step(edit rng: random.Rng) -> Step {
     46..=48 => :issue(which, type_id, :both, ago)
     49..=59 => :excuse(which, type_id, draw(edit rng, Kind.all), draw(edit rng, Reach.all))
     60..=64 => :revoke(which, draw(edit rng, [0, 0, 0, 1, 2, 3]))
-    else => :reopen(which)
+    else => :reopen(which, draw(edit rng, Strength.all))
   }
 }
 
@@ -2465,7 +2465,7 @@ fn draw_step_for_specials(edit rng: random.Rng) -> Step {
       :issue(:alfred, type_id, :final_for_series, :prompt),
     ])
     17 => :replace_rules(rng.below(3))
-    else => :reopen(:alfred)
+    else => :reopen(:alfred, draw(edit rng, Strength.all))
   }
 }
 
@@ -2480,7 +2480,7 @@ fn draw_step_for_handovers(edit rng: random.Rng) -> Step {
   match rng.below(20) {
     0..=2 => :offer(:alfred)
     3..=5 => :acknowledge(:alfred, draw(edit rng, [Delay.slow, :forgotten]))
-    6..=8 => :reopen(:alfred)
+    6..=8 => :reopen(:alfred, draw(edit rng, Strength.all))
     9..=12 => :pass(draw(edit rng, [Pause.brief, :short, :medium]))
     else => draw_step(edit rng)
   }

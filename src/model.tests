@@ -142,22 +142,18 @@ fn Line.call_special(edit self, reason: Str, now: Int, fix: Fix? = none) {
 
 fn Line.special_due(self) -> Int? { @calls.map(call => call.due).min() }
 
-// Returns true if there was a surge.
-fn Line.compare_wind(edit self, track: [Fix], last_surge: Fix?, fix: Fix) -> Bool {
-  triggers = @rules.special
+// Returns the reasons for a special that a new wind gives.
+fn Triggers.surges(self, track: [Fix], last_surge: Fix?, fix: Fix) -> List<Text> {
   var winds = List<Int>()
   for earlier in track.sorted_by(each => each.observed_at) {
     if some(earlier) == last_surge { winds.clear() }
-    if fix.observed_at - earlier.observed_at <= triggers.over_hours * 60 {
-      winds.push(earlier.wind_kt)
-    }
+    if fix.observed_at - earlier.observed_at <= @over_hours * 60 { winds.push(earlier.wind_kt) }
   }
 
-  has_risen = winds.any(wind => fix.wind_kt - wind >= triggers.wind_rise_kt)
-  has_fallen = winds.any(wind => wind - fix.wind_kt >= triggers.wind_fall_kt)
-  if has_risen { @call_special("rapid_strengthening", fix.logged_at, fix) }
-  if has_fallen { @call_special("rapid_weakening", fix.logged_at, fix) }
-  has_risen or has_fallen
+  var reasons = List<Text>()
+  if winds.any(wind => fix.wind_kt - wind >= @wind_rise_kt) { reasons.push("rapid_strengthening") }
+  if winds.any(wind => wind - fix.wind_kt >= @wind_fall_kt) { reasons.push("rapid_weakening") }
+  reasons
 }
 
 data Ruling { number: Int, logged_at: Int }
@@ -242,10 +238,10 @@ pub data Cyclone {
 }
 
 pub fn Cyclone.open(edit self, fix: Fix, rules: Rules) {
+  @take_wind(fix, rules)
   @is_open = true
   @opened_at = fix.logged_at
   @fix = fix
-  @track.push(fix)
   @retime(rules, fix.logged_at)
 }
 
@@ -303,9 +299,18 @@ pub fn Cyclone.move_to(edit self, fix: Fix, rules: Rules) {
     if has_crossed and product.special.on_area_change {
       line.call_special("area_change", fix.logged_at, fix)
     }
+  }
 
-    if line.compare_wind(@track, @last_surges.get(product.id), fix) {
+  @take_wind(fix, rules)
+}
+
+// Each type measures from its last surge, which only calls for a special if the type is owed.
+fn Cyclone.take_wind(edit self, fix: Fix, rules: Rules) {
+  for product in rules.bulletin_types {
+    if @is_open and not @lines.has(product.id) { continue }
+    for reason in product.special.surges(@track, @last_surges.get(product.id), fix) {
       @last_surges[product.id] = fix
+      if edit @lines.get(product.id) is some(line) { line.call_special(reason, fix.logged_at, fix) }
     }
   }
 

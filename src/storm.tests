@@ -188,8 +188,9 @@ test "a routine bulletin that's also a special does what one of each would, with
 
 type Ending = final_for_storm | final_for_series | handover
 
-// Ends the advisories and starts them again, with the storm just where it was.
-fn Scene.interrupt(edit self, ending: Ending) {
+// Ends the advisories and starts them again. A storm that's reopened is just where it was, and is
+// as strong unless it's given `wind_kt`.
+fn Scene.interrupt(edit self, ending: Ending, wind_kt: Knots? = none) {
   logged = Stamp { by: "ann", at: @now }
   final = Issue { bulletin_type: "advisory", issued_at: @now, logged }
   match ending {
@@ -214,7 +215,7 @@ fn Scene.interrupt(edit self, ending: Ending) {
     }
   }
 
-  position = fix(@now, @storm.position.wind_kt, @storm.position.land_km)
+  position = fix(@now, wind_kt else @storm.position.wind_kt, @storm.position.land_km)
   @storm.reopen(position, @rules)
   @track.push(position)
 }
@@ -234,6 +235,30 @@ test "the wind calls for the same specials, whether or not a type ends and start
     steady.take_event(event, 30)
     interrupted.take_event(event, 30)
     expect interrupted.advisory().special == steady.advisory().special
+  }
+}
+
+fn draw_wind(edit rng: random.Rng) -> Knots { draw(edit rng, [30, 40, 52, 64, 76, 90]) }
+
+test "after a reopening, the wind calls for what it would have if the storm had stayed open" (
+  seed: u64,
+) {
+  var rng = random.new(seed)
+  var steady = draw_scene(edit rng)
+  var reopened = copy steady
+  for _ in 0..10 {
+    wind_kt = draw_wind(edit rng)
+    steady.take_event(:move(wind_kt, steady.storm.position.land_km), 0)
+    _ = steady.issue(:special, steady.now)
+    reopened.interrupt(draw(edit rng, [Ending.final_for_storm, :handover]), wind_kt)
+    expect reopened.advisory().special is none
+
+    for _ in 0..rng.below(3) {
+      (event, minutes_later) = (Event.move(draw_wind(edit rng), 900), draw(edit rng, [30, 700]))
+      steady.take_event(event, minutes_later)
+      reopened.take_event(event, minutes_later)
+      expect reopened.advisory().special == steady.advisory().special
+    }
   }
 }
 
