@@ -114,7 +114,7 @@ pub fn State.open_storm(edit self, id: Str, name: Name, season: Slug, position: 
 
 pub fn State.reopen_storm(edit self, id: Str, position: Position) {
   var storm = @storm(id)
-  storm.reopen(position, @rules_in_force())
+  storm.reopen(position, @recent_track(id, position), @rules_in_force())
   @storms.put(id, storm)
   @add_to_track(id, position)
 }
@@ -134,11 +134,15 @@ fn State.check_name(self, id: Str, storm: Storm) {
 
 pub fn State.log_position(edit self, id: Str, position: Position) {
   var storm = @storm(id)
-  since = position.observed_at - sudden.max_window_hours * 60
-  track = @positions.all().under(id).from((id, since)).values()
-  storm.move_to(position, track, @rules_in_force())
+  storm.move_to(position, @recent_track(id, position), @rules_in_force())
   @storms.put(id, storm)
   @add_to_track(id, position)
+}
+
+// The positions that a new one's wind may be compared with.
+fn State.recent_track(self, id: Str, position: Position) -> List<Position> {
+  since = position.observed_at - sudden.max_window_hours * 60
+  @positions.all().under(id).from((id, since)).values()
 }
 
 fn State.add_to_track(edit self, id: Str, position: Position) {

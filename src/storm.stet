@@ -30,7 +30,7 @@ pub type Storm {
   pub readonly handovers: List<Handover> = [],             // numbered from 1
   pub readonly series: Map<Text, Series> = Map(),          // by the id of the bulletin type
 
-  // This outlasts each series' `reported_wind`, so one that starts again repeats no special.
+  // Where a type measures its next surge from, while it has no series to keep a `reported_wind`.
   past_surges: Map<Text, Position> = Map(),
 
   // Of each series that has ended since the storm opened. A bulletin may yet be dated in its time.
@@ -81,7 +81,7 @@ pub fn Storm.new(name: Name, season: Slug, position: Position, rules: Rulebook) 
 }
 
 // A storm that forms again, or comes back from a neighbor, goes on from its last bulletin number.
-pub fn Storm.reopen(edit self, position: Position, rules: Rulebook) {
+pub fn Storm.reopen(edit self, position: Position, track: [Position], rules: Rulebook) {
   claim @keeps_deadlines(old self, position.logged.at)
 
   if @status is :active {
@@ -96,6 +96,7 @@ pub fn Storm.reopen(edit self, position: Position, rules: Rulebook) {
   @status = :active
   @opened_at = now
   @position = position
+  @pass_over_surges(position, track, rules)
   @follow(rules, now)
 }
 
@@ -173,6 +174,17 @@ pub fn Storm.move_to(edit self, position: Position, track: [Position], rules: Ru
   @notice(changes, rules, position.logged.at, position.observed_at)
   for type_id, edit series in @series {
     if rules.find(type_id)?.special is some(rule) { series.notice_wind(rule, track, position) }
+  }
+}
+
+// A surge calls for no special of a type that isn't owed, but its next is measured from there.
+fn Storm.pass_over_surges(edit self, position: Position, track: [Position], rules: Rulebook) {
+  for each in rules.bulletin_types {
+    if not @series.has(each.id)
+        and each.special is some(rule)
+        and not rule.wind_changes(track, @past_surges.get(each.id), position).is_empty() {
+      @past_surges[each.id] = position
+    }
   }
 }
 

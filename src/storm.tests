@@ -216,7 +216,7 @@ fn Scene.interrupt(edit self, ending: Ending, wind_kt: Knots? = none) {
   }
 
   position = fix(@now, wind_kt else @storm.position.wind_kt, @storm.position.land_km)
-  @storm.reopen(position, @rules)
+  @storm.reopen(position, @track, @rules)
   @track.push(position)
 }
 
