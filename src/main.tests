@@ -2095,6 +2095,61 @@ test "a surge that's completed after a reopening counts from before the storm le
   })
 }
 
+fn specials_owed(reply: Reply) -> List<Text> {
+  deadlines(reply).filter(deadline => deadline.starts_with("special"))
+}
+
+test "a type that starts later owes no special for a mistyped wind that was put right" {
+  with_server(() => {
+    (ann, sue) = open_supervised_center(two_types())
+    storm = mistyped_storm(ann)
+    wait_until("09:40")
+    expect excuse(sue, storm, specials("10:15", "10:16")).status() == 201
+    restart()
+    warn_at(ann, storm, "13:00")
+    expect specials_owed(log_wind_at(ann, storm, "14:00", 45)) == []
+  })
+}
+
+test "a surge that's completed once a type is owed, or by the position that starts it, counts" {
+  with_server(() => {
+    starts_when = each(`"min_warning": "warning"`, `"min_wind_kt": 75`)
+    ann = open_center(two_types().replace(`"min_warning": "warning"`, starts_when))
+    storm = open_storm(ann, "Alfred", 45, 600)
+    _ = log_wind_at(ann, storm, "09:30", 70)
+    warn_at(ann, storm, "13:00")
+    expect specials_owed(log_wind_at(ann, storm, "14:00", 75))
+      == ["special advisory 14:45", "special coastal 14:45"]
+  })
+}
+
+test "a type that's new to the rulebook measures from the current position" {
+  with_server(() => {
+    ann = open_center(two_types().replace("coastal", "other"))
+    storm = open_storm(ann, "Alfred", 45, 600)
+    _ = log_wind_at(ann, storm, "09:30", 70)
+    wait_until("12:30")
+    expect log_in("chief").put("/rulebook", two_types()).status() == 200
+    restart()
+    warn_at(ann, storm, "13:00")
+    expect specials_owed(log_wind_at(ann, storm, "14:00", 75)) == ["special advisory 14:45"]
+    expect specials_owed(log_wind_at(ann, storm, "14:10", 100))
+      == ["special advisory 14:45", "special coastal 14:55"]
+  })
+}
+
+test "a rule that's tightened later makes no surge out of winds from before the type started" {
+  with_server(() => {
+    ann = open_center(two_types().replace(": 30", ": 50"))
+    storm = open_storm(ann, "Alfred", 45, 600)
+    _ = log_wind_at(ann, storm, "09:30", 80)
+    if each(false, true) { warn_at(ann, storm, "12:00") }
+    expect log_in("chief").put("/rulebook", two_types()).status() == 200
+    warn_at(ann, storm, "13:00")
+    expect specials_owed(log_wind_at(ann, storm, "14:00", 80)) == ["special advisory 14:45"]
+  })
+}
+
 // ## Generated histories
 
 type Step =
