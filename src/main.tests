@@ -2272,8 +2272,8 @@ fn History.take_step(edit self, step: Step) {
     }
     :replace_rules(edition) => {
       expect @chief.put("/rulebook", model_rulebooks[edition]).status() == 200
-      @rules = json.decode<Rules>(model_rulebooks[edition])
-      for edit storm in @storms { storm.retime(@rules, @now) }
+      was = replace(edit @rules, json.decode<Rules>(model_rulebooks[edition]))
+      for edit storm in @storms { storm.replace_rules(was, @rules, @now) }
     }
     :crash => {
       kill()

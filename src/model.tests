@@ -101,6 +101,7 @@ data Chance { at: Int, due: Int }
 data Line {
   rules: Product,  // as they last stood in the rulebook
   interval: Int,
+  start: Fix,
   next: Int = Int.max_value(),
   passed: List<Int> = [],
   last_met: Int = 0,
@@ -142,14 +143,23 @@ fn Line.call_special(edit self, reason: Str, now: Int, fix: Fix? = none) {
 
 fn Line.special_due(self) -> Int? { @calls.map(call => call.due).min() }
 
-// Returns the reasons for a special that a new wind gives.
-fn Triggers.surges(self, track: [Fix], last_surge: Fix?, fix: Fix) -> List<Text> {
+// Returns the reasons for a special that a new wind gives. A surge that was complete by `start`,
+// where the type came to be owed, is over, whether or not it was one under the rules of its time.
+fn Triggers.surges(self, track: [Fix], last_surge: Fix?, start: Fix, fix: Fix) -> List<Text> {
+  in_order = track.sorted_by(each => each.observed_at)
   var winds = List<Int>()
-  for earlier in track.sorted_by(each => each.observed_at) {
-    if some(earlier) == last_surge { winds.clear() }
-    if fix.observed_at - earlier.observed_at <= @over_hours * 60 { winds.push(earlier.wind_kt) }
+  for index, earlier in in_order {
+    if fix.observed_at - earlier.observed_at > @over_hours * 60 { continue }
+    is_by_start = fix == start or in_order[index..].has(start)
+    is_over = is_by_start and not @reasons(winds, earlier).is_empty()
+    if is_over or some(earlier) == last_surge { winds.clear() }
+    winds.push(earlier.wind_kt)
   }
 
+  @reasons(winds, fix)
+}
+
+fn Triggers.reasons(self, winds: [Int], fix: Fix) -> List<Text> {
   var reasons = List<Text>()
   if winds.any(wind => fix.wind_kt - wind >= @wind_rise_kt) { reasons.push("rapid_strengthening") }
   if winds.any(wind => wind - fix.wind_kt >= @wind_fall_kt) { reasons.push("rapid_weakening") }
@@ -266,7 +276,7 @@ fn Cyclone.meets(self, when: When) -> Bool {
   is_warned and @fix.wind_kt >= when.min_wind_kt and @fix.land_km <= when.max_land_km
 }
 
-pub fn Cyclone.retime(edit self, rules: Rules, now: Int) {
+fn Cyclone.retime(edit self, rules: Rules, now: Int) {
   if not @is_open { return }
   for product in rules.bulletin_types {
     if not @meets(product.starts_when) and not @lines.has(product.id) { continue }
@@ -275,13 +285,22 @@ pub fn Cyclone.retime(edit self, rules: Rules, now: Int) {
       if @meets(faster.when) { interval = min(interval, faster.every_minutes) }
     }
 
-    fresh = Line { rules: product, interval }
+    fresh = Line { rules: product, interval, start: @fix }
     if not @lines.has(product.id) {
       @starts.push(Start { type_id: product.id, at: now, allowance: fresh.allowance() })
     }
 
     @lines.get_or_insert(product.id, fresh).retime(product, interval, now)
   }
+}
+
+pub fn Cyclone.replace_rules(edit self, was: Rules, rules: Rules, now: Int) {
+  for product in rules.bulletin_types {
+    is_new = was.bulletin_types.all(each => each.id != product.id)
+    if @is_open and is_new and not @lines.has(product.id) { @last_surges[product.id] = @fix }
+  }
+
+  @retime(rules, now)
 }
 
 pub fn Cyclone.move_to(edit self, fix: Fix, rules: Rules) {
@@ -307,8 +326,8 @@ pub fn Cyclone.move_to(edit self, fix: Fix, rules: Rules) {
 // Each type measures from its last surge, which only calls for a special if the type is owed.
 fn Cyclone.take_wind(edit self, fix: Fix, rules: Rules) {
   for product in rules.bulletin_types {
-    if @is_open and not @lines.has(product.id) { continue }
-    for reason in product.special.surges(@track, @last_surges.get(product.id), fix) {
+    start = @lines.get(product.id)?.start else fix
+    for reason in product.special.surges(@track, @last_surges.get(product.id), start, fix) {
       @last_surges[product.id] = fix
       if edit @lines.get(product.id) is some(line) { line.call_special(reason, fix.logged_at, fix) }
     }

@@ -1,9 +1,10 @@
-// These tests break each rule in `State.rules` on purpose. The routes never do, so nothing else
-// would notice if a rule were weakened or removed.
+// Most of these tests break a rule in `State.rules` on purpose. The routes never do, so nothing
+// else would notice if a rule were weakened or removed.
+import random
 import ./area { Neighbor }
 import ./minutes { moment_of }
 import ./position { Stamp }
-import ./rulebook { BulletinType }
+import ./rulebook { BulletinType, Condition }
 import ./sudden { SpecialRule }
 
 const six_hourly = Rulebook {
@@ -321,4 +322,69 @@ test "an answer and what it released are never edited or removed" {
 
   expect broken_rule(before, :admin, 900, state => state.releases.remove(("a", 1)))
     == "what was logged is never edited or removed"
+}
+
+// ## Surges
+
+// The coastal type starts on a watch. It may be left out, or have no rule for specials.
+fn draw_coastal_rules(edit rng: random.Rng) -> Rulebook {
+  if rng.below(5) == 0 { return six_hourly }
+  rule = SpecialRule {
+    within_minutes: 45,
+    wind_rise_kt: 20 + 10 * rng.below(3),
+    wind_fall_kt: 20 + 10 * rng.below(3),
+  }
+
+  coastal = BulletinType {
+    ..six_hourly.bulletin_types[0],
+    id: "coastal",
+    starts_when: Condition { min_warning: :watch },
+    special: if rng.below(5) == 0 { none } else { rule },
+  }
+
+  Rulebook { bulletin_types: [six_hourly.bulletin_types[0], coastal] }
+}
+
+// The last wind is `limit` above some earlier one, and none of the first `old_count` had got there.
+fn has_fresh_rise(winds: [Int], old_count: Int, limit: Int) -> Bool {
+  any from in 0..winds.size {
+    goal = winds[from] + limit
+    winds[winds.size - 1] >= goal and every index in from..old_count { winds[index] < goal }
+  }
+}
+
+test "no position calls for a special for a surge that was complete before its type started" (
+  seed: u64,
+) {
+  var rng = random.new(seed), state = center(), winds: List<Int> = [far_out.wind_kt]
+  var old_count = 1  // of the winds from before the coastal type last started
+  for now in 361..500 {
+    logged = Stamp { by: "ann", at: now }
+    position = Position { ..far_out, observed_at: now, wind_kt: 30 + 10 * rng.below(6), logged }
+    issue = Issue { ..advisory, issued_at: now, logged }
+    match rng.below(8) {
+      0 => state.set_rulebook(draw_coastal_rules(edit rng), now)
+      1..=2 => state.set_warning("a", "north", :watch, now)
+      3 => {
+        _ = state.issue_bulletin("a", Issue { ..issue, final_for: :storm })
+        state.reopen_storm("a", position)
+      }
+      else => state.log_position("a", position)
+    }
+
+    storm = state.storm("a")
+    if storm.position == position { winds.push(position.wind_kt) }
+    if not storm.series.has("coastal") { old_count = winds.size }
+    call = storm.series.get("coastal")?.special?.calls.last() else continue
+    if call.raised_at < now { continue }
+    rule = state.rules_in_force().find("coastal")?.special else panic("it called for a special")
+    if call.reasons.has(:rapid_strengthening) {
+      expect rule.wind_rise_kt is some(limit) and has_fresh_rise(winds, old_count, limit)
+    }
+
+    if call.reasons.has(:rapid_weakening) {
+      expect rule.wind_fall_kt is some(limit)
+        and has_fresh_rise(winds.map(wind => -wind), old_count, limit)
+    }
+  }
 }
