@@ -17,6 +17,7 @@
 11. An acknowledgement never lets us off a deadline that was due before the neighbor accepted.
 12. A handover is never accepted before it was offered, and when its answer was really logged is never lost.
 13. Logging a bulletin late never gives it more allowance than it had when it went out.
+14. A position never calls for a special for a surge that was complete before its type started or its storm reopened.
 
 ## Other rules that a user would notice
 - Times are rounded down to the minute, so 06:00:59 is on time for 06:00. None may be in the future, except in an excuse's range, and a bulletin can't be dated before its storm was opened or reopened.
@@ -30,6 +31,7 @@
 - A position can't be withdrawn. Logging 8 knots for 80 and then putting it right counts as a surge.
 - The forecaster logs `land_km` with each position. The service has no coastline.
 - Landfall is `land_km` reaching 0. A new warning is one for a new zone, or a watch raised to a warning. One surge in the wind calls for one special, and the next is measured from there on, including any position that's logged again for the same time. That holds even if the type ends and starts again.
+- A new rule, or a position that fills in the track, may make a surge out of older winds. The next position can then call for a special, but not if that surge was complete before the type started. A type that's removed from the rulebook and put back counts as new to it.
 - A storm owes at most one special of each type, and only of the types that it owes, including one that the same change starts. A further change adds its reason, and the earlier deadline stands until a bulletin meets it or an excuse calls it off. So a special that's never issued is missing or released once, however many changes it was for. Opening a storm calls for none.
 - A change that came from a position, and was saved before the service kept that position's time with it, counts as observed when the storm's current position was.
 - A bulletin shows `also_special` as it was sent, even on a special or a final, where it does nothing. One that was saved before there was such a field shows false.

@@ -19,8 +19,11 @@ pub type Series {
   pub readonly special: Special? = none,
   pub readonly last_issued_at: Minute? = none,
   early_minutes: MinutesOfDay,
-  // the last position whose wind called for a special
+  // where its next surge is measured from, which is usually the position of its last
   pub readonly reported_wind: Position? = none,
+
+  // Where the storm was when this started. If an older build saved it, the next position stands in.
+  start: Position? = none,
 
   // The excuses that called off one of its upcoming specials. A type that ends and starts again has
   // a new series, without them.
@@ -51,6 +54,7 @@ pub fn Series.new(
   rules: BulletinType,
   threat: Threat,
   now: Minute,
+  start: Position,
   reported_wind: Position?,
   past_allowances: [Allowance],
 ) -> Series {
@@ -58,7 +62,7 @@ pub fn Series.new(
 
   var timetable = Timetable(rules.cycle_for(threat), now)
   timetable.inherit(past_allowances, rules.early_minutes, now)
-  Series { desk: rules.desk, timetable, early_minutes: rules.early_minutes, reported_wind }
+  Series { desk: rules.desk, timetable, early_minutes: rules.early_minutes, reported_wind, start }
 }
 
 // The allowances that it has had, if it ends `now`.
@@ -117,7 +121,8 @@ pub fn Series.notice(
 pub fn Series.notice_wind(edit self, rule: SpecialRule, track: [Position], position: Position) {
   claim @keeps_special(old self, position.logged.at) and @timetable == old @timetable
 
-  changes = rule.wind_changes(track, @reported_wind, position)
+  if @start is none { @start = position }
+  changes = rule.wind_changes(track, @reported_wind, position, @start)
   if not changes.is_empty() { @reported_wind = position }
   @notice(rule, changes, position.logged.at, position.observed_at)
 }

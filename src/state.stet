@@ -73,6 +73,8 @@ pub fn State.rules_in_force(self) -> Rulebook {
 pub fn State.set_rulebook(edit self, rules: Rulebook, now: Minute) {
   claim @rulebooks.row(current) == some(rules) and @follows_rulebook()
 
+  known_types = @rulebook()?.bulletin_types.map(each => each.id) else []
+  added_types = rules.bulletin_types.map(each => each.id).filter(id => not known_types.has(id))
   @rulebooks.put(current, rules)
   ids = @storms.all_with_key(it => it.status, Status.active.name).keys()
   prove every i in 0..ids.size, j in 0..i { ids[i] != ids[j] }
@@ -91,7 +93,7 @@ pub fn State.set_rulebook(edit self, rules: Rulebook, now: Minute) {
       if @storms.row(key) is some(storm) { storm.follows(rules) or ids[done..].has(key) }
     }
 
-    _ = @storms.update(id, storm => storm.follow(rules, now))
+    _ = @storms.update(id, storm => storm.adopt(rules, added_types, now))
   }
 }
 

@@ -145,11 +145,24 @@ pub fn Storm.follow(edit self, rules: Rulebook, now: Minute) {
     if bulletin_type.starts_when.is_met_by(threat) and not @series.has(bulletin_type.id) {
       surge = @past_surges.get(bulletin_type.id)
       allowances = @past_allowances.swap_remove(bulletin_type.id) else []
-      @series[bulletin_type.id] = Series(bulletin_type, threat, now, surge, allowances)
+      @series[bulletin_type.id] = Series(bulletin_type, threat, now, @position, surge, allowances)
     }
   }
 
   prove @threat() == threat
+}
+
+// Follows a new rulebook. A type that it adds measures its first surge from the current position,
+// unless the storm still owes that type from an earlier rulebook.
+pub fn Storm.adopt(edit self, rules: Rulebook, added_types: [Slug], now: Minute) {
+  claim @keeps_deadlines(old self, now) and @follows(rules)
+  claim if (old self).keeps_pace(now) { @keeps_pace(now) }
+
+  for type_id in added_types {
+    if not @series.has(type_id) { @past_surges[type_id] = @position }
+  }
+
+  @follow(rules, now)
 }
 
 // A position that's older than the current one only fills in the track. The timetables change from
@@ -175,6 +188,8 @@ pub fn Storm.move_to(edit self, position: Position, track: [Position], rules: Ru
   for type_id, edit series in @series {
     if rules.find(type_id)?.special is some(rule) { series.notice_wind(rule, track, position) }
   }
+
+  @pass_over_surges(position, track, rules)
 }
 
 // A surge calls for no special of a type that isn't owed, but its next is measured from there.
@@ -182,7 +197,8 @@ fn Storm.pass_over_surges(edit self, position: Position, track: [Position], rule
   for each in rules.bulletin_types {
     if not @series.has(each.id)
         and each.special is some(rule)
-        and not rule.wind_changes(track, @past_surges.get(each.id), position).is_empty() {
+        and not rule.wind_changes(track, @past_surges.get(each.id), position, start: position)
+          .is_empty() {
       @past_surges[each.id] = position
     }
   }

@@ -30,24 +30,46 @@ pub fn SpecialRule.covers(self, change: Change) -> Bool {
 }
 
 // Compares a new position's wind with the track's, which is in order. Whatever came before
-// `reported`, the position that last called for a special, is left out, so that one surge calls for
-// only one.
+// `reported`, the position of the last surge, is left out, so that one surge calls for only one
+// special.
+//
+// `start` is where the storm came to owe the type. A surge that was complete by then is left out
+// too, though it may not have been seen at the time, under another rule or with a gap in the track.
 pub fn SpecialRule.wind_changes(
   self,
   track: [Position],
   reported: Position?,
   position: Position,
+  start: Position? = none,
 ) -> List<Change> {
   since = position.observed_at - @over_hours * 60
-  start = track.find_last_where(each => reported == some(each)) else 0
-  var rise = 0, fall = 0
-  for earlier in track[start..] {
-    if earlier.observed_at >= since {
-      rise = max(rise, position.wind_kt - earlier.wind_kt)
-      fall = max(fall, earlier.wind_kt - position.wind_kt)
+  first = track.find_last_where(each => reported == some(each)) else 0
+  started = if start == some(position) {
+    track.size
+  } else {
+    track.find_last_where(each => start == some(each)) else 0
+  }
+
+  var winds: Winds? = none
+  for index in first..track.size {
+    Position { observed_at, wind_kt, .. } = track[index]
+    if observed_at < since { continue }
+    winds = match winds {
+      some(before) if index > started or @surges(before, wind_kt).is_empty() => {
+        Winds { low: min(before.low, wind_kt), high: max(before.high, wind_kt) }
+      }
+      else => Winds { low: wind_kt, high: wind_kt }
     }
   }
 
+  @surges(winds else return [], position.wind_kt)
+}
+
+// The extremes of the winds that a surge is measured from, in knots.
+data Winds { low: Int, high: Int }
+
+fn SpecialRule.surges(self, before: Winds, wind_kt: Int) -> List<Change> {
+  (rise, fall) = (wind_kt - before.low, before.high - wind_kt)
   var changes = List<Change>()
   if @wind_rise_kt is some(limit) and rise >= limit { changes.push(:rapid_strengthening) }
   if @wind_fall_kt is some(limit) and fall >= limit { changes.push(:rapid_weakening) }

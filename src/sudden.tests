@@ -36,3 +36,11 @@ test "a wind that's logged again for the same time counts toward the next surge"
 test "the whole track counts once the last surge is older than it" {
   expect rule.wind_changes([fix(9_000, 50)], fix(0, 80), fix(9_360, 80)) == [:rapid_strengthening]
 }
+
+test "a surge that was complete when the type started is over, and the next counts from there" {
+  track = [fix(0, 45), fix(60, 55), fix(120, 80), fix(180, 82)]
+  start = track[each(2, 3)]
+  expect rule.wind_changes(track, none, fix(240, 109), start) == []
+  expect rule.wind_changes(track, none, fix(240, 110), start) == [:rapid_strengthening]
+  expect rule.wind_changes(track, none, fix(240, 82), start: track[1]) == [:rapid_strengthening]
+}
