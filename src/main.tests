@@ -2058,6 +2058,33 @@ test "a bulletin gains no allowance from its type ending and starting again" {
   })
 }
 
+test "an on-time bulletin that's logged after the storm worsens meets the deadline that this brought" {
+  with_server(() => {
+    ann = open_center(with_faster_cycle(15))
+    storm = open_storm(ann, "Alfred", 45, 600)
+    _ = log_wind_at(ann, storm, "11:40", 70)
+    restart()
+    wait_until(each("11:42", "11:50"))
+    expect issue(ann, storm, dated("11:35")).text_at("met.0.due") == today("11:45")
+    wait_until("12:00")
+    expect issue(ann, storm).text_at("met.0.due") == today("12:00")
+    wait_until("12:05")
+    expect totals(ann) == Tally { on_time: 2 }
+  })
+}
+
+test "it meets nothing if it was too early then, or that deadline is over half of the new cycle away" {
+  with_server(() => {
+    ann = open_center(with_faster_cycle(15))
+    storm = open_storm(ann, "Alfred", 45, 600)
+    (issued, worsened) = each(("11:29", "11:40"), ("11:35", "11:37"))
+    _ = log_wind_at(ann, storm, worsened, 70)
+    wait_until("11:42")
+    expect issue(ann, storm, dated(issued)).json_at("met") == "[]"
+    expect deadlines(ann.get(storm)) == ["advisory 11:45"]
+  })
+}
+
 // ## Surges from before a type was owed
 
 // Opens a storm at 09:00, and hands it over at 09:20.
