@@ -96,7 +96,8 @@ pub data Fix { observed_at: Int, logged_at: Int, wind_kt: Int, land_km: Int, lon
 data Call { due: Int, called_at: Int, reason: Text, fix: Fix? }
 
 // A minute in which a bulletin was early enough for a deadline, until the rules changed.
-data Chance { at: Int, due: Int }
+// An earlier deadline may take its place, if that's no later than `reach`.
+data Chance { at: Int, due: Int, reach: Int }
 
 data Line {
   rules: Product,  // as they last stood in the rulebook
@@ -105,6 +106,7 @@ data Line {
   next: Int = Int.max_value(),
   passed: List<Int> = [],
   last_met: Int = 0,
+  changed_at: Int = 0,  // when its cycle or its allowance last did
   chances: List<Chance> = [],
   last_issued_at: Int = 0,
   calls: List<Call> = [],  // for a special
@@ -120,19 +122,30 @@ fn Line.allowance(self) -> Int { min(@rules.early_minutes, @interval / 2) }
 
 fn Line.retime(edit self, rules: Product, interval: Int, now: Int) {
   allowance = @allowance()
-  if min(rules.early_minutes, interval / 2) < allowance {
+  is_new_cycle = interval != @interval or rules.offset_minutes != @rules.offset_minutes
+  if is_new_cycle or min(rules.early_minutes, interval / 2) != allowance {
     for due in @passed + [@next] {
-      for at in due - allowance..min(due, now) { @chances.push(Chance { at, due }) }
+      for at in due - allowance..min(due, now) {
+        was_upcoming = at >= @changed_at
+        @chances.push(Chance { at, due, reach: if was_upcoming { due } else { 0 } })
+      }
     }
+
+    @changed_at = now
   }
 
-  if interval != @interval or rules.offset_minutes != @rules.offset_minutes {
+  if is_new_cycle {
     @last_met = min(@last_met, now + interval / 2)
+    for edit chance in @chances { chance.reach = min(chance.reach, now + interval / 2) }
   }
 
   @rules = rules
   @interval = interval
   @next = min(@next, @slot_after(max(now, @last_met)))
+  for edit chance in @chances {
+    if @next <= chance.reach { chance.due = min(chance.due, @next) }
+  }
+
   last_due = min(@next, @slot_after(now + interval / 2) - 1)
   @chances.retain(chance => chance.due <= last_due)
 }
@@ -193,7 +206,8 @@ fn Line.issue_routine(edit self, number: Int, at: Int, max_lead: Int) -> List<Ou
   owed = @passed + [@next]
   upcoming = owed.first_where(due => due >= at) else panic("`next` is never in the past")
   overdue = owed.last_where(due => due < at)
-  is_allowed = upcoming - at <= @allowance() or @chances.has(Chance { at, due: upcoming })
+  is_allowed = upcoming - at <= @allowance()
+    or @chances.any(chance => chance.at == at and chance.due == upcoming)
   is_early = is_allowed and upcoming - at <= min(max_lead, at - (overdue else -10_000))
   met = if is_early { upcoming } else { overdue else return [] }
 

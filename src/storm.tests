@@ -2,6 +2,7 @@
 // since it was written from the same reading of the rules as the code.
 import random
 import ./area { Neighbor }
+import ./bulletin { Met }
 import ./rulebook { BulletinType, Condition, FasterCycle, Kilometers, Knots }
 import ./special { Call }
 import ./sudden { SpecialRule }
@@ -157,16 +158,19 @@ test "a special counts for the changes that happened before it went out, and for
   }
 }
 
-// A faster cycle may put another deadline first, or ask again for one that was met well ahead.
+// A faster cycle may put another deadline first. The bulletin meets that one, unless it would be
+// owed even if the bulletin had been logged at once.
 test "a routine bulletin stays on time, whatever happens before it's logged" (seed: u64) {
   var rng = random.new(seed)
   for _ in 0..50 {
     var twins = draw_twins(edit rng, :routine)
     met = twins.bulletin.met.first() else continue
-    is_still_first =
-      twins.delayed.advisory().timetable.upcoming(twins.bulletin.issued_at) == met.due
-    is_owed_again = twins.prompt.advisory().timetable.upcoming(met.due) == met.due
-    if is_still_first and not is_owed_again { expect twins.log_delayed().met == [met] }
+    if twins.bulletin.minutes_late(met) > 0 { continue }
+    due = twins.delayed.advisory().timetable.upcoming(twins.bulletin.issued_at)
+    is_owed_anyway = twins.prompt.advisory().timetable.upcoming(due) == due
+    if not is_owed_anyway {
+      expect twins.log_delayed().met == [Met { kind: :routine, due }]
+    }
   }
 }
 
