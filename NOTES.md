@@ -25,6 +25,7 @@
 - A forecaster may date a bulletin earlier than the moment they log it, so each bulletin also shows when it was logged, and by whom.
 - A bulletin that's logged late never clears a deadline that's already saved as missing. If the 12:00 bulletin is logged after the 18:00 one, it takes the next number and meets nothing. If the storm has closed meanwhile, it's refused.
 - A bulletin that's dated before its type ended, and is logged once the type has started again, has the smaller of the allowance that it had and the one that the type started again with.
+- A bulletin that's nearer to an overdue deadline than to one that a change of cycle has since brought is late for the overdue one.
 - A storm's first deadline, and the first of a new cycle, is the cycle's next time after the current minute. A cycle that doesn't divide a day counts from the start of 1970.
 - An early bulletin covers at most half of a new cycle, even if a time is then in the record twice. If the 12:00 bulletin goes out at 09:00 and the storm then goes hourly, 10:00, 11:00 and 12:00 are all owed, even if it goes straight back to the slow cycle.
 - A position changes the timetable from when it's logged, and not from when it was observed. One that's older than the storm's current position only fills in the track.

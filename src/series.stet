@@ -84,7 +84,8 @@ pub fn Series.follow(edit self, rules: BulletinType, threat: Threat, now: Minute
   }
 
   cycle = rules.cycle_for(threat)
-  if cycle.allowance(rules.early_minutes) != @timetable.cycle.allowance(@early_minutes) {
+  if cycle != @timetable.cycle
+      or cycle.allowance(rules.early_minutes) != cycle.allowance(@early_minutes) {
     @timetable.keep_allowance(@early_minutes, now)
   }
 

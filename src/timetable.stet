@@ -6,9 +6,23 @@ import ./minutes { Minute }
 
 const day = 1_440  // in minutes, and longer than any allowance
 
-// How many minutes early a bulletin could be, until that changed. One from before `until` still has
-// this for a deadline up to `through`.
-pub data Allowance { minutes: Int, until: Minute, through: Minute }
+// How many minutes early a bulletin could be, until that or the cycle changed. One from before
+// `until` still has this for a deadline up to `through`.
+pub data Allowance {
+  minutes: Int,
+  until: Minute,
+  through: Minute,
+  ahead: Ahead? = none,  // An older build didn't keep this.
+}
+
+// The deadline that was upcoming when an allowance was kept. Had a bulletin met it by then, no new
+// cycle would have added a deadline at or before `met_through`.
+pub data Ahead { due: Minute, met_through: Minute }
+
+// A change of cycle has since put this deadline before the one that was upcoming.
+fn Allowance.is_new(self, deadline: Minute) -> Bool {
+  @ahead is some(ahead) and @until < deadline < ahead.due
+}
 
 pub type Timetable {
   pub readonly cycle: Cycle,
@@ -150,18 +164,21 @@ pub fn Timetable.is_same_outside(self, was: Timetable, start: Minute, end: Minut
 
 // The allowance that applied in a minute, or the first one for a minute before the timetable began.
 pub fn Timetable.allowance_at(self, at: Minute, early_minutes: Int) -> Int {
-  @former_allowances.first_where(former => at < former.until)?.minutes
-    else @cycle.allowance(early_minutes)
+  @former_at(at)?.minutes else @cycle.allowance(early_minutes)
 }
 
-// Keeps the allowance for the bulletins that have already gone out, since it's about to change.
+fn Timetable.former_at(self, at: Minute) -> Allowance? {
+  @former_allowances.first_where(former => at < former.until)
+}
+
+// Keeps the allowance for the bulletins that have already gone out, since it or the cycle is about
+// to change.
 pub fn Timetable.keep_allowance(edit self, early_minutes: Int, now: Minute) {
   minutes = @cycle.allowance(early_minutes)
-  @former_allowances.push(Allowance {
-    minutes,
-    until: now,
-    through: min(@upcoming(now), now + minutes),
-  })
+  due = @upcoming(now)
+  through = min(due, now + minutes)
+  ahead = Ahead { due, met_through: through }
+  @former_allowances.push(Allowance { minutes, until: now, through, ahead })
 }
 
 // Takes on the allowances from before a type ended, now that it starts again. They limit a bulletin
@@ -200,9 +217,15 @@ pub fn Timetable.change_cycle(edit self, cycle: Cycle, now: Minute) {
   @cycle = cycle
   @cycle_from = switch
 
-  // Nor may one that has yet to be logged, and it can't be early for a deadline that's new.
-  out_of_reach = if first_new < upcoming { first_new } else { cycle.first_from(halfway + 1) }
-  for edit former in @former_allowances { former.through = min(former.through, out_of_reach - 1) }
+  // Nor may one that has yet to be logged. It only reaches a new deadline that it would have
+  // covered.
+  past_halfway = cycle.first_from(halfway + 1)
+  for edit former in @former_allowances {
+    if edit former.ahead is some(ahead) { ahead.met_through = min(ahead.met_through, halfway) }
+    is_covered = former.ahead is some(ahead) and first_new <= ahead.met_through
+    out_of_reach = if first_new < upcoming and not is_covered { first_new } else { past_halfway }
+    former.through = min(former.through, out_of_reach - 1)
+  }
 }
 
 // What one bulletin settled: the deadline that it met, and the older ones that never got theirs.
@@ -266,13 +289,22 @@ fn Timetable.deadline_for(self, at: Minute, early_minutes: Int) -> Minute? {
 
   upcoming = @upcoming(at)
   lead = upcoming - at
-  is_in_reach = lead <= @cycle.allowance(early_minutes) or @former_allowances.any(former => {
-    at < former.until and lead <= former.minutes and upcoming <= former.through
-  })
-
-  is_in_window = is_in_reach and lead <= @allowance_at(at, early_minutes)
+  is_in_window = lead <= @allowance_at(at, early_minutes)
+    and (lead <= @cycle.allowance(early_minutes) or @still_reaches(at, upcoming))
   match @owed_before(at).map(span => span.last()).max() {
     some(overdue) => if is_in_window and lead <= at - overdue { upcoming } else { overdue }
     none => if is_in_window { upcoming } else { none }
   }
+}
+
+// A bulletin from `at` was early enough for this deadline, or for the one that it was put before.
+fn Timetable.still_reaches(self, at: Minute, deadline: Minute) -> Bool {
+  own = @former_at(at) else return false
+  was_early = own.ahead is some(ahead) and ahead.due - at <= own.minutes
+  (was_early and deadline <= own.through) or @former_allowances.any(former => {
+    at < former.until
+      and deadline - at <= former.minutes
+      and deadline <= former.through
+      and not former.is_new(deadline)
+  })
 }

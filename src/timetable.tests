@@ -65,18 +65,31 @@ test "between two close deadlines, a bulletin meets the nearer" {
   expect timetable.due() == at(6, 20)
 }
 
-test "a former allowance reaches no new deadline, and at most half of the new cycle" {
+test "a former allowance reaches at most half of the new cycle past the change" {
   var timetable = Timetable(hours(6), at(1))
   (changed_at, issued_at, met) = each<(Minute, Minute, Minute?)>(
     (at(5, 30), at(3), some(at(6))),
-    (at(5, 30), at(2, 59), none),  // It was too early even then.
-    (at(5, 29), at(3), none),      // 06:00 is over half of the new cycle away.
-    (at(4, 40), at(3), none),      // 05:00 is new.
+    (at(5, 30), at(2, 59), none),     // It was too early even then.
+    (at(5, 29), at(3), none),         // 06:00 is over half of the new cycle away.
+    (at(4, 40), at(3), some(at(5))),  // 05:00 has taken the place of 06:00.
+    (at(4, 30), at(3), some(at(5))),
+    (at(4, 29), at(3), none),
+    (at(4, 40), at(2, 59), none),
   )
 
   timetable.keep_allowance(180, changed_at)
   timetable.change_cycle(hours(1), changed_at)
   expect timetable.issue(issued_at, 180).met == met
+}
+
+test "a second change of cycle doesn't stretch a bulletin's reach" {
+  var timetable = Timetable(hours(6), at(1))
+  timetable.keep_allowance(180, at(4, 10))
+  timetable.change_cycle(hours(1), at(4, 10))  // It now reaches 04:40.
+  (offset_minutes, met) = each((0, some(at(4, 40))), (1, none))
+  timetable.keep_allowance(180, at(4, 35))
+  timetable.change_cycle(Cycle { every_minutes: 20, offset_minutes }, at(4, 35))
+  expect timetable.issue(at(3), 180).met == met
 }
 
 test "a former allowance is only for a bulletin from before the change" {
