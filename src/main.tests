@@ -873,6 +873,31 @@ test "a series' final bulletin can't be dated before its own last one, but can b
   })
 }
 
+test "nor can it be dated before a bulletin from before its type ended and started again" {
+  with_server(() => {
+    ann = open_center(two_types())
+    storm = open_storm(ann, "Alfred", 45, 600)
+    warn_at(ann, storm, "10:00")
+    wait_until("11:00")
+    _ = issue(ann, storm, bulletin("coastal"))
+    lift_at(ann, storm, "11:05")
+    wait_until("11:10")
+    last = final("coastal", "series")
+    expect issue(ann, storm, last).status() == 201
+    warn_at(ann, storm, "11:20")
+    lift_at(ann, storm, "12:05")
+    restart()
+
+    for clock in ["09:30", "11:09"] {
+      expect refusal_of(issue(ann, storm, last.put("issued_at", today(clock)))) == "409 not_last"
+    }
+
+    in_order = issue(ann, storm, last.put("issued_at", today("12:00")))
+    expect in_order.int_at("number") == 3 and in_order.text_at("met.0.due") == today("12:00")
+    expect in_order.int_at("met.0.minutes_late") == 0
+  })
+}
+
 test "a storm can't be reopened at a position that's older than its last" {
   with_server(() => {
     ann = open_center()
