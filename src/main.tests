@@ -2608,7 +2608,7 @@ fn draw_step_for_allowances(edit rng: random.Rng) -> Step {
     8..=10 =>
       :move(:alfred, draw(edit rng, Strength.all), draw(edit rng, Place.all), :home, :prompt)
     11..=13 => :warn(:alfred, :north, rng.choice(Level.all[..rng.below(3)]))
-    14 => :issue(:alfred, type_id, :final_for_series, :prompt)
+    14 => :issue(:alfred, type_id, :final_for_series, draw(edit rng, Delay.all))
     else => :issue(:alfred, type_id, :routine, draw(edit rng, Delay.all))
   }
 }

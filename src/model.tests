@@ -108,7 +108,6 @@ data Line {
   last_met: Int = 0,
   changed_at: Int = 0,  // when its cycle or its allowance last did
   chances: List<Chance> = [],
-  last_issued_at: Int = 0,
   calls: List<Call> = [],  // for a special
 }
 
@@ -254,6 +253,7 @@ pub data Cyclone {
   last_surges: Map<Text, Fix> = Map(),
   number: Int = 0,
   last_issued_at: Int = 0,
+  last_of_type: Map<Text, Int> = Map(),
   outcomes: List<Outcome> = [],
   handover_count: Int = 0,
   offered_at: Int? = none,  // of the handover that's waiting
@@ -385,16 +385,17 @@ pub fn Cyclone.issue(
 ) -> Bool {
   var line = copy (@lines.get(type_id) else return false)
   is_called_for = rules.bulletin_types.any(each => each.id == type_id and @meets(each.starts_when))
+  last_of_type = @last_of_type.get(type_id) else 0
   is_allowed = match purpose {
     :routine | :special | :both => true
-    :final_for_series => not is_called_for and at >= max(line.last_issued_at, @fix.observed_at)
+    :final_for_series => not is_called_for and at >= max(last_of_type, @fix.observed_at)
     :final_for_storm => at >= max(@last_issued_at, @fix.observed_at)
   }
 
   if not is_allowed or at < @opened_at { return false }
   @number += 1
   @last_issued_at = max(@last_issued_at, at)
-  line.last_issued_at = max(line.last_issued_at, at)
+  @last_of_type[type_id] = max(last_of_type, at)
   if purpose is not :special {
     @outcomes += line.issue_routine(@number, at, @max_lead(type_id, at))
   }

@@ -135,6 +135,18 @@ spec fn releases_fairly(before: State, after: State, now: Int) -> Bool {
   }
 }
 
+// A final for a series isn't dated before any bulletin of its type that the storm has ever had.
+spec fn finals_come_last(before: State, after: State) -> Bool {
+  every id: Text, number: Int {
+    if new_bulletin(before, after, id) is some(final)
+        and final.final_for == some(:series)
+        and before.bulletins.row((id, number)) is some(earlier)
+        and earlier.bulletin_type == final.bulletin_type {
+      earlier.issued_at <= final.issued_at
+    }
+  }
+}
+
 // The acknowledgement that a change logged for a storm.
 spec fn new_acceptance(before: State, after: State, id: Str) -> Acceptance? {
   if not is_acknowledged(before, after, id) { return none }

@@ -165,6 +165,8 @@ pub fn State.lift_warning(edit self, id: Str, zone: Slug, now: Minute) {
 
 // Returns the bulletin's number.
 pub fn State.issue_bulletin(edit self, id: Str, issue: Issue) -> Int {
+  claim if succeeds { finals_come_last(old self, self) }
+
   var storm = @storm(id)
   (bulletin, missed) = storm.issue(issue, @rules_in_force())
   @storms.put(id, storm)
@@ -343,6 +345,7 @@ pub State is saved_state.Stored {
       proved require loses_nothing(before, after, now)
       proved require blames_fairly(before, after, now)
       proved require releases_fairly(before, after, now)
+      proved require finals_come_last(before, after)
       proved require hands_over_fairly(before, after)
       proved require handover_releases_fairly(before, after, now)
       proved require excuses_fairly(before, after, now)
