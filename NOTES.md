@@ -36,7 +36,7 @@
 - A storm owes at most one special of each type, and only of the types that it owes, including one that the same change starts. A further change adds its reason, and the earlier deadline stands until a bulletin meets it or an excuse calls it off. So a special that's never issued is missing or released once, however many changes it was for. Opening a storm calls for none.
 - A change that came from a position, and was saved before the service kept that position's time with it, counts as observed when the storm's current position was.
 - A bulletin shows `also_special` as it was sent, even on a special or a final, where it does nothing. One that was saved before there was such a field shows false.
-- A final bulletin meets both the routine and the special deadline of its type. It can't be dated before the storm's latest position, or before a bulletin of a type that it ends.
+- A final bulletin meets both the routine and the special deadline of its type. It can't be dated before the storm's latest position, or before a bulletin of a type that it ends, even one from before that type ended and started again.
 - A final bulletin that was saved before the record had `released` has no such entries.
 - Closing a storm drops the deadlines that haven't passed, clears its warnings and cancels any handover that's waiting. Only corrections, excuses, revocations and a new name are then accepted, until it's reopened.
 - A bulletin of a type that the storm doesn't owe is refused.

@@ -17,7 +17,6 @@ pub type Series {
   pub readonly desk: Slug,
   pub readonly timetable: Timetable,
   pub readonly special: Special? = none,
-  pub readonly last_issued_at: Minute? = none,
   early_minutes: MinutesOfDay,
   // where its next surge is measured from, which is usually the position of its last
   pub readonly reported_wind: Position? = none,
@@ -30,7 +29,7 @@ pub type Series {
   called_off_by: List<Int> = [],
 }
 
-pub Series is store.Row
+pub Series is store.Row { removed = ["last_issued_at"] }
 
 pub spec fn Series.owes(self, kind: Kind, deadline: Int) -> Bool {
   match kind {
@@ -205,7 +204,6 @@ pub fn Series.issue(edit self, issue: Issue, last_observed_at: Minute) -> (Bulle
     @special = untold
   }
 
-  @last_issued_at = max(@last_issued_at else issued_at, issued_at)
   bulletin = Bulletin {
     bulletin_type,
     desk: @desk,

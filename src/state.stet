@@ -168,11 +168,37 @@ pub fn State.issue_bulletin(edit self, id: Str, issue: Issue) -> Int {
   claim if succeeds { finals_come_last(old self, self) }
 
   var storm = @storm(id)
-  (bulletin, missed) = storm.issue(issue, @rules_in_force())
+  ends_series = issue.final_for == some(:series)
+  last_of_type = if ends_series { @last_issued_at(id, issue.bulletin_type) } else { none }
+  (bulletin, missed) = storm.issue(issue, @rules_in_force(), last_of_type)
   @storms.put(id, storm)
   @bulletins.insert((id, storm.last_number), bulletin)
   @record_missed(id, missed)
   storm.last_number
+}
+
+fn State.last_issued_at(self, id: Str, type_id: Str) -> Minute? {
+  claim every number: Int {
+    if @bulletins.row((id, number)) is some(bulletin) and bulletin.bulletin_type == type_id {
+      result is some(last) and bulletin.issued_at <= last
+    }
+  }
+
+  var latest: Minute? = none
+  for row in @bulletins.all().under(id) {
+    invariant every number: Int {
+      if not _rest.rows_left().has((id, number))
+          and @bulletins.row((id, number)) is some(bulletin)
+          and bulletin.bulletin_type == type_id {
+        latest is some(last) and bulletin.issued_at <= last
+      }
+    }
+
+    (is_of_type, at) = row.read(each => (each.bulletin_type == type_id, each.issued_at))
+    if is_of_type { latest = max(latest else at, at) }
+  }
+
+  latest
 }
 
 // A correction satisfies no deadline and takes no number: all else stays as it was.

@@ -236,8 +236,14 @@ pub fn Storm.lift_warning(edit self, zone: Slug, rules: Rulebook, now: Minute) {
   @follow(rules, now)
 }
 
-// Gives a bulletin the storm's next number, and settles what it can of its own series.
-pub fn Storm.issue(edit self, issue: Issue, rules: Rulebook) -> (Bulletin, List<Missed>) {
+// Gives a bulletin the storm's next number, and settles what it can of its own series. A final for
+// a series needs `last_of_type`, the time of the latest bulletin of its type.
+pub fn Storm.issue(
+  edit self,
+  issue: Issue,
+  rules: Rulebook,
+  last_of_type: Minute? = none,
+) -> (Bulletin, List<Missed>) {
   claim if succeeds { @last_number == old @last_number + 1 }
   claim if issue.final_for is none and (old @series).has(issue.bulletin_type) {
     @series.has(issue.bulletin_type)
@@ -291,7 +297,7 @@ pub fn Storm.issue(edit self, issue: Issue, rules: Rulebook) -> (Bulletin, List<
     }
   }
 
-  @check_issue(issue, rules)
+  @check_issue(issue, rules, last_of_type)
   edit series = @series.get(issue.bulletin_type) else panic("check_issue found it")
   (bulletin, skipped) = series.issue(issue, @position.observed_at)
   @last_number += 1
@@ -313,7 +319,7 @@ pub fn Storm.issue(edit self, issue: Issue, rules: Rulebook) -> (Bulletin, List<
   }
 }
 
-fn Storm.check_issue(self, issue: Issue, rules: Rulebook) {
+fn Storm.check_issue(self, issue: Issue, rules: Rulebook, last_of_type: Minute?) {
   @check_active()
   if issue.number is some(number) and number != @last_number + 1 {
     fail error.conflict("That isn't the storm's next bulletin number.", "wrong_number")
@@ -323,12 +329,13 @@ fn Storm.check_issue(self, issue: Issue, rules: Rulebook) {
     fail error.conflict("The storm wasn't open at that time.", "before_opening")
   }
 
-  series = @series.get(issue.bulletin_type)
-    else fail error.conflict("The storm doesn't owe that type of bulletin.", "not_owed")
+  if not @series.has(issue.bulletin_type) {
+    fail error.conflict("The storm doesn't owe that type of bulletin.", "not_owed")
+  }
 
   // The deadlines after a final bulletin are released, so dating one too early would excuse them.
   scope = issue.final_for else return
-  previous = if scope is :storm { some(@last_issued_at) } else { series.last_issued_at }
+  previous = if scope is :storm { some(@last_issued_at) } else { last_of_type }
   if issue.issued_at < max(previous else @opened_at, @position.observed_at) {
     fail error.conflict("The storm has a bulletin or a position from after that time.", "not_last")
   }
