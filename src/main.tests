@@ -1893,7 +1893,7 @@ test "a special is missing or released once, by its earliest change" {
   })
 }
 
-test "an acknowledgement doesn't release a deadline that was excused" {
+test "an acknowledgement doesn't release a deadline while it's excused" {
   with_server(() => {
     (ann, sue) = open_supervised_center(handover_json)
     storm = offered_storm(ann)
@@ -1903,7 +1903,7 @@ test "an acknowledgement doesn't release a deadline that was excused" {
     expect entries(ann) == ["excused 12:00 by 1, was missing", "released 18:00"]
     expect refusal_of(excuse(sue, storm, range("18:00"))) == "409 nothing_to_excuse"
     expect revoke(sue, storm, 1).status() == 200
-    expect entries(ann) == ["missing 12:00", "released 18:00"]
+    expect entries(ann) == ["released 12:00", "released 18:00"]
   })
 }
 
@@ -2199,6 +2199,77 @@ test "a rule that's tightened later makes no surge out of winds from before the 
     expect log_in("chief").put("/rulebook", two_types()).status() == 200
     warn_at(ann, storm, "13:00")
     expect specials_owed(log_wind_at(ann, storm, "14:00", 80)) == ["special advisory 14:45"]
+  })
+}
+
+// ## Excuses that are revoked, for a type that has ended
+
+// An hourly storm that's offered at 09:30. Its deadlines from 10:00 to 12:00 are excused at 12:10.
+fn excused_storm(ann: TestClient, sue: TestClient) -> Text {
+  storm = open_storm(ann, "Alfred", 70, 600)
+  wait_until("09:30")
+  _ = offer(ann, storm, "nadi")
+  wait_until("12:10")
+  expect excuse(sue, storm, range("10:00", "12:00")).int_at("count") == 3
+  storm
+}
+
+test "a deadline from after its type ended is released once its excuse is revoked" {
+  with_server(() => {
+    (ann, sue) = open_supervised_center(with_faster_cycle())
+    storm = excused_storm(ann, sue)
+    (is_handover, is_revoked_first) = (each(true, false), each(false, true))
+    wait_until("12:15")
+    if is_revoked_first { expect revoke(sue, storm, 1).status() == 200 }
+    wait_until("12:20")
+    if is_handover {
+      expect accept(ann, storm, 1, "11:00").status() == 200
+    } else {
+      expect issue(ann, storm, dated("10:20").put("final_for", "storm")).status() == 201
+    }
+
+    wait_until("12:30")
+    if not is_revoked_first {
+      expect totals(ann) == Tally { excused: 3 }
+      expect revoke(sue, storm, 1).status() == 200
+    }
+
+    restart()
+    expect entries(ann) == ["missing 10:00", "released 11:00 to 12:00"]
+    expect totals(ann) == Tally { missing: 1, released: 2 }
+    shown = json.decode<Season>(ann.get(record_path).body).lapses[1]
+    expect shown.logged_at.map(clock_of) == "12:20" and shown.logged_by == "ann"
+    if is_handover {
+      expect shown.handover == 1 and shown.accepted_at.map(clock_of) == "11:00"
+    } else {
+      expect shown.number == 1 and shown.issued_at.map(clock_of) == "10:20"
+    }
+
+    expect refusal_of(excuse(sue, storm, range("11:00", "12:00"))) == "409 nothing_to_excuse"
+    expect excuse(sue, storm, range("10:00", "12:00")).int_at("count") == 1
+  })
+}
+
+test "it's released by what ended its own type, whatever ends the storm afterward" {
+  with_server(() => {
+    (ann, sue) = open_supervised_center(two_types())
+    storm = offered_storm(ann)
+    warn_at(ann, storm, "10:00")
+    lift_at(ann, storm, "12:10")
+    for type_id in ["advisory", "coastal"] { _ = excuse(sue, storm, range("12:00", none, type_id)) }
+    expect issue(ann, storm, dated("11:00", "coastal").put("final_for", "series")).status() == 201
+    expect revoke(sue, storm, 1).status() == 200 and revoke(sue, storm, 2).status() == 200
+    expect entries(ann) == ["missing 12:00", "released 12:00"]
+
+    wait_until(each("12:10", "12:20"))
+    expect accept(ann, storm, 1, "11:00").status() == 200
+    _ = reopen_at(ann, storm, "13:00", 45)
+    wait_until("18:10")
+    _ = excuse(sue, storm, range("18:00"))
+    _ = revoke(sue, storm, 3)
+    expect entries(ann) == ["released 12:00", "released 12:00", "missing 18:00"]
+    record = ann.get(record_path)
+    expect record.int_at("lapses.0.handover") == 1 and record.int_at("lapses.1.number") == 1
   })
 }
 
