@@ -2670,6 +2670,30 @@ test "it agrees while acknowledgements are logged late" (edition: Edition, seed:
   compare_with_model(edition, List.filled_by(120, _ => draw_step_for_handovers(edit rng)))
 }
 
+// Lapses are excused and revoked, around finals and acknowledgements that are dated before them.
+fn draw_step_for_endings(edit rng: random.Rng) -> Step {
+  type_id = draw(edit rng, TypeId.all)
+  ago = draw(edit rng, [Delay.slow, :forgotten, :forgotten])
+  match rng.below(24) {
+    0..=5 => :pass(draw(edit rng, [Pause.short, :medium, :medium]))
+    6..=10 =>
+      :excuse(:alfred, type_id, draw(edit rng, [Kind.routine, :routine, :special]), :everything)
+    11..=13 => :revoke(:alfred, rng.below(2))
+    14 => :offer(:alfred)
+    15..=16 => :acknowledge(:alfred, ago)
+    17 => :issue(:alfred, type_id, :final_for_series, ago)
+    18 => :issue(:alfred, type_id, :final_for_storm, ago)
+    19..=21 => :reopen(:alfred, draw(edit rng, Strength.all))
+    else => draw_step(edit rng)
+  }
+}
+
+test "it agrees while excuses are revoked around late endings" (edition: Edition, seed: u64) {
+  set_time_limit(5m)
+  var rng = random.new(seed)
+  compare_with_model(edition, List.filled_by(120, _ => draw_step_for_endings(edit rng)))
+}
+
 // Cycles and allowances change often, and most bulletins are logged late.
 fn draw_step_for_allowances(edit rng: random.Rng) -> Step {
   type_id = draw(edit rng, TypeId.all)

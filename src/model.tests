@@ -406,30 +406,30 @@ pub fn Cyclone.issue(
   final = Ending { number: @number, at, logged_at: now }
   if purpose is :final_for_storm { @close(final) }
   if purpose is :final_for_series {
-    @outcomes += line.overdue(now).map(outcome => outcome.ended_by(final))
-    @end_line(type_id)
+    @outcomes += line.overdue(now)
+    @end_line(type_id, final)
   }
 
   true
 }
 
-// What had passed before the ending took effect is missing, and the rest is released.
-fn Outcome.ended_by(self, ending: Ending) -> Outcome {
-  if ending.at <= @due { Outcome { ..self, released_by: ending } } else { self }
-}
-
 fn Cyclone.close(edit self, ending: Ending) {
-  @outcomes += @overdue(ending.logged_at).map(outcome => outcome.ended_by(ending))
+  @outcomes += @overdue(ending.logged_at)
   @offered_at = none
   @is_open = false
-  for type_id in @lines.keys() { @end_line(type_id) }
+  for type_id in @lines.keys() { @end_line(type_id, ending) }
   @warnings = Map()
 }
 
-fn Cyclone.end_line(edit self, type_id: Str) {
+// Whatever passed with no bulletin once the ending took effect is released, even under an excuse.
+fn Cyclone.end_line(edit self, type_id: Str, ending: Ending) {
   _ = @lines.swap_remove(type_id)
   for edit outcome in @outcomes {
-    if outcome.type_id == type_id { outcome.has_type_ended = true }
+    if outcome.type_id != type_id or outcome.has_type_ended { continue }
+    outcome.has_type_ended = true
+    if outcome.met_by is none and outcome.called_off.is_empty() and outcome.due >= ending.at {
+      outcome.released_by = ending
+    }
   }
 }
 
