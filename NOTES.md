@@ -1,8 +1,5 @@
 # Notes
 
-## Open questions for the owner
-- A deadline can fall due after the neighbor accepted, and be excused before the acknowledgement is logged. If that excuse is revoked, should the deadline be released? For now it's missing, as it is with a backdated final bulletin, since an acknowledgement only settles what's still on the desks.
-
 ## Rules that must always hold
 1. A worsening storm never postpones a bulletin that's already due. Nor does a weakening one, a lifted warning or a new rulebook. An excuse may take a deadline off the desk, but only as rule 9 allows.
 2. We go on owing a storm's bulletins until a final bulletin is issued or a handover is acknowledged. An acknowledgement counts from when the neighbor accepted.
@@ -18,6 +15,7 @@
 12. A handover is never accepted before it was offered, and when its answer was really logged is never lost.
 13. Logging a bulletin late never gives it more allowance than it had when it went out.
 14. A position never calls for a special for a surge that was complete before its type started or its storm reopened.
+15. A deadline that fell due when we no longer owed its type is never missing.
 
 ## Other rules that a user would notice
 - Times are rounded down to the minute, so 06:00:59 is on time for 06:00. None may be in the future, except in an excuse's range, and a bulletin can't be dated before its storm was opened or reopened.
@@ -51,6 +49,7 @@
 - A bulletin is judged as if an excused deadline had never been owed. If 11:00 is overdue and 12:00 is excused, one at 12:10 is late for 11:00.
 - Calling off part of a special can leave a change whose own deadline has passed. That one is then overdue.
 - A special bulletin that was logged while a change was called off doesn't count for it if the excuse is revoked.
+- An excused deadline shows that it `was` missing even if its type had ended by then, so that revoking the excuse would release it.
 - An excused deadline stays under the desk that it had when it was excused, even if it's missing again. A special that's owed again goes to its type's current desk.
 - Everyone on the staff can see everything, and log everything but excuses and revocations, for any desk. A supervisor can add staff up to their own role, and disable only those below it. Accounts are never removed.
 - The limits are 200 open storms, 50 bulletin types, 50 neighbors, 200 warning zones and 200 handovers for a storm, 100 corrections for a bulletin, and 64 KiB for a request. Winds go up to 300 knots, cycles up to a week, and coordinates have up to four decimal places.

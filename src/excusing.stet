@@ -3,14 +3,16 @@ part of state
 
 // Returns the excuse's number.
 pub fn State.excuse(edit self, id: Str, range: Range, reason: Remark, logged: Stamp) -> Int {
-  // Of the lapses that are then saved, it covers just those in its range that no other excuse does.
+  // Of the lapses that are then saved, it covers just those in its range that no other excuse does,
+  // and that aren't released.
   claim if succeeds {
     @excuses.row((id, result)) is some(excuse)
       and every source: Source, type_id: Text, kind: Kind, deadline: Int {
         if @has_lapse(id, source, type_id, kind, deadline) {
           is_covered(excuse.covered, source, deadline)
             == (range.includes(type_id, kind, deadline)
-              and not (old self).is_excused(id, source, deadline))
+              and not (old self).is_excused(id, source, deadline)
+              and not @is_released(id, source, deadline))
         }
       }
   }
@@ -24,7 +26,7 @@ pub fn State.excuse(edit self, id: Str, range: Range, reason: Remark, logged: St
   @record_missed(id, overdue)
 
   coverage = @coverage(id)
-  covered = @late_in(id, range, coverage) + @missing_in(id, range, coverage)
+  covered = @late_in(id, range, coverage) + @missing_in(id, range, coverage, @endings(id, storm))
   if covered.is_empty() and upcoming is none {
     fail error.conflict("There's nothing to excuse in that range.", "nothing_to_excuse")
   }
@@ -69,6 +71,38 @@ pub fn State.coverage(self, id: Str) -> Coverage {
   }
 
   coverage
+}
+
+// An excuse takes a deadline off the desk, and saves it as missed. So a final or a handover that's
+// logged later can't save it as released, and whoever reads it has to look among these.
+pub fn State.endings(self, id: Str, storm: Storm) -> List<Ending> {
+  proved require @storms.row(id)?.handovers == storm.handovers
+
+  claim @has_endings(id, result)
+
+  var endings = List<Ending>()
+  for row in @bulletins.all().under(id) {
+    invariant every each: Ending {
+      endings.has(each) == (@has_final(id, each) and not _rest.rows_left().has((id, each.number)))
+    }
+
+    if row.read(bulletin => bulletin.final_for is not none) {
+      endings.push(Ending.of_final(row.key().1, row.value()))
+    }
+  }
+
+  for index, handover in storm.handovers {
+    invariant every each: Ending {
+      endings.has(each)
+        == (@has_final(id, each) or (@has_handover(id, each) and each.number <= index))
+    }
+
+    if handover.acceptance() is some(acceptance) {
+      endings.push(Ending.of_handover(index + 1, acceptance))
+    }
+  }
+
+  endings
 }
 
 fn State.late_in(self, id: Str, range: Range, coverage: Coverage) -> List<Covered> {
@@ -118,7 +152,15 @@ fn late_in_bulletin(
     .map(met => Covered { source, deadlines: Span.only(met.due) })
 }
 
-fn State.missing_in(self, id: Str, range: Range, coverage: Coverage) -> List<Covered> {
+fn State.missing_in(
+  self,
+  id: Str,
+  range: Range,
+  coverage: Coverage,
+  endings: [Ending],
+) -> List<Covered> {
+  proved require @has_endings(id, endings)
+
   claim every each in result {
     each.source is :missed(index)
       and @missed.row((id, index))?.deadlines.cycle == each.deadlines.cycle
@@ -145,7 +187,9 @@ fn State.missing_in(self, id: Str, range: Range, coverage: Coverage) -> List<Cov
 
     (source, missed) = (Source.missed(row.key().1), row.value())
     if range.is_for(missed.bulletin_type, missed.kind) {
-      in_range = missed.deadlines.between(range.due, range.last_due + 1)
+      var end = range.last_due + 1
+      if ending_of(missed, endings) is some(ending) { end = min(end, ending.at) }
+      in_range = missed.deadlines.between(range.due, end)
       covered += coverage.unexcused(source, in_range)
         .map(deadlines => Covered { source, deadlines })
     }
@@ -169,6 +213,36 @@ pub spec fn State.is_excused(self, id: Str, source: Source, deadline: Int) -> Bo
 pub spec fn State.has_coverage(self, id: Str, coverage: Coverage) -> Bool {
   every source: Source, deadline: Int {
     coverage.has(source, deadline) == @is_excused(id, source, deadline)
+  }
+}
+
+spec fn State.has_final(self, id: Str, ending: Ending) -> Bool {
+  @bulletins.row((id, ending.number)) is some(bulletin)
+    and bulletin.final_for is not none
+    and ending == Ending.of_final(ending.number, bulletin)
+}
+
+spec fn State.has_handover(self, id: Str, ending: Ending) -> Bool {
+  @storms.row(id) is some(storm)
+    and 1 <= ending.number <= storm.handovers.size
+    and storm.handovers[ending.number - 1].progress is :acknowledged(acceptance)
+    and ending == Ending.of_handover(ending.number, acceptance)
+}
+
+spec fn State.has_ending(self, id: Str, ending: Ending) -> Bool {
+  @has_final(id, ending) or @has_handover(id, ending)
+}
+
+pub spec fn State.has_endings(self, id: Str, endings: [Ending]) -> Bool {
+  every ending: Ending { endings.has(ending) == @has_ending(id, ending) }
+}
+
+// A deadline is saved there as missed, but the first ending to follow it had taken effect by then.
+pub spec fn State.is_released(self, id: Str, source: Source, deadline: Int) -> Bool {
+  source is :missed(index) and @missed.row((id, index)) is some(run) and any first: Ending {
+    @has_ending(id, first) and first.follows(run) and first.at <= deadline and every other: Ending {
+      if @has_ending(id, other) and other.follows(run) { first.logged.at <= other.logged.at }
+    }
   }
 }
 
@@ -202,4 +276,5 @@ spec fn State.is_excusable(
   @has_lapse(id, source, range.bulletin_type, range.kind, deadline)
     and range.due <= deadline <= range.last_due
     and not coverage.has(source, deadline)
+    and not @is_released(id, source, deadline)
 }

@@ -2,8 +2,8 @@
 import json { Json }
 import ./bulletin { Bulletin, is_listed, Kind, Missed }
 import ./cycle { Span }
+import ./ending { Ending, ending_of }
 import ./excuse { Coverage, Source }
-import ./handover { Acceptance }
 import ./minutes { Minute }
 import ./position { Stamp }
 import ./state { State }
@@ -18,12 +18,6 @@ pub type Outcome =
 
 // What an excused deadline would otherwise be.
 pub type Was = late(number: Int, issued_at: Minute) | missing | upcoming
-
-pub type EndingKind = final_bulletin | handover
-
-// A final bulletin or a handover, which is dated `at` but was logged after some of the deadlines
-// that it ended had passed.
-pub data Ending { kind: EndingKind, number: Int, at: Minute, logged: Stamp }
 
 pub data Lapse {
   due: Minute,
@@ -106,11 +100,13 @@ pub fn record_of(state: State, season: Str, now: Minute) -> Record? {
 }
 
 fn Record.add_storm(edit self, state: State, id: Str, storm: Storm, now: Minute) {
+  proved require state.storms.row(id) == some(storm)
+
   claim @adds(old self, id, charge => charge.is_true(state, id, storm, now))
 
   coverage = state.coverage(id)
   @add_saved_bulletins(state, id, storm, coverage)
-  @add_saved_missed(state, id, storm, coverage)
+  @add_saved_missed(state, id, storm, coverage, state.endings(id, storm))
   @add_overdue(id, storm, now)
   @add_called_off(state, id, storm)
   @add_saved_releases(state, id, storm)
@@ -128,19 +124,19 @@ fn Record.add_saved_bulletins(edit self, state: State, id: Str, storm: Storm, co
 
     (number, bulletin) = (row.key().1, row.value())
     @add_met(id, storm, number, bulletin, coverage)
-    final = Ending {
-      kind: :final_bulletin,
-      number,
-      at: bulletin.issued_at,
-      logged: bulletin.logged,
-    }
-
-    @add_released(id, storm, bulletin.released, final)
+    @add_released(id, storm, bulletin.released, Ending.of_final(number, bulletin))
   }
 }
 
-fn Record.add_saved_missed(edit self, state: State, id: Str, storm: Storm, coverage: Coverage) {
-  proved require state.has_coverage(id, coverage)
+fn Record.add_saved_missed(
+  edit self,
+  state: State,
+  id: Str,
+  storm: Storm,
+  coverage: Coverage,
+  endings: [Ending],
+) {
+  proved require state.has_coverage(id, coverage) and state.has_endings(id, endings)
 
   claim @adds(old self, id, charge => charge.was_missed(state, id))
 
@@ -150,9 +146,47 @@ fn Record.add_saved_missed(edit self, state: State, id: Str, storm: Storm, cover
     })
 
     (source, missed) = (Source.missed(row.key().1), row.value())
-    @add_unexcused_parts(id, storm, source, missed, coverage)
+    ended_by = ending_of(missed, endings)
+    prove every deadline: Int {
+      state.is_released(id, source, deadline)
+        == (ended_by is some(ending) and ending.at <= deadline)
+    }
+
+    spec was = self
+    match ended_by {
+      some(ending) => @add_ended_parts(id, storm, source, missed, coverage, ending)
+      none => @add_unexcused_parts(id, storm, source, missed, coverage)
+    }
+
     @add_excused_parts(id, storm, source, missed, coverage)
+    prove @adds(was, id, charge => charge.is_in_missed_row(state, id, row.key().1))
   }
+}
+
+// What no excuse covers is missing until the ending took effect, and released from then on.
+fn Record.add_ended_parts(
+  edit self,
+  id: Str,
+  storm: Storm,
+  source: Source,
+  missed: Missed,
+  coverage: Coverage,
+  ending: Ending,
+) {
+  claim @adds(old self, id, charge => {
+    is_in_run = if charge.deadline < ending.at {
+      charge.is_missed_in(missed)
+    } else {
+      charge.is_released_in([missed])
+    }
+
+    is_in_run and not coverage.has(source, charge.deadline)
+  })
+
+  owed = missed.deadlines.between(missed.deadlines.from, ending.at)
+  @add_unexcused_parts(id, storm, source, Missed { ..missed, deadlines: owed }, coverage)
+  released = coverage.unexcused(source, missed.deadlines.starting_at(ending.at))
+  @add_released(id, storm, released.map(deadlines => Missed { ..missed, deadlines }), ending)
 }
 
 fn Record.add_unexcused_parts(
@@ -251,9 +285,9 @@ fn Record.add_saved_releases(edit self, state: State, id: Str, storm: Storm) {
     })
 
     number = row.key().1
-    Acceptance { at, logged, .. } = storm.handovers[number - 1].acceptance()
+    acceptance = storm.handovers[number - 1].acceptance()
       else panic("only an acknowledged handover releases deadlines")
-    @add_released(id, storm, row.value().runs, Ending { kind: :handover, number, at, logged })
+    @add_released(id, storm, row.value().runs, Ending.of_handover(number, acceptance))
   }
 }
 
@@ -410,7 +444,13 @@ spec fn Charge.is_in_bulletin(self, state: State, id: Str, number: Int) -> Bool 
 spec fn Charge.is_in_missed_row(self, state: State, id: Str, index: Int) -> Bool {
   is_excused = state.is_excused(id, :missed(index), @deadline)
   state.missed.row((id, index)) is some(missed)
-    and if is_excused { @is_excused_in(missed) } else { @is_missed_in(missed) }
+    and if is_excused {
+      @is_excused_in(missed)
+    } else if state.is_released(id, :missed(index), @deadline) {
+      @is_released_in([missed])
+    } else {
+      @is_missed_in(missed)
+    }
 }
 
 spec fn Charge.is_called_off_by(self, state: State, id: Str, number: Int) -> Bool {

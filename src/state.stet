@@ -8,6 +8,7 @@ import server/store
 import ./accounts { Role }
 import ./bulletin { Bulletin, Correction, is_listed, Issue, Kind, Missed }
 import ./cycle { Span }
+import ./ending { Ending, ending_of }
 import ./excuse { Coverage, Covered, Excuse, is_covered, Range, Revocation, Source }
 import ./handover { Acceptance, Handover, Release }
 import ./minutes { Minute, minute_of }

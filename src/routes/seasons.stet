@@ -6,8 +6,9 @@ import server/http { Request, SignedIn }
 import server/verbs { Verbs }
 import /src/bulletin { Kind }
 import /src/cycle { Span }
+import /src/ending { Ending }
 import /src/minutes { Minute, minute_of, moment_of }
-import /src/record { Ending, Lapse, record_of, Totals, Was }
+import /src/record { Lapse, record_of, Totals, Was }
 import /src/state { database, State }
 import ./inputs { PageSize }
 
@@ -63,7 +64,7 @@ fn late_view(due: Minute, number: Int, issued_at: Minute) -> Late {
 }
 
 fn released_view(run: Span, ending: Ending) -> Released {
-  Ending { kind, number, at, logged } = ending
+  Ending { kind, number, at, logged, .. } = ending
   released = Released {
     count: run.count(),
     last_due: moment_of(run.last()),
