@@ -2273,6 +2273,24 @@ test "it's released by what ended its own type, whatever ends the storm afterwar
   })
 }
 
+// ## The times that can be sent
+
+test "a time outside the years 0000 to 9999 in UTC is refused, and saves nothing" {
+  with_server(() => {
+    (ann, sue) = open_supervised_center(two_types())
+    storm = open_storm(ann, "Alfred", 45, 600)
+    wait_until("12:30")
+    too_late = range("12:00").put("last_due", "9999-12-31T23:59:00-10:00")
+    expect excuse(sue, storm, too_late).status() == 400
+    too_early = position(45, 600).put("observed_at", "0000-01-01T00:00:00+10:00")
+    expect log_position(ann, storm, too_early).status() == 400
+    expect ann.get("{storm}/positions").int_at("positions.size") == 1
+
+    accepted = excuse(sue, storm, range("12:00").put("last_due", "9999-12-31T23:59:00Z"))
+    expect accepted.int_at("number") == 1 and accepted.int_at("count") == 1
+  })
+}
+
 // ## Generated histories
 
 type Step =
