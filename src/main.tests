@@ -1442,7 +1442,7 @@ test "an excuse can span all the times that can be sent, and its entry stays und
     wait_until("12:30")
     (first, last) = each(
       ("0000-01-01T00:00:00Z", "9999-12-31T23:59:59Z"),
-      ("0000-01-01T00:00:00+23:59", "9999-12-31T23:59:59-23:59"),
+      ("0000-01-01T23:59:00+23:59", "9999-12-31T00:00:59-23:59"),
     )
     always = bulletin("advisory").put("due", first).put("last_due", last).put("reason", "A drill.")
     expect excuse(sue, storm, always).int_at("count") == 1

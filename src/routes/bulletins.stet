@@ -7,7 +7,7 @@ import /src/bulletin { Correction, Issue, Kind, Scope }
 import /src/minutes { moment_of }
 import /src/names { Remark, Slug }
 import /src/state { database, State }
-import ./inputs { Paging, stamp_of, time_of_event }
+import ./inputs { Paging, SentTime, stamp_of, time_of_event }
 
 pub fn add_routes(edit router: http.Router<Text>) {
   router.write("POST /storms/:id/bulletins", issue)
@@ -67,7 +67,7 @@ data NewBulletin is Json {
   kind: Kind = :routine,
   also_special: Bool = false,
   final_for: Scope? = none,
-  issued_at: Moment? = none,
+  issued_at: SentTime? = none,
   number: Int? = none,
 }
 

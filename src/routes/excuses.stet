@@ -8,7 +8,7 @@ import /src/excuse { Range, Revocation }
 import /src/minutes { minute_of, moment_of }
 import /src/names { Remark, Slug }
 import /src/state { database, State }
-import ./inputs { Paging, stamp_of }
+import ./inputs { Paging, SentTime, stamp_of }
 
 pub fn add_routes(edit router: http.Router<Text>) {
   router.write("POST /storms/:id/excuses", add)
@@ -53,8 +53,8 @@ fn excuse_view(state: State, id: Str, number: Int) -> ExcuseView {
 data NewExcuse is Json {
   bulletin_type: Slug,
   kind: Kind = :routine,
-  due: Moment,
-  last_due: Moment? = none,
+  due: SentTime,
+  last_due: SentTime? = none,
   reason: Remark,
 }
 

@@ -6,7 +6,7 @@ import /src/handover { Acceptance }
 import /src/minutes { minute_of }
 import /src/names { Name, Slug }
 import /src/state { database }
-import ./inputs { stamp_of }
+import ./inputs { SentTime, stamp_of }
 import ./storms { respond_with_storm }
 import ./views { handover_view, HandoverView }
 
@@ -53,7 +53,7 @@ fn offer(caller: SignedIn<Text>, request: Request, id: Str, sent: Offer) -> Resp
 }
 
 // `contact` is the person at the other center who accepted the storm.
-data Acknowledgement is Json { contact: Name, accepted_at: Moment? = none }
+data Acknowledgement is Json { contact: Name, accepted_at: SentTime? = none }
 
 fn acknowledge(
   caller: SignedIn<Text>,

@@ -9,6 +9,11 @@ import /src/rulebook { Kilometers, Knots }
 pub type PageSize = Int where 1 <= it <= 1_000
 pub data Paging is http.Query { from: Text = "", limit: PageSize = 100 }
 
+// Replies are in UTC, and RFC 3339 has only four digits for the year.
+pub type SentTime = Moment
+  where -62_167_219_200_000_000 <= it.micros() < 253_402_300_800_000_000,
+    "must be in the years 0000 to 9999 in UTC"
+
 pub fn stamp_of(tx: Tx) -> Stamp {
   member = tx.members.get(tx.user_id) else panic("accounts are never removed")
   Stamp { by: member.name, at: minute_of(tx.now) }
@@ -22,7 +27,7 @@ pub fn time_of_event(sent: Moment?, now: Minute) -> Minute {
 }
 
 pub data NewPosition is Json {
-  observed_at: Moment? = none,
+  observed_at: SentTime? = none,
   latitude: Latitude,
   longitude: Longitude,
   wind_kt: Knots,
