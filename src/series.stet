@@ -49,6 +49,8 @@ pub spec fn Series.follows(self, rules: BulletinType, threat: Threat) -> Bool {
     and @timetable.cycle.offset_minutes == rules.offset_minutes
 }
 
+spec fn Series.allowance_at(self, at: Minute) -> Int { @timetable.allowance_at(at, @early_minutes) }
+
 pub fn Series.new(
   rules: BulletinType,
   threat: Threat,
@@ -80,6 +82,11 @@ pub fn Series.follow(edit self, rules: BulletinType, threat: Threat, now: Minute
     if @timetable.once_allowed(at, lead) {
       (old @timetable).once_allowed(at, lead) or (at < now and lead <= old @early_minutes)
     }
+  }
+
+  // Rule 13. A change leaves the allowance of each earlier minute as it was.
+  claim every at: Minute {
+    if at < now { @allowance_at(at) == (old self).allowance_at(at) }
   }
 
   cycle = rules.cycle_for(threat)
@@ -163,6 +170,19 @@ pub fn Series.issue(edit self, issue: Issue, last_observed_at: Minute) -> (Bulle
     lead = met.due - issue.issued_at
     if met.kind is :routine {
       lead <= @early_minutes or (old @timetable).once_allowed(issue.issued_at, lead)
+    }
+  }
+
+  // Rule 13. It's no earlier than its own minute allowed. It leaves the allowance as it was for any
+  // other bulletin that's within a day of a deadline, and no allowance is that long.
+  claim every met in result.0.met {
+    lead = met.due - issue.issued_at
+    if met.kind is :routine and lead > 0 { lead <= (old self).allowance_at(issue.issued_at) }
+  }
+
+  claim every at: Minute, deadline: Int {
+    if @owes(:routine, deadline) and deadline - at <= 1_440 {
+      @allowance_at(at) == (old self).allowance_at(at)
     }
   }
 

@@ -185,15 +185,24 @@ pub fn Storm.move_to(edit self, position: Position, track: [Position], rules: Ru
   @position = position
   @follow(rules, position.logged.at)
   @notice(changes, rules, position.logged.at, position.observed_at)
+  @notice_wind(position, track, rules)
+  @pass_over_surges(position, track, rules)
+}
+
+fn Storm.notice_wind(edit self, position: Position, track: [Position], rules: Rulebook) {
+  claim @keeps_deadlines(old self, position.logged.at)
+  claim if (old self).follows(rules) { @follows(rules) }
+  claim if (old self).keeps_pace(position.logged.at) { @keeps_pace(position.logged.at) }
+
   for type_id, edit series in @series {
     if rules.find(type_id)?.special is some(rule) { series.notice_wind(rule, track, position) }
   }
-
-  @pass_over_surges(position, track, rules)
 }
 
 // A surge calls for no special of a type that isn't owed, but its next is measured from there.
 fn Storm.pass_over_surges(edit self, position: Position, track: [Position], rules: Rulebook) {
+  claim identical(self, Storm { ..old self, past_surges: @past_surges })
+
   for each in rules.bulletin_types {
     if not @series.has(each.id)
         and each.special is some(rule)

@@ -248,6 +248,10 @@ pub fn Timetable.issue(edit self, at: Minute, early_minutes: Int) -> Settled {
     not @owes(met) and (met <= max(at, at + early_minutes) or (old self).once_allowed(at, met - at))
   }
 
+  claim if result.met is some(met) and met > at {
+    met - at <= (old self).allowance_at(at, early_minutes)
+  }
+
   // Issuing a bulletin always clears what's overdue.
   claim every deadline: Int {
     if @owes(deadline) { deadline >= at }
@@ -277,6 +281,8 @@ fn Timetable.deadline_for(self, at: Minute, early_minutes: Int) -> Minute? {
     met <= at + @cycle.every_minutes / 2
       or any former in @former_allowances { met <= former.through }
   }
+
+  claim if result is some(met) and met > at { met - at <= @allowance_at(at, early_minutes) }
 
   // It's one of the two deadlines on either side of `at`.
   claim every deadline: Int {
