@@ -33,6 +33,7 @@
 - A new rule, or a position that fills in the track, may make a surge out of older winds. The next position can then call for a special, but not if that surge was complete before the type started. A type that's removed from the rulebook and put back counts as new to it.
 - A storm owes at most one special of each type, and only of the types that it owes, including one that the same change starts. A further change adds its reason, and the earlier deadline stands until a bulletin meets it or an excuse calls it off. So a special that's never issued is missing or released once, however many changes it was for. Opening a storm calls for none.
 - A change that came from a position, and was saved before the service kept that position's time with it, counts as observed when the storm's current position was.
+- Older builds kept less, so a change of cycle or allowance that one of them saved may not count for a bulletin that's dated before it. A type that one of them started counts, for rule 14, as started by its next position. A time that one saved outside the years 0000 to 9999 is still shown as it was saved.
 - A bulletin shows `also_special` as it was sent, even on a special or a final, where it does nothing. One that was saved before there was such a field shows false.
 - A final bulletin meets both the routine and the special deadline of its type. It can't be dated before the storm's latest position, or before a bulletin of a type that it ends, even one from before that type ended and started again.
 - A final bulletin that was saved before the record had `released` has no such entries.
