@@ -89,6 +89,13 @@ pub fn Series.follow(edit self, rules: BulletinType, threat: Threat, now: Minute
     if at < now { @allowance_at(at) == (old self).allowance_at(at) }
   }
 
+  // From now on it's the rulebook's, up to half a cycle, unless the clock has been set back.
+  claim every at: Minute {
+    if at >= now and every former in (old @timetable).former_allowances { former.until <= at } {
+      @allowance_at(at) == min(rules.early_minutes, rules.interval_for(threat) / 2)
+    }
+  }
+
   cycle = rules.cycle_for(threat)
   if cycle != @timetable.cycle
       or cycle.allowance(rules.early_minutes) != cycle.allowance(@early_minutes) {
