@@ -125,6 +125,10 @@ pub fn Storm.follow(edit self, rules: Rulebook, now: Minute) {
   if @status is not :active { return }
   threat = @threat()
   for type_id, edit series in @series {
+    invariant every done, each in @series {
+      if not _rest.has(done) and rules.find(done) is some(found) { each.follows(found, threat) }
+    }
+
     if rules.find(type_id) is some(bulletin_type) { series.follow(bulletin_type, threat, now) }
   }
 
