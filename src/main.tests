@@ -6,36 +6,29 @@ import tasks
 import time
 import server/access_test { Customer }
 import server/request_search
-import server/scenarios { Reply, TestClient, anonymous, as_user, kill, move_clock, start, wait }
-import ./bulletin { Kind }
+import server/scenarios { anonymous, as_user, kill, move_clock, start, TestClient, wait }
 import ./model {
   Cyclone, Entry, Fix, Level, model_rulebooks, moment_at, Owed, Purpose, Rules, Season, Tally,
+}
+import ./scenes/replies {
+  changes, clock_of, deadlines, entries, record_path, refusal_of, specials_owed, totals,
+}
+import ./scenes/rulebooks {
+  advisory_json, allowing_early, coast_json, coastal_allowing, handover_json, neighbors_json,
+  rulebook_json, specials_json, two_types, with_faster_cycle,
+}
+import ./scenes/steps {
+  accept, acknowledge, bulletin, dated, excuse, final, hire, issue, lift_at, log_in, log_position,
+  log_wind_at, mistyped_storm, offer, offered_storm, open_center, open_storm,
+  open_supervised_center, position, post_storm, range, reopen_at, restart, revoke, special,
+  specials, today, wait_until, warn_at,
 }
 
 with scenarios
 
-fn with_server(scene: fn()) {
+pub fn with_server(scene: fn()) {
   scenarios.run(main, settings: ["ADMIN_NAME=chief", "ADMIN_PASSWORD=chief password"], scene)
 }
-
-fn log_in(name: Str) -> TestClient {
-  as_user(name)
-    .with_login(anonymous().post("/login", "name={name}&password={name}+password", :form))
-}
-
-fn hire(boss: TestClient, name: Str, role: Str) -> Reply {
-  person = json.object().put("name", name).put("password", "{name} password").put("role", role)
-  boss.post("/staff", person.finish())
-}
-
-const rulebook_json = `
-  {"bulletin_types": [
-    {"id": "advisory", "desk": "public", "every_minutes": 360, "faster": [
-      {"when": {"min_wind_kt": 64}, "every_minutes": 240},
-      {"when": {"min_warning": "warning"}, "every_minutes": 60}]},
-    {"id": "coastal", "desk": "marine", "starts_when": {"max_land_km": 300},
-      "every_minutes": 180, "offset_minutes": 30}]}
-  `
 
 // ## The rulebook
 
@@ -109,41 +102,6 @@ test "a changed password replaces the old one" {
 }
 
 // ## Storms
-
-// Sets the rulebook, and returns a forecaster.
-fn open_center(rules: Str = rulebook_json) -> TestClient {
-  chief = log_in("chief")
-  expect chief.put("/rulebook", rules).status() == 200
-  expect hire(chief, "ann", "forecaster").status() == 201
-  log_in("ann")
-}
-
-fn position(wind_kt: Int, land_km: Int, longitude: Int = 150) -> json.Writer {
-  json.object()
-    .put("latitude", -15)
-    .put("longitude", longitude)
-    .put("wind_kt", wind_kt)
-    .put("land_km", land_km)
-}
-
-fn post_storm(client: TestClient, name: Str, take place: json.Writer) -> Reply {
-  storm = json.object().put("name", name).put("season", "2026-27").object("position", place)
-  client.post("/storms", storm.finish())
-}
-
-// Returns the new storm's path.
-fn open_storm(client: TestClient, name: Str, wind_kt: Int = 40, land_km: Int = 900) -> Text {
-  "/storms/{post_storm(client, name, position(wind_kt, land_km)).text_at("id")}"
-}
-
-// Returns a reply's deadlines, as in "advisory 12:00" or "special advisory 09:45".
-fn deadlines(reply: Reply, path: Str = "deadlines") -> List<Text> {
-  List.filled_by(reply.int_at("{path}.size"), index => {
-    due = reply.text_at("{path}.{index}.due")
-    prefix = if reply.text_at("{path}.{index}.kind") == "special" { "special " } else { "" }
-    "{prefix}{reply.text_at("{path}.{index}.bulletin_type")} {due[11..16]}"
-  })
-}
 
 test "a new storm owes the bulletins that its position calls for" {
   with_server(() => {
@@ -243,10 +201,6 @@ test "a type that moves to another desk takes what's overdue along, but not what
 
 // ## Positions and warnings
 
-fn log_position(client: TestClient, storm: Str, take place: json.Writer) -> Reply {
-  client.post("{storm}/positions", place.finish())
-}
-
 test "a storm that strengthens keeps its deadline, and gains a bulletin as it nears land" {
   with_server(() => {
     ann = open_center()
@@ -299,12 +253,6 @@ test "the highest warning in force sets the cycle" {
 
 // ## Bulletins
 
-fn bulletin(type_id: Str) -> json.Writer { json.object().put("bulletin_type", type_id) }
-
-fn issue(client: TestClient, storm: Str, take body: json.Writer = bulletin("advisory")) -> Reply {
-  client.post("{storm}/bulletins", body.finish())
-}
-
 test "a bulletin meets its own type's deadline, and an extra one meets none" {
   with_server(() => {
     ann = open_center()
@@ -320,10 +268,6 @@ test "a bulletin meets its own type's deadline, and an extra one meets none" {
     expect late.int_at("number") == 3 and late.int_at("met.0.minutes_late") == 130
     expect deadlines(ann.get(storm)) == ["coastal 12:30", "advisory 18:00"]
   })
-}
-
-fn allowing_early(minutes: Int) -> Text {
-  rulebook_json.replace(`"public",`, "\"public\", \"early_minutes\": {minutes},")
 }
 
 test "the rulebook says how early a bulletin may be, even for a storm that's already open" {
@@ -439,15 +383,6 @@ test "a correction keeps its bulletin's number, and doesn't satisfy the next dea
 
 // ## Special bulletins
 
-const specials_json = `
-  {"bulletin_types": [
-    {"id": "advisory", "desk": "public", "every_minutes": 360, "special": {
-      "within_minutes": 45, "wind_rise_kt": 30, "on_landfall": true, "on_new_warning": true}},
-    {"id": "shipping", "desk": "marine", "every_minutes": 1440}]}
-  `
-
-fn special() -> json.Writer { bulletin("advisory").put("kind", "special") }
-
 test "a sudden change adds a special bulletin, and neither kind stands in for the other" {
   with_server(() => {
     ann = open_center(specials_json)
@@ -533,8 +468,6 @@ test "only a new or a higher warning is a sudden change" {
 
 // ## Final bulletins
 
-fn final(type_id: Str, scope: Str) -> json.Writer { bulletin(type_id).put("final_for", scope) }
-
 test "a storm's final bulletin ends all that it owes, and only corrections can follow" {
   with_server(() => {
     ann = open_center()
@@ -582,8 +515,6 @@ test "a final bulletin can't be dated before another, and meets both kinds of de
 }
 
 // ## The season's record
-
-const record_path = "/seasons/2026-27/record"
 
 test "the record has what was late, what was skipped and what's still overdue" {
   with_server(() => {
@@ -679,14 +610,6 @@ test "deadlines that pass while the server is down for a year are all counted" {
 
 // ## Neighboring centers
 
-const neighbors_json = `
-  {"bulletin_types": [{"id": "advisory", "desk": "public", "every_minutes": 360,
-    "special": {"within_minutes": 60, "on_area_change": true}}],
-  "neighbors": [
-    {"id": "nadi", "area": [{"south": -25, "north": 0, "west": 160, "east": -120}]},
-    {"id": "reunion", "area": [{"south": -40, "north": 0, "west": 30, "east": 90}]}]}
-  `
-
 test "crossing into a neighbor's area calls for a special, and ends nothing" {
   with_server(() => {
     ann = open_center(neighbors_json)
@@ -720,14 +643,6 @@ test "each box of a neighbor's area counts, and the first neighbor has an overla
       _ = issue(ann, storm, special())
     }
   })
-}
-
-fn offer(client: TestClient, storm: Str, center: Str) -> Reply {
-  client.post("{storm}/handovers", json.object().put("center", center).finish())
-}
-
-fn acknowledge(client: TestClient, storm: Str, number: Int) -> Reply {
-  client.post("{storm}/handovers/{number}/acknowledge", `{"contact": "Mere"}`)
 }
 
 test "bulletins are owed until a handover is acknowledged, and what was missed stays on record" {
@@ -927,17 +842,6 @@ test "ending a series keeps an overdue special on record, even if a later change
 }
 
 // ## Logging after the fact
-
-const coast_json = `
-  {"bulletin_types": [
-    {"id": "advisory", "desk": "public", "every_minutes": 360, "special": {
-      "within_minutes": 45, "wind_rise_kt": 30, "on_landfall": true, "on_new_warning": true}},
-    {"id": "coastal", "desk": "marine", "starts_when": {"min_warning": "warning"},
-      "every_minutes": 60}]}
-  `
-
-// Turns a time such as "09:30" into that moment of the first day.
-fn today(time: Str) -> Text { "2027-03-01T{time}:00.000Z" }
 
 // Opens a storm at 09:00, sets a warning at 10:00, issues its special at 10:10 and waits for 18:05.
 fn neglected_storm(ann: TestClient) -> Text {
@@ -1200,40 +1104,6 @@ test "also_special changes nothing on a special or a final" {
 
 // ## Excuses
 
-const advisory_json = `
-  {"bulletin_types": [
-    {"id": "advisory", "desk": "public", "every_minutes": 360,
-      "faster": [{"when": {"min_wind_kt": 64, "max_land_km": 200}, "every_minutes": 60}],
-      "special": {"within_minutes": 45, "on_landfall": true, "wind_rise_kt": 30, "wind_fall_kt": 30}}]}
-  `
-
-// Waits for a time such as "09:30" on the first day.
-fn wait_until(clock: Str) {
-  moment = time.parse(today(clock)) else panic("that's a time")
-  wait(moment + 1s - Clock.now())
-}
-
-// Opens a storm at 09:00. A wind of 145 knots is typed for 45 at 09:30, and put right at 09:31.
-fn mistyped_storm(ann: TestClient) -> Text {
-  storm = open_storm(ann, "Alfred", 45, 600)
-  wait_until("09:30")
-  _ = log_position(ann, storm, position(145, 150))
-  wait_until("09:31")
-  _ = log_position(ann, storm, position(45, 150))
-  storm
-}
-
-// Returns the changes of the specials that a storm or a desk owes, as in "landfall 10:00".
-fn changes(reply: Reply) -> List<Text> {
-  json.decode<ShownDeadlines>(reply.body).deadlines.flat_map(owed => {
-    owed.changes.map(change => "{change.reason} {clock_of(change.due)}")
-  })
-}
-
-data ShownDeadlines is Json { deadlines: List<Owed> }
-
-fn clock_of(moment: Moment) -> Text { "{moment}"[11..16] }
-
 test "a special shows each distinct change with its own deadline, soonest first" {
   with_server(() => {
     ann = open_center(advisory_json)
@@ -1250,35 +1120,6 @@ test "a special shows each distinct change with its own deadline, soonest first"
     expect changes(ann.get(storm)) == ["landfall 09:41"] + mistakes
   })
 }
-
-// Returns a forecaster and a supervisor.
-fn open_supervised_center(rules: Str = advisory_json) -> (TestClient, TestClient) {
-  ann = open_center(rules)
-  expect hire(log_in("chief"), "sue", "supervisor").status() == 201
-  (ann, log_in("sue"))
-}
-
-fn range(due: Str, last_due: Str? = none, type_id: Str = "advisory") -> json.Writer {
-  body = bulletin(type_id).put("due", today(due)).put("reason", "An outage.")
-  body.put("last_due", today(last_due else return body))
-}
-
-fn excuse(client: TestClient, storm: Str, take body: json.Writer) -> Reply {
-  client.post("{storm}/excuses", body.finish())
-}
-
-// Returns the record's entries, as in "late 12:00" or "excused 11:00 to 13:00 by 1, was missing".
-fn entries(client: TestClient) -> List<Text> {
-  json.decode<Season>(client.get(record_path).body).lapses.map(entry => {
-    var line = "{entry.status} {clock_of(entry.due)}"
-    if entry.last_due is some(last) and last != entry.due { line.add(" to {clock_of(last)}") }
-    if entry.excuse is some(number) { line.add(" by {number}, was {entry.was else ""}") }
-    if entry.is_still_owed { line.add(", owed") }
-    line
-  })
-}
-
-fn totals(client: TestClient) -> Tally { json.decode<Season>(client.get(record_path).body).totals }
 
 // Its bulletin at 12:20 is late, and its final follows at 13:00.
 fn closed_late_storm(ann: TestClient) -> Text {
@@ -1456,10 +1297,6 @@ test "an excuse can span all the times that can be sent, and its entry stays und
   })
 }
 
-fn specials(due: Str, last_due: Str? = none) -> json.Writer {
-  range(due, last_due).put("kind", "special")
-}
-
 test "a mistyped wind's special is called off, and its routine deadline excused once it has passed" {
   with_server(() => {
     (ann, sue) = open_supervised_center()
@@ -1536,10 +1373,6 @@ test "a surge whose special was called off calls for no other" {
 }
 
 // ## Revoking excuses
-
-fn revoke(client: TestClient, storm: Str, number: Int) -> Reply {
-  client.post("{storm}/excuses/{number}/revoke", `{"reason": "A mistake."}`)
-}
 
 test "what was late is late again once its excuse is revoked, and can be excused anew" {
   with_server(() => {
@@ -1647,12 +1480,6 @@ test "it's too late to revoke once the special's deadline has passed, or its typ
   })
 }
 
-const handover_json = `
-  {"bulletin_types": [{"id": "advisory", "desk": "public", "every_minutes": 360,
-    "special": {"within_minutes": 45, "on_landfall": true, "wind_rise_kt": 30}}],
-  "neighbors": [{"id": "nadi", "area": [{"south": -25, "north": 0, "west": 160, "east": -120}]}]}
-  `
-
 test "a revocation that's too late for a special leaves the excuse's past lapses excused too" {
   with_server(() => {
     (ann, sue) = open_supervised_center(handover_json)
@@ -1711,14 +1538,6 @@ test "whatever fails, an excuse and a revocation that are sent at once and retri
 
 // ## When the neighbor accepted
 
-// Opens a storm at 09:00, and offers it at 10:00.
-fn offered_storm(ann: TestClient) -> Text {
-  storm = open_storm(ann, "Alfred", 45, 600)
-  wait_until("10:00")
-  expect offer(ann, storm, "nadi").status() == 201
-  storm
-}
-
 test "an acknowledgement that gives no time was accepted when it's logged" {
   with_server(() => {
     ann = open_center(handover_json)
@@ -1732,18 +1551,6 @@ test "an acknowledgement that gives no time was accepted when it's logged" {
     expect done.text_at("handovers.0.answered_at") == today("11:20")
   })
 }
-
-// `clock` is a time of the first day, such as "09:30" or "09:30:40".
-fn accepted_at(clock: Str) -> json.Writer {
-  seconds = if clock.size > 5 { "" } else { ":00" }
-  json.object().put("contact", "Mere").put("accepted_at", "2027-03-01T{clock}{seconds}Z")
-}
-
-fn accept(client: TestClient, storm: Str, number: Int, clock: Str) -> Reply {
-  client.post("{storm}/handovers/{number}/acknowledge", accepted_at(clock).finish())
-}
-
-fn refusal_of(reply: Reply) -> Text { "{reply.status()} {reply.text_at("error")}" }
 
 test "a handover shows when it was accepted, and also when that was logged and by whom" {
   with_server(() => {
@@ -1967,39 +1774,6 @@ test "whatever fails, an acknowledgement that's retried saves each deadline once
 
 // ## The allowance of a bulletin that's logged late
 
-// `extra` has more of the advisory's fields, each with a comma after it.
-fn two_types(extra: Str = "") -> Text {
-  `
-    {"bulletin_types": [
-      {"id": "advisory", "desk": "public", "every_minutes": 360, EXTRA
-        "special": {"within_minutes": 45, "wind_rise_kt": 30, "wind_fall_kt": 30}},
-      {"id": "coastal", "desk": "marine", "every_minutes": 360,
-        "starts_when": {"min_warning": "warning"},
-        "special": {"within_minutes": 45, "wind_rise_kt": 30, "wind_fall_kt": 30}}],
-    "neighbors": [{"id": "nadi", "area": []}]}
-    `.replace("EXTRA", extra)
-}
-
-// The advisory has this cycle from 64 knots.
-fn with_faster_cycle(every_minutes: Int = 60, early_minutes: Int = 30) -> Text {
-  faster = `"faster": [{"when": {"min_wind_kt": 64}, "every_minutes": N}]`
-  two_types("{faster.replace("N", "{every_minutes}")}, \"early_minutes\": {early_minutes},")
-}
-
-fn restart() {
-  kill()
-  start([])
-}
-
-fn log_wind_at(client: TestClient, storm: Str, clock: Str, wind_kt: Int) -> Reply {
-  wait_until(clock)
-  log_position(client, storm, position(wind_kt, 600))
-}
-
-fn dated(clock: Str, type_id: Str = "advisory") -> json.Writer {
-  bulletin(type_id).put("issued_at", today(clock))
-}
-
 test "a forgotten bulletin doesn't get the allowance of a slower cycle that came after it" {
   with_server(() => {
     ann = open_center(with_faster_cycle(early_minutes: 120))
@@ -2041,20 +1815,6 @@ test "a rulebook's larger allowance is only for bulletins from that minute on" {
     expect issue(ann, storm, dated("11:09")).json_at("met") == "[]"
     expect issue(ann, storm, dated("11:10")).text_at("met.0.due") == today("12:00")
   })
-}
-
-fn coastal_allowing(early_minutes: Int) -> Text {
-  two_types().replace(`"marine",`, "\"marine\", \"early_minutes\": {early_minutes},")
-}
-
-fn warn_at(client: TestClient, storm: Str, clock: Str) {
-  wait_until(clock)
-  expect client.put("{storm}/warnings/north", `{"level": "warning"}`).status() == 200
-}
-
-fn lift_at(client: TestClient, storm: Str, clock: Str) {
-  wait_until(clock)
-  expect client.delete("{storm}/warnings/north").status() == 200
 }
 
 test "a bulletin from before its type started has the allowance that the type started with" {
@@ -2122,11 +1882,6 @@ fn departed_storm(ann: TestClient, wind_kt: Int) -> Text {
   storm
 }
 
-fn reopen_at(client: TestClient, storm: Str, clock: Str, wind_kt: Int) -> Reply {
-  wait_until(clock)
-  client.post("{storm}/reopen", json.object().object("position", position(wind_kt, 600)).finish())
-}
-
 test "a surge that a reopening makes calls for no special, and the next is measured from there" {
   with_server(() => {
     ann = open_center(two_types())
@@ -2145,10 +1900,6 @@ test "a surge that's completed after a reopening counts from before the storm le
     expect changes(reopen_at(ann, storm, "13:00", 60)) == []
     expect changes(log_wind_at(ann, storm, "14:00", 75)) == ["rapid_strengthening 14:45"]
   })
-}
-
-fn specials_owed(reply: Reply) -> List<Text> {
-  deadlines(reply).filter(deadline => deadline.starts_with("special"))
 }
 
 test "a type that starts later owes no special for a mistyped wind that was put right" {
@@ -2347,6 +2098,7 @@ type Step =
 type Edition = Int where 0 <= it < 3
 type Zone = north | south
 type TypeId = advisory | coastal
+type Kind = routine | special
 
 table Which | season: Str {
   alfred    | "2026-27"
