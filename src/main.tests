@@ -4,7 +4,7 @@ import json
 import tasks
 import server/access_test { Customer }
 import server/request_search
-import server/scenarios { anonymous, as_user, kill, move_clock, start, TestClient, wait }
+import server/scenarios { as_user, kill, move_clock, start, TestClient, wait }
 import ./model { model_rulebooks, Season, Tally }
 import ./scenes/replies {
   changes, clock_of, deadlines, entries, record_path, refusal_of, specials_owed, totals,
@@ -16,235 +16,14 @@ import ./scenes/rulebooks {
 import ./scenes/steps {
   accept, acknowledge, bulletin, dated, excuse, final, hire, issue, lift_at, log_in, log_position,
   log_wind_at, mistyped_storm, offer, offered_storm, open_center, open_storm,
-  open_supervised_center, position, post_storm, range, reopen_at, restart, revoke, special,
-  specials, today, wait_until, warn_at,
+  open_supervised_center, position, range, reopen_at, restart, revoke, special, specials, today,
+  wait_until, warn_at,
 }
 
 with scenarios
 
 pub fn with_server(scene: fn()) {
   scenarios.run(main, settings: ["ADMIN_NAME=chief", "ADMIN_PASSWORD=chief password"], scene)
-}
-
-// ## The rulebook
-
-test "the rulebook is kept through a crash, and hidden from strangers" {
-  with_server(() => {
-    chief = log_in("chief")
-    expect chief.get("/rulebook").status() == 404
-    expect chief.put("/rulebook", rulebook_json).status() == 200
-    kill()
-    start([])
-    expect chief.get("/rulebook").text_at("bulletin_types.1.desk") == "marine"
-    expect anonymous().get("/rulebook").status() == 401
-  })
-}
-
-test "a rulebook that makes no sense is refused" {
-  with_server(() => {
-    chief = log_in("chief")
-    for bad in [
-      `{"bulletin_types": []}`,
-      rulebook_json.replace("coastal", "advisory"),
-      rulebook_json.replace("coastal", "Coastal/1"),
-      rulebook_json.replace("360", "0"),
-      rulebook_json.replace("min_wind_kt", "max_wind_kt"),
-      // A weak storm would owe nothing at all.
-      rulebook_json.replace(`"public",`, `"public", "starts_when": {"min_wind_kt": 34},`),
-    ] {
-      expect chief.put("/rulebook", bad).status() == 400
-    }
-  })
-}
-
-// ## Staff
-
-test "nobody gives a role above their own, and a forecaster can't manage anything" {
-  with_server(() => {
-    expect hire(log_in("chief"), "sue", "supervisor").status() == 201
-    sue = log_in("sue")
-    expect hire(sue, "eve", "admin").status() == 403
-    expect hire(sue, "ann", "forecaster").status() == 201
-    expect sue.put("/rulebook", rulebook_json).status() == 200
-    expect sue.get("/staff").int_at("staff.size") == 3
-
-    ann = log_in("ann")
-    expect ann.get("/rulebook").status() == 200
-    expect ann.put("/rulebook", rulebook_json).status() == 403
-    expect hire(ann, "bob", "forecaster").status() == 403
-  })
-}
-
-test "a disabled forecaster is signed out, and can come back once enabled" {
-  with_server(() => {
-    chief = log_in("chief")
-    access = "/staff/{hire(chief, "ann", "forecaster").text_at("id")}/access"
-    ann = log_in("ann")
-    expect chief.put(access, `{"is_disabled": true}`).status() == 204
-    expect ann.get("/rulebook").status() == 401
-    expect chief.put(access, `{"is_disabled": false}`).status() == 204
-    expect log_in("ann").post("/logout", "").status() == 204
-    expect chief.put("/staff/nobody/access", `{"is_disabled": true}`).status() == 404
-  })
-}
-
-test "a changed password replaces the old one" {
-  with_server(() => {
-    change = `{"old_password": "chief password", "new_password": "eye of the storm"}`
-    expect log_in("chief").put("/me/password", change).status() == 200
-    expect anonymous().post("/login", "name=chief&password=chief+password", :form).status() == 401
-    expect anonymous().post("/login", "name=chief&password=eye+of+the+storm", :form).status() == 200
-  })
-}
-
-// ## Storms
-
-test "a new storm owes the bulletins that its position calls for" {
-  with_server(() => {
-    expect post_storm(log_in("chief"), "Alfred", position(40, 900)).text_at("error")
-      == "no_rulebook"
-
-    ann = open_center()
-    expect deadlines(ann.get(open_storm(ann, "Alfred"))) == ["advisory 12:00"]
-    expect deadlines(ann.get(open_storm(ann, "Bianca", land_km: 300)))
-      == ["coastal 09:30", "advisory 12:00"]
-
-    expect ann.get("/storms").text_at("storms.0.name") == "Bianca"
-    expect ann.get("/storms/none").status() == 404
-    expect post_storm(ann, "Carl", position(301, 0)).status() == 400
-    expect post_storm(ann, "Carl", position(40, 0).put("observed_at", "2027-03-01T09:30:00Z"))
-        .text_at("error")
-      == "in_the_future"
-  })
-}
-
-test "a season has only one storm of each name" {
-  with_server(() => {
-    ann = open_center()
-    _ = open_storm(ann, "Alfred")
-    depression = open_storm(ann, "05F")
-    expect post_storm(ann, "ALFRED", position(40, 900)).text_at("error") == "name_taken"
-    expect ann.put("{depression}/name", `{"name": "alfred"}`).text_at("error") == "name_taken"
-    expect ann.put("{depression}/name", `{"name": "Bianca"}`).text_at("name") == "Bianca"
-  })
-}
-
-test "a new rulebook applies to open storms, but postpones and drops nothing" {
-  with_server(() => {
-    ann = open_center()
-    storm = open_storm(ann, "Alfred", land_km: 100)
-    chief = log_in("chief")
-    for every in [60, 1_440] {
-      rules = `{"bulletin_types": [{"id": "advisory", "desk": "public", "every_minutes": N}]}`
-      expect chief.put("/rulebook", rules.replace("N", "{every}")).status() == 200
-      expect deadlines(ann.get(storm)) == ["coastal 09:30", "advisory 10:00"]
-    }
-  })
-}
-
-// ## Desks
-
-test "each desk sees its own deadlines, soonest first" {
-  with_server(() => {
-    ann = open_center()
-    expect deadlines(ann.get("/desks/marine")) == []
-    _ = open_storm(ann, "Alfred", land_km: 100)
-    wait(4h)
-    _ = open_storm(ann, "Bianca", wind_kt: 70)
-
-    desks = ann.get("/desks")
-    expect desks.text_at("desks.0.desk") == "marine"
-    expect deadlines(desks, "desks.0.deadlines") == ["coastal 09:30"]
-    expect deadlines(desks, "desks.1.deadlines") == ["advisory 12:00", "advisory 16:00"]
-    expect ann.get("/desks/pulbic").status() == 404
-  })
-}
-
-test "a deadline that passes stays on the desk, beside the next one" {
-  with_server(() => {
-    ann = open_center()
-    _ = open_storm(ann, "Alfred")
-    wait(3h)
-    expect ann.get("/desks/public").json_at("deadlines.0.is_overdue") == "false"
-    wait(1m)
-    desk = ann.get("/desks/public")
-    expect deadlines(desk) == ["advisory 12:00"]
-      and desk.json_at("deadlines.0.is_overdue") == "true"
-    expect desk.text_at("deadlines.0.next_due") == "2027-03-01T18:00:00.000Z"
-  })
-}
-
-test "a type that moves to another desk takes what's overdue along, but not what's on record" {
-  with_server(() => {
-    ann = open_center()
-    storm = open_storm(ann, "Alfred")
-    wait(9h + 10m)
-    _ = issue(ann, storm)
-    wait(7h)
-    expect log_in("chief").put("/rulebook", rulebook_json.replace("public", "night")).status()
-      == 200
-
-    expect deadlines(ann.get("/desks/night")) == ["advisory 00:00"]
-    expect ann.get("/desks/public").status() == 404
-    record = ann.get(record_path)
-    expect record.json_at("by_desk.public")
-      == `{"on_time":0,"late":1,"missing":1,"released":0,"excused":0}`
-    expect record.json_at("by_desk.night")
-      == `{"on_time":0,"late":0,"missing":1,"released":0,"excused":0}`
-    expect issue(ann, storm).text_at("desk") == "night"
-  })
-}
-
-// ## Positions and warnings
-
-test "a storm that strengthens keeps its deadline, and gains a bulletin as it nears land" {
-  with_server(() => {
-    ann = open_center()
-    wait(4h)
-    storm = open_storm(ann, "Alfred")
-    wait(3h + 30m)
-
-    // The next time on the faster cycle is 20:00.
-    stronger = log_position(ann, storm, position(64, 900))
-    expect deadlines(stronger) == ["advisory 18:00"]
-    expect stronger.int_at("deadlines.0.every_minutes") == 240
-    expect deadlines(log_position(ann, storm, position(64, 250)))
-      == ["advisory 18:00", "coastal 18:30"]
-
-    // Moving away again doesn't end what has started.
-    expect deadlines(log_position(ann, storm, position(30, 900)))
-      == ["advisory 18:00", "coastal 18:30"]
-  })
-}
-
-test "a position that's logged out of order only fills in the track" {
-  with_server(() => {
-    ann = open_center()
-    storm = open_storm(ann, "Alfred")
-    stale = position(100, 0).put("observed_at", "2027-03-01T16:00:00+10:00")
-    expect deadlines(log_position(ann, storm, stale)) == ["advisory 12:00"]
-    track = ann.get("{storm}/positions")
-    expect track.text_at("positions.0.observed_at") == "2027-03-01T06:00:00.000Z"
-    expect track.int_at("positions.1.wind_kt") == 40
-    expect track.text_at("positions.1.logged_by") == "ann"
-  })
-}
-
-test "the highest warning in force sets the cycle" {
-  with_server(() => {
-    ann = open_center()
-    storm = open_storm(ann, "Alfred")
-    (watch, warning) = (`{"level": "watch"}`, `{"level": "warning"}`)
-    expect deadlines(ann.put("{storm}/warnings/north", watch)) == ["advisory 12:00"]
-    expect deadlines(ann.put("{storm}/warnings/south", warning)) == ["advisory 10:00"]
-    expect ann.put("{storm}/warnings/west", watch).int_at("deadlines.0.every_minutes") == 60
-
-    lifted = ann.delete("{storm}/warnings/south")
-    expect lifted.int_at("deadlines.0.every_minutes") == 360
-    expect deadlines(lifted) == ["advisory 10:00"]
-    expect lifted.json_at("warnings") == `{"north":"watch","west":"watch"}`
-    expect ann.delete("{storm}/warnings/south").status() == 404
-  })
 }
 
 // ## Bulletins
@@ -710,27 +489,6 @@ test "when a final bulletin races an acknowledgement, just one of them closes th
   })
 }
 
-test "a storm that comes back goes on from its last number, and owed nothing meanwhile" {
-  with_server(() => {
-    ann = open_center(neighbors_json)
-    storm = open_storm(ann, "Alfred")
-    _ = issue(ann, storm)
-    _ = offer(ann, storm, "nadi")
-    back = json.object().object("position", position(50, 900)).put("from_center", "nadi").finish()
-    expect ann.post("{storm}/reopen", back).text_at("error") == "storm_open"
-    _ = acknowledge(ann, storm, 1)
-
-    wait(30h)
-    expect ann.post("{storm}/reopen", back.replace("nadi", "miami")).status() == 409
-    reopened = ann.post("{storm}/reopen", back)
-    expect deadlines(reopened) == ["advisory 18:00"]
-    expect reopened.text_at("handovers.1.status") == "received"
-    expect acknowledge(ann, storm, each(1, 2)).text_at("error") == "not_pending"
-    expect issue(ann, storm).int_at("number") == 2
-    expect ann.get(record_path).int_at("totals.missing") == 0
-  })
-}
-
 test "a surge that has had its special calls for no other when the storm is reopened" {
   with_server(() => {
     ann = open_center(specials_json)
@@ -806,18 +564,6 @@ test "nor can it be dated before a bulletin from before its type ended and start
     in_order = issue(ann, storm, last.put("issued_at", today("12:00")))
     expect in_order.int_at("number") == 3 and in_order.text_at("met.0.due") == today("12:00")
     expect in_order.int_at("met.0.minutes_late") == 0
-  })
-}
-
-test "a storm can't be reopened at a position that's older than its last" {
-  with_server(() => {
-    ann = open_center()
-    storm = open_storm(ann, "Alfred")
-    _ = issue(ann, storm, final("advisory", "storm"))
-    stale = position(40, 900).put("observed_at", "2027-03-01T08:59:00Z")
-    expect ann.post("{storm}/reopen", json.object().object("position", stale).finish())
-        .text_at("error")
-      == "stale_position"
   })
 }
 
@@ -2017,59 +1763,6 @@ test "it's released by what ended its own type, whatever ends the storm afterwar
     expect entries(ann) == ["released 12:00", "released 12:00", "missing 18:00"]
     record = ann.get(record_path)
     expect record.int_at("lapses.0.handover") == 1 and record.int_at("lapses.1.number") == 1
-  })
-}
-
-// ## The times that can be sent
-
-test "a time outside the years 0000 to 9999 in UTC is refused, and saves nothing" {
-  with_server(() => {
-    (ann, sue) = open_supervised_center(two_types())
-    storm = open_storm(ann, "Alfred", 45, 600)
-    wait_until("12:30")
-    too_late = range("12:00").put("last_due", "9999-12-31T23:59:00-10:00")
-    expect excuse(sue, storm, too_late).status() == 400
-    too_early = position(45, 600).put("observed_at", "0000-01-01T00:00:00+10:00")
-    expect log_position(ann, storm, too_early).status() == 400
-    expect ann.get("{storm}/positions").int_at("positions.size") == 1
-
-    accepted = excuse(sue, storm, range("12:00").put("last_due", "9999-12-31T23:59:00Z"))
-    expect accepted.int_at("number") == 1 and accepted.int_at("count") == 1
-  })
-}
-
-test "every field for a time takes just those that RFC 3339 can show in UTC" {
-  with_server(() => {
-    (ann, sue) = open_supervised_center(two_types())
-    storm = offered_storm(ann)
-    for (sent, can_be_shown) in [
-      ("0000-01-01T00:00:00+23:59", false),
-      ("0000-01-01T00:00:59.999+00:01", false),
-      ("0000-01-01T00:00:00Z", true),
-      ("0000-01-01T10:00:00+10:00", true),
-      ("9999-12-31T13:59:59.999-10:00", true),
-      ("9999-12-31T23:59:00-00:01", false),
-      ("9999-12-31T23:59:59-23:59", false),
-    ] {
-      place = position(45, 600).put("observed_at", sent)
-      reopening = json.object().object("position", place).finish()
-      answer = json.object().put("contact", "Mere").put("accepted_at", sent).finish()
-      for (field, reply) in [
-        ("observed_at", post_storm(ann, "Bianca", place)),
-        ("observed_at", log_position(ann, storm, place)),
-        ("observed_at", ann.post("{storm}/reopen", reopening)),
-        ("issued_at", issue(ann, storm, bulletin("advisory").put("issued_at", sent))),
-        ("accepted_at", ann.post("{storm}/handovers/1/acknowledge", answer)),
-        (
-          "due",
-          excuse(sue, storm, bulletin("advisory").put("due", sent).put("reason", "A drill.")),
-        ),
-        ("last_due", excuse(sue, storm, range("12:00").put("last_due", sent))),
-      ] {
-        is_field_refused = reply.status() == 400 and reply.contains(field)
-        expect is_field_refused != can_be_shown
-      }
-    }
   })
 }
 

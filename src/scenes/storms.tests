@@ -1,0 +1,129 @@
+// Opening, naming, following and reopening storms.
+import json
+import server/scenarios { wait }
+import /src/main { with_server }
+import ./replies { deadlines, record_path }
+import ./rulebooks { neighbors_json }
+import ./steps {
+  acknowledge, final, issue, log_in, log_position, offer, open_center, open_storm, position,
+  post_storm,
+}
+
+with scenarios
+
+test "a new storm owes the bulletins that its position calls for" {
+  with_server(() => {
+    expect post_storm(log_in("chief"), "Alfred", position(40, 900)).text_at("error")
+      == "no_rulebook"
+
+    ann = open_center()
+    expect deadlines(ann.get(open_storm(ann, "Alfred"))) == ["advisory 12:00"]
+    expect deadlines(ann.get(open_storm(ann, "Bianca", land_km: 300)))
+      == ["coastal 09:30", "advisory 12:00"]
+
+    expect ann.get("/storms").text_at("storms.0.name") == "Bianca"
+    expect ann.get("/storms/none").status() == 404
+    expect post_storm(ann, "Carl", position(301, 0)).status() == 400
+    expect post_storm(ann, "Carl", position(40, 0).put("observed_at", "2027-03-01T09:30:00Z"))
+        .text_at("error")
+      == "in_the_future"
+  })
+}
+
+test "a season has only one storm of each name" {
+  with_server(() => {
+    ann = open_center()
+    _ = open_storm(ann, "Alfred")
+    depression = open_storm(ann, "05F")
+    expect post_storm(ann, "ALFRED", position(40, 900)).text_at("error") == "name_taken"
+    expect ann.put("{depression}/name", `{"name": "alfred"}`).text_at("error") == "name_taken"
+    expect ann.put("{depression}/name", `{"name": "Bianca"}`).text_at("name") == "Bianca"
+  })
+}
+
+// ## Positions and warnings
+
+test "a storm that strengthens keeps its deadline, and gains a bulletin as it nears land" {
+  with_server(() => {
+    ann = open_center()
+    wait(4h)
+    storm = open_storm(ann, "Alfred")
+    wait(3h + 30m)
+
+    // The next time on the faster cycle is 20:00.
+    stronger = log_position(ann, storm, position(64, 900))
+    expect deadlines(stronger) == ["advisory 18:00"]
+    expect stronger.int_at("deadlines.0.every_minutes") == 240
+    expect deadlines(log_position(ann, storm, position(64, 250)))
+      == ["advisory 18:00", "coastal 18:30"]
+
+    // Moving away again doesn't end what has started.
+    expect deadlines(log_position(ann, storm, position(30, 900)))
+      == ["advisory 18:00", "coastal 18:30"]
+  })
+}
+
+test "a position that's logged out of order only fills in the track" {
+  with_server(() => {
+    ann = open_center()
+    storm = open_storm(ann, "Alfred")
+    stale = position(100, 0).put("observed_at", "2027-03-01T16:00:00+10:00")
+    expect deadlines(log_position(ann, storm, stale)) == ["advisory 12:00"]
+    track = ann.get("{storm}/positions")
+    expect track.text_at("positions.0.observed_at") == "2027-03-01T06:00:00.000Z"
+    expect track.int_at("positions.1.wind_kt") == 40
+    expect track.text_at("positions.1.logged_by") == "ann"
+  })
+}
+
+test "the highest warning in force sets the cycle" {
+  with_server(() => {
+    ann = open_center()
+    storm = open_storm(ann, "Alfred")
+    (watch, warning) = (`{"level": "watch"}`, `{"level": "warning"}`)
+    expect deadlines(ann.put("{storm}/warnings/north", watch)) == ["advisory 12:00"]
+    expect deadlines(ann.put("{storm}/warnings/south", warning)) == ["advisory 10:00"]
+    expect ann.put("{storm}/warnings/west", watch).int_at("deadlines.0.every_minutes") == 60
+
+    lifted = ann.delete("{storm}/warnings/south")
+    expect lifted.int_at("deadlines.0.every_minutes") == 360
+    expect deadlines(lifted) == ["advisory 10:00"]
+    expect lifted.json_at("warnings") == `{"north":"watch","west":"watch"}`
+    expect ann.delete("{storm}/warnings/south").status() == 404
+  })
+}
+
+// ## Reopening
+
+test "a storm that comes back goes on from its last number, and owed nothing meanwhile" {
+  with_server(() => {
+    ann = open_center(neighbors_json)
+    storm = open_storm(ann, "Alfred")
+    _ = issue(ann, storm)
+    _ = offer(ann, storm, "nadi")
+    back = json.object().object("position", position(50, 900)).put("from_center", "nadi").finish()
+    expect ann.post("{storm}/reopen", back).text_at("error") == "storm_open"
+    _ = acknowledge(ann, storm, 1)
+
+    wait(30h)
+    expect ann.post("{storm}/reopen", back.replace("nadi", "miami")).status() == 409
+    reopened = ann.post("{storm}/reopen", back)
+    expect deadlines(reopened) == ["advisory 18:00"]
+    expect reopened.text_at("handovers.1.status") == "received"
+    expect acknowledge(ann, storm, each(1, 2)).text_at("error") == "not_pending"
+    expect issue(ann, storm).int_at("number") == 2
+    expect ann.get(record_path).int_at("totals.missing") == 0
+  })
+}
+
+test "a storm can't be reopened at a position that's older than its last" {
+  with_server(() => {
+    ann = open_center()
+    storm = open_storm(ann, "Alfred")
+    _ = issue(ann, storm, final("advisory", "storm"))
+    stale = position(40, 900).put("observed_at", "2027-03-01T08:59:00Z")
+    expect ann.post("{storm}/reopen", json.object().object("position", stale).finish())
+        .text_at("error")
+      == "stale_position"
+  })
+}
