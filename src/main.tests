@@ -10,8 +10,8 @@ import ./scenes/replies {
   changes, clock_of, deadlines, entries, record_path, refusal_of, specials_owed, totals,
 }
 import ./scenes/rulebooks {
-  advisory_json, allowing_early, coast_json, coastal_allowing, handover_json, neighbors_json,
-  rulebook_json, specials_json, two_types, with_faster_cycle,
+  advisory_json, coast_json, handover_json, neighbors_json, rulebook_json, specials_json, two_types,
+  with_faster_cycle,
 }
 import ./scenes/steps {
   accept, acknowledge, bulletin, dated, excuse, final, hire, issue, lift_at, log_in, log_position,
@@ -24,136 +24,6 @@ with scenarios
 
 pub fn with_server(scene: fn()) {
   scenarios.run(main, settings: ["ADMIN_NAME=chief", "ADMIN_PASSWORD=chief password"], scene)
-}
-
-// ## Bulletins
-
-test "a bulletin meets its own type's deadline, and an extra one meets none" {
-  with_server(() => {
-    ann = open_center()
-    storm = open_storm(ann, "Alfred", land_km: 100)
-    extra = issue(ann, storm)
-    expect extra.int_at("number") == 1 and extra.int_at("met.size") == 0
-    expect deadlines(ann.get(storm)) == ["coastal 09:30", "advisory 12:00"]
-
-    wait(2h + 40m)
-    expect issue(ann, storm).int_at("met.0.minutes_late") == 0
-    expect deadlines(ann.get(storm)) == ["coastal 09:30", "advisory 18:00"]
-    late = issue(ann, storm, bulletin("coastal"))
-    expect late.int_at("number") == 3 and late.int_at("met.0.minutes_late") == 130
-    expect deadlines(ann.get(storm)) == ["coastal 12:30", "advisory 18:00"]
-  })
-}
-
-test "the rulebook says how early a bulletin may be, even for a storm that's already open" {
-  with_server(() => {
-    allowance = each(0, 10, 90)
-    is_set_later = each(false, true)
-    ann = open_center(if is_set_later { rulebook_json } else { allowing_early(allowance) })
-    storm = open_storm(ann, "Alfred")
-    if is_set_later {
-      expect log_in("chief").put("/rulebook", allowing_early(allowance)).status() == 200
-    }
-
-    wait(3h - (allowance + 1) * 1m)
-    expect issue(ann, storm).json_at("met") == "[]"
-    wait(1m)
-    expect issue(ann, storm).text_at("met.0.due") == "2027-03-01T12:00:00.000Z"
-  })
-}
-
-test "a bulletin that's logged afterward is judged by when it was issued" {
-  with_server(() => {
-    ann = open_center()
-    storm = open_storm(ann, "Alfred")
-    wait(3h + 5m)
-    _ = ann.put("{storm}/warnings/north", `{"level": "warning"}`)
-    logged = issue(ann, storm, bulletin("advisory").put("issued_at", "2027-03-01T12:00:59Z"))
-    expect logged.int_at("met.0.minutes_late") == 0
-    expect logged.text_at("logged_at") == "2027-03-01T12:05:00.000Z"
-    expect deadlines(ann.get(storm)) == ["advisory 13:00"]
-  })
-}
-
-test "a bulletin that went out on time is on time, even if the allowance shrinks before it's logged" {
-  with_server(() => {
-    ann = open_center(allowing_early(60))
-    storm = open_storm(ann, "Alfred")
-    wait(3h + 2m)
-    changed = match each(0, 1) {
-      0 => ann.put("{storm}/warnings/north", `{"level": "warning"}`)
-      else => log_in("chief").put("/rulebook", allowing_early(10))
-    }
-
-    expect changed.status() == 200
-    _ = issue(ann, storm, bulletin("advisory").put("issued_at", "2027-03-01T11:15:00Z"))
-    expect ann.get(record_path).json_at("totals")
-      == `{"on_time":1,"late":0,"missing":0,"released":0,"excused":0}`
-  })
-}
-
-test "a refused bulletin uses no number" {
-  with_server(() => {
-    ann = open_center()
-    storm = open_storm(ann, "Alfred")
-    for (body, code) in [
-      (bulletin("coastal"), "not_owed"),
-      (bulletin("advisory").put("number", 2), "wrong_number"),
-      (bulletin("advisory").put("issued_at", "2027-03-01T08:59:00Z"), "before_opening"),
-      (bulletin("advisory").put("issued_at", "9999-03-01T08:59:00Z"), "in_the_future"),
-    ] {
-      expect issue(ann, storm, body).text_at("error") == code
-    }
-
-    expect issue(ann, storm, bulletin("advisory").put("number", 1)).status() == 201
-    expect issue(ann, open_storm(ann, "Bianca")).int_at("number") == 1
-  })
-}
-
-test "when two desks log the same number at once, only one gets it" {
-  with_server(() => {
-    ann = open_center()
-    storm = open_storm(ann, "Alfred", land_km: 100)
-    statuses = simulate(only: [], () => tasks.map_index(2, index => {
-      issue(ann, storm, bulletin(["advisory", "coastal"][index]).put("number", 1)).status()
-    }))
-
-    expect statuses.sorted() == [201, 409]
-  })
-}
-
-// This runs many times, with a crash, a power loss, a full disk or a failed sync at each step.
-test "whatever fails, bulletins that are logged at once and retried are numbered without gaps" {
-  with_server(() => {
-    ann = open_center()
-    storm = open_storm(ann, "Alfred")
-    clients = List.filled_by(3, index => ann.with_header("idempotency-key", "key-{index}"))
-    replies = simulate(() => tasks.map_index(3, index => issue(clients[index], storm)))
-
-    numbers = clients.map(client => issue(client, storm).int_at("number"))
-    expect numbers.sorted() == [1, 2, 3]
-    expect ann.get("{storm}/bulletins").int_at("bulletins.size") == 3
-    for index, reply in replies {
-      if reply.end is :status(201) { expect reply.int_at("number") == numbers[index] }
-    }
-  })
-}
-
-test "a correction keeps its bulletin's number, and doesn't satisfy the next deadline" {
-  with_server(() => {
-    ann = open_center()
-    storm = open_storm(ann, "Alfred")
-    wait(3h)
-    _ = issue(ann, storm)
-    wait(5h + 55m)
-    reason = `{"reason": "The pressure was 985 hPa."}`
-    _ = ann.post("{storm}/bulletins/1/corrections", reason)
-    corrected = ann.post("{storm}/bulletins/1/corrections", reason)
-    expect corrected.int_at("number") == 1 and corrected.int_at("corrections.1.correction") == 2
-    expect deadlines(ann.get(storm)) == ["advisory 18:00"]
-    expect ann.post("{storm}/bulletins/2/corrections", reason).status() == 404
-    expect issue(ann, storm).int_at("number") == 2
-  })
 }
 
 // ## Special bulletins
@@ -238,54 +108,6 @@ test "only a new or a higher warning is a sudden change" {
       expect reply.int_at("deadlines.size") == count
       _ = issue(ann, storm, special())
     }
-  })
-}
-
-// ## Final bulletins
-
-test "a storm's final bulletin ends all that it owes, and only corrections can follow" {
-  with_server(() => {
-    ann = open_center()
-    storm = open_storm(ann, "Alfred", land_km: 100)
-    expect deadlines(log_position(ann, storm, position(0, 100))).size == 2
-    expect issue(ann, storm, final("advisory", "storm")).status() == 201
-    expect log_in("chief").put("/rulebook", specials_json).status() == 200
-    expect ann.get(storm).text_at("status") == "finalized" and deadlines(ann.get(storm)) == []
-    expect deadlines(ann.get("/desks/marine")) == []
-
-    expect issue(ann, storm).text_at("error") == "storm_closed"
-    expect log_position(ann, storm, position(40, 100)).text_at("error") == "storm_closed"
-    expect ann.put("{storm}/warnings/north", `{"level": "watch"}`).status() == 409
-    expect ann.post("{storm}/bulletins/1/corrections", `{"reason": "A typo."}`).status() == 201
-  })
-}
-
-test "one series can end once the rulebook no longer calls for it, and can start again" {
-  with_server(() => {
-    ann = open_center()
-    storm = open_storm(ann, "Alfred", land_km: 100)
-    expect issue(ann, storm, final("coastal", "series")).text_at("error") == "still_required"
-    expect issue(ann, storm, final("advisory", "series")).text_at("error") == "still_required"
-
-    _ = log_position(ann, storm, position(40, 301))
-    expect issue(ann, storm, final("coastal", "series")).status() == 201
-    expect deadlines(ann.get(storm)) == ["advisory 12:00"]
-    wait(1h)
-    expect deadlines(log_position(ann, storm, position(40, 300)))
-      == ["advisory 12:00", "coastal 12:30"]
-  })
-}
-
-test "a final bulletin can't be dated before another, and meets both kinds of deadline" {
-  with_server(() => {
-    ann = open_center(specials_json)
-    storm = open_storm(ann, "Alfred")
-    wait(2h + 45m)
-    _ = log_position(ann, storm, position(40, 0))
-    _ = issue(ann, storm, bulletin("shipping"))
-    earlier = final("advisory", "storm").put("issued_at", "2027-03-01T11:44:00Z")
-    expect issue(ann, storm, earlier).text_at("error") == "not_last"
-    expect issue(ann, storm, final("advisory", "storm")).int_at("met.size") == 2
   })
 }
 
@@ -512,58 +334,6 @@ test "a storm can be opened as a handover from a neighbor" {
     opened = ann.post("/storms", storm.object("position", position(40, 900)).finish())
     expect opened.text_at("handovers.0.center") == "nadi"
       and deadlines(opened) == ["advisory 12:00"]
-  })
-}
-
-test "a final bulletin can't be dated before the storm's last position, to hide what was missed" {
-  with_server(() => {
-    ann = open_center()
-    storm = open_storm(ann, "Alfred")
-    wait(10h)
-    _ = log_position(ann, storm, position(20, 900))
-    backdated = final("advisory", "storm").put("issued_at", "2027-03-01T11:00:00Z")
-    expect issue(ann, storm, backdated).text_at("error") == "not_last"
-  })
-}
-
-test "a series' final bulletin can't be dated before its own last one, but can before another's" {
-  with_server(() => {
-    ann = open_center()
-    storm = open_storm(ann, "Alfred", land_km: 100)
-    _ = log_position(ann, storm, position(40, 900))
-    wait(1h)
-    _ = issue(ann, storm, bulletin("coastal"))
-    wait(1h)
-    _ = issue(ann, storm)
-    too_early = final("coastal", "series").put("issued_at", "2027-03-01T09:59:00Z")
-    expect issue(ann, storm, too_early).text_at("error") == "not_last"
-    in_order = final("coastal", "series").put("issued_at", "2027-03-01T10:00:00Z")
-    expect issue(ann, storm, in_order).status() == 201
-  })
-}
-
-test "nor can it be dated before a bulletin from before its type ended and started again" {
-  with_server(() => {
-    ann = open_center(two_types())
-    storm = open_storm(ann, "Alfred", 45, 600)
-    warn_at(ann, storm, "10:00")
-    wait_until("11:00")
-    _ = issue(ann, storm, bulletin("coastal"))
-    lift_at(ann, storm, "11:05")
-    wait_until("11:10")
-    last = final("coastal", "series")
-    expect issue(ann, storm, last).status() == 201
-    warn_at(ann, storm, "11:20")
-    lift_at(ann, storm, "12:05")
-    restart()
-
-    for clock in ["09:30", "11:09"] {
-      expect refusal_of(issue(ann, storm, last.put("issued_at", today(clock)))) == "409 not_last"
-    }
-
-    in_order = issue(ann, storm, last.put("issued_at", today("12:00")))
-    expect in_order.int_at("number") == 3 and in_order.text_at("met.0.due") == today("12:00")
-    expect in_order.int_at("met.0.minutes_late") == 0
   })
 }
 
@@ -1511,104 +1281,6 @@ test "whatever fails, an acknowledgement that's retried saves each deadline once
 
     expect accept(client, storm, 1, "15:00").status() == 200
     expect entries(ann) == ["missing 12:00", "released 18:00"]
-  })
-}
-
-// ## The allowance of a bulletin that's logged late
-
-test "a forgotten bulletin doesn't get the allowance of a slower cycle that came after it" {
-  with_server(() => {
-    ann = open_center(with_faster_cycle(early_minutes: 120))
-    storm = open_storm(ann, "Alfred", 70, 600)
-    wait_until("11:00")
-    _ = issue(ann, storm)
-    _ = log_wind_at(ann, storm, "11:05", 60)
-    restart()
-
-    wait_until("11:10")
-    forgotten = issue(ann, storm, dated("10:00"))
-    expect forgotten.int_at("number") == 2 and forgotten.json_at("met") == "[]"
-    expect deadlines(ann.get(storm)) == ["advisory 12:00"]
-    wait_until("11:15")
-    expect issue(ann, storm).text_at("met.0.due") == today("12:00")
-  })
-}
-
-test "a forgotten bulletin is held to half of the cycle that it went out on" {
-  with_server(() => {
-    ann = open_center(with_faster_cycle(15))
-    storm = open_storm(ann, "Alfred", 70, 600)
-    wait_until("09:30")
-    _ = issue(ann, storm)
-    _ = log_wind_at(ann, storm, "09:32", 60)
-    wait_until("09:35")
-    expect issue(ann, storm, dated("09:15")).json_at("met") == "[]"
-    expect deadlines(ann.get(storm)) == ["advisory 09:45"]
-  })
-}
-
-test "a rulebook's larger allowance is only for bulletins from that minute on" {
-  with_server(() => {
-    ann = open_center(with_faster_cycle())
-    storm = open_storm(ann, "Alfred", 45, 600)
-    wait_until("11:10")
-    expect log_in("chief").put("/rulebook", with_faster_cycle(early_minutes: 120)).status() == 200
-    wait_until("11:15")
-    expect issue(ann, storm, dated("11:09")).json_at("met") == "[]"
-    expect issue(ann, storm, dated("11:10")).text_at("met.0.due") == today("12:00")
-  })
-}
-
-test "a bulletin from before its type started has the allowance that the type started with" {
-  with_server(() => {
-    ann = open_center(coastal_allowing(60))
-    storm = open_storm(ann, "Alfred", 45, 600)
-    warn_at(ann, storm, "11:10")
-    expect log_in("chief").put("/rulebook", coastal_allowing(120)).status() == 200
-    expect issue(ann, storm, dated("10:59", "coastal")).json_at("met") == "[]"
-    expect issue(ann, storm, dated("11:00", "coastal")).text_at("met.0.due") == today("12:00")
-  })
-}
-
-test "a bulletin gains no allowance from its type ending and starting again" {
-  with_server(() => {
-    ann = open_center(coastal_allowing(30))
-    storm = open_storm(ann, "Alfred", 45, 600)
-    warn_at(ann, storm, "10:00")
-    lift_at(ann, storm, "11:10")
-    expect issue(ann, storm, final("coastal", "series")).status() == 201
-    expect log_in("chief").put("/rulebook", coastal_allowing(120)).status() == 200
-    restart()
-    warn_at(ann, storm, "11:20")
-    expect issue(ann, storm, dated("11:09", "coastal")).json_at("met") == "[]"
-    expect issue(ann, storm, dated("11:15", "coastal")).text_at("met.0.due") == today("12:00")
-  })
-}
-
-test "an on-time bulletin that's logged after the storm worsens meets the deadline that this brought" {
-  with_server(() => {
-    ann = open_center(with_faster_cycle(15))
-    storm = open_storm(ann, "Alfred", 45, 600)
-    _ = log_wind_at(ann, storm, "11:40", 70)
-    restart()
-    wait_until(each("11:42", "11:50"))
-    expect issue(ann, storm, dated("11:35")).text_at("met.0.due") == today("11:45")
-    wait_until("12:00")
-    expect issue(ann, storm).text_at("met.0.due") == today("12:00")
-    wait_until("12:05")
-    expect totals(ann) == Tally { on_time: 2 }
-  })
-}
-
-test "it meets nothing if it was too early then, or that deadline is over half of the new cycle away" {
-  with_server(() => {
-    ann = open_center(with_faster_cycle(15))
-    storm = open_storm(ann, "Alfred", 45, 600)
-    (issued, worsened) = each(("11:29", "11:40"), ("11:35", "11:37"))
-    _ = log_wind_at(ann, storm, worsened, 70)
-    wait_until("11:42")
-    expect issue(ann, storm, dated(issued)).json_at("met") == "[]"
-    expect deadlines(ann.get(storm)) == ["advisory 11:45"]
   })
 }
 

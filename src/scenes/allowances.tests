@@ -1,0 +1,148 @@
+// How early a bulletin may be, above all if that changes before it is logged.
+import server/scenarios { wait }
+import /src/main { with_server }
+import /src/model { Tally }
+import ./replies { deadlines, record_path, totals }
+import ./rulebooks { allowing_early, coastal_allowing, rulebook_json, with_faster_cycle }
+import ./steps {
+  bulletin, dated, final, issue, lift_at, log_in, log_wind_at, open_center, open_storm, restart,
+  today, wait_until, warn_at,
+}
+
+with scenarios
+
+test "the rulebook says how early a bulletin may be, even for a storm that's already open" {
+  with_server(() => {
+    allowance = each(0, 10, 90)
+    is_set_later = each(false, true)
+    ann = open_center(if is_set_later { rulebook_json } else { allowing_early(allowance) })
+    storm = open_storm(ann, "Alfred")
+    if is_set_later {
+      expect log_in("chief").put("/rulebook", allowing_early(allowance)).status() == 200
+    }
+
+    wait(3h - (allowance + 1) * 1m)
+    expect issue(ann, storm).json_at("met") == "[]"
+    wait(1m)
+    expect issue(ann, storm).text_at("met.0.due") == "2027-03-01T12:00:00.000Z"
+  })
+}
+
+// ## An allowance that has since shrunk
+
+test "a bulletin that went out on time is on time, even if the allowance shrinks before it's logged" {
+  with_server(() => {
+    ann = open_center(allowing_early(60))
+    storm = open_storm(ann, "Alfred")
+    wait(3h + 2m)
+    changed = match each(0, 1) {
+      0 => ann.put("{storm}/warnings/north", `{"level": "warning"}`)
+      else => log_in("chief").put("/rulebook", allowing_early(10))
+    }
+
+    expect changed.status() == 200
+    _ = issue(ann, storm, bulletin("advisory").put("issued_at", "2027-03-01T11:15:00Z"))
+    expect ann.get(record_path).json_at("totals")
+      == `{"on_time":1,"late":0,"missing":0,"released":0,"excused":0}`
+  })
+}
+
+test "an on-time bulletin that's logged after the storm worsens meets the deadline that this brought" {
+  with_server(() => {
+    ann = open_center(with_faster_cycle(15))
+    storm = open_storm(ann, "Alfred", 45, 600)
+    _ = log_wind_at(ann, storm, "11:40", 70)
+    restart()
+    wait_until(each("11:42", "11:50"))
+    expect issue(ann, storm, dated("11:35")).text_at("met.0.due") == today("11:45")
+    wait_until("12:00")
+    expect issue(ann, storm).text_at("met.0.due") == today("12:00")
+    wait_until("12:05")
+    expect totals(ann) == Tally { on_time: 2 }
+  })
+}
+
+test "it meets nothing if it was too early then, or that deadline is over half of the new cycle away" {
+  with_server(() => {
+    ann = open_center(with_faster_cycle(15))
+    storm = open_storm(ann, "Alfred", 45, 600)
+    (issued, worsened) = each(("11:29", "11:40"), ("11:35", "11:37"))
+    _ = log_wind_at(ann, storm, worsened, 70)
+    wait_until("11:42")
+    expect issue(ann, storm, dated(issued)).json_at("met") == "[]"
+    expect deadlines(ann.get(storm)) == ["advisory 11:45"]
+  })
+}
+
+// ## An allowance that has since grown
+
+test "a forgotten bulletin doesn't get the allowance of a slower cycle that came after it" {
+  with_server(() => {
+    ann = open_center(with_faster_cycle(early_minutes: 120))
+    storm = open_storm(ann, "Alfred", 70, 600)
+    wait_until("11:00")
+    _ = issue(ann, storm)
+    _ = log_wind_at(ann, storm, "11:05", 60)
+    restart()
+
+    wait_until("11:10")
+    forgotten = issue(ann, storm, dated("10:00"))
+    expect forgotten.int_at("number") == 2 and forgotten.json_at("met") == "[]"
+    expect deadlines(ann.get(storm)) == ["advisory 12:00"]
+    wait_until("11:15")
+    expect issue(ann, storm).text_at("met.0.due") == today("12:00")
+  })
+}
+
+test "a forgotten bulletin is held to half of the cycle that it went out on" {
+  with_server(() => {
+    ann = open_center(with_faster_cycle(15))
+    storm = open_storm(ann, "Alfred", 70, 600)
+    wait_until("09:30")
+    _ = issue(ann, storm)
+    _ = log_wind_at(ann, storm, "09:32", 60)
+    wait_until("09:35")
+    expect issue(ann, storm, dated("09:15")).json_at("met") == "[]"
+    expect deadlines(ann.get(storm)) == ["advisory 09:45"]
+  })
+}
+
+test "a rulebook's larger allowance is only for bulletins from that minute on" {
+  with_server(() => {
+    ann = open_center(with_faster_cycle())
+    storm = open_storm(ann, "Alfred", 45, 600)
+    wait_until("11:10")
+    expect log_in("chief").put("/rulebook", with_faster_cycle(early_minutes: 120)).status() == 200
+    wait_until("11:15")
+    expect issue(ann, storm, dated("11:09")).json_at("met") == "[]"
+    expect issue(ann, storm, dated("11:10")).text_at("met.0.due") == today("12:00")
+  })
+}
+
+// ## A type that has since started
+
+test "a bulletin from before its type started has the allowance that the type started with" {
+  with_server(() => {
+    ann = open_center(coastal_allowing(60))
+    storm = open_storm(ann, "Alfred", 45, 600)
+    warn_at(ann, storm, "11:10")
+    expect log_in("chief").put("/rulebook", coastal_allowing(120)).status() == 200
+    expect issue(ann, storm, dated("10:59", "coastal")).json_at("met") == "[]"
+    expect issue(ann, storm, dated("11:00", "coastal")).text_at("met.0.due") == today("12:00")
+  })
+}
+
+test "a bulletin gains no allowance from its type ending and starting again" {
+  with_server(() => {
+    ann = open_center(coastal_allowing(30))
+    storm = open_storm(ann, "Alfred", 45, 600)
+    warn_at(ann, storm, "10:00")
+    lift_at(ann, storm, "11:10")
+    expect issue(ann, storm, final("coastal", "series")).status() == 201
+    expect log_in("chief").put("/rulebook", coastal_allowing(120)).status() == 200
+    restart()
+    warn_at(ann, storm, "11:20")
+    expect issue(ann, storm, dated("11:09", "coastal")).json_at("met") == "[]"
+    expect issue(ann, storm, dated("11:15", "coastal")).text_at("met.0.due") == today("12:00")
+  })
+}

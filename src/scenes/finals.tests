@@ -1,0 +1,111 @@
+// What a final bulletin ends, and how it can be dated. releases.tests has what it releases.
+import server/scenarios { wait }
+import /src/main { with_server }
+import ./replies { deadlines, refusal_of }
+import ./rulebooks { specials_json, two_types }
+import ./steps {
+  bulletin, final, issue, lift_at, log_in, log_position, open_center, open_storm, position, restart,
+  today, wait_until, warn_at,
+}
+
+with scenarios
+
+test "a storm's final bulletin ends all that it owes, and only corrections can follow" {
+  with_server(() => {
+    ann = open_center()
+    storm = open_storm(ann, "Alfred", land_km: 100)
+    expect deadlines(log_position(ann, storm, position(0, 100))).size == 2
+    expect issue(ann, storm, final("advisory", "storm")).status() == 201
+    expect log_in("chief").put("/rulebook", specials_json).status() == 200
+    expect ann.get(storm).text_at("status") == "finalized" and deadlines(ann.get(storm)) == []
+    expect deadlines(ann.get("/desks/marine")) == []
+
+    expect issue(ann, storm).text_at("error") == "storm_closed"
+    expect log_position(ann, storm, position(40, 100)).text_at("error") == "storm_closed"
+    expect ann.put("{storm}/warnings/north", `{"level": "watch"}`).status() == 409
+    expect ann.post("{storm}/bulletins/1/corrections", `{"reason": "A typo."}`).status() == 201
+  })
+}
+
+test "one series can end once the rulebook no longer calls for it, and can start again" {
+  with_server(() => {
+    ann = open_center()
+    storm = open_storm(ann, "Alfred", land_km: 100)
+    expect issue(ann, storm, final("coastal", "series")).text_at("error") == "still_required"
+    expect issue(ann, storm, final("advisory", "series")).text_at("error") == "still_required"
+
+    _ = log_position(ann, storm, position(40, 301))
+    expect issue(ann, storm, final("coastal", "series")).status() == 201
+    expect deadlines(ann.get(storm)) == ["advisory 12:00"]
+    wait(1h)
+    expect deadlines(log_position(ann, storm, position(40, 300)))
+      == ["advisory 12:00", "coastal 12:30"]
+  })
+}
+
+// ## Dates
+
+test "a final bulletin can't be dated before another, and meets both kinds of deadline" {
+  with_server(() => {
+    ann = open_center(specials_json)
+    storm = open_storm(ann, "Alfred")
+    wait(2h + 45m)
+    _ = log_position(ann, storm, position(40, 0))
+    _ = issue(ann, storm, bulletin("shipping"))
+    earlier = final("advisory", "storm").put("issued_at", "2027-03-01T11:44:00Z")
+    expect issue(ann, storm, earlier).text_at("error") == "not_last"
+    expect issue(ann, storm, final("advisory", "storm")).int_at("met.size") == 2
+  })
+}
+
+test "a final bulletin can't be dated before the storm's last position, to hide what was missed" {
+  with_server(() => {
+    ann = open_center()
+    storm = open_storm(ann, "Alfred")
+    wait(10h)
+    _ = log_position(ann, storm, position(20, 900))
+    backdated = final("advisory", "storm").put("issued_at", "2027-03-01T11:00:00Z")
+    expect issue(ann, storm, backdated).text_at("error") == "not_last"
+  })
+}
+
+test "a series' final bulletin can't be dated before its own last one, but can before another's" {
+  with_server(() => {
+    ann = open_center()
+    storm = open_storm(ann, "Alfred", land_km: 100)
+    _ = log_position(ann, storm, position(40, 900))
+    wait(1h)
+    _ = issue(ann, storm, bulletin("coastal"))
+    wait(1h)
+    _ = issue(ann, storm)
+    too_early = final("coastal", "series").put("issued_at", "2027-03-01T09:59:00Z")
+    expect issue(ann, storm, too_early).text_at("error") == "not_last"
+    in_order = final("coastal", "series").put("issued_at", "2027-03-01T10:00:00Z")
+    expect issue(ann, storm, in_order).status() == 201
+  })
+}
+
+test "nor can it be dated before a bulletin from before its type ended and started again" {
+  with_server(() => {
+    ann = open_center(two_types())
+    storm = open_storm(ann, "Alfred", 45, 600)
+    warn_at(ann, storm, "10:00")
+    wait_until("11:00")
+    _ = issue(ann, storm, bulletin("coastal"))
+    lift_at(ann, storm, "11:05")
+    wait_until("11:10")
+    last = final("coastal", "series")
+    expect issue(ann, storm, last).status() == 201
+    warn_at(ann, storm, "11:20")
+    lift_at(ann, storm, "12:05")
+    restart()
+
+    for clock in ["09:30", "11:09"] {
+      expect refusal_of(issue(ann, storm, last.put("issued_at", today(clock)))) == "409 not_last"
+    }
+
+    in_order = issue(ann, storm, last.put("issued_at", today("12:00")))
+    expect in_order.int_at("number") == 3 and in_order.text_at("met.0.due") == today("12:00")
+    expect in_order.int_at("met.0.minutes_late") == 0
+  })
+}
