@@ -6,203 +6,21 @@ import server/access_test { Customer }
 import server/request_search
 import server/scenarios { as_user, kill, move_clock, start, TestClient, wait }
 import ./model { model_rulebooks, Season, Tally }
-import ./scenes/replies {
-  changes, clock_of, deadlines, entries, record_path, refusal_of, specials_owed, totals,
-}
+import ./scenes/replies { changes, clock_of, deadlines, entries, record_path, refusal_of, totals }
 import ./scenes/rulebooks {
-  advisory_json, coast_json, handover_json, neighbors_json, rulebook_json, specials_json, two_types,
+  advisory_json, coast_json, handover_json, neighbors_json, specials_json, two_types,
   with_faster_cycle,
 }
 import ./scenes/steps {
   accept, acknowledge, bulletin, dated, excuse, final, hire, issue, lift_at, log_in, log_position,
-  log_wind_at, mistyped_storm, offer, offered_storm, open_center, open_storm,
-  open_supervised_center, position, range, reopen_at, restart, revoke, special, specials, today,
-  wait_until, warn_at,
+  mistyped_storm, offer, offered_storm, open_center, open_storm, open_supervised_center, position,
+  range, reopen_at, restart, revoke, special, specials, today, wait_until, warn_at,
 }
 
 with scenarios
 
 pub fn with_server(scene: fn()) {
   scenarios.run(main, settings: ["ADMIN_NAME=chief", "ADMIN_PASSWORD=chief password"], scene)
-}
-
-// ## Special bulletins
-
-test "a sudden change adds a special bulletin, and neither kind stands in for the other" {
-  with_server(() => {
-    ann = open_center(specials_json)
-    storm = open_storm(ann, "Alfred")
-    wait(2h + 30m)
-    expect deadlines(log_position(ann, storm, position(69, 900)))
-      == ["advisory 12:00", "shipping 00:00"]
-    expect deadlines(log_position(ann, storm, position(70, 900)))
-      == ["advisory 12:00", "special advisory 12:15", "shipping 00:00"]
-
-    _ = issue(ann, storm, special())
-    expect deadlines(log_position(ann, storm, position(75, 900)))
-      == ["advisory 12:00", "shipping 00:00"]
-
-    _ = log_position(ann, storm, position(75, 0))
-    _ = issue(ann, storm)
-    expect deadlines(ann.get(storm))
-      == ["special advisory 12:15", "advisory 18:00", "shipping 00:00"]
-  })
-}
-
-test "a second change doesn't postpone a special, and an earlier bulletin doesn't cover it" {
-  with_server(() => {
-    ann = open_center(specials_json)
-    storm = open_storm(ann, "Alfred")
-    _ = ann.put("{storm}/warnings/north", `{"level": "watch"}`)
-    wait(30m)
-    worse = log_position(ann, storm, position(40, 0))
-    expect deadlines(worse)[0] == "special advisory 09:45"
-    expect worse.json_at("deadlines.0.reasons") == `["new_warning","landfall"]`
-
-    earlier = issue(ann, storm, special().put("issued_at", "2027-03-01T09:29:00Z"))
-    expect earlier.text_at("met.0.due") == "2027-03-01T09:45:00.000Z"
-    expect deadlines(ann.get(storm))[0] == "special advisory 10:15"
-    wait(1h)
-    expect issue(ann, storm, special()).int_at("met.0.minutes_late") == 15
-  })
-}
-
-test "a special that went out on time is on time, even if it's logged after another change" {
-  with_server(() => {
-    ann = open_center(specials_json)
-    storm = open_storm(ann, "Alfred")
-    _ = ann.put("{storm}/warnings/north", `{"level": "watch"}`)
-    wait(50m)
-    _ = log_position(ann, storm, position(40, 0))
-    _ = issue(ann, storm, special().put("issued_at", "2027-03-01T09:40:00Z"))
-    owed = ann.get(storm)
-    wait(20m)
-    _ = issue(ann, storm, special())
-
-    expect ann.get(record_path).json_at("totals")
-      == `{"on_time":2,"late":0,"missing":0,"released":0,"excused":0}`
-    expect deadlines(owed)[0] == "special advisory 10:35"
-    expect owed.json_at("deadlines.0.reasons") == `["landfall"]`
-  })
-}
-
-test "a new wind is compared with all of the last `over_hours`, and with nothing older" {
-  with_server(() => {
-    hours = each(1, 24, 72)
-    rule = "\"over_hours\": {hours}, \"on_landfall\""
-    ann = open_center(specials_json.replace(`"on_landfall"`, rule))
-    (inside, outside) = (open_storm(ann, "Alfred"), open_storm(ann, "Bianca"))
-    wait(hours * 1h)
-    expect log_position(ann, inside, position(70, 900)).contains("rapid_strengthening")
-    wait(1m)
-    expect log_position(ann, outside, position(70, 900)).int_at("deadlines.size") == 2
-  })
-}
-
-test "only a new or a higher warning is a sudden change" {
-  with_server(() => {
-    ann = open_center(specials_json)
-    storm = open_storm(ann, "Alfred")
-    for (level, count) in [("watch", 3), ("watch", 2), ("warning", 3), ("watch", 2)] {
-      reply = ann.put("{storm}/warnings/north", json.object().put("level", level).finish())
-      expect reply.int_at("deadlines.size") == count
-      _ = issue(ann, storm, special())
-    }
-  })
-}
-
-// ## The season's record
-
-test "the record has what was late, what was skipped and what's still overdue" {
-  with_server(() => {
-    ann = open_center()
-    storm = open_storm(ann, "Alfred")
-    wait(3h)
-    _ = issue(ann, storm)
-    wait(18h + 7m)
-    _ = issue(ann, storm)
-    wait(6h)
-
-    record = ann.get(record_path)
-    expect record.json_at("totals") == `{"on_time":1,"late":1,"missing":3,"released":0,"excused":0}`
-    expect record.json_at("by_desk.public") == record.json_at("totals")
-    expect deadlines(record, "lapses") == ["advisory 18:00", "advisory 06:00", "advisory 12:00"]
-    expect record.text_at("lapses.0.status") == "missing" and record.int_at("lapses.0.count") == 2
-    expect record.json_at("lapses.0.is_still_owed") == "false"
-    expect record.int_at("lapses.1.minutes_late") == 7 and record.int_at("lapses.1.number") == 2
-    expect record.json_at("lapses.2.is_still_owed") == "true"
-
-    page = ann.get("{record_path}?from=1&limit=1")
-    expect deadlines(page, "lapses") == ["advisory 06:00"] and page.int_at("next") == 2
-    expect ann.get("{record_path}?from=9").int_at("lapses.size") == 0
-    expect ann.get("/seasons/2026/record").status() == 404
-  })
-}
-
-test "a final bulletin doesn't wipe out what another desk had missed" {
-  with_server(() => {
-    ann = open_center(specials_json)
-    storm = open_storm(ann, "Alfred")
-    _ = log_position(ann, storm, position(40, 0))
-    wait(16h)
-    _ = issue(ann, storm, final("shipping", "storm"))
-    wait(48h)
-
-    record = ann.get(record_path)
-    expect record.json_at("by_desk.public")
-      == `{"on_time":0,"late":0,"missing":4,"released":0,"excused":0}`
-    expect record.json_at("by_desk.marine")
-      == `{"on_time":0,"late":1,"missing":0,"released":0,"excused":0}`
-    expect deadlines(record, "lapses")[0] == "special advisory 09:45"
-  })
-}
-
-test "whatever fails, a bulletin that's retried saves each missed deadline once" {
-  with_server(() => {
-    ann = open_center()
-    storm = open_storm(ann, "Alfred")
-    wait(16h)
-    client = ann.with_header("idempotency-key", "final")
-    _ = simulate(() => issue(client, storm, final("advisory", "storm")))
-
-    expect issue(client, storm, final("advisory", "storm")).int_at("number") == 1
-    expect ann.get(record_path).json_at("totals")
-      == `{"on_time":0,"late":1,"missing":2,"released":0,"excused":0}`
-  })
-}
-
-test "a rulebook, a position and a late bulletin that arrive together all take effect" {
-  with_server(() => {
-    ann = open_center()
-    chief = log_in("chief")
-    storm = open_storm(ann, "Alfred")
-    wait(9h + 10m)
-    statuses = simulate(only: [], () => tasks.map_index(3, index => match index {
-      0 => chief.put("/rulebook", rulebook_json.replace("240", "120")).status()
-      1 => log_position(ann, storm, position(64, 900)).status()
-      else => issue(ann, storm).status()
-    }))
-
-    expect statuses == [200, 201, 201]
-    expect deadlines(ann.get(storm)) == ["advisory 20:00"]
-    expect ann.get(storm).int_at("deadlines.0.every_minutes") == 120
-    expect ann.get(record_path).json_at("totals")
-      == `{"on_time":0,"late":1,"missing":1,"released":0,"excused":0}`
-  })
-}
-
-test "deadlines that pass while the server is down for a year are all counted" {
-  with_server(() => {
-    rules = `{"bulletin_types": [{"id": "advisory", "desk": "public", "every_minutes": 1}]}`
-    storm = open_storm(open_center(rules), "Alfred")
-    kill()
-    move_clock(365 * 24h)
-    start([])
-
-    ann = log_in("ann")
-    expect issue(ann, storm).int_at("met.0.minutes_late") == 0
-    expect ann.get(record_path).int_at("totals.missing") == 365 * 1_440 - 1
-  })
 }
 
 // ## Neighboring centers
@@ -308,22 +126,6 @@ test "when a final bulletin races an acknowledgement, just one of them closes th
     outcome = (statuses, closed.text_at("status"), closed.text_at("handovers.0.status"))
     expect outcome == ([200, 409], "handed_over", "acknowledged")
       or outcome == ([409, 201], "finalized", "canceled")
-  })
-}
-
-test "a surge that has had its special calls for no other when the storm is reopened" {
-  with_server(() => {
-    ann = open_center(specials_json)
-    storm = open_storm(ann, "Alfred")
-    _ = log_position(ann, storm, position(70, 900))
-    _ = issue(ann, storm, special())
-    _ = issue(ann, storm, final("advisory", "storm"))
-    wait(6h)
-    _ = ann.post("{storm}/reopen", json.object().object("position", position(70, 900)).finish())
-
-    expect deadlines(log_position(ann, storm, position(99, 900)))
-      == ["advisory 18:00", "shipping 00:00"]
-    expect deadlines(log_position(ann, storm, position(100, 900)))[0] == "special advisory 15:45"
   })
 }
 
@@ -470,168 +272,7 @@ test "a final bulletin that meets one special releases the one that was waiting 
   })
 }
 
-fn landfall(observed: Str) -> json.Writer { position(45, 0).put("observed_at", today(observed)) }
-
-test "a special that went out before its landfall was logged is on time" {
-  with_server(() => {
-    ann = open_center(coast_json)
-    storm = open_storm(ann, "Alfred", 45, 600)
-    wait(15m)
-    _ = log_position(ann, storm, landfall("09:05"))
-    told = issue(ann, storm, special().put("issued_at", today(each("09:10", "09:05"))))
-    expect deadlines(ann.get(storm)) == ["advisory 12:00"]
-    expect told.text_at("met.0.due") == today("10:00")
-    wait(1h)
-    expect ann.get(record_path).json_at("totals")
-      == `{"on_time":1,"late":0,"missing":0,"released":0,"excused":0}`
-  })
-}
-
-test "a special doesn't count for a landfall if it went out before it, or is logged before it" {
-  with_server(() => {
-    ann = open_center(coast_json)
-    storm = open_storm(ann, "Alfred", 45, 600)
-    wait(15m)
-    (issued, is_logged_first) = each(("09:04", false), ("09:10", true))
-    if not is_logged_first { _ = log_position(ann, storm, landfall("09:05")) }
-    expect issue(ann, storm, special().put("issued_at", today(issued))).json_at("met") == "[]"
-    if is_logged_first { _ = log_position(ann, storm, landfall("09:05")) }
-    expect deadlines(ann.get(storm)) == ["special advisory 10:00", "advisory 12:00"]
-  })
-}
-
-test "a special that meets a deadline that it was shown covers no change that's logged later" {
-  with_server(() => {
-    ann = open_center(coast_json)
-    storm = open_storm(ann, "Alfred", 45, 600)
-    _ = ann.put("{storm}/warnings/north", `{"level": "watch"}`)
-    wait(42m)
-    _ = log_position(ann, storm, landfall("09:35"))
-    wait(1m)
-    told = issue(ann, storm, special().put("issued_at", today("09:40")))
-    expect told.int_at("met.size") == 1 and told.text_at("met.0.due") == today("09:45")
-    owed = ann.get(storm)
-    expect deadlines(owed)[0] == "special advisory 10:27"
-    expect owed.json_at("deadlines.0.reasons") == `["landfall"]`
-  })
-}
-
-test "a special covers the positions that were observed by its time, and other changes stay owed" {
-  with_server(() => {
-    ann = open_center(coast_json)
-    storm = open_storm(ann, "Alfred", 45, 600)
-    wait(12m)
-    _ = ann.put("{storm}/warnings/north", `{"level": "watch"}`)
-    wait(3m)
-    _ = log_position(ann, storm, landfall("09:05"))
-    _ = log_position(ann, storm, position(80, 0).put("observed_at", today("09:11")))
-    told = issue(ann, storm, special().put("issued_at", today("09:10")))
-    expect told.text_at("met.0.due") == today("10:00")
-    owed = ann.get(storm)
-    expect deadlines(owed)[0] == "special advisory 09:57"
-    expect owed.json_at("deadlines.0.reasons") == `["new_warning","rapid_strengthening"]`
-  })
-}
-
-test "a final bulletin that went out before its landfall was logged meets the special too" {
-  with_server(() => {
-    ann = open_center(coast_json)
-    storm = open_storm(ann, "Alfred", 45, 600)
-    wait(15m)
-    _ = log_position(ann, storm, landfall("09:05"))
-    wait(1h)
-    _ = issue(ann, storm, final("advisory", "storm").put("issued_at", today("09:10")))
-    expect ann.get(record_path).json_at("totals")
-      == `{"on_time":1,"late":0,"missing":0,"released":0,"excused":0}`
-  })
-}
-
-// ## One bulletin of both kinds
-
-fn routine_and_special() -> json.Writer { bulletin("advisory").put("also_special", true) }
-
-// Opens a storm at 09:00, and logs a surge to 80 knots after `delay`.
-fn surging_storm(ann: TestClient, delay: Duration) -> Text {
-  storm = open_storm(ann, "Alfred", 45, 600)
-  wait(delay)
-  _ = log_position(ann, storm, position(80, 600))
-  storm
-}
-
-test "a routine bulletin that's also a special takes one number and meets both deadlines" {
-  with_server(() => {
-    ann = open_center(coast_json)
-    storm = surging_storm(ann, 2h + 40m)
-    wait(15m)
-    both = issue(ann, storm, routine_and_special())
-    expect both.int_at("number") == 1 and both.int_at("met.size") == 2
-    expect both.text_at("met.0.kind") == "routine" and both.text_at("met.0.due") == today("12:00")
-    expect both.text_at("met.1.kind") == "special" and both.text_at("met.1.due") == today("12:25")
-    expect ann.get(record_path).json_at("totals")
-      == `{"on_time":2,"late":0,"missing":0,"released":0,"excused":0}`
-    expect deadlines(ann.get("/desks/public")) == ["advisory 18:00"]
-
-    // It's accepted when no special is owed, too.
-    expect issue(ann, storm, routine_and_special()).int_at("number") == 2
-    expect ann.get("{storm}/bulletins").json_at("bulletins.0.also_special") == "true"
-  })
-}
-
-test "without also_special, a routine bulletin leaves the special owed" {
-  with_server(() => {
-    ann = open_center(coast_json)
-    storm = surging_storm(ann, 2h + 40m)
-    wait(15m)
-    body = bulletin("advisory")
-    routine =
-      issue(ann, storm, if each(false, true) { body.put("also_special", false) } else { body })
-    expect routine.json_at("also_special") == "false"
-    expect deadlines(ann.get("/desks/public")) == ["special advisory 12:25", "advisory 18:00"]
-  })
-}
-
-test "a bulletin of both kinds can be late for the special and too early for the routine one" {
-  with_server(() => {
-    ann = open_center(coast_json)
-    storm = surging_storm(ann, 30m)
-    wait(50m)
-    both = issue(ann, storm, routine_and_special())
-    expect both.int_at("met.size") == 1 and both.text_at("met.0.due") == today("10:15")
-    expect both.int_at("met.0.minutes_late") == 5
-    expect deadlines(ann.get(record_path), "lapses") == ["special advisory 10:15"]
-    expect deadlines(ann.get(storm)) == ["advisory 12:00"]
-  })
-}
-
-test "also_special changes nothing on a special or a final" {
-  with_server(() => {
-    ann = open_center(coast_json)
-    storm = surging_storm(ann, 2h + 40m)
-    (body, count) = if each(false, true) { (special(), 1) } else { (final("advisory", "storm"), 2) }
-    issued = issue(ann, storm, body.put("also_special", true))
-    expect issued.int_at("met.size") == count and issued.json_at("also_special") == "true"
-    expect issued.text_at("met.{count - 1}.due") == today("12:25")
-  })
-}
-
 // ## Excuses
-
-test "a special shows each distinct change with its own deadline, soonest first" {
-  with_server(() => {
-    ann = open_center(advisory_json)
-    storm = mistyped_storm(ann)
-    mistakes: List<Text> = ["rapid_strengthening 10:15", "rapid_weakening 10:16"]
-    expect changes(ann.get(storm)) == mistakes
-    expect changes(ann.get("/desks/public")) == mistakes
-
-    expect log_in("chief").put("/rulebook", advisory_json.replace("45", "10")).status() == 200
-    for place in [position(45, 0), position(45, 10), position(46, 0)] {
-      _ = log_position(ann, storm, place)
-    }
-
-    expect changes(ann.get(storm)) == ["landfall 09:41"] + mistakes
-  })
-}
 
 // Its bulletin at 12:20 is late, and its final follows at 13:00.
 fn closed_late_storm(ann: TestClient) -> Text {
@@ -870,17 +511,6 @@ test "an excuse doesn't cover a later special, even one that's due in the same m
     wait_until("10:05")
     _ = issue(ann, storm, special())
     expect entries(ann) == ["late 10:00", "excused 10:00 by 1, was upcoming"]
-  })
-}
-
-test "a surge whose special was called off calls for no other" {
-  with_server(() => {
-    (ann, sue) = open_supervised_center()
-    storm = open_storm(ann, "Alfred", 45, 600)
-    _ = log_position(ann, storm, position(80, 600))
-    expect excuse(sue, storm, specials("09:45")).status() == 201
-    expect changes(log_position(ann, storm, position(85, 600))) == []
-    expect changes(log_position(ann, storm, position(110, 600))) == ["rapid_strengthening 09:45"]
   })
 }
 
@@ -1281,89 +911,6 @@ test "whatever fails, an acknowledgement that's retried saves each deadline once
 
     expect accept(client, storm, 1, "15:00").status() == 200
     expect entries(ann) == ["missing 12:00", "released 18:00"]
-  })
-}
-
-// ## Surges from before a type was owed
-
-// Opens a storm at 09:00, and hands it over at 09:20.
-fn departed_storm(ann: TestClient, wind_kt: Int) -> Text {
-  storm = open_storm(ann, "Alfred", wind_kt, 600)
-  wait_until("09:10")
-  _ = offer(ann, storm, "nadi")
-  wait_until("09:20")
-  expect acknowledge(ann, storm, 1).status() == 200
-  storm
-}
-
-test "a surge that a reopening makes calls for no special, and the next is measured from there" {
-  with_server(() => {
-    ann = open_center(two_types())
-    storm = departed_storm(ann, each(100, 25))
-    expect changes(reopen_at(ann, storm, "13:00", 60)) == []
-    restart()
-    expect changes(log_wind_at(ann, storm, "14:00", 65)) == []
-    expect changes(log_wind_at(ann, storm, "15:00", 90)) == ["rapid_strengthening 15:45"]
-  })
-}
-
-test "a surge that's completed after a reopening counts from before the storm left" {
-  with_server(() => {
-    ann = open_center(two_types())
-    storm = departed_storm(ann, 45)
-    expect changes(reopen_at(ann, storm, "13:00", 60)) == []
-    expect changes(log_wind_at(ann, storm, "14:00", 75)) == ["rapid_strengthening 14:45"]
-  })
-}
-
-test "a type that starts later owes no special for a mistyped wind that was put right" {
-  with_server(() => {
-    (ann, sue) = open_supervised_center(two_types())
-    storm = mistyped_storm(ann)
-    wait_until("09:40")
-    expect excuse(sue, storm, specials("10:15", "10:16")).status() == 201
-    restart()
-    warn_at(ann, storm, "13:00")
-    expect specials_owed(log_wind_at(ann, storm, "14:00", 45)) == []
-  })
-}
-
-test "a surge that's completed once a type is owed, or by the position that starts it, counts" {
-  with_server(() => {
-    starts_when = each(`"min_warning": "warning"`, `"min_wind_kt": 75`)
-    ann = open_center(two_types().replace(`"min_warning": "warning"`, starts_when))
-    storm = open_storm(ann, "Alfred", 45, 600)
-    _ = log_wind_at(ann, storm, "09:30", 70)
-    warn_at(ann, storm, "13:00")
-    expect specials_owed(log_wind_at(ann, storm, "14:00", 75))
-      == ["special advisory 14:45", "special coastal 14:45"]
-  })
-}
-
-test "a type that's new to the rulebook measures from the current position" {
-  with_server(() => {
-    ann = open_center(two_types().replace("coastal", "other"))
-    storm = open_storm(ann, "Alfred", 45, 600)
-    _ = log_wind_at(ann, storm, "09:30", 70)
-    wait_until("12:30")
-    expect log_in("chief").put("/rulebook", two_types()).status() == 200
-    restart()
-    warn_at(ann, storm, "13:00")
-    expect specials_owed(log_wind_at(ann, storm, "14:00", 75)) == ["special advisory 14:45"]
-    expect specials_owed(log_wind_at(ann, storm, "14:10", 100))
-      == ["special advisory 14:45", "special coastal 14:55"]
-  })
-}
-
-test "a rule that's tightened later makes no surge out of winds from before the type started" {
-  with_server(() => {
-    ann = open_center(two_types().replace(": 30", ": 50"))
-    storm = open_storm(ann, "Alfred", 45, 600)
-    _ = log_wind_at(ann, storm, "09:30", 80)
-    if each(false, true) { warn_at(ann, storm, "12:00") }
-    expect log_in("chief").put("/rulebook", two_types()).status() == 200
-    warn_at(ann, storm, "13:00")
-    expect specials_owed(log_wind_at(ann, storm, "14:00", 80)) == ["special advisory 14:45"]
   })
 }
 

@@ -1,0 +1,101 @@
+// A season's record of late and missing bulletins.
+import tasks
+import server/scenarios { kill, move_clock, start, wait }
+import /src/main { with_server }
+import ./replies { deadlines, record_path }
+import ./rulebooks { rulebook_json, specials_json }
+import ./steps { final, issue, log_in, log_position, open_center, open_storm, position }
+
+with scenarios
+
+test "the record has what was late, what was skipped and what's still overdue" {
+  with_server(() => {
+    ann = open_center()
+    storm = open_storm(ann, "Alfred")
+    wait(3h)
+    _ = issue(ann, storm)
+    wait(18h + 7m)
+    _ = issue(ann, storm)
+    wait(6h)
+
+    record = ann.get(record_path)
+    expect record.json_at("totals") == `{"on_time":1,"late":1,"missing":3,"released":0,"excused":0}`
+    expect record.json_at("by_desk.public") == record.json_at("totals")
+    expect deadlines(record, "lapses") == ["advisory 18:00", "advisory 06:00", "advisory 12:00"]
+    expect record.text_at("lapses.0.status") == "missing" and record.int_at("lapses.0.count") == 2
+    expect record.json_at("lapses.0.is_still_owed") == "false"
+    expect record.int_at("lapses.1.minutes_late") == 7 and record.int_at("lapses.1.number") == 2
+    expect record.json_at("lapses.2.is_still_owed") == "true"
+
+    page = ann.get("{record_path}?from=1&limit=1")
+    expect deadlines(page, "lapses") == ["advisory 06:00"] and page.int_at("next") == 2
+    expect ann.get("{record_path}?from=9").int_at("lapses.size") == 0
+    expect ann.get("/seasons/2026/record").status() == 404
+  })
+}
+
+test "a final bulletin doesn't wipe out what another desk had missed" {
+  with_server(() => {
+    ann = open_center(specials_json)
+    storm = open_storm(ann, "Alfred")
+    _ = log_position(ann, storm, position(40, 0))
+    wait(16h)
+    _ = issue(ann, storm, final("shipping", "storm"))
+    wait(48h)
+
+    record = ann.get(record_path)
+    expect record.json_at("by_desk.public")
+      == `{"on_time":0,"late":0,"missing":4,"released":0,"excused":0}`
+    expect record.json_at("by_desk.marine")
+      == `{"on_time":0,"late":1,"missing":0,"released":0,"excused":0}`
+    expect deadlines(record, "lapses")[0] == "special advisory 09:45"
+  })
+}
+
+test "whatever fails, a bulletin that's retried saves each missed deadline once" {
+  with_server(() => {
+    ann = open_center()
+    storm = open_storm(ann, "Alfred")
+    wait(16h)
+    client = ann.with_header("idempotency-key", "final")
+    _ = simulate(() => issue(client, storm, final("advisory", "storm")))
+
+    expect issue(client, storm, final("advisory", "storm")).int_at("number") == 1
+    expect ann.get(record_path).json_at("totals")
+      == `{"on_time":0,"late":1,"missing":2,"released":0,"excused":0}`
+  })
+}
+
+test "a rulebook, a position and a late bulletin that arrive together all take effect" {
+  with_server(() => {
+    ann = open_center()
+    chief = log_in("chief")
+    storm = open_storm(ann, "Alfred")
+    wait(9h + 10m)
+    statuses = simulate(only: [], () => tasks.map_index(3, index => match index {
+      0 => chief.put("/rulebook", rulebook_json.replace("240", "120")).status()
+      1 => log_position(ann, storm, position(64, 900)).status()
+      else => issue(ann, storm).status()
+    }))
+
+    expect statuses == [200, 201, 201]
+    expect deadlines(ann.get(storm)) == ["advisory 20:00"]
+    expect ann.get(storm).int_at("deadlines.0.every_minutes") == 120
+    expect ann.get(record_path).json_at("totals")
+      == `{"on_time":0,"late":1,"missing":1,"released":0,"excused":0}`
+  })
+}
+
+test "deadlines that pass while the server is down for a year are all counted" {
+  with_server(() => {
+    rules = `{"bulletin_types": [{"id": "advisory", "desk": "public", "every_minutes": 1}]}`
+    storm = open_storm(open_center(rules), "Alfred")
+    kill()
+    move_clock(365 * 24h)
+    start([])
+
+    ann = log_in("ann")
+    expect issue(ann, storm).int_at("met.0.minutes_late") == 0
+    expect ann.get(record_path).int_at("totals.missing") == 365 * 1_440 - 1
+  })
+}

@@ -1,0 +1,245 @@
+// Special bulletins, and the sudden changes that they cover.
+import json
+import server/scenarios { TestClient, wait }
+import /src/main { with_server }
+import ./replies { changes, deadlines, record_path }
+import ./rulebooks { advisory_json, coast_json, specials_json }
+import ./steps {
+  bulletin, final, issue, log_in, log_position, mistyped_storm, open_center, open_storm, position,
+  special, today,
+}
+
+with scenarios
+
+test "a sudden change adds a special bulletin, and neither kind stands in for the other" {
+  with_server(() => {
+    ann = open_center(specials_json)
+    storm = open_storm(ann, "Alfred")
+    wait(2h + 30m)
+    expect deadlines(log_position(ann, storm, position(69, 900)))
+      == ["advisory 12:00", "shipping 00:00"]
+    expect deadlines(log_position(ann, storm, position(70, 900)))
+      == ["advisory 12:00", "special advisory 12:15", "shipping 00:00"]
+
+    _ = issue(ann, storm, special())
+    expect deadlines(log_position(ann, storm, position(75, 900)))
+      == ["advisory 12:00", "shipping 00:00"]
+
+    _ = log_position(ann, storm, position(75, 0))
+    _ = issue(ann, storm)
+    expect deadlines(ann.get(storm))
+      == ["special advisory 12:15", "advisory 18:00", "shipping 00:00"]
+  })
+}
+
+test "only a new or a higher warning is a sudden change" {
+  with_server(() => {
+    ann = open_center(specials_json)
+    storm = open_storm(ann, "Alfred")
+    for (level, count) in [("watch", 3), ("watch", 2), ("warning", 3), ("watch", 2)] {
+      reply = ann.put("{storm}/warnings/north", json.object().put("level", level).finish())
+      expect reply.int_at("deadlines.size") == count
+      _ = issue(ann, storm, special())
+    }
+  })
+}
+
+test "a special shows each distinct change with its own deadline, soonest first" {
+  with_server(() => {
+    ann = open_center(advisory_json)
+    storm = mistyped_storm(ann)
+    mistakes: List<Text> = ["rapid_strengthening 10:15", "rapid_weakening 10:16"]
+    expect changes(ann.get(storm)) == mistakes
+    expect changes(ann.get("/desks/public")) == mistakes
+
+    expect log_in("chief").put("/rulebook", advisory_json.replace("45", "10")).status() == 200
+    for place in [position(45, 0), position(45, 10), position(46, 0)] {
+      _ = log_position(ann, storm, place)
+    }
+
+    expect changes(ann.get(storm)) == ["landfall 09:41"] + mistakes
+  })
+}
+
+// ## Logging after the fact
+
+fn landfall(observed: Str) -> json.Writer { position(45, 0).put("observed_at", today(observed)) }
+
+test "a second change doesn't postpone a special, and an earlier bulletin doesn't cover it" {
+  with_server(() => {
+    ann = open_center(specials_json)
+    storm = open_storm(ann, "Alfred")
+    _ = ann.put("{storm}/warnings/north", `{"level": "watch"}`)
+    wait(30m)
+    worse = log_position(ann, storm, position(40, 0))
+    expect deadlines(worse)[0] == "special advisory 09:45"
+    expect worse.json_at("deadlines.0.reasons") == `["new_warning","landfall"]`
+
+    earlier = issue(ann, storm, special().put("issued_at", "2027-03-01T09:29:00Z"))
+    expect earlier.text_at("met.0.due") == "2027-03-01T09:45:00.000Z"
+    expect deadlines(ann.get(storm))[0] == "special advisory 10:15"
+    wait(1h)
+    expect issue(ann, storm, special()).int_at("met.0.minutes_late") == 15
+  })
+}
+
+test "a special that went out on time is on time, even if it's logged after another change" {
+  with_server(() => {
+    ann = open_center(specials_json)
+    storm = open_storm(ann, "Alfred")
+    _ = ann.put("{storm}/warnings/north", `{"level": "watch"}`)
+    wait(50m)
+    _ = log_position(ann, storm, position(40, 0))
+    _ = issue(ann, storm, special().put("issued_at", "2027-03-01T09:40:00Z"))
+    owed = ann.get(storm)
+    wait(20m)
+    _ = issue(ann, storm, special())
+
+    expect ann.get(record_path).json_at("totals")
+      == `{"on_time":2,"late":0,"missing":0,"released":0,"excused":0}`
+    expect deadlines(owed)[0] == "special advisory 10:35"
+    expect owed.json_at("deadlines.0.reasons") == `["landfall"]`
+  })
+}
+
+test "a special that went out before its landfall was logged is on time" {
+  with_server(() => {
+    ann = open_center(coast_json)
+    storm = open_storm(ann, "Alfred", 45, 600)
+    wait(15m)
+    _ = log_position(ann, storm, landfall("09:05"))
+    told = issue(ann, storm, special().put("issued_at", today(each("09:10", "09:05"))))
+    expect deadlines(ann.get(storm)) == ["advisory 12:00"]
+    expect told.text_at("met.0.due") == today("10:00")
+    wait(1h)
+    expect ann.get(record_path).json_at("totals")
+      == `{"on_time":1,"late":0,"missing":0,"released":0,"excused":0}`
+  })
+}
+
+test "a special doesn't count for a landfall if it went out before it, or is logged before it" {
+  with_server(() => {
+    ann = open_center(coast_json)
+    storm = open_storm(ann, "Alfred", 45, 600)
+    wait(15m)
+    (issued, is_logged_first) = each(("09:04", false), ("09:10", true))
+    if not is_logged_first { _ = log_position(ann, storm, landfall("09:05")) }
+    expect issue(ann, storm, special().put("issued_at", today(issued))).json_at("met") == "[]"
+    if is_logged_first { _ = log_position(ann, storm, landfall("09:05")) }
+    expect deadlines(ann.get(storm)) == ["special advisory 10:00", "advisory 12:00"]
+  })
+}
+
+test "a special that meets a deadline that it was shown covers no change that's logged later" {
+  with_server(() => {
+    ann = open_center(coast_json)
+    storm = open_storm(ann, "Alfred", 45, 600)
+    _ = ann.put("{storm}/warnings/north", `{"level": "watch"}`)
+    wait(42m)
+    _ = log_position(ann, storm, landfall("09:35"))
+    wait(1m)
+    told = issue(ann, storm, special().put("issued_at", today("09:40")))
+    expect told.int_at("met.size") == 1 and told.text_at("met.0.due") == today("09:45")
+    owed = ann.get(storm)
+    expect deadlines(owed)[0] == "special advisory 10:27"
+    expect owed.json_at("deadlines.0.reasons") == `["landfall"]`
+  })
+}
+
+test "a special covers the positions that were observed by its time, and other changes stay owed" {
+  with_server(() => {
+    ann = open_center(coast_json)
+    storm = open_storm(ann, "Alfred", 45, 600)
+    wait(12m)
+    _ = ann.put("{storm}/warnings/north", `{"level": "watch"}`)
+    wait(3m)
+    _ = log_position(ann, storm, landfall("09:05"))
+    _ = log_position(ann, storm, position(80, 0).put("observed_at", today("09:11")))
+    told = issue(ann, storm, special().put("issued_at", today("09:10")))
+    expect told.text_at("met.0.due") == today("10:00")
+    owed = ann.get(storm)
+    expect deadlines(owed)[0] == "special advisory 09:57"
+    expect owed.json_at("deadlines.0.reasons") == `["new_warning","rapid_strengthening"]`
+  })
+}
+
+test "a final bulletin that went out before its landfall was logged meets the special too" {
+  with_server(() => {
+    ann = open_center(coast_json)
+    storm = open_storm(ann, "Alfred", 45, 600)
+    wait(15m)
+    _ = log_position(ann, storm, landfall("09:05"))
+    wait(1h)
+    _ = issue(ann, storm, final("advisory", "storm").put("issued_at", today("09:10")))
+    expect ann.get(record_path).json_at("totals")
+      == `{"on_time":1,"late":0,"missing":0,"released":0,"excused":0}`
+  })
+}
+
+// ## One bulletin of both kinds
+
+fn routine_and_special() -> json.Writer { bulletin("advisory").put("also_special", true) }
+
+// Opens a storm at 09:00, and logs a surge to 80 knots after `delay`.
+fn surging_storm(ann: TestClient, delay: Duration) -> Text {
+  storm = open_storm(ann, "Alfred", 45, 600)
+  wait(delay)
+  _ = log_position(ann, storm, position(80, 600))
+  storm
+}
+
+test "a routine bulletin that's also a special takes one number and meets both deadlines" {
+  with_server(() => {
+    ann = open_center(coast_json)
+    storm = surging_storm(ann, 2h + 40m)
+    wait(15m)
+    both = issue(ann, storm, routine_and_special())
+    expect both.int_at("number") == 1 and both.int_at("met.size") == 2
+    expect both.text_at("met.0.kind") == "routine" and both.text_at("met.0.due") == today("12:00")
+    expect both.text_at("met.1.kind") == "special" and both.text_at("met.1.due") == today("12:25")
+    expect ann.get(record_path).json_at("totals")
+      == `{"on_time":2,"late":0,"missing":0,"released":0,"excused":0}`
+    expect deadlines(ann.get("/desks/public")) == ["advisory 18:00"]
+
+    // It's accepted when no special is owed, too.
+    expect issue(ann, storm, routine_and_special()).int_at("number") == 2
+    expect ann.get("{storm}/bulletins").json_at("bulletins.0.also_special") == "true"
+  })
+}
+
+test "without also_special, a routine bulletin leaves the special owed" {
+  with_server(() => {
+    ann = open_center(coast_json)
+    storm = surging_storm(ann, 2h + 40m)
+    wait(15m)
+    body = bulletin("advisory")
+    routine =
+      issue(ann, storm, if each(false, true) { body.put("also_special", false) } else { body })
+    expect routine.json_at("also_special") == "false"
+    expect deadlines(ann.get("/desks/public")) == ["special advisory 12:25", "advisory 18:00"]
+  })
+}
+
+test "a bulletin of both kinds can be late for the special and too early for the routine one" {
+  with_server(() => {
+    ann = open_center(coast_json)
+    storm = surging_storm(ann, 30m)
+    wait(50m)
+    both = issue(ann, storm, routine_and_special())
+    expect both.int_at("met.size") == 1 and both.text_at("met.0.due") == today("10:15")
+    expect both.int_at("met.0.minutes_late") == 5
+    expect deadlines(ann.get(record_path), "lapses") == ["special advisory 10:15"]
+    expect deadlines(ann.get(storm)) == ["advisory 12:00"]
+  })
+}
+
+test "also_special changes nothing on a special or a final" {
+  with_server(() => {
+    ann = open_center(coast_json)
+    storm = surging_storm(ann, 2h + 40m)
+    (body, count) = if each(false, true) { (special(), 1) } else { (final("advisory", "storm"), 2) }
+    issued = issue(ann, storm, body.put("also_special", true))
+    expect issued.int_at("met.size") == count and issued.json_at("also_special") == "true"
+    expect issued.text_at("met.{count - 1}.due") == today("12:25")
+  })
+}

@@ -1,0 +1,138 @@
+// Which winds a surge is measured from.
+import json
+import server/scenarios { TestClient, wait }
+import /src/main { with_server }
+import ./replies { changes, deadlines, specials_owed }
+import ./rulebooks { specials_json, two_types }
+import ./steps {
+  acknowledge, excuse, final, issue, log_in, log_position, log_wind_at, mistyped_storm, offer,
+  open_center, open_storm, open_supervised_center, position, reopen_at, restart, special, specials,
+  wait_until, warn_at,
+}
+
+with scenarios
+
+test "a new wind is compared with all of the last `over_hours`, and with nothing older" {
+  with_server(() => {
+    hours = each(1, 24, 72)
+    rule = "\"over_hours\": {hours}, \"on_landfall\""
+    ann = open_center(specials_json.replace(`"on_landfall"`, rule))
+    (inside, outside) = (open_storm(ann, "Alfred"), open_storm(ann, "Bianca"))
+    wait(hours * 1h)
+    expect log_position(ann, inside, position(70, 900)).contains("rapid_strengthening")
+    wait(1m)
+    expect log_position(ann, outside, position(70, 900)).int_at("deadlines.size") == 2
+  })
+}
+
+test "a surge whose special was called off calls for no other" {
+  with_server(() => {
+    (ann, sue) = open_supervised_center()
+    storm = open_storm(ann, "Alfred", 45, 600)
+    _ = log_position(ann, storm, position(80, 600))
+    expect excuse(sue, storm, specials("09:45")).status() == 201
+    expect changes(log_position(ann, storm, position(85, 600))) == []
+    expect changes(log_position(ann, storm, position(110, 600))) == ["rapid_strengthening 09:45"]
+  })
+}
+
+// ## A storm that is reopened
+
+// Opens a storm at 09:00, and hands it over at 09:20.
+fn departed_storm(ann: TestClient, wind_kt: Int) -> Text {
+  storm = open_storm(ann, "Alfred", wind_kt, 600)
+  wait_until("09:10")
+  _ = offer(ann, storm, "nadi")
+  wait_until("09:20")
+  expect acknowledge(ann, storm, 1).status() == 200
+  storm
+}
+
+test "a surge that has had its special calls for no other when the storm is reopened" {
+  with_server(() => {
+    ann = open_center(specials_json)
+    storm = open_storm(ann, "Alfred")
+    _ = log_position(ann, storm, position(70, 900))
+    _ = issue(ann, storm, special())
+    _ = issue(ann, storm, final("advisory", "storm"))
+    wait(6h)
+    _ = ann.post("{storm}/reopen", json.object().object("position", position(70, 900)).finish())
+
+    expect deadlines(log_position(ann, storm, position(99, 900)))
+      == ["advisory 18:00", "shipping 00:00"]
+    expect deadlines(log_position(ann, storm, position(100, 900)))[0] == "special advisory 15:45"
+  })
+}
+
+test "a surge that a reopening makes calls for no special, and the next is measured from there" {
+  with_server(() => {
+    ann = open_center(two_types())
+    storm = departed_storm(ann, each(100, 25))
+    expect changes(reopen_at(ann, storm, "13:00", 60)) == []
+    restart()
+    expect changes(log_wind_at(ann, storm, "14:00", 65)) == []
+    expect changes(log_wind_at(ann, storm, "15:00", 90)) == ["rapid_strengthening 15:45"]
+  })
+}
+
+test "a surge that's completed after a reopening counts from before the storm left" {
+  with_server(() => {
+    ann = open_center(two_types())
+    storm = departed_storm(ann, 45)
+    expect changes(reopen_at(ann, storm, "13:00", 60)) == []
+    expect changes(log_wind_at(ann, storm, "14:00", 75)) == ["rapid_strengthening 14:45"]
+  })
+}
+
+// ## A type that starts later
+
+test "a type that starts later owes no special for a mistyped wind that was put right" {
+  with_server(() => {
+    (ann, sue) = open_supervised_center(two_types())
+    storm = mistyped_storm(ann)
+    wait_until("09:40")
+    expect excuse(sue, storm, specials("10:15", "10:16")).status() == 201
+    restart()
+    warn_at(ann, storm, "13:00")
+    expect specials_owed(log_wind_at(ann, storm, "14:00", 45)) == []
+  })
+}
+
+test "a surge that's completed once a type is owed, or by the position that starts it, counts" {
+  with_server(() => {
+    starts_when = each(`"min_warning": "warning"`, `"min_wind_kt": 75`)
+    ann = open_center(two_types().replace(`"min_warning": "warning"`, starts_when))
+    storm = open_storm(ann, "Alfred", 45, 600)
+    _ = log_wind_at(ann, storm, "09:30", 70)
+    warn_at(ann, storm, "13:00")
+    expect specials_owed(log_wind_at(ann, storm, "14:00", 75))
+      == ["special advisory 14:45", "special coastal 14:45"]
+  })
+}
+
+test "a type that's new to the rulebook measures from the current position" {
+  with_server(() => {
+    ann = open_center(two_types().replace("coastal", "other"))
+    storm = open_storm(ann, "Alfred", 45, 600)
+    _ = log_wind_at(ann, storm, "09:30", 70)
+    wait_until("12:30")
+    expect log_in("chief").put("/rulebook", two_types()).status() == 200
+    restart()
+    warn_at(ann, storm, "13:00")
+    expect specials_owed(log_wind_at(ann, storm, "14:00", 75)) == ["special advisory 14:45"]
+    expect specials_owed(log_wind_at(ann, storm, "14:10", 100))
+      == ["special advisory 14:45", "special coastal 14:55"]
+  })
+}
+
+test "a rule that's tightened later makes no surge out of winds from before the type started" {
+  with_server(() => {
+    ann = open_center(two_types().replace(": 30", ": 50"))
+    storm = open_storm(ann, "Alfred", 45, 600)
+    _ = log_wind_at(ann, storm, "09:30", 80)
+    if each(false, true) { warn_at(ann, storm, "12:00") }
+    expect log_in("chief").put("/rulebook", two_types()).status() == 200
+    warn_at(ann, storm, "13:00")
+    expect specials_owed(log_wind_at(ann, storm, "14:00", 80)) == ["special advisory 14:45"]
+  })
+}
