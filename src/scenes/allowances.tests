@@ -2,11 +2,12 @@
 import server/scenarios { wait }
 import /src/main { with_server }
 import /src/model { Tally }
+import /src/rulebook { BulletinType }
 import ./replies { deadlines, record_path, totals }
-import ./rulebooks { allowing_early, coastal_allowing, rulebook_json, with_faster_cycle }
+import ./rulebooks { advisory, coastal, paced_advisory, when_severe }
 import ./steps {
-  bulletin, dated, final, issue, lift_at, log_in, log_wind_at, open_center, open_storm, restart,
-  today, wait_until, warn_at,
+  bulletin, dated, final, issue, lift_at, log_in, log_wind_at, open_center, open_storm, put_rules,
+  restart, set_rules, today, wait_until, warn_at,
 }
 
 with scenarios
@@ -15,11 +16,10 @@ test "the rulebook says how early a bulletin may be, even for a storm that's alr
   with_server(() => {
     allowance = each(0, 10, 90)
     is_set_later = each(false, true)
-    ann = open_center(if is_set_later { rulebook_json } else { allowing_early(allowance) })
+    allowing = BulletinType { ..paced_advisory, early_minutes: allowance }
+    ann = open_center([if is_set_later { paced_advisory } else { allowing }])
     storm = open_storm(ann, "Alfred")
-    if is_set_later {
-      expect log_in("chief").put("/rulebook", allowing_early(allowance)).status() == 200
-    }
+    if is_set_later { set_rules([allowing]) }
 
     wait(3h - (allowance + 1) * 1m)
     expect issue(ann, storm).json_at("met") == "[]"
@@ -32,12 +32,12 @@ test "the rulebook says how early a bulletin may be, even for a storm that's alr
 
 test "a bulletin that went out on time is on time, even if the allowance shrinks before it's logged" {
   with_server(() => {
-    ann = open_center(allowing_early(60))
+    ann = open_center([BulletinType { ..paced_advisory, early_minutes: 60 }])
     storm = open_storm(ann, "Alfred")
     wait(3h + 2m)
     changed = match each(0, 1) {
       0 => ann.put("{storm}/warnings/north", `{"level": "warning"}`)
-      else => log_in("chief").put("/rulebook", allowing_early(10))
+      else => put_rules(log_in("chief"), [BulletinType { ..paced_advisory, early_minutes: 10 }])
     }
 
     expect changed.status() == 200
@@ -49,7 +49,7 @@ test "a bulletin that went out on time is on time, even if the allowance shrinks
 
 test "an on-time bulletin that's logged after the storm worsens meets the deadline that this brought" {
   with_server(() => {
-    ann = open_center(with_faster_cycle(15))
+    ann = open_center([when_severe(advisory, every_minutes: 15)])
     storm = open_storm(ann, "Alfred", 45, 600)
     _ = log_wind_at(ann, storm, "11:40", 70)
     restart()
@@ -64,7 +64,7 @@ test "an on-time bulletin that's logged after the storm worsens meets the deadli
 
 test "it meets nothing if it was too early then, or that deadline is over half of the new cycle away" {
   with_server(() => {
-    ann = open_center(with_faster_cycle(15))
+    ann = open_center([when_severe(advisory, every_minutes: 15)])
     storm = open_storm(ann, "Alfred", 45, 600)
     (issued, worsened) = each(("11:29", "11:40"), ("11:35", "11:37"))
     _ = log_wind_at(ann, storm, worsened, 70)
@@ -78,7 +78,8 @@ test "it meets nothing if it was too early then, or that deadline is over half o
 
 test "a forgotten bulletin doesn't get the allowance of a slower cycle that came after it" {
   with_server(() => {
-    ann = open_center(with_faster_cycle(early_minutes: 120))
+    generous = BulletinType { ..advisory, early_minutes: 120 }
+    ann = open_center([when_severe(generous, every_minutes: 60)])
     storm = open_storm(ann, "Alfred", 70, 600)
     wait_until("11:00")
     _ = issue(ann, storm)
@@ -96,7 +97,7 @@ test "a forgotten bulletin doesn't get the allowance of a slower cycle that came
 
 test "a forgotten bulletin is held to half of the cycle that it went out on" {
   with_server(() => {
-    ann = open_center(with_faster_cycle(15))
+    ann = open_center([when_severe(advisory, every_minutes: 15)])
     storm = open_storm(ann, "Alfred", 70, 600)
     wait_until("09:30")
     _ = issue(ann, storm)
@@ -109,10 +110,10 @@ test "a forgotten bulletin is held to half of the cycle that it went out on" {
 
 test "a rulebook's larger allowance is only for bulletins from that minute on" {
   with_server(() => {
-    ann = open_center(with_faster_cycle())
+    ann = open_center([advisory])
     storm = open_storm(ann, "Alfred", 45, 600)
     wait_until("11:10")
-    expect log_in("chief").put("/rulebook", with_faster_cycle(early_minutes: 120)).status() == 200
+    set_rules([BulletinType { ..advisory, early_minutes: 120 }])
     wait_until("11:15")
     expect issue(ann, storm, dated("11:09")).json_at("met") == "[]"
     expect issue(ann, storm, dated("11:10")).text_at("met.0.due") == today("12:00")
@@ -123,10 +124,10 @@ test "a rulebook's larger allowance is only for bulletins from that minute on" {
 
 test "a bulletin from before its type started has the allowance that the type started with" {
   with_server(() => {
-    ann = open_center(coastal_allowing(60))
+    ann = open_center([advisory, BulletinType { ..coastal, early_minutes: 60 }])
     storm = open_storm(ann, "Alfred", 45, 600)
     warn_at(ann, storm, "11:10")
-    expect log_in("chief").put("/rulebook", coastal_allowing(120)).status() == 200
+    set_rules([advisory, BulletinType { ..coastal, early_minutes: 120 }])
     expect issue(ann, storm, dated("10:59", "coastal")).json_at("met") == "[]"
     expect issue(ann, storm, dated("11:00", "coastal")).text_at("met.0.due") == today("12:00")
   })
@@ -134,12 +135,12 @@ test "a bulletin from before its type started has the allowance that the type st
 
 test "a bulletin gains no allowance from its type ending and starting again" {
   with_server(() => {
-    ann = open_center(coastal_allowing(30))
+    ann = open_center([advisory, BulletinType { ..coastal, early_minutes: 30 }])
     storm = open_storm(ann, "Alfred", 45, 600)
     warn_at(ann, storm, "10:00")
     lift_at(ann, storm, "11:10")
     expect issue(ann, storm, final("coastal", "series")).status() == 201
-    expect log_in("chief").put("/rulebook", coastal_allowing(120)).status() == 200
+    set_rules([advisory, BulletinType { ..coastal, early_minutes: 120 }])
     restart()
     warn_at(ann, storm, "11:20")
     expect issue(ann, storm, dated("11:09", "coastal")).json_at("met") == "[]"

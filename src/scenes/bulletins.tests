@@ -3,13 +3,14 @@ import tasks
 import server/scenarios { wait }
 import /src/main { with_server }
 import ./replies { deadlines }
+import ./rulebooks { paced_types }
 import ./steps { bulletin, issue, open_center, open_storm }
 
 with scenarios
 
 test "a bulletin meets its own type's deadline, and an extra one meets none" {
   with_server(() => {
-    ann = open_center()
+    ann = open_center(paced_types)
     storm = open_storm(ann, "Alfred", land_km: 100)
     extra = issue(ann, storm)
     expect extra.int_at("number") == 1 and extra.int_at("met.size") == 0
@@ -26,7 +27,7 @@ test "a bulletin meets its own type's deadline, and an extra one meets none" {
 
 test "a bulletin that's logged afterward is judged by when it was issued" {
   with_server(() => {
-    ann = open_center()
+    ann = open_center(paced_types)
     storm = open_storm(ann, "Alfred")
     wait(3h + 5m)
     _ = ann.put("{storm}/warnings/north", `{"level": "warning"}`)
@@ -41,7 +42,7 @@ test "a bulletin that's logged afterward is judged by when it was issued" {
 
 test "a refused bulletin uses no number" {
   with_server(() => {
-    ann = open_center()
+    ann = open_center(paced_types)
     storm = open_storm(ann, "Alfred")
     for (body, code) in [
       (bulletin("coastal"), "not_owed"),
@@ -59,7 +60,7 @@ test "a refused bulletin uses no number" {
 
 test "when two desks log the same number at once, only one gets it" {
   with_server(() => {
-    ann = open_center()
+    ann = open_center(paced_types)
     storm = open_storm(ann, "Alfred", land_km: 100)
     statuses = simulate(only: [], () => tasks.map_index(2, index => {
       issue(ann, storm, bulletin(["advisory", "coastal"][index]).put("number", 1)).status()
@@ -72,7 +73,7 @@ test "when two desks log the same number at once, only one gets it" {
 // This runs many times, with a crash, a power loss, a full disk or a failed sync at each step.
 test "whatever fails, bulletins that are logged at once and retried are numbered without gaps" {
   with_server(() => {
-    ann = open_center()
+    ann = open_center(paced_types)
     storm = open_storm(ann, "Alfred")
     clients = List.filled_by(3, index => ann.with_header("idempotency-key", "key-{index}"))
     replies = simulate(() => tasks.map_index(3, index => issue(clients[index], storm)))
@@ -88,7 +89,7 @@ test "whatever fails, bulletins that are logged at once and retried are numbered
 
 test "a correction keeps its bulletin's number, and doesn't satisfy the next deadline" {
   with_server(() => {
-    ann = open_center()
+    ann = open_center(paced_types)
     storm = open_storm(ann, "Alfred")
     wait(3h)
     _ = issue(ann, storm)

@@ -1,15 +1,16 @@
 // What each desk sees.
 import server/scenarios { wait }
 import /src/main { with_server }
+import /src/rulebook { BulletinType }
 import ./replies { deadlines, record_path }
-import ./rulebooks { rulebook_json }
-import ./steps { issue, log_in, open_center, open_storm }
+import ./rulebooks { inshore_coastal, paced_advisory, paced_types }
+import ./steps { issue, open_center, open_storm, set_rules }
 
 with scenarios
 
 test "each desk sees its own deadlines, soonest first" {
   with_server(() => {
-    ann = open_center()
+    ann = open_center(paced_types)
     expect deadlines(ann.get("/desks/marine")) == []
     _ = open_storm(ann, "Alfred", land_km: 100)
     wait(4h)
@@ -25,7 +26,7 @@ test "each desk sees its own deadlines, soonest first" {
 
 test "a deadline that passes stays on the desk, beside the next one" {
   with_server(() => {
-    ann = open_center()
+    ann = open_center(paced_types)
     _ = open_storm(ann, "Alfred")
     wait(3h)
     expect ann.get("/desks/public").json_at("deadlines.0.is_overdue") == "false"
@@ -39,13 +40,12 @@ test "a deadline that passes stays on the desk, beside the next one" {
 
 test "a type that moves to another desk takes what's overdue along, but not what's on record" {
   with_server(() => {
-    ann = open_center()
+    ann = open_center(paced_types)
     storm = open_storm(ann, "Alfred")
     wait(9h + 10m)
     _ = issue(ann, storm)
     wait(7h)
-    expect log_in("chief").put("/rulebook", rulebook_json.replace("public", "night")).status()
-      == 200
+    set_rules([BulletinType { ..paced_advisory, desk: "night" }, inshore_coastal])
 
     expect deadlines(ann.get("/desks/night")) == ["advisory 00:00"]
     expect ann.get("/desks/public").status() == 404

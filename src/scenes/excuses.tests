@@ -4,14 +4,17 @@ import tasks
 import server/scenarios { kill, start, TestClient }
 import /src/main { with_server }
 import /src/model { Tally }
+import /src/rulebook { BulletinType }
 import ./replies { changes, deadlines, entries, record_path, totals }
-import ./rulebooks { advisory_json, handover_json }
+import ./rulebooks { alert_advisory, when_severe }
 import ./steps {
   bulletin, excuse, final, issue, log_in, log_position, mistyped_storm, open_storm,
-  open_supervised_center, position, range, revoke, special, specials, today, wait_until,
+  open_supervised_center, position, range, revoke, set_rules, special, specials, today, wait_until,
 }
 
 with scenarios
+
+const quickening_advisory = when_severe(alert_advisory, every_minutes: 60)
 
 // Its bulletin at 12:20 is late, and its final follows at 13:00.
 fn closed_late_storm(ann: TestClient) -> Text {
@@ -27,7 +30,7 @@ fn closed_late_storm(ann: TestClient) -> Text {
 
 test "a late bulletin can be excused after its storm has closed, and is itself unchanged" {
   with_server(() => {
-    (ann, sue) = open_supervised_center()
+    (ann, sue) = open_supervised_center([quickening_advisory])
     storm = closed_late_storm(ann)
     bulletins = ann.get("{storm}/bulletins").body
     expect excuse(ann, storm, range("12:00")).status() == 403
@@ -79,7 +82,7 @@ test "a late bulletin can be excused after its storm has closed, and is itself u
 
 test "a saved run that's partly excused is split, and excuses are listed in pages" {
   with_server(() => {
-    (ann, sue) = open_supervised_center()
+    (ann, sue) = open_supervised_center([quickening_advisory])
     storm = open_storm(ann, "Alfred", 70, 150)
     wait_until("16:00")
     _ = issue(ann, storm)
@@ -106,7 +109,7 @@ test "a saved run that's partly excused is split, and excuses are listed in page
 
 test "overdue deadlines that are excused leave the desk, and the others stay owed" {
   with_server(() => {
-    (ann, sue) = open_supervised_center()
+    (ann, sue) = open_supervised_center([quickening_advisory])
     storm = open_storm(ann, "Alfred", 70, 150)
     wait_until("15:10")
     expect excuse(sue, storm, range("11:00", "13:00")).int_at("count") == 3
@@ -129,7 +132,7 @@ test "overdue deadlines that are excused leave the desk, and the others stay owe
 
 test "an excuse that's refused takes no number, and leaves the deadline owed" {
   with_server(() => {
-    (ann, sue) = open_supervised_center()
+    (ann, sue) = open_supervised_center([quickening_advisory])
     storm = open_storm(ann, "Alfred", 45, 600)
     wait_until("12:30")
     noon = bulletin("advisory").put("due", today("12:00"))
@@ -150,7 +153,7 @@ test "an excuse that's refused takes no number, and leaves the deadline owed" {
 
 test "an excuse can span all the times that can be sent, and its entry stays under its desk" {
   with_server(() => {
-    (ann, sue) = open_supervised_center()
+    (ann, sue) = open_supervised_center([quickening_advisory])
     storm = open_storm(ann, "Alfred", 45, 600)
     wait_until("12:30")
     (first, last) = each(
@@ -161,7 +164,7 @@ test "an excuse can span all the times that can be sent, and its entry stays und
     expect excuse(sue, storm, always).int_at("count") == 1
     expect ann.get("{storm}/excuses").int_at("excuses.size") == 1
 
-    expect sue.put("/rulebook", advisory_json.replace("public", "night")).status() == 200
+    set_rules([BulletinType { ..quickening_advisory, desk: "night" }])
     wait_until("18:01")
     record = ann.get(record_path)
     expect record.int_at("by_desk.public.excused") == 1
@@ -171,7 +174,7 @@ test "an excuse can span all the times that can be sent, and its entry stays und
 
 test "when two excuses race a late bulletin, the deadline is excused just once" {
   with_server(() => {
-    (ann, sue) = open_supervised_center()
+    (ann, sue) = open_supervised_center([quickening_advisory])
     chief = log_in("chief")
     storm = open_storm(ann, "Alfred", 45, 600)
     wait_until("12:30")
@@ -191,7 +194,7 @@ test "when two excuses race a late bulletin, the deadline is excused just once" 
 
 test "a mistyped wind's special is called off, and its routine deadline excused once it has passed" {
   with_server(() => {
-    (ann, sue) = open_supervised_center()
+    (ann, sue) = open_supervised_center([quickening_advisory])
     storm = mistyped_storm(ann)
     wait_until("09:40")
     expect excuse(ann, storm, specials("10:15", "10:16")).status() == 403
@@ -220,7 +223,7 @@ test "a mistyped wind's special is called off, and its routine deadline excused 
 
 test "a change outside the range stays owed, at its own deadline" {
   with_server(() => {
-    (ann, sue) = open_supervised_center()
+    (ann, sue) = open_supervised_center([quickening_advisory])
     storm = mistyped_storm(ann)
     wait_until("09:50")
     _ = log_position(ann, storm, position(45, 0))
@@ -239,7 +242,7 @@ test "a change outside the range stays owed, at its own deadline" {
 
 test "an excuse doesn't cover a later special, even one that's due in the same minute" {
   with_server(() => {
-    (ann, sue) = open_supervised_center()
+    (ann, sue) = open_supervised_center([quickening_advisory])
     storm = open_storm(ann, "Alfred", 45, 600)
     wait_until("09:15")
     _ = log_position(ann, storm, position(45, 0))
@@ -257,7 +260,7 @@ test "an excuse doesn't cover a later special, even one that's due in the same m
 
 test "what was late is late again once its excuse is revoked, and can be excused anew" {
   with_server(() => {
-    (ann, sue) = open_supervised_center()
+    (ann, sue) = open_supervised_center([quickening_advisory])
     storm = closed_late_storm(ann)
     _ = excuse(log_in("chief"), storm, range("12:00"))
     wait_until("13:05")
@@ -282,7 +285,7 @@ test "what was late is late again once its excuse is revoked, and can be excused
 
 test "no bulletin meets an excused deadline, and once revoked it's missing but isn't owed" {
   with_server(() => {
-    (ann, sue) = open_supervised_center()
+    (ann, sue) = open_supervised_center([quickening_advisory])
     storm = open_storm(ann, "Alfred", 45, 600)
     wait_until("12:30")
     _ = excuse(sue, storm, range("12:00"))
@@ -300,7 +303,7 @@ test "no bulletin meets an excused deadline, and once revoked it's missing but i
 
 test "whatever fails, an excuse and a revocation that are sent at once and retried each happen once" {
   with_server(() => {
-    (ann, sue) = open_supervised_center()
+    (ann, sue) = open_supervised_center([quickening_advisory])
     storm = open_storm(ann, "Alfred", 70, 150)
     wait_until("11:10")
     _ = excuse(sue, storm, range("10:00"))
@@ -330,7 +333,7 @@ fn called_off_storm(ann: TestClient, sue: TestClient) -> Text {
 
 test "a special that was called off is owed again, if that's revoked by its deadline" {
   with_server(() => {
-    (ann, sue) = open_supervised_center()
+    (ann, sue) = open_supervised_center([quickening_advisory])
     storm = called_off_storm(ann, sue)
     wait_until("10:00")
     expect revoke(sue, storm, 1).status() == 200
@@ -340,7 +343,7 @@ test "a special that was called off is owed again, if that's revoked by its dead
 
 test "it's owed alongside newer changes, and a special that went out meanwhile doesn't meet it" {
   with_server(() => {
-    (ann, sue) = open_supervised_center()
+    (ann, sue) = open_supervised_center([quickening_advisory])
     storm = called_off_storm(ann, sue)
     expect issue(ann, storm, special()).int_at("met.size") == 0
     _ = log_position(ann, storm, position(10, 0))
@@ -351,7 +354,7 @@ test "it's owed alongside newer changes, and a special that went out meanwhile d
 
 test "it's too late to revoke once the special's deadline has passed, or its type has ended" {
   with_server(() => {
-    (ann, sue) = open_supervised_center()
+    (ann, sue) = open_supervised_center([quickening_advisory])
     storm = called_off_storm(ann, sue)
 
     // A final, and then a reopening. They may come in the same minute as the excuse.
@@ -383,7 +386,7 @@ test "it's too late to revoke once the special's deadline has passed, or its typ
 
 test "a revocation that's too late for a special leaves the excuse's past lapses excused too" {
   with_server(() => {
-    (ann, sue) = open_supervised_center(handover_json)
+    (ann, sue) = open_supervised_center([alert_advisory])
     storm = open_storm(ann, "Alfred", 45, 600)
     wait_until("09:15")
     _ = log_position(ann, storm, position(45, 0))

@@ -2,21 +2,21 @@
 import server/scenarios { wait }
 import /src/main { with_server }
 import ./replies { deadlines, refusal_of }
-import ./rulebooks { specials_json, two_types }
+import ./rulebooks { advisory, alert_advisory, coastal, paced_types, shipping }
 import ./steps {
-  bulletin, final, issue, lift_at, log_in, log_position, open_center, open_storm, position, restart,
-  today, wait_until, warn_at,
+  bulletin, final, issue, lift_at, log_position, open_center, open_storm, position, restart,
+  set_rules, today, wait_until, warn_at,
 }
 
 with scenarios
 
 test "a storm's final bulletin ends all that it owes, and only corrections can follow" {
   with_server(() => {
-    ann = open_center()
+    ann = open_center(paced_types)
     storm = open_storm(ann, "Alfred", land_km: 100)
     expect deadlines(log_position(ann, storm, position(0, 100))).size == 2
     expect issue(ann, storm, final("advisory", "storm")).status() == 201
-    expect log_in("chief").put("/rulebook", specials_json).status() == 200
+    set_rules([alert_advisory, shipping])
     expect ann.get(storm).text_at("status") == "finalized" and deadlines(ann.get(storm)) == []
     expect deadlines(ann.get("/desks/marine")) == []
 
@@ -29,7 +29,7 @@ test "a storm's final bulletin ends all that it owes, and only corrections can f
 
 test "one series can end once the rulebook no longer calls for it, and can start again" {
   with_server(() => {
-    ann = open_center()
+    ann = open_center(paced_types)
     storm = open_storm(ann, "Alfred", land_km: 100)
     expect issue(ann, storm, final("coastal", "series")).text_at("error") == "still_required"
     expect issue(ann, storm, final("advisory", "series")).text_at("error") == "still_required"
@@ -47,7 +47,7 @@ test "one series can end once the rulebook no longer calls for it, and can start
 
 test "a final bulletin can't be dated before another, and meets both kinds of deadline" {
   with_server(() => {
-    ann = open_center(specials_json)
+    ann = open_center([alert_advisory, shipping])
     storm = open_storm(ann, "Alfred")
     wait(2h + 45m)
     _ = log_position(ann, storm, position(40, 0))
@@ -60,7 +60,7 @@ test "a final bulletin can't be dated before another, and meets both kinds of de
 
 test "a final bulletin can't be dated before the storm's last position, to hide what was missed" {
   with_server(() => {
-    ann = open_center()
+    ann = open_center(paced_types)
     storm = open_storm(ann, "Alfred")
     wait(10h)
     _ = log_position(ann, storm, position(20, 900))
@@ -71,7 +71,7 @@ test "a final bulletin can't be dated before the storm's last position, to hide 
 
 test "a series' final bulletin can't be dated before its own last one, but can before another's" {
   with_server(() => {
-    ann = open_center()
+    ann = open_center(paced_types)
     storm = open_storm(ann, "Alfred", land_km: 100)
     _ = log_position(ann, storm, position(40, 900))
     wait(1h)
@@ -87,7 +87,7 @@ test "a series' final bulletin can't be dated before its own last one, but can b
 
 test "nor can it be dated before a bulletin from before its type ended and started again" {
   with_server(() => {
-    ann = open_center(two_types())
+    ann = open_center([advisory, coastal])
     storm = open_storm(ann, "Alfred", 45, 600)
     warn_at(ann, storm, "10:00")
     wait_until("11:00")

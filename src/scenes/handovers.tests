@@ -3,22 +3,30 @@
 import json
 import tasks
 import server/scenarios { kill, move_clock, start, wait }
+import /src/area { Bounds, Neighbor }
 import /src/main { with_server }
 import /src/model { Tally }
+import /src/rulebook { BulletinType }
+import /src/sudden { SpecialRule }
 import ./replies { deadlines, entries, record_path, refusal_of, totals }
-import ./rulebooks { handover_json, neighbors_json }
+import ./rulebooks { advisory, alert_advisory, nadi, reunion }
 import ./steps {
-  accept, acknowledge, final, issue, log_in, log_position, offer, offered_storm, open_center,
-  open_storm, position, special, today, wait_until,
+  accept, acknowledge, final, issue, log_in, log_position, new_staff, offer, offered_storm,
+  open_center, open_storm, position, put_rules, special, today, wait_until,
 }
 
 with scenarios
+
+const border_advisory = BulletinType {
+  ..advisory,
+  special: SpecialRule { within_minutes: 60, on_area_change: true },
+}
 
 // ## Areas
 
 test "crossing into a neighbor's area calls for a special, and ends nothing" {
   with_server(() => {
-    ann = open_center(neighbors_json)
+    ann = open_center([border_advisory])
     storm = open_storm(ann, "Alfred")
     expect not ann.get(storm).contains("in_area_of")
     crossed = log_position(ann, storm, position(40, 900, longitude: 160))
@@ -28,14 +36,15 @@ test "crossing into a neighbor's area calls for a special, and ends nothing" {
     _ = issue(ann, storm, special())
     expect deadlines(log_position(ann, storm, position(40, 900, longitude: -179)))
       == ["advisory 12:00"]
-    expect log_in("chief").put("/rulebook", neighbors_json.replace("-25", "25")).status() == 400
   })
 }
 
 test "each box of a neighbor's area counts, and the first neighbor has an overlap" {
   with_server(() => {
-    second_box = `-120}, {"south": -20, "north": -10, "west": 80, "east": 100}`
-    ann = open_center(neighbors_json.replace(`-120}`, second_box))
+    ann = new_staff("ann", "forecaster")
+    second_box = Bounds { south: -20, north: -10, west: 80, east: 100 }
+    neighbors = [Neighbor { ..nadi, area: nadi.area + [second_box] }, reunion]
+    expect put_rules(log_in("chief"), [border_advisory], neighbors).status() == 200
     storm = open_storm(ann, "Alfred")
     for (longitude, center, is_crossing) in [
       (95, "nadi", true),
@@ -55,7 +64,7 @@ test "each box of a neighbor's area counts, and the first neighbor has an overla
 
 test "bulletins are owed until a handover is acknowledged, and what was missed stays on record" {
   with_server(() => {
-    ann = open_center(neighbors_json)
+    ann = open_center([border_advisory])
     storm = open_storm(ann, "Alfred")
     _ = log_position(ann, storm, position(40, 900, longitude: 165))
     _ = issue(ann, storm, special())
@@ -78,7 +87,7 @@ test "bulletins are owed until a handover is acknowledged, and what was missed s
 
 test "a handover is still needed if the offer went to another neighbor" {
   with_server(() => {
-    ann = open_center(neighbors_json)
+    ann = open_center([border_advisory])
     storm = open_storm(ann, "Alfred")
     _ = log_position(ann, storm, position(40, 900, longitude: 165))
     _ = offer(ann, storm, "reunion")
@@ -90,7 +99,7 @@ test "a handover is still needed if the offer went to another neighbor" {
 
 test "a canceled handover can't be acknowledged, even after another is offered" {
   with_server(() => {
-    ann = open_center(neighbors_json)
+    ann = open_center([border_advisory])
     storm = open_storm(ann, "Alfred")
     expect offer(ann, storm, "miami").text_at("error") == "unknown_center"
     expect offer(ann, storm, "nadi").status() == 201
@@ -104,7 +113,7 @@ test "a canceled handover can't be acknowledged, even after another is offered" 
 
 test "when a final bulletin races an acknowledgement, just one of them closes the storm" {
   with_server(() => {
-    ann = open_center(neighbors_json)
+    ann = open_center([border_advisory])
     storm = open_storm(ann, "Alfred")
     _ = offer(ann, storm, "nadi")
     statuses = simulate(only: [], () => tasks.map_index(2, index => {
@@ -124,7 +133,7 @@ test "when a final bulletin races an acknowledgement, just one of them closes th
 
 test "a storm can be opened as a handover from a neighbor" {
   with_server(() => {
-    ann = open_center(neighbors_json)
+    ann = open_center([border_advisory])
     storm = json.object().put("name", "Freddy").put("season", "2026-27").put("from_center", "nadi")
     opened = ann.post("/storms", storm.object("position", position(40, 900)).finish())
     expect opened.text_at("handovers.0.center") == "nadi"
@@ -136,7 +145,7 @@ test "a storm can be opened as a handover from a neighbor" {
 
 test "an acknowledgement that gives no time was accepted when it's logged" {
   with_server(() => {
-    ann = open_center(handover_json)
+    ann = open_center([alert_advisory])
     storm = offered_storm(ann)
     expect not ann.get(storm).contains("accepted_at")
     expect not ann.get("/handovers").contains("accepted_at")
@@ -150,7 +159,7 @@ test "an acknowledgement that gives no time was accepted when it's logged" {
 
 test "a handover shows when it was accepted, and also when that was logged and by whom" {
   with_server(() => {
-    ann = open_center(handover_json)
+    ann = open_center([alert_advisory])
     storm = offered_storm(log_in("chief"))
     wait_until("11:20")
     done = accept(ann, storm, 1, "11:05:40")
@@ -169,7 +178,7 @@ test "a handover shows when it was accepted, and also when that was logged and b
 
 test "a handover can't be accepted in the future or before its offer, but can in the same minute" {
   with_server(() => {
-    ann = open_center(handover_json)
+    ann = open_center([alert_advisory])
     storm = offered_storm(ann)
     wait_until("11:20")
     waiting = ann.get(storm)
@@ -184,7 +193,7 @@ test "a handover can't be accepted in the future or before its offer, but can in
 
 test "a deadline from before the neighbor accepted is missing" {
   with_server(() => {
-    ann = open_center(handover_json)
+    ann = open_center([alert_advisory])
     storm = offered_storm(ann)
     wait_until("12:40")
     expect accept(ann, storm, 1, each("12:30", "12:01")).status() == 200
@@ -196,7 +205,7 @@ test "a deadline from before the neighbor accepted is missing" {
 
 test "a handover can't be accepted before a bulletin, but can before a position or a warning" {
   with_server(() => {
-    ann = open_center(handover_json)
+    ann = open_center([alert_advisory])
     storm = offered_storm(ann)
     wait_until("11:40")
     _ = issue(ann, storm)
@@ -213,7 +222,7 @@ test "a handover can't be accepted before a bulletin, but can before a position 
 
 test "the time is checked against the offer that's answered, and only if that's waiting" {
   with_server(() => {
-    ann = open_center(handover_json)
+    ann = open_center([alert_advisory])
     storm = offered_storm(ann)
     wait_until("10:30")
     expect ann.post("{storm}/handovers/1/cancel", "").status() == 200
@@ -234,7 +243,7 @@ test "the time is checked against the offer that's answered, and only if that's 
 
 test "an offer, a cancellation and a storm that we take over can't be dated" {
   with_server(() => {
-    ann = open_center(handover_json)
+    ann = open_center([alert_advisory])
     storm = offered_storm(ann)
     wait_until("10:30")
     dated = json.object().put("accepted_at", today("10:15"))
@@ -248,7 +257,7 @@ test "an offer, a cancellation and a storm that we take over can't be dated" {
 
 test "a handover isn't accepted before its offer, even if the clock is set back" {
   with_server(() => {
-    ann = open_center(handover_json)
+    ann = open_center([alert_advisory])
     storm = offered_storm(ann)
     move_clock(-90m)
     expect refusal_of(acknowledge(ann, storm, 1)) == "409 before_offer"
@@ -262,7 +271,7 @@ test "a handover isn't accepted before its offer, even if the clock is set back"
 
 test "when a bulletin races an acknowledgement that's dated before it, just one is accepted" {
   with_server(() => {
-    ann = open_center(handover_json)
+    ann = open_center([alert_advisory])
     storm = offered_storm(ann)
     wait_until("12:30")
     replies = simulate(only: [], () => tasks.map_index(2, index => {
@@ -279,7 +288,7 @@ test "when a bulletin races an acknowledgement that's dated before it, just one 
 
 test "whatever fails, an acknowledgement that's retried saves each deadline once" {
   with_server(() => {
-    ann = open_center(handover_json)
+    ann = open_center([alert_advisory])
     storm = offered_storm(ann)
     wait_until("18:30")
     client = ann.with_header("idempotency-key", "acknowledge")

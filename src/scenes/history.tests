@@ -7,8 +7,9 @@ import /src/main { with_server }
 import /src/model {
   Cyclone, Entry, Fix, Level, model_rulebooks, moment_at, Owed, Purpose, Rules, Season,
 }
+import ./rulebooks { advisory, coastal }
 import ./steps {
-  bulletin, excuse, final, issue, log_in, log_position, offer, open_center, position, revoke,
+  bulletin, excuse, final, issue, log_in, log_position, new_staff, offer, position, revoke,
 }
 
 pub type Step =
@@ -93,11 +94,12 @@ data History {
 
 fn History.new(edition: Edition) -> History {
   var history = History {
-    ann: open_center(model_rulebooks[edition]),
+    ann: new_staff("ann", "forecaster"),
     chief: log_in("chief"),
     rules: json.decode<Rules>(model_rulebooks[edition]),
   }
 
+  expect history.chief.put("/rulebook", model_rulebooks[edition]).status() == 200
   fix = Fix { observed_at: 540, logged_at: 540, wind_kt: 40, land_km: 900, longitude: 150 }
   for which in Which.all {
     body = json.object().put("name", which.name).put("season", which.season)

@@ -2,15 +2,18 @@
 import tasks
 import server/scenarios { kill, move_clock, start, wait }
 import /src/main { with_server }
+import /src/rulebook { BulletinType }
 import ./replies { deadlines, record_path }
-import ./rulebooks { rulebook_json, specials_json }
-import ./steps { final, issue, log_in, log_position, open_center, open_storm, position }
+import ./rulebooks {
+  advisory, alert_advisory, inshore_coastal, paced_advisory, paced_types, shipping, when_severe,
+}
+import ./steps { final, issue, log_in, log_position, open_center, open_storm, position, put_rules }
 
 with scenarios
 
 test "the record has what was late, what was skipped and what's still overdue" {
   with_server(() => {
-    ann = open_center()
+    ann = open_center(paced_types)
     storm = open_storm(ann, "Alfred")
     wait(3h)
     _ = issue(ann, storm)
@@ -36,7 +39,7 @@ test "the record has what was late, what was skipped and what's still overdue" {
 
 test "a final bulletin doesn't wipe out what another desk had missed" {
   with_server(() => {
-    ann = open_center(specials_json)
+    ann = open_center([alert_advisory, shipping])
     storm = open_storm(ann, "Alfred")
     _ = log_position(ann, storm, position(40, 0))
     wait(16h)
@@ -54,7 +57,7 @@ test "a final bulletin doesn't wipe out what another desk had missed" {
 
 test "whatever fails, a bulletin that's retried saves each missed deadline once" {
   with_server(() => {
-    ann = open_center()
+    ann = open_center(paced_types)
     storm = open_storm(ann, "Alfred")
     wait(16h)
     client = ann.with_header("idempotency-key", "final")
@@ -68,12 +71,13 @@ test "whatever fails, a bulletin that's retried saves each missed deadline once"
 
 test "a rulebook, a position and a late bulletin that arrive together all take effect" {
   with_server(() => {
-    ann = open_center()
+    ann = open_center(paced_types)
     chief = log_in("chief")
     storm = open_storm(ann, "Alfred")
     wait(9h + 10m)
+    faster = when_severe(paced_advisory, every_minutes: 120)
     statuses = simulate(only: [], () => tasks.map_index(3, index => match index {
-      0 => chief.put("/rulebook", rulebook_json.replace("240", "120")).status()
+      0 => put_rules(chief, [faster, inshore_coastal]).status()
       1 => log_position(ann, storm, position(64, 900)).status()
       else => issue(ann, storm).status()
     }))
@@ -88,8 +92,7 @@ test "a rulebook, a position and a late bulletin that arrive together all take e
 
 test "deadlines that pass while the server is down for a year are all counted" {
   with_server(() => {
-    rules = `{"bulletin_types": [{"id": "advisory", "desk": "public", "every_minutes": 1}]}`
-    storm = open_storm(open_center(rules), "Alfred")
+    storm = open_storm(open_center([BulletinType { ..advisory, every_minutes: 1 }]), "Alfred")
     kill()
     move_clock(365 * 24h)
     start([])

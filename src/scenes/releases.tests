@@ -3,15 +3,18 @@ import json
 import server/scenarios { kill, start, TestClient, wait }
 import /src/main { with_server }
 import /src/model { Season, Tally }
+import /src/rulebook { BulletinType }
 import ./replies { changes, clock_of, deadlines, entries, record_path, refusal_of, totals }
-import ./rulebooks { coast_json, handover_json, specials_json, two_types, with_faster_cycle }
+import ./rulebooks { advisory, alert_advisory, coastal, shipping, when_severe }
 import ./steps {
   accept, dated, excuse, final, issue, lift_at, log_in, log_position, offer, offered_storm,
   open_center, open_storm, open_supervised_center, position, range, reopen_at, restart, revoke,
-  special, today, wait_until, warn_at,
+  set_rules, special, today, wait_until, warn_at,
 }
 
 with scenarios
+
+const hourly_coastal = BulletinType { ..coastal, every_minutes: 60, special: none }
 
 // ## By a final bulletin
 
@@ -29,7 +32,7 @@ fn neglected_storm(ann: TestClient) -> Text {
 
 test "a backdated final bulletin leaves the overdue deadlines that it releases in the record" {
   with_server(() => {
-    ann = open_center(coast_json)
+    ann = open_center([alert_advisory, hourly_coastal])
     storm = neglected_storm(ann)
     last = issue(ann, storm, final("advisory", "storm").put("issued_at", today("12:00")))
     expect last.int_at("number") == 2 and last.text_at("met.0.due") == today("12:00")
@@ -66,7 +69,7 @@ test "a backdated final bulletin leaves the overdue deadlines that it releases i
 
 test "a series' final bulletin releases its own deadlines, and no other type's" {
   with_server(() => {
-    ann = open_center(coast_json)
+    ann = open_center([alert_advisory, hourly_coastal])
     storm = neglected_storm(ann)
     _ = ann.delete("{storm}/warnings/north")
     _ = issue(ann, storm, final("coastal", "series").put("issued_at", today("09:00")))
@@ -83,7 +86,7 @@ test "a series' final bulletin releases its own deadlines, and no other type's" 
 
 test "a deadline is listed as released only if it had passed when the final was logged" {
   with_server(() => {
-    ann = open_center(coast_json)
+    ann = open_center([alert_advisory, hourly_coastal])
     storm = open_storm(ann, "Alfred", 45, 600)
     (delay, released) = each((9h, 0), (9h + 1m, 1))
     wait(delay)
@@ -100,7 +103,7 @@ test "a deadline is listed as released only if it had passed when the final was 
 
 test "a final bulletin from before a change releases its special" {
   with_server(() => {
-    ann = open_center(coast_json)
+    ann = open_center([alert_advisory, hourly_coastal])
     storm = open_storm(ann, "Alfred", 45, 600)
     wait(30m)
     _ = ann.put("{storm}/warnings/north", `{"level": "watch"}`)
@@ -116,7 +119,7 @@ test "a final bulletin from before a change releases its special" {
 
 test "a final bulletin that meets one special releases the one that was waiting behind it" {
   with_server(() => {
-    ann = open_center(coast_json)
+    ann = open_center([alert_advisory, hourly_coastal])
     storm = open_storm(ann, "Alfred", 45, 600)
     _ = ann.put("{storm}/warnings/north", `{"level": "watch"}`)
     wait(30m)
@@ -132,13 +135,12 @@ test "a final bulletin that meets one special releases the one that was waiting 
 
 test "ending a series keeps an overdue special on record, even if a later change is released" {
   with_server(() => {
-    ann = open_center(specials_json)
+    ann = open_center([alert_advisory, shipping])
     storm = open_storm(ann, "Alfred")
     _ = ann.put("{storm}/warnings/north", `{"level": "watch"}`)
     wait(2h)
     _ = ann.put("{storm}/warnings/north", `{"level": "warning"}`)
-    expect log_in("chief").put("/rulebook", specials_json.replace("advisory", "other")).status()
-      == 200
+    set_rules([BulletinType { ..alert_advisory, id: "other" }, shipping])
 
     backdated = final("advisory", "series").put("issued_at", "2027-03-01T10:30:00Z")
     expect issue(ann, storm, backdated).int_at("met.0.minutes_late") == 45
@@ -150,7 +152,7 @@ test "ending a series keeps an overdue special on record, even if a later change
 
 test "a deadline that passed between the acceptance and its logging is in the record as released" {
   with_server(() => {
-    ann = open_center(handover_json)
+    ann = open_center([alert_advisory])
     storm = offered_storm(log_in("chief"))
     wait_until("12:40")
     clock = each("11:30", "12:00")
@@ -186,7 +188,7 @@ test "a deadline that passed between the acceptance and its logging is in the re
 
 test "an acknowledgement releases a deadline only if it had passed when that was logged" {
   with_server(() => {
-    ann = open_center(handover_json)
+    ann = open_center([alert_advisory])
     storm = offered_storm(ann)
     (logged, released) = each(("12:00", 0), ("12:01", 1))
     wait_until(logged)
@@ -198,7 +200,7 @@ test "an acknowledgement releases a deadline only if it had passed when that was
 
 test "a special is missing or released once, by its earliest change" {
   with_server(() => {
-    ann = open_center(handover_json)
+    ann = open_center([alert_advisory])
     storm = offered_storm(ann)
     _ = log_position(ann, storm, position(45, 0))
     wait_until("10:30")
@@ -216,7 +218,7 @@ test "a special is missing or released once, by its earliest change" {
 
 test "no final releases an excused deadline, and an excuse passes over what's on time or released" {
   with_server(() => {
-    (ann, sue) = open_supervised_center()
+    (ann, sue) = open_supervised_center([when_severe(advisory, every_minutes: 60)])
     storm = open_storm(ann, "Alfred", 70, 150)
     for clock in ["10:00", "11:10"] {
       wait_until(clock)
@@ -238,7 +240,7 @@ test "no final releases an excused deadline, and an excuse passes over what's on
 
 test "an acknowledgement doesn't release a deadline while it's excused" {
   with_server(() => {
-    (ann, sue) = open_supervised_center(handover_json)
+    (ann, sue) = open_supervised_center([alert_advisory])
     storm = offered_storm(ann)
     wait_until("18:30")
     _ = excuse(sue, storm, range("12:00"))
@@ -262,7 +264,7 @@ fn excused_storm(ann: TestClient, sue: TestClient) -> Text {
 
 test "a deadline from after its type ended is released once its excuse is revoked" {
   with_server(() => {
-    (ann, sue) = open_supervised_center(with_faster_cycle())
+    (ann, sue) = open_supervised_center([when_severe(advisory, every_minutes: 60)])
     storm = excused_storm(ann, sue)
     (is_handover, is_revoked_first) = (each(true, false), each(false, true))
     wait_until("12:15")
@@ -298,7 +300,7 @@ test "a deadline from after its type ended is released once its excuse is revoke
 
 test "it's released by what ended its own type, whatever ends the storm afterward" {
   with_server(() => {
-    (ann, sue) = open_supervised_center(two_types())
+    (ann, sue) = open_supervised_center([advisory, coastal])
     storm = offered_storm(ann)
     warn_at(ann, storm, "10:00")
     lift_at(ann, storm, "12:10")

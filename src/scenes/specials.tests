@@ -2,18 +2,20 @@
 import json
 import server/scenarios { TestClient, wait }
 import /src/main { with_server }
+import /src/rulebook { BulletinType }
+import /src/sudden { SpecialRule }
 import ./replies { changes, deadlines, record_path }
-import ./rulebooks { advisory_json, coast_json, specials_json }
+import ./rulebooks { advisory, alert_advisory, on_any_threat, shipping }
 import ./steps {
-  bulletin, final, issue, log_in, log_position, mistyped_storm, open_center, open_storm, position,
-  special, today,
+  bulletin, final, issue, log_position, mistyped_storm, open_center, open_storm, position,
+  set_rules, special, today,
 }
 
 with scenarios
 
 test "a sudden change adds a special bulletin, and neither kind stands in for the other" {
   with_server(() => {
-    ann = open_center(specials_json)
+    ann = open_center([alert_advisory, shipping])
     storm = open_storm(ann, "Alfred")
     wait(2h + 30m)
     expect deadlines(log_position(ann, storm, position(69, 900)))
@@ -34,7 +36,7 @@ test "a sudden change adds a special bulletin, and neither kind stands in for th
 
 test "only a new or a higher warning is a sudden change" {
   with_server(() => {
-    ann = open_center(specials_json)
+    ann = open_center([alert_advisory, shipping])
     storm = open_storm(ann, "Alfred")
     for (level, count) in [("watch", 3), ("watch", 2), ("warning", 3), ("watch", 2)] {
       reply = ann.put("{storm}/warnings/north", json.object().put("level", level).finish())
@@ -46,13 +48,14 @@ test "only a new or a higher warning is a sudden change" {
 
 test "a special shows each distinct change with its own deadline, soonest first" {
   with_server(() => {
-    ann = open_center(advisory_json)
+    ann = open_center([alert_advisory])
     storm = mistyped_storm(ann)
     mistakes: List<Text> = ["rapid_strengthening 10:15", "rapid_weakening 10:16"]
     expect changes(ann.get(storm)) == mistakes
     expect changes(ann.get("/desks/public")) == mistakes
 
-    expect log_in("chief").put("/rulebook", advisory_json.replace("45", "10")).status() == 200
+    sooner = SpecialRule { ..on_any_threat, within_minutes: 10 }
+    set_rules([BulletinType { ..advisory, special: sooner }])
     for place in [position(45, 0), position(45, 10), position(46, 0)] {
       _ = log_position(ann, storm, place)
     }
@@ -67,7 +70,7 @@ fn landfall(observed: Str) -> json.Writer { position(45, 0).put("observed_at", t
 
 test "a second change doesn't postpone a special, and an earlier bulletin doesn't cover it" {
   with_server(() => {
-    ann = open_center(specials_json)
+    ann = open_center([alert_advisory, shipping])
     storm = open_storm(ann, "Alfred")
     _ = ann.put("{storm}/warnings/north", `{"level": "watch"}`)
     wait(30m)
@@ -85,7 +88,7 @@ test "a second change doesn't postpone a special, and an earlier bulletin doesn'
 
 test "a special that went out on time is on time, even if it's logged after another change" {
   with_server(() => {
-    ann = open_center(specials_json)
+    ann = open_center([alert_advisory, shipping])
     storm = open_storm(ann, "Alfred")
     _ = ann.put("{storm}/warnings/north", `{"level": "watch"}`)
     wait(50m)
@@ -104,7 +107,7 @@ test "a special that went out on time is on time, even if it's logged after anot
 
 test "a special that went out before its landfall was logged is on time" {
   with_server(() => {
-    ann = open_center(coast_json)
+    ann = open_center([alert_advisory])
     storm = open_storm(ann, "Alfred", 45, 600)
     wait(15m)
     _ = log_position(ann, storm, landfall("09:05"))
@@ -119,7 +122,7 @@ test "a special that went out before its landfall was logged is on time" {
 
 test "a special doesn't count for a landfall if it went out before it, or is logged before it" {
   with_server(() => {
-    ann = open_center(coast_json)
+    ann = open_center([alert_advisory])
     storm = open_storm(ann, "Alfred", 45, 600)
     wait(15m)
     (issued, is_logged_first) = each(("09:04", false), ("09:10", true))
@@ -132,7 +135,7 @@ test "a special doesn't count for a landfall if it went out before it, or is log
 
 test "a special that meets a deadline that it was shown covers no change that's logged later" {
   with_server(() => {
-    ann = open_center(coast_json)
+    ann = open_center([alert_advisory])
     storm = open_storm(ann, "Alfred", 45, 600)
     _ = ann.put("{storm}/warnings/north", `{"level": "watch"}`)
     wait(42m)
@@ -148,7 +151,7 @@ test "a special that meets a deadline that it was shown covers no change that's 
 
 test "a special covers the positions that were observed by its time, and other changes stay owed" {
   with_server(() => {
-    ann = open_center(coast_json)
+    ann = open_center([alert_advisory])
     storm = open_storm(ann, "Alfred", 45, 600)
     wait(12m)
     _ = ann.put("{storm}/warnings/north", `{"level": "watch"}`)
@@ -165,7 +168,7 @@ test "a special covers the positions that were observed by its time, and other c
 
 test "a final bulletin that went out before its landfall was logged meets the special too" {
   with_server(() => {
-    ann = open_center(coast_json)
+    ann = open_center([alert_advisory])
     storm = open_storm(ann, "Alfred", 45, 600)
     wait(15m)
     _ = log_position(ann, storm, landfall("09:05"))
@@ -190,7 +193,7 @@ fn surging_storm(ann: TestClient, delay: Duration) -> Text {
 
 test "a routine bulletin that's also a special takes one number and meets both deadlines" {
   with_server(() => {
-    ann = open_center(coast_json)
+    ann = open_center([alert_advisory])
     storm = surging_storm(ann, 2h + 40m)
     wait(15m)
     both = issue(ann, storm, routine_and_special())
@@ -209,7 +212,7 @@ test "a routine bulletin that's also a special takes one number and meets both d
 
 test "without also_special, a routine bulletin leaves the special owed" {
   with_server(() => {
-    ann = open_center(coast_json)
+    ann = open_center([alert_advisory])
     storm = surging_storm(ann, 2h + 40m)
     wait(15m)
     body = bulletin("advisory")
@@ -222,7 +225,7 @@ test "without also_special, a routine bulletin leaves the special owed" {
 
 test "a bulletin of both kinds can be late for the special and too early for the routine one" {
   with_server(() => {
-    ann = open_center(coast_json)
+    ann = open_center([alert_advisory])
     storm = surging_storm(ann, 30m)
     wait(50m)
     both = issue(ann, storm, routine_and_special())
@@ -235,7 +238,7 @@ test "a bulletin of both kinds can be late for the special and too early for the
 
 test "also_special changes nothing on a special or a final" {
   with_server(() => {
-    ann = open_center(coast_json)
+    ann = open_center([alert_advisory])
     storm = surging_storm(ann, 2h + 40m)
     (body, count) = if each(false, true) { (special(), 1) } else { (final("advisory", "storm"), 2) }
     issued = issue(ann, storm, body.put("also_special", true))

@@ -1,8 +1,8 @@
 // Accounts and roles.
 import server/scenarios { anonymous }
 import /src/main { with_server }
-import ./rulebooks { rulebook_json }
-import ./steps { hire, log_in }
+import ./rulebooks { paced_types }
+import ./steps { hire, log_in, put_rules }
 
 with scenarios
 
@@ -12,12 +12,12 @@ test "nobody gives a role above their own, and a forecaster can't manage anythin
     sue = log_in("sue")
     expect hire(sue, "eve", "admin").status() == 403
     expect hire(sue, "ann", "forecaster").status() == 201
-    expect sue.put("/rulebook", rulebook_json).status() == 200
+    expect put_rules(sue, paced_types).status() == 200
     expect sue.get("/staff").int_at("staff.size") == 3
 
     ann = log_in("ann")
     expect ann.get("/rulebook").status() == 200
-    expect ann.put("/rulebook", rulebook_json).status() == 403
+    expect put_rules(ann, paced_types).status() == 403
     expect hire(ann, "bob", "forecaster").status() == 403
   })
 }

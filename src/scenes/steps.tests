@@ -2,7 +2,9 @@
 import json
 import time
 import server/scenarios { anonymous, as_user, kill, Reply, start, TestClient, wait }
-import ./rulebooks { advisory_json, rulebook_json }
+import /src/area { Neighbor }
+import /src/rulebook { BulletinType, Rulebook }
+import ./rulebooks { nadi, reunion }
 
 // ## The clock and the machine
 
@@ -32,19 +34,31 @@ pub fn hire(boss: TestClient, name: Str, role: Str) -> Reply {
   boss.post("/staff", person.finish())
 }
 
+pub fn put_rules(
+  client: TestClient,
+  types: [BulletinType],
+  neighbors: [Neighbor] = [nadi, reunion],
+) -> Reply {
+  client.put("/rulebook", json.encode(Rulebook { bulletin_types: types, neighbors }))
+}
+
+pub fn set_rules(types: [BulletinType]) { expect put_rules(log_in("chief"), types).status() == 200 }
+
+// Returns a new member of the staff, who is signed in.
+pub fn new_staff(name: Str, role: Str) -> TestClient {
+  expect hire(log_in("chief"), name, role).status() == 201
+  log_in(name)
+}
+
 // Sets the rulebook, and returns a forecaster.
-pub fn open_center(rules: Str = rulebook_json) -> TestClient {
-  chief = log_in("chief")
-  expect chief.put("/rulebook", rules).status() == 200
-  expect hire(chief, "ann", "forecaster").status() == 201
-  log_in("ann")
+pub fn open_center(types: [BulletinType]) -> TestClient {
+  set_rules(types)
+  new_staff("ann", "forecaster")
 }
 
 // Returns a forecaster and a supervisor.
-pub fn open_supervised_center(rules: Str = advisory_json) -> (TestClient, TestClient) {
-  ann = open_center(rules)
-  expect hire(log_in("chief"), "sue", "supervisor").status() == 201
-  (ann, log_in("sue"))
+pub fn open_supervised_center(types: [BulletinType]) -> (TestClient, TestClient) {
+  (open_center(types), new_staff("sue", "supervisor"))
 }
 
 // ## Storms

@@ -3,7 +3,7 @@ import json
 import server/scenarios { wait }
 import /src/main { with_server }
 import ./replies { deadlines, record_path }
-import ./rulebooks { neighbors_json }
+import ./rulebooks { advisory, paced_types }
 import ./steps {
   acknowledge, final, issue, log_in, log_position, offer, open_center, open_storm, position,
   post_storm,
@@ -16,7 +16,7 @@ test "a new storm owes the bulletins that its position calls for" {
     expect post_storm(log_in("chief"), "Alfred", position(40, 900)).text_at("error")
       == "no_rulebook"
 
-    ann = open_center()
+    ann = open_center(paced_types)
     expect deadlines(ann.get(open_storm(ann, "Alfred"))) == ["advisory 12:00"]
     expect deadlines(ann.get(open_storm(ann, "Bianca", land_km: 300)))
       == ["coastal 09:30", "advisory 12:00"]
@@ -32,7 +32,7 @@ test "a new storm owes the bulletins that its position calls for" {
 
 test "a season has only one storm of each name" {
   with_server(() => {
-    ann = open_center()
+    ann = open_center(paced_types)
     _ = open_storm(ann, "Alfred")
     depression = open_storm(ann, "05F")
     expect post_storm(ann, "ALFRED", position(40, 900)).text_at("error") == "name_taken"
@@ -45,7 +45,7 @@ test "a season has only one storm of each name" {
 
 test "a storm that strengthens keeps its deadline, and gains a bulletin as it nears land" {
   with_server(() => {
-    ann = open_center()
+    ann = open_center(paced_types)
     wait(4h)
     storm = open_storm(ann, "Alfred")
     wait(3h + 30m)
@@ -65,7 +65,7 @@ test "a storm that strengthens keeps its deadline, and gains a bulletin as it ne
 
 test "a position that's logged out of order only fills in the track" {
   with_server(() => {
-    ann = open_center()
+    ann = open_center(paced_types)
     storm = open_storm(ann, "Alfred")
     stale = position(100, 0).put("observed_at", "2027-03-01T16:00:00+10:00")
     expect deadlines(log_position(ann, storm, stale)) == ["advisory 12:00"]
@@ -78,7 +78,7 @@ test "a position that's logged out of order only fills in the track" {
 
 test "the highest warning in force sets the cycle" {
   with_server(() => {
-    ann = open_center()
+    ann = open_center(paced_types)
     storm = open_storm(ann, "Alfred")
     (watch, warning) = (`{"level": "watch"}`, `{"level": "warning"}`)
     expect deadlines(ann.put("{storm}/warnings/north", watch)) == ["advisory 12:00"]
@@ -97,7 +97,7 @@ test "the highest warning in force sets the cycle" {
 
 test "a storm that comes back goes on from its last number, and owed nothing meanwhile" {
   with_server(() => {
-    ann = open_center(neighbors_json)
+    ann = open_center([advisory])
     storm = open_storm(ann, "Alfred")
     _ = issue(ann, storm)
     _ = offer(ann, storm, "nadi")
@@ -118,7 +118,7 @@ test "a storm that comes back goes on from its last number, and owed nothing mea
 
 test "a storm can't be reopened at a position that's older than its last" {
   with_server(() => {
-    ann = open_center()
+    ann = open_center(paced_types)
     storm = open_storm(ann, "Alfred")
     _ = issue(ann, storm, final("advisory", "storm"))
     stale = position(40, 900).put("observed_at", "2027-03-01T08:59:00Z")

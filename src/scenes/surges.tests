@@ -2,11 +2,13 @@
 import json
 import server/scenarios { TestClient, wait }
 import /src/main { with_server }
+import /src/rulebook { BulletinType, Condition }
+import /src/sudden { SpecialRule }
 import ./replies { changes, deadlines, specials_owed }
-import ./rulebooks { specials_json, two_types }
+import ./rulebooks { advisory, alert_advisory, coastal, on_surge, shipping }
 import ./steps {
-  acknowledge, excuse, final, issue, log_in, log_position, log_wind_at, mistyped_storm, offer,
-  open_center, open_storm, open_supervised_center, position, reopen_at, restart, special, specials,
+  acknowledge, excuse, final, issue, log_position, log_wind_at, mistyped_storm, offer, open_center,
+  open_storm, open_supervised_center, position, reopen_at, restart, set_rules, special, specials,
   wait_until, warn_at,
 }
 
@@ -15,8 +17,8 @@ with scenarios
 test "a new wind is compared with all of the last `over_hours`, and with nothing older" {
   with_server(() => {
     hours = each(1, 24, 72)
-    rule = "\"over_hours\": {hours}, \"on_landfall\""
-    ann = open_center(specials_json.replace(`"on_landfall"`, rule))
+    rule = SpecialRule { ..on_surge, over_hours: hours }
+    ann = open_center([BulletinType { ..advisory, special: rule }, shipping])
     (inside, outside) = (open_storm(ann, "Alfred"), open_storm(ann, "Bianca"))
     wait(hours * 1h)
     expect log_position(ann, inside, position(70, 900)).contains("rapid_strengthening")
@@ -27,7 +29,7 @@ test "a new wind is compared with all of the last `over_hours`, and with nothing
 
 test "a surge whose special was called off calls for no other" {
   with_server(() => {
-    (ann, sue) = open_supervised_center()
+    (ann, sue) = open_supervised_center([advisory])
     storm = open_storm(ann, "Alfred", 45, 600)
     _ = log_position(ann, storm, position(80, 600))
     expect excuse(sue, storm, specials("09:45")).status() == 201
@@ -50,7 +52,7 @@ fn departed_storm(ann: TestClient, wind_kt: Int) -> Text {
 
 test "a surge that has had its special calls for no other when the storm is reopened" {
   with_server(() => {
-    ann = open_center(specials_json)
+    ann = open_center([alert_advisory, shipping])
     storm = open_storm(ann, "Alfred")
     _ = log_position(ann, storm, position(70, 900))
     _ = issue(ann, storm, special())
@@ -66,7 +68,7 @@ test "a surge that has had its special calls for no other when the storm is reop
 
 test "a surge that a reopening makes calls for no special, and the next is measured from there" {
   with_server(() => {
-    ann = open_center(two_types())
+    ann = open_center([advisory, coastal])
     storm = departed_storm(ann, each(100, 25))
     expect changes(reopen_at(ann, storm, "13:00", 60)) == []
     restart()
@@ -77,7 +79,7 @@ test "a surge that a reopening makes calls for no special, and the next is measu
 
 test "a surge that's completed after a reopening counts from before the storm left" {
   with_server(() => {
-    ann = open_center(two_types())
+    ann = open_center([advisory, coastal])
     storm = departed_storm(ann, 45)
     expect changes(reopen_at(ann, storm, "13:00", 60)) == []
     expect changes(log_wind_at(ann, storm, "14:00", 75)) == ["rapid_strengthening 14:45"]
@@ -88,7 +90,7 @@ test "a surge that's completed after a reopening counts from before the storm le
 
 test "a type that starts later owes no special for a mistyped wind that was put right" {
   with_server(() => {
-    (ann, sue) = open_supervised_center(two_types())
+    (ann, sue) = open_supervised_center([advisory, coastal])
     storm = mistyped_storm(ann)
     wait_until("09:40")
     expect excuse(sue, storm, specials("10:15", "10:16")).status() == 201
@@ -100,8 +102,8 @@ test "a type that starts later owes no special for a mistyped wind that was put 
 
 test "a surge that's completed once a type is owed, or by the position that starts it, counts" {
   with_server(() => {
-    starts_when = each(`"min_warning": "warning"`, `"min_wind_kt": 75`)
-    ann = open_center(two_types().replace(`"min_warning": "warning"`, starts_when))
+    starts_when = each(Condition { min_warning: :warning }, Condition { min_wind_kt: 75 })
+    ann = open_center([advisory, BulletinType { ..coastal, starts_when }])
     storm = open_storm(ann, "Alfred", 45, 600)
     _ = log_wind_at(ann, storm, "09:30", 70)
     warn_at(ann, storm, "13:00")
@@ -112,11 +114,11 @@ test "a surge that's completed once a type is owed, or by the position that star
 
 test "a type that's new to the rulebook measures from the current position" {
   with_server(() => {
-    ann = open_center(two_types().replace("coastal", "other"))
+    ann = open_center([advisory, BulletinType { ..coastal, id: "other" }])
     storm = open_storm(ann, "Alfred", 45, 600)
     _ = log_wind_at(ann, storm, "09:30", 70)
     wait_until("12:30")
-    expect log_in("chief").put("/rulebook", two_types()).status() == 200
+    set_rules([advisory, coastal])
     restart()
     warn_at(ann, storm, "13:00")
     expect specials_owed(log_wind_at(ann, storm, "14:00", 75)) == ["special advisory 14:45"]
@@ -127,11 +129,12 @@ test "a type that's new to the rulebook measures from the current position" {
 
 test "a rule that's tightened later makes no surge out of winds from before the type started" {
   with_server(() => {
-    ann = open_center(two_types().replace(": 30", ": 50"))
+    lax = SpecialRule { ..on_surge, wind_rise_kt: 50, wind_fall_kt: 50 }
+    ann = open_center([advisory, coastal].map(each => BulletinType { ..each, special: lax }))
     storm = open_storm(ann, "Alfred", 45, 600)
     _ = log_wind_at(ann, storm, "09:30", 80)
     if each(false, true) { warn_at(ann, storm, "12:00") }
-    expect log_in("chief").put("/rulebook", two_types()).status() == 200
+    set_rules([advisory, coastal])
     warn_at(ann, storm, "13:00")
     expect specials_owed(log_wind_at(ann, storm, "14:00", 80)) == ["special advisory 14:45"]
   })

@@ -2,7 +2,7 @@
 import json
 import server/scenarios
 import /src/main { with_server }
-import ./rulebooks { two_types }
+import ./rulebooks { advisory, coastal }
 import ./steps {
   bulletin, excuse, issue, log_position, offered_storm, open_storm, open_supervised_center,
   position, post_storm, range, wait_until,
@@ -12,7 +12,7 @@ with scenarios
 
 test "a time outside the years 0000 to 9999 in UTC is refused, and saves nothing" {
   with_server(() => {
-    (ann, sue) = open_supervised_center(two_types())
+    (ann, sue) = open_supervised_center([advisory, coastal])
     storm = open_storm(ann, "Alfred", 45, 600)
     wait_until("12:30")
     too_late = range("12:00").put("last_due", "9999-12-31T23:59:00-10:00")
@@ -28,7 +28,7 @@ test "a time outside the years 0000 to 9999 in UTC is refused, and saves nothing
 
 test "every field for a time takes just those that RFC 3339 can show in UTC" {
   with_server(() => {
-    (ann, sue) = open_supervised_center(two_types())
+    (ann, sue) = open_supervised_center([advisory, coastal])
     storm = offered_storm(ann)
     for (sent, can_be_shown) in [
       ("0000-01-01T00:00:00+23:59", false),
