@@ -3,7 +3,7 @@ import server/scenarios { wait }
 import /src/main { with_server }
 import /src/model { Tally }
 import /src/rulebook { BulletinType }
-import ./replies { deadlines, record_path, totals }
+import ./replies { deadlines, totals }
 import ./rulebooks { advisory, coastal, paced_advisory, when_severe }
 import ./steps {
   bulletin, dated, final, issue, lift_at, log_in, log_wind_at, open_center, open_storm, put_rules,
@@ -34,7 +34,7 @@ test "a bulletin that went out on time is on time, even if the allowance shrinks
   with_server(() => {
     ann = open_center([BulletinType { ..paced_advisory, early_minutes: 60 }])
     storm = open_storm(ann, "Alfred")
-    wait(3h + 2m)
+    wait_until("12:02")
     changed = match each(0, 1) {
       0 => ann.put("{storm}/warnings/north", `{"level": "warning"}`)
       else => put_rules(log_in("chief"), [BulletinType { ..paced_advisory, early_minutes: 10 }])
@@ -42,8 +42,7 @@ test "a bulletin that went out on time is on time, even if the allowance shrinks
 
     expect changed.status() == 200
     _ = issue(ann, storm, bulletin("advisory").put("issued_at", "2027-03-01T11:15:00Z"))
-    expect ann.get(record_path).json_at("totals")
-      == `{"on_time":1,"late":0,"missing":0,"released":0,"excused":0}`
+    expect totals(ann) == Tally { on_time: 1 }
   })
 }
 

@@ -1,10 +1,10 @@
 // Routine bulletins, their numbers and their corrections.
 import tasks
-import server/scenarios { wait }
+import server/scenarios
 import /src/main { with_server }
 import ./replies { deadlines }
 import ./rulebooks { paced_types }
-import ./steps { bulletin, issue, open_center, open_storm }
+import ./steps { bulletin, issue, open_center, open_storm, wait_until }
 
 with scenarios
 
@@ -16,7 +16,7 @@ test "a bulletin meets its own type's deadline, and an extra one meets none" {
     expect extra.int_at("number") == 1 and extra.int_at("met.size") == 0
     expect deadlines(ann.get(storm)) == ["coastal 09:30", "advisory 12:00"]
 
-    wait(2h + 40m)
+    wait_until("11:40")
     expect issue(ann, storm).int_at("met.0.minutes_late") == 0
     expect deadlines(ann.get(storm)) == ["coastal 09:30", "advisory 18:00"]
     late = issue(ann, storm, bulletin("coastal"))
@@ -29,7 +29,7 @@ test "a bulletin that's logged afterward is judged by when it was issued" {
   with_server(() => {
     ann = open_center(paced_types)
     storm = open_storm(ann, "Alfred")
-    wait(3h + 5m)
+    wait_until("12:05")
     _ = ann.put("{storm}/warnings/north", `{"level": "warning"}`)
     logged = issue(ann, storm, bulletin("advisory").put("issued_at", "2027-03-01T12:00:59Z"))
     expect logged.int_at("met.0.minutes_late") == 0
@@ -91,9 +91,9 @@ test "a correction keeps its bulletin's number, and doesn't satisfy the next dea
   with_server(() => {
     ann = open_center(paced_types)
     storm = open_storm(ann, "Alfred")
-    wait(3h)
+    wait_until("12:00")
     _ = issue(ann, storm)
-    wait(5h + 55m)
+    wait_until("17:55")
     reason = `{"reason": "The pressure was 985 hPa."}`
     _ = ann.post("{storm}/bulletins/1/corrections", reason)
     corrected = ann.post("{storm}/bulletins/1/corrections", reason)

@@ -1,10 +1,11 @@
 // What each desk sees.
-import server/scenarios { wait }
+import server/scenarios
 import /src/main { with_server }
+import /src/model { Tally }
 import /src/rulebook { BulletinType }
-import ./replies { deadlines, record_path }
+import ./replies { deadlines, totals }
 import ./rulebooks { inshore_coastal, paced_advisory, paced_types }
-import ./steps { issue, open_center, open_storm, set_rules }
+import ./steps { issue, open_center, open_storm, set_rules, wait_until }
 
 with scenarios
 
@@ -13,7 +14,7 @@ test "each desk sees its own deadlines, soonest first" {
     ann = open_center(paced_types)
     expect deadlines(ann.get("/desks/marine")) == []
     _ = open_storm(ann, "Alfred", land_km: 100)
-    wait(4h)
+    wait_until("13:00")
     _ = open_storm(ann, "Bianca", wind_kt: 70)
 
     desks = ann.get("/desks")
@@ -28,9 +29,9 @@ test "a deadline that passes stays on the desk, beside the next one" {
   with_server(() => {
     ann = open_center(paced_types)
     _ = open_storm(ann, "Alfred")
-    wait(3h)
+    wait_until("12:00")
     expect ann.get("/desks/public").json_at("deadlines.0.is_overdue") == "false"
-    wait(1m)
+    wait_until("12:01")
     desk = ann.get("/desks/public")
     expect deadlines(desk) == ["advisory 12:00"]
       and desk.json_at("deadlines.0.is_overdue") == "true"
@@ -42,18 +43,15 @@ test "a type that moves to another desk takes what's overdue along, but not what
   with_server(() => {
     ann = open_center(paced_types)
     storm = open_storm(ann, "Alfred")
-    wait(9h + 10m)
+    wait_until("18:10")
     _ = issue(ann, storm)
-    wait(7h)
+    wait_until("01:10", day: 2)
     set_rules([BulletinType { ..paced_advisory, desk: "night" }, inshore_coastal])
 
     expect deadlines(ann.get("/desks/night")) == ["advisory 00:00"]
     expect ann.get("/desks/public").status() == 404
-    record = ann.get(record_path)
-    expect record.json_at("by_desk.public")
-      == `{"on_time":0,"late":1,"missing":1,"released":0,"excused":0}`
-    expect record.json_at("by_desk.night")
-      == `{"on_time":0,"late":0,"missing":1,"released":0,"excused":0}`
+    expect totals(ann, "public") == Tally { late: 1, missing: 1 }
+    expect totals(ann, "night") == Tally { missing: 1 }
     expect issue(ann, storm).text_at("desk") == "night"
   })
 }

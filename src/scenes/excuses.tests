@@ -1,7 +1,7 @@
 // Excusing deadlines, and revoking excuses. releases.tests has those whose type has ended.
 import json
 import tasks
-import server/scenarios { kill, start, TestClient }
+import server/scenarios { TestClient }
 import /src/main { with_server }
 import /src/model { Tally }
 import /src/rulebook { BulletinType }
@@ -9,7 +9,8 @@ import ./replies { changes, deadlines, entries, record_path, totals }
 import ./rulebooks { alert_advisory, when_severe }
 import ./steps {
   bulletin, excuse, final, issue, log_in, log_position, mistyped_storm, open_storm,
-  open_supervised_center, position, range, revoke, set_rules, special, specials, today, wait_until,
+  open_supervised_center, position, range, restart, revoke, set_rules, special, specials, today,
+  wait_until,
 }
 
 with scenarios
@@ -52,8 +53,8 @@ test "a late bulletin can be excused after its storm has closed, and is itself u
         .finish()
 
     record = ann.get(record_path)
-    expect record.json_at("totals") == `{"on_time":0,"late":0,"missing":0,"released":0,"excused":1}`
-    expect record.json_at("by_desk.public") == record.json_at("totals")
+    expect totals(ann) == Tally { excused: 1 }
+    expect totals(ann, "public") == totals(ann)
     expect record.json_at("lapses.0")
       == json.object()
         .put("status", "excused")
@@ -166,9 +167,7 @@ test "an excuse can span all the times that can be sent, and its entry stays und
 
     set_rules([BulletinType { ..quickening_advisory, desk: "night" }])
     wait_until("18:01")
-    record = ann.get(record_path)
-    expect record.int_at("by_desk.public.excused") == 1
-      and record.int_at("by_desk.night.missing") == 1
+    expect totals(ann, "public").excused == 1 and totals(ann, "night").missing == 1
   })
 }
 
@@ -215,8 +214,7 @@ test "a mistyped wind's special is called off, and its routine deadline excused 
 
     paths: List<Text> = [storm, "{storm}/excuses", record_path]
     before = paths.map(path => ann.get(path).body)
-    kill()
-    start([])
+    restart()
     expect paths.map(path => ann.get(path).body) == before
   })
 }

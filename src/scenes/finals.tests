@@ -1,5 +1,5 @@
 // What a final bulletin ends, and how it can be dated. releases.tests has what it releases.
-import server/scenarios { wait }
+import server/scenarios
 import /src/main { with_server }
 import ./replies { deadlines, refusal_of }
 import ./rulebooks { advisory, alert_advisory, coastal, paced_types, shipping }
@@ -37,7 +37,7 @@ test "one series can end once the rulebook no longer calls for it, and can start
     _ = log_position(ann, storm, position(40, 301))
     expect issue(ann, storm, final("coastal", "series")).status() == 201
     expect deadlines(ann.get(storm)) == ["advisory 12:00"]
-    wait(1h)
+    wait_until("10:00")
     expect deadlines(log_position(ann, storm, position(40, 300)))
       == ["advisory 12:00", "coastal 12:30"]
   })
@@ -49,7 +49,7 @@ test "a final bulletin can't be dated before another, and meets both kinds of de
   with_server(() => {
     ann = open_center([alert_advisory, shipping])
     storm = open_storm(ann, "Alfred")
-    wait(2h + 45m)
+    wait_until("11:45")
     _ = log_position(ann, storm, position(40, 0))
     _ = issue(ann, storm, bulletin("shipping"))
     earlier = final("advisory", "storm").put("issued_at", "2027-03-01T11:44:00Z")
@@ -62,7 +62,7 @@ test "a final bulletin can't be dated before the storm's last position, to hide 
   with_server(() => {
     ann = open_center(paced_types)
     storm = open_storm(ann, "Alfred")
-    wait(10h)
+    wait_until("19:00")
     _ = log_position(ann, storm, position(20, 900))
     backdated = final("advisory", "storm").put("issued_at", "2027-03-01T11:00:00Z")
     expect issue(ann, storm, backdated).text_at("error") == "not_last"
@@ -74,9 +74,9 @@ test "a series' final bulletin can't be dated before its own last one, but can b
     ann = open_center(paced_types)
     storm = open_storm(ann, "Alfred", land_km: 100)
     _ = log_position(ann, storm, position(40, 900))
-    wait(1h)
+    wait_until("10:00")
     _ = issue(ann, storm, bulletin("coastal"))
-    wait(1h)
+    wait_until("11:00")
     _ = issue(ann, storm)
     too_early = final("coastal", "series").put("issued_at", "2027-03-01T09:59:00Z")
     expect issue(ann, storm, too_early).text_at("error") == "not_last"

@@ -2,7 +2,7 @@
 // releases.
 import json
 import tasks
-import server/scenarios { kill, move_clock, start, wait }
+import server/scenarios { move_clock, wait }
 import /src/area { Bounds, Neighbor }
 import /src/main { with_server }
 import /src/model { Tally }
@@ -12,7 +12,7 @@ import ./replies { deadlines, entries, record_path, refusal_of, totals }
 import ./rulebooks { advisory, alert_advisory, nadi, reunion }
 import ./steps {
   accept, acknowledge, final, issue, log_in, log_position, new_staff, offer, offered_storm,
-  open_center, open_storm, position, put_rules, special, today, wait_until,
+  open_center, open_storm, position, put_rules, restart, special, today, wait_until,
 }
 
 with scenarios
@@ -75,12 +75,12 @@ test "bulletins are owed until a handover is acknowledged, and what was missed s
     waiting = ann.get("/handovers")
     expect waiting.int_at("needed.size") == 0 and waiting.int_at("waiting.0.handover.number") == 1
 
-    wait(4h)
+    wait_until("13:00")
     done = acknowledge(ann, storm, 1)
     expect done.text_at("status") == "handed_over" and deadlines(done) == []
     expect done.text_at("handovers.0.contact") == "Mere"
     wait(24h)
-    expect ann.get(record_path).int_at("totals.missing") == 1
+    expect totals(ann).missing == 1
     expect ann.get("/handovers").body == `{"needed":[],"waiting":[]}`
   })
 }
@@ -170,8 +170,7 @@ test "a handover shows when it was accepted, and also when that was logged and b
 
     wait_until("12:30")
     expect entries(ann) == []
-    kill()
-    start([])
+    restart()
     expect entries(ann) == [] and ann.get(storm).body == done.body
   })
 }

@@ -2,14 +2,14 @@
 // step. generated.tests draws the histories.
 import json { Json }
 import time
-import server/scenarios { kill, start, TestClient, wait }
+import server/scenarios { TestClient, wait }
 import /src/main { with_server }
 import /src/model {
   Cyclone, Entry, Fix, Level, model_rulebooks, moment_at, Owed, Purpose, Rules, Season,
 }
 import ./rulebooks { advisory, coastal }
 import ./steps {
-  bulletin, excuse, final, issue, log_in, log_position, new_staff, offer, position, revoke,
+  bulletin, excuse, final, issue, log_in, log_position, new_staff, offer, position, restart, revoke,
 }
 
 pub type Step =
@@ -135,10 +135,7 @@ fn History.take_step(edit self, step: Step) {
       was = replace(edit @rules, json.decode<Rules>(model_rulebooks[edition]))
       for edit storm in @storms { storm.replace_rules(was, @rules, @now) }
     }
-    :crash => {
-      kill()
-      start([])
-    }
+    :crash => restart()
     :move(which, strength, place, sector, ago) => @move(Int(which), Fix {
       observed_at: @now - ago.minutes,
       logged_at: @now,

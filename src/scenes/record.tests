@@ -2,12 +2,15 @@
 import tasks
 import server/scenarios { kill, move_clock, start, wait }
 import /src/main { with_server }
+import /src/model { Tally }
 import /src/rulebook { BulletinType }
-import ./replies { deadlines, record_path }
+import ./replies { deadlines, record_path, totals }
 import ./rulebooks {
   advisory, alert_advisory, inshore_coastal, paced_advisory, paced_types, shipping, when_severe,
 }
-import ./steps { final, issue, log_in, log_position, open_center, open_storm, position, put_rules }
+import ./steps {
+  final, issue, log_in, log_position, open_center, open_storm, position, put_rules, wait_until,
+}
 
 with scenarios
 
@@ -15,15 +18,15 @@ test "the record has what was late, what was skipped and what's still overdue" {
   with_server(() => {
     ann = open_center(paced_types)
     storm = open_storm(ann, "Alfred")
-    wait(3h)
+    wait_until("12:00")
     _ = issue(ann, storm)
-    wait(18h + 7m)
+    wait_until("06:07", day: 2)
     _ = issue(ann, storm)
-    wait(6h)
+    wait_until("12:07", day: 2)
 
     record = ann.get(record_path)
-    expect record.json_at("totals") == `{"on_time":1,"late":1,"missing":3,"released":0,"excused":0}`
-    expect record.json_at("by_desk.public") == record.json_at("totals")
+    expect totals(ann) == Tally { on_time: 1, late: 1, missing: 3 }
+    expect totals(ann, "public") == totals(ann)
     expect deadlines(record, "lapses") == ["advisory 18:00", "advisory 06:00", "advisory 12:00"]
     expect record.text_at("lapses.0.status") == "missing" and record.int_at("lapses.0.count") == 2
     expect record.json_at("lapses.0.is_still_owed") == "false"
@@ -42,15 +45,13 @@ test "a final bulletin doesn't wipe out what another desk had missed" {
     ann = open_center([alert_advisory, shipping])
     storm = open_storm(ann, "Alfred")
     _ = log_position(ann, storm, position(40, 0))
-    wait(16h)
+    wait_until("01:00", day: 2)
     _ = issue(ann, storm, final("shipping", "storm"))
     wait(48h)
 
     record = ann.get(record_path)
-    expect record.json_at("by_desk.public")
-      == `{"on_time":0,"late":0,"missing":4,"released":0,"excused":0}`
-    expect record.json_at("by_desk.marine")
-      == `{"on_time":0,"late":1,"missing":0,"released":0,"excused":0}`
+    expect totals(ann, "public") == Tally { missing: 4 }
+    expect totals(ann, "marine") == Tally { late: 1 }
     expect deadlines(record, "lapses")[0] == "special advisory 09:45"
   })
 }
@@ -59,13 +60,12 @@ test "whatever fails, a bulletin that's retried saves each missed deadline once"
   with_server(() => {
     ann = open_center(paced_types)
     storm = open_storm(ann, "Alfred")
-    wait(16h)
+    wait_until("01:00", day: 2)
     client = ann.with_header("idempotency-key", "final")
     _ = simulate(() => issue(client, storm, final("advisory", "storm")))
 
     expect issue(client, storm, final("advisory", "storm")).int_at("number") == 1
-    expect ann.get(record_path).json_at("totals")
-      == `{"on_time":0,"late":1,"missing":2,"released":0,"excused":0}`
+    expect totals(ann) == Tally { late: 1, missing: 2 }
   })
 }
 
@@ -74,7 +74,7 @@ test "a rulebook, a position and a late bulletin that arrive together all take e
     ann = open_center(paced_types)
     chief = log_in("chief")
     storm = open_storm(ann, "Alfred")
-    wait(9h + 10m)
+    wait_until("18:10")
     faster = when_severe(paced_advisory, every_minutes: 120)
     statuses = simulate(only: [], () => tasks.map_index(3, index => match index {
       0 => put_rules(chief, [faster, inshore_coastal]).status()
@@ -85,8 +85,7 @@ test "a rulebook, a position and a late bulletin that arrive together all take e
     expect statuses == [200, 201, 201]
     expect deadlines(ann.get(storm)) == ["advisory 20:00"]
     expect ann.get(storm).int_at("deadlines.0.every_minutes") == 120
-    expect ann.get(record_path).json_at("totals")
-      == `{"on_time":0,"late":1,"missing":1,"released":0,"excused":0}`
+    expect totals(ann) == Tally { late: 1, missing: 1 }
   })
 }
 
@@ -99,6 +98,6 @@ test "deadlines that pass while the server is down for a year are all counted" {
 
     ann = log_in("ann")
     expect issue(ann, storm).int_at("met.0.minutes_late") == 0
-    expect ann.get(record_path).int_at("totals.missing") == 365 * 1_440 - 1
+    expect totals(ann).missing == 365 * 1_440 - 1
   })
 }

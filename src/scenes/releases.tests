@@ -1,6 +1,6 @@
 // Deadlines that are released, because their type had ended by the time that they fell due.
 import json
-import server/scenarios { kill, start, TestClient, wait }
+import server/scenarios { TestClient, wait }
 import /src/main { with_server }
 import /src/model { Season, Tally }
 import /src/rulebook { BulletinType }
@@ -21,12 +21,12 @@ const hourly_coastal = BulletinType { ..coastal, every_minutes: 60, special: non
 // Opens a storm at 09:00, sets a warning at 10:00, issues its special at 10:10 and waits for 18:05.
 fn neglected_storm(ann: TestClient) -> Text {
   storm = open_storm(ann, "Alfred", 45, 600)
-  wait(1h)
+  wait_until("10:00")
   _ = ann.put("{storm}/warnings/north", `{"level": "warning"}`)
-  wait(10m)
+  wait_until("10:10")
   _ = issue(ann, storm, special())
-  wait(7h + 55m)
-  expect ann.get(record_path).int_at("totals.missing") == 10
+  wait_until("18:05")
+  expect totals(ann).missing == 10
   storm
 }
 
@@ -39,11 +39,9 @@ test "a backdated final bulletin leaves the overdue deadlines that it releases i
 
     record = ann.get(record_path)
     expect deadlines(record, "lapses") == ["coastal 11:00", "coastal 12:00", "advisory 18:00"]
-    expect record.json_at("totals") == `{"on_time":2,"late":0,"missing":1,"released":8,"excused":0}`
-    expect record.json_at("by_desk.marine")
-      == `{"on_time":0,"late":0,"missing":1,"released":7,"excused":0}`
-    expect record.json_at("by_desk.public")
-      == `{"on_time":2,"late":0,"missing":0,"released":1,"excused":0}`
+    expect totals(ann) == Tally { on_time: 2, missing: 1, released: 8 }
+    expect totals(ann, "marine") == Tally { missing: 1, released: 7 }
+    expect totals(ann, "public") == Tally { on_time: 2, released: 1 }
     expect record.text_at("lapses.0.status") == "missing"
     for (entry, desk, count) in [("lapses.1", "marine", 7), ("lapses.2", "public", 1)] {
       expect record.text_at("{entry}.status") == "released"
@@ -58,8 +56,7 @@ test "a backdated final bulletin leaves the overdue deadlines that it releases i
     page = ann.get("{record_path}?from=1&limit=1")
     expect deadlines(page, "lapses") == ["coastal 12:00"] and page.int_at("next") == 2
 
-    kill()
-    start([])
+    restart()
     expect ann.get(record_path).body == record.body
     back = json.object().object("position", position(45, 600)).finish()
     expect ann.post("{storm}/reopen", back).status() == 200
@@ -75,7 +72,7 @@ test "a series' final bulletin releases its own deadlines, and no other type's" 
     _ = issue(ann, storm, final("coastal", "series").put("issued_at", today("09:00")))
 
     record = ann.get(record_path)
-    expect record.json_at("totals") == `{"on_time":1,"late":0,"missing":2,"released":8,"excused":0}`
+    expect totals(ann) == Tally { on_time: 1, missing: 2, released: 8 }
     expect deadlines(record, "lapses") == ["coastal 11:00", "advisory 12:00"]
     expect record.text_at("lapses.0.status") == "released" and record.int_at("lapses.0.count") == 8
     expect record.text_at("lapses.0.last_due") == today("18:00")
@@ -88,14 +85,12 @@ test "a deadline is listed as released only if it had passed when the final was 
   with_server(() => {
     ann = open_center([alert_advisory, hourly_coastal])
     storm = open_storm(ann, "Alfred", 45, 600)
-    (delay, released) = each((9h, 0), (9h + 1m, 1))
-    wait(delay)
+    (logged, released) = each(("18:00", 0), ("18:01", 1))
+    wait_until(logged)
     _ = issue(ann, storm, final("advisory", "storm").put("issued_at", today("12:00")))
     for _ in 0..2 {
-      record = ann.get(record_path)
-      expect record.json_at("totals")
-        == `{"on_time":1,"late":0,"missing":0,"released":N,"excused":0}`.replace("N", "{released}")
-      expect deadlines(record, "lapses") == List.filled(released, "advisory 18:00")
+      expect totals(ann) == Tally { on_time: 1, released }
+      expect deadlines(ann.get(record_path), "lapses") == List.filled(released, "advisory 18:00")
       wait(24h)
     }
   })
@@ -105,14 +100,14 @@ test "a final bulletin from before a change releases its special" {
   with_server(() => {
     ann = open_center([alert_advisory, hourly_coastal])
     storm = open_storm(ann, "Alfred", 45, 600)
-    wait(30m)
+    wait_until("09:30")
     _ = ann.put("{storm}/warnings/north", `{"level": "watch"}`)
-    wait(1h)
+    wait_until("10:30")
     last = issue(ann, storm, final("advisory", "storm").put("issued_at", today("09:20")))
     expect last.json_at("met") == "[]"
 
     record = ann.get(record_path)
-    expect record.json_at("totals") == `{"on_time":0,"late":0,"missing":0,"released":1,"excused":0}`
+    expect totals(ann) == Tally { released: 1 }
     expect deadlines(record, "lapses") == ["special advisory 10:15"]
   })
 }
@@ -122,13 +117,13 @@ test "a final bulletin that meets one special releases the one that was waiting 
     ann = open_center([alert_advisory, hourly_coastal])
     storm = open_storm(ann, "Alfred", 45, 600)
     _ = ann.put("{storm}/warnings/north", `{"level": "watch"}`)
-    wait(30m)
+    wait_until("09:30")
     _ = ann.put("{storm}/warnings/south", `{"level": "watch"}`)
-    wait(1h)
+    wait_until("10:30")
     _ = issue(ann, storm, final("advisory", "storm").put("issued_at", today("09:20")))
 
     record = ann.get(record_path)
-    expect record.json_at("totals") == `{"on_time":1,"late":0,"missing":0,"released":1,"excused":0}`
+    expect totals(ann) == Tally { on_time: 1, released: 1 }
     expect deadlines(record, "lapses") == ["special advisory 10:15"]
   })
 }
@@ -138,7 +133,7 @@ test "ending a series keeps an overdue special on record, even if a later change
     ann = open_center([alert_advisory, shipping])
     storm = open_storm(ann, "Alfred")
     _ = ann.put("{storm}/warnings/north", `{"level": "watch"}`)
-    wait(2h)
+    wait_until("11:00")
     _ = ann.put("{storm}/warnings/north", `{"level": "warning"}`)
     set_rules([BulletinType { ..alert_advisory, id: "other" }, shipping])
 
@@ -160,7 +155,7 @@ test "a deadline that passed between the acceptance and its logging is in the re
 
     record = ann.get(record_path)
     expect totals(ann) == Tally { released: 1 }
-    expect record.json_at("by_desk.public") == record.json_at("totals")
+    expect totals(ann, "public") == totals(ann)
     expect record.json_at("lapses.0")
       == json.object()
         .put("status", "released")
@@ -178,8 +173,7 @@ test "a deadline that passed between the acceptance and its logging is in the re
         .put("logged_by", "ann")
         .finish()
 
-    kill()
-    start([])
+    restart()
     back = json.object().object("position", position(45, 600)).put("from_center", "nadi").finish()
     expect not ann.post("{storm}/reopen", back).json_at("handovers.1").contains("accepted_at")
     expect ann.get(record_path).body == record.body

@@ -42,6 +42,10 @@ pub fn entries(client: TestClient) -> List<Text> {
   })
 }
 
-pub fn totals(client: TestClient) -> Tally {
-  json.decode<Season>(client.get(record_path).body).totals
+// Returns the record's totals, overall or for one desk. Each has to be shown, even if it's 0.
+pub fn totals(client: TestClient, desk: Str? = none) -> Tally {
+  shown = client.get(record_path).json_at(desk.map(name => "by_desk.{name}") else "totals")
+  tally = json.decode<Tally>(shown)
+  expect json.encode(tally) == shown
+  tally
 }

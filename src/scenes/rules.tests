@@ -1,11 +1,11 @@
 // Setting and replacing the rulebook.
 import json
-import server/scenarios { anonymous, kill, start }
+import server/scenarios { anonymous }
 import /src/main { with_server }
 import /src/rulebook { BulletinType }
 import ./replies { deadlines }
 import ./rulebooks { advisory, paced_types }
-import ./steps { log_in, open_center, open_storm, put_rules, set_rules }
+import ./steps { log_in, open_center, open_storm, put_rules, restart, set_rules }
 
 with scenarios
 
@@ -14,8 +14,7 @@ test "the rulebook is kept through a crash, and hidden from strangers" {
     chief = log_in("chief")
     expect chief.get("/rulebook").status() == 404
     expect put_rules(chief, paced_types).status() == 200
-    kill()
-    start([])
+    restart()
     expect chief.get("/rulebook").text_at("bulletin_types.1.desk") == "marine"
     expect anonymous().get("/rulebook").status() == 401
   })

@@ -1,14 +1,15 @@
 // Special bulletins, and the sudden changes that they cover.
 import json
-import server/scenarios { TestClient, wait }
+import server/scenarios { TestClient }
 import /src/main { with_server }
+import /src/model { Tally }
 import /src/rulebook { BulletinType }
 import /src/sudden { SpecialRule }
-import ./replies { changes, deadlines, record_path }
+import ./replies { changes, deadlines, record_path, totals }
 import ./rulebooks { advisory, alert_advisory, on_any_threat, shipping }
 import ./steps {
   bulletin, final, issue, log_position, mistyped_storm, open_center, open_storm, position,
-  set_rules, special, today,
+  set_rules, special, today, wait_until,
 }
 
 with scenarios
@@ -17,7 +18,7 @@ test "a sudden change adds a special bulletin, and neither kind stands in for th
   with_server(() => {
     ann = open_center([alert_advisory, shipping])
     storm = open_storm(ann, "Alfred")
-    wait(2h + 30m)
+    wait_until("11:30")
     expect deadlines(log_position(ann, storm, position(69, 900)))
       == ["advisory 12:00", "shipping 00:00"]
     expect deadlines(log_position(ann, storm, position(70, 900)))
@@ -73,7 +74,7 @@ test "a second change doesn't postpone a special, and an earlier bulletin doesn'
     ann = open_center([alert_advisory, shipping])
     storm = open_storm(ann, "Alfred")
     _ = ann.put("{storm}/warnings/north", `{"level": "watch"}`)
-    wait(30m)
+    wait_until("09:30")
     worse = log_position(ann, storm, position(40, 0))
     expect deadlines(worse)[0] == "special advisory 09:45"
     expect worse.json_at("deadlines.0.reasons") == `["new_warning","landfall"]`
@@ -81,7 +82,7 @@ test "a second change doesn't postpone a special, and an earlier bulletin doesn'
     earlier = issue(ann, storm, special().put("issued_at", "2027-03-01T09:29:00Z"))
     expect earlier.text_at("met.0.due") == "2027-03-01T09:45:00.000Z"
     expect deadlines(ann.get(storm))[0] == "special advisory 10:15"
-    wait(1h)
+    wait_until("10:30")
     expect issue(ann, storm, special()).int_at("met.0.minutes_late") == 15
   })
 }
@@ -91,15 +92,14 @@ test "a special that went out on time is on time, even if it's logged after anot
     ann = open_center([alert_advisory, shipping])
     storm = open_storm(ann, "Alfred")
     _ = ann.put("{storm}/warnings/north", `{"level": "watch"}`)
-    wait(50m)
+    wait_until("09:50")
     _ = log_position(ann, storm, position(40, 0))
     _ = issue(ann, storm, special().put("issued_at", "2027-03-01T09:40:00Z"))
     owed = ann.get(storm)
-    wait(20m)
+    wait_until("10:10")
     _ = issue(ann, storm, special())
 
-    expect ann.get(record_path).json_at("totals")
-      == `{"on_time":2,"late":0,"missing":0,"released":0,"excused":0}`
+    expect totals(ann) == Tally { on_time: 2 }
     expect deadlines(owed)[0] == "special advisory 10:35"
     expect owed.json_at("deadlines.0.reasons") == `["landfall"]`
   })
@@ -109,14 +109,13 @@ test "a special that went out before its landfall was logged is on time" {
   with_server(() => {
     ann = open_center([alert_advisory])
     storm = open_storm(ann, "Alfred", 45, 600)
-    wait(15m)
+    wait_until("09:15")
     _ = log_position(ann, storm, landfall("09:05"))
     told = issue(ann, storm, special().put("issued_at", today(each("09:10", "09:05"))))
     expect deadlines(ann.get(storm)) == ["advisory 12:00"]
     expect told.text_at("met.0.due") == today("10:00")
-    wait(1h)
-    expect ann.get(record_path).json_at("totals")
-      == `{"on_time":1,"late":0,"missing":0,"released":0,"excused":0}`
+    wait_until("10:15")
+    expect totals(ann) == Tally { on_time: 1 }
   })
 }
 
@@ -124,7 +123,7 @@ test "a special doesn't count for a landfall if it went out before it, or is log
   with_server(() => {
     ann = open_center([alert_advisory])
     storm = open_storm(ann, "Alfred", 45, 600)
-    wait(15m)
+    wait_until("09:15")
     (issued, is_logged_first) = each(("09:04", false), ("09:10", true))
     if not is_logged_first { _ = log_position(ann, storm, landfall("09:05")) }
     expect issue(ann, storm, special().put("issued_at", today(issued))).json_at("met") == "[]"
@@ -138,9 +137,9 @@ test "a special that meets a deadline that it was shown covers no change that's 
     ann = open_center([alert_advisory])
     storm = open_storm(ann, "Alfred", 45, 600)
     _ = ann.put("{storm}/warnings/north", `{"level": "watch"}`)
-    wait(42m)
+    wait_until("09:42")
     _ = log_position(ann, storm, landfall("09:35"))
-    wait(1m)
+    wait_until("09:43")
     told = issue(ann, storm, special().put("issued_at", today("09:40")))
     expect told.int_at("met.size") == 1 and told.text_at("met.0.due") == today("09:45")
     owed = ann.get(storm)
@@ -153,9 +152,9 @@ test "a special covers the positions that were observed by its time, and other c
   with_server(() => {
     ann = open_center([alert_advisory])
     storm = open_storm(ann, "Alfred", 45, 600)
-    wait(12m)
+    wait_until("09:12")
     _ = ann.put("{storm}/warnings/north", `{"level": "watch"}`)
-    wait(3m)
+    wait_until("09:15")
     _ = log_position(ann, storm, landfall("09:05"))
     _ = log_position(ann, storm, position(80, 0).put("observed_at", today("09:11")))
     told = issue(ann, storm, special().put("issued_at", today("09:10")))
@@ -170,12 +169,11 @@ test "a final bulletin that went out before its landfall was logged meets the sp
   with_server(() => {
     ann = open_center([alert_advisory])
     storm = open_storm(ann, "Alfred", 45, 600)
-    wait(15m)
+    wait_until("09:15")
     _ = log_position(ann, storm, landfall("09:05"))
-    wait(1h)
+    wait_until("10:15")
     _ = issue(ann, storm, final("advisory", "storm").put("issued_at", today("09:10")))
-    expect ann.get(record_path).json_at("totals")
-      == `{"on_time":1,"late":0,"missing":0,"released":0,"excused":0}`
+    expect totals(ann) == Tally { on_time: 1 }
   })
 }
 
@@ -183,10 +181,10 @@ test "a final bulletin that went out before its landfall was logged meets the sp
 
 fn routine_and_special() -> json.Writer { bulletin("advisory").put("also_special", true) }
 
-// Opens a storm at 09:00, and logs a surge to 80 knots after `delay`.
-fn surging_storm(ann: TestClient, delay: Duration) -> Text {
+// Opens a storm at 09:00, and logs a surge to 80 knots at `clock`.
+fn surging_storm(ann: TestClient, clock: Str) -> Text {
   storm = open_storm(ann, "Alfred", 45, 600)
-  wait(delay)
+  wait_until(clock)
   _ = log_position(ann, storm, position(80, 600))
   storm
 }
@@ -194,14 +192,13 @@ fn surging_storm(ann: TestClient, delay: Duration) -> Text {
 test "a routine bulletin that's also a special takes one number and meets both deadlines" {
   with_server(() => {
     ann = open_center([alert_advisory])
-    storm = surging_storm(ann, 2h + 40m)
-    wait(15m)
+    storm = surging_storm(ann, "11:40")
+    wait_until("11:55")
     both = issue(ann, storm, routine_and_special())
     expect both.int_at("number") == 1 and both.int_at("met.size") == 2
     expect both.text_at("met.0.kind") == "routine" and both.text_at("met.0.due") == today("12:00")
     expect both.text_at("met.1.kind") == "special" and both.text_at("met.1.due") == today("12:25")
-    expect ann.get(record_path).json_at("totals")
-      == `{"on_time":2,"late":0,"missing":0,"released":0,"excused":0}`
+    expect totals(ann) == Tally { on_time: 2 }
     expect deadlines(ann.get("/desks/public")) == ["advisory 18:00"]
 
     // It's accepted when no special is owed, too.
@@ -213,8 +210,8 @@ test "a routine bulletin that's also a special takes one number and meets both d
 test "without also_special, a routine bulletin leaves the special owed" {
   with_server(() => {
     ann = open_center([alert_advisory])
-    storm = surging_storm(ann, 2h + 40m)
-    wait(15m)
+    storm = surging_storm(ann, "11:40")
+    wait_until("11:55")
     body = bulletin("advisory")
     routine =
       issue(ann, storm, if each(false, true) { body.put("also_special", false) } else { body })
@@ -226,8 +223,8 @@ test "without also_special, a routine bulletin leaves the special owed" {
 test "a bulletin of both kinds can be late for the special and too early for the routine one" {
   with_server(() => {
     ann = open_center([alert_advisory])
-    storm = surging_storm(ann, 30m)
-    wait(50m)
+    storm = surging_storm(ann, "09:30")
+    wait_until("10:20")
     both = issue(ann, storm, routine_and_special())
     expect both.int_at("met.size") == 1 and both.text_at("met.0.due") == today("10:15")
     expect both.int_at("met.0.minutes_late") == 5
@@ -239,7 +236,7 @@ test "a bulletin of both kinds can be late for the special and too early for the
 test "also_special changes nothing on a special or a final" {
   with_server(() => {
     ann = open_center([alert_advisory])
-    storm = surging_storm(ann, 2h + 40m)
+    storm = surging_storm(ann, "11:40")
     (body, count) = if each(false, true) { (special(), 1) } else { (final("advisory", "storm"), 2) }
     issued = issue(ann, storm, body.put("also_special", true))
     expect issued.int_at("met.size") == count and issued.json_at("also_special") == "true"

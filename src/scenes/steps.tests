@@ -8,13 +8,15 @@ import ./rulebooks { nadi, reunion }
 
 // ## The clock and the machine
 
-// Turns a time such as "09:30" into that moment of the first day.
-pub fn today(time: Str) -> Text { "2027-03-01T{time}:00.000Z" }
+// Turns a time such as "09:30" or "09:30:40" into that moment of the first day.
+pub fn today(clock: Str) -> Text {
+  seconds = if clock.size > 5 { "" } else { ":00" }
+  "2027-03-01T{clock}{seconds}.000Z"
+}
 
-// Waits for a time such as "09:30" on the first day.
-pub fn wait_until(clock: Str) {
+pub fn wait_until(clock: Str, day: Int = 1) {
   moment = time.parse(today(clock)) else panic("that's a time")
-  wait(moment + 1s - Clock.now())
+  wait(moment + (day - 1) * 24h + 1s - Clock.now())
 }
 
 pub fn restart() {

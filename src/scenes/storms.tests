@@ -1,12 +1,12 @@
 // Opening, naming, following and reopening storms.
 import json
-import server/scenarios { wait }
+import server/scenarios
 import /src/main { with_server }
-import ./replies { deadlines, record_path }
+import ./replies { deadlines, totals }
 import ./rulebooks { advisory, paced_types }
 import ./steps {
   acknowledge, final, issue, log_in, log_position, offer, open_center, open_storm, position,
-  post_storm,
+  post_storm, wait_until,
 }
 
 with scenarios
@@ -46,9 +46,9 @@ test "a season has only one storm of each name" {
 test "a storm that strengthens keeps its deadline, and gains a bulletin as it nears land" {
   with_server(() => {
     ann = open_center(paced_types)
-    wait(4h)
+    wait_until("13:00")
     storm = open_storm(ann, "Alfred")
-    wait(3h + 30m)
+    wait_until("16:30")
 
     // The next time on the faster cycle is 20:00.
     stronger = log_position(ann, storm, position(64, 900))
@@ -105,14 +105,14 @@ test "a storm that comes back goes on from its last number, and owed nothing mea
     expect ann.post("{storm}/reopen", back).text_at("error") == "storm_open"
     _ = acknowledge(ann, storm, 1)
 
-    wait(30h)
+    wait_until("15:00", day: 2)
     expect ann.post("{storm}/reopen", back.replace("nadi", "miami")).status() == 409
     reopened = ann.post("{storm}/reopen", back)
     expect deadlines(reopened) == ["advisory 18:00"]
     expect reopened.text_at("handovers.1.status") == "received"
     expect acknowledge(ann, storm, each(1, 2)).text_at("error") == "not_pending"
     expect issue(ann, storm).int_at("number") == 2
-    expect ann.get(record_path).int_at("totals.missing") == 0
+    expect totals(ann).missing == 0
   })
 }
 

@@ -57,7 +57,7 @@ test "a surge that has had its special calls for no other when the storm is reop
     _ = log_position(ann, storm, position(70, 900))
     _ = issue(ann, storm, special())
     _ = issue(ann, storm, final("advisory", "storm"))
-    wait(6h)
+    wait_until("15:00")
     _ = ann.post("{storm}/reopen", json.object().object("position", position(70, 900)).finish())
 
     expect deadlines(log_position(ann, storm, position(99, 900)))
