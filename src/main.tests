@@ -1,5 +1,4 @@
-// These tests run the real server on a simulated network, disk and clock. Each starts on
-// 2027-03-01, just after 09:00 UTC.
+// The tests that span every route. Those on one subject are in scenes/.
 import json
 import server/access_test { Customer }
 import server/request_search
@@ -7,17 +6,17 @@ import server/scenarios { as_user, wait }
 import ./model { model_rulebooks }
 import ./scenes/replies { record_path }
 import ./scenes/steps {
-  excuse, final, hire, issue, log_in, log_position, offer, open_storm, position, range, revoke,
-  special, specials,
+  acknowledge, cancel, correct, excuse, final, hire, issue, lift, log_in, log_position, offer,
+  open_storm, position, post_storm, range, reopen, revoke, special, specials, warn,
 }
 
 with scenarios
 
+// Runs the real server on a simulated network, disk and clock, from just after 09:00 UTC on
+// 2027-03-01.
 pub fn with_server(scene: fn()) {
   scenarios.run(main, settings: ["ADMIN_NAME=chief", "ADMIN_PASSWORD=chief password"], scene)
 }
-
-// ## Every route
 
 // Everyone at the center shares its data, so these "customers" are just sets of staff.
 fn set_up_staff(name: Str) -> Customer {
@@ -33,26 +32,19 @@ fn set_up_staff(name: Str) -> Customer {
   password =
     json.object().put("old_password", "{name} password").put("new_password", "{name} password")
   forecaster = as_user(name).with_login(log_in(name).put("/me/password", password.finish()))
-  new_storm = json.object().put("name", name).put("season", "2026-27").put("from_center", "nadi")
-  opened = forecaster.post("/storms", new_storm.object("position", position(40, 100)).finish())
+  opened = post_storm(forecaster, name, position(40, 100), from_center: "nadi")
   storm = "/storms/{opened.text_at("id")}"
-  _ = forecaster.put("{storm}/warnings/north", `{"level": "warning"}`)
+  _ = warn(forecaster, storm)
   _ = log_position(forecaster, storm, position(70, 0))
   _ = issue(forecaster, storm, special())
-  _ = forecaster.post("{storm}/bulletins/1/corrections", `{"reason": "A typo."}`)
-  _ = forecaster.delete("{storm}/warnings/north")
+  _ = correct(forecaster, storm, 1)
+  _ = lift(forecaster, storm)
   _ = offer(forecaster, storm, "nadi")
-  _ = forecaster.post("{storm}/handovers/2/cancel", "")
+  _ = cancel(forecaster, storm, 2)
   _ = offer(forecaster, storm, "nadi")
-  _ = forecaster.post(
-    "{storm}/handovers/3/acknowledge",
-    json.object().put("contact", "Mere").put("accepted_at", "{Clock.now()}").finish(),
-  )
-  _ = forecaster.post(
-    "{storm}/reopen",
-    json.object().object("position", position(40, 900)).finish(),
-  )
-  _ = forecaster.put("{storm}/warnings/north", `{"level": "watch"}`)
+  _ = acknowledge(forecaster, storm, 3, "{Clock.now()}")
+  _ = reopen(forecaster, storm, position(40, 900))
+  _ = warn(forecaster, storm, :watch)
   _ = issue(forecaster, open_storm(forecaster, "{name} II"), final("advisory", "storm"))
   _ = offer(forecaster, storm, "nadi")
   _ = forecaster.get("/desks/public")

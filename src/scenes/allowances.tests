@@ -7,7 +7,7 @@ import ./replies { deadlines, totals }
 import ./rulebooks { advisory, coastal, paced_advisory, when_severe }
 import ./steps {
   bulletin, dated, final, issue, lift_at, log_in, log_wind_at, open_center, open_storm, put_rules,
-  restart, set_rules, today, wait_until, warn_at,
+  restart, set_rules, today, wait_until, warn, warn_at,
 }
 
 with scenarios
@@ -24,7 +24,7 @@ test "the rulebook says how early a bulletin may be, even for a storm that's alr
     wait(3h - (allowance + 1) * 1m)
     expect issue(ann, storm).json_at("met") == "[]"
     wait(1m)
-    expect issue(ann, storm).text_at("met.0.due") == "2027-03-01T12:00:00.000Z"
+    expect issue(ann, storm).text_at("met.0.due") == today("12:00")
   })
 }
 
@@ -36,12 +36,12 @@ test "a bulletin that went out on time is on time, even if the allowance shrinks
     storm = open_storm(ann, "Alfred")
     wait_until("12:02")
     changed = match each(0, 1) {
-      0 => ann.put("{storm}/warnings/north", `{"level": "warning"}`)
+      0 => warn(ann, storm)
       else => put_rules(log_in("chief"), [BulletinType { ..paced_advisory, early_minutes: 10 }])
     }
 
     expect changed.status() == 200
-    _ = issue(ann, storm, bulletin("advisory").put("issued_at", "2027-03-01T11:15:00Z"))
+    _ = issue(ann, storm, dated("11:15"))
     expect totals(ann) == Tally { on_time: 1 }
   })
 }
@@ -127,8 +127,9 @@ test "a bulletin from before its type started has the allowance that the type st
     storm = open_storm(ann, "Alfred", 45, 600)
     warn_at(ann, storm, "11:10")
     set_rules([advisory, BulletinType { ..coastal, early_minutes: 120 }])
-    expect issue(ann, storm, dated("10:59", "coastal")).json_at("met") == "[]"
-    expect issue(ann, storm, dated("11:00", "coastal")).text_at("met.0.due") == today("12:00")
+    expect issue(ann, storm, dated("10:59", bulletin("coastal"))).json_at("met") == "[]"
+    expect issue(ann, storm, dated("11:00", bulletin("coastal"))).text_at("met.0.due")
+      == today("12:00")
   })
 }
 
@@ -142,7 +143,8 @@ test "a bulletin gains no allowance from its type ending and starting again" {
     set_rules([advisory, BulletinType { ..coastal, early_minutes: 120 }])
     restart()
     warn_at(ann, storm, "11:20")
-    expect issue(ann, storm, dated("11:09", "coastal")).json_at("met") == "[]"
-    expect issue(ann, storm, dated("11:15", "coastal")).text_at("met.0.due") == today("12:00")
+    expect issue(ann, storm, dated("11:09", bulletin("coastal"))).json_at("met") == "[]"
+    expect issue(ann, storm, dated("11:15", bulletin("coastal"))).text_at("met.0.due")
+      == today("12:00")
   })
 }

@@ -2,9 +2,11 @@
 import tasks
 import server/scenarios
 import /src/main { with_server }
-import ./replies { deadlines }
+import ./replies { deadlines, refusal_of }
 import ./rulebooks { paced_types }
-import ./steps { bulletin, issue, open_center, open_storm, wait_until }
+import ./steps {
+  bulletin, correct, dated, issue, open_center, open_storm, today, wait_until, warn_at,
+}
 
 with scenarios
 
@@ -29,11 +31,10 @@ test "a bulletin that's logged afterward is judged by when it was issued" {
   with_server(() => {
     ann = open_center(paced_types)
     storm = open_storm(ann, "Alfred")
-    wait_until("12:05")
-    _ = ann.put("{storm}/warnings/north", `{"level": "warning"}`)
-    logged = issue(ann, storm, bulletin("advisory").put("issued_at", "2027-03-01T12:00:59Z"))
+    warn_at(ann, storm, "12:05")
+    logged = issue(ann, storm, dated("12:00:59"))
     expect logged.int_at("met.0.minutes_late") == 0
-    expect logged.text_at("logged_at") == "2027-03-01T12:05:00.000Z"
+    expect logged.text_at("logged_at") == today("12:05")
     expect deadlines(ann.get(storm)) == ["advisory 13:00"]
   })
 }
@@ -44,13 +45,13 @@ test "a refused bulletin uses no number" {
   with_server(() => {
     ann = open_center(paced_types)
     storm = open_storm(ann, "Alfred")
-    for (body, code) in [
-      (bulletin("coastal"), "not_owed"),
-      (bulletin("advisory").put("number", 2), "wrong_number"),
-      (bulletin("advisory").put("issued_at", "2027-03-01T08:59:00Z"), "before_opening"),
-      (bulletin("advisory").put("issued_at", "9999-03-01T08:59:00Z"), "in_the_future"),
+    for (body, refusal) in [
+      (bulletin("coastal"), "409 not_owed"),
+      (bulletin("advisory").put("number", 2), "409 wrong_number"),
+      (dated("08:59"), "409 before_opening"),
+      (bulletin("advisory").put("issued_at", "9999-03-01T08:59:00Z"), "400 in_the_future"),
     ] {
-      expect issue(ann, storm, body).text_at("error") == code
+      expect refusal_of(issue(ann, storm, body)) == refusal
     }
 
     expect issue(ann, storm, bulletin("advisory").put("number", 1)).status() == 201
@@ -94,12 +95,11 @@ test "a correction keeps its bulletin's number, and doesn't satisfy the next dea
     wait_until("12:00")
     _ = issue(ann, storm)
     wait_until("17:55")
-    reason = `{"reason": "The pressure was 985 hPa."}`
-    _ = ann.post("{storm}/bulletins/1/corrections", reason)
-    corrected = ann.post("{storm}/bulletins/1/corrections", reason)
+    _ = correct(ann, storm, 1)
+    corrected = correct(ann, storm, 1)
     expect corrected.int_at("number") == 1 and corrected.int_at("corrections.1.correction") == 2
     expect deadlines(ann.get(storm)) == ["advisory 18:00"]
-    expect ann.post("{storm}/bulletins/2/corrections", reason).status() == 404
+    expect correct(ann, storm, 2).status() == 404
     expect issue(ann, storm).int_at("number") == 2
   })
 }

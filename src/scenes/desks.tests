@@ -5,7 +5,7 @@ import /src/model { Tally }
 import /src/rulebook { BulletinType }
 import ./replies { deadlines, totals }
 import ./rulebooks { inshore_coastal, paced_advisory, paced_types }
-import ./steps { issue, open_center, open_storm, set_rules, wait_until }
+import ./steps { issue, open_center, open_storm, set_rules, today, wait_until }
 
 with scenarios
 
@@ -35,7 +35,7 @@ test "a deadline that passes stays on the desk, beside the next one" {
     desk = ann.get("/desks/public")
     expect deadlines(desk) == ["advisory 12:00"]
       and desk.json_at("deadlines.0.is_overdue") == "true"
-    expect desk.text_at("deadlines.0.next_due") == "2027-03-01T18:00:00.000Z"
+    expect desk.text_at("deadlines.0.next_due") == today("18:00")
   })
 }
 

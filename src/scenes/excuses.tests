@@ -5,12 +5,12 @@ import server/scenarios { TestClient }
 import /src/main { with_server }
 import /src/model { Tally }
 import /src/rulebook { BulletinType }
-import ./replies { changes, deadlines, entries, record_path, totals }
+import ./replies { changes, deadlines, entries, record_path, refusal_of, totals }
 import ./rulebooks { alert_advisory, when_severe }
 import ./steps {
-  bulletin, excuse, final, issue, log_in, log_position, mistyped_storm, open_storm,
-  open_supervised_center, position, range, restart, revoke, set_rules, special, specials, today,
-  wait_until,
+  bulletin, dated, excuse, final, issue, log_in, log_position, log_wind_at, mistyped_storm,
+  open_storm, open_supervised_center, position, range, reopen_at, restart, revoke, set_rules,
+  special, specials, today, wait_until,
 }
 
 with scenarios
@@ -77,7 +77,7 @@ test "a late bulletin can be excused after its storm has closed, and is itself u
         .finish()
 
     expect ann.get("{storm}/bulletins").body == bulletins
-    expect excuse(sue, storm, range("12:00")).text_at("error") == "nothing_to_excuse"
+    expect refusal_of(excuse(sue, storm, range("12:00"))) == "409 nothing_to_excuse"
   })
 }
 
@@ -143,8 +143,7 @@ test "an excuse that's refused takes no number, and leaves the deadline owed" {
 
     expect excuse(sue, storm, range("12:00", "11:59")).status() == 400
     for body in [range("12:00", type_id: "coastal"), range("12:00").put("kind", "special")] {
-      refusal = excuse(sue, storm, body)
-      expect refusal.status() == 409 and refusal.text_at("error") == "nothing_to_excuse"
+      expect refusal_of(excuse(sue, storm, body)) == "409 nothing_to_excuse"
     }
 
     expect deadlines(ann.get("/desks/public")) == ["advisory 12:00"]
@@ -223,8 +222,7 @@ test "a change outside the range stays owed, at its own deadline" {
   with_server(() => {
     (ann, sue) = open_supervised_center([quickening_advisory])
     storm = mistyped_storm(ann)
-    wait_until("09:50")
-    _ = log_position(ann, storm, position(45, 0))
+    _ = log_wind_at(ann, storm, "09:50", 45, land_km: 0)
     wait_until("10:20")
     expect excuse(sue, storm, specials("10:16", "10:35")).status() == 409
     expect excuse(sue, storm, specials("10:15", "10:16")).int_at("count") == 1
@@ -242,8 +240,7 @@ test "an excuse doesn't cover a later special, even one that's due in the same m
   with_server(() => {
     (ann, sue) = open_supervised_center([quickening_advisory])
     storm = open_storm(ann, "Alfred", 45, 600)
-    wait_until("09:15")
-    _ = log_position(ann, storm, position(45, 0))
+    _ = log_wind_at(ann, storm, "09:15", 45, land_km: 0)
     expect excuse(sue, storm, specials("09:00", "23:00")).int_at("count") == 1
     _ = log_position(ann, storm, position(10, 0))
     expect changes(ann.get(storm)) == ["rapid_weakening 10:00"]
@@ -272,8 +269,7 @@ test "what was late is late again once its excuse is revoked, and can be excused
     expect revoked.text_at("revoke_reason") == "A mistake."
     expect revoked.text_at("reason") == "An outage." and revoked.int_at("count") == 1
     expect totals(ann) == Tally { late: 1 }
-    again = revoke(sue, storm, 1)
-    expect again.status() == 409 and again.text_at("error") == "already_revoked"
+    expect refusal_of(revoke(sue, storm, 1)) == "409 already_revoked"
 
     anew = excuse(sue, storm, range("12:00"))
     expect anew.int_at("number") == 2 and entries(ann) == ["excused 12:00 by 2, was late"]
@@ -288,7 +284,7 @@ test "no bulletin meets an excused deadline, and once revoked it's missing but i
     wait_until("12:30")
     _ = excuse(sue, storm, range("12:00"))
     wait_until("12:35")
-    backdated = issue(ann, storm, bulletin("advisory").put("issued_at", today("11:55")))
+    backdated = issue(ann, storm, dated("11:55"))
     expect backdated.int_at("met.size") == 0
 
     wait_until("12:40")
@@ -322,8 +318,7 @@ test "whatever fails, an excuse and a revocation that are sent at once and retri
 // Its landfall is logged at 09:15, and the special of 10:00 is called off at 09:20.
 fn called_off_storm(ann: TestClient, sue: TestClient) -> Text {
   storm = open_storm(ann, "Alfred", 45, 600)
-  wait_until("09:15")
-  _ = log_position(ann, storm, position(45, 0))
+  _ = log_wind_at(ann, storm, "09:15", 45, land_km: 0)
   wait_until("09:20")
   expect excuse(sue, storm, specials("10:00")).status() == 201
   storm
@@ -368,15 +363,10 @@ test "it's too late to revoke once the special's deadline has passed, or its typ
       expect issue(ann, storm, final("advisory", "storm")).status() == 201
     }
 
-    if reopened is some(clock) {
-      wait_until(clock)
-      back = json.object().object("position", position(45, 0)).finish()
-      expect ann.post("{storm}/reopen", back).status() == 200
-    }
+    if reopened is some(clock) { _ = reopen_at(ann, storm, clock, 45, land_km: 0) }
 
     wait_until(revoked)
-    refusal = revoke(sue, storm, 1)
-    expect refusal.status() == 409 and refusal.text_at("error") == "too_late"
+    expect refusal_of(revoke(sue, storm, 1)) == "409 too_late"
     expect entries(ann) == ["excused 10:00 by 1, was upcoming"] and changes(ann.get(storm)) == []
     expect not ann.get("{storm}/excuses").contains("revoked_at")
   })
@@ -386,18 +376,15 @@ test "a revocation that's too late for a special leaves the excuse's past lapses
   with_server(() => {
     (ann, sue) = open_supervised_center([alert_advisory])
     storm = open_storm(ann, "Alfred", 45, 600)
-    wait_until("09:15")
-    _ = log_position(ann, storm, position(45, 0))
+    _ = log_wind_at(ann, storm, "09:15", 45, land_km: 0)
     wait_until("10:10")
     expect issue(ann, storm, special()).int_at("met.0.minutes_late") == 10
-    wait_until("10:15")
-    _ = log_position(ann, storm, position(80, 0))
+    _ = log_wind_at(ann, storm, "10:15", 80, land_km: 0)
     wait_until("10:20")
     expect excuse(sue, storm, specials("10:00", "11:00")).int_at("count") == 2
 
     wait_until("11:01")
-    refusal = revoke(sue, storm, 1)
-    expect refusal.status() == 409 and refusal.text_at("error") == "too_late"
+    expect refusal_of(revoke(sue, storm, 1)) == "409 too_late"
     expect totals(ann) == Tally { excused: 2 }
   })
 }

@@ -4,8 +4,8 @@ import /src/main { with_server }
 import ./replies { deadlines, refusal_of }
 import ./rulebooks { advisory, alert_advisory, coastal, paced_types, shipping }
 import ./steps {
-  bulletin, final, issue, lift_at, log_position, open_center, open_storm, position, restart,
-  set_rules, today, wait_until, warn_at,
+  bulletin, correct, dated, final, issue, lift_at, log_position, log_wind_at, open_center,
+  open_storm, position, restart, set_rules, today, wait_until, warn, warn_at,
 }
 
 with scenarios
@@ -20,10 +20,10 @@ test "a storm's final bulletin ends all that it owes, and only corrections can f
     expect ann.get(storm).text_at("status") == "finalized" and deadlines(ann.get(storm)) == []
     expect deadlines(ann.get("/desks/marine")) == []
 
-    expect issue(ann, storm).text_at("error") == "storm_closed"
-    expect log_position(ann, storm, position(40, 100)).text_at("error") == "storm_closed"
-    expect ann.put("{storm}/warnings/north", `{"level": "watch"}`).status() == 409
-    expect ann.post("{storm}/bulletins/1/corrections", `{"reason": "A typo."}`).status() == 201
+    expect refusal_of(issue(ann, storm)) == "409 storm_closed"
+    expect refusal_of(log_position(ann, storm, position(40, 100))) == "409 storm_closed"
+    expect warn(ann, storm, :watch).status() == 409
+    expect correct(ann, storm, 1).status() == 201
   })
 }
 
@@ -31,8 +31,8 @@ test "one series can end once the rulebook no longer calls for it, and can start
   with_server(() => {
     ann = open_center(paced_types)
     storm = open_storm(ann, "Alfred", land_km: 100)
-    expect issue(ann, storm, final("coastal", "series")).text_at("error") == "still_required"
-    expect issue(ann, storm, final("advisory", "series")).text_at("error") == "still_required"
+    expect refusal_of(issue(ann, storm, final("coastal", "series"))) == "409 still_required"
+    expect refusal_of(issue(ann, storm, final("advisory", "series"))) == "409 still_required"
 
     _ = log_position(ann, storm, position(40, 301))
     expect issue(ann, storm, final("coastal", "series")).status() == 201
@@ -49,11 +49,10 @@ test "a final bulletin can't be dated before another, and meets both kinds of de
   with_server(() => {
     ann = open_center([alert_advisory, shipping])
     storm = open_storm(ann, "Alfred")
-    wait_until("11:45")
-    _ = log_position(ann, storm, position(40, 0))
+    _ = log_wind_at(ann, storm, "11:45", 40, land_km: 0)
     _ = issue(ann, storm, bulletin("shipping"))
-    earlier = final("advisory", "storm").put("issued_at", "2027-03-01T11:44:00Z")
-    expect issue(ann, storm, earlier).text_at("error") == "not_last"
+    earlier = dated("11:44", final("advisory", "storm"))
+    expect refusal_of(issue(ann, storm, earlier)) == "409 not_last"
     expect issue(ann, storm, final("advisory", "storm")).int_at("met.size") == 2
   })
 }
@@ -62,10 +61,9 @@ test "a final bulletin can't be dated before the storm's last position, to hide 
   with_server(() => {
     ann = open_center(paced_types)
     storm = open_storm(ann, "Alfred")
-    wait_until("19:00")
-    _ = log_position(ann, storm, position(20, 900))
-    backdated = final("advisory", "storm").put("issued_at", "2027-03-01T11:00:00Z")
-    expect issue(ann, storm, backdated).text_at("error") == "not_last"
+    _ = log_wind_at(ann, storm, "19:00", 20, land_km: 900)
+    backdated = dated("11:00", final("advisory", "storm"))
+    expect refusal_of(issue(ann, storm, backdated)) == "409 not_last"
   })
 }
 
@@ -78,9 +76,9 @@ test "a series' final bulletin can't be dated before its own last one, but can b
     _ = issue(ann, storm, bulletin("coastal"))
     wait_until("11:00")
     _ = issue(ann, storm)
-    too_early = final("coastal", "series").put("issued_at", "2027-03-01T09:59:00Z")
-    expect issue(ann, storm, too_early).text_at("error") == "not_last"
-    in_order = final("coastal", "series").put("issued_at", "2027-03-01T10:00:00Z")
+    too_early = dated("09:59", final("coastal", "series"))
+    expect refusal_of(issue(ann, storm, too_early)) == "409 not_last"
+    in_order = dated("10:00", final("coastal", "series"))
     expect issue(ann, storm, in_order).status() == 201
   })
 }
@@ -101,10 +99,10 @@ test "nor can it be dated before a bulletin from before its type ended and start
     restart()
 
     for clock in ["09:30", "11:09"] {
-      expect refusal_of(issue(ann, storm, last.put("issued_at", today(clock)))) == "409 not_last"
+      expect refusal_of(issue(ann, storm, dated(clock, last))) == "409 not_last"
     }
 
-    in_order = issue(ann, storm, last.put("issued_at", today("12:00")))
+    in_order = issue(ann, storm, dated("12:00", last))
     expect in_order.int_at("number") == 3 and in_order.text_at("met.0.due") == today("12:00")
     expect in_order.int_at("met.0.minutes_late") == 0
   })

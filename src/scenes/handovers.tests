@@ -11,8 +11,9 @@ import /src/sudden { SpecialRule }
 import ./replies { deadlines, entries, record_path, refusal_of, totals }
 import ./rulebooks { advisory, alert_advisory, nadi, reunion }
 import ./steps {
-  accept, acknowledge, final, issue, log_in, log_position, new_staff, offer, offered_storm,
-  open_center, open_storm, position, put_rules, restart, special, today, wait_until,
+  acknowledge, cancel, final, issue, log_in, log_position, new_staff, offer, offered_storm,
+  open_center, open_storm, position, post_storm, put_rules, restart, special, today, wait_until,
+  warn,
 }
 
 with scenarios
@@ -101,12 +102,12 @@ test "a canceled handover can't be acknowledged, even after another is offered" 
   with_server(() => {
     ann = open_center([border_advisory])
     storm = open_storm(ann, "Alfred")
-    expect offer(ann, storm, "miami").text_at("error") == "unknown_center"
+    expect refusal_of(offer(ann, storm, "miami")) == "409 unknown_center"
     expect offer(ann, storm, "nadi").status() == 201
-    expect offer(ann, storm, "reunion").text_at("error") == "handover_pending"
-    expect deadlines(ann.post("{storm}/handovers/1/cancel", "")) == ["advisory 12:00"]
+    expect refusal_of(offer(ann, storm, "reunion")) == "409 handover_pending"
+    expect deadlines(cancel(ann, storm, 1)) == ["advisory 12:00"]
     expect offer(ann, storm, "reunion").status() == 201
-    expect acknowledge(ann, storm, 1).text_at("error") == "not_pending"
+    expect refusal_of(acknowledge(ann, storm, 1)) == "409 not_pending"
     expect deadlines(ann.get(storm)) == ["advisory 12:00"]
   })
 }
@@ -134,8 +135,7 @@ test "when a final bulletin races an acknowledgement, just one of them closes th
 test "a storm can be opened as a handover from a neighbor" {
   with_server(() => {
     ann = open_center([border_advisory])
-    storm = json.object().put("name", "Freddy").put("season", "2026-27").put("from_center", "nadi")
-    opened = ann.post("/storms", storm.object("position", position(40, 900)).finish())
+    opened = post_storm(ann, "Freddy", position(40, 900), from_center: "nadi")
     expect opened.text_at("handovers.0.center") == "nadi"
       and deadlines(opened) == ["advisory 12:00"]
   })
@@ -162,7 +162,7 @@ test "a handover shows when it was accepted, and also when that was logged and b
     ann = open_center([alert_advisory])
     storm = offered_storm(log_in("chief"))
     wait_until("11:20")
-    done = accept(ann, storm, 1, "11:05:40")
+    done = acknowledge(ann, storm, 1, today("11:05:40"))
     expect done.text_at("status") == "handed_over" and deadlines(done) == []
     expect done.text_at("handovers.0.accepted_at") == today("11:05")
     expect done.text_at("handovers.0.answered_at") == today("11:20")
@@ -181,12 +181,12 @@ test "a handover can't be accepted in the future or before its offer, but can in
     storm = offered_storm(ann)
     wait_until("11:20")
     waiting = ann.get(storm)
-    expect refusal_of(accept(ann, storm, 1, "11:21")) == "400 in_the_future"
-    expect refusal_of(accept(ann, storm, 1, "09:59")) == "409 before_offer"
+    expect refusal_of(acknowledge(ann, storm, 1, today("11:21"))) == "400 in_the_future"
+    expect refusal_of(acknowledge(ann, storm, 1, today("09:59"))) == "409 before_offer"
     expect ann.get(storm).body == waiting.body
     expect waiting.text_at("handovers.0.status") == "offered"
     expect deadlines(waiting) == ["advisory 12:00"]
-    expect accept(ann, storm, 1, each("10:00", "11:20:59")).status() == 200
+    expect acknowledge(ann, storm, 1, today(each("10:00", "11:20:59"))).status() == 200
   })
 }
 
@@ -195,7 +195,7 @@ test "a deadline from before the neighbor accepted is missing" {
     ann = open_center([alert_advisory])
     storm = offered_storm(ann)
     wait_until("12:40")
-    expect accept(ann, storm, 1, each("12:30", "12:01")).status() == 200
+    expect acknowledge(ann, storm, 1, today(each("12:30", "12:01"))).status() == 200
     expect deadlines(ann.get("/desks/public")) == []
     expect entries(ann) == ["missing 12:00"]
     expect ann.get(record_path).json_at("lapses.0.is_still_owed") == "false"
@@ -210,11 +210,11 @@ test "a handover can't be accepted before a bulletin, but can before a position 
     _ = issue(ann, storm)
     wait_until("11:50")
     expect log_position(ann, storm, position(45, 650)).status() == 201
-    expect ann.put("{storm}/warnings/north", `{"level": "watch"}`).status() == 200
+    expect warn(ann, storm, :watch).status() == 200
     wait_until("11:55")
-    expect refusal_of(accept(ann, storm, 1, "11:39")) == "409 not_last"
-    expect refusal_of(accept(ann, storm, 1, "09:59")) == "409 before_offer"
-    expect accept(ann, storm, 1, "11:40").status() == 200
+    expect refusal_of(acknowledge(ann, storm, 1, today("11:39"))) == "409 not_last"
+    expect refusal_of(acknowledge(ann, storm, 1, today("09:59"))) == "409 before_offer"
+    expect acknowledge(ann, storm, 1, today("11:40")).status() == 200
     expect totals(ann) == Tally { on_time: 1 }
   })
 }
@@ -224,17 +224,17 @@ test "the time is checked against the offer that's answered, and only if that's 
     ann = open_center([alert_advisory])
     storm = offered_storm(ann)
     wait_until("10:30")
-    expect ann.post("{storm}/handovers/1/cancel", "").status() == 200
+    expect cancel(ann, storm, 1).status() == 200
     wait_until("11:00")
     expect offer(ann, storm, "nadi").status() == 201
     wait_until("11:20")
-    expect refusal_of(accept(ann, storm, 1, "10:15")) == "409 not_pending"
-    expect refusal_of(accept(ann, storm, 2, "10:15")) == "409 before_offer"
-    expect refusal_of(accept(ann, storm, 1, "11:21")) == "409 not_pending"
-    expect accept(ann, storm, 3, "11:21").status() == 404
-    expect accept(ann, "/storms/none", 1, "11:21").status() == 404
+    expect refusal_of(acknowledge(ann, storm, 1, today("10:15"))) == "409 not_pending"
+    expect refusal_of(acknowledge(ann, storm, 2, today("10:15"))) == "409 before_offer"
+    expect refusal_of(acknowledge(ann, storm, 1, today("11:21"))) == "409 not_pending"
+    expect acknowledge(ann, storm, 3, today("11:21")).status() == 404
+    expect acknowledge(ann, "/storms/none", 1, today("11:21")).status() == 404
 
-    done = accept(ann, storm, 2, "11:10")
+    done = acknowledge(ann, storm, 2, today("11:10"))
     expect done.text_at("handovers.1.accepted_at") == today("11:10")
     expect not done.json_at("handovers.0").contains("accepted_at")
   })
@@ -262,7 +262,7 @@ test "a handover isn't accepted before its offer, even if the clock is set back"
     expect refusal_of(acknowledge(ann, storm, 1)) == "409 before_offer"
 
     // It's now before the storm was opened, but there's no bulletin to be in the way.
-    _ = ann.post("{storm}/handovers/1/cancel", "")
+    _ = cancel(ann, storm, 1)
     _ = offer(ann, storm, "nadi")
     expect acknowledge(ann, storm, 2).text_at("handovers.1.accepted_at") == today("08:30")
   })
@@ -274,7 +274,7 @@ test "when a bulletin races an acknowledgement that's dated before it, just one 
     storm = offered_storm(ann)
     wait_until("12:30")
     replies = simulate(only: [], () => tasks.map_index(2, index => {
-      if index == 0 { accept(ann, storm, 1, "11:30") } else { issue(ann, storm) }
+      if index == 0 { acknowledge(ann, storm, 1, today("11:30")) } else { issue(ann, storm) }
     }))
 
     if replies[0].status() == 200 {
@@ -291,9 +291,9 @@ test "whatever fails, an acknowledgement that's retried saves each deadline once
     storm = offered_storm(ann)
     wait_until("18:30")
     client = ann.with_header("idempotency-key", "acknowledge")
-    _ = simulate(() => accept(client, storm, 1, "15:00"))
+    _ = simulate(() => acknowledge(client, storm, 1, today("15:00")))
 
-    expect accept(client, storm, 1, "15:00").status() == 200
+    expect acknowledge(client, storm, 1, today("15:00")).status() == 200
     expect entries(ann) == ["missing 12:00", "released 18:00"]
   })
 }

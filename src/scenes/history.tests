@@ -9,7 +9,8 @@ import /src/model {
 }
 import ./rulebooks { advisory, coastal }
 import ./steps {
-  bulletin, excuse, final, issue, log_in, log_position, new_staff, offer, position, restart, revoke,
+  acknowledge, bulletin, cancel, correct, excuse, final, issue, lift, log_in, log_position,
+  new_staff, offer, position, post_storm, reopen, restart, revoke, warn,
 }
 
 pub type Step =
@@ -102,8 +103,7 @@ fn History.new(edition: Edition) -> History {
   expect history.chief.put("/rulebook", model_rulebooks[edition]).status() == 200
   fix = Fix { observed_at: 540, logged_at: 540, wind_kt: 40, land_km: 900, longitude: 150 }
   for which in Which.all {
-    body = json.object().put("name", which.name).put("season", which.season)
-    opened = history.ann.post("/storms", body.object("position", position_of(fix)).finish())
+    opened = post_storm(history.ann, which.name, position_of(fix), which.season)
     history.paths.push("/storms/{opened.text_at("id")}")
 
     var storm = Cyclone { name: which.name, season: which.season, fix }
@@ -149,8 +149,8 @@ fn History.take_step(edit self, step: Step) {
     }
     :correct(which) => {
       number = @storms[Int(which)].number
-      path = "{@paths[Int(which)]}/bulletins/{number}/corrections"
-      expect @ann.post(path, `{"reason": "A typo."}`).status() == if number > 0 { 201 } else { 404 }
+      reply = correct(@ann, @paths[Int(which)], number)
+      expect reply.status() == if number > 0 { 201 } else { 404 }
     }
     :offer(which) => @offer(Int(which))
     :cancel(which) => @cancel(Int(which))
@@ -174,10 +174,9 @@ fn History.move(edit self, index: Int, fix: Fix) {
 
 fn History.warn(edit self, index: Int, zone: Str, level: Level?) {
   edit storm = @storms[index]
-  path = "{@paths[index]}/warnings/{zone}"
   reply = match level {
-    some(new) => @ann.put(path, json.object().put("level", new.name).finish())
-    none => @ann.delete(path)
+    some(new) => warn(@ann, @paths[index], new, zone)
+    none => lift(@ann, @paths[index], zone)
   }
 
   is_unknown = level is none and not storm.warnings.has(zone)
@@ -209,17 +208,15 @@ fn History.offer(edit self, index: Int) {
 
 fn History.cancel(edit self, index: Int) {
   edit storm = @storms[index]
-  reply = @ann.post("{@paths[index]}/handovers/{storm.handover_count}/cancel", "")
+  reply = cancel(@ann, @paths[index], storm.handover_count)
   refusal = if storm.handover_count == 0 { 404 } else { 409 }
   expect reply.status() == if storm.offered_at is none { refusal } else { 200 }
   storm.offered_at = none
 }
 
 fn History.acknowledge(edit self, index: Int, at: Int?) {
-  var body = json.object().put("contact", "Mere")
-  if at is some(minute) { body = body.put("accepted_at", "{moment_at(minute)}") }
   number = @storms[index].handover_count
-  reply = @ann.post("{@paths[index]}/handovers/{number}/acknowledge", body.finish())
+  reply = acknowledge(@ann, @paths[index], number, at.map(minute => "{moment_at(minute)}"))
   if @storms[index].acknowledge(at else @now, @now) is some(code) {
     expect reply.text_at("error") == code
   } else {
@@ -232,8 +229,8 @@ fn History.acknowledge(edit self, index: Int, at: Int?) {
 fn History.reopen(edit self, index: Int, wind_kt: Int) {
   edit storm = @storms[index]
   fix = Fix { ..storm.fix, observed_at: @now, logged_at: @now, wind_kt }
-  body = json.object().object("position", position_of(fix)).finish()
-  expect @ann.post("{@paths[index]}/reopen", body).status() == if storm.is_open { 409 } else { 200 }
+  reply = reopen(@ann, @paths[index], position_of(fix))
+  expect reply.status() == if storm.is_open { 409 } else { 200 }
   if not storm.is_open { storm.open(fix, @rules) }
 }
 

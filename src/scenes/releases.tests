@@ -7,9 +7,9 @@ import /src/rulebook { BulletinType }
 import ./replies { changes, clock_of, deadlines, entries, record_path, refusal_of, totals }
 import ./rulebooks { advisory, alert_advisory, coastal, shipping, when_severe }
 import ./steps {
-  accept, dated, excuse, final, issue, lift_at, log_in, log_position, offer, offered_storm,
-  open_center, open_storm, open_supervised_center, position, range, reopen_at, restart, revoke,
-  set_rules, special, today, wait_until, warn_at,
+  acknowledge, dated, excuse, final, issue, lift, lift_at, log_in, log_position, offer,
+  offered_storm, open_center, open_storm, open_supervised_center, position, range, reopen,
+  reopen_at, restart, revoke, set_rules, special, today, wait_until, warn, warn_at,
 }
 
 with scenarios
@@ -21,8 +21,7 @@ const hourly_coastal = BulletinType { ..coastal, every_minutes: 60, special: non
 // Opens a storm at 09:00, sets a warning at 10:00, issues its special at 10:10 and waits for 18:05.
 fn neglected_storm(ann: TestClient) -> Text {
   storm = open_storm(ann, "Alfred", 45, 600)
-  wait_until("10:00")
-  _ = ann.put("{storm}/warnings/north", `{"level": "warning"}`)
+  warn_at(ann, storm, "10:00")
   wait_until("10:10")
   _ = issue(ann, storm, special())
   wait_until("18:05")
@@ -34,7 +33,7 @@ test "a backdated final bulletin leaves the overdue deadlines that it releases i
   with_server(() => {
     ann = open_center([alert_advisory, hourly_coastal])
     storm = neglected_storm(ann)
-    last = issue(ann, storm, final("advisory", "storm").put("issued_at", today("12:00")))
+    last = issue(ann, storm, dated("12:00", final("advisory", "storm")))
     expect last.int_at("number") == 2 and last.text_at("met.0.due") == today("12:00")
 
     record = ann.get(record_path)
@@ -58,8 +57,7 @@ test "a backdated final bulletin leaves the overdue deadlines that it releases i
 
     restart()
     expect ann.get(record_path).body == record.body
-    back = json.object().object("position", position(45, 600)).finish()
-    expect ann.post("{storm}/reopen", back).status() == 200
+    _ = reopen_at(ann, storm, "18:05", 45)
     expect ann.get(record_path).body == record.body
   })
 }
@@ -68,8 +66,8 @@ test "a series' final bulletin releases its own deadlines, and no other type's" 
   with_server(() => {
     ann = open_center([alert_advisory, hourly_coastal])
     storm = neglected_storm(ann)
-    _ = ann.delete("{storm}/warnings/north")
-    _ = issue(ann, storm, final("coastal", "series").put("issued_at", today("09:00")))
+    _ = lift(ann, storm)
+    _ = issue(ann, storm, dated("09:00", final("coastal", "series")))
 
     record = ann.get(record_path)
     expect totals(ann) == Tally { on_time: 1, missing: 2, released: 8 }
@@ -87,7 +85,7 @@ test "a deadline is listed as released only if it had passed when the final was 
     storm = open_storm(ann, "Alfred", 45, 600)
     (logged, released) = each(("18:00", 0), ("18:01", 1))
     wait_until(logged)
-    _ = issue(ann, storm, final("advisory", "storm").put("issued_at", today("12:00")))
+    _ = issue(ann, storm, dated("12:00", final("advisory", "storm")))
     for _ in 0..2 {
       expect totals(ann) == Tally { on_time: 1, released }
       expect deadlines(ann.get(record_path), "lapses") == List.filled(released, "advisory 18:00")
@@ -100,10 +98,9 @@ test "a final bulletin from before a change releases its special" {
   with_server(() => {
     ann = open_center([alert_advisory, hourly_coastal])
     storm = open_storm(ann, "Alfred", 45, 600)
-    wait_until("09:30")
-    _ = ann.put("{storm}/warnings/north", `{"level": "watch"}`)
+    warn_at(ann, storm, "09:30", :watch)
     wait_until("10:30")
-    last = issue(ann, storm, final("advisory", "storm").put("issued_at", today("09:20")))
+    last = issue(ann, storm, dated("09:20", final("advisory", "storm")))
     expect last.json_at("met") == "[]"
 
     record = ann.get(record_path)
@@ -116,11 +113,10 @@ test "a final bulletin that meets one special releases the one that was waiting 
   with_server(() => {
     ann = open_center([alert_advisory, hourly_coastal])
     storm = open_storm(ann, "Alfred", 45, 600)
-    _ = ann.put("{storm}/warnings/north", `{"level": "watch"}`)
-    wait_until("09:30")
-    _ = ann.put("{storm}/warnings/south", `{"level": "watch"}`)
+    _ = warn(ann, storm, :watch)
+    warn_at(ann, storm, "09:30", :watch, "south")
     wait_until("10:30")
-    _ = issue(ann, storm, final("advisory", "storm").put("issued_at", today("09:20")))
+    _ = issue(ann, storm, dated("09:20", final("advisory", "storm")))
 
     record = ann.get(record_path)
     expect totals(ann) == Tally { on_time: 1, released: 1 }
@@ -132,12 +128,11 @@ test "ending a series keeps an overdue special on record, even if a later change
   with_server(() => {
     ann = open_center([alert_advisory, shipping])
     storm = open_storm(ann, "Alfred")
-    _ = ann.put("{storm}/warnings/north", `{"level": "watch"}`)
-    wait_until("11:00")
-    _ = ann.put("{storm}/warnings/north", `{"level": "warning"}`)
+    _ = warn(ann, storm, :watch)
+    warn_at(ann, storm, "11:00")
     set_rules([BulletinType { ..alert_advisory, id: "other" }, shipping])
 
-    backdated = final("advisory", "series").put("issued_at", "2027-03-01T10:30:00Z")
+    backdated = dated("10:30", final("advisory", "series"))
     expect issue(ann, storm, backdated).int_at("met.0.minutes_late") == 45
     expect deadlines(ann.get(record_path), "lapses") == ["special advisory 09:45"]
   })
@@ -151,7 +146,7 @@ test "a deadline that passed between the acceptance and its logging is in the re
     storm = offered_storm(log_in("chief"))
     wait_until("12:40")
     clock = each("11:30", "12:00")
-    expect accept(ann, storm, 1, clock).status() == 200
+    expect acknowledge(ann, storm, 1, today(clock)).status() == 200
 
     record = ann.get(record_path)
     expect totals(ann) == Tally { released: 1 }
@@ -174,8 +169,8 @@ test "a deadline that passed between the acceptance and its logging is in the re
         .finish()
 
     restart()
-    back = json.object().object("position", position(45, 600)).put("from_center", "nadi").finish()
-    expect not ann.post("{storm}/reopen", back).json_at("handovers.1").contains("accepted_at")
+    back = reopen(ann, storm, position(45, 600), from_center: "nadi")
+    expect not back.json_at("handovers.1").contains("accepted_at")
     expect ann.get(record_path).body == record.body
   })
 }
@@ -186,7 +181,7 @@ test "an acknowledgement releases a deadline only if it had passed when that was
     storm = offered_storm(ann)
     (logged, released) = each(("12:00", 0), ("12:01", 1))
     wait_until(logged)
-    expect accept(ann, storm, 1, "11:30").status() == 200
+    expect acknowledge(ann, storm, 1, today("11:30")).status() == 200
     wait_until("23:00")
     expect totals(ann) == Tally { released }
   })
@@ -203,7 +198,7 @@ test "a special is missing or released once, by its earliest change" {
 
     wait_until("11:30")
     (clock, status) = each(("10:00", "released"), ("10:45", "released"), ("10:46", "missing"))
-    expect accept(ann, storm, 1, clock).status() == 200
+    expect acknowledge(ann, storm, 1, today(clock)).status() == 200
     expect entries(ann) == ["{status} 10:45"]
   })
 }
@@ -222,7 +217,7 @@ test "no final releases an excused deadline, and an excuse passes over what's on
     wait_until("15:10")
     expect excuse(sue, storm, range("15:00")).int_at("count") == 1
     wait_until("15:15")
-    last = issue(ann, storm, final("advisory", "storm").put("issued_at", today("13:00")))
+    last = issue(ann, storm, dated("13:00", final("advisory", "storm")))
     expect last.text_at("met.0.due") == today("13:00")
     expect entries(ann)
       == ["late 11:00", "missing 12:00", "released 14:00", "excused 15:00 by 1, was missing"]
@@ -238,7 +233,7 @@ test "an acknowledgement doesn't release a deadline while it's excused" {
     storm = offered_storm(ann)
     wait_until("18:30")
     _ = excuse(sue, storm, range("12:00"))
-    expect accept(ann, storm, 1, "11:30").status() == 200
+    expect acknowledge(ann, storm, 1, today("11:30")).status() == 200
     expect entries(ann) == ["excused 12:00 by 1, was missing", "released 18:00"]
     expect refusal_of(excuse(sue, storm, range("18:00"))) == "409 nothing_to_excuse"
     expect revoke(sue, storm, 1).status() == 200
@@ -265,9 +260,9 @@ test "a deadline from after its type ended is released once its excuse is revoke
     if is_revoked_first { expect revoke(sue, storm, 1).status() == 200 }
     wait_until("12:20")
     if is_handover {
-      expect accept(ann, storm, 1, "11:00").status() == 200
+      expect acknowledge(ann, storm, 1, today("11:00")).status() == 200
     } else {
-      expect issue(ann, storm, dated("10:20").put("final_for", "storm")).status() == 201
+      expect issue(ann, storm, dated("10:20", final("advisory", "storm"))).status() == 201
     }
 
     wait_until("12:30")
@@ -299,12 +294,12 @@ test "it's released by what ended its own type, whatever ends the storm afterwar
     warn_at(ann, storm, "10:00")
     lift_at(ann, storm, "12:10")
     for type_id in ["advisory", "coastal"] { _ = excuse(sue, storm, range("12:00", none, type_id)) }
-    expect issue(ann, storm, dated("11:00", "coastal").put("final_for", "series")).status() == 201
+    expect issue(ann, storm, dated("11:00", final("coastal", "series"))).status() == 201
     expect revoke(sue, storm, 1).status() == 200 and revoke(sue, storm, 2).status() == 200
     expect entries(ann) == ["missing 12:00", "released 12:00"]
 
     wait_until(each("12:10", "12:20"))
-    expect accept(ann, storm, 1, "11:00").status() == 200
+    expect acknowledge(ann, storm, 1, today("11:00")).status() == 200
     _ = reopen_at(ann, storm, "13:00", 45)
     wait_until("18:10")
     _ = excuse(sue, storm, range("18:00"))

@@ -2,14 +2,14 @@
 import json
 import server/scenarios { TestClient }
 import /src/main { with_server }
-import /src/model { Tally }
+import /src/model { Level, Tally }
 import /src/rulebook { BulletinType }
 import /src/sudden { SpecialRule }
 import ./replies { changes, deadlines, record_path, totals }
 import ./rulebooks { advisory, alert_advisory, on_any_threat, shipping }
 import ./steps {
-  bulletin, final, issue, log_position, mistyped_storm, open_center, open_storm, position,
-  set_rules, special, today, wait_until,
+  bulletin, dated, final, issue, log_position, log_wind_at, mistyped_storm, open_center, open_storm,
+  position, set_rules, special, today, wait_until, warn, warn_at,
 }
 
 with scenarios
@@ -39,9 +39,8 @@ test "only a new or a higher warning is a sudden change" {
   with_server(() => {
     ann = open_center([alert_advisory, shipping])
     storm = open_storm(ann, "Alfred")
-    for (level, count) in [("watch", 3), ("watch", 2), ("warning", 3), ("watch", 2)] {
-      reply = ann.put("{storm}/warnings/north", json.object().put("level", level).finish())
-      expect reply.int_at("deadlines.size") == count
+    for (level, count) in [(Level.watch, 3), (:watch, 2), (:warning, 3), (:watch, 2)] {
+      expect warn(ann, storm, level).int_at("deadlines.size") == count
       _ = issue(ann, storm, special())
     }
   })
@@ -73,14 +72,13 @@ test "a second change doesn't postpone a special, and an earlier bulletin doesn'
   with_server(() => {
     ann = open_center([alert_advisory, shipping])
     storm = open_storm(ann, "Alfred")
-    _ = ann.put("{storm}/warnings/north", `{"level": "watch"}`)
-    wait_until("09:30")
-    worse = log_position(ann, storm, position(40, 0))
+    _ = warn(ann, storm, :watch)
+    worse = log_wind_at(ann, storm, "09:30", 40, land_km: 0)
     expect deadlines(worse)[0] == "special advisory 09:45"
     expect worse.json_at("deadlines.0.reasons") == `["new_warning","landfall"]`
 
-    earlier = issue(ann, storm, special().put("issued_at", "2027-03-01T09:29:00Z"))
-    expect earlier.text_at("met.0.due") == "2027-03-01T09:45:00.000Z"
+    earlier = issue(ann, storm, dated("09:29", special()))
+    expect earlier.text_at("met.0.due") == today("09:45")
     expect deadlines(ann.get(storm))[0] == "special advisory 10:15"
     wait_until("10:30")
     expect issue(ann, storm, special()).int_at("met.0.minutes_late") == 15
@@ -91,10 +89,9 @@ test "a special that went out on time is on time, even if it's logged after anot
   with_server(() => {
     ann = open_center([alert_advisory, shipping])
     storm = open_storm(ann, "Alfred")
-    _ = ann.put("{storm}/warnings/north", `{"level": "watch"}`)
-    wait_until("09:50")
-    _ = log_position(ann, storm, position(40, 0))
-    _ = issue(ann, storm, special().put("issued_at", "2027-03-01T09:40:00Z"))
+    _ = warn(ann, storm, :watch)
+    _ = log_wind_at(ann, storm, "09:50", 40, land_km: 0)
+    _ = issue(ann, storm, dated("09:40", special()))
     owed = ann.get(storm)
     wait_until("10:10")
     _ = issue(ann, storm, special())
@@ -111,7 +108,7 @@ test "a special that went out before its landfall was logged is on time" {
     storm = open_storm(ann, "Alfred", 45, 600)
     wait_until("09:15")
     _ = log_position(ann, storm, landfall("09:05"))
-    told = issue(ann, storm, special().put("issued_at", today(each("09:10", "09:05"))))
+    told = issue(ann, storm, dated(each("09:10", "09:05"), special()))
     expect deadlines(ann.get(storm)) == ["advisory 12:00"]
     expect told.text_at("met.0.due") == today("10:00")
     wait_until("10:15")
@@ -126,7 +123,7 @@ test "a special doesn't count for a landfall if it went out before it, or is log
     wait_until("09:15")
     (issued, is_logged_first) = each(("09:04", false), ("09:10", true))
     if not is_logged_first { _ = log_position(ann, storm, landfall("09:05")) }
-    expect issue(ann, storm, special().put("issued_at", today(issued))).json_at("met") == "[]"
+    expect issue(ann, storm, dated(issued, special())).json_at("met") == "[]"
     if is_logged_first { _ = log_position(ann, storm, landfall("09:05")) }
     expect deadlines(ann.get(storm)) == ["special advisory 10:00", "advisory 12:00"]
   })
@@ -136,11 +133,11 @@ test "a special that meets a deadline that it was shown covers no change that's 
   with_server(() => {
     ann = open_center([alert_advisory])
     storm = open_storm(ann, "Alfred", 45, 600)
-    _ = ann.put("{storm}/warnings/north", `{"level": "watch"}`)
+    _ = warn(ann, storm, :watch)
     wait_until("09:42")
     _ = log_position(ann, storm, landfall("09:35"))
     wait_until("09:43")
-    told = issue(ann, storm, special().put("issued_at", today("09:40")))
+    told = issue(ann, storm, dated("09:40", special()))
     expect told.int_at("met.size") == 1 and told.text_at("met.0.due") == today("09:45")
     owed = ann.get(storm)
     expect deadlines(owed)[0] == "special advisory 10:27"
@@ -152,12 +149,11 @@ test "a special covers the positions that were observed by its time, and other c
   with_server(() => {
     ann = open_center([alert_advisory])
     storm = open_storm(ann, "Alfred", 45, 600)
-    wait_until("09:12")
-    _ = ann.put("{storm}/warnings/north", `{"level": "watch"}`)
+    warn_at(ann, storm, "09:12", :watch)
     wait_until("09:15")
     _ = log_position(ann, storm, landfall("09:05"))
     _ = log_position(ann, storm, position(80, 0).put("observed_at", today("09:11")))
-    told = issue(ann, storm, special().put("issued_at", today("09:10")))
+    told = issue(ann, storm, dated("09:10", special()))
     expect told.text_at("met.0.due") == today("10:00")
     owed = ann.get(storm)
     expect deadlines(owed)[0] == "special advisory 09:57"
@@ -172,7 +168,7 @@ test "a final bulletin that went out before its landfall was logged meets the sp
     wait_until("09:15")
     _ = log_position(ann, storm, landfall("09:05"))
     wait_until("10:15")
-    _ = issue(ann, storm, final("advisory", "storm").put("issued_at", today("09:10")))
+    _ = issue(ann, storm, dated("09:10", final("advisory", "storm")))
     expect totals(ann) == Tally { on_time: 1 }
   })
 }
@@ -184,8 +180,7 @@ fn routine_and_special() -> json.Writer { bulletin("advisory").put("also_special
 // Opens a storm at 09:00, and logs a surge to 80 knots at `clock`.
 fn surging_storm(ann: TestClient, clock: Str) -> Text {
   storm = open_storm(ann, "Alfred", 45, 600)
-  wait_until(clock)
-  _ = log_position(ann, storm, position(80, 600))
+  _ = log_wind_at(ann, storm, clock, 80)
   storm
 }
 

@@ -1,8 +1,10 @@
-// What a scene can do to the server.
+// What a scene can do to the server. Most steps send one request and return its reply. One whose
+// name ends in `_at` first waits for that time, and expects the request to be accepted.
 import json
 import time
 import server/scenarios { anonymous, as_user, kill, Reply, start, TestClient, wait }
 import /src/area { Neighbor }
+import /src/model { Level }
 import /src/rulebook { BulletinType, Rulebook }
 import ./rulebooks { nadi, reunion }
 
@@ -73,9 +75,22 @@ pub fn position(wind_kt: Int, land_km: Int, longitude: Int = 150) -> json.Writer
     .put("land_km", land_km)
 }
 
-pub fn post_storm(client: TestClient, name: Str, take place: json.Writer) -> Reply {
-  storm = json.object().put("name", name).put("season", "2026-27").object("position", place)
-  client.post("/storms", storm.finish())
+pub fn post_storm(
+  client: TestClient,
+  name: Str,
+  take place: json.Writer,
+  season: Str = "2026-27",
+  from_center: Text? = none,
+) -> Reply {
+  client.post(
+    "/storms",
+    opening(place, from_center).put("name", name).put("season", season).finish(),
+  )
+}
+
+fn opening(take place: json.Writer, from_center: Text?) -> json.Writer {
+  body = json.object().object("position", place)
+  body.put("from_center", from_center else return body)
 }
 
 // Returns the new storm's path.
@@ -83,28 +98,71 @@ pub fn open_storm(client: TestClient, name: Str, wind_kt: Int = 40, land_km: Int
   "/storms/{post_storm(client, name, position(wind_kt, land_km)).text_at("id")}"
 }
 
-pub fn reopen_at(client: TestClient, storm: Str, clock: Str, wind_kt: Int) -> Reply {
+pub fn rename(client: TestClient, storm: Str, name: Str) -> Reply {
+  client.put("{storm}/name", json.object().put("name", name).finish())
+}
+
+pub fn reopen(
+  client: TestClient,
+  storm: Str,
+  take place: json.Writer,
+  from_center: Text? = none,
+) -> Reply {
+  client.post("{storm}/reopen", opening(place, from_center).finish())
+}
+
+pub fn reopen_at(
+  client: TestClient,
+  storm: Str,
+  clock: Str,
+  wind_kt: Int,
+  land_km: Int = 600,
+) -> Reply {
   wait_until(clock)
-  client.post("{storm}/reopen", json.object().object("position", position(wind_kt, 600)).finish())
+  reply = reopen(client, storm, position(wind_kt, land_km))
+  expect reply.status() == 200
+  reply
 }
 
 pub fn log_position(client: TestClient, storm: Str, take place: json.Writer) -> Reply {
   client.post("{storm}/positions", place.finish())
 }
 
-pub fn log_wind_at(client: TestClient, storm: Str, clock: Str, wind_kt: Int) -> Reply {
+pub fn log_wind_at(
+  client: TestClient,
+  storm: Str,
+  clock: Str,
+  wind_kt: Int,
+  land_km: Int = 600,
+) -> Reply {
   wait_until(clock)
-  log_position(client, storm, position(wind_kt, 600))
+  reply = log_position(client, storm, position(wind_kt, land_km))
+  expect reply.status() == 201
+  reply
 }
 
-pub fn warn_at(client: TestClient, storm: Str, clock: Str) {
+pub fn warn(client: TestClient, storm: Str, level: Level = :warning, zone: Str = "north") -> Reply {
+  client.put("{storm}/warnings/{zone}", json.object().put("level", level.name).finish())
+}
+
+pub fn warn_at(
+  client: TestClient,
+  storm: Str,
+  clock: Str,
+  level: Level = :warning,
+  zone: Str = "north",
+) {
   wait_until(clock)
-  expect client.put("{storm}/warnings/north", `{"level": "warning"}`).status() == 200
+  expect warn(client, storm, level, zone).status() == 200
+}
+
+pub fn lift(client: TestClient, storm: Str, zone: Str = "north") -> Reply {
+  client.delete("{storm}/warnings/{zone}")
 }
 
 pub fn lift_at(client: TestClient, storm: Str, clock: Str) {
   wait_until(clock)
-  expect client.delete("{storm}/warnings/north").status() == 200
+  expect lift(client, storm).status() == 200
 }
 
 // ## Bulletins
@@ -115,8 +173,8 @@ pub fn special() -> json.Writer { bulletin("advisory").put("kind", "special") }
 
 pub fn final(type_id: Str, scope: Str) -> json.Writer { bulletin(type_id).put("final_for", scope) }
 
-pub fn dated(clock: Str, type_id: Str = "advisory") -> json.Writer {
-  bulletin(type_id).put("issued_at", today(clock))
+pub fn dated(clock: Str, take body: json.Writer = bulletin("advisory")) -> json.Writer {
+  body.put("issued_at", today(clock))
 }
 
 pub fn issue(
@@ -127,24 +185,29 @@ pub fn issue(
   client.post("{storm}/bulletins", body.finish())
 }
 
+pub fn correct(client: TestClient, storm: Str, number: Int) -> Reply {
+  client.post("{storm}/bulletins/{number}/corrections", `{"reason": "A typo."}`)
+}
+
 // ## Handovers
 
 pub fn offer(client: TestClient, storm: Str, center: Str) -> Reply {
   client.post("{storm}/handovers", json.object().put("center", center).finish())
 }
 
-pub fn acknowledge(client: TestClient, storm: Str, number: Int) -> Reply {
-  client.post("{storm}/handovers/{number}/acknowledge", `{"contact": "Mere"}`)
+pub fn cancel(client: TestClient, storm: Str, number: Int) -> Reply {
+  client.post("{storm}/handovers/{number}/cancel", "")
 }
 
-// `clock` is a time of the first day, such as "09:30" or "09:30:40".
-fn accepted_at(clock: Str) -> json.Writer {
-  seconds = if clock.size > 5 { "" } else { ":00" }
-  json.object().put("contact", "Mere").put("accepted_at", "2027-03-01T{clock}{seconds}Z")
-}
-
-pub fn accept(client: TestClient, storm: Str, number: Int, clock: Str) -> Reply {
-  client.post("{storm}/handovers/{number}/acknowledge", accepted_at(clock).finish())
+pub fn acknowledge(
+  client: TestClient,
+  storm: Str,
+  number: Int,
+  accepted_at: Text? = none,
+) -> Reply {
+  var body = json.object().put("contact", "Mere")
+  if accepted_at is some(moment) { body = body.put("accepted_at", moment) }
+  client.post("{storm}/handovers/{number}/acknowledge", body.finish())
 }
 
 // ## Excuses
@@ -171,10 +234,8 @@ pub fn revoke(client: TestClient, storm: Str, number: Int) -> Reply {
 // Opens a storm at 09:00. A wind of 145 knots is typed for 45 at 09:30, and put right at 09:31.
 pub fn mistyped_storm(ann: TestClient) -> Text {
   storm = open_storm(ann, "Alfred", 45, 600)
-  wait_until("09:30")
-  _ = log_position(ann, storm, position(145, 150))
-  wait_until("09:31")
-  _ = log_position(ann, storm, position(45, 150))
+  _ = log_wind_at(ann, storm, "09:30", 145, land_km: 150)
+  _ = log_wind_at(ann, storm, "09:31", 45, land_km: 150)
   storm
 }
 

@@ -1,20 +1,18 @@
 // Opening, naming, following and reopening storms.
-import json
 import server/scenarios
 import /src/main { with_server }
-import ./replies { deadlines, totals }
+import ./replies { deadlines, refusal_of, totals }
 import ./rulebooks { advisory, paced_types }
 import ./steps {
-  acknowledge, final, issue, log_in, log_position, offer, open_center, open_storm, position,
-  post_storm, wait_until,
+  acknowledge, final, issue, lift, log_in, log_position, offer, open_center, open_storm, position,
+  post_storm, rename, reopen, today, wait_until, warn,
 }
 
 with scenarios
 
 test "a new storm owes the bulletins that its position calls for" {
   with_server(() => {
-    expect post_storm(log_in("chief"), "Alfred", position(40, 900)).text_at("error")
-      == "no_rulebook"
+    expect refusal_of(post_storm(log_in("chief"), "Alfred", position(40, 900))) == "409 no_rulebook"
 
     ann = open_center(paced_types)
     expect deadlines(ann.get(open_storm(ann, "Alfred"))) == ["advisory 12:00"]
@@ -24,9 +22,8 @@ test "a new storm owes the bulletins that its position calls for" {
     expect ann.get("/storms").text_at("storms.0.name") == "Bianca"
     expect ann.get("/storms/none").status() == 404
     expect post_storm(ann, "Carl", position(301, 0)).status() == 400
-    expect post_storm(ann, "Carl", position(40, 0).put("observed_at", "2027-03-01T09:30:00Z"))
-        .text_at("error")
-      == "in_the_future"
+    expect refusal_of(post_storm(ann, "Carl", position(40, 0).put("observed_at", today("09:30"))))
+      == "400 in_the_future"
   })
 }
 
@@ -35,9 +32,9 @@ test "a season has only one storm of each name" {
     ann = open_center(paced_types)
     _ = open_storm(ann, "Alfred")
     depression = open_storm(ann, "05F")
-    expect post_storm(ann, "ALFRED", position(40, 900)).text_at("error") == "name_taken"
-    expect ann.put("{depression}/name", `{"name": "alfred"}`).text_at("error") == "name_taken"
-    expect ann.put("{depression}/name", `{"name": "Bianca"}`).text_at("name") == "Bianca"
+    expect refusal_of(post_storm(ann, "ALFRED", position(40, 900))) == "409 name_taken"
+    expect refusal_of(rename(ann, depression, "alfred")) == "409 name_taken"
+    expect rename(ann, depression, "Bianca").text_at("name") == "Bianca"
   })
 }
 
@@ -70,7 +67,7 @@ test "a position that's logged out of order only fills in the track" {
     stale = position(100, 0).put("observed_at", "2027-03-01T16:00:00+10:00")
     expect deadlines(log_position(ann, storm, stale)) == ["advisory 12:00"]
     track = ann.get("{storm}/positions")
-    expect track.text_at("positions.0.observed_at") == "2027-03-01T06:00:00.000Z"
+    expect track.text_at("positions.0.observed_at") == today("06:00")
     expect track.int_at("positions.1.wind_kt") == 40
     expect track.text_at("positions.1.logged_by") == "ann"
   })
@@ -80,16 +77,15 @@ test "the highest warning in force sets the cycle" {
   with_server(() => {
     ann = open_center(paced_types)
     storm = open_storm(ann, "Alfred")
-    (watch, warning) = (`{"level": "watch"}`, `{"level": "warning"}`)
-    expect deadlines(ann.put("{storm}/warnings/north", watch)) == ["advisory 12:00"]
-    expect deadlines(ann.put("{storm}/warnings/south", warning)) == ["advisory 10:00"]
-    expect ann.put("{storm}/warnings/west", watch).int_at("deadlines.0.every_minutes") == 60
+    expect deadlines(warn(ann, storm, :watch)) == ["advisory 12:00"]
+    expect deadlines(warn(ann, storm, :warning, "south")) == ["advisory 10:00"]
+    expect warn(ann, storm, :watch, "west").int_at("deadlines.0.every_minutes") == 60
 
-    lifted = ann.delete("{storm}/warnings/south")
+    lifted = lift(ann, storm, "south")
     expect lifted.int_at("deadlines.0.every_minutes") == 360
     expect deadlines(lifted) == ["advisory 10:00"]
     expect lifted.json_at("warnings") == `{"north":"watch","west":"watch"}`
-    expect ann.delete("{storm}/warnings/south").status() == 404
+    expect lift(ann, storm, "south").status() == 404
   })
 }
 
@@ -101,16 +97,16 @@ test "a storm that comes back goes on from its last number, and owed nothing mea
     storm = open_storm(ann, "Alfred")
     _ = issue(ann, storm)
     _ = offer(ann, storm, "nadi")
-    back = json.object().object("position", position(50, 900)).put("from_center", "nadi").finish()
-    expect ann.post("{storm}/reopen", back).text_at("error") == "storm_open"
+    back = position(50, 900)
+    expect refusal_of(reopen(ann, storm, back, from_center: "nadi")) == "409 storm_open"
     _ = acknowledge(ann, storm, 1)
 
     wait_until("15:00", day: 2)
-    expect ann.post("{storm}/reopen", back.replace("nadi", "miami")).status() == 409
-    reopened = ann.post("{storm}/reopen", back)
+    expect reopen(ann, storm, back, from_center: "miami").status() == 409
+    reopened = reopen(ann, storm, back, from_center: "nadi")
     expect deadlines(reopened) == ["advisory 18:00"]
     expect reopened.text_at("handovers.1.status") == "received"
-    expect acknowledge(ann, storm, each(1, 2)).text_at("error") == "not_pending"
+    expect refusal_of(acknowledge(ann, storm, each(1, 2))) == "409 not_pending"
     expect issue(ann, storm).int_at("number") == 2
     expect totals(ann).missing == 0
   })
@@ -121,9 +117,7 @@ test "a storm can't be reopened at a position that's older than its last" {
     ann = open_center(paced_types)
     storm = open_storm(ann, "Alfred")
     _ = issue(ann, storm, final("advisory", "storm"))
-    stale = position(40, 900).put("observed_at", "2027-03-01T08:59:00Z")
-    expect ann.post("{storm}/reopen", json.object().object("position", stale).finish())
-        .text_at("error")
-      == "stale_position"
+    stale = position(40, 900).put("observed_at", today("08:59"))
+    expect refusal_of(reopen(ann, storm, stale)) == "409 stale_position"
   })
 }

@@ -1,5 +1,4 @@
 // Which winds a surge is measured from.
-import json
 import server/scenarios { TestClient, wait }
 import /src/main { with_server }
 import /src/rulebook { BulletinType, Condition }
@@ -57,8 +56,7 @@ test "a surge that has had its special calls for no other when the storm is reop
     _ = log_position(ann, storm, position(70, 900))
     _ = issue(ann, storm, special())
     _ = issue(ann, storm, final("advisory", "storm"))
-    wait_until("15:00")
-    _ = ann.post("{storm}/reopen", json.object().object("position", position(70, 900)).finish())
+    _ = reopen_at(ann, storm, "15:00", 70, land_km: 900)
 
     expect deadlines(log_position(ann, storm, position(99, 900)))
       == ["advisory 18:00", "shipping 00:00"]

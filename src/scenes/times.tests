@@ -1,11 +1,10 @@
 // The times that a request can have.
-import json
 import server/scenarios
 import /src/main { with_server }
 import ./rulebooks { advisory, coastal }
 import ./steps {
-  bulletin, excuse, issue, log_position, offered_storm, open_storm, open_supervised_center,
-  position, post_storm, range, wait_until,
+  acknowledge, bulletin, excuse, issue, log_position, offered_storm, open_storm,
+  open_supervised_center, position, post_storm, range, reopen, wait_until,
 }
 
 with scenarios
@@ -40,14 +39,12 @@ test "every field for a time takes just those that RFC 3339 can show in UTC" {
       ("9999-12-31T23:59:59-23:59", false),
     ] {
       place = position(45, 600).put("observed_at", sent)
-      reopening = json.object().object("position", place).finish()
-      answer = json.object().put("contact", "Mere").put("accepted_at", sent).finish()
       for (field, reply) in [
         ("observed_at", post_storm(ann, "Bianca", place)),
         ("observed_at", log_position(ann, storm, place)),
-        ("observed_at", ann.post("{storm}/reopen", reopening)),
+        ("observed_at", reopen(ann, storm, place)),
         ("issued_at", issue(ann, storm, bulletin("advisory").put("issued_at", sent))),
-        ("accepted_at", ann.post("{storm}/handovers/1/acknowledge", answer)),
+        ("accepted_at", acknowledge(ann, storm, 1, sent)),
         (
           "due",
           excuse(sue, storm, bulletin("advisory").put("due", sent).put("reason", "A drill.")),
