@@ -61,7 +61,7 @@ test "an on-time bulletin that's logged after the storm worsens meets the deadli
   })
 }
 
-test "it meets nothing if it was too early then, or that deadline is over half of the new cycle away" {
+test "a bulletin doesn't meet a new deadline if it was too early, or that's over half a cycle away" {
   with_server(() => {
     ann = open_center([when_severe(advisory, every_minutes: 15)])
     storm = open_storm(ann, "Alfred", 45, 600)

@@ -334,7 +334,7 @@ test "a special that was called off is owed again, if that's revoked by its dead
   })
 }
 
-test "it's owed alongside newer changes, and a special that went out meanwhile doesn't meet it" {
+test "a special that's owed again joins newer changes, and isn't met by one issued meanwhile" {
   with_server(() => {
     (ann, sue) = open_supervised_center([quickening_advisory])
     storm = called_off_storm(ann, sue)
@@ -345,7 +345,7 @@ test "it's owed alongside newer changes, and a special that went out meanwhile d
   })
 }
 
-test "it's too late to revoke once the special's deadline has passed, or its type has ended" {
+test "a revocation is too late once the special's deadline has passed, or its type has ended" {
   with_server(() => {
     (ann, sue) = open_supervised_center([quickening_advisory])
     storm = called_off_storm(ann, sue)

@@ -83,7 +83,7 @@ test "a series' final bulletin can't be dated before its own last one, but can b
   })
 }
 
-test "nor can it be dated before a bulletin from before its type ended and started again" {
+test "a series' final can't be dated before a bulletin from before its type started again" {
   with_server(() => {
     ann = open_center([advisory, coastal])
     storm = open_storm(ann, "Alfred", 45, 600)

@@ -47,7 +47,10 @@ fn draw<T: Copy>(edit rng: random.Rng, items: [T]) -> T {
   rng.choice(items) else panic("there's something to draw")
 }
 
-test "it agrees through a long and busy history too" (edition: Edition, seed: u64) {
+test "the server agrees with the model through a long and busy history" (
+  edition: Edition,
+  seed: u64,
+) {
   set_time_limit(5m)
   var rng = random.new(seed)
   compare_with_model(edition, List.filled_by(160, _ => draw_step(edit rng)))
@@ -75,7 +78,10 @@ fn draw_step_for_specials(edit rng: random.Rng) -> Step {
   }
 }
 
-test "it agrees while specials are called off and owed again" (edition: Edition, seed: u64) {
+test "the server agrees with the model while specials are called off and owed again" (
+  edition: Edition,
+  seed: u64,
+) {
   set_time_limit(5m)
   var rng = random.new(seed)
   compare_with_model(edition, List.filled_by(120, _ => draw_step_for_specials(edit rng)))
@@ -92,7 +98,10 @@ fn draw_step_for_handovers(edit rng: random.Rng) -> Step {
   }
 }
 
-test "it agrees while acknowledgements are logged late" (edition: Edition, seed: u64) {
+test "the server agrees with the model while acknowledgements are logged late" (
+  edition: Edition,
+  seed: u64,
+) {
   set_time_limit(5m)
   var rng = random.new(seed)
   compare_with_model(edition, List.filled_by(120, _ => draw_step_for_handovers(edit rng)))
@@ -116,7 +125,10 @@ fn draw_step_for_endings(edit rng: random.Rng) -> Step {
   }
 }
 
-test "it agrees while excuses are revoked around late endings" (edition: Edition, seed: u64) {
+test "the server agrees with the model while excuses are revoked around late endings" (
+  edition: Edition,
+  seed: u64,
+) {
   set_time_limit(5m)
   var rng = random.new(seed)
   compare_with_model(edition, List.filled_by(120, _ => draw_step_for_endings(edit rng)))
@@ -136,7 +148,10 @@ fn draw_step_for_allowances(edit rng: random.Rng) -> Step {
   }
 }
 
-test "it agrees while bulletins are logged late" (edition: Edition, seed: u64) {
+test "the server agrees with the model while bulletins are logged late" (
+  edition: Edition,
+  seed: u64,
+) {
   set_time_limit(5m)
   var rng = random.new(seed)
   compare_with_model(edition, List.filled_by(120, _ => draw_step_for_allowances(edit rng)))

@@ -287,7 +287,7 @@ test "a deadline from after its type ended is released once its excuse is revoke
   })
 }
 
-test "it's released by what ended its own type, whatever ends the storm afterward" {
+test "a deadline is released by what ended its own type, whatever ends the storm afterward" {
   with_server(() => {
     (ann, sue) = open_supervised_center([advisory, coastal])
     storm = offered_storm(ann)
