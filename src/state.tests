@@ -5,6 +5,7 @@ import ./area { Neighbor }
 import ./minutes { moment_of }
 import ./position { Stamp }
 import ./rulebook { BulletinType, Condition }
+import ./samples { fix }
 import ./sudden { SpecialRule }
 
 const six_hourly = Rulebook {
@@ -32,14 +33,7 @@ test "only a supervisor changes the rulebook" {
 
 const stamp = Stamp { by: "ann", at: 0 }
 
-const far_out = Position {
-  observed_at: 0,
-  latitude: 0,
-  longitude: 0,
-  wind_kt: 40,
-  land_km: 900,
-  logged: stamp,
-}
+const far_out = fix(0, 40)
 
 const advisory = Issue { bulletin_type: "advisory", issued_at: 360, logged: stamp }
 
@@ -359,9 +353,8 @@ test "no position calls for a special for a surge that was complete before its t
   var rng = random.new(seed), state = center(), winds: List<Int> = [far_out.wind_kt]
   var old_count = 1  // of the winds from before the coastal type last started
   for now in 361..500 {
-    logged = Stamp { by: "ann", at: now }
-    position = Position { ..far_out, observed_at: now, wind_kt: 30 + 10 * rng.below(6), logged }
-    issue = Issue { ..advisory, issued_at: now, logged }
+    position = fix(now, 30 + 10 * rng.below(6))
+    issue = Issue { ..advisory, issued_at: now, logged: position.logged }
     match rng.below(8) {
       0 => state.set_rulebook(draw_coastal_rules(edit rng), now)
       1..=2 => state.set_warning("a", "north", :watch, now)

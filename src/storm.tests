@@ -4,12 +4,9 @@ import random
 import ./area { Neighbor }
 import ./bulletin { Met }
 import ./rulebook { BulletinType, Condition, FasterCycle, Kilometers, Knots }
+import ./samples { draw, fix }
 import ./special { Call }
 import ./sudden { SpecialRule }
-
-fn draw<T: Copy>(edit rng: random.Rng, items: [T]) -> T {
-  rng.choice(items) else panic("there's something to draw")
-}
 
 fn draw_rules(edit rng: random.Rng) -> Rulebook {
   cycles = [10, 25, 40, 60, 90, 180]
@@ -36,11 +33,6 @@ fn draw_rules(edit rng: random.Rng) -> Rulebook {
   }
 
   Rulebook { bulletin_types: [advisory] }
-}
-
-fn fix(now: Minute, wind_kt: Knots, land_km: Kilometers) -> Position {
-  logged = Stamp { by: "ann", at: now }
-  Position { observed_at: now, latitude: 0, longitude: 0, wind_kt, land_km, logged }
 }
 
 // One storm, with what the rest of the center keeps for it.

@@ -1,12 +1,6 @@
-import ./position { Stamp }
-import ./rulebook { Knots }
+import ./samples { fix }
 
 const rule = SpecialRule { within_minutes: 60, wind_rise_kt: 30, wind_fall_kt: 40 }
-
-fn fix(minute: Int, wind_kt: Knots) -> Position {
-  logged = Stamp { by: "ann", at: minute }
-  Position { observed_at: minute, latitude: 0, longitude: 0, wind_kt, land_km: 900, logged }
-}
 
 test "a change counts from the lowest or highest wind in the window" {
   track = [fix(0, 50), fix(360, 45), fix(720, 70)]

@@ -2,6 +2,7 @@
 import random
 import server/scenarios
 import /src/model { Level }
+import /src/samples { draw }
 import ./history {
   compare_with_model, Delay, Edition, Kind, Pause, Place, Reach, Sector, Step, Strength, TypeId,
   Which, Zone,
@@ -41,10 +42,6 @@ fn draw_step(edit rng: random.Rng) -> Step {
     60..=64 => :revoke(which, draw(edit rng, [0, 0, 0, 1, 2, 3]))
     else => :reopen(which, draw(edit rng, Strength.all))
   }
-}
-
-fn draw<T: Copy>(edit rng: random.Rng, items: [T]) -> T {
-  rng.choice(items) else panic("there's something to draw")
 }
 
 test "the server agrees with the model through a long and busy history" (

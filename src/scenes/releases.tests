@@ -7,9 +7,9 @@ import /src/rulebook { BulletinType }
 import ./replies { changes, clock_of, deadlines, entries, record_path, refusal_of, totals }
 import ./rulebooks { advisory, alert_advisory, coastal, shipping, when_severe }
 import ./steps {
-  acknowledge, dated, excuse, final, issue, lift, lift_at, log_in, log_position, offer,
-  offered_storm, open_center, open_storm, open_supervised_center, position, range, reopen,
-  reopen_at, restart, revoke, set_rules, special, today, wait_until, warn, warn_at,
+  acknowledge, dated, excuse, final, issue, lift_at, log_in, log_position, offer, offered_storm,
+  open_center, open_storm, open_supervised_center, position, range, reopen, reopen_at, restart,
+  revoke, set_rules, special, today, wait_until, warn_at,
 }
 
 with scenarios
@@ -66,7 +66,7 @@ test "a series' final bulletin releases its own deadlines, and no other type's" 
   with_server(() => {
     ann = open_center([alert_advisory, hourly_coastal])
     storm = neglected_storm(ann)
-    _ = lift(ann, storm)
+    lift_at(ann, storm, "18:05")
     _ = issue(ann, storm, dated("09:00", final("coastal", "series")))
 
     record = ann.get(record_path)
@@ -113,7 +113,7 @@ test "a final bulletin that meets one special releases the one that was waiting 
   with_server(() => {
     ann = open_center([alert_advisory, hourly_coastal])
     storm = open_storm(ann, "Alfred", 45, 600)
-    _ = warn(ann, storm, :watch)
+    warn_at(ann, storm, "09:00", :watch)
     warn_at(ann, storm, "09:30", :watch, "south")
     wait_until("10:30")
     _ = issue(ann, storm, dated("09:20", final("advisory", "storm")))
@@ -128,7 +128,7 @@ test "ending a series keeps an overdue special on record, even if a later change
   with_server(() => {
     ann = open_center([alert_advisory, shipping])
     storm = open_storm(ann, "Alfred")
-    _ = warn(ann, storm, :watch)
+    warn_at(ann, storm, "09:00", :watch)
     warn_at(ann, storm, "11:00")
     set_rules([BulletinType { ..alert_advisory, id: "other" }, shipping])
 

@@ -72,7 +72,7 @@ test "a second change doesn't postpone a special, and an earlier bulletin doesn'
   with_server(() => {
     ann = open_center([alert_advisory, shipping])
     storm = open_storm(ann, "Alfred")
-    _ = warn(ann, storm, :watch)
+    warn_at(ann, storm, "09:00", :watch)
     worse = log_wind_at(ann, storm, "09:30", 40, land_km: 0)
     expect deadlines(worse)[0] == "special advisory 09:45"
     expect worse.json_at("deadlines.0.reasons") == `["new_warning","landfall"]`
@@ -89,7 +89,7 @@ test "a special that went out on time is on time, even if it's logged after anot
   with_server(() => {
     ann = open_center([alert_advisory, shipping])
     storm = open_storm(ann, "Alfred")
-    _ = warn(ann, storm, :watch)
+    warn_at(ann, storm, "09:00", :watch)
     _ = log_wind_at(ann, storm, "09:50", 40, land_km: 0)
     _ = issue(ann, storm, dated("09:40", special()))
     owed = ann.get(storm)
@@ -133,7 +133,7 @@ test "a special that meets a deadline that it was shown covers no change that's 
   with_server(() => {
     ann = open_center([alert_advisory])
     storm = open_storm(ann, "Alfred", 45, 600)
-    _ = warn(ann, storm, :watch)
+    warn_at(ann, storm, "09:00", :watch)
     wait_until("09:42")
     _ = log_position(ann, storm, landfall("09:35"))
     wait_until("09:43")
