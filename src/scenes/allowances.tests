@@ -148,3 +148,22 @@ test "a bulletin gains no allowance from its type ending and starting again" {
       == today("12:00")
   })
 }
+
+test "a bulletin from before its type started again is held to the allowance that it started with" {
+  with_server(() => {
+    generous = BulletinType { ..coastal, early_minutes: 120 }
+    ann = open_center([advisory, generous])
+    storm = open_storm(ann, "Alfred", 45, 600)
+    warn_at(ann, storm, "10:00")
+    wait_until("11:05")
+    set_rules([advisory, BulletinType { ..coastal, early_minutes: 30 }])
+    lift_at(ann, storm, "11:10")
+    expect issue(ann, storm, final("coastal", "series")).status() == 201
+    warn_at(ann, storm, "11:20")
+    wait_until("11:25")
+    set_rules([advisory, generous])
+    restart()
+    expect issue(ann, storm, dated("11:00", bulletin("coastal"))).json_at("met") == "[]"
+    expect issue(ann, storm, bulletin("coastal")).text_at("met.0.due") == today("12:00")
+  })
+}

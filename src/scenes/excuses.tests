@@ -6,7 +6,7 @@ import /src/main { with_server }
 import /src/model { Tally }
 import /src/rulebook { BulletinType }
 import ./replies { changes, deadlines, entries, record_path, refusal_of, totals }
-import ./rulebooks { alert_advisory, when_severe }
+import ./rulebooks { advisory, alert_advisory, coastal, when_severe }
 import ./steps {
   bulletin, dated, excuse, final, issue, log_in, log_position, log_wind_at, mistyped_storm,
   open_storm, open_supervised_center, position, range, reopen_at, restart, revoke, set_rules,
@@ -188,6 +188,23 @@ test "when two excuses race a late bulletin, the deadline is excused just once" 
   })
 }
 
+test "a bulletin is late for the overdue deadline that an excuse leaves behind" {
+  with_server(() => {
+    (ann, sue) = open_supervised_center([BulletinType { ..advisory, every_minutes: 60 }, coastal])
+    storm = open_storm(ann, "Alfred", 45, 600)
+    wait_until("10:00")
+    _ = issue(ann, storm)
+    wait_until("12:05")
+    expect excuse(sue, storm, range("12:00")).int_at("count") == 1
+    restart()
+
+    wait_until("12:10")
+    late = issue(ann, storm)
+    expect late.text_at("met.0.due") == today("11:00") and late.int_at("met.0.minutes_late") == 70
+    expect deadlines(ann.get(storm)) == ["advisory 13:00"]
+  })
+}
+
 // ## Specials
 
 test "a mistyped wind's special is called off, and its routine deadline excused once it has passed" {
@@ -248,6 +265,23 @@ test "an excuse doesn't cover a later special, even one that's due in the same m
     wait_until("10:05")
     _ = issue(ann, storm, special())
     expect entries(ann) == ["late 10:00", "excused 10:00 by 1, was upcoming"]
+  })
+}
+
+test "calling off part of a special can leave a change that's overdue" {
+  with_server(() => {
+    (ann, sue) = open_supervised_center([advisory, coastal])
+    storm = open_storm(ann, "Alfred", 45, 600)
+    _ = log_wind_at(ann, storm, "09:15", 75)
+    _ = log_wind_at(ann, storm, "09:20", 105)
+    wait_until("10:10")
+    expect excuse(sue, storm, specials("10:00")).int_at("count") == 1
+    restart()
+
+    owed = ann.get(storm)
+    expect deadlines(owed) == ["special advisory 10:05", "advisory 12:00"]
+    expect owed.json_at("deadlines.0.is_overdue") == "true"
+    expect totals(ann) == Tally { missing: 1, excused: 1 }
   })
 }
 
@@ -386,5 +420,26 @@ test "a revocation that's too late for a special leaves the excuse's past lapses
     wait_until("11:01")
     expect refusal_of(revoke(sue, storm, 1)) == "409 too_late"
     expect totals(ann) == Tally { excused: 2 }
+  })
+}
+
+test "a special that's owed again goes to its type's new desk, and what's missing again doesn't" {
+  with_server(() => {
+    (ann, sue) = open_supervised_center([advisory, coastal])
+    storm = open_storm(ann, "Alfred", 45, 600)
+    _ = log_wind_at(ann, storm, "12:05", 75)
+    wait_until("12:10")
+    for body in [range("12:00"), specials("12:50")] {
+      expect excuse(sue, storm, body).status() == 201
+    }
+
+    wait_until("12:15")
+    set_rules([BulletinType { ..advisory, desk: "night" }, coastal])
+    wait_until("12:20")
+    for number in 1..=2 { expect revoke(sue, storm, number).status() == 200 }
+    restart()
+
+    expect deadlines(ann.get("/desks/night")) == ["special advisory 12:50", "advisory 18:00"]
+    expect entries(ann) == ["missing 12:00"] and totals(ann, "public") == Tally { missing: 1 }
   })
 }

@@ -1,11 +1,12 @@
 // What a final bulletin ends, and how it can be dated. releases.tests has what it releases.
-import server/scenarios
+import server/scenarios { move_clock }
 import /src/main { with_server }
 import ./replies { deadlines, refusal_of }
 import ./rulebooks { advisory, alert_advisory, coastal, paced_types, shipping }
 import ./steps {
-  bulletin, correct, dated, final, issue, lift_at, log_position, log_wind_at, open_center,
-  open_storm, position, restart, set_rules, today, wait_until, warn, warn_at,
+  acknowledge, bulletin, correct, dated, final, issue, lift_at, log_position, log_wind_at, offer,
+  open_center, open_storm, position, post_storm, reopen_at, restart, set_rules, today, wait_until,
+  warn, warn_at,
 }
 
 with scenarios
@@ -105,5 +106,21 @@ test "a series' final can't be dated before a bulletin from before its type star
     in_order = issue(ann, storm, dated("12:00", last))
     expect in_order.int_at("number") == 3 and in_order.text_at("met.0.due") == today("12:00")
     expect in_order.int_at("met.0.minutes_late") == 0
+  })
+}
+
+test "a storm's final can't be dated before it was first opened, even if the clock is set back" {
+  with_server(() => {
+    ann = open_center([advisory])
+    opened = post_storm(ann, "Alfred", position(45, 600).put("observed_at", today("07:00")))
+    storm = "/storms/{opened.text_at("id")}"
+    move_clock(-1h)
+    _ = offer(ann, storm, "nadi")
+    expect acknowledge(ann, storm, 1).status() == 200
+    _ = reopen_at(ann, storm, "08:30", 45)
+    if each(false, true) { expect issue(ann, storm).status() == 201 }
+    expect refusal_of(issue(ann, storm, final("advisory", "storm"))) == "409 not_last"
+    wait_until("09:00")
+    expect issue(ann, storm, final("advisory", "storm")).status() == 201
   })
 }

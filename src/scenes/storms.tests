@@ -1,11 +1,13 @@
 // Opening, naming, following and reopening storms.
-import server/scenarios
+import server/scenarios { Reply }
 import /src/main { with_server }
-import ./replies { deadlines, refusal_of, totals }
-import ./rulebooks { advisory, paced_types }
+import /src/model { Tally }
+import ./replies { deadlines, entries, record_path, refusal_of, totals }
+import ./rulebooks { advisory, coastal, paced_types }
 import ./steps {
-  acknowledge, final, issue, lift, log_in, log_position, offer, open_center, open_storm, position,
-  post_storm, rename, reopen, today, wait_until, warn,
+  acknowledge, dated, final, issue, lift, log_in, log_position, log_wind_at, offer, open_center,
+  open_storm, position, post_storm, rename, reopen, reopen_at, restart, today, wait_until, warn,
+  warn_at,
 }
 
 with scenarios
@@ -35,6 +37,23 @@ test "a season has only one storm of each name" {
     expect refusal_of(post_storm(ann, "ALFRED", position(40, 900))) == "409 name_taken"
     expect refusal_of(rename(ann, depression, "alfred")) == "409 name_taken"
     expect rename(ann, depression, "Bianca").text_at("name") == "Bianca"
+  })
+}
+
+test "a closed storm can be renamed, which shows in the record and frees its old name" {
+  with_server(() => {
+    ann = open_center([advisory, coastal])
+    storm = open_storm(ann, "05F", 45, 600)
+    wait_until("12:20")
+    expect issue(ann, storm, final("advisory", "storm")).status() == 201
+    expect rename(ann, storm, "Alfred").status() == 200
+    restart()
+
+    expect entries(ann) == ["late 12:00"]
+    expect ann.get(record_path).text_at("lapses.0.storm") == "Alfred"
+    expect refusal_of(post_storm(ann, "alfred", position(45, 600))) == "409 name_taken"
+    expect post_storm(ann, "05F", position(45, 600)).status() == 201
+    expect post_storm(ann, "Alfred", position(45, 600), season: "2027-28").status() == 201
   })
 }
 
@@ -120,4 +139,57 @@ test "a storm can't be reopened at a position that's older than its last" {
     stale = position(40, 900).put("observed_at", today("08:59"))
     expect refusal_of(reopen(ann, storm, stale)) == "409 stale_position"
   })
+}
+
+test "reopening a storm brings back none of its warnings or specials" {
+  with_server(() => {
+    ann = open_center([advisory, coastal])
+    storm = open_storm(ann, "Alfred", 45, 600)
+    warn_at(ann, storm, "10:05")
+    _ = log_wind_at(ann, storm, "10:10", 75)
+    wait_until("10:20")
+    expect issue(ann, storm, final("coastal", "storm")).status() == 201
+    restart()
+
+    reopened = reopen_at(ann, storm, "10:21", 75)
+    expect reopened.json_at("warnings") == `{}` and deadlines(reopened) == ["advisory 12:00"]
+    expect refusal_of(issue(ann, storm, dated("10:20"))) == "409 before_opening"
+    wait_until("11:30")
+    expect totals(ann) == Tally { on_time: 1 }
+  })
+}
+
+// ## Lists
+
+test "positions, bulletins and storms are listed in pages" {
+  with_server(() => {
+    ann = open_center([advisory, coastal])
+    storm = open_storm(ann, "Alfred", 45, 600)
+    _ = log_wind_at(ann, storm, "10:00", 50)
+    _ = log_position(ann, storm, position(55, 600).put("observed_at", today("09:30")))
+    for _ in 0..3 { _ = issue(ann, storm) }
+    for name in ["B", "C"] { _ = open_storm(ann, name) }
+    restart()
+
+    lists: List<(Text, Text, Text, List<Text>)> = [
+      ("{storm}/positions", "positions", "wind_kt", ["45", "55", "50"]),
+      ("{storm}/bulletins", "bulletins", "number", ["1", "2", "3"]),
+      ("/storms", "storms", "name", [`"C"`, `"B"`, `"Alfred"`]),
+    ]
+
+    for (path, list, field, values) in lists {
+      page = ann.get("{path}?limit=2")
+      rest = ann.get("{path}?limit=2&from={page.text_at("next")}")
+      expect column(page, list, field) == values[..2] and column(rest, list, field) == values[2..]
+      expect not rest.body.contains(`"next"`)
+      for limit in [0, 1_001] { expect ann.get("{path}?limit={limit}").status() == 400 }
+    }
+
+    for list in ["positions", "bulletins"] { expect ann.get("/storms/none/{list}").status() == 404 }
+  })
+}
+
+// Returns the JSON of one field from each item of a list.
+fn column(reply: Reply, list: Str, field: Str) -> List<Text> {
+  List.filled_by(reply.int_at("{list}.size"), index => reply.json_at("{list}.{index}.{field}"))
 }

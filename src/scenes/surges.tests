@@ -6,9 +6,9 @@ import /src/sudden { SpecialRule }
 import ./replies { changes, deadlines, specials_owed }
 import ./rulebooks { advisory, alert_advisory, coastal, on_surge, shipping }
 import ./steps {
-  acknowledge, excuse, final, issue, log_position, log_wind_at, mistyped_storm, offer, open_center,
-  open_storm, open_supervised_center, position, reopen_at, restart, set_rules, special, specials,
-  wait_until, warn_at,
+  acknowledge, excuse, final, issue, lift_at, log_position, log_wind_at, mistyped_storm, offer,
+  open_center, open_storm, open_supervised_center, position, reopen_at, restart, set_rules, special,
+  specials, wait_until, warn_at,
 }
 
 with scenarios
@@ -135,5 +135,45 @@ test "a rule that's tightened later makes no surge out of winds from before the 
     set_rules([advisory, coastal])
     warn_at(ann, storm, "13:00")
     expect specials_owed(log_wind_at(ann, storm, "14:00", 80)) == ["special advisory 14:45"]
+  })
+}
+
+test "a type that starts later measures from the surge that came before it" {
+  with_server(() => {
+    brief = SpecialRule { ..on_surge, over_hours: 2 }
+    ann = open_center([advisory, coastal].map(each => BulletinType { ..each, special: brief }))
+    storm = open_storm(ann, "Alfred", 45, 600)
+    _ = log_wind_at(ann, storm, "10:00", 60)
+    _ = log_wind_at(ann, storm, "10:30", 75)
+    _ = issue(ann, storm, special())
+    warn_at(ann, storm, "11:00")
+    restart()
+    expect specials_owed(log_wind_at(ann, storm, "11:30", 90)) == []
+    expect specials_owed(log_wind_at(ann, storm, "11:40", 105))
+      == ["special advisory 12:25", "special coastal 12:25"]
+  })
+}
+
+test "a type that's put back in the rulebook measures afresh only if it's no longer owed" {
+  with_server(() => {
+    ann = open_center([advisory, coastal])
+    storm = open_storm(ann, "Alfred", 45, 600)
+    warn_at(ann, storm, "09:10")
+    _ = log_wind_at(ann, storm, "09:30", 70)
+    wait_until("09:40")
+    set_rules([advisory])
+    is_back_while_owed = each(true, false)
+    wait_until("09:50")
+    if is_back_while_owed { set_rules([advisory, coastal]) }
+    lift_at(ann, storm, "10:00")
+    expect issue(ann, storm, final("coastal", "series")).status() == 201
+    wait_until("10:05")
+    if not is_back_while_owed { set_rules([advisory, coastal]) }
+    restart()
+
+    warn_at(ann, storm, "10:10")
+    both: List<Text> = ["special advisory 11:05", "special coastal 11:05"]
+    expect specials_owed(log_wind_at(ann, storm, "10:20", 75))
+      == if is_back_while_owed { both } else { ["special advisory 11:05"] }
   })
 }
