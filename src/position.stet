@@ -1,10 +1,11 @@
 // Where a storm was at one time, and how strong.
 import ./minutes { Minute }
-import ./rulebook { Kilometers, Knots }
 
 pub type Degrees = Decimal(4)
 pub type Latitude = Degrees where -90 <= it <= 90
 pub type Longitude = Degrees where -180 <= it <= 180
+pub type Knots = Int where 0 <= it <= 300
+pub type Kilometers = Int where 0 <= it <= 20_000
 
 // Who logged something, and when by the server's clock.
 pub data Stamp { by: Text, at: Minute }

@@ -5,7 +5,6 @@ import ./cycle { Span }
 import ./ending { Ending, ending_of }
 import ./excuse { Coverage, Source }
 import ./minutes { Minute }
-import ./position { Stamp }
 import ./state { State }
 import ./storm { Storm }
 

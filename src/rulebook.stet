@@ -4,11 +4,8 @@ import json { Json }
 import ./area { Neighbor }
 import ./cycle { Cycle, Interval, MinutesOfDay }
 import ./names { Slug }
-import ./position { Position }
+import ./position { Kilometers, Knots, Position }
 import ./sudden { SpecialRule }
-
-pub type Knots = Int where 0 <= it <= 300
-pub type Kilometers = Int where 0 <= it <= 20_000
 
 pub table WarningLevel | rank: Int {
   watch                | 1

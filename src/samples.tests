@@ -1,8 +1,7 @@
 // Helpers that make values for the tests of several modules.
 import random
 import ./minutes { Minute }
-import ./position { Position, Stamp }
-import ./rulebook { Kilometers, Knots }
+import ./position { Kilometers, Knots, Position, Stamp }
 
 pub fn draw<T: Copy>(edit rng: random.Rng, items: [T]) -> T {
   rng.choice(items) else panic("there's something to draw")

@@ -3,7 +3,8 @@
 import random
 import ./area { Neighbor }
 import ./bulletin { Met }
-import ./rulebook { BulletinType, Condition, FasterCycle, Kilometers, Knots }
+import ./position { Kilometers, Knots }
+import ./rulebook { BulletinType, Condition, FasterCycle }
 import ./samples { draw, fix }
 import ./special { Call }
 import ./sudden { SpecialRule }

@@ -64,6 +64,9 @@ fn acknowledge(
 ) -> Response {
   database.write(request, caller, (state, tx) => {
     logged = stamp_of(tx)
+
+    // `time_of_event` would refuse a future time too soon. That's checked only once the handover is
+    // known to be waiting.
     at = sent.accepted_at.map(minute_of) else logged.at
     state.acknowledge_handover(id, number, Acceptance { contact: sent.contact, at, logged })
     respond_with_storm(200, state, tx, id)

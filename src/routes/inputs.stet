@@ -3,8 +3,7 @@ import json { Json }
 import server/http
 import server/saved_state { Tx }
 import /src/minutes { check_not_future, Minute, minute_of }
-import /src/position { Latitude, Longitude, Position, Stamp }
-import /src/rulebook { Kilometers, Knots }
+import /src/position { Kilometers, Knots, Latitude, Longitude, Position, Stamp }
 
 pub type PageSize = Int where 1 <= it <= 1_000
 pub data Paging is http.Query { from: Text = "", limit: PageSize = 100 }
