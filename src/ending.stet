@@ -1,9 +1,10 @@
 // The final bulletins and handovers that have ended a storm's types.
-import ./bulletin { Bulletin, Missed }
+import ./bulletin { Bulletin }
 import ./handover { Acceptance }
 import ./minutes { Minute }
 import ./names { Slug }
 import ./position { Stamp }
+import ./run { Run }
 
 pub type EndingKind = final_bulletin | handover
 
@@ -31,12 +32,12 @@ pub fn Ending.of_handover(number: Int, acceptance: Acceptance) -> Ending {
 }
 
 // It's for the run's type, and was logged once the run had begun.
-pub fn Ending.follows(self, run: Missed) -> Bool {
+pub fn Ending.follows(self, run: Run) -> Bool {
   (@only_type is none or @only_type == run.bulletin_type) and run.deadlines.first() < @logged.at
 }
 
 // Returns what ended the series that a run belongs to. A later ending is of a later series.
-pub fn ending_of(run: Missed, endings: [Ending]) -> Ending? {
+pub fn ending_of(run: Run, endings: [Ending]) -> Ending? {
   claim if result is some(first) { endings.has(first) and first.follows(run) }
   claim every each in endings {
     if each.follows(run) { result is some(first) and not each.is_before(first) }

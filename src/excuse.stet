@@ -1,9 +1,9 @@
 // A supervisor's ruling that some deadlines count against nobody.
-import ./bulletin { Kind }
 import ./cycle { any_has, Span }
 import ./minutes { Minute }
 import ./names { Remark, Slug }
 import ./position { Stamp }
+import ./run { Kind }
 import ./special { Special }
 
 // The deadlines that a supervisor asked to excuse. It includes both ends.

@@ -1,10 +1,11 @@
 // A season's record of late and missing bulletins, and of deadlines that were released or excused.
 import json { Json }
-import ./bulletin { Bulletin, is_listed, Kind, Missed }
+import ./bulletin { Bulletin }
 import ./cycle { Span }
 import ./ending { Ending, ending_of }
 import ./excuse { Coverage, Source }
 import ./minutes { Minute }
+import ./run { is_listed, Kind, Run }
 import ./state { State }
 import ./storm { Storm }
 
@@ -168,7 +169,7 @@ fn Record.add_ended_parts(
   id: Str,
   storm: Storm,
   source: Source,
-  missed: Missed,
+  missed: Run,
   coverage: Coverage,
   ending: Ending,
 ) {
@@ -183,9 +184,9 @@ fn Record.add_ended_parts(
   })
 
   owed = missed.deadlines.between(missed.deadlines.from, ending.at)
-  @add_unexcused_parts(id, storm, source, Missed { ..missed, deadlines: owed }, coverage)
+  @add_unexcused_parts(id, storm, source, Run { ..missed, deadlines: owed }, coverage)
   released = coverage.unexcused(source, missed.deadlines.starting_at(ending.at))
-  @add_released(id, storm, released.map(deadlines => Missed { ..missed, deadlines }), ending)
+  @add_released(id, storm, released.map(deadlines => Run { ..missed, deadlines }), ending)
 }
 
 fn Record.add_unexcused_parts(
@@ -193,7 +194,7 @@ fn Record.add_unexcused_parts(
   id: Str,
   storm: Storm,
   source: Source,
-  missed: Missed,
+  missed: Run,
   coverage: Coverage,
 ) {
   claim @adds(old self, id, charge => {
@@ -203,10 +204,10 @@ fn Record.add_unexcused_parts(
   runs = coverage.unexcused(source, missed.deadlines)
   for done, deadlines in runs {
     invariant @adds(old self, id, charge => any run in runs[..done] {
-      charge.is_missed_in(Missed { ..missed, deadlines: run })
+      charge.is_missed_in(Run { ..missed, deadlines: run })
     })
 
-    @add_missed(id, storm, Missed { ..missed, deadlines }, is_still_owed: false)
+    @add_missed(id, storm, Run { ..missed, deadlines }, is_still_owed: false)
   }
 }
 
@@ -215,7 +216,7 @@ fn Record.add_excused_parts(
   id: Str,
   storm: Storm,
   source: Source,
-  missed: Missed,
+  missed: Run,
   coverage: Coverage,
 ) {
   claim @adds(old self, id, charge => {
@@ -230,7 +231,7 @@ fn Record.add_excused_parts(
     })
 
     deadlines = missed.deadlines.between(cover.deadlines.from, cover.deadlines.until)
-    @add_excused(id, storm, Missed { ..missed, deadlines }, cover.excuse, was: :missing)
+    @add_excused(id, storm, Run { ..missed, deadlines }, cover.excuse, was: :missing)
   }
 }
 
@@ -263,7 +264,7 @@ fn Record.add_called_off(edit self, state: State, id: Str, storm: Storm) {
 
     (number, excuse) = (row.key().1, row.value())
     if excuse.upcoming is some(upcoming) and not state.is_revoked(id, number) {
-      run = Missed {
+      run = Run {
         bulletin_type: excuse.range.bulletin_type,
         desk: upcoming.desk,
         kind: :special,
@@ -316,7 +317,7 @@ fn Record.add_met(
 
     if coverage.find(:met(number, met.kind), met.due) is some(excuse) {
       Bulletin { bulletin_type, desk, issued_at, .. } = bulletin
-      run = Missed { bulletin_type, desk, kind: met.kind, deadlines: Span.only(met.due) }
+      run = Run { bulletin_type, desk, kind: met.kind, deadlines: Span.only(met.due) }
       @add_excused(id, storm, run, excuse, was: :late(number, issued_at))
       continue
     }
@@ -335,7 +336,7 @@ fn Record.add_met(
   }
 }
 
-fn Record.add_released(edit self, id: Str, storm: Storm, runs: [Missed], ending: Ending) {
+fn Record.add_released(edit self, id: Str, storm: Storm, runs: [Run], ending: Ending) {
   claim @adds(old self, id, charge => charge.is_released_in(runs))
 
   for done, run in runs {
@@ -348,7 +349,7 @@ fn Record.add_released(edit self, id: Str, storm: Storm, runs: [Missed], ending:
   }
 }
 
-fn Record.add_missed(edit self, id: Str, storm: Storm, missed: Missed, is_still_owed: Bool) {
+fn Record.add_missed(edit self, id: Str, storm: Storm, missed: Run, is_still_owed: Bool) {
   claim @adds(old self, id, charge => charge.is_missed_in(missed))
 
   count = missed.deadlines.count()
@@ -357,7 +358,7 @@ fn Record.add_missed(edit self, id: Str, storm: Storm, missed: Missed, is_still_
   @lapses.push(lapse_of(id, storm, missed, :missing(missed.deadlines, is_still_owed)))
 }
 
-fn Record.add_excused(edit self, id: Str, storm: Storm, run: Missed, excuse: Int, was: Was) {
+fn Record.add_excused(edit self, id: Str, storm: Storm, run: Run, excuse: Int, was: Was) {
   claim @adds(old self, id, charge => charge.is_excused_in(run))
 
   count = run.deadlines.count()
@@ -366,7 +367,7 @@ fn Record.add_excused(edit self, id: Str, storm: Storm, run: Missed, excuse: Int
   @lapses.push(lapse_of(id, storm, run, :excused(run.deadlines, excuse, was)))
 }
 
-fn lapse_of(id: Str, storm: Storm, run: Missed, outcome: Outcome) -> Lapse {
+fn lapse_of(id: Str, storm: Storm, run: Run, outcome: Outcome) -> Lapse {
   Lapse {
     due: run.deadlines.first(),
     storm_id: id,
@@ -422,15 +423,15 @@ spec fn Charge.is_late_in(self, bulletin: Bulletin, is_excused: Bool) -> Bool {
     and @deadline < bulletin.issued_at
 }
 
-spec fn Charge.is_released_in(self, runs: [Missed]) -> Bool {
+spec fn Charge.is_released_in(self, runs: [Run]) -> Bool {
   @status is :released and is_listed(runs, @bulletin_type, @kind, @deadline)
 }
 
-spec fn Charge.is_missed_in(self, missed: Missed) -> Bool {
+spec fn Charge.is_missed_in(self, missed: Run) -> Bool {
   @status is :missing and missed.lists(@bulletin_type, @kind, @deadline)
 }
 
-spec fn Charge.is_excused_in(self, run: Missed) -> Bool {
+spec fn Charge.is_excused_in(self, run: Run) -> Bool {
   @status is :excused and run.lists(@bulletin_type, @kind, @deadline)
 }
 

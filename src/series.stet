@@ -1,12 +1,13 @@
 // What one storm owes for one type of bulletin.
 import server/store
-import ./bulletin { Bulletin, is_listed, Issue, Kind, Met, Missed }
+import ./bulletin { Bulletin, Issue, Met }
 import ./cycle { MinutesOfDay, Span }
 import ./excuse { Range, Upcoming }
 import ./minutes { Minute }
 import ./names { Slug }
 import ./position { Position }
 import ./rulebook { BulletinType, Threat }
+import ./run { is_listed, Kind, Run }
 import ./special { Call, Special }
 import ./sudden { Change, SpecialRule }
 import ./timetable { Allowance, Timetable }
@@ -143,7 +144,7 @@ pub fn Series.notice_wind(edit self, rule: SpecialRule, track: [Position], posit
 
 // Returns the bulletin, and the deadlines before it that now never will get theirs.
 // `last_observed_at` is the time of the storm's current position.
-pub fn Series.issue(edit self, issue: Issue, last_observed_at: Minute) -> (Bulletin, List<Missed>) {
+pub fn Series.issue(edit self, issue: Issue, last_observed_at: Minute) -> (Bulletin, List<Run>) {
   claim every kind: Kind, deadline: Int {
     if (old self).owes(kind, deadline) {
       @owes(kind, deadline)
@@ -215,12 +216,12 @@ pub fn Series.issue(edit self, issue: Issue, last_observed_at: Minute) -> (Bulle
 
   Issue { bulletin_type, kind, also_special, final_for, issued_at, logged, .. } = issue
   is_final = final_for is not none
-  var met = List<Met>(), missed = List<Missed>()
+  var met = List<Met>(), missed = List<Run>()
   if kind is :routine or is_final {
     settled = @timetable.issue(issued_at, @early_minutes)
     if settled.met is some(due) { met.push(Met { kind: :routine, due }) }
     missed = settled.missed.map(deadlines => {
-      Missed { bulletin_type, desk: @desk, kind: :routine, deadlines }
+      Run { bulletin_type, desk: @desk, kind: :routine, deadlines }
     })
   }
 
@@ -247,12 +248,7 @@ pub fn Series.issue(edit self, issue: Issue, last_observed_at: Minute) -> (Bulle
 
 // Stops owing what an excuse covers. Returns the deadlines that had passed, and any special that
 // hadn't.
-pub fn Series.excuse(
-  edit self,
-  number: Int,
-  range: Range,
-  now: Minute,
-) -> (List<Missed>, Upcoming?) {
+pub fn Series.excuse(edit self, number: Int, range: Range, now: Minute) -> (List<Run>, Upcoming?) {
   claim @is_left_by(range, range.bulletin_type, old self, now)
   claim @accounts_for(result.1, old self, now)
   claim every type_id: Text, kind: Kind, deadline: Int {
@@ -265,7 +261,7 @@ pub fn Series.excuse(
   Range { bulletin_type, kind, .. } = range
   if kind is :routine {
     overdue = @timetable.withdraw(range.due, range.end_of_past(now))
-    return (overdue.map(deadlines => Missed { bulletin_type, desk: @desk, kind, deadlines }), none)
+    return (overdue.map(deadlines => Run { bulletin_type, desk: @desk, kind, deadlines }), none)
   }
 
   special = @call_off(range) else return ([], none)
@@ -274,7 +270,7 @@ pub fn Series.excuse(
     return ([], Upcoming { desk: @desk, special })
   }
 
-  ([Missed { bulletin_type, desk: @desk, kind, deadlines: Span.only(special.due()) }], none)
+  ([Run { bulletin_type, desk: @desk, kind, deadlines: Span.only(special.due()) }], none)
 }
 
 // Removes and returns the changes that are due in a range, if the special's own deadline is in it.
@@ -305,19 +301,19 @@ pub fn Series.calls_outside(self, range: Range) -> List<Call> {
 }
 
 // The deadlines that have passed without a bulletin.
-pub fn Series.overdue(self, bulletin_type: Str, now: Minute) -> List<Missed> {
+pub fn Series.overdue(self, bulletin_type: Str, now: Minute) -> List<Run> {
   claim every kind: Kind, deadline: Int {
     is_listed(result, bulletin_type, kind, deadline) == (@owes(kind, deadline) and deadline < now)
   }
 
   claim every each in result { each.bulletin_type == bulletin_type and each.desk == @desk }
 
-  var missed = @timetable.owed_before(now).map(deadlines => {
-    Missed { bulletin_type, desk: @desk, kind: :routine, deadlines }
+  var runs = @timetable.owed_before(now).map(deadlines => {
+    Run { bulletin_type, desk: @desk, kind: :routine, deadlines }
   })
 
   if @special is some(special) and special.due() < now {
-    missed.push(Missed {
+    runs.push(Run {
       bulletin_type,
       desk: @desk,
       kind: :special,
@@ -325,7 +321,7 @@ pub fn Series.overdue(self, bulletin_type: Str, now: Minute) -> List<Missed> {
     })
   }
 
-  missed
+  runs
 }
 
 pub spec fn Series.is_no_later_than(self, was: Series, now: Int) -> Bool {

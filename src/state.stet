@@ -6,7 +6,7 @@ import unicode
 import server/saved_state { Tx }
 import server/store
 import ./accounts { Role }
-import ./bulletin { Bulletin, Correction, is_listed, Issue, Kind, Missed }
+import ./bulletin { Bulletin, Correction, Issue }
 import ./cycle { Span }
 import ./ending { Ending, ending_of }
 import ./excuse { Coverage, Covered, Excuse, is_covered, Range, Revocation, Source }
@@ -15,6 +15,7 @@ import ./minutes { Minute, minute_of }
 import ./names { Name, Remark, Slug }
 import ./position { Position, Stamp }
 import ./rulebook { Rulebook, WarningLevel }
+import ./run { is_listed, Kind, Run }
 import ./series { Series }
 import ./storm { Status, Storm }
 import ./sudden
@@ -44,7 +45,7 @@ pub type State {
   pub readonly positions: store.Table<(Text, Minute, Int), Position> = store.Table(),
   // by storm and number
   pub readonly bulletins: store.Table<(Text, Int), Bulletin> = store.Table(),
-  pub readonly missed: store.Table<(Text, Int), Missed> = store.Table(),  // by storm, in order
+  pub readonly missed: store.Table<(Text, Int), Run> = store.Table(),  // by storm, in order
 
   // by storm, the bulletin's number, and the correction's own, which starts at 1
   pub readonly corrections: store.Table<(Text, Int, Int), Correction> = store.Table(),
@@ -249,7 +250,7 @@ pub fn State.acknowledge_handover(edit self, id: Str, number: Int, acceptance: A
   @record_missed(id, missed)
 }
 
-fn State.record_missed(edit self, id: Str, missed: [Missed]) {
+fn State.record_missed(edit self, id: Str, missed: [Run]) {
   claim every type_id: Text, kind: Kind, deadline: Int {
     if is_listed(missed, type_id, kind, deadline) {
       is_newly_missed(old self, self, id, type_id, kind, deadline)

@@ -1,13 +1,14 @@
 // One storm, and the bulletins that it owes. Only this module can change those.
 import error
 import server/store
-import ./bulletin { Bulletin, due_from, is_listed, Issue, Kind, Missed }
+import ./bulletin { Bulletin, Issue }
 import ./excuse { Range, Upcoming }
 import ./handover { Acceptance, Handover, Progress }
 import ./minutes { check_not_future, Minute }
 import ./names { Name, Slug }
 import ./position { Position, Stamp }
 import ./rulebook { Rulebook, Threat, WarningLevel }
+import ./run { due_from, is_listed, Kind, Run }
 import ./series { Series }
 import ./special { Special }
 import ./sudden { Change }
@@ -66,9 +67,9 @@ pub spec fn Storm.owes(self, type_id: Str, kind: Kind, deadline: Int) -> Bool {
 }
 
 // These are just the deadlines that `storm` owed before `end`.
-spec fn lists_overdue(missed: [Missed], storm: Storm, end: Int) -> Bool {
+spec fn lists_overdue(runs: [Run], storm: Storm, end: Int) -> Bool {
   every type_id: Text, kind: Kind, deadline: Int {
-    is_listed(missed, type_id, kind, deadline)
+    is_listed(runs, type_id, kind, deadline)
       == (storm.owes(type_id, kind, deadline) and deadline < end)
   }
 }
@@ -256,7 +257,7 @@ pub fn Storm.issue(
   issue: Issue,
   rules: Rulebook,
   last_of_type: Minute? = none,
-) -> (Bulletin, List<Missed>) {
+) -> (Bulletin, List<Run>) {
   claim if succeeds { @last_number == old @last_number + 1 }
   claim if issue.final_for is none and (old @series).has(issue.bulletin_type) {
     @series.has(issue.bulletin_type)
@@ -365,7 +366,7 @@ fn Storm.check_active(self) {
 }
 
 // Ends all that the storm owes, and returns what was already overdue.
-fn Storm.close(edit self, status: Status, at: Minute) -> List<Missed> {
+fn Storm.close(edit self, status: Status, at: Minute) -> List<Run> {
   claim lists_overdue(result, old self, at)
 
   missed = @overdue(at)
@@ -383,32 +384,27 @@ fn Storm.remember_surges(edit self) {
   }
 }
 
-pub fn Storm.overdue(self, now: Minute) -> List<Missed> {
+pub fn Storm.overdue(self, now: Minute) -> List<Run> {
   claim lists_overdue(result, self, now)
 
-  var missed = List<Missed>()
+  var runs = List<Run>()
   for own_type, series in @series {
     invariant every type_id: Text, kind: Kind, deadline: Int {
-      is_listed(missed, type_id, kind, deadline)
+      is_listed(runs, type_id, kind, deadline)
         == (not _rest.has(type_id) and @owes(type_id, kind, deadline) and deadline < now)
     }
 
-    missed += series.overdue(own_type, now)
+    runs += series.overdue(own_type, now)
   }
 
-  missed
+  runs
 }
 
 // ## Excuses
 
 // Takes what an excuse covers off the desk, and returns what was overdue and any special that
 // wasn't.
-pub fn Storm.excuse(
-  edit self,
-  number: Int,
-  range: Range,
-  now: Minute,
-) -> (List<Missed>, Upcoming?) {
+pub fn Storm.excuse(edit self, number: Int, range: Range, now: Minute) -> (List<Run>, Upcoming?) {
   edit series = @series.get(range.bulletin_type) else return ([], none)
   series.excuse(number, range, now)
 }
@@ -461,7 +457,7 @@ pub fn Storm.acknowledge_handover(
   edit self,
   number: Int,
   acceptance: Acceptance,
-) -> (List<Missed>, List<Missed>) {
+) -> (List<Run>, List<Run>) {
   claim if succeeds {
     (old self).pending_handover() is not none and number == @handovers.size
   }

@@ -3,9 +3,10 @@ import error
 import json { Json }
 import server/http { Request, Response, SignedIn }
 import server/verbs { Verbs }
-import /src/bulletin { Correction, Issue, Kind, Scope }
+import /src/bulletin { Correction, Issue, Scope }
 import /src/minutes { moment_of }
 import /src/names { Remark, Slug }
+import /src/run { Kind }
 import /src/state { database, State }
 import ./inputs { Paging, SentTime, stamp_of, time_of_event }
 

@@ -3,10 +3,10 @@ import error
 import json { Json }
 import server/http { Request, Response, SignedIn, Staff }
 import server/verbs { Verbs }
-import /src/bulletin { Kind }
 import /src/excuse { Range, Revocation }
 import /src/minutes { minute_of, moment_of }
 import /src/names { Remark, Slug }
+import /src/run { Kind }
 import /src/state { database, State }
 import ./inputs { Paging, SentTime, stamp_of }
 

@@ -4,11 +4,11 @@ import format
 import json { Json }
 import server/http { Request, SignedIn }
 import server/verbs { Verbs }
-import /src/bulletin { Kind }
 import /src/cycle { Span }
 import /src/ending { Ending }
 import /src/minutes { Minute, minute_of, moment_of }
 import /src/record { Lapse, record_of, Totals, Was }
+import /src/run { Kind }
 import /src/state { database, State }
 import ./inputs { PageSize }
 

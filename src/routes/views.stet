@@ -1,10 +1,10 @@
 // How storms and their deadlines are shown.
 import json { Json }
-import /src/bulletin { Kind }
 import /src/handover { Handover }
 import /src/minutes { Minute, moment_of }
 import /src/position { Degrees, Position, Stamp }
 import /src/rulebook { WarningLevel }
+import /src/run { Kind }
 import /src/state { State }
 import /src/storm { Status, Storm }
 import /src/sudden { Change }
