@@ -73,8 +73,8 @@ pub fn State.coverage(self, id: Str) -> Coverage {
   coverage
 }
 
-// An excuse takes a deadline off the desk, and saves it as missed. So a final or a handover that's
-// logged later can't save it as released, and whoever reads it has to look among these.
+// Returns a storm's finals and acknowledged handovers. Any of them may have released a deadline
+// that an excuse saved as missed, as ending.stet explains.
 pub fn State.endings(self, id: Str, storm: Storm) -> List<Ending> {
   proved require @storms.row(id)?.handovers == storm.handovers
 
@@ -237,12 +237,17 @@ pub spec fn State.has_endings(self, id: Str, endings: [Ending]) -> Bool {
   every ending: Ending { endings.has(ending) == @has_ending(id, ending) }
 }
 
-// A deadline is saved there as missed, but the first ending to follow it had taken effect by then.
+// A deadline is saved there as missed, but what ended its series had taken effect by then.
 pub spec fn State.is_released(self, id: Str, source: Source, deadline: Int) -> Bool {
   source is :missed(index) and @missed.row((id, index)) is some(run) and any first: Ending {
-    @has_ending(id, first) and first.follows(run) and first.at <= deadline and every other: Ending {
-      if @has_ending(id, other) and other.follows(run) { first.logged.at <= other.logged.at }
-    }
+    @has_ending(id, first)
+      and first.could_have_ended(run)
+      and first.at <= deadline
+      and every other: Ending {
+        if @has_ending(id, other) and other.could_have_ended(run) {
+          first.logged.at <= other.logged.at
+        }
+      }
   }
 }
 

@@ -3,13 +3,9 @@ import server/store
 import ./minutes { Minute }
 import ./names { Name, Slug }
 import ./position { Stamp }
-import ./run { Run }
 
 // `contact` is the person who accepted the storm. A forecaster may log that some time afterward.
 pub data Acceptance { contact: Name, at: Minute, logged: Stamp }
-
-// The deadlines that fell due once the neighbor had accepted, and had passed when that was logged.
-pub data Release { runs: List<Run> }
 
 // An incoming handover is logged once we've accepted it, as `received`.
 pub type Progress = received | offered | canceled(Stamp) | acknowledged(Acceptance)

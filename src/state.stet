@@ -8,9 +8,9 @@ import server/store
 import ./accounts { Role }
 import ./bulletin { Bulletin, Correction, Issue }
 import ./cycle { Span }
-import ./ending { Ending, ending_of }
+import ./ending { Ending, ending_of, Release, Unmet }
 import ./excuse { Coverage, Covered, Excuse, is_covered, Range, Revocation, Source }
-import ./handover { Acceptance, Handover, Release }
+import ./handover { Acceptance, Handover }
 import ./minutes { Minute, minute_of }
 import ./names { Name, Remark, Slug }
 import ./position { Position, Stamp }
@@ -244,7 +244,7 @@ pub fn State.acknowledge_handover(edit self, id: Str, number: Int, acceptance: A
   }
 
   var storm = @storm(id)
-  (missed, released) = storm.acknowledge_handover(number, acceptance)
+  Unmet { missed, released } = storm.acknowledge_handover(number, acceptance)
   @storms.put(id, storm)
   if not released.is_empty() { @releases.insert((id, number), Release { runs: released }) }
   @record_missed(id, missed)

@@ -2,6 +2,7 @@
 import error
 import server/store
 import ./bulletin { Bulletin, Issue }
+import ./ending { Unmet }
 import ./excuse { Range, Upcoming }
 import ./handover { Acceptance, Handover, Progress }
 import ./minutes { check_not_future, Minute }
@@ -326,9 +327,9 @@ pub fn Storm.issue(
       (Bulletin { ..bulletin, released }, skipped)
     }
     some(:storm) => {
-      released = due_from(@overdue(issue.logged.at), issue.issued_at)
       @cancel_pending_handover(issue.logged)
-      (Bulletin { ..bulletin, released }, skipped + @close(:finalized, issue.issued_at))
+      Unmet { missed, released } = @close(:finalized, issue.issued_at, issue.logged.at)
+      (Bulletin { ..bulletin, released }, skipped + missed)
     }
   }
 }
@@ -365,17 +366,17 @@ fn Storm.check_active(self) {
   if @status is not :active { fail error.conflict("The storm is closed.", "storm_closed") }
 }
 
-// Ends all that the storm owes, and returns what was already overdue.
-fn Storm.close(edit self, status: Status, at: Minute) -> List<Run> {
-  claim lists_overdue(result, old self, at)
+// Ends all that the storm owes, as of `at`.
+fn Storm.close(edit self, status: Status, at: Minute, now: Minute) -> Unmet {
+  claim lists_overdue(result.missed, old self, at)
 
-  missed = @overdue(at)
+  unmet = Unmet { missed: @overdue(at), released: due_from(@overdue(now), at) }
   @remember_surges()
   @status = status
   @series = Map()
   @warnings = Map()
   @past_allowances = Map()
-  missed
+  unmet
 }
 
 fn Storm.remember_surges(edit self) {
@@ -451,13 +452,8 @@ pub fn Storm.cancel_handover(edit self, number: Int, stamp: Stamp) {
   @cancel_pending_handover(stamp)
 }
 
-// Ends all that the storm owes. Returns what was overdue when the neighbor accepted, and what has
-// passed since then.
-pub fn Storm.acknowledge_handover(
-  edit self,
-  number: Int,
-  acceptance: Acceptance,
-) -> (List<Run>, List<Run>) {
+// Ends all that the storm owes, from when the neighbor accepted.
+pub fn Storm.acknowledge_handover(edit self, number: Int, acceptance: Acceptance) -> Unmet {
   claim if succeeds {
     (old self).pending_handover() is not none and number == @handovers.size
   }
@@ -466,10 +462,10 @@ pub fn Storm.acknowledge_handover(
     @handovers.last()?.progress == some(:acknowledged(acceptance))
   }
 
-  claim if succeeds { lists_overdue(result.0, old self, acceptance.at) }
+  claim if succeeds { lists_overdue(result.missed, old self, acceptance.at) }
   claim if succeeds {
     every type_id: Text, kind: Kind, deadline: Int {
-      is_listed(result.1, type_id, kind, deadline)
+      is_listed(result.released, type_id, kind, deadline)
         == ((old self).owes(type_id, kind, deadline)
           and acceptance.at <= deadline < acceptance.logged.at)
     }
@@ -487,9 +483,8 @@ pub fn Storm.acknowledge_handover(
     fail error.conflict("The storm has a bulletin from after that time.", "not_last")
   }
 
-  released = due_from(@overdue(acceptance.logged.at), acceptance.at)
   @handovers[number - 1].progress = :acknowledged(acceptance)
-  (@close(:handed_over, acceptance.at), released)
+  @close(:handed_over, acceptance.at, acceptance.logged.at)
 }
 
 // An answer names its handover, so that a late one can't be taken for the answer to a newer offer.
