@@ -1,4 +1,5 @@
 // A season's record of late and missing bulletins, and of deadlines that were released or excused.
+// ending.stet explains the three places that a released deadline comes from.
 import json { Json }
 import ./bulletin { Bulletin }
 import ./cycle { Span }
@@ -35,6 +36,15 @@ pub data Totals is Json {
   missing: Int = 0,
   released: Int = 0,
   excused: Int = 0,
+}
+
+fn Totals.add(edit self, outcome: Outcome) {
+  match outcome {
+    :late(_, _) => @late += 1
+    :missing(deadlines, _) => @missing += deadlines.count()
+    :released(deadlines, _) => @released += deadlines.count()
+    :excused(deadlines, _, _) => @excused += deadlines.count()
+  }
 }
 
 pub type Record {
@@ -310,29 +320,16 @@ fn Record.add_met(
     })
 
     if bulletin.minutes_late(met) == 0 {
-      @by_desk.get_or_insert(bulletin.desk, Totals {}).on_time += 1
-      @totals.on_time += 1
+      @add_on_time(bulletin.desk)
       continue
     }
 
-    if coverage.find(:met(number, met.kind), met.due) is some(excuse) {
-      Bulletin { bulletin_type, desk, issued_at, .. } = bulletin
-      run = Run { bulletin_type, desk, kind: met.kind, deadlines: Span.only(met.due) }
-      @add_excused(id, storm, run, excuse, was: :late(number, issued_at))
-      continue
+    Bulletin { bulletin_type, desk, issued_at, .. } = bulletin
+    run = Run { bulletin_type, desk, kind: met.kind, deadlines: Span.only(met.due) }
+    match coverage.find(:met(number, met.kind), met.due) {
+      some(excuse) => @add_excused(id, storm, run, excuse, was: :late(number, issued_at))
+      none => @add_lapse(id, storm, run, :late(number, issued_at))
     }
-
-    @by_desk.get_or_insert(bulletin.desk, Totals {}).late += 1
-    @totals.late += 1
-    @lapses.push(Lapse {
-      due: met.due,
-      storm_id: id,
-      storm: storm.name,
-      desk: bulletin.desk,
-      bulletin_type: bulletin.bulletin_type,
-      kind: met.kind,
-      outcome: :late(number, bulletin.issued_at),
-    })
   }
 }
 
@@ -342,41 +339,34 @@ fn Record.add_released(edit self, id: Str, storm: Storm, runs: [Run], ending: En
   for done, run in runs {
     invariant @adds(old self, id, charge => charge.is_released_in(runs[..done]))
 
-    count = run.deadlines.count()
-    @by_desk.get_or_insert(run.desk, Totals {}).released += count
-    @totals.released += count
-    @lapses.push(lapse_of(id, storm, run, :released(run.deadlines, ending)))
+    @add_lapse(id, storm, run, :released(run.deadlines, ending))
   }
 }
 
 fn Record.add_missed(edit self, id: Str, storm: Storm, missed: Run, is_still_owed: Bool) {
   claim @adds(old self, id, charge => charge.is_missed_in(missed))
 
-  count = missed.deadlines.count()
-  @by_desk.get_or_insert(missed.desk, Totals {}).missing += count
-  @totals.missing += count
-  @lapses.push(lapse_of(id, storm, missed, :missing(missed.deadlines, is_still_owed)))
+  @add_lapse(id, storm, missed, :missing(missed.deadlines, is_still_owed))
 }
 
 fn Record.add_excused(edit self, id: Str, storm: Storm, run: Run, excuse: Int, was: Was) {
   claim @adds(old self, id, charge => charge.is_excused_in(run))
 
-  count = run.deadlines.count()
-  @by_desk.get_or_insert(run.desk, Totals {}).excused += count
-  @totals.excused += count
-  @lapses.push(lapse_of(id, storm, run, :excused(run.deadlines, excuse, was)))
+  @add_lapse(id, storm, run, :excused(run.deadlines, excuse, was))
 }
 
-fn lapse_of(id: Str, storm: Storm, run: Run, outcome: Outcome) -> Lapse {
-  Lapse {
-    due: run.deadlines.first(),
-    storm_id: id,
-    storm: storm.name,
-    desk: run.desk,
-    bulletin_type: run.bulletin_type,
-    kind: run.kind,
-    outcome,
-  }
+fn Record.add_lapse(edit self, id: Str, storm: Storm, take run: Run, take outcome: Outcome) {
+  @totals.add(outcome)
+  @by_desk.get_or_insert(run.desk, Totals {}).add(outcome)
+  Run { bulletin_type, desk, kind, deadlines } = take run
+  due = deadlines.first()
+  @lapses.push(Lapse { due, storm_id: id, storm: storm.name, desk, bulletin_type, kind, outcome })
+}
+
+// A deadline that was met on time is counted, but isn't listed.
+fn Record.add_on_time(edit self, desk: Str) {
+  @totals.on_time += 1
+  @by_desk.get_or_insert(desk, Totals {}).on_time += 1
 }
 
 // ## Terms for the claims
