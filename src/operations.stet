@@ -18,7 +18,7 @@ pub fn State.set_rulebook(edit self, rules: Rulebook, now: Minute) {
 
     invariant every key: Text {
       if (old @storms).row(key) is some(was) {
-        @storms.row(key) is some(storm) and storm.keeps_deadlines(was, now)
+        @storms.row(key) is some(storm) and storm.is_no_later_than(was, now)
       }
     }
 

@@ -8,91 +8,55 @@ pub State is saved_state.Stored {
 
   // If a change breaks one of these, nothing is saved.
   fn rules(before: State, after: State, edit tx: Tx) {
-    // A new table won't compile until it's listed here.
-    State {
-      rulebooks,
-      storms,
-      positions,
-      bulletins,
-      missed,
-      corrections,
-      excuses,
-      revocations,
-      releases,
-    } = after
-
+    now = minute_of(tx.now)
     is_supervisor = tx.role >= Role.supervisor.rank
-    by_supervisor = rulebooks.all_changes(before.rulebooks, (_, _, _) => is_supervisor)
-    kept_rulebook = tx.keeps_rule("only a supervisor changes the rulebook", by_supervisor)
+
+    // These are proved of every route, and are checked as it runs too.
+    kept_rulebook = tx.keeps_rule(
+      "only a supervisor changes the rulebook",
+      is_supervisor or leaves_rulebook(before, after),
+    )
     proved require kept_rulebook
 
-    is_ruled_by_supervisor = excuses.all_changes(before.excuses, (_, _, _) => is_supervisor)
-      and revocations.all_changes(before.revocations, (_, _, _) => is_supervisor)
-    kept_excuses = tx.keeps_rule("only a supervisor excuses or revokes", is_ruled_by_supervisor)
+    kept_excuses = tx.keeps_rule(
+      "only a supervisor excuses or revokes",
+      is_supervisor or leaves_excuses(before, after),
+    )
     proved require kept_excuses
 
-    is_only_added = positions.all_old_rows(before.positions, _ => false)
-      and bulletins.all_old_rows(before.bulletins, _ => false)
-      and missed.all_old_rows(before.missed, _ => false)
-      and corrections.all_old_rows(before.corrections, _ => false)
-      and excuses.all_old_rows(before.excuses, _ => false)
-      and revocations.all_old_rows(before.revocations, _ => false)
-      and releases.all_old_rows(before.releases, _ => false)
-    kept_log = tx.keeps_rule("what was logged is never edited or removed", is_only_added)
+    kept_log = tx.keeps_rule("what was logged is never edited or removed", only_adds(before, after))
     proved require kept_log
 
-    is_numbered = bulletins.all_changes(before.bulletins, ((id, number), _, _) => {
-      number == before.last_number(id) + 1 and number == after.last_number(id)
-    })
-
-    is_counted = storms.all_changes(before.storms, (id, _, _) => {
-      last = after.last_number(id)
-      last == before.last_number(id)
-        or (last > before.last_number(id) and bulletins.has((id, last)))
-    })
-
-    kept_numbers = tx.keeps_rule("bulletin numbers have no gaps", is_numbered and is_counted)
+    kept_numbers = tx.keeps_rule("bulletin numbers have no gaps", numbers_in_order(before, after))
     proved require kept_numbers
 
-    corrects_alone = corrections.all_changes(before.corrections, (_, _, _) => false)
-      or storms.all_changes(before.storms, (_, _, _) => false)
-    kept_storms = tx.keeps_rule("a correction changes no storm", corrects_alone)
+    kept_storms = tx.keeps_rule("a correction changes no storm", corrects_alone(before, after))
     proved require kept_storms
 
-    now = minute_of(tx.now)
-    is_still_owed = storms.all_changes(before.storms, (id, was, storm) => {
-      new_excuse = excuses.get((id, before.excuses.count_under(id) + 1))
-      was is none
-        or (was is some(earlier)
-          and storm is some(later)
-          and after.keeps_deadlines(id, earlier, later, new_excuse?.range, now))
-    })
-
-    tx.guard_rule(
-      "only a bulletin, a handover or an excuse moves a deadline back or ends it",
-      is_still_owed,
+    kept_answers = tx.keeps_rule(
+      "a handover's times are in order, and are kept",
+      keeps_handovers(before, after, now),
     )
-
-    are_answers_true = storms.all_changes(before.storms, (_, was, storm) => {
-      keeps_answers(was?.handovers else [], storm?.handovers else [], now)
-    })
-
-    kept_answers = tx.keeps_rule("a handover's times are in order, and are kept", are_answers_true)
     proved require kept_answers
 
-    is_owing = storms.all_new_values(
-      before.storms,
-      storm => (storm.status is :active, storm.series.is_empty()),
-      ((is_active, is_empty)) => is_active != is_empty,
+    // These are checked as it runs.
+    tx.guard_rule(
+      "only a bulletin, a handover or an excuse moves a deadline back or ends it",
+      moves_deadlines_for_cause(before, after, now),
     )
-    tx.guard_rule("a storm owes bulletins for just as long as it's open", is_owing)
+
+    tx.guard_rule(
+      "a storm owes bulletins for just as long as it's open",
+      owes_while_open(before, after),
+    )
 
     tx.guard_rule(
       "there's a limit on open storms",
-      storms.count_by(it => it.status, Status.active.name) <= max_open_storms,
+      after.storms.count_by(it => it.status, Status.active.name) <= max_open_storms,
       message: "Too many storms are open.",
     )
 
+    // These, from promises.stet, are only proved.
     if not tx.skips_proof {
       proved require postpones_nothing(before, after, now)
       proved require loses_nothing(before, after, now)
@@ -109,9 +73,80 @@ pub State is saved_state.Stored {
   }
 }
 
+fn leaves_rulebook(before: State, after: State) -> Bool {
+  after.rulebooks.all_changes(before.rulebooks, (_, _, _) => false)
+}
+
+fn leaves_excuses(before: State, after: State) -> Bool {
+  after.excuses.all_changes(before.excuses, (_, _, _) => false)
+    and after.revocations.all_changes(before.revocations, (_, _, _) => false)
+}
+
+fn only_adds(before: State, after: State) -> Bool {
+  // A new table won't compile until it's listed here.
+  State {
+    rulebooks: _,
+    storms: _,
+    positions,
+    bulletins,
+    missed,
+    corrections,
+    excuses,
+    revocations,
+    releases,
+  } = after
+
+  positions.all_old_rows(before.positions, _ => false)
+    and bulletins.all_old_rows(before.bulletins, _ => false)
+    and missed.all_old_rows(before.missed, _ => false)
+    and corrections.all_old_rows(before.corrections, _ => false)
+    and excuses.all_old_rows(before.excuses, _ => false)
+    and revocations.all_old_rows(before.revocations, _ => false)
+    and releases.all_old_rows(before.releases, _ => false)
+}
+
+fn numbers_in_order(before: State, after: State) -> Bool {
+  is_numbered = after.bulletins.all_changes(before.bulletins, ((id, number), _, _) => {
+    number == before.last_number(id) + 1 and number == after.last_number(id)
+  })
+
+  is_numbered and after.storms.all_changes(before.storms, (id, _, _) => {
+    last = after.last_number(id)
+    last == before.last_number(id)
+      or (last > before.last_number(id) and after.bulletins.has((id, last)))
+  })
+}
+
 fn State.last_number(self, id: Str) -> Int { @storms.get(id)?.last_number else 0 }
 
-fn State.keeps_deadlines(
+fn corrects_alone(before: State, after: State) -> Bool {
+  after.corrections.all_changes(before.corrections, (_, _, _) => false)
+    or after.storms.all_changes(before.storms, (_, _, _) => false)
+}
+
+fn owes_while_open(before: State, after: State) -> Bool {
+  after.storms.all_new_values(
+    before.storms,
+    storm => (storm.status is :active, storm.series.is_empty()),
+    ((is_active, is_empty)) => is_active != is_empty,
+  )
+}
+
+// ## Deadlines
+
+fn moves_deadlines_for_cause(before: State, after: State, now: Minute) -> Bool {
+  after.storms.all_changes(before.storms, (id, was, storm) => {
+    new_excuse = after.excuses.get((id, before.excuses.count_under(id) + 1))
+    was is none
+      or (was is some(earlier)
+        and storm is some(later)
+        and after.explains_deadlines(id, earlier, later, new_excuse?.range, now))
+  })
+}
+
+// Each type that `was` owed keeps its deadlines, unless a handover, a bulletin or an excuse in the
+// same change explains why it doesn't.
+fn State.explains_deadlines(
   self,
   id: Str,
   was: Storm,
@@ -152,6 +187,14 @@ fn is_no_later(series: Series, was: Series, now: Minute) -> Bool {
   if not series.timetable.keeps_deadlines(was.timetable, now) { return false }
   earlier = was.special else return true
   series.special is some(special) and min(now, earlier.due()) <= special.due() <= earlier.due()
+}
+
+// ## Handovers
+
+fn keeps_handovers(before: State, after: State, now: Minute) -> Bool {
+  after.storms.all_changes(before.storms, (_, was, storm) => {
+    keeps_answers(was?.handovers else [], storm?.handovers else [], now)
+  })
 }
 
 // No handover is removed, or added with its answer. Only one that's waiting changes, by getting an

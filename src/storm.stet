@@ -42,7 +42,7 @@ pub type Storm {
 pub Storm is store.Row
 
 // Everything that was owed still is, and no later than it was.
-pub spec fn Storm.keeps_deadlines(self, was: Storm, now: Int) -> Bool {
+pub spec fn Storm.is_no_later_than(self, was: Storm, now: Int) -> Bool {
   every type_id, earlier in was.series {
     @series.get(type_id) is some(series) and series.is_no_later_than(earlier, now)
   }
@@ -84,7 +84,7 @@ pub fn Storm.new(name: Name, season: Slug, position: Position, rules: Rulebook) 
 
 // A storm that forms again, or comes back from a neighbor, goes on from its last bulletin number.
 pub fn Storm.reopen(edit self, position: Position, track: [Position], rules: Rulebook) {
-  claim @keeps_deadlines(old self, position.logged.at)
+  claim @is_no_later_than(old self, position.logged.at)
 
   if @status is :active {
     fail error.conflict("The storm is already open.", "storm_open")
@@ -115,7 +115,7 @@ fn Storm.threat(self) -> Threat {
 
 // Brings the timetables into line with the rules, and starts each series that they now call for.
 pub fn Storm.follow(edit self, rules: Rulebook, now: Minute) {
-  claim @keeps_deadlines(old self, now) and @follows(rules)
+  claim @is_no_later_than(old self, now) and @follows(rules)
   claim if (old self).keeps_pace(now) { @keeps_pace(now) }
   claim if @status is :active {
     not @series.is_empty() and every bulletin_type in rules.bulletin_types {
@@ -161,7 +161,7 @@ pub fn Storm.follow(edit self, rules: Rulebook, now: Minute) {
 // Follows a new rulebook. A type that it adds measures its first surge from the current position,
 // unless the storm still owes that type from an earlier rulebook.
 pub fn Storm.adopt(edit self, rules: Rulebook, added_types: [Slug], now: Minute) {
-  claim @keeps_deadlines(old self, now) and @follows(rules)
+  claim @is_no_later_than(old self, now) and @follows(rules)
   claim if (old self).keeps_pace(now) { @keeps_pace(now) }
 
   for type_id in added_types {
@@ -175,7 +175,7 @@ pub fn Storm.adopt(edit self, rules: Rulebook, added_types: [Slug], now: Minute)
 // when a position is logged, and not from when it was observed. `track` has the recent positions
 // before this one.
 pub fn Storm.move_to(edit self, position: Position, track: [Position], rules: Rulebook) {
-  claim @keeps_deadlines(old self, position.logged.at)
+  claim @is_no_later_than(old self, position.logged.at)
   claim if (old self).follows(rules) { @follows(rules) }
   claim if (old self).keeps_pace(position.logged.at) { @keeps_pace(position.logged.at) }
   claim if succeeds and position.observed_at >= (old @position).observed_at {
@@ -196,7 +196,7 @@ pub fn Storm.move_to(edit self, position: Position, track: [Position], rules: Ru
 }
 
 fn Storm.notice_wind(edit self, position: Position, track: [Position], rules: Rulebook) {
-  claim @keeps_deadlines(old self, position.logged.at)
+  claim @is_no_later_than(old self, position.logged.at)
   claim if (old self).follows(rules) { @follows(rules) }
   claim if (old self).keeps_pace(position.logged.at) { @keeps_pace(position.logged.at) }
 
@@ -220,7 +220,7 @@ fn Storm.pass_over_surges(edit self, position: Position, track: [Position], rule
 }
 
 fn Storm.notice(edit self, changes: [Change], rules: Rulebook, now: Minute, observed_at: Minute?) {
-  claim @keeps_deadlines(old self, now)
+  claim @is_no_later_than(old self, now)
 
   for type_id, edit series in @series {
     if rules.find(type_id)?.special is some(rule) { series.notice(rule, changes, now, observed_at) }
@@ -228,7 +228,7 @@ fn Storm.notice(edit self, changes: [Change], rules: Rulebook, now: Minute, obse
 }
 
 pub fn Storm.set_warning(edit self, zone: Slug, level: WarningLevel, rules: Rulebook, now: Minute) {
-  claim @keeps_deadlines(old self, now)
+  claim @is_no_later_than(old self, now)
   claim if succeeds { @warnings.get(zone) == level and @follows(rules) }
 
   @check_active()
@@ -243,7 +243,7 @@ pub fn Storm.set_warning(edit self, zone: Slug, level: WarningLevel, rules: Rule
 }
 
 pub fn Storm.lift_warning(edit self, zone: Slug, rules: Rulebook, now: Minute) {
-  claim @keeps_deadlines(old self, now)
+  claim @is_no_later_than(old self, now)
 
   @check_active()
   if not @warnings.has(zone) { fail error.not_found() }

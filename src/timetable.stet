@@ -56,7 +56,7 @@ pub spec fn Timetable.is_no_later_than(self, was: Timetable, now: Int) -> Bool {
   keeps_overdue and keeps_upcoming
 }
 
-// Tests that before a change is saved.
+// A test of `is_no_later_than` that can be run, as it is before each change is saved.
 pub fn Timetable.keeps_deadlines(self, was: Timetable, now: Minute) -> Bool {
   claim if result { @is_no_later_than(was, now) }
 
