@@ -9,7 +9,7 @@ import ./position { Position }
 import ./rulebook { BulletinType, Threat }
 import ./run { is_listed, Kind, Run }
 import ./special { Call, Special }
-import ./sudden { Change, SpecialRule }
+import ./sudden { Change, Owing, SpecialRule }
 import ./timetable { Allowance, Timetable }
 
 // A series keeps its own copy of what it needs from the rulebook, so it carries on even if its
@@ -19,8 +19,6 @@ pub type Series {
   pub readonly timetable: Timetable,
   pub readonly special: Special? = none,
   early_minutes: MinutesOfDay,
-  // where its next surge is measured from, which is usually the position of its last
-  pub readonly reported_wind: Position? = none,
 
   // Where the storm was when this started. If an older build saved it, the next position stands in.
   start: Position? = none,
@@ -30,7 +28,7 @@ pub type Series {
   called_off_by: List<Int> = [],
 }
 
-pub Series is store.Row { removed = ["last_issued_at"] }
+pub Series is store.Row
 
 pub spec fn Series.owes(self, kind: Kind, deadline: Int) -> Bool {
   match kind {
@@ -57,14 +55,13 @@ pub fn Series.new(
   threat: Threat,
   now: Minute,
   start: Position,
-  reported_wind: Position?,
   past_allowances: [Allowance],
 ) -> Series {
   claim result.follows(rules, threat) and result.timetable.keeps_pace(now)
 
   var timetable = Timetable(rules.cycle_for(threat), now)
   timetable.inherit(past_allowances, rules.early_minutes, now)
-  Series { desk: rules.desk, timetable, early_minutes: rules.early_minutes, reported_wind, start }
+  Series { desk: rules.desk, timetable, early_minutes: rules.early_minutes, start }
 }
 
 // The allowances that it has had, if it ends `now`.
@@ -133,13 +130,11 @@ pub fn Series.notice(
   @special = special
 }
 
-pub fn Series.notice_wind(edit self, rule: SpecialRule, track: [Position], position: Position) {
-  claim @keeps_special(old self, position.logged.at) and @timetable == old @timetable
-
+// Says how long this had been owed before a new position, which may be the one that started it. If
+// `start` is unknown, it becomes that position.
+pub fn Series.owing_before(edit self, position: Position) -> Owing {
   if @start is none { @start = position }
-  changes = rule.wind_changes(track, @reported_wind, position, @start)
-  if not changes.is_empty() { @reported_wind = position }
-  @notice(rule, changes, position.logged.at, position.observed_at)
+  if @start is some(start) and start != position { :since(start) } else { :not_yet }
 }
 
 // Returns the bulletin, and the deadlines before it that now never will get theirs.
@@ -357,4 +352,24 @@ pub spec fn Series.accounts_for(self, upcoming: Upcoming?, was: Series, now: Int
     (upcoming is some(called_off) and called_off.special.calls.has(call))
       == (is_ahead and was.awaits(call) and not @awaits(call))
   }
+}
+
+// ## What older builds saved
+
+// `reported_wind` was the type's wind baseline, which its storm now keeps.
+pub data SeriesV1 {
+  desk: Slug,
+  timetable: Timetable,
+  special: Special? = none,
+  early_minutes: MinutesOfDay,
+  reported_wind: Position? = none,
+  start: Position? = none,
+  called_off_by: List<Int> = [],
+}
+
+pub SeriesV1 is store.Row { removed = ["last_issued_at"] }
+
+pub fn SeriesV1.upgraded(take self) -> Series {
+  SeriesV1 { desk, timetable, special, early_minutes, start, called_off_by, .. } = take self
+  Series { desk, timetable, special, early_minutes, start, called_off_by }
 }

@@ -10,9 +10,9 @@ import ./names { Name, Slug }
 import ./position { Position, Stamp }
 import ./rulebook { Rulebook, Threat, WarningLevel }
 import ./run { due_from, is_listed, Kind, Run }
-import ./series { Series }
+import ./series { Series, SeriesV1 }
 import ./special { Special }
-import ./sudden { Change }
+import ./sudden { Change, Owing }
 import ./timetable { Allowance }
 
 const max_warning_zones = 200
@@ -32,14 +32,13 @@ pub type Storm {
   pub readonly handovers: List<Handover> = [],             // numbered from 1
   pub readonly series: Map<Text, Series> = Map(),          // by the id of the bulletin type
 
-  // Where a type measures its next surge from, while it has no series to keep a `reported_wind`.
-  past_surges: Map<Text, Position> = Map(),
+  // Where each type measures its next surge from, whether or not it's owed. That's the position
+  // that completed its last surge, or else where the storm was when the type joined the rulebook.
+  wind_baselines: Map<Text, Position> = Map(),
 
   // Of each series that has ended since the storm opened. A bulletin may yet be dated in its time.
   past_allowances: Map<Text, List<Allowance>> = Map(),
 }
-
-pub Storm is store.Row
 
 // Everything that was owed still is, and no later than it was.
 pub spec fn Storm.is_no_later_than(self, was: Storm, now: Int) -> Bool {
@@ -98,7 +97,7 @@ pub fn Storm.reopen(edit self, position: Position, track: [Position], rules: Rul
   @status = :active
   @opened_at = now
   @position = position
-  @pass_over_surges(position, track, rules)
+  @measure_wind(track, rules)
   @follow(rules, now)
 }
 
@@ -149,9 +148,8 @@ pub fn Storm.follow(edit self, rules: Rulebook, now: Minute) {
 
     prove rules.find(bulletin_type.id) == some(bulletin_type)
     if bulletin_type.starts_when.is_met_by(threat) and not @series.has(bulletin_type.id) {
-      surge = @past_surges.get(bulletin_type.id)
       allowances = @past_allowances.swap_remove(bulletin_type.id) else []
-      @series[bulletin_type.id] = Series(bulletin_type, threat, now, @position, surge, allowances)
+      @series[bulletin_type.id] = Series(bulletin_type, threat, now, @position, allowances)
     }
   }
 
@@ -165,7 +163,7 @@ pub fn Storm.adopt(edit self, rules: Rulebook, added_types: [Slug], now: Minute)
   claim if (old self).keeps_pace(now) { @keeps_pace(now) }
 
   for type_id in added_types {
-    if not @series.has(type_id) { @past_surges[type_id] = @position }
+    if not @series.has(type_id) { @wind_baselines[type_id] = @position }
   }
 
   @follow(rules, now)
@@ -191,30 +189,26 @@ pub fn Storm.move_to(edit self, position: Position, track: [Position], rules: Ru
   @position = position
   @follow(rules, position.logged.at)
   @notice(changes, rules, position.logged.at, position.observed_at)
-  @notice_wind(position, track, rules)
-  @pass_over_surges(position, track, rules)
+  @measure_wind(track, rules)
 }
 
-fn Storm.notice_wind(edit self, position: Position, track: [Position], rules: Rulebook) {
-  claim @is_no_later_than(old self, position.logged.at)
+// Looks for a surge that the current position completes. Each type measures its next from there,
+// but only one that's owed gets a special for it.
+fn Storm.measure_wind(edit self, track: [Position], rules: Rulebook) {
+  claim @is_no_later_than(old self, @position.logged.at)
   claim if (old self).follows(rules) { @follows(rules) }
-  claim if (old self).keeps_pace(position.logged.at) { @keeps_pace(position.logged.at) }
-
-  for type_id, edit series in @series {
-    if rules.find(type_id)?.special is some(rule) { series.notice_wind(rule, track, position) }
-  }
-}
-
-// A surge calls for no special of a type that isn't owed, but its next is measured from there.
-fn Storm.pass_over_surges(edit self, position: Position, track: [Position], rules: Rulebook) {
-  claim identical(self, Storm { ..old self, past_surges: @past_surges })
+  claim if (old self).keeps_pace(@position.logged.at) { @keeps_pace(@position.logged.at) }
 
   for each in rules.bulletin_types {
-    if not @series.has(each.id)
-        and each.special is some(rule)
-        and not rule.wind_changes(track, @past_surges.get(each.id), position, start: position)
-          .is_empty() {
-      @past_surges[each.id] = position
+    rule = each.special else continue
+    var owing = Owing.not_yet
+    if edit @series.get(each.id) is some(series) { owing = series.owing_before(@position) }
+    changes = rule.wind_changes(track, @position, @wind_baselines.get(each.id), owing)
+    if changes.is_empty() { continue }
+
+    @wind_baselines[each.id] = @position
+    if edit @series.get(each.id) is some(series) {
+      series.notice(rule, changes, @position.logged.at, @position.observed_at)
     }
   }
 }
@@ -322,7 +316,6 @@ pub fn Storm.issue(
     some(:series) => {
       released = series.overdue(issue.bulletin_type, issue.logged.at)
       @past_allowances[issue.bulletin_type] = series.allowances_until(issue.logged.at)
-      @remember_surges()
       @series.retain((type_id, _) => type_id != issue.bulletin_type)
       (Bulletin { ..bulletin, released }, skipped)
     }
@@ -371,18 +364,11 @@ fn Storm.close(edit self, status: Status, at: Minute, now: Minute) -> Unmet {
   claim lists_overdue(result.missed, old self, at)
 
   unmet = Unmet { missed: @overdue(at), released: due_from(@overdue(now), at) }
-  @remember_surges()
   @status = status
   @series = Map()
   @warnings = Map()
   @past_allowances = Map()
   unmet
-}
-
-fn Storm.remember_surges(edit self) {
-  for type_id, series in @series {
-    if series.reported_wind is some(position) { @past_surges[type_id] = position }
-  }
 }
 
 pub fn Storm.overdue(self, now: Minute) -> List<Run> {
@@ -498,3 +484,49 @@ fn Storm.check_pending(self, number: Int) {
 fn Storm.cancel_pending_handover(edit self, stamp: Stamp) {
   if @pending_handover() is not none { @handovers[@handovers.size - 1].progress = :canceled(stamp) }
 }
+
+// ## What older builds saved
+
+pub Storm is store.Row {
+  version = 2
+  fn upgrade(take old: StormV1) -> Storm {
+    var series = Map<Text, Series>(), wind_baselines = take old.past_surges
+    for type_id, each in old.series {
+      if each.reported_wind is some(position) { wind_baselines[type_id] = position }
+      series[type_id] = each.upgraded()
+    }
+
+    Storm {
+      name: old.name,
+      season: old.season,
+      status: old.status,
+      opened_at: old.opened_at,
+      last_issued_at: old.last_issued_at,
+      last_number: old.last_number,
+      position: old.position,
+      warnings: old.warnings,
+      handovers: old.handovers,
+      series,
+      wind_baselines,
+      past_allowances: old.past_allowances,
+    }
+  }
+}
+
+// A type's wind baseline was in its series while it was owed, and otherwise in `past_surges`.
+data StormV1 {
+  name: Name,
+  season: Slug,
+  status: Status = :active,
+  opened_at: Minute,
+  last_issued_at: Minute,
+  last_number: Int = 0,
+  position: Position,
+  warnings: Map<Text, WarningLevel> = Map(),
+  handovers: List<Handover> = [],
+  series: Map<Text, SeriesV1> = Map(),
+  past_surges: Map<Text, Position> = Map(),
+  past_allowances: Map<Text, List<Allowance>> = Map(),
+}
+
+pub StormV1 is store.Row

@@ -3,11 +3,13 @@
 import random
 import ./area { Neighbor }
 import ./bulletin { Met }
+import ./cycle { Cycle }
 import ./position { Kilometers, Knots }
 import ./rulebook { BulletinType, Condition, FasterCycle }
 import ./samples { draw, fix }
 import ./special { Call }
 import ./sudden { SpecialRule }
+import ./timetable { Timetable }
 
 fn draw_rules(edit rng: random.Rng) -> Rulebook {
   cycles = [10, 25, 40, 60, 90, 180]
@@ -283,4 +285,26 @@ test "no bulletin is earlier for its deadline than was allowed when it went out"
       }
     }
   }
+}
+
+// ## What older builds saved
+
+fn saved_storm() -> StormV1 {
+  StormV1 { name: "Alfred", season: "2026", opened_at: 0, last_issued_at: 0, position: fix(90, 95) }
+}
+
+test "an older build's series gives its type's wind baseline, and an ended type keeps its own" {
+  (earlier, later) = (fix(30, 60), fix(60, 90))
+  timetable = Timetable(Cycle { every_minutes: 360, offset_minutes: 0 }, 0)
+  var saved = saved_storm()
+  saved.past_surges = Map.of_pairs([("advisory", earlier), ("coastal", earlier)])
+  saved.series["advisory"] = SeriesV1 {
+    desk: "public",
+    timetable,
+    early_minutes: 30,
+    reported_wind: later,
+  }
+
+  baselines = Storm.upgrade(saved).wind_baselines
+  expect baselines["advisory"] == later and baselines["coastal"] == earlier
 }

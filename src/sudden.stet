@@ -29,31 +29,32 @@ pub fn SpecialRule.covers(self, change: Change) -> Bool {
   }
 }
 
+// Whether a storm owed a type before a new position, and if so, where it was when that started.
+pub type Owing = since(Position) | not_yet
+
 // Compares a new position's wind with the track's, which is in order. Whatever came before
-// `reported`, the position of the last surge, is left out, so that one surge calls for only one
-// special.
+// `baseline` is left out, so that one surge calls for only one special.
 //
-// `start` is where the storm came to owe the type. A surge that was complete by then is left out
-// too, though it may not have been seen at the time, under another rule or with a gap in the track.
+// A surge that was complete before the type was owed is left out too, though it may not have been
+// seen at the time, under another rule or with a gap in the track.
 pub fn SpecialRule.wind_changes(
   self,
   track: [Position],
-  reported: Position?,
   position: Position,
-  start: Position? = none,
+  baseline: Position?,
+  owing: Owing,
 ) -> List<Change> {
-  since = position.observed_at - @over_hours * 60
-  first = track.find_last_where(each => reported == some(each)) else 0
-  started = if start == some(position) {
-    track.size
-  } else {
-    track.find_last_where(each => start == some(each)) else 0
+  window_start = position.observed_at - @over_hours * 60
+  first = track.find_last_where(each => baseline == some(each)) else 0
+  started = match owing {
+    :since(start) => track.find_last_where(each => each == start) else 0
+    :not_yet => track.size
   }
 
   var winds: Winds? = none
   for index in first..track.size {
     Position { observed_at, wind_kt, .. } = track[index]
-    if observed_at < since { continue }
+    if observed_at < window_start { continue }
     winds = match winds {
       some(before) if index > started or @surges(before, wind_kt).is_empty() => {
         Winds { low: min(before.low, wind_kt), high: max(before.high, wind_kt) }
