@@ -96,7 +96,7 @@ pub fn State.issue_bulletin(edit self, id: Str, issue: Issue) -> Int {
 
   var storm = @storm(id)
   ends_series = issue.final_for == some(:series)
-  last_of_type = if ends_series { @last_issued_at(id, issue.bulletin_type) } else { none }
+  last_of_type = if ends_series { @last_issue_of_type(id, issue.bulletin_type) } else { none }
   (bulletin, missed) = storm.issue(issue, @rules_in_force(), last_of_type)
   @storms.put(id, storm)
   @bulletins.insert((id, storm.last_number), bulletin)
@@ -104,7 +104,7 @@ pub fn State.issue_bulletin(edit self, id: Str, issue: Issue) -> Int {
   storm.last_number
 }
 
-fn State.last_issued_at(self, id: Str, type_id: Str) -> Minute? {
+fn State.last_issue_of_type(self, id: Str, type_id: Str) -> Minute? {
   claim every number: Int {
     if @bulletins.row((id, number)) is some(bulletin) and bulletin.bulletin_type == type_id {
       result is some(last) and bulletin.issued_at <= last

@@ -89,7 +89,9 @@ test "a number can't be skipped, or used up without a bulletin" {
   first = center().bulletins.get(("a", 1)) else panic("it was issued")
   expect broken_by(state => state.bulletins.put(("a", 3), first)) == "bulletin numbers have no gaps"
   expect broken_by(state => {
-    _ = state.storms.update("a", storm => { _ = storm.issue(advisory, six_hourly) })
+    _ = state.storms.update("a", storm => {
+      _ = storm.issue(advisory, six_hourly, last_of_type: 360)
+    })
   }) == "bulletin numbers have no gaps"
 }
 

@@ -20,12 +20,21 @@ const max_handovers = 200
 
 pub type Status = active | finalized | handed_over
 
+// A storm's latest bulletin, or its first opening if it has had none.
+type Milestone = opening(Minute) | bulletin(Minute)
+
+fn Milestone.at(self) -> Minute {
+  match self {
+    :opening(at) | :bulletin(at) => at
+  }
+}
+
 pub type Storm {
   pub readonly name: Name,
   pub readonly season: Slug,
   pub readonly status: Status = :active,
-  opened_at: Minute,
-  last_issued_at: Minute,  // `opened_at`, until there's a bulletin
+  opened_at: Minute,     // or last reopened
+  milestone: Milestone,  // Its time never goes back, even if the clock does.
   pub readonly last_number: Int = 0,
   pub readonly position: Position,                         // the latest that was observed
   pub readonly warnings: Map<Text, WarningLevel> = Map(),  // by zone
@@ -76,7 +85,7 @@ spec fn lists_overdue(runs: [Run], storm: Storm, end: Int) -> Bool {
 
 pub fn Storm.new(name: Name, season: Slug, position: Position, rules: Rulebook) -> Storm {
   now = position.logged.at
-  var storm = Storm { name, season, opened_at: now, last_issued_at: now, position }
+  var storm = Storm { name, season, opened_at: now, milestone: :opening(now), position }
   storm.follow(rules, now)
   storm
 }
@@ -246,12 +255,12 @@ pub fn Storm.lift_warning(edit self, zone: Slug, rules: Rulebook, now: Minute) {
 }
 
 // Gives a bulletin the storm's next number, and settles what it can of its own series. A final for
-// a series needs `last_of_type`, the time of the latest bulletin of its type.
+// a series can't be dated before `last_of_type`, when its type's latest bulletin went out.
 pub fn Storm.issue(
   edit self,
   issue: Issue,
   rules: Rulebook,
-  last_of_type: Minute? = none,
+  last_of_type: Minute?,
 ) -> (Bulletin, List<Run>) {
   claim if succeeds { @last_number == old @last_number + 1 }
   claim if issue.final_for is none and (old @series).has(issue.bulletin_type) {
@@ -310,7 +319,7 @@ pub fn Storm.issue(
   edit series = @series.get(issue.bulletin_type) else panic("check_issue found it")
   (bulletin, skipped) = series.issue(issue, @position.observed_at)
   @last_number += 1
-  @last_issued_at = max(@last_issued_at, issue.issued_at)
+  @milestone = :bulletin(max(@milestone.at(), issue.issued_at))
   match issue.final_for {
     none => (bulletin, skipped)
     some(:series) => {
@@ -343,8 +352,8 @@ fn Storm.check_issue(self, issue: Issue, rules: Rulebook, last_of_type: Minute?)
 
   // The deadlines after a final bulletin are released, so dating one too early would excuse them.
   scope = issue.final_for else return
-  previous = if scope is :storm { some(@last_issued_at) } else { last_of_type }
-  if issue.issued_at < max(previous else @opened_at, @position.observed_at) {
+  previous = if scope is :storm { some(@milestone.at()) } else { last_of_type }
+  if (previous is some(at) and issue.issued_at < at) or issue.issued_at < @position.observed_at {
     fail error.conflict("The storm has a bulletin or a position from after that time.", "not_last")
   }
 
@@ -465,7 +474,7 @@ pub fn Storm.acknowledge_handover(edit self, number: Int, acceptance: Acceptance
     fail error.conflict("That handover hadn't been offered at that time.", "before_offer")
   }
 
-  if @last_number > 0 and acceptance.at < @last_issued_at {
+  if @milestone is :bulletin(issued_at) and acceptance.at < issued_at {
     fail error.conflict("The storm has a bulletin from after that time.", "not_last")
   }
 
@@ -501,7 +510,11 @@ pub Storm is store.Row {
       season: old.season,
       status: old.status,
       opened_at: old.opened_at,
-      last_issued_at: old.last_issued_at,
+      milestone: if old.last_number > 0 {
+        :bulletin(old.last_issued_at)
+      } else {
+        :opening(old.last_issued_at)
+      },
       last_number: old.last_number,
       position: old.position,
       warnings: old.warnings,

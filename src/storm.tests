@@ -39,7 +39,13 @@ fn draw_rules(edit rng: random.Rng) -> Rulebook {
 }
 
 // One storm, with what the rest of the center keeps for it.
-data Scene { rules: Rulebook, storm: Storm, track: List<Position>, now: Minute = 0 }
+data Scene {
+  rules: Rulebook,
+  storm: Storm,
+  track: List<Position>,
+  now: Minute = 0,
+  last_issued_at: Minute? = none,
+}
 
 type Event = move(Knots, Kilometers) | warn(WarningLevel) | lift | replace_rules(Rulebook)
 
@@ -73,7 +79,13 @@ fn Scene.take_event(edit self, event: Event, minutes_later: Int, ago: Int = 0) {
 fn Scene.issue(edit self, kind: Kind, issued_at: Minute, also_special: Bool = false) -> Bulletin {
   logged = Stamp { by: "ann", at: @now }
   issue = Issue { bulletin_type: "advisory", kind, also_special, issued_at, logged }
-  @storm.issue(issue, @rules).0
+  @log(issue, @rules)
+}
+
+fn Scene.log(edit self, issue: Issue, rules: Rulebook) -> Bulletin {
+  (bulletin, _) = @storm.issue(issue, rules, @last_issued_at)
+  @last_issued_at = max(@last_issued_at else issue.issued_at, issue.issued_at)
+  bulletin
 }
 
 fn Scene.advisory(self) -> Series {
@@ -193,14 +205,14 @@ fn Scene.interrupt(edit self, ending: Ending, wind_kt: Knots? = none) {
   logged = Stamp { by: "ann", at: @now }
   final = Issue { bulletin_type: "advisory", issued_at: @now, logged }
   match ending {
-    :final_for_storm => _ = @storm.issue(Issue { ..final, final_for: :storm }, @rules)
+    :final_for_storm => _ = @log(Issue { ..final, final_for: :storm }, @rules)
     :final_for_series => {
       without = Rulebook {
         bulletin_types: [BulletinType { ..@rules.bulletin_types[0], id: "other" }],
       }
 
       @storm.follow(without, @now)
-      _ = @storm.issue(Issue { ..final, final_for: :series }, without)
+      _ = @log(Issue { ..final, final_for: :series }, without)
       return @storm.follow(@rules, @now)
     }
     :handover => {
@@ -307,4 +319,10 @@ test "an older build's series gives its type's wind baseline, and an ended type 
 
   baselines = Storm.upgrade(saved).wind_baselines
   expect baselines["advisory"] == later and baselines["coastal"] == earlier
+}
+
+test "an older build's last_issued_at is a bulletin's only if the storm has had one" {
+  saved = StormV1 { ..saved_storm(), last_issued_at: 80 }
+  expect Storm.upgrade(saved).milestone == :opening(80)
+  expect Storm.upgrade(StormV1 { ..saved, last_number: 1 }).milestone == :bulletin(80)
 }
