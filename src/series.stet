@@ -1,5 +1,6 @@
 // What one storm owes for one type of bulletin.
 import server/store
+import ./allowance { FormerAllowance }
 import ./bulletin { Bulletin, Issue, Met }
 import ./cycle { MinutesOfDay, Span }
 import ./excuse { Range, Upcoming }
@@ -10,7 +11,7 @@ import ./rulebook { BulletinType, Threat }
 import ./run { is_listed, Kind, Run }
 import ./special { Call, Special }
 import ./sudden { Change, Owing, SpecialRule }
-import ./timetable { Allowance, Timetable }
+import ./timetable { Timetable, TimetableV1 }
 
 // A series keeps its own copy of what it needs from the rulebook, so it carries on even if its
 // type is removed from there.
@@ -18,7 +19,6 @@ pub type Series {
   pub readonly desk: Slug,
   pub readonly timetable: Timetable,
   pub readonly special: Special? = none,
-  early_minutes: MinutesOfDay,
 
   // Where the storm was when this started. If an older build saved it, the next position stands in.
   start: Position? = none,
@@ -43,66 +43,49 @@ pub spec fn Series.awaits(self, call: Call) -> Bool {
 
 pub spec fn Series.follows(self, rules: BulletinType, threat: Threat) -> Bool {
   @desk == rules.desk
-    and @early_minutes == rules.early_minutes
+    and @timetable.early_minutes == rules.early_minutes
     and @timetable.cycle.every_minutes == rules.interval_for(threat)
     and @timetable.cycle.offset_minutes == rules.offset_minutes
 }
-
-spec fn Series.allowance_at(self, at: Minute) -> Int { @timetable.allowance_at(at, @early_minutes) }
 
 pub fn Series.new(
   rules: BulletinType,
   threat: Threat,
   now: Minute,
   start: Position,
-  past_allowances: [Allowance],
+  past_allowances: [FormerAllowance],
 ) -> Series {
   claim result.follows(rules, threat) and result.timetable.keeps_pace(now)
 
-  var timetable = Timetable(rules.cycle_for(threat), now)
-  timetable.inherit(past_allowances, rules.early_minutes, now)
-  Series { desk: rules.desk, timetable, early_minutes: rules.early_minutes, start }
+  timetable = Timetable(rules.cycle_for(threat), rules.early_minutes, now, past_allowances)
+  Series { desk: rules.desk, timetable, start }
 }
 
 // The allowances that it has had, if it ends `now`.
-pub fn Series.allowances_until(self, now: Minute) -> List<Allowance> {
-  var timetable = copy @timetable
-  timetable.keep_allowance(@early_minutes, now)
-  timetable.former_allowances
+pub fn Series.allowances_until(self, now: Minute) -> List<FormerAllowance> {
+  @timetable.former_allowances + [@timetable.allowance_ending(now)]
 }
 
 pub fn Series.follow(edit self, rules: BulletinType, threat: Threat, now: Minute) {
   claim @is_no_later_than(old self, now) and @follows(rules, threat)
   claim if (old @timetable).keeps_pace(now) { @timetable.keeps_pace(now) }
 
-  // What's kept of an allowance is no more than it was, and is only for bulletins from before now.
-  claim every at: Int, lead: Int {
-    if @timetable.once_allowed(at, lead) {
-      (old @timetable).once_allowed(at, lead) or (at < now and lead <= old @early_minutes)
-    }
-  }
-
-  // Rule 13. A change leaves the allowance of each earlier minute as it was.
+  // Rule 13. From now on the allowance is the rulebook's, up to half a cycle. A minute that has
+  // passed keeps the one that it had, even if the clock has been set back to before an earlier
+  // change.
   claim every at: Minute {
-    if at < now { @allowance_at(at) == (old self).allowance_at(at) }
-  }
-
-  // From now on it's the rulebook's, up to half a cycle, unless the clock has been set back.
-  claim every at: Minute {
-    if at >= now and every former in (old @timetable).former_allowances { former.until <= at } {
-      @allowance_at(at) == min(rules.early_minutes, rules.interval_for(threat) / 2)
-    }
-  }
-
-  cycle = rules.cycle_for(threat)
-  if cycle != @timetable.cycle
-      or cycle.allowance(rules.early_minutes) != cycle.allowance(@early_minutes) {
-    @timetable.keep_allowance(@early_minutes, now)
+    has_passed = at < now
+      or any former in (old @timetable).former_allowances { at < former.ended_at }
+    @timetable.allowance_at(at)
+      == if has_passed {
+        (old @timetable).allowance_at(at)
+      } else {
+        min(rules.early_minutes, rules.interval_for(threat) / 2)
+      }
   }
 
   @desk = rules.desk
-  @early_minutes = rules.early_minutes
-  @timetable.change_cycle(cycle, now)
+  @timetable.follow(rules.cycle_for(threat), rules.early_minutes, now)
 }
 
 // Owes a special bulletin if the rule covers any of these changes. If one is owed already, it will
@@ -169,23 +152,16 @@ pub fn Series.issue(edit self, issue: Issue, last_observed_at: Minute) -> (Bulle
     if issue.final_for is not none and @owes(kind, deadline) { deadline >= issue.issued_at }
   }
 
-  claim every met in result.0.met {
-    lead = met.due - issue.issued_at
-    if met.kind is :routine {
-      lead <= @early_minutes or (old @timetable).once_allowed(issue.issued_at, lead)
-    }
-  }
-
   // Rule 13. It's no earlier than its own minute allowed. It leaves the allowance as it was for any
   // other bulletin that's within a day of a deadline, and no allowance is that long.
   claim every met in result.0.met {
     lead = met.due - issue.issued_at
-    if met.kind is :routine and lead > 0 { lead <= (old self).allowance_at(issue.issued_at) }
+    if met.kind is :routine and lead > 0 { lead <= (old @timetable).allowance_at(issue.issued_at) }
   }
 
   claim every at: Minute, deadline: Int {
     if @owes(:routine, deadline) and deadline - at <= 1_440 {
-      @allowance_at(at) == (old self).allowance_at(at)
+      @timetable.allowance_at(at) == (old @timetable).allowance_at(at)
     }
   }
 
@@ -213,7 +189,7 @@ pub fn Series.issue(edit self, issue: Issue, last_observed_at: Minute) -> (Bulle
   is_final = final_for is not none
   var met = List<Met>(), missed = List<Run>()
   if kind is :routine or is_final {
-    settled = @timetable.issue(issued_at, @early_minutes)
+    settled = @timetable.issue(issued_at)
     if settled.met is some(due) { met.push(Met { kind: :routine, due }) }
     missed = settled.missed.map(deadlines => {
       Run { bulletin_type, desk: @desk, kind: :routine, deadlines }
@@ -359,7 +335,7 @@ pub spec fn Series.accounts_for(self, upcoming: Upcoming?, was: Series, now: Int
 // `reported_wind` was the type's wind baseline, which its storm now keeps.
 pub data SeriesV1 {
   desk: Slug,
-  timetable: Timetable,
+  timetable: TimetableV1,
   special: Special? = none,
   early_minutes: MinutesOfDay,
   reported_wind: Position? = none,
@@ -371,5 +347,5 @@ pub SeriesV1 is store.Row { removed = ["last_issued_at"] }
 
 pub fn SeriesV1.upgraded(take self) -> Series {
   SeriesV1 { desk, timetable, special, early_minutes, start, called_off_by, .. } = take self
-  Series { desk, timetable, special, early_minutes, start, called_off_by }
+  Series { desk, timetable: timetable.upgraded(early_minutes), special, start, called_off_by }
 }

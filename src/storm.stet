@@ -1,6 +1,7 @@
 // One storm, and the bulletins that it owes. Only this module can change those.
 import error
 import server/store
+import ./allowance { FormerAllowance }
 import ./bulletin { Bulletin, Issue }
 import ./ending { Unmet }
 import ./excuse { Range, Upcoming }
@@ -13,7 +14,6 @@ import ./run { due_from, is_listed, Kind, Run }
 import ./series { Series, SeriesV1 }
 import ./special { Special }
 import ./sudden { Change, Owing }
-import ./timetable { Allowance }
 
 const max_warning_zones = 200
 const max_handovers = 200
@@ -46,7 +46,7 @@ pub type Storm {
   wind_baselines: Map<Text, Position> = Map(),
 
   // Of each series that has ended since the storm opened. A bulletin may yet be dated in its time.
-  past_allowances: Map<Text, List<Allowance>> = Map(),
+  past_allowances: Map<Text, List<FormerAllowance>> = Map(),
 }
 
 // Everything that was owed still is, and no later than it was.
@@ -539,7 +539,7 @@ data StormV1 {
   handovers: List<Handover> = [],
   series: Map<Text, SeriesV1> = Map(),
   past_surges: Map<Text, Position> = Map(),
-  past_allowances: Map<Text, List<Allowance>> = Map(),
+  past_allowances: Map<Text, List<FormerAllowance>> = Map(),
 }
 
 pub StormV1 is store.Row

@@ -9,7 +9,7 @@ import ./rulebook { BulletinType, Condition, FasterCycle }
 import ./samples { draw, fix }
 import ./special { Call }
 import ./sudden { SpecialRule }
-import ./timetable { Timetable }
+import ./timetable { TimetableV1 }
 
 fn draw_rules(edit rng: random.Rng) -> Rulebook {
   cycles = [10, 25, 40, 60, 90, 180]
@@ -301,24 +301,32 @@ test "no bulletin is earlier for its deadline than was allowed when it went out"
 
 // ## What older builds saved
 
-fn saved_storm() -> StormV1 {
-  StormV1 { name: "Alfred", season: "2026", opened_at: 0, last_issued_at: 0, position: fix(90, 95) }
+fn saved_storm(reported_wind: Position? = none) -> StormV1 {
+  cycle = Cycle { every_minutes: 360, offset_minutes: 0 }
+  timetable = TimetableV1 { cycle, cycle_from: 1, met_through: 0 }
+  advisory = SeriesV1 { desk: "public", timetable, early_minutes: 50, reported_wind }
+  StormV1 {
+    name: "Alfred",
+    season: "2026",
+    opened_at: 0,
+    last_issued_at: 0,
+    position: fix(90, 95),
+    series: Map.of_pairs([("advisory", advisory)]),
+  }
 }
 
 test "an older build's series gives its type's wind baseline, and an ended type keeps its own" {
   (earlier, later) = (fix(30, 60), fix(60, 90))
-  timetable = Timetable(Cycle { every_minutes: 360, offset_minutes: 0 }, 0)
-  var saved = saved_storm()
+  var saved = saved_storm(reported_wind: later)
   saved.past_surges = Map.of_pairs([("advisory", earlier), ("coastal", earlier)])
-  saved.series["advisory"] = SeriesV1 {
-    desk: "public",
-    timetable,
-    early_minutes: 30,
-    reported_wind: later,
-  }
-
   baselines = Storm.upgrade(saved).wind_baselines
   expect baselines["advisory"] == later and baselines["coastal"] == earlier
+}
+
+test "an older build's series keeps its deadline and its allowance" {
+  storm = Storm.upgrade(saved_storm())
+  timetable = storm.series["advisory"].timetable
+  expect timetable.due() == 360 and timetable.allowance_at(100) == 50
 }
 
 test "an older build's last_issued_at is a bulletin's only if the storm has had one" {

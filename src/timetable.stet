@@ -1,37 +1,19 @@
 // The routine deadlines that one storm still owes for one type of bulletin. Time passing doesn't
 // change a Timetable, so nothing has to run at a deadline, and an outage loses none.
 import server/store
-import ./cycle { any_has, Cycle, Span }
+import ./allowance { CycleChange, FormerAllowance }
+import ./cycle { any_has, Cycle, MinutesOfDay, Span }
 import ./minutes { Minute }
 
 const day = 1_440  // in minutes, and longer than any allowance
-
-// How many minutes early a bulletin could be, until that or the cycle changed. One from before
-// `until` still has this for a deadline up to `through`.
-pub data Allowance {
-  minutes: Int,
-  until: Minute,
-  through: Minute,
-  ahead: Ahead? = none,  // An older build didn't keep this.
-}
-
-// The deadline that was upcoming when an allowance was kept. Had a bulletin met it by then, no new
-// cycle would have added a deadline at or before `met_through`.
-pub data Ahead { due: Minute, met_through: Minute }
-
-// A change of cycle has since put this deadline before the one that was upcoming.
-fn Allowance.is_new(self, deadline: Minute) -> Bool {
-  @ahead is some(ahead) and @until < deadline < ahead.due
-}
 
 pub type Timetable {
   pub readonly cycle: Cycle,
   cycle_from: Minute,        // Each of the cycle's times from here on is owed.
   earlier: List<Span> = [],  // what's still owed from the cycles that came before it
   met_through: Minute,       // A new cycle adds no deadline at or before this.
-
-  // These are for the bulletins that are logged late. The oldest is first.
-  pub readonly former_allowances: List<Allowance> = [],
+  pub readonly early_minutes: MinutesOfDay,
+  pub readonly former_allowances: List<FormerAllowance> = [],  // The oldest is first.
 }
 
 pub Timetable is store.Row
@@ -68,22 +50,25 @@ pub fn Timetable.keeps_deadlines(self, was: Timetable, now: Minute) -> Bool {
 pub spec fn Timetable.keeps_pace(self, now: Int) -> Bool {
   every deadline: Int {
     if @cycle.has(deadline) and deadline > now + @cycle.every_minutes / 2 {
-      @owes(deadline) and every former in @former_allowances { former.through < deadline }
+      @owes(deadline) and every former in @former_allowances { former.reach < deadline }
     }
   }
 }
 
-pub spec fn Timetable.once_allowed(self, at: Int, lead: Int) -> Bool {
-  any former in @former_allowances { at < former.until and lead <= former.minutes }
-}
-
-pub fn Timetable.new(cycle: Cycle, now: Minute) -> Timetable {
+// If its type has ended and is starting again, `past` has the allowances from before.
+pub fn Timetable.new(
+  cycle: Cycle,
+  early_minutes: MinutesOfDay,
+  now: Minute,
+  past: [FormerAllowance],
+) -> Timetable {
   claim result.cycle == cycle
   claim every deadline: Int {
     result.owes(deadline) == (deadline > now and cycle.has(deadline))
   }
 
-  Timetable { cycle, cycle_from: now + 1, met_through: now }
+  former_allowances = past.map(former => former.carried_over(cycle.allowance(early_minutes), now))
+  Timetable { cycle, cycle_from: now + 1, met_through: now, early_minutes, former_allowances }
 }
 
 // The oldest deadline that's still owed, which may have passed.
@@ -162,39 +147,41 @@ pub fn Timetable.is_same_outside(self, was: Timetable, start: Minute, end: Minut
   @owed_before(start) == was.owed_before(start) and rest == rest_was
 }
 
+// ## Allowances
+
+fn Timetable.allowance(self) -> Int { @cycle.allowance(@early_minutes) }
+
 // The allowance that applied in a minute, or the first one for a minute before the timetable began.
-pub fn Timetable.allowance_at(self, at: Minute, early_minutes: Int) -> Int {
-  @former_at(at)?.minutes else @cycle.allowance(early_minutes)
+pub fn Timetable.allowance_at(self, at: Minute) -> Int {
+  claim result <= @early_minutes
+    or any former in @former_allowances { at < former.ended_at and result == former.minutes }
+
+  @former_at(at)?.minutes else @allowance()
 }
 
-fn Timetable.former_at(self, at: Minute) -> Allowance? {
-  @former_allowances.first_where(former => at < former.until)
+fn Timetable.former_at(self, at: Minute) -> FormerAllowance? {
+  @former_allowances.first_where(former => at < former.ended_at)
 }
 
-// Keeps the allowance for the bulletins that have already gone out, since it or the cycle is about
-// to change.
-pub fn Timetable.keep_allowance(edit self, early_minutes: Int, now: Minute) {
-  minutes = @cycle.allowance(early_minutes)
-  due = @upcoming(now)
-  through = min(due, now + minutes)
-  ahead = Ahead { due, met_through: through }
-  @former_allowances.push(Allowance { minutes, until: now, through, ahead })
+// The current allowance, as it's kept if it ends `now`.
+pub fn Timetable.allowance_ending(self, now: Minute) -> FormerAllowance {
+  FormerAllowance(@allowance(), @upcoming(now), now)
 }
 
-// Takes on the allowances from before a type ended, now that it starts again. They limit a bulletin
-// that's dated back then, but never give it more than the type starts with.
-pub fn Timetable.inherit(edit self, allowances: [Allowance], early_minutes: Int, now: Minute) {
-  first = @cycle.allowance(early_minutes)
-  @former_allowances = allowances.map(former => {
-    Allowance { ..former, minutes: min(former.minutes, first), through: now }
-  })
+// Applies the three rules in allowance.stet to a bulletin from `at`.
+fn Timetable.allows(self, at: Minute, deadline: Minute) -> Bool {
+  lead = deadline - at
+  if lead > @allowance_at(at) { return false }
+  lead <= @allowance()
+    or (@former_at(at) is some(own) and own.allows_stand_in(at, deadline))
+    or @former_allowances.any(former => former.still_allows(at, deadline))
 }
 
-// Moves to another cycle. The upcoming deadline stays, unless the new cycle has an earlier one.
-// Simply switching could postpone it, even for a faster cycle: at 04:30, six hours gives 06:00 and
-// four hours gives 08:00.
-pub fn Timetable.change_cycle(edit self, cycle: Cycle, now: Minute) {
-  claim @cycle == cycle
+// ## New cycles
+
+// Takes on the cycle and the `early_minutes` that apply from now on.
+pub fn Timetable.follow(edit self, cycle: Cycle, early_minutes: MinutesOfDay, now: Minute) {
+  claim @cycle == cycle and @early_minutes == early_minutes
   claim @is_no_later_than(old self, now)
   claim if (old self).keeps_pace(now) { @keeps_pace(now) }
 
@@ -205,8 +192,20 @@ pub fn Timetable.change_cycle(edit self, cycle: Cycle, now: Minute) {
     }
   }
 
-  if cycle == @cycle { return }
+  if cycle != @cycle or cycle.allowance(early_minutes) != @allowance() {
+    @former_allowances.push(@allowance_ending(now))
+  }
 
+  @early_minutes = early_minutes
+  if cycle == @cycle { return }
+  change = @change_cycle(cycle, now)
+  for edit former in @former_allowances { former.narrow(change) }
+}
+
+// Moves the deadlines to another cycle. The upcoming one stays, unless the new cycle has an earlier
+// one. Simply switching could postpone it, even for a faster cycle: at 04:30, six hours gives 06:00
+// and four hours gives 08:00.
+fn Timetable.change_cycle(edit self, cycle: Cycle, now: Minute) -> CycleChange {
   // A daily bulletin that went out hours early mustn't excuse hours of an hourly cycle.
   halfway = now + cycle.every_minutes / 2
   @met_through = min(@met_through, halfway)
@@ -216,24 +215,21 @@ pub fn Timetable.change_cycle(edit self, cycle: Cycle, now: Minute) {
   @earlier = @owed_before(switch)
   @cycle = cycle
   @cycle_from = switch
-
-  // Nor may one that has yet to be logged. It only reaches a new deadline that it would have
-  // covered.
-  past_halfway = cycle.first_from(halfway + 1)
-  for edit former in @former_allowances {
-    if edit former.ahead is some(ahead) { ahead.met_through = min(ahead.met_through, halfway) }
-    is_covered = former.ahead is some(ahead) and first_new <= ahead.met_through
-    out_of_reach = if first_new < upcoming and not is_covered { first_new } else { past_halfway }
-    former.through = min(former.through, out_of_reach - 1)
+  CycleChange {
+    halfway,
+    first_uncovered: cycle.first_from(halfway + 1),
+    brought: if first_new < upcoming { first_new } else { none },
   }
 }
+
+// ## Bulletins
 
 // What one bulletin settled: the deadline that it met, and the older ones that never got theirs.
 pub data Settled { met: Minute?, missed: List<Span> }
 
 // Records a routine bulletin. One that's too early for the upcoming deadline, when nothing is
 // overdue, is an extra and settles nothing.
-pub fn Timetable.issue(edit self, at: Minute, early_minutes: Int) -> Settled {
+pub fn Timetable.issue(edit self, at: Minute) -> Settled {
   // A deadline leaves the timetable only by being met or being reported as missed.
   claim every deadline: Int {
     (old self).owes(deadline)
@@ -244,13 +240,8 @@ pub fn Timetable.issue(edit self, at: Minute, early_minutes: Int) -> Settled {
     if any_has(result.missed, deadline) { deadline < at }
   }
 
-  claim if result.met is some(met) {
-    not @owes(met) and (met <= max(at, at + early_minutes) or (old self).once_allowed(at, met - at))
-  }
-
-  claim if result.met is some(met) and met > at {
-    met - at <= (old self).allowance_at(at, early_minutes)
-  }
+  claim if result.met is some(met) { not @owes(met) }
+  claim if result.met is some(met) and met > at { met - at <= (old self).allowance_at(at) }
 
   // Issuing a bulletin always clears what's overdue.
   claim every deadline: Int {
@@ -262,27 +253,23 @@ pub fn Timetable.issue(edit self, at: Minute, early_minutes: Int) -> Settled {
     if now >= at and (old self).keeps_pace(now) { @keeps_pace(now) }
   }
 
-  met = @deadline_for(at, early_minutes) else return Settled { met: none, missed: [] }
+  met = @deadline_for(at) else return Settled { met: none, missed: [] }
   missed = @owed_before(met)
   @drop_before(met + 1)
   @met_through = max(@met_through, met)
-  @former_allowances.retain(former => former.until > at - day)
+  @former_allowances.retain(former => former.ended_at > at - day)
   Settled { met, missed }
 }
 
 // A bulletin is early for the upcoming deadline if it's within the allowance, and no nearer to an
 // overdue one.
-fn Timetable.deadline_for(self, at: Minute, early_minutes: Int) -> Minute? {
+fn Timetable.deadline_for(self, at: Minute) -> Minute? {
+  claim if result is some(met) { @owes(met) }
   claim if result is some(met) {
-    @owes(met) and (met <= max(at, at + early_minutes) or @once_allowed(at, met - at))
+    met <= at + @cycle.every_minutes / 2 or any former in @former_allowances { met <= former.reach }
   }
 
-  claim if result is some(met) {
-    met <= at + @cycle.every_minutes / 2
-      or any former in @former_allowances { met <= former.through }
-  }
-
-  claim if result is some(met) and met > at { met - at <= @allowance_at(at, early_minutes) }
+  claim if result is some(met) and met > at { met - at <= @allowance_at(at) }
 
   // It's one of the two deadlines on either side of `at`.
   claim every deadline: Int {
@@ -294,23 +281,27 @@ fn Timetable.deadline_for(self, at: Minute, early_minutes: Int) -> Minute? {
   }
 
   upcoming = @upcoming(at)
-  lead = upcoming - at
-  is_in_window = lead <= @allowance_at(at, early_minutes)
-    and (lead <= @cycle.allowance(early_minutes) or @still_reaches(at, upcoming))
+  is_allowed = @allows(at, upcoming)
   match @owed_before(at).map(span => span.last()).max() {
-    some(overdue) => if is_in_window and lead <= at - overdue { upcoming } else { overdue }
-    none => if is_in_window { upcoming } else { none }
+    some(overdue) => if is_allowed and upcoming - at <= at - overdue { upcoming } else { overdue }
+    none => if is_allowed { upcoming } else { none }
   }
 }
 
-// A bulletin from `at` was early enough for this deadline, or for the one that it was put before.
-fn Timetable.still_reaches(self, at: Minute, deadline: Minute) -> Bool {
-  own = @former_at(at) else return false
-  was_early = own.ahead is some(ahead) and ahead.due - at <= own.minutes
-  (was_early and deadline <= own.through) or @former_allowances.any(former => {
-    at < former.until
-      and deadline - at <= former.minutes
-      and deadline <= former.through
-      and not former.is_new(deadline)
-  })
+// ## What older builds saved
+
+// Its series kept `early_minutes`.
+pub data TimetableV1 {
+  cycle: Cycle,
+  cycle_from: Minute,
+  earlier: List<Span> = [],
+  met_through: Minute,
+  former_allowances: List<FormerAllowance> = [],
+}
+
+pub TimetableV1 is store.Row
+
+pub fn TimetableV1.upgraded(take self, early_minutes: MinutesOfDay) -> Timetable {
+  TimetableV1 { cycle, cycle_from, earlier, met_through, former_allowances } = take self
+  Timetable { cycle, cycle_from, earlier, met_through, early_minutes, former_allowances }
 }
