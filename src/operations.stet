@@ -93,14 +93,23 @@ pub fn State.lift_warning(edit self, id: Str, zone: Slug, now: Minute) {
 // Returns the bulletin's number.
 pub fn State.issue_bulletin(edit self, id: Str, issue: Issue) -> Int {
   claim if succeeds { finals_come_last(old self, self) }
+  claim if succeeds { blames_fairly(old self, self, issue.issued_at) }
+  claim if succeeds { releases_fairly(old self, self, issue.logged.at) }
 
   var storm = @storm(id)
   ends_series = issue.final_for == some(:series)
   last_of_type = if ends_series { @last_issue_of_type(id, issue.bulletin_type) } else { none }
+  spec was = storm.handovers
   (bulletin, missed) = storm.issue(issue, @rules_in_force(), last_of_type)
+  prove keeps_answers(was, storm.handovers, issue.logged.at)
   @storms.put(id, storm)
+  spec saved = bulletin
   @bulletins.insert((id, storm.last_number), bulletin)
   @record_missed(id, missed)
+  prove every other: Text {
+    new_bulletin(old self, self, other) == if other == id { some(saved) } else { none }
+  }
+
   storm.last_number
 }
 

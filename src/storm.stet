@@ -263,6 +263,7 @@ pub fn Storm.issue(
   last_of_type: Minute?,
 ) -> (Bulletin, List<Run>) {
   claim if succeeds { @last_number == old @last_number + 1 }
+  claim if (old self).follows(rules) { @follows(rules) }
   claim if issue.final_for is none and (old @series).has(issue.bulletin_type) {
     @series.has(issue.bulletin_type)
   }
@@ -371,6 +372,10 @@ fn Storm.check_active(self) {
 // Ends all that the storm owes, as of `at`.
 fn Storm.close(edit self, status: Status, at: Minute, now: Minute) -> Unmet {
   claim lists_overdue(result.missed, old self, at)
+  claim every type_id: Text, kind: Kind, deadline: Int {
+    is_listed(result.released, type_id, kind, deadline)
+      == ((old self).owes(type_id, kind, deadline) and at <= deadline < now)
+  }
 
   unmet = Unmet { missed: @overdue(at), released: due_from(@overdue(now), at) }
   @status = status
@@ -500,7 +505,7 @@ pub Storm is store.Row {
   version = 2
   fn upgrade(take old: StormV1) -> Storm {
     var series = Map<Text, Series>(), wind_baselines = take old.past_surges
-    for type_id, each in old.series {
+    for type_id, each in take old.series {
       if each.reported_wind is some(position) { wind_baselines[type_id] = position }
       series[type_id] = each.upgraded()
     }
