@@ -82,18 +82,19 @@ pub fn record_of(state: State, season: Str, now: Minute) -> Record? {
         and charge.is_true(state, id, storm, now))
   }
 
-  storms = state.storms_of_season(season)
-  if storms.is_empty() { return none }
+  ids = state.storm_ids_of_season(season)
+  if ids.is_empty() { return none }
 
   var record = Record {}
-  for done, (id, storm) in storms {
+  for done, id in ids {
     invariant every other: Text, charge: Charge {
-      record.shows(other, charge) == any entry in storms[..done] {
-        entry.0 == other and charge.is_true(state, other, entry.1, now)
-      }
+      record.shows(other, charge)
+        == (ids[..done].has(other)
+          and state.storms.row(other) is some(storm)
+          and charge.is_true(state, other, storm, now))
     }
 
-    record.add_storm(state, id, storm, now)
+    _ = state.storms.read(id, storm => record.add_storm(state, id, storm, now))
   }
 
   spec unsorted = record

@@ -117,7 +117,7 @@ fn numbers_in_order(before: State, after: State) -> Bool {
   })
 }
 
-fn State.last_number(self, id: Str) -> Int { @storms.get(id)?.last_number else 0 }
+fn State.last_number(self, id: Str) -> Int { @storms.read(id, storm => storm.last_number) else 0 }
 
 fn corrects_alone(before: State, after: State) -> Bool {
   after.corrections.all_changes(before.corrections, (_, _, _) => false)

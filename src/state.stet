@@ -73,10 +73,13 @@ pub fn State.rules_in_force(self) -> Rulebook {
 
 pub fn State.storm(self, id: Str) -> Storm { error.found(@storms.get(id)) }
 
-pub fn State.open_storms(self) -> List<(Text, Storm)> {
-  @storms.all_with_key(it => it.status, Status.active.name).to_list()
+// Reads each open storm where it is, since a storm can be large to copy.
+pub fn State.each_open_storm(self, visit: fn(Str, Storm)) {
+  for row in @storms.all_with_key(it => it.status, Status.active.name) {
+    row.read(storm => visit(row.key(), storm))
+  }
 }
 
-pub fn State.storms_of_season(self, season: Str) -> List<(Text, Storm)> {
-  @storms.all_with_key(it => it.season, season).to_list()
+pub fn State.storm_ids_of_season(self, season: Str) -> List<Text> {
+  @storms.all_with_key(it => it.season, season).keys()
 }

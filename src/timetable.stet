@@ -93,9 +93,13 @@ pub fn Timetable.upcoming(self, now: Minute) -> Minute {
     if @owes(deadline) and deadline >= now { result <= deadline }
   }
 
-  var rest = copy self
-  rest.drop_before(now)
-  rest.due()
+  var soonest = @cycle.first_from(max(@cycle_from, now))
+  for span in @earlier {
+    rest = span.starting_at(now)
+    if not rest.is_empty() { soonest = min(soonest, rest.first()) }
+  }
+
+  soonest
 }
 
 // The deadlines that are owed from before `end`.

@@ -22,11 +22,11 @@ fn desks_of(state: State, now: Minute) -> List<Desk> {
     for bulletin_type in rules.bulletin_types { by_desk[bulletin_type.desk] = [] }
   }
 
-  for (id, storm) in state.open_storms() {
+  state.each_open_storm((id, storm) => {
     for deadline in deadlines_of(id, storm, now) {
       by_desk.get_or_insert(deadline.desk, []).push(deadline)
     }
-  }
+  })
 
   by_desk
     .map((desk, deadlines) => Desk { desk, deadlines: deadlines.sorted_by(each => each.due) })

@@ -27,7 +27,7 @@ fn list(_: SignedIn<Text>, request: Request) -> Outstanding {
   database.read(request, state => {
     var outstanding = Outstanding {}
     rules = state.rulebook() else return outstanding
-    for (storm_id, storm) in state.open_storms() {
+    state.each_open_storm((storm_id, storm) => {
       pending = storm.pending_handover()
       if pending is some(handover) {
         view = handover_view(storm.handovers.size, handover)
@@ -37,7 +37,7 @@ fn list(_: SignedIn<Text>, request: Request) -> Outstanding {
       if rules.neighbor_at(storm.position) is some(center) and pending?.center != center {
         outstanding.needed.push(Needed { storm_id, storm: storm.name, center })
       }
-    }
+    })
 
     outstanding
   })
