@@ -153,8 +153,8 @@ spec fn new_acceptance(before: State, after: State, id: Str) -> Acceptance? {
   (try after.storms.row(id)?.handovers.last()).acceptance()
 }
 
-// Rule 11. An acknowledgement saves as missed just what was due before the neighbor accepted, and
-// nothing is owed after it.
+// Rule 2 again. An acknowledgement saves as missed just what was due before the neighbor accepted,
+// and nothing is owed after it.
 spec fn hands_over_fairly(before: State, after: State) -> Bool {
   every id: Text, type_id: Text, kind: Kind, deadline: Int {
     if new_acceptance(before, after, id) is some(acceptance) {

@@ -70,7 +70,7 @@ pub fn Series.follow(edit self, rules: BulletinType, threat: Threat, now: Minute
   claim @is_no_later_than(old self, now) and @follows(rules, threat)
   claim if (old @timetable).keeps_pace(now) { @timetable.keeps_pace(now) }
 
-  // Rule 13. From now on the allowance is the rulebook's, up to half a cycle. A minute that has
+  // Rule 11. From now on the allowance is the rulebook's, up to half a cycle. A minute that has
   // passed keeps the one that it had, even if the clock has been set back to before an earlier
   // change.
   claim every at: Minute {
@@ -152,7 +152,7 @@ pub fn Series.issue(edit self, issue: Issue, last_observed_at: Minute) -> (Bulle
     if issue.final_for is not none and @owes(kind, deadline) { deadline >= issue.issued_at }
   }
 
-  // Rule 13. It's no earlier than its own minute allowed. It leaves the allowance as it was for any
+  // Rule 11. It's no earlier than its own minute allowed. It leaves the allowance as it was for any
   // other bulletin that's within a day of a deadline, and no allowance is that long.
   claim every met in result.0.met {
     lead = met.due - issue.issued_at
