@@ -20,7 +20,8 @@ const max_handovers = 200
 
 pub type Status = active | finalized | handed_over
 
-// A storm's latest bulletin, or its first opening if it has had none.
+// A storm's latest bulletin, or its first opening if it has had none. Its final can't be dated
+// before either, and a neighbor's acceptance can't be dated before a bulletin.
 type Milestone = opening(Minute) | bulletin(Minute)
 
 fn Milestone.at(self) -> Minute {
@@ -207,6 +208,12 @@ fn Storm.measure_wind(edit self, track: [Position], rules: Rulebook) {
   claim @is_no_later_than(old self, @position.logged.at)
   claim if (old self).follows(rules) { @follows(rules) }
   claim if (old self).keeps_pace(@position.logged.at) { @keeps_pace(@position.logged.at) }
+
+  // It starts no series, and touches no routine deadline.
+  claim identical(self, Storm { ..old self, series: @series, wind_baselines: @wind_baselines })
+  claim every type_id: Text {
+    @series.get(type_id)?.timetable == (old @series).get(type_id)?.timetable
+  }
 
   for each in rules.bulletin_types {
     rule = each.special else continue
